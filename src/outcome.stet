@@ -1,6 +1,16 @@
 // What can happen off one delivery. Who bowled it and who faced it are stored apart, so that the
 // millions of deliveries in an archive have only a few dozen different outcomes.
 
+// The caller's own number for a player, such as a position in a list of names.
+pub type Player = u32
+
+pub data Delivery {
+  striker: Player,
+  non_striker: Player,
+  bowler: Player,
+  outcome: Outcome = Outcome {},
+}
+
 // The default is a dot ball. `penalty` is the runs that the umpires award to the batting side.
 pub data Outcome { play: Play = :fair(:off_bat(0)), wicket: Wicket? = none, penalty: u8 = 0 }
 

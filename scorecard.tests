@@ -1,0 +1,56 @@
+const ann: Player = 1
+const bo: Player = 2
+const kit: Player = 21
+
+fn ball(
+  striker: Player,
+  non_striker: Player,
+  bowler: Player,
+  play: Play = :fair(:off_bat(0)),
+  wicket: Wicket? = none,
+) -> Delivery {
+  Delivery { striker, non_striker, bowler, outcome: Outcome { play, wicket } }
+}
+
+fn archive_of(deliveries: [Delivery]) -> Archive {
+  var book = Scorebook.new()
+  _ = book.add_innings(deliveries)
+  book.archive()
+}
+
+test "wides and no-balls add their runs without advancing the over" {
+  stored = archive_of([
+    ball(ann, bo, kit, :wide(0)),
+    ball(ann, bo, kit, :fair(:four)),
+    ball(ann, bo, kit, :no_ball(:off_bat(2))),
+    ball(ann, bo, kit, wicket: :bowled),
+  ])
+
+  played = try stored.innings(0)
+  expect "{try played.score_after(0)}" == "0/0 (0.0)"
+  expect "{try played.score_after(1)}" == "1/0 (0.0)"
+  expect "{try played.score_after(2)}" == "5/0 (0.1)"
+  expect "{try played.score_after(3)}" == "8/0 (0.1)"
+  expect "{try played.score_after(4)}" == "8/1 (0.2)"
+}
+
+test "an innings or a moment that isn't there has no answer" {
+  stored = archive_of([ball(ann, bo, kit)])
+  expect stored.innings(each(-1, 1, Int.max_value())) is none
+  expect Scorebook.new().archive().innings(0) is none
+
+  played = try stored.innings(0)
+  bowled = each(Int.min_value(), -1, 2, Int.max_value())
+  expect played.score_after(bowled) is none
+}
+
+test "a refused innings leaves nothing behind, and the book goes on" {
+  var book = Scorebook.new()
+  expect book.add_innings([
+    ball(ann, bo, kit),
+    ball(ann, bo, kit, :wide(0), :bowled),
+  ]) fails Refused { delivery: 2, fault: :impossible_wicket }
+  expect book.archive().delivery_count() == 0
+  expect book.add_innings([ball(ann, bo, kit)]) == 0
+  expect book.archive().delivery_count() == 1
+}

@@ -1,0 +1,26 @@
+// What an archive stores. Every innings is in one tree, end to end, so that they share its shape.
+import ./innings { Innings }
+import ./outcome { Outcome }
+import ./tally { Worth }
+import ./wavelet { Tree }
+
+// One of the different outcomes in an archive. The tree's symbols are positions in a list of these.
+internal data Kind { outcome: Outcome, worth: Worth }
+
+pub type Archive {
+  internal kinds: List<Kind>,
+  internal tree: Tree,
+  // Where each innings starts in the tree, and then where the last one ends.
+  internal starts: List<Size>,
+}
+
+pub fn Archive.innings_count(self) -> Int { @starts.size - 1 }
+
+pub fn Archive.delivery_count(self) -> Int { @tree.size }
+
+// Returns the innings that `Scorebook.add_innings` gave this number, or none if there isn't one.
+pub fn Archive.innings(self, number: Int) -> Innings? {
+  if not 0 <= number < @innings_count() { return none }
+  start = @starts[number]
+  Innings { archive: self, start, deliveries: @starts[number + 1] - start }
+}

@@ -1,0 +1,37 @@
+// Asks made-up archives every question at every ball, and compares the answers with a replay's.
+import random
+import scorecard { Delivery, Innings, Scorebook }
+
+import ./replay
+import /sample/seasons
+
+// Builds an archive of a few innings, from empty to long and from ordinary to very odd.
+fn for_each_innings(seed: u32, check: fn(Innings, [Delivery])) {
+  var rng = random.new(seed), book = Scorebook.new(), recorded = List<List<Delivery>>()
+  for number in 0..1 + rng.below(5) {
+    style = seasons.Style {
+      overs: [0, 1, 4, 12, 30][rng.below(5)],
+      wickets: 1 + rng.below(12),
+      oddity: [0.0, 0.05, 0.3, 1.0][rng.below(4)],
+    }
+
+    deliveries = seasons.innings(edit rng, style)
+    expect (book.add_innings(deliveries) catch e { panic("refused: {e}") }) == number
+    recorded.push(deliveries)
+  }
+
+  archive = book.archive()
+  for number, deliveries in recorded {
+    innings = archive.innings(number) else panic("innings {number} is missing")
+    expect innings.deliveries == deliveries.size
+    check(innings, deliveries)
+  }
+}
+
+test "the score at every ball is the replay's" (seed: u32) {
+  for_each_innings(seed, (innings, deliveries) => {
+    for bowled in 0..=deliveries.size {
+      expect innings.score_after(bowled) == replay.score(deliveries[..bowled])
+    }
+  })
+}
