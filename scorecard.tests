@@ -32,6 +32,8 @@ test "wides and no-balls add their runs without advancing the over" {
   expect "{try played.score_after(2)}" == "5/0 (0.1)"
   expect "{try played.score_after(3)}" == "8/0 (0.1)"
   expect "{try played.score_after(4)}" == "8/1 (0.2)"
+  expect played.delivery_at(Overs { completed: 0, balls: 1 }) == 2
+  expect played.delivery_at(Overs { completed: 0, balls: 2 }) == 4
 }
 
 test "an innings or a moment that isn't there has no answer" {
@@ -42,6 +44,8 @@ test "an innings or a moment that isn't there has no answer" {
   played = try stored.innings(0)
   bowled = each(Int.min_value(), -1, 2, Int.max_value())
   expect played.score_after(bowled) is none
+  expect played.overs_after(bowled) is none
+  expect played.delivery_at(Overs { completed: 1 << 56, balls: 5 }) is none
 }
 
 test "a refused innings leaves nothing behind, and the book goes on" {

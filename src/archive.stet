@@ -1,5 +1,6 @@
 // What an archive stores. Every innings is in one tree, end to end, so that they share its shape.
 import ./innings { Innings }
+import ./marks { Marks }
 import ./outcome { Outcome }
 import ./tally { Worth }
 import ./wavelet { Tree }
@@ -12,6 +13,8 @@ pub type Archive {
   internal tree: Tree,
   // Where each innings starts in the tree, and then where the last one ends.
   internal starts: List<Size>,
+  // The deliveries that didn't advance the over.
+  internal illegal: Marks,
 }
 
 pub fn Archive.innings_count(self) -> Int { @starts.size - 1 }
@@ -20,7 +23,5 @@ pub fn Archive.delivery_count(self) -> Int { @tree.size }
 
 // Returns the innings that `Scorebook.add_innings` gave this number, or none if there isn't one.
 pub fn Archive.innings(self, number: Int) -> Innings? {
-  if not 0 <= number < @innings_count() { return none }
-  start = @starts[number]
-  Innings { archive: self, start, deliveries: @starts[number + 1] - start }
+  if 0 <= number < @innings_count() { Innings.of(self, number) } else { none }
 }

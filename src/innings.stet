@@ -4,10 +4,20 @@
 // bowled. Inside the package a delivery's `offset` counts from 0, so the moment `bowled` covers the
 // offsets 0..bowled.
 import ./archive { Archive }
-import ./tally { Score }
+import ./tally { Overs, Score, balls_per_over }
 
 // A view of one innings, which borrows its archive.
-pub type Innings { internal archive: read Archive, internal start: Size, pub deliveries: Size }
+pub type Innings {
+  internal archive: read Archive,
+  internal number: Size,
+  internal start: Size,
+  pub readonly deliveries: Size,
+}
+
+internal fn Innings.of(archive: Archive, number: Size) -> Innings {
+  start = archive.starts[number]
+  Innings { archive, number, start, deliveries: archive.starts[number + 1] - start }
+}
 
 // The score once this many deliveries have been bowled, or none if the innings had fewer.
 pub fn Innings.score_after(self, bowled: Int) -> Score? {
@@ -24,4 +34,20 @@ internal fn Innings.score_in(self, from: Size, to: Size) -> Score {
   })
 
   score
+}
+
+// The overs on the scoreboard once this many deliveries have been bowled, or none if the innings
+// had fewer.
+pub fn Innings.overs_after(self, bowled: Int) -> Overs? {
+  if not 0 <= bowled <= @deliveries { return none }
+  Overs.of(bowled - @archive.illegal.row(@number).count_before(bowled))
+}
+
+// How many deliveries had been bowled when the scoreboard first showed these overs, or none if it
+// never did. For 12.3, that's the number of the third legal ball of the thirteenth over.
+pub fn Innings.delivery_at(self, overs: Overs) -> Int? {
+  legal_balls = overs.completed * balls_per_over + overs.balls
+  if legal_balls == 0 { return 0 }
+  offset = @archive.illegal.row(@number).unmarked_after(legal_balls - 1)
+  if offset < @deliveries { offset + 1 } else { none }
 }

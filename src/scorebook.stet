@@ -1,6 +1,7 @@
 // Takes in innings one at a time, checks them, and builds an archive of them.
 import ./archive { Archive, Kind }
 import ./huffman { Symbol }
+import ./marks
 import ./outcome { Delivery, Outcome }
 import ./tally { Worth }
 import ./wavelet { Tree }
@@ -9,6 +10,7 @@ pub type Scorebook {
   symbol_of: Map<Outcome, Symbol> = Map(),
   symbols: List<Symbol> = [],
   starts: List<Size> = [0],
+  illegal: marks.Draft = marks.Draft(),
 }
 
 // `delivery` is the first one that's at fault, counting from 1.
@@ -33,10 +35,12 @@ pub fn Scorebook.add_innings(edit self, deliveries: [Delivery]) -> Int fails Ref
   claim if fails { identical(self, old self) }
 
   check(deliveries)
-  for delivery in deliveries {
+  for offset, delivery in deliveries {
     @symbols.push(@symbol_of.get_or_insert(delivery.outcome, u32(@symbol_of.size)))
+    if not delivery.outcome.is_legal() { @illegal.mark(offset) }
   }
 
+  @illegal.end_innings()
   @starts.push(@symbols.size)
   @starts.size - 2
 }
@@ -56,5 +60,6 @@ pub fn Scorebook.archive(self) -> Archive {
     kinds: @symbol_of.keys().map(outcome => Kind { outcome, worth: Worth.of(outcome) }),
     tree: Tree.of(@symbols, @symbol_of.size),
     starts: @starts,
+    illegal: @illegal.finish(),
   }
 }

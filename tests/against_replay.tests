@@ -1,6 +1,6 @@
 // Asks made-up archives every question at every ball, and compares the answers with a replay's.
 import random
-import scorecard { Delivery, Innings, Scorebook }
+import scorecard { Delivery, Innings, Overs, Scorebook }
 
 import ./replay
 import /sample/seasons
@@ -34,4 +34,26 @@ test "the score at every ball is the replay's" (seed: u32) {
       expect innings.score_after(bowled) == replay.score(deliveries[..bowled])
     }
   })
+}
+
+test "an over is six legal balls, however many deliveries it takes" (seed: u32) {
+  for_each_innings(seed, (innings, deliveries) => {
+    var board = Overs { completed: 0 }
+    expect innings.overs_after(0) == board and innings.delivery_at(board) == 0
+    for offset, delivery in deliveries {
+      if delivery.outcome.play is :fair(_) {
+        board = one_ball_after(board)
+        expect innings.delivery_at(board) == offset + 1
+      }
+
+      expect innings.overs_after(offset + 1) == board
+    }
+
+    expect innings.delivery_at(one_ball_after(board)) is none
+  })
+}
+
+fn one_ball_after(board: Overs) -> Overs {
+  if board.balls == 5 { return Overs { completed: board.completed + 1 } }
+  Overs { ..board, balls: board.balls + 1 }
 }
