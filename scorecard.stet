@@ -29,3 +29,7 @@ pub type Innings = innings.Innings
 pub type Score = tally.Score
 pub type Extras = tally.Extras
 pub type Overs = tally.Overs
+pub type BatterLine = innings.BatterLine
+pub type Batting = tally.Batting
+pub type Standing = innings.Standing
+pub type Dismissal = innings.Dismissal

@@ -1,5 +1,6 @@
 const ann: Player = 1
 const bo: Player = 2
+const cy: Player = 3
 const kit: Player = 21
 
 fn ball(
@@ -45,6 +46,7 @@ test "an innings or a moment that isn't there has no answer" {
   bowled = each(Int.min_value(), -1, 2, Int.max_value())
   expect played.score_after(bowled) is none
   expect played.overs_after(bowled) is none
+  expect played.batter_after(ann, bowled) is none
   expect played.delivery_at(Overs { completed: 1 << 56, balls: 5 }) is none
 }
 
@@ -57,4 +59,41 @@ test "a refused innings leaves nothing behind, and the book goes on" {
   expect book.archive().delivery_count() == 0
   expect book.add_innings([ball(ann, bo, kit)]) == 0
   expect book.archive().delivery_count() == 1
+}
+
+test "a batter can't be at both ends, or go on once they're out" {
+  var book = Scorebook.new()
+  expect book.add_innings([ball(ann, ann, kit)]) fails Refused {
+    delivery: 1,
+    fault: :batting_at_both_ends,
+  }
+
+  run_out = ball(ann, bo, kit, wicket: :run_out(:non_striker))
+  again = each(ball(ann, bo, kit), ball(bo, cy, kit))
+  expect book.add_innings([run_out, again]) fails Refused { delivery: 2, fault: :already_out(bo) }
+  expect book.add_innings([run_out, ball(ann, cy, kit), again]) fails Refused {
+    delivery: 3,
+    fault: :already_out(bo),
+  }
+
+  // A new innings starts afresh.
+  expect book.add_innings([run_out]) == 0 and book.add_innings([again]) == 1
+}
+
+test "a batter who retires hurt comes back to their own score" {
+  stored = archive_of([
+    ball(ann, bo, kit, :fair(:six)),
+    ball(cy, bo, kit, :fair(:off_bat(1)), :run_out(:non_striker)),
+    ball(ann, cy, kit, :fair(:four)),
+  ])
+
+  played = try stored.innings(0)
+  expect played.batter_after(cy, 1) is none
+  expect played.batter_after(ann, 2)?.standing == :retired
+  expect played.batter_after(ann, 3)
+    == BatterLine { player: ann, figures: Batting { runs: 10, balls: 2, fours: 1, sixes: 1 } }
+  expect played.batter_after(bo, 3) == BatterLine {
+    player: bo,
+    standing: :out(Dismissal { wicket: :run_out(:non_striker), delivery: 2 }),
+  }
 }

@@ -2,6 +2,7 @@
 import ./innings { Innings }
 import ./marks { Marks }
 import ./outcome { Outcome }
+import ./rota { Rota }
 import ./tally { Worth }
 import ./wavelet { Tree }
 
@@ -15,6 +16,8 @@ pub type Archive {
   internal starts: List<Size>,
   // The deliveries that didn't advance the over.
   internal illegal: Marks,
+  // A delivery is the turn of the batter on strike.
+  internal batters: Rota,
 }
 
 pub fn Archive.innings_count(self) -> Int { @starts.size - 1 }

@@ -3,16 +3,15 @@
 // Callers number its deliveries from 1, legal or not, and name a moment by how many have been
 // bowled. Inside the package a delivery's `offset` counts from 0, so the moment `bowled` covers the
 // offsets 0..bowled.
+part batters
+
 import ./archive { Archive }
-import ./tally { Overs, Score, balls_per_over }
+import ./outcome { Player, Wicket }
+import ./rota { Stint }
+import ./tally { Batting, Overs, Score, balls_per_over }
 
 // A view of one innings, which borrows its archive.
-pub type Innings {
-  internal archive: read Archive,
-  internal number: Size,
-  internal start: Size,
-  pub readonly deliveries: Size,
-}
+pub type Innings { archive: read Archive, number: Size, start: Size, pub readonly deliveries: Size }
 
 internal fn Innings.of(archive: Archive, number: Size) -> Innings {
   start = archive.starts[number]
@@ -27,7 +26,7 @@ pub fn Innings.score_after(self, bowled: Int) -> Score? {
   @score_in(0, bowled)
 }
 
-internal fn Innings.score_in(self, from: Size, to: Size) -> Score {
+fn Innings.score_in(self, from: Size, to: Size) -> Score {
   var score = Score {}
   @archive.tree.each_symbol(@start + from, @start + to, (symbol, first, end) => {
     score.add(@archive.kinds[symbol].worth.score, end - first)

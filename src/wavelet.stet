@@ -14,7 +14,13 @@ import ./huffman { Link, Shape, Symbol }
 type Edge { link: Link, shift: Int }
 
 // The forks' bits are end to end in `bits`, starting with the root's.
-pub type Tree { bits: Bits, forks: List<[Edge; 2]>, root: Link, pub readonly size: Size }
+pub type Tree {
+  bits: Bits,
+  forks: List<[Edge; 2]>,
+  root: Link,
+  leaf_places: List<Size>,
+  pub readonly size: Size,
+}
 
 // Where each part of a tree starts: a leaf in leaf order, and a fork there and in the tree's bits.
 type Layout { leaf_places: List<Size>, fork_places: List<Size>, fork_bits: List<Size>, bits: Size }
@@ -70,7 +76,7 @@ pub fn Tree.of(symbols: [Symbol], alphabet_size: Size) -> Tree {
     ]
   })
 
-  Tree { bits, forks, root: shape.root, size: symbols.size }
+  Tree { bits, forks, root: shape.root, leaf_places: layout.leaf_places, size: symbols.size }
 }
 
 // Sorts a copy of the symbols into leaf order a fork at a time, and records the side that each
@@ -95,6 +101,19 @@ fn write_forks(symbols: [Symbol], shape: Shape, layout: Layout) -> Bits {
     }
 
     row[split..split + one.weight].copy_from(ones[..one.weight])
+  }
+
+  draft.finish()
+}
+
+// Puts a flag for each of the tree's items into leaf order. `symbols` is what the tree was made of.
+pub fn Tree.in_leaf_order(self, symbols: [Symbol], flags: [Bool]) -> Bits {
+  require symbols.size == @size, flags.size == @size
+
+  var draft = Draft.zeros(@size), next_places = copy @leaf_places
+  for at, symbol in symbols {
+    draft.mark(next_places[symbol], flags[at])
+    next_places[symbol] += 1
   }
 
   draft.finish()
@@ -162,4 +181,4 @@ pub inline fn Tree.each_symbol(self, from: Size, to: Size, visit: fn(Symbol, Siz
   }
 }
 
-pub fn Tree.byte_size(self) -> Int { @bits.byte_size() + @forks.size * 32 }
+pub fn Tree.byte_size(self) -> Int { @bits.byte_size() + @forks.size * 32 + @leaf_places.size * 8 }

@@ -12,10 +12,13 @@ fn counts_in(tree: Tree, from: Size, to: Size, alphabet_size: Size) -> List<Int>
 
 fn expect_plain_answers(symbols: [Symbol], alphabet_size: Size, edit rng: random.Rng) {
   tree = Tree.of(symbols, alphabet_size)
+  flags = symbols.map(_ => rng.chance(0.5))
+  sorted_flags = tree.in_leaf_order(symbols, flags)
   var places = Set<Int>()
   for at, symbol in symbols {
     (found, place) = tree.get(at)
     expect found == symbol and place < symbols.size and not places.has(place)
+    expect sorted_flags.is_one(place) == flags[at]
     places.add(place)
   }
 

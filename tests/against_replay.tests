@@ -57,3 +57,16 @@ fn one_ball_after(board: Overs) -> Overs {
   if board.balls == 5 { return Overs { completed: board.completed + 1 } }
   Overs { ..board, balls: board.balls + 1 }
 }
+
+test "each batter's line at every ball is the replay's" (seed: u32) {
+  for_each_innings(seed, (innings, deliveries) => {
+    everyone = replay.batters(deliveries).map(line => line.player)
+    for bowled in 0..=deliveries.size {
+      lines = replay.batters(deliveries[..bowled])
+      for player in everyone {
+        expected = lines.first_where(line => line.player == player)
+        expect innings.batter_after(player, bowled) == expected
+      }
+    }
+  })
+}

@@ -1,6 +1,6 @@
 // The plain version: it answers each question by replaying the deliveries with a pencil. It shares
 // the package's types, and calls none of its functions.
-import scorecard { Delivery, Score }
+import scorecard { BatterLine, Delivery, Dismissal, Player, Score, Wicket }
 
 fn off_bat(delivery: Delivery) -> Int {
   match delivery.outcome.play {
@@ -26,4 +26,44 @@ pub fn score(deliveries: [Delivery]) -> Score {
   }
 
   total
+}
+
+fn who_is_out(delivery: Delivery, wicket: Wicket) -> Player {
+  match wicket {
+    :run_out(:non_striker) | :obstructing(:non_striker) => delivery.non_striker
+    :retired_out(:non_striker) | :timed_out(:non_striker) => delivery.non_striker
+    else => delivery.striker
+  }
+}
+
+// In batting order.
+pub fn batters(deliveries: [Delivery]) -> List<BatterLine> {
+  var lines = Map<Player, BatterLine>()
+  for offset, delivery in deliveries {
+    for player in [delivery.striker, delivery.non_striker] {
+      lines.get_or_insert(player, BatterLine { player }).standing = :not_out
+    }
+
+    play = delivery.outcome.play
+    edit figures = lines.get_or_insert(delivery.striker, BatterLine { player: 0 }).figures
+    figures.runs += off_bat(delivery)
+    if play is :fair(_) | :no_ball(_) { figures.balls += 1 }
+    if play is :fair(:four) | :no_ball(:four) { figures.fours += 1 }
+    if play is :fair(:six) | :no_ball(:six) { figures.sixes += 1 }
+
+    if delivery.outcome.wicket is some(wicket) {
+      edit line = lines.get(who_is_out(delivery, wicket)) else panic("they were added above")
+      line.standing = :out(Dismissal { wicket, delivery: offset + 1 })
+    }
+  }
+
+  last = deliveries.last() else return []
+  lines.values().map(line => {
+    is_in = line.player == last.striker or line.player == last.non_striker
+    if line.standing is :not_out and not is_in {
+      BatterLine { ..line, standing: :retired }
+    } else {
+      line
+    }
+  })
 }
