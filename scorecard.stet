@@ -33,3 +33,5 @@ pub type BatterLine = innings.BatterLine
 pub type Batting = tally.Batting
 pub type Standing = innings.Standing
 pub type Dismissal = innings.Dismissal
+pub type BowlerLine = innings.BowlerLine
+pub type Bowling = tally.Bowling

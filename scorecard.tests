@@ -2,6 +2,7 @@ const ann: Player = 1
 const bo: Player = 2
 const cy: Player = 3
 const kit: Player = 21
+const lee: Player = 22
 
 fn ball(
   striker: Player,
@@ -46,6 +47,7 @@ test "an innings or a moment that isn't there has no answer" {
   bowled = each(Int.min_value(), -1, 2, Int.max_value())
   expect played.score_after(bowled) is none
   expect played.overs_after(bowled) is none
+  expect played.bowler_after(kit, bowled) is none
   expect played.batter_after(ann, bowled) is none
   expect played.delivery_at(Overs { completed: 1 << 56, balls: 5 }) is none
 }
@@ -96,4 +98,22 @@ test "a batter who retires hurt comes back to their own score" {
     player: bo,
     standing: :out(Dismissal { wicket: :run_out(:non_striker), delivery: 2 }),
   }
+}
+
+// Kit's maidens, after an over that starts with this delivery and goes on with their dot balls.
+fn maidens_after(first: Delivery) -> Int? {
+  dots = List.filled(if first.outcome.is_legal() { 5 } else { 6 }, ball(ann, bo, kit))
+  deliveries: List<Delivery> = [first] + dots
+  stored = archive_of(deliveries)
+  (try stored.innings(0)).bowler_after(kit, deliveries.size)?.maidens
+}
+
+test maidens_after {
+  ball(ann, bo, kit)                                         => 1
+  ball(ann, bo, kit, :fair(:leg_byes(4)))                    => 1
+  ball(ann, bo, kit, :fair(:off_bat(2)))                     => 0
+  ball(ann, bo, kit, :wide(0))                               => 0
+  ball(ann, bo, kit, :no_ball(:off_bat(0)))                  => 0
+  ball(ann, bo, lee)                                         => 0
+  ball(ann, cy, lee, :dead_ball, :retired_out(:non_striker)) => 1
 }

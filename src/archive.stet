@@ -18,6 +18,10 @@ pub type Archive {
   internal illegal: Marks,
   // A delivery is the turn of the batter on strike.
   internal batters: Rota,
+  // The places are the two ends that are bowled from, with the first over's as place 0.
+  internal bowlers: Rota,
+  // The last ball of each maiden over, for each end.
+  internal maidens: [Marks; 2],
 }
 
 pub fn Archive.innings_count(self) -> Int { @starts.size - 1 }

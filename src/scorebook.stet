@@ -4,15 +4,18 @@ import ./huffman { Symbol }
 import ./marks
 import ./outcome { Delivery, Outcome, Player }
 import ./rota { Place }
-import ./tally { Worth }
+import ./tally { Worth, balls_per_over }
 import ./wavelet { Tree }
 
 pub type Scorebook {
   symbol_of: Map<Outcome, Symbol> = Map(),
+  kinds: List<Kind> = [],
   symbols: List<Symbol> = [],
   starts: List<Size> = [0],
   illegal: marks.Draft = marks.Draft(),
   batters: rota.Draft = rota.Draft(),
+  bowlers: rota.Draft = rota.Draft(),
+  maidens: [marks.Draft; 2] = [marks.Draft(), marks.Draft()],
 }
 
 // `delivery` is the first one that's at fault, counting from 1.
@@ -39,16 +42,49 @@ pub fn Scorebook.add_innings(edit self, deliveries: [Delivery]) -> Int fails Ref
   claim if fails { identical(self, old self) }
 
   check(deliveries)
+  var over = Over { end: 0 }
   for offset, delivery in deliveries {
-    @symbols.push(@symbol_of.get_or_insert(delivery.outcome, u32(@symbol_of.size)))
+    symbol = @symbol_for(delivery.outcome)
+    @symbols.push(symbol)
     if not delivery.outcome.is_legal() { @illegal.mark(offset) }
     seat_batters(edit @batters, offset, delivery)
+    @bowlers.seat(offset, over.end, delivery.bowler)
+    @bowlers.take_turn(over.end)
+
+    over.add(delivery, @kinds[symbol].worth)
+    if over.legal_balls == balls_per_over {
+      if over.could_be_maiden { @maidens[over.end].mark(offset) }
+      over = Over { end: 1 - over.end }
+    }
   }
 
   @illegal.end_innings()
   @batters.end_innings()
+  @bowlers.end_innings()
+  for edit maidens in @maidens { maidens.end_innings() }
   @starts.push(@symbols.size)
   @starts.size - 2
+}
+
+fn Scorebook.symbol_for(edit self, outcome: Outcome) -> Symbol {
+  if @symbol_of.get(outcome) is some(symbol) { return symbol }
+  symbol = u32(@kinds.size)
+  @symbol_of[outcome] = symbol
+  @kinds.push(Kind { outcome, worth: Worth.of(outcome) })
+  symbol
+}
+
+// The over that's being bowled.
+type Over { end: Place, legal_balls: Int = 0, bowler: Player? = none, could_be_maiden: Bool = true }
+
+// An over that two bowlers share is a maiden for neither.
+fn Over.add(edit self, delivery: Delivery, worth: Worth) {
+  // A dead ball between overs may name either bowler.
+  if delivery.outcome.play is :dead_ball { return }
+  is_shared = @bowler is some(bowler) and bowler != delivery.bowler
+  @could_be_maiden = @could_be_maiden and not is_shared and worth.bowling.runs == 0
+  @bowler = delivery.bowler
+  @legal_balls += worth.score.legal_balls
 }
 
 fn check(deliveries: [Delivery]) {
@@ -84,12 +120,14 @@ fn seat_batters(edit batters: rota.Draft, offset: Size, delivery: Delivery) {
 // Builds an archive of every innings so far. The tree's shape depends on all of them, so this takes
 // time in proportion to all their deliveries. The scorebook can go on taking innings afterward.
 pub fn Scorebook.archive(self) -> Archive {
-  tree = Tree.of(@symbols, @symbol_of.size)
+  tree = Tree.of(@symbols, @kinds.size)
   Archive {
-    kinds: @symbol_of.keys().map(outcome => Kind { outcome, worth: Worth.of(outcome) }),
+    kinds: @kinds,
     starts: @starts,
     illegal: @illegal.finish(),
     batters: @batters.finish(tree, @symbols),
+    bowlers: @bowlers.finish(tree, @symbols),
+    maidens: [@maidens[0].finish(), @maidens[1].finish()],
     tree,
   }
 }

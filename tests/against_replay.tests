@@ -70,3 +70,16 @@ test "each batter's line at every ball is the replay's" (seed: u32) {
     }
   })
 }
+
+test "each bowler's line at every ball is the replay's" (seed: u32) {
+  for_each_innings(seed, (innings, deliveries) => {
+    everyone = replay.bowlers(deliveries).map(line => line.player)
+    for bowled in 0..=deliveries.size {
+      lines = replay.bowlers(deliveries[..bowled])
+      for player in everyone {
+        expected = lines.first_where(line => line.player == player)
+        expect innings.bowler_after(player, bowled) == expected
+      }
+    }
+  })
+}

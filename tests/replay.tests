@@ -1,6 +1,6 @@
 // The plain version: it answers each question by replaying the deliveries with a pencil. It shares
 // the package's types, and calls none of its functions.
-import scorecard { BatterLine, Delivery, Dismissal, Player, Score, Wicket }
+import scorecard { BatterLine, BowlerLine, Delivery, Dismissal, Player, Score, Wicket }
 
 fn off_bat(delivery: Delivery) -> Int {
   match delivery.outcome.play {
@@ -66,4 +66,39 @@ pub fn batters(deliveries: [Delivery]) -> List<BatterLine> {
       line
     }
   })
+}
+
+fn conceded(delivery: Delivery) -> Int {
+  match delivery.outcome.play {
+    :wide(runs) => 1 + Int(runs)
+    :no_ball(_) => 1 + off_bat(delivery)
+    else => off_bat(delivery)
+  }
+}
+
+// In the order they came on.
+pub fn bowlers(deliveries: [Delivery]) -> List<BowlerLine> {
+  var lines = Map<Player, BowlerLine>(), over = List<Delivery>()
+  for delivery in deliveries {
+    play = delivery.outcome.play
+    edit line = lines.get_or_insert(delivery.bowler, BowlerLine { player: delivery.bowler })
+    line.figures.runs += conceded(delivery)
+    if play is :fair(_) { line.figures.legal_balls += 1 }
+    if play is :wide(_) { line.figures.wides += 1 }
+    if play is :no_ball(_) { line.figures.no_balls += 1 }
+    if delivery.outcome.wicket is some(:bowled | :caught | :lbw | :stumped | :hit_wicket) {
+      line.figures.wickets += 1
+    }
+
+    if play is not :dead_ball { over.push(delivery) }
+    if over.count(each => each.outcome.play is :fair(_)) == 6 {
+      if over.all(each => each.bowler == delivery.bowler and conceded(each) == 0) {
+        line.maidens += 1
+      }
+
+      over.clear()
+    }
+  }
+
+  lines.values()
 }
