@@ -6,7 +6,7 @@
 part batters, bowlers
 
 import ./archive { Archive }
-import ./outcome { Player, Wicket }
+import ./outcome { Delivery, Player, Wicket }
 import ./rota { Stint }
 import ./tally { Batting, Bowling, Overs, Score, balls_per_over }
 
@@ -16,6 +16,20 @@ pub type Innings { archive: read Archive, number: Size, start: Size, pub readonl
 internal fn Innings.of(archive: Archive, number: Size) -> Innings {
   start = archive.starts[number]
   Innings { archive, number, start, deliveries: archive.starts[number + 1] - start }
+}
+
+// A delivery as it was recorded, or none if the innings has no delivery with this number.
+pub fn Innings.delivery(self, number: Int) -> Delivery? {
+  if not 1 <= number <= @deliveries { return none }
+  offset = number - 1
+  (symbol, position) = @archive.tree.get(@start + offset)
+  on_strike = @archive.batters.turn_at(position)
+  Delivery {
+    striker: @archive.batters.holder(@number, on_strike, offset),
+    non_striker: @archive.batters.holder(@number, 1 - on_strike, offset),
+    bowler: @archive.bowlers.holder(@number, @archive.bowlers.turn_at(position), offset),
+    outcome: @archive.kinds[symbol].outcome,
+  }
 }
 
 // The score once this many deliveries have been bowled, or none if the innings had fewer.

@@ -57,6 +57,12 @@ fn Draft.arrivals(self, place: Place) -> Arrivals {
   Arrivals { marks: @marks[place].finish(), players: Packed.of(@players[place]) }
 }
 
+// Who had a place at one of an innings' deliveries. Somebody has to have had it.
+pub fn Rota.holder(self, innings: Size, place: Place, offset: Size) -> Player {
+  row = @arrivals[place].marks.row(innings)
+  u32(@arrivals[place].players.get(row.first + row.count_before(offset + 1) - 1))
+}
+
 // Whose turn it was for the delivery at this position in leaf order.
 pub fn Rota.turn_at(self, position: Size) -> Place { Int(@turns.is_one(position)) }
 

@@ -1,6 +1,6 @@
 // Asks made-up archives every question at every ball, and compares the answers with a replay's.
 import random
-import scorecard { Delivery, Innings, Overs, Scorebook }
+import scorecard { Delivery, Innings, Outcome, Overs, Scorebook }
 
 import ./replay
 import /sample/seasons
@@ -82,4 +82,39 @@ test "each bowler's line at every ball is the replay's" (seed: u32) {
       }
     }
   })
+}
+
+test "every delivery reads back as it was recorded" (seed: u32) {
+  for_each_innings(seed, (innings, deliveries) => {
+    for offset, delivery in deliveries { expect innings.delivery(offset + 1) == delivery }
+    expect innings.delivery(0) is none and innings.delivery(deliveries.size + 1) is none
+  })
+}
+
+// Players come and go here at any ball, in ways that no umpire would allow.
+type FewPlayers = u8 where it < 4
+
+test "any deliveries that are accepted read back and add up" (
+  drawn: List<(FewPlayers, FewPlayers, FewPlayers, Outcome)>,
+) {
+  var deliveries = List<Delivery>()
+  for (a, b, c, outcome) in drawn {
+    // The numbers are the largest that a player can have.
+    player = u32.max_value()
+    deliveries.push(Delivery {
+      striker: player - a,
+      non_striker: player - b,
+      bowler: player - c,
+      outcome,
+    })
+
+    _ = Scorebook.new().add_innings(deliveries) catch _ { _ = deliveries.pop() }
+  }
+
+  var book = Scorebook.new()
+  number = book.add_innings(deliveries)
+  archive = book.archive()
+  innings = try archive.innings(number)
+  for offset, delivery in deliveries { expect innings.delivery(offset + 1) == delivery }
+  expect innings.score_after(deliveries.size) == replay.score(deliveries)
 }
