@@ -35,3 +35,4 @@ pub type Standing = innings.Standing
 pub type Dismissal = innings.Dismissal
 pub type BowlerLine = innings.BowlerLine
 pub type Bowling = tally.Bowling
+pub type Card = innings.Card

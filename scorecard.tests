@@ -47,6 +47,7 @@ test "an innings or a moment that isn't there has no answer" {
   bowled = each(Int.min_value(), -1, 2, Int.max_value())
   expect played.score_after(bowled) is none
   expect played.overs_after(bowled) is none
+  expect played.card_after(bowled) is none
   expect played.bowler_after(kit, bowled) is none
   expect played.batter_after(ann, bowled) is none
   expect played.delivery_at(Overs { completed: 1 << 56, balls: 5 }) is none

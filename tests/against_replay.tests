@@ -91,6 +91,31 @@ test "every delivery reads back as it was recorded" (seed: u32) {
   })
 }
 
+fn expect_card(innings: Innings, so_far: [Delivery]) {
+  card = innings.card_after(so_far.size) else panic("no card after {so_far.size}")
+  expect card.score == replay.score(so_far)
+  expect card.batters == replay.batters(so_far)
+  expect card.bowlers == replay.bowlers(so_far)
+
+  // A scorer's own checks, which don't depend on the replay.
+  extras = card.score.extras
+  expect card.batters.sum(line => line.figures.runs) + extras.total() == card.score.runs()
+  expect card.bowlers.sum(line => line.figures.runs)
+      + extras.byes
+      + extras.leg_byes
+      + extras.penalties
+    == card.score.runs()
+  expect card.bowlers.sum(line => line.figures.legal_balls) == card.score.legal_balls
+  expect card.batters.count(line => line.standing is :out(_)) == card.score.wickets
+  expect card.batters.count(line => line.standing is :not_out) <= 2
+}
+
+test "the card at every ball is the replay's, and adds up" (seed: u32) {
+  for_each_innings(seed, (innings, deliveries) => {
+    for bowled in 0..=deliveries.size { expect_card(innings, deliveries[..bowled]) }
+  })
+}
+
 // Players come and go here at any ball, in ways that no umpire would allow.
 type FewPlayers = u8 where it < 4
 
@@ -116,5 +141,5 @@ test "any deliveries that are accepted read back and add up" (
   archive = book.archive()
   innings = try archive.innings(number)
   for offset, delivery in deliveries { expect innings.delivery(offset + 1) == delivery }
-  expect innings.score_after(deliveries.size) == replay.score(deliveries)
+  expect_card(innings, deliveries)
 }
