@@ -36,3 +36,5 @@ pub type Dismissal = innings.Dismissal
 pub type BowlerLine = innings.BowlerLine
 pub type Bowling = tally.Bowling
 pub type Card = innings.Card
+pub type Partnership = innings.Partnership
+pub type Share = innings.Share

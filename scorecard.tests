@@ -47,6 +47,7 @@ test "an innings or a moment that isn't there has no answer" {
   bowled = each(Int.min_value(), -1, 2, Int.max_value())
   expect played.score_after(bowled) is none
   expect played.overs_after(bowled) is none
+  expect played.partnerships_after(bowled) is none
   expect played.card_after(bowled) is none
   expect played.bowler_after(kit, bowled) is none
   expect played.batter_after(ann, bowled) is none
@@ -117,4 +118,21 @@ test maidens_after {
   ball(ann, bo, kit, :no_ball(:off_bat(0)))                  => 0
   ball(ann, bo, lee)                                         => 0
   ball(ann, cy, lee, :dead_ball, :retired_out(:non_striker)) => 1
+}
+
+test "a partnership outlasts a retirement, and keeps the runs from the ball that ends it" {
+  stored = archive_of([
+    ball(ann, bo, kit, :fair(:six)),
+    ball(cy, bo, kit, :wide(0)),
+    ball(cy, bo, kit, :fair(:off_bat(1)), :run_out(:non_striker)),
+    ball(ann, cy, kit, :fair(:four)),
+  ])
+
+  played = try stored.innings(0)
+  [opening, second] = (try played.partnerships_after(4)) else panic("there should be two")
+  expect "{opening.score}" == "8/1 (0.2)" and opening.last_delivery == 3
+  expect opening.shares.map(share => (share.player, share.figures.runs))
+    == [(ann, 6), (bo, 0), (cy, 1)]
+  expect "{second.score}" == "4/0 (0.1)" and second.for_wicket == 2
+  expect played.partnerships_after(3) == [opening]
 }

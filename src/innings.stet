@@ -3,7 +3,7 @@
 // Callers number its deliveries from 1, legal or not, and name a moment by how many have been
 // bowled. Inside the package a delivery's `offset` counts from 0, so the moment `bowled` covers the
 // offsets 0..bowled.
-part batters, bowlers, card
+part batters, bowlers, card, partnerships
 
 import ./archive { Archive }
 import ./outcome { Delivery, Player, Wicket }

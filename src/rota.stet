@@ -87,6 +87,18 @@ pub fn Rota.each_stint(self, innings: Size, bowled: Size, visit: fn(Stint)) {
   }
 }
 
+// Visits each range of offsets in which neither place changed hands, with the two stints that cover
+// it, the earlier one first.
+pub fn Rota.each_pair(self, innings: Size, bowled: Size, visit: fn([Stint; 2], Size, Size)) {
+  var latest: [Stint?; 2] = [none, none]
+  @each_stint(innings, bowled, stint => {
+    latest[stint.place] = stint
+    if latest[1 - stint.place] is some(other) and other.to > stint.from {
+      visit([other, stint], stint.from, min(other.to, stint.to))
+    }
+  })
+}
+
 // Where a stint starts, or `bowled` if it hadn't started by then.
 fn start_of(row: marks.Row, index: Size, bowled: Size) -> Size {
   if index < row.size { min(row.offset(index), bowled) } else { bowled }

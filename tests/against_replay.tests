@@ -116,6 +116,16 @@ test "the card at every ball is the replay's, and adds up" (seed: u32) {
   })
 }
 
+test "the partnerships at every ball are the replay's, and share out every run" (seed: u32) {
+  for_each_innings(seed, (innings, deliveries) => {
+    for bowled in 0..=deliveries.size {
+      partnerships = innings.partnerships_after(bowled) else panic("none after {bowled}")
+      expect partnerships == replay.partnerships(deliveries[..bowled])
+      expect partnerships.sum(each => each.score.runs()) == innings.score_after(bowled)?.runs()
+    }
+  })
+}
+
 // Players come and go here at any ball, in ways that no umpire would allow.
 type FewPlayers = u8 where it < 4
 
@@ -142,4 +152,5 @@ test "any deliveries that are accepted read back and add up" (
   innings = try archive.innings(number)
   for offset, delivery in deliveries { expect innings.delivery(offset + 1) == delivery }
   expect_card(innings, deliveries)
+  expect innings.partnerships_after(deliveries.size) == replay.partnerships(deliveries)
 }

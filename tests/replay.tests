@@ -1,6 +1,8 @@
 // The plain version: it answers each question by replaying the deliveries with a pencil. It shares
 // the package's types, and calls none of its functions.
-import scorecard { BatterLine, BowlerLine, Delivery, Dismissal, Player, Score, Wicket }
+import scorecard {
+  BatterLine, BowlerLine, Delivery, Dismissal, Partnership, Player, Score, Share, Wicket,
+}
 
 fn off_bat(delivery: Delivery) -> Int {
   match delivery.outcome.play {
@@ -101,4 +103,32 @@ pub fn bowlers(deliveries: [Delivery]) -> List<BowlerLine> {
   }
 
   lines.values()
+}
+
+pub fn partnerships(deliveries: [Delivery]) -> List<Partnership> {
+  var found = List<Partnership>(), start = 0, at_crease = List<Player>(), involved = List<Player>()
+  for offset, delivery in deliveries {
+    at_crease.retain(player => player == delivery.striker or player == delivery.non_striker)
+    at_crease.push_unique(delivery.striker)
+    at_crease.push_unique(delivery.non_striker)
+    for player in at_crease { involved.push_unique(player) }
+    if delivery.outcome.wicket is none and offset < deliveries.size - 1 { continue }
+
+    lines = batters(deliveries[start..offset + 1])
+    found.push(Partnership {
+      for_wicket: found.size + 1,
+      first_delivery: start + 1,
+      last_delivery: offset + 1,
+      score: score(deliveries[start..offset + 1]),
+      shares: involved.map(player => {
+        line = lines.first_where(each => each.player == player) else panic("they batted")
+        Share { player, figures: line.figures }
+      }),
+    })
+
+    start = offset + 1
+    involved.clear()
+  }
+
+  found
 }
