@@ -38,3 +38,5 @@ pub type Bowling = tally.Bowling
 pub type Card = innings.Card
 pub type Partnership = innings.Partnership
 pub type Share = innings.Share
+pub type Milestone = innings.Milestone
+pub type Target = innings.Target

@@ -136,3 +136,32 @@ test "a partnership outlasts a retirement, and keeps the runs from the ball that
   expect "{second.score}" == "4/0 (0.1)" and second.for_wicket == 2
   expect played.partnerships_after(3) == [opening]
 }
+
+test "a milestone goes to the delivery that reaches or passes it, and not to the dots after" {
+  stored = archive_of([
+    ball(ann, bo, kit),
+    ball(ann, bo, kit, :fair(:six)),
+    ball(ann, bo, kit),
+    ball(ann, bo, kit, :wide(0)),
+    ball(ann, bo, kit, :no_ball(:off_bat(1))),
+    ball(bo, ann, kit, :fair(:off_bat(1)), :run_out(:striker)),
+    ball(ann, cy, kit, :fair(:four)),
+    ball(ann, cy, kit, wicket: :caught),
+  ])
+
+  played = try stored.innings(0)
+  for runs in 1..=6 { expect played.delivery_reaching(:team_runs(runs)) == 2 }
+  expect played.delivery_reaching(:team_runs(7)) == 4
+  expect played.delivery_reaching(:team_runs(15)) is none
+  expect played.delivery_reaching(:team_runs(Int.max_value())) is none
+  expect played.delivery_reaching(:batter_runs(ann, 7)) == 5
+  expect played.delivery_reaching(:batter_runs(ann, 8)) == 7
+  expect played.delivery_reaching(:batter_runs(cy, 1)) is none
+  expect played.delivery_reaching(:team_wickets(1)) == 6
+  expect played.delivery_reaching(:bowler_wickets(kit, 1)) == 8
+  expect played.delivery_reaching(:bowler_wickets(lee, 1)) is none
+  expect played.delivery_reaching(:partnership_runs(1, 10)) == 6
+  expect played.delivery_reaching(:partnership_runs(1, 11)) is none
+  expect played.delivery_reaching(:partnership_runs(2, 1)) == 7
+  expect played.delivery_reaching(:partnership_runs(each(3, 4, Int.max_value()), 1)) is none
+}

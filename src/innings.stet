@@ -3,12 +3,13 @@
 // Callers number its deliveries from 1, legal or not, and name a moment by how many have been
 // bowled. Inside the package a delivery's `offset` counts from 0, so the moment `bowled` covers the
 // offsets 0..bowled.
-part batters, bowlers, card, partnerships
+part batters, bowlers, card, milestones, partnerships
 
 import ./archive { Archive }
 import ./outcome { Delivery, Player, Wicket }
-import ./rota { Stint }
-import ./tally { Batting, Bowling, Overs, Score, balls_per_over }
+import ./rota { Place, Rota, Stint }
+import ./search
+import ./tally { Batting, Bowling, Overs, Score, Worth, balls_per_over }
 
 // A view of one innings, which borrows its archive.
 pub type Innings { archive: read Archive, number: Size, start: Size, pub readonly deliveries: Size }

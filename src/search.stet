@@ -15,3 +15,32 @@ pub inline fn first_passing(from: Size, to: Size, passes: fn(Size) -> Bool) -> S
 
   low
 }
+
+// Returns the first `end` at which from..end has gained `target` or more. `gain` says what a range
+// gains, which is never negative, and the whole of from..to has to reach the target.
+//
+// It only ever counts half of what's left, so the later steps are quicker than the first.
+pub inline fn first_reaching(
+  from: Size,
+  to: Size,
+  target: Int,
+  gain: fn(Size, Size) -> Int,
+) -> Size {
+  require from < to, target >= 1
+
+  var low = from, high = to, needed = target
+  while high - low > 1 {
+    decreases high - low
+
+    middle = low + (high - low) / 2
+    gained = gain(low, middle)
+    if gained >= needed {
+      high = middle
+    } else {
+      low = middle
+      needed -= gained
+    }
+  }
+
+  high
+}

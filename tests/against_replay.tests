@@ -1,6 +1,6 @@
 // Asks made-up archives every question at every ball, and compares the answers with a replay's.
 import random
-import scorecard { Delivery, Innings, Outcome, Overs, Scorebook }
+import scorecard { Delivery, Innings, Milestone, Outcome, Overs, Scorebook, Target }
 
 import ./replay
 import /sample/seasons
@@ -122,6 +122,45 @@ test "the partnerships at every ball are the replay's, and share out every run" 
       partnerships = innings.partnerships_after(bowled) else panic("none after {bowled}")
       expect partnerships == replay.partnerships(deliveries[..bowled])
       expect partnerships.sum(each => each.score.runs()) == innings.score_after(bowled)?.runs()
+    }
+  })
+}
+
+// `totals` has a total after each delivery. This tries every target up to one that's out of reach.
+fn expect_milestones(innings: Innings, totals: [Int], milestone: fn(Target) -> Milestone) {
+  for target in 1..=(totals.last() else 0) + 1 {
+    expected = totals.find_where(total => total >= target).map(offset => offset + 1)
+    expect innings.delivery_reaching(milestone(target)) == expected
+  }
+}
+
+test "every team and partnership milestone goes to the first delivery to reach it" (seed: u32) {
+  for_each_innings(seed, (innings, deliveries) => {
+    scores = List.filled_by(deliveries.size, offset => replay.score(deliveries[..offset + 1]))
+    expect_milestones(innings, scores.map(score => score.runs()), runs => :team_runs(runs))
+    expect_milestones(innings, scores.map(score => score.wickets), count => :team_wickets(count))
+
+    stands =
+      List.filled_by(deliveries.size, offset => replay.partnerships(deliveries[..offset + 1]))
+    for index in 0..(stands.last()?.size else 0) + 2 {
+      totals = stands.map(so_far => so_far.get(index)?.score.runs() else 0)
+      expect_milestones(innings, totals, runs => :partnership_runs(index + 1, runs))
+    }
+  })
+}
+
+test "every player's milestone goes to the first delivery to reach it" (seed: u32) {
+  for_each_innings(seed, (innings, deliveries) => {
+    batters = List.filled_by(deliveries.size, offset => replay.batters(deliveries[..offset + 1]))
+    for index, line in replay.batters(deliveries) {
+      totals = batters.map(so_far => so_far.get(index)?.figures.runs else 0)
+      expect_milestones(innings, totals, runs => :batter_runs(line.player, runs))
+    }
+
+    bowlers = List.filled_by(deliveries.size, offset => replay.bowlers(deliveries[..offset + 1]))
+    for index, line in replay.bowlers(deliveries) {
+      totals = bowlers.map(so_far => so_far.get(index)?.figures.wickets else 0)
+      expect_milestones(innings, totals, count => :bowler_wickets(line.player, count))
     }
   })
 }
