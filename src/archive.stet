@@ -9,6 +9,8 @@ import ./wavelet { Tree }
 // One of the different outcomes in an archive. The tree's symbols are positions in a list of these.
 internal data Kind { outcome: Outcome, worth: Worth }
 
+const kind_bytes = 144
+
 pub type Archive {
   internal kinds: List<Kind>,
   internal tree: Tree,
@@ -31,4 +33,11 @@ pub fn Archive.delivery_count(self) -> Int { @tree.size }
 // Returns the innings that `Scorebook.add_innings` gave this number, or none if there isn't one.
 pub fn Archive.innings(self, number: Int) -> Innings? {
   if 0 <= number < @innings_count() { Innings.of(self, number) } else { none }
+}
+
+// About how much memory the archive takes, leaving out what doesn't grow with it.
+pub fn Archive.byte_size(self) -> Int {
+  marks = @illegal.byte_size() + @maidens.sum(end => end.byte_size())
+  players = @batters.byte_size() + @bowlers.byte_size()
+  @tree.byte_size() + marks + players + @starts.size * 8 + @kinds.size * kind_bytes
 }
