@@ -24,12 +24,17 @@ pub inline fn first_reaching(
   from: Size,
   to: Size,
   target: Int,
-  gain: fn(Size, Size) -> Int,
+  gain: pure fn(Size, Size) -> Int,
 ) -> Size {
   require from < to, target >= 1
 
   var low = from, high = to, needed = target
   while high - low > 1 {
+    invariant from <= low < high <= to and needed >= 1
+    invariant if is_reachable(from, to, target, gain) {
+      gain(from, low) == target - needed and gain(from, high) >= target
+    }
+
     decreases high - low
 
     middle = low + (high - low) / 2
@@ -43,4 +48,11 @@ pub inline fn first_reaching(
   }
 
   high
+}
+
+// What `first_reaching` asks of its caller.
+spec fn is_reachable(from: Size, to: Size, target: Int, gain: pure fn(Size, Size) -> Int) -> Bool {
+  gain(from, to) >= target and every a in from..=to {
+    every b in a..=to { gain(from, a) + gain(a, b) == gain(from, b) }
+  }
 }

@@ -1,0 +1,33 @@
+// Laws about whole innings. This file is only here for its proofs, and users can't import it. It
+// gives the real functions a plain list, where the archive gives them counts from the tree.
+import ./outcome { Outcome }
+import ./search
+import ./tally { Batting, Score, Worth }
+
+// However many times each outcome happened, the runs credited to batters and the extras make up the
+// total, and only the fair balls count toward the overs.
+pub fn add_up(counts: [(Outcome, u32)]) -> (Score, Batting) {
+  claim result.1.runs + result.0.extras.total() == result.0.runs()
+  claim result.0.legal_balls
+    == counts.sum(((outcome, times)) => if outcome.play is :fair(_) { Int(times) } else { 0 })
+
+  var score = Score {}, batting = Batting {}
+  for (outcome, times) in counts {
+    worth = Worth.of(outcome)
+    score.add(worth.score, times)
+    batting.add(worth.batting, times)
+  }
+
+  (score, batting)
+}
+
+// `totals` has a total before the first delivery and after each one, and never falls. The delivery
+// that's found reaches or passes the target, and no earlier one does.
+pub fn find_milestone(totals: [u32], from: Size, to: Size, target: Int) -> Size {
+  require from < to < totals.size, totals.is_sorted()
+  require 1 <= target <= Int(totals[to]) - Int(totals[from])
+  claim from < result <= to and totals[result] - totals[from] >= target
+  claim every earlier in from..result { totals[earlier] - totals[from] < target }
+
+  search.first_reaching(from, to, target, (low, high) => Int(totals[high]) - Int(totals[low]))
+}
