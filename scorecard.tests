@@ -165,3 +165,19 @@ test "a milestone goes to the delivery that reaches or passes it, and not to the
   expect played.delivery_reaching(:partnership_runs(2, 1)) == 7
   expect played.delivery_reaching(:partnership_runs(each(3, 4, Int.max_value()), 1)) is none
 }
+
+test "a refusal says which delivery, and why" {
+  expect "{Refused { delivery: 7, fault: :already_out(bo) }}"
+    == "delivery 7: player 2 is already out"
+}
+
+test "an archive stays as it was when the book takes another innings" {
+  var book = Scorebook.new()
+  _ = book.add_innings([ball(ann, bo, kit, :fair(:four))])
+  earlier = book.archive()
+  _ = book.add_innings(List.filled(3, ball(cy, bo, lee, :wide(0))))
+  later = book.archive()
+  expect earlier.innings_count() == 1 and later.innings_count() == 2
+  expect (try earlier.innings(0)).card_after(1) == (try later.innings(0)).card_after(1)
+  expect (try later.innings(1)).score_after(3)?.runs() == 3
+}
