@@ -15,3 +15,18 @@
 5. Every run belongs to exactly one partnership, and a partnership ends only at a dismissal.
 6. Every delivery reads back as I recorded it, and an innings that's refused changes nothing.
 7. A commoner outcome never takes more bits than a rarer one.
+
+## Other rules
+- The runs off a no-ball that are byes or leg byes count as those, and aren't charged to the bowler.
+  All of a wide's runs are. Penalty runs are extras, and are charged to nobody.
+- A batter faces a no-ball, and doesn't face a wide or a dead ball.
+- A maiden is a whole over by one bowler that cost them nothing. Byes and leg byes don't spoil it.
+- A batter comes onto the card with the first delivery that they're at either end for. One who
+  misses a delivery without being out is shown as retired, and carries on their score on returning.
+- The delivery that takes a wicket belongs to the partnership that it ends. The next partnership is
+  listed from its first delivery.
+- An innings is refused only for a wicket that the Laws don't allow off that ball, a batter at both
+  ends, or a batter who's already out. Nothing limits its wickets or overs, or who bowls when.
+- The over changes after the sixth legal ball, even if the umpire miscounted.
+- A delivery has at most one wicket, and each of its counts of runs is at most 255.
+- A milestone's target is at least 1. Passing less is a caller's mistake, and panics.
