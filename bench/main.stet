@@ -1,78 +1,155 @@
-// Times an archive of fifty seasons of a large club, and one of five-day innings, beside a replay.
-import random
-import scorecard { Archive, Delivery, Innings, Overs, Player, Scorebook }
-import extra/timing
+// Times a club's fifty seasons: adding them, building the archive and asking it four million
+// questions. The argument `long`, `odd` or `tiny` picks a less usual archive.
+//
+// It also prints a checksum of the answers, so that two builds can be compared.
+import random { Rng }
+import scorecard { Archive, Batting, BatterLine, BowlerLine, Delivery, Innings, Score, Scorebook }
 
+import ./questions { Order, Question }
 import /sample/seasons { Style }
 
-// A random moment, with the players who were involved in its last delivery.
-data Question { innings: Int, bowled: Int, batter: Player, bowler: Player }
+data Load { innings: Size, style: Style = Style {}, questions: Size = 4_000_000, rounds: Size = 10 }
+
+// The times that one part of the load has taken, and how many calls or deliveries it covers.
+data Lap { count: Size, times: List<Duration> = [] }
+
+type Laps { parts: Map<Text, Lap> = Map() }
 
 fn main() {
-  measure("Fifty seasons of 40-over innings", 20_000, Style {})
-  measure("Innings of 400 overs", 2000, Style { overs: 400, wickets: 200 })
+  load = match Env.args() {
+    [] => Load { innings: 20_000 }
+    ["long"] => Load { innings: 2000, style: Style { overs: 400, wickets: 200 }, rounds: 3 }
+    ["odd"] => Load { innings: 20_000, style: Style { oddity: 1.0 }, rounds: 3 }
+    ["tiny"] => Load { innings: 1, style: Style { overs: 2 }, questions: 400, rounds: 20_000 }
+    else => panic("the argument can be long, odd or tiny")
+  }
+
+  var rng = random.new(1), laps = Laps {}, checksum = 0
+  recorded = List.filled_by(load.innings, _ => seasons.innings(edit rng, load.style))
+  asked = Order.all.map(order => questions.draw(edit rng, recorded, order, load.questions / 2))
+  for _ in 0..load.rounds {
+    archive = build(recorded, edit laps)
+    for order in Order.all {
+      checksum += ask(archive, order, asked[Int(order)], edit laps)
+    }
+  }
+
+  Console.print("checksum {checksum}")
+  laps.print()
+  archive = build(recorded, edit laps)
+  Console.print("{archive.delivery_count()} deliveries in {archive.byte_size()} bytes")
 }
 
-fn measure(title: Str, innings_count: Size, style: Style) {
-  var rng = random.new(1)
-  recorded = List.filled_by(innings_count, _ => seasons.innings(edit rng, style))
-
+fn build(recorded: [List<Delivery>], edit laps: Laps) -> Archive {
+  count = recorded.sum(deliveries => deliveries.size)
   started = Clock.monotonic()
   var book = Scorebook.new()
   for deliveries in recorded { _ = book.add_innings(deliveries) }
+  laps.note("add", started, count)
+
   added = Clock.monotonic()
   archive = book.archive()
-  built = Clock.monotonic()
+  laps.note("build", added, count)
+  archive
+}
 
-  count = archive.delivery_count()
-  bits = F64(archive.byte_size() * 8) / F64(count)
-  Console.print("{title}: {count.with_commas()} deliveries, in {bits.to_fixed(2)} bits each")
-  Console.print("Added in {(added - started).ms()} ms, and built in {(built - added).ms()} ms")
+// Two fifths of the questions are for the score, and a fifth each for a batter and a bowler.
+fn ask(archive: Archive, order: Order, all: [Question], edit laps: Laps) -> Int {
+  n = all.size / 20
+  var sum = laps.time("{order} score", archive, all[..8 * n], (innings, q) => {
+    score_sum(try innings.score_after(q.bowled))
+  })
 
-  questions = timing.inputs(List.filled_by(1 << 16, _ => {
-    innings = rng.below(innings_count)
-    bowled = 1 + rng.below(recorded[innings].size)
-    last = recorded[innings][bowled - 1]
-    Question { innings, bowled, batter: last.striker, bowler: last.bowler }
-  }))
+  sum += laps.time("{order} batter", archive, all[8 * n..12 * n], (innings, q) => {
+    batter_sum(try innings.batter_after(q.batter, q.bowled))
+  })
 
-  report = timing.run(timing.Options { rounds: 10 }, (edit bench) => {
-    bench.time("runs, by replay", questions, q => replayed_runs(recorded[q.innings][..q.bowled]))
-    bench.time("score", questions, q => find(archive, q).score_after(q.bowled))
-    bench.time("delivery", questions, q => find(archive, q).delivery(q.bowled))
-    bench.time("ball by over", questions, q => find(archive, q).delivery_at(Overs.of(q.bowled)))
-    bench.time("batter", questions, q => find(archive, q).batter_after(q.batter, q.bowled))
-    bench.time("bowler", questions, q => find(archive, q).bowler_after(q.bowler, q.bowled))
-    bench.time("card", questions, q => find(archive, q).card_after(q.bowled))
-    bench.time("partnerships", questions, q => find(archive, q).partnerships_after(q.bowled))
-    bench.time("team's 100", questions, q => find(archive, q).delivery_reaching(:team_runs(100)))
-    bench.time("batter's 20", questions, q => {
-      find(archive, q).delivery_reaching(:batter_runs(q.batter, 20))
+  sum += laps.time("{order} bowler", archive, all[12 * n..16 * n], (innings, q) => {
+    bowler_sum(try innings.bowler_after(q.bowler, q.bowled))
+  })
+
+  sum += laps.time("{order} card", archive, all.chunk(16, n), (innings, q) => {
+    card = try innings.card_after(q.bowled)
+    score_sum(card.score) + card.batters.sum(batter_sum) + card.bowlers.sum(bowler_sum)
+  })
+
+  sum += laps.time("{order} partnerships", archive, all.chunk(17, n), (innings, q) => {
+    (try innings.partnerships_after(q.bowled)).sum(each => {
+      shares = each.shares.sum(share => share.player + batting_sum(share.figures))
+      each.last_delivery + score_sum(each.score) + shares
     })
   })
 
-  Console.print(report.text())
+  sum += laps.time("{order} milestone", archive, all.chunk(18, n), (innings, q) => {
+    innings.delivery_reaching(q.milestone())
+  })
+
+  sum + laps.time("{order} delivery at an over", archive, all.chunk(19, n), (innings, q) => {
+    number = try innings.delivery_at(q.overs())
+    delivery = try innings.delivery(number)
+    number
+      + delivery.striker
+      + delivery.non_striker
+      + delivery.bowler
+      + Int(delivery.outcome.wicket is none)
+  })
 }
 
-fn find(archive: Archive, question: Question) -> Innings {
-  archive.innings(question.innings) else panic("questions are about innings that were added")
+fn score_sum(score: Score) -> Int { score.runs() + score.wickets + score.legal_balls }
+
+fn batting_sum(figures: Batting) -> Int {
+  figures.runs + figures.balls + figures.fours + figures.sixes
 }
 
-fn replayed_runs(deliveries: [Delivery]) -> Int {
-  deliveries.sum(
-    delivery => Int(delivery.outcome.penalty) + match delivery.outcome.play {
-      :fair(runs) => runs_in(runs)
-      :no_ball(runs) => 1 + runs_in(runs)
-      :wide(runs) => 1 + Int(runs)
-      :dead_ball => 0
-    }
-  )
+fn batter_sum(line: BatterLine) -> Int { batting_sum(line.figures) + Int(line.standing is :out(_)) }
+
+fn bowler_sum(line: BowlerLine) -> Int {
+  figures = line.figures
+  illegal = figures.wides + figures.no_balls
+  figures.legal_balls + figures.runs + figures.wickets + illegal + line.maidens
 }
 
-fn runs_in(runs: scorecard.Runs) -> Int {
-  match runs {
-    :off_bat(count) | :byes(count) | :leg_byes(count) => count
-    :four => 4
-    :six => 6
+// Asks each question, and returns the sum of the answers.
+fn Laps.time(
+  edit self,
+  name: Str,
+  archive: Archive,
+  batch: [Question],
+  answer: fn(Innings, Question) -> Int?,
+) -> Int {
+  started = Clock.monotonic()
+  var sum = 0
+  for question in batch {
+    innings = archive.innings(question.innings) else panic("that innings was added")
+    sum += answer(innings, question) else -1
   }
+
+  @note(name, started, batch.size)
+  sum
+}
+
+fn Laps.note(edit self, name: Str, started: MonotonicTime, count: Size) {
+  taken = Clock.monotonic() - started
+  @parts.get_or_insert(name, Lap { count }).times.push(taken)
+}
+
+// The best time is the steadier one, but only the mean can show less than a microsecond.
+fn Laps.print(self) {
+  var best_round = 0.0, mean_round = 0.0
+  Console.print("{"ns each".pad_end(32)}       best       mean")
+  for name, lap in @parts {
+    best = (lap.times.min() else 0s).float_seconds()
+    mean = lap.times.sum(time => time.float_seconds()) / F64(lap.times.size)
+    print_row(name, best * 1e9 / F64(lap.count), mean * 1e9 / F64(lap.count))
+    best_round += best
+    mean_round += mean
+  }
+
+  print_row("a whole round, in microseconds", best_round * 1e6, mean_round * 1e6)
+}
+
+fn print_row(name: Str, best: F64, mean: F64) {
+  Console.print(
+    "{name.pad_end(32)}{best.to_fixed(1).pad_start(11)}{mean.to_fixed(1).pad_start(11)}"
+  )
 }

@@ -7,8 +7,8 @@ import scorecard { Batter, Delivery, Outcome, Player, Runs, Wicket }
 pub data Style { overs: Int = 40, wickets: Int = 10, oddity: F64 = 0.001 }
 
 pub fn innings(edit rng: Rng, style: Style = Style {}) -> List<Delivery> {
-  first_batter = u32(rng.below(1000))
-  first_bowler = u32(rng.below(1000))
+  first_batter = u32(rng.below(3000))
+  first_bowler = u32(rng.below(3000))
   var striker = first_batter, non_striker = first_batter + 1, next_batter = first_batter + 2
   var bowler = first_bowler, other_bowler = first_bowler + 1, hurt = List<Player>()
   var deliveries = List<Delivery>(), legal_balls = 0, wickets = 0
