@@ -1,0 +1,195 @@
+// Writes the tree's bits, a segment at a time.
+part of segments
+
+// A plan of any size, with what it takes to write a segment. For each fork, `members` has a bit for
+// each leaf's lane that's below it, and `ones` has those on its side 1.
+type Recipe {
+  leaves: Size = 1,
+  symbols: [Symbol; segment_size] = [0; segment_size],
+  sources: [u8; segment_size] = [0; segment_size],
+  members: [u16; segment_size] = [0; segment_size],
+  ones: [u16; segment_size] = [0; segment_size],
+}
+
+pub type Draft {
+  shape: Shape,
+  // Reading the leaves from side 0 to side 1, where each symbol's is and each fork's side 1 starts.
+  leaf_places: List<Size>,
+  fork_splits: List<Size>,
+  // The plan for each set of common symbols, which is given as a bit for each.
+  plan_numbers: Map<u64, u16> = Map(),
+  recipes: List<Recipe> = [Recipe {}],
+  // Each symbol's lane, in the segment that's being written.
+  lanes: List<u8>,
+  pub readonly tree: Tree = Tree { plans: [Recipe {}.plan()], spills: [] },
+}
+
+// `counts` says how often each symbol will occur.
+pub fn Draft.new(counts: [Size]) -> Draft {
+  shape = Shape.of(counts)
+  var leaf_places = List.filled(counts.size, Size(0))
+  var fork_starts = List.filled(shape.forks.size, Size(0))
+  for fork, sides in reverse shape.forks {
+    var place = fork_starts[fork]
+    for branch in sides {
+      match branch.link {
+        :leaf(symbol) => leaf_places[symbol] = place
+        :fork(below) => fork_starts[below] = place
+      }
+
+      place += branch.leaves
+    }
+  }
+
+  fork_splits =
+    List.filled_by(shape.forks.size, fork => Size(fork_starts[fork] + shape.forks[fork][0].leaves))
+  Draft { shape, leaf_places, fork_splits, lanes: List.filled(counts.size, u8(0)) }
+}
+
+// Returns the segment for these symbols, and their flags in leaf order. `flags` holds two rows of
+// them, in its low and its high 16 bits.
+pub simd fn Draft.add(edit self, symbols: [Symbol; segment_size], flags: u32) -> (Segment, u32) {
+  number = @plan_for(symbols)
+  if number != 0 {
+    written = write(@recipes[number], symbols, flags, edit @lanes)
+    if written.in_one_word() is some(bits) { return ((bits << 16) | number, written.flags) }
+  }
+
+  @spill(symbols, flags)
+}
+
+simd fn Draft.spill(edit self, symbols: [Symbol; segment_size], flags: u32) -> (Segment, u32) {
+  hint.no_inline()
+  recipe = @recipe_for(symbols)
+  written = write(recipe, symbols, flags, edit @lanes)
+  first = @tree.spills.size
+  @tree.spills.push(Spill { symbol: recipe.symbols[0], bits: 0, source: u8(recipe.leaves - 1) })
+  for fork in 0..recipe.leaves - 1 {
+    symbol = recipe.symbols[fork + 1]
+    @tree.spills.push(Spill { symbol, bits: written.bits[fork], source: recipe.sources[fork] })
+  }
+
+  (u64(first) << 16, written.flags)
+}
+
+// The number of the plan for these symbols, or 0 if they can't have one.
+inline fn Draft.plan_for(edit self, symbols: [Symbol; segment_size]) -> u16 {
+  var present = u64(0), combined: Symbol = 0
+  for k in 0..segment_size {
+    present |= u64(1) << Int(symbols[k] % common_symbols)
+    combined |= symbols[k]
+  }
+
+  if combined >= common_symbols { return 0 }
+  @plan_numbers.get(present) else @add_plan(symbols, present)
+}
+
+fn Draft.add_plan(edit self, symbols: [Symbol; segment_size], present: u64) -> u16 {
+  hint.no_inline()
+  if present.count_ones() > planned_leaves { return 0 }
+  number = u16.of(@recipes.size) else return 0
+  recipe = @recipe_for(symbols)
+  @tree.plans.push(recipe.plan())
+  @recipes.push(recipe)
+  @plan_numbers[present] = number
+  number
+}
+
+fn Recipe.plan(self) -> Plan {
+  var plan = Plan { symbols: [0; planned_leaves], shifts: [0; planned_leaves - 1] }
+  for lane in 0..planned_leaves { plan.symbols[lane] = u8(@symbols[lane]) }
+  for fork in 0..planned_leaves - 1 { plan.shifts[fork] = 8 * @sources[fork] }
+  plan
+}
+
+// A branch of the whole tree, and the range of a segment's sorted symbols that's below it.
+type Reached { link: Link, from: Size, to: Size }
+
+// Takes the symbols down the tree together, and keeps the forks at which they part.
+fn Draft.recipe_for(self, symbols: [Symbol; segment_size]) -> Recipe {
+  var sorted = symbols
+  sorted.sort_by(symbol => @leaf_places[symbol])
+  var recipe = Recipe {}, lane = 0
+  var reached = [Reached { link: @shape.root, from: 0, to: segment_size }; segment_size]
+  while lane < recipe.leaves {
+    var branch = copy reached[lane]
+    while sorted[branch.from] != sorted[branch.to - 1] {
+      :fork(fork) = branch.link else panic("different symbols have different leaves")
+      [zero, one] = @shape.forks[fork]
+      var middle = branch.from
+      while middle < branch.to and @leaf_places[sorted[middle]] < @fork_splits[fork] { middle += 1 }
+      if branch.from < middle < branch.to {
+        reached[recipe.leaves] = Reached { link: one.link, from: middle, to: branch.to }
+        recipe.sources[recipe.leaves - 1] = u8(lane)
+        recipe.leaves += 1
+        branch.to = middle
+      }
+
+      branch.link = if middle == branch.from { one.link } else { zero.link }
+    }
+
+    recipe.symbols[lane] = sorted[branch.from]
+    lane += 1
+  }
+
+  recipe.find_members()
+  recipe
+}
+
+// Undoes the forks, the last one first, to gather the leaves that are below each.
+fn Recipe.find_members(edit self) {
+  var below = [u16(0); segment_size]
+  for lane in 0..segment_size { below[lane] = u16(1) << lane }
+  for fork in reverse 0..@leaves - 1 {
+    @ones[fork] = below[fork + 1]
+    below[@sources[fork]] |= @ones[fork]
+    @members[fork] = below[@sources[fork]]
+  }
+}
+
+// Each fork's bits and how many it has, and the flags in leaf order.
+type Written { bits: [u16; segment_size], sizes: [u16; segment_size], flags: u32 }
+
+// All the forks take each item at once, as one vector. The last item goes in first, and is shifted
+// up by the others.
+inline fn write(
+  recipe: Recipe,
+  symbols: [Symbol; segment_size],
+  flags: u32,
+  edit lanes: [u8],
+) -> Written {
+  for lane in 0..recipe.leaves { lanes[recipe.symbols[lane]] = u8(lane) }
+
+  // An item's place in leaf order is how many items have a smaller key.
+  var keys = [u16(0); segment_size], places = [u16(0); segment_size]
+  for item in 0..segment_size { keys[item] = (u16(lanes[symbols[item]]) << 4) | u16(item) }
+
+  var bits = [u16(0); segment_size], sizes = [u16(0); segment_size]
+  members = recipe.members
+  ones = recipe.ones
+  for item in reverse 0..segment_size {
+    key = keys[item]
+    leaf = u16(1) << Int(key >> 4)
+    for k in 0..segment_size {
+      passes = (members[k] & leaf) != 0
+      bits[k] = (if passes { bits[k] <<% 1 } else { bits[k] }) | min(ones[k] & leaf, 1)
+      sizes[k] +%= u16(passes)
+      places[k] +%= u16(key < keys[k])
+    }
+  }
+
+  var sorted_flags = u32(0)
+  for k in 0..segment_size {
+    sorted_flags |= ((flags >> k) & 0x1_0001) << Int(places[k] & 15)
+  }
+
+  Written { bits, sizes, flags: sorted_flags }
+}
+
+inline fn Written.in_one_word(self) -> u64? {
+  var size = 0, word = u64(0)
+  for fork in 0..planned_leaves - 1 { size += @sizes[fork] }
+  if size > word_bits { return none }
+  for fork in reverse 0..planned_leaves - 1 { word = (word << Int(@sizes[fork])) | @bits[fork] }
+  word
+}
