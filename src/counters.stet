@@ -1,0 +1,122 @@
+// Figures as rows of numbers, and rows packed into one word, so that one addition adds them all.
+import ./tally { Batting, Bowling, Extras, Score, Worth }
+
+// Two batters are in at a time, and two bowlers are on, and each of them has a place.
+pub type Place = Int where 0 <= it <= 1
+
+// Whose figures a row holds, and how many it has. `column` is where they start among a block's
+// totals, which leave room after each ledger for a whole word to be read.
+pub table Role | width: Size | column: Size {
+  bowling      | 6           | 0
+  batting      | 4           | 12
+  team         | 8           | 20
+}
+
+pub const columns = 28
+
+// Running totals from the start of an innings: the team's, or those of everyone who has had a
+// place.
+pub data Ledger { role: Role, place: Place = 0 }
+
+pub const team = Ledger { role: :team }
+
+pub inline fn Ledger.column(self) -> Size { @role.column + @place * @role.width }
+
+// Visits the ledgers in the order of their columns.
+pub inline fn each_ledger(visit: fn(Ledger)) {
+  visit(Ledger { role: :bowling, place: 0 })
+  visit(Ledger { role: :bowling, place: 1 })
+  visit(Ledger { role: :batting, place: 0 })
+  visit(Ledger { role: :batting, place: 1 })
+  visit(team)
+}
+
+// Figures past the role's width are 0.
+pub type Row = [Int; 8]
+
+// A position in a row.
+pub type Figure = Int where 0 <= it < 8
+
+pub const zeros: Row = [0; 8]
+
+// A bowler's row has their maidens too, which don't come from any one outcome.
+pub const maidens_index = 5
+
+pub fn row_of(worth: Worth, role: Role) -> Row {
+  Worth { score, batting, bowling } = worth
+  Extras { wides, no_balls, byes, leg_byes, penalties } = score.extras
+  match role {
+    :team => [
+      score.off_bat,
+      wides,
+      no_balls,
+      byes,
+      leg_byes,
+      penalties,
+      score.wickets,
+      score.legal_balls,
+    ]
+    :batting => [batting.runs, batting.balls, batting.fours, batting.sixes, 0, 0, 0, 0]
+    :bowling => [
+      bowling.legal_balls,
+      bowling.runs,
+      bowling.wickets,
+      bowling.wides,
+      bowling.no_balls,
+      0,
+      0,
+      0,
+    ]
+  }
+}
+
+pub inline fn score_of(row: Row) -> Score {
+  [off_bat, wides, no_balls, byes, leg_byes, penalties, wickets, legal_balls] = row
+  Score {
+    off_bat,
+    extras: Extras { wides, no_balls, byes, leg_byes, penalties },
+    wickets,
+    legal_balls,
+  }
+}
+
+pub inline fn batting_of(row: Row) -> Batting {
+  Batting { runs: row[0], balls: row[1], fours: row[2], sixes: row[3] }
+}
+
+pub inline fn bowling_of(row: Row) -> Bowling {
+  Bowling { legal_balls: row[0], runs: row[1], wickets: row[2], wides: row[3], no_balls: row[4] }
+}
+
+pub inline fn row_by(figure: fn(Figure) -> Int) -> Row {
+  [figure(0), figure(1), figure(2), figure(3), figure(4), figure(5), figure(6), figure(7)]
+}
+
+pub inline fn plus(a: Row, b: Row) -> Row { row_by(k => a[k] + b[k]) }
+
+pub inline fn minus(a: Row, b: Row) -> Row { row_by(k => a[k] - b[k]) }
+
+// A row as the digits of a number in base 256, modulo 2^64. Adding or subtracting counters, with
+// wrapping, does the same to their rows. A figure may carry into the next or go negative on the
+// way, and the result still unpacks exactly if its own figures are all from 0 to 255.
+pub type Counters = u64
+
+pub inline fn pack(row: Row) -> Counters {
+  var counters = u64(0)
+  for k in 0..8 { counters +%= u64.wrap(row[k]) <<% (8 * k) }
+  counters
+}
+
+// Nothing carries downward, so whatever is in the bytes past the role's width does no harm.
+pub inline fn unpack(counters: Counters, role: Role) -> Row {
+  row_by(k => if k < role.width { Int((counters >> (8 * k)) & 255) } else { 0 })
+}
+
+pub inline fn fits(row: Row) -> Bool {
+  0 <= (row[0] | row[1] | row[2] | row[3] | row[4] | row[5] | row[6] | row[7]) <= 255
+}
+
+// Whether the sum of two rows that fit still does.
+pub inline fn sum_fits(a: Counters, b: Counters) -> Bool {
+  (((a & b) | ((a | b) & ~(a +% b))) & 0x8080_8080_8080_8080) == 0
+}
