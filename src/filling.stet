@@ -1,0 +1,206 @@
+// Gathers deliveries, and makes blocks of them once the tree's shape can be chosen.
+part of blocks
+
+// The symbol that fills out an innings' last block. It's worth nothing.
+const blank: Symbol = 0
+
+// In a page, this stands for the next of `Draft.large_symbols`.
+const escape = 255
+
+// A block as it's recorded. Each mask has a bit for each delivery, in the order they were bowled.
+pub data Page {
+  symbols: [u8; block_size] = [0; block_size],
+  on_strike: u32 = 0,
+  ends: u32 = 0,
+  legal: u32 = 0,
+  maidens: u32 = 0,
+}
+
+pub type Draft {
+  outcomes: List<Outcome> = [Outcome { play: :dead_ball }],
+  pages: List<Page> = [],
+  large_symbols: List<Symbol> = [],
+  // How many pages there were when each innings ended.
+  innings_ends: List<Size> = [],
+}
+
+pub fn Draft.new() -> Draft { Draft {} }
+
+pub fn Draft.new_symbol(edit self, outcome: Outcome) -> Symbol {
+  @outcomes.push(outcome)
+  u32(@outcomes.size - 1)
+}
+
+// Returns what a page holds for the next delivery's symbol.
+pub inline fn Draft.byte_for(edit self, symbol: Symbol) -> u8 {
+  if symbol < escape { return u8(symbol) }
+  @large_symbols.push(symbol)
+  escape
+}
+
+pub fn Draft.add(edit self, page: Page) { @pages.push(page) }
+
+// An innings has to end with at least one blank, so that its last moment is in a block.
+pub fn Draft.end_innings(edit self) { @innings_ends.push(@pages.size) }
+
+// The moment at which the next page will start.
+pub fn Draft.next_moment(self) -> Size { @pages.size * block_size }
+
+pub simd fn Draft.finish(self) -> Blocks {
+  // The tree wants the commonest symbols numbered first.
+  counts = @symbol_counts()
+  order = counts.sorted_indexes((a, b) => a > b)
+  var renumbered = List.filled(order.size, blank)
+  for rank, symbol in order { renumbered[symbol] = u32(rank) }
+
+  var tree = segments.Draft.new(order.map(symbol => counts[symbol]))
+  var blocks = List<Block>(), escapes = 0
+  blocks.reserve_exact(@pages.size)
+  for page in @pages {
+    var halves = [[blank; segment_size]; 2]
+    for k in 0..segment_size {
+      halves[0][segment_size - 1 - k] = renumbered[@symbol_for(page.symbols[k], edit escapes)]
+    }
+
+    for k in 0..segment_size {
+      halves[1][k] = renumbered[@symbol_for(page.symbols[segment_size + k], edit escapes)]
+    }
+
+    blocks.push(plant(edit tree, page, halves))
+  }
+
+  outcomes = order.map(symbol => @outcomes[symbol])
+  weights = [
+    weights_for(outcomes, :bowling),
+    weights_for(outcomes, :batting),
+    weights_for(outcomes, :team),
+  ]
+  var built = Blocks { blocks, tree: tree.tree, weights, anchors: [Anchor {}], outcomes }
+  built.add_totals(@innings_ends)
+  built
+}
+
+inline fn Draft.symbol_for(self, byte: u8, edit escapes: Int) -> Symbol {
+  if byte != escape { return byte }
+  escapes += 1
+  @large_symbols[escapes - 1]
+}
+
+fn Draft.symbol_counts(self) -> List<Size> {
+  // With one table, each dot ball would wait for the last one to be counted.
+  var tables = [[0; 256]; 4]
+  for page in @pages {
+    for k in 0..block_size { tables[k % 4][page.symbols[k]] += 1 }
+  }
+
+  var counts = List.filled(@outcomes.size, Size(0))
+  for symbol in 0..min(counts.size, escape) { counts[symbol] = tables.sum(table => table[symbol]) }
+  for symbol in @large_symbols { counts[symbol] += 1 }
+  counts
+}
+
+// Makes a block, all but its totals.
+inline fn plant(
+  edit tree: segments.Draft,
+  page: Page,
+  halves: [[Symbol; segment_size]; 2],
+) -> Block {
+  (first, first_turns) =
+    tree.add(halves[0], ((page.on_strike <<% 16) | (page.ends & 0xffff)).reverse_bits())
+  (second, second_turns) = tree.add(halves[1], (page.on_strike >> 16) | (page.ends & 0xffff_0000))
+  Block {
+    halves: [first, second],
+    turns: [first_turns, second_turns],
+    marks: ~page.legal | (page.maidens & page.ends),
+    maidens: page.maidens,
+    anchor: 0,
+    totals: [0; columns],
+  }
+}
+
+fn weights_by(outcomes: [Outcome], weight: fn(Worth) -> u64) -> Weights {
+  var weights = outcomes.map(outcome => weight(Worth.of(outcome)))
+  weights.grow_to(common_symbols, 0)
+  weights
+}
+
+fn weights_for(outcomes: [Outcome], role: Role) -> Weights {
+  weights_by(outcomes, worth => pack(counters.row_of(worth, role)))
+}
+
+// Every ledger's counters, by role and place.
+type Running = [[Counters; 2]; 3]
+
+const nothing: Running = [[0; 2]; 3]
+
+simd fn Blocks.add_totals(edit self, innings_ends: [Size]) {
+  // No figure gains more from a delivery than this.
+  ceilings = weights_by(@outcomes, worth => u64(max(worth.score.runs(), 1)))
+  var first = 0
+  for end in innings_ends {
+    @add_innings_totals(first, end, ceilings)
+    first = end
+  }
+}
+
+inline fn Blocks.add_innings_totals(edit self, first: Size, end: Size, ceilings: Weights) {
+  var anchor = u32(0), since_anchor = nothing
+  for index in first..end {
+    (to_middle, to_end, is_heavy) = @gains_in(@blocks[index], ceilings)
+    var can_share = not is_heavy and not @anchors[anchor].is_heavy
+    each_ledger(ledger => {
+      (role, place) = (Int(ledger.role), ledger.place)
+      can_share &= counters.sum_fits(since_anchor[role][place], to_end[role][place])
+    })
+
+    if not can_share {
+      anchor = u32(@anchors.size)
+      start = if index == first {
+        Anchor {}
+      } else {
+        @anchor_after(@blocks[index - 1], since_anchor)
+      }
+
+      @anchors.push(Anchor { ..start, is_heavy })
+      since_anchor = nothing
+    }
+
+    @blocks[index].anchor = anchor
+    each_ledger(ledger => {
+      (role, place) = (Int(ledger.role), ledger.place)
+      start = counters_in(@anchors[anchor].totals, ledger) +% since_anchor[role][place]
+
+      // What this writes past the ledger's width, the next one writes over.
+      @blocks[index].totals.store_le64(ledger.column(), start +% to_middle[role][place])
+      since_anchor[role][place] +%= to_end[role][place]
+    })
+  }
+}
+
+// What a block has gained by its middle and by its end, and whether it's heavy.
+inline fn Blocks.gains_in(self, block: Block, ceilings: Weights) -> (Running, Running, Bool) {
+  first = @tree.prefix(block.halves[0], segment_size)
+  second = @tree.prefix(block.halves[1], segment_size)
+  var to_middle = nothing, to_end = nothing
+  each_ledger(ledger => {
+    (role, place) = (Int(ledger.role), ledger.place)
+    to_middle[role][place] = @gain(block, 0, first, 0xffff, ledger)
+    to_end[role][place] = to_middle[role][place] +% @gain(block, 1, second, 0xffff_0000, ledger)
+  })
+
+  (to_middle, to_end, @tree.sum(first, ceilings) + @tree.sum(second, ceilings) > 255)
+}
+
+// The exact totals at the end of a block, given what's been gained since its own anchor.
+fn Blocks.anchor_after(self, block: Block, since_anchor: Running) -> Anchor {
+  var anchor = Anchor {}
+  each_ledger(ledger => {
+    packed = counters_in(@anchors[block.anchor].totals, ledger)
+      +% since_anchor[Int(ledger.role)][ledger.place]
+    row = @anchored_row(block, block_size, ledger, packed)
+    for k in 0..ledger.role.width { anchor.figures[ledger.column() + k] = row[k] }
+    anchor.totals.store_le64(ledger.column(), packed)
+  })
+
+  anchor
+}
