@@ -25,19 +25,16 @@ pub fn Innings.batter_after(self, player: Player, bowled: Int) -> BatterLine? {
 }
 
 fn Innings.add_stay(self, edit line: BatterLine, stint: Stint, bowled: Size) {
-  @archive.tree.each_symbol(@start + stint.from, @start + stint.to, (symbol, first, end) => {
-    faced = @archive.batters.turns_in(stint.place, first, end)
-    line.figures.add(@archive.kinds[symbol].worth.batting, faced)
-  })
-
+  ledger = Ledger { role: :batting, place: stint.place }
+  line.figures.add(batting_of(@row_in(ledger, stint.from, stint.to)), 1)
   line.standing = @standing_after(stint, bowled)
 }
 
 // A batter who's out never bats again, so a dismissal can only be on a stay's last delivery.
 fn Innings.standing_after(self, stint: Stint, bowled: Size) -> Standing {
-  (symbol, position) = @archive.tree.get(@start + stint.to - 1)
-  if @archive.kinds[symbol].outcome.wicket is some(wicket) {
-    was_on_strike = @archive.batters.turn_at(position) == stint.place
+  last = @archive.blocks.entry(@start + stint.to - 1)
+  if last.outcome.wicket is some(wicket) {
+    was_on_strike = last.on_strike == stint.place
     if was_on_strike == (wicket.victim() is :striker) {
       return :out(Dismissal { wicket, delivery: stint.to })
     }

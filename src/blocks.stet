@@ -4,7 +4,7 @@
 // A block is 64 bytes, and has all that's needed to give the figures at any of its moments: two
 // segments of the tree, the marks, and the running totals at its middle. Counting goes outward from
 // there, so the first segment is stored backward, and what's counted in it is subtracted.
-part filling
+part filling, legal_balls
 
 import hint
 
@@ -14,6 +14,7 @@ import ./counters {
 }
 import ./huffman { Symbol }
 import ./outcome { Outcome }
+import ./search
 import ./segments { Position, Prefix, Segment, Tree, Weights, common_symbols, segment_size }
 import ./tally { Worth }
 

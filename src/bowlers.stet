@@ -19,11 +19,7 @@ pub fn Innings.bowler_after(self, player: Player, bowled: Int) -> BowlerLine? {
 }
 
 fn Innings.add_spell(self, edit line: BowlerLine, stint: Stint) {
-  @archive.tree.each_symbol(@start + stint.from, @start + stint.to, (symbol, first, end) => {
-    times = @archive.bowlers.turns_in(stint.place, first, end)
-    line.figures.add(@archive.kinds[symbol].worth.bowling, times)
-  })
-
-  maidens = @archive.maidens[stint.place].row(@number)
-  line.maidens += maidens.count_before(stint.to) - maidens.count_before(stint.from)
+  row = @row_in(Ledger { role: :bowling, place: stint.place }, stint.from, stint.to)
+  line.figures.add(bowling_of(row), 1)
+  line.maidens += row[counters.maidens_index]
 }

@@ -17,10 +17,10 @@ pub fn Innings.delivery_reaching(self, milestone: Milestone) -> Int? {
     :team_runs(runs) => @reaching_runs(0, @deliveries, runs)
     :team_wickets(wickets) => @fall_of_wicket(wickets)
     :batter_runs(player, runs) => {
-      @player_reaching(@archive.batters, player, runs, worth => worth.batting.runs)
+      @player_reaching(@archive.batters, :batting, player, runs, row => batting_of(row).runs)
     }
     :bowler_wickets(player, wickets) => {
-      @player_reaching(@archive.bowlers, player, wickets, worth => worth.bowling.wickets)
+      @player_reaching(@archive.bowlers, :bowling, player, wickets, row => bowling_of(row).wickets)
     }
     :partnership_runs(for_wicket, runs) => {
       from = if for_wicket == 1 { 0 } else { try @fall_of_wicket(for_wicket - 1) }
@@ -30,11 +30,11 @@ pub fn Innings.delivery_reaching(self, milestone: Milestone) -> Int? {
 }
 
 fn Innings.reaching_runs(self, from: Size, to: Size, runs: Target) -> Size? {
-  @team_reaching(from, to, runs, worth => worth.score.runs())
+  @team_reaching(from, to, runs, row => score_of(row).runs())
 }
 
 fn Innings.fall_of_wicket(self, wicket: Target) -> Size? {
-  @team_reaching(0, @deliveries, wicket, worth => worth.score.wickets)
+  @team_reaching(0, @deliveries, wicket, row => score_of(row).wickets)
 }
 
 fn Innings.team_reaching(
@@ -42,58 +42,35 @@ fn Innings.team_reaching(
   from: Size,
   to: Size,
   target: Target,
-  measure: fn(Worth) -> Int,
+  measure: fn(Row) -> Int,
 ) -> Size? {
-  if @team_gain(from, to, measure) < target { return none }
-  search.first_reaching(from, to, target, (low, high) => @team_gain(low, high, measure))
-}
-
-fn Innings.team_gain(self, from: Size, to: Size, measure: fn(Worth) -> Int) -> Int {
-  var gain = 0
-  @archive.tree.each_symbol(@start + from, @start + to, (symbol, first, end) => {
-    gain += measure(@archive.kinds[symbol].worth) * (end - first)
-  })
-
-  gain
+  if measure(@row_in(team, from, to)) < target { return none }
+  search.first_reaching(from, to, target, (low, high) => measure(@row_in(team, low, high)))
 }
 
 // Adds up a player's stints until one reaches the target, and then searches that one.
 fn Innings.player_reaching(
   self,
   players: Rota,
+  role: Role,
   player: Player,
   target: Target,
-  measure: fn(Worth) -> Int,
+  measure: fn(Row) -> Int,
 ) -> Size? {
   var needed: Int = target, found: Size? = none
   players.each_stint(@number, @deliveries, stint => {
     if stint.player != player or found is not none { return }
-    gain = @place_gain(players, stint.place, stint.from, stint.to, measure)
+    ledger = Ledger { role, place: stint.place }
+    gain = measure(@row_in(ledger, stint.from, stint.to))
     if gain < needed {
       needed -= gain
       return
     }
 
     found = search.first_reaching(stint.from, stint.to, needed, (low, high) => {
-      @place_gain(players, stint.place, low, high, measure)
+      measure(@row_in(ledger, low, high))
     })
   })
 
   found
-}
-
-fn Innings.place_gain(
-  self,
-  players: Rota,
-  place: Place,
-  from: Size,
-  to: Size,
-  measure: fn(Worth) -> Int,
-) -> Int {
-  var gain = 0
-  @archive.tree.each_symbol(@start + from, @start + to, (symbol, first, end) => {
-    gain += measure(@archive.kinds[symbol].worth) * players.turns_in(place, first, end)
-  })
-
-  gain
 }

@@ -35,21 +35,14 @@ pub fn Innings.partnerships_after(self, bowled: Int) -> List<Partnership>? {
 }
 
 fn Innings.add_pair(self, edit partnership: Partnership, pair: [Stint; 2], from: Size, to: Size) {
-  var by_place = [Batting {}, Batting {}]
-  @archive.tree.each_symbol(@start + from, @start + to, (symbol, first, end) => {
-    worth = @archive.kinds[symbol].worth
-    partnership.score.add(worth.score, end - first)
-    faced = @archive.batters.turns_in(1, first, end)
-    by_place[1].add(worth.batting, faced)
-    by_place[0].add(worth.batting, end - first - faced)
-  })
-
+  partnership.score.add(score_of(@row_in(team, from, to)), 1)
   partnership.last_delivery = to
   for stint in pair {
+    figures = batting_of(@row_in(Ledger { role: :batting, place: stint.place }, from, to))
     if edit partnership.shares.last_where(each => each.player == stint.player) is some(share) {
-      share.figures.add(by_place[stint.place], 1)
+      share.figures.add(figures, 1)
     } else {
-      partnership.shares.push(Share { player: stint.player, figures: by_place[stint.place] })
+      partnership.shares.push(Share { player: stint.player, figures })
     }
   }
 }

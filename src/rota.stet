@@ -3,17 +3,10 @@
 // Both are done by two players at a time, who take turns. So a rota has two places, and a player
 // keeps one until they're replaced. A mark records each replacement, and one bit for each delivery
 // says whose turn it was. Changing the strike, or the end after an over, needs no mark.
-//
-// Those bits are stored in the tree's leaf order. The range that the tree finds for an outcome is
-// then also a range of them, and counting its ones splits that outcome between the two players.
-import ./bits { Bits }
-import ./huffman { Symbol }
+import ./counters { Place }
 import ./marks { Marks }
 import ./outcome { Player }
 import ./packed { Packed }
-import ./wavelet { Tree }
-
-pub type Place = Int where 0 <= it <= 1
 
 // An unbroken time in one place, over the offsets from..to: a batter's stay, or a bowler's spell.
 pub data Stint { player: Player, place: Place, from: Size, to: Size } where from < to
@@ -21,10 +14,9 @@ pub data Stint { player: Player, place: Place, from: Size, to: Size } where from
 // `players` has the player who arrived at each mark.
 type Arrivals { marks: Marks, players: Packed }
 
-pub type Rota { turns: Bits, arrivals: [Arrivals; 2] }
+pub type Rota { arrivals: [Arrivals; 2] }
 
 pub type Draft {
-  turns: List<Bool> = [],
   marks: [marks.Draft; 2] = [marks.Draft(), marks.Draft()],
   players: [List<Size>; 2] = [[], []],
   pub readonly holders: [Player?; 2] = [none, none],
@@ -40,18 +32,12 @@ pub fn Draft.seat(edit self, offset: Size, place: Place, player: Player) {
   @players[place].push(player)
 }
 
-// Call this once for every delivery.
-pub fn Draft.take_turn(edit self, place: Place) { @turns.push(place == 1) }
-
 pub fn Draft.end_innings(edit self) {
   for edit draft in @marks { draft.end_innings() }
   @holders = [none, none]
 }
 
-// `tree` has to be the tree of `symbols`.
-pub fn Draft.finish(self, tree: Tree, symbols: [Symbol]) -> Rota {
-  Rota { turns: tree.in_leaf_order(symbols, @turns), arrivals: [@arrivals(0), @arrivals(1)] }
-}
+pub fn Draft.finish(self) -> Rota { Rota { arrivals: [@arrivals(0), @arrivals(1)] } }
 
 fn Draft.arrivals(self, place: Place) -> Arrivals {
   Arrivals { marks: @marks[place].finish(), players: Packed.of(@players[place]) }
@@ -61,15 +47,6 @@ fn Draft.arrivals(self, place: Place) -> Arrivals {
 pub fn Rota.holder(self, innings: Size, place: Place, offset: Size) -> Player {
   row = @arrivals[place].marks.row(innings)
   u32(@arrivals[place].players.get(row.first + row.count_before(offset + 1) - 1))
-}
-
-// Whose turn it was for the delivery at this position in leaf order.
-pub fn Rota.turn_at(self, position: Size) -> Place { Int(@turns.is_one(position)) }
-
-// How many of the deliveries at first..end in leaf order were this place's turn.
-pub inline fn Rota.turns_in(self, place: Place, first: Size, end: Size) -> Int {
-  ones = @turns.ones_before(end) - @turns.ones_before(first)
-  if place == 1 { ones } else { end - first - ones }
 }
 
 // Visits the stints that began in an innings' first `bowled` deliveries, in the order they began.
@@ -105,5 +82,5 @@ fn start_of(row: marks.Row, index: Size, bowled: Size) -> Size {
 }
 
 pub fn Rota.byte_size(self) -> Int {
-  @turns.byte_size() + @arrivals.sum(each => each.marks.byte_size() + each.players.byte_size())
+  @arrivals.sum(each => each.marks.byte_size() + each.players.byte_size())
 }

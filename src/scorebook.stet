@@ -1,21 +1,18 @@
 // Takes in innings one at a time, checks them, and builds an archive of them.
-import ./archive { Archive, Kind }
+import ./archive { Archive, Span }
+import ./blocks { Page, block_size }
+import ./counters { Place }
 import ./huffman { Symbol }
-import ./marks
 import ./outcome { Delivery, Outcome, Player }
-import ./rota { Place }
+import ./rota
 import ./tally { Worth, balls_per_over }
-import ./wavelet { Tree }
 
 pub type Scorebook {
   symbol_of: Map<Outcome, Symbol> = Map(),
-  kinds: List<Kind> = [],
-  symbols: List<Symbol> = [],
-  starts: List<Size> = [0],
-  illegal: marks.Draft = marks.Draft(),
+  blocks: blocks.Draft = blocks.Draft(),
+  spans: List<Span> = [],
   batters: rota.Draft = rota.Draft(),
   bowlers: rota.Draft = rota.Draft(),
-  maidens: [marks.Draft; 2] = [marks.Draft(), marks.Draft()],
 }
 
 // `delivery` is the first one that's at fault, counting from 1.
@@ -42,35 +39,37 @@ pub fn Scorebook.add_innings(edit self, deliveries: [Delivery]) -> Int fails Ref
   claim if fails { identical(self, old self) }
 
   check(deliveries)
-  var over = Over { end: 0 }
+  @spans.push(Span { start: @blocks.next_moment(), deliveries: deliveries.size })
+  var over = Over { end: 0 }, page = Page {}
   for offset, delivery in deliveries {
+    within = offset % block_size
     symbol = @symbol_for(delivery.outcome)
-    @symbols.push(symbol)
-    if not delivery.outcome.is_legal() { @illegal.mark(offset) }
-    seat_batters(edit @batters, offset, delivery)
+    page.symbols[within] = @blocks.byte_for(symbol)
+    page.legal |= u32(delivery.outcome.is_legal()) << within
+    page.on_strike |= u32(seat_batters(edit @batters, offset, delivery)) << within
+    page.ends |= u32(over.end) << within
     @bowlers.seat(offset, over.end, delivery.bowler)
-    @bowlers.take_turn(over.end)
 
-    over.add(delivery, @kinds[symbol].worth)
+    over.add(delivery, Worth.of(delivery.outcome))
     if over.legal_balls == balls_per_over {
-      if over.could_be_maiden { @maidens[over.end].mark(offset) }
+      page.maidens |= u32(over.could_be_maiden) << within
       over = Over { end: 1 - over.end }
     }
+
+    if within == block_size - 1 { @blocks.add(replace(edit page, Page {})) }
   }
 
-  @illegal.end_innings()
+  @blocks.add(page)
+  @blocks.end_innings()
   @batters.end_innings()
   @bowlers.end_innings()
-  for edit maidens in @maidens { maidens.end_innings() }
-  @starts.push(@symbols.size)
-  @starts.size - 2
+  @spans.size - 1
 }
 
 fn Scorebook.symbol_for(edit self, outcome: Outcome) -> Symbol {
   if @symbol_of.get(outcome) is some(symbol) { return symbol }
-  symbol = u32(@kinds.size)
+  symbol = @blocks.new_symbol(outcome)
   @symbol_of[outcome] = symbol
-  @kinds.push(Kind { outcome, worth: Worth.of(outcome) })
   symbol
 }
 
@@ -109,25 +108,22 @@ fn fault_in(delivery: Delivery, dismissed: Set<Player>) -> Fault? {
 
 // A batter who's still in keeps their place. Of two new ones the striker gets place 0, and so comes
 // first in the batting order.
-fn seat_batters(edit batters: rota.Draft, offset: Size, delivery: Delivery) {
+fn seat_batters(edit batters: rota.Draft, offset: Size, delivery: Delivery) -> Place {
   holders = batters.holders
   place: Place = Int(holders[1] == delivery.striker or holders[0] == delivery.non_striker)
   batters.seat(offset, place, delivery.striker)
   batters.seat(offset, 1 - place, delivery.non_striker)
-  batters.take_turn(place)
+  place
 }
 
 // Builds an archive of every innings so far. The tree's shape depends on all of them, so this takes
 // time in proportion to all their deliveries. The scorebook can go on taking innings afterward.
 pub fn Scorebook.archive(self) -> Archive {
-  tree = Tree.of(@symbols, @kinds.size)
   Archive {
-    kinds: @kinds,
-    starts: @starts,
-    illegal: @illegal.finish(),
-    batters: @batters.finish(tree, @symbols),
-    bowlers: @bowlers.finish(tree, @symbols),
-    maidens: [@maidens[0].finish(), @maidens[1].finish()],
-    tree,
+    blocks: @blocks.finish(),
+    spans: @spans,
+    deliveries: @spans.sum(span => Int(span.deliveries)),
+    batters: @batters.finish(),
+    bowlers: @bowlers.finish(),
   }
 }
