@@ -1,22 +1,16 @@
 // What an archive stores. Every innings is in one tree, end to end, so that they share its shape.
 import ./blocks { Blocks }
 import ./innings { Innings }
-import ./rota { Rota }
-
-// Where an innings is. `start` is its first moment in the blocks.
-internal data Span { start: Size, deliveries: Size }
+import ./rota { Batters, Bowlers }
 
 pub type Archive {
   internal blocks: Blocks,
-  internal spans: List<Span>,
   internal deliveries: Size,
-  // A delivery is the turn of the batter on strike.
-  internal batters: Rota,
-  // The places are the two ends that are bowled from, with the first over's as place 0.
-  internal bowlers: Rota,
+  internal batters: Batters,
+  internal bowlers: Bowlers,
 }
 
-pub fn Archive.innings_count(self) -> Int { @spans.size }
+pub fn Archive.innings_count(self) -> Int { @blocks.innings_count() }
 
 pub fn Archive.delivery_count(self) -> Int { @deliveries }
 
@@ -27,5 +21,5 @@ pub fn Archive.innings(self, number: Int) -> Innings? {
 
 // About how much memory the archive takes, leaving out what doesn't grow with it.
 pub fn Archive.byte_size(self) -> Int {
-  @blocks.byte_size() + @batters.byte_size() + @bowlers.byte_size() + @spans.size * 16
+  @blocks.byte_size() + @batters.byte_size() + @bowlers.byte_size()
 }

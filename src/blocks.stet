@@ -31,7 +31,7 @@ type Block {
   // batters, and the high 16 for the bowlers.
   turns: [u32; 2],
   // Two bits for each delivery. `maidens` marks the last ball of a maiden over, and there `marks`
-  // has the end that it was bowled from. Anywhere else, `marks` says that it was illegal.
+  // has its bowler's place. Anywhere else, `marks` says that it was illegal.
   marks: u32,
   maidens: u32,
   anchor: u32,
@@ -52,10 +52,20 @@ type Anchor {
 // The tree's symbols are positions in `outcomes`. `weights` has each one's counters for each role.
 pub type Blocks {
   blocks: List<Block>,
+  // Starts with 0, and then has the moment after each innings' first blank.
+  limits: List<Size>,
   tree: Tree,
   weights: [Weights; 3],
   anchors: List<Anchor>,
   outcomes: List<Outcome>,
+}
+
+pub fn Blocks.innings_count(self) -> Int { @limits.size - 1 }
+
+// The moment at which an innings starts, and how many deliveries it has.
+pub inline fn Blocks.span(self, innings: Size) -> (Size, Size) {
+  start = (@limits[innings] + block_size - 1) & -block_size
+  (start, @limits[innings + 1] - 1 - start)
 }
 
 // A moment, with the deliveries between it and the middle of its block counted.
@@ -121,7 +131,11 @@ inline fn flip_for(place: Place) -> u32 { u32.wrap(place - 1) }
 
 // A ledger's exact figures, however large they are.
 pub inline fn Blocks.row_at(self, spot: Spot, ledger: Ledger) -> Row {
-  packed = @counters_at(spot, ledger)
+  @row_from(@counters_at(spot, ledger), spot, ledger)
+}
+
+// The same, given the ledger's counters at that spot.
+pub inline fn Blocks.row_from(self, packed: Counters, spot: Spot, ledger: Ledger) -> Row {
   if spot.block.anchor == 0 { return unpack(packed, ledger.role) }
   @anchored_row(spot.block, spot.within, ledger, packed)
 }
@@ -162,8 +176,8 @@ fn Blocks.exact_count(self, block: Block, half: Half, position: Position, ledger
   total
 }
 
-// One delivery, and whose turn it was.
-pub data Entry { outcome: Outcome, on_strike: Place, end: Place }
+// One delivery, and its players' places.
+pub data Entry { outcome: Outcome, striker: Place, bowler: Place }
 
 // The delivery that comes just after a moment.
 pub inline fn Blocks.entry(self, moment: Size) -> Entry {
@@ -172,10 +186,10 @@ pub inline fn Blocks.entry(self, moment: Size) -> Entry {
   half = within / segment_size
   (symbol, place) = @tree.get(block.halves[half], from_middle(within) + half - 1)
   turns = block.turns[half] >> place
-  Entry { outcome: @outcomes[symbol], on_strike: Int(turns & 1), end: Int((turns >> 16) & 1) }
+  Entry { outcome: @outcomes[symbol], striker: Int(turns & 1), bowler: Int((turns >> 16) & 1) }
 }
 
 pub fn Blocks.byte_size(self) -> Int {
   alphabet = @weights[0].size * 24 + @outcomes.size * 8
-  @blocks.size * 64 + @tree.byte_size() + @anchors.size * 256 + alphabet
+  @blocks.size * 64 + @limits.size * 8 + @tree.byte_size() + @anchors.size * 256 + alphabet
 }

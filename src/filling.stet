@@ -10,8 +10,8 @@ const escape = 255
 // A block as it's recorded. Each mask has a bit for each delivery, in the order they were bowled.
 pub data Page {
   symbols: [u8; block_size] = [0; block_size],
-  on_strike: u32 = 0,
-  ends: u32 = 0,
+  striker_places: u32 = 0,
+  bowler_places: u32 = 0,
   legal: u32 = 0,
   maidens: u32 = 0,
 }
@@ -20,8 +20,7 @@ pub type Draft {
   outcomes: List<Outcome> = [Outcome { play: :dead_ball }],
   pages: List<Page> = [],
   large_symbols: List<Symbol> = [],
-  // How many pages there were when each innings ended.
-  innings_ends: List<Size> = [],
+  limits: List<Size> = [0],
 }
 
 pub fn Draft.new() -> Draft { Draft {} }
@@ -41,10 +40,9 @@ pub inline fn Draft.byte_for(edit self, symbol: Symbol) -> u8 {
 pub fn Draft.add(edit self, page: Page) { @pages.push(page) }
 
 // An innings has to end with at least one blank, so that its last moment is in a block.
-pub fn Draft.end_innings(edit self) { @innings_ends.push(@pages.size) }
-
-// The moment at which the next page will start.
-pub fn Draft.next_moment(self) -> Size { @pages.size * block_size }
+pub fn Draft.end_innings(edit self, deliveries: Size) {
+  @limits.push((@pages.size - 1) * block_size + deliveries % block_size + 1)
+}
 
 pub simd fn Draft.finish(self) -> Blocks {
   // The tree wants the commonest symbols numbered first.
@@ -75,8 +73,16 @@ pub simd fn Draft.finish(self) -> Blocks {
     weights_for(outcomes, :batting),
     weights_for(outcomes, :team),
   ]
-  var built = Blocks { blocks, tree: tree.tree, weights, anchors: [Anchor {}], outcomes }
-  built.add_totals(@innings_ends)
+  var built = Blocks {
+    blocks,
+    limits: @limits,
+    tree: tree.tree,
+    weights,
+    anchors: [Anchor {}],
+    outcomes,
+  }
+
+  built.add_totals()
   built
 }
 
@@ -105,13 +111,16 @@ inline fn plant(
   page: Page,
   halves: [[Symbol; segment_size]; 2],
 ) -> Block {
-  (first, first_turns) =
-    tree.add(halves[0], ((page.on_strike <<% 16) | (page.ends & 0xffff)).reverse_bits())
-  (second, second_turns) = tree.add(halves[1], (page.on_strike >> 16) | (page.ends & 0xffff_0000))
+  (first, first_turns) = tree.add(
+    halves[0],
+    ((page.striker_places <<% 16) | (page.bowler_places & 0xffff)).reverse_bits(),
+  )
+  (second, second_turns) =
+    tree.add(halves[1], (page.striker_places >> 16) | (page.bowler_places & 0xffff_0000))
   Block {
     halves: [first, second],
     turns: [first_turns, second_turns],
-    marks: ~page.legal | (page.maidens & page.ends),
+    marks: ~page.legal | (page.maidens & page.bowler_places),
     maidens: page.maidens,
     anchor: 0,
     totals: [0; columns],
@@ -133,13 +142,12 @@ type Running = [[Counters; 2]; 3]
 
 const nothing: Running = [[0; 2]; 3]
 
-simd fn Blocks.add_totals(edit self, innings_ends: [Size]) {
+simd fn Blocks.add_totals(edit self) {
   // No figure gains more from a delivery than this.
   ceilings = weights_by(@outcomes, worth => u64(max(worth.score.runs(), 1)))
-  var first = 0
-  for end in innings_ends {
-    @add_innings_totals(first, end, ceilings)
-    first = end
+  for innings in 0..@innings_count() {
+    (start, deliveries) = @span(innings)
+    @add_innings_totals(start / block_size, (start + deliveries) / block_size + 1, ceilings)
   }
 }
 

@@ -6,6 +6,7 @@
 part batters, bowlers, card, milestones, partnerships
 
 import ./archive { Archive }
+import ./blocks { Spot }
 import ./counters {
   Ledger, Place, Role, Row, batting_of, bowling_of, minus, plus, score_of, team, zeros,
 }
@@ -18,19 +19,18 @@ import ./tally { Batting, Bowling, Overs, Score, balls_per_over }
 pub type Innings { archive: read Archive, number: Size, start: Size, pub readonly deliveries: Size }
 
 internal fn Innings.of(archive: Archive, number: Size) -> Innings {
-  span = archive.spans[number]
-  Innings { archive, number, start: span.start, deliveries: span.deliveries }
+  (start, deliveries) = archive.blocks.span(number)
+  Innings { archive, number, start, deliveries }
 }
 
 // A delivery as it was recorded, or none if the innings has no delivery with this number.
 pub simd fn Innings.delivery(self, number: Int) -> Delivery? {
   if not 1 <= number <= @deliveries { return none }
-  offset = number - 1
-  entry = @archive.blocks.entry(@start + offset)
+  entry = @archive.blocks.entry(@start + number - 1)
   Delivery {
-    striker: @archive.batters.holder(@number, entry.on_strike, offset),
-    non_striker: @archive.batters.holder(@number, 1 - entry.on_strike, offset),
-    bowler: @archive.bowlers.holder(@number, entry.end, offset),
+    striker: @archive.batters.holder(@number, entry.striker, number),
+    non_striker: @archive.batters.holder(@number, 1 - entry.striker, number),
+    bowler: @archive.bowlers.holder(@number, entry.bowler, number),
     outcome: entry.outcome,
   }
 }
@@ -43,12 +43,25 @@ pub simd fn Innings.score_after(self, bowled: Int) -> Score? {
   score_of(@row_after(team, bowled))
 }
 
+inline fn Innings.spot(self, bowled: Size) -> Spot { @archive.blocks.spot(@start + bowled) }
+
 inline fn Innings.row_after(self, ledger: Ledger, bowled: Size) -> Row {
-  @archive.blocks.row_at(@archive.blocks.spot(@start + bowled), ledger)
+  @archive.blocks.row_at(@spot(bowled), ledger)
 }
 
 simd fn Innings.row_in(self, ledger: Ledger, from: Size, to: Size) -> Row {
   minus(@row_after(ledger, to), @row_after(ledger, from))
+}
+
+// A player's figures at a moment, given the mark of their latest stint.
+inline fn Innings.figures_after<width>(
+  self,
+  players: Rota<width>,
+  mark: Size,
+  bowled: Size,
+) -> Row {
+  if players.stint(mark).to <= bowled { return players.closing(mark) }
+  players.figures_at(mark, @archive.blocks, @spot(bowled))
 }
 
 // The overs on the scoreboard once this many deliveries have been bowled, or none if the innings

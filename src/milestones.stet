@@ -17,10 +17,10 @@ pub fn Innings.delivery_reaching(self, milestone: Milestone) -> Int? {
     :team_runs(runs) => @reaching_runs(0, @deliveries, runs)
     :team_wickets(wickets) => @fall_of_wicket(wickets)
     :batter_runs(player, runs) => {
-      @player_reaching(@archive.batters, :batting, player, runs, row => batting_of(row).runs)
+      @player_reaching(@archive.batters, player, runs, row => batting_of(row).runs)
     }
     :bowler_wickets(player, wickets) => {
-      @player_reaching(@archive.bowlers, :bowling, player, wickets, row => bowling_of(row).wickets)
+      @player_reaching(@archive.bowlers, player, wickets, row => bowling_of(row).wickets)
     }
     :partnership_runs(for_wicket, runs) => {
       from = if for_wicket == 1 { 0 } else { try @fall_of_wicket(for_wicket - 1) }
@@ -48,29 +48,29 @@ fn Innings.team_reaching(
   search.first_reaching(from, to, target, (low, high) => measure(@row_in(team, low, high)))
 }
 
-// Adds up a player's stints until one reaches the target, and then searches that one.
-fn Innings.player_reaching(
+// Finds the player's first stint to close at the target or more, and then searches that one.
+fn Innings.player_reaching<width>(
   self,
-  players: Rota,
-  role: Role,
+  players: Rota<width>,
   player: Player,
   target: Target,
   measure: fn(Row) -> Int,
 ) -> Size? {
-  var needed: Int = target, found: Size? = none
-  players.each_stint(@number, @deliveries, stint => {
-    if stint.player != player or found is not none { return }
-    ledger = Ledger { role, place: stint.place }
-    gain = measure(@row_in(ledger, stint.from, stint.to))
-    if gain < needed {
-      needed -= gain
-      return
+  (first, end) = players.range(@number)
+  var needed: Int = target
+  for mark in first..end {
+    if players.player(mark) != player { continue }
+    closing = measure(players.closing(mark))
+    if closing < target {
+      needed = target - closing
+      continue
     }
 
-    found = search.first_reaching(stint.from, stint.to, needed, (low, high) => {
-      measure(@row_in(ledger, low, high))
+    stint = players.stint(mark)
+    return search.first_reaching(players.from(mark), stint.to, needed, (low, high) => {
+      measure(@row_in(players.ledger(stint.place), low, high))
     })
-  })
+  }
 
-  found
+  none
 }

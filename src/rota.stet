@@ -1,86 +1,180 @@
 // Who was batting, or who was bowling, at each delivery.
 //
 // Both are done by two players at a time, who take turns. So a rota has two places, and a player
-// keeps one until they're replaced. A mark records each replacement, and one bit for each delivery
-// says whose turn it was. Changing the strike, or the end after an over, needs no mark.
-import ./counters { Place }
-import ./marks { Marks }
-import ./outcome { Player }
-import ./packed { Packed }
+// keeps one until they're replaced. A mark records each replacement. The blocks say whose turn each
+// delivery was, so changing the strike, or the end after an over, needs no mark. Nobody has both
+// places at once.
+//
+// The blocks also keep a ledger for each place. While a player has that place, their figures differ
+// from its ledger by a constant, which is in their mark, along with the figures that they left
+// with.
+part arrivals
 
-// An unbroken time in one place, over the offsets from..to: a batter's stay, or a bowler's spell.
-pub data Stint { player: Player, place: Place, from: Size, to: Size } where from < to
+import hint
 
-// `players` has the player who arrived at each mark.
-type Arrivals { marks: Marks, players: Packed }
+import ./blocks { Blocks, Spot }
+import ./counters { Counters, Ledger, Place, Role, Row, minus, pack, plus, row_by, unpack, zeros }
+import ./outcome { Player, Wicket }
+import ./roster { Roster }
+import ./search
 
-pub type Rota { arrivals: [Arrivals; 2] }
+// An unbroken time in one place, which ends at the moment `to`: a batter's stay, or a bowler's
+// spell. `line` is where the player comes on the card.
+pub data Stint { place: Place, to: Size, line: Size, ending: Ending }
 
-pub type Draft {
-  marks: [marks.Draft; 2] = [marks.Draft(), marks.Draft()],
-  players: [List<Size>; 2] = [[], []],
-  pub readonly holders: [Player?; 2] = [none, none],
+// A position in `endings`.
+type Ending = u8 where it < 15
+
+const endings: [Wicket?; 15] = [
+  none,
+  :bowled,
+  :caught,
+  :lbw,
+  :stumped,
+  :hit_wicket,
+  :hit_ball_twice,
+  :run_out(:striker),
+  :run_out(:non_striker),
+  :obstructing(:striker),
+  :obstructing(:non_striker),
+  :retired_out(:striker),
+  :retired_out(:non_striker),
+  :timed_out(:striker),
+  :timed_out(:non_striker),
+]
+
+// The wicket that the player lost on the stint's last delivery.
+pub inline fn Stint.wicket(self) -> Wicket? { endings[@ending] }
+
+// `lead` is the player's counters less the ledger's, and `closing` is their figures at `to`. `tag`
+// is twice the ending, plus the place.
+//
+// If any of that doesn't fit, the tag is `large`, and the first four bytes of `lead` and of
+// `closing` are the low and the high half of a position in `Rota.large_marks`.
+type Mark<width> { lead: [u8; width], closing: [u8; width], to: u16, line: u8, tag: u8 }
+
+const large = 255
+
+type LargeMark { lead: Row, closing: Row, from: Size, stint: Stint }
+
+// This many marks are searched at once.
+const window = 16
+
+// `width` is the role's. The marks are in the order their stints began, and innings n has those
+// from `firsts[n]` up to `firsts[n + 1]`.
+//
+// Each one's player and starting moment are kept apart, to be searched, with a window to spare at
+// the end. A start of `late` or more is stored as `late`, and its mark is a large one.
+pub type Rota<width> {
+  firsts: List<Size>,
+  players: List<Player>,
+  starts: List<u16>,
+  marks: List<Mark<width>>,
+  large_marks: List<LargeMark>,
 }
 
-pub fn Draft.new() -> Draft { Draft {} }
+const late = 65_535
 
-// Notes that a player has a place at this delivery, and marks it if they've just arrived.
-pub fn Draft.seat(edit self, offset: Size, place: Place, player: Player) {
-  if @holders[place] == player { return }
-  @holders[place] = player
-  @marks[place].mark(offset)
-  @players[place].push(player)
+pub type Batters = Rota<4>
+pub type Bowlers = Rota<6>
+
+pub inline fn Rota.ledger(self, place: Place) -> Ledger {
+  Ledger { role: if width == Role.batting.width { :batting } else { :bowling }, place }
 }
 
-pub fn Draft.end_innings(edit self) {
-  for edit draft in @marks { draft.end_innings() }
-  @holders = [none, none]
+// The positions of an innings' marks.
+pub inline fn Rota.range(self, innings: Size) -> (Size, Size) {
+  (@firsts[innings], @firsts[innings + 1])
 }
 
-pub fn Draft.finish(self) -> Rota { Rota { arrivals: [@arrivals(0), @arrivals(1)] } }
+// The positions of the marks whose stints began in an innings' first `bowled` deliveries.
+pub inline fn Rota.begun(self, innings: Size, bowled: Size) -> (Size, Size) {
+  (first, end) = @range(innings)
+  if end - first > window or bowled > late { return (first, @search_begun(first, end, bowled)) }
+  starts = @starts[first..first + window]
+  moment = u16(bowled)
+  var waiting = u32(0)
+  for k in 0..window {
+    waiting |= if starts[k] >= moment { u32(1) << k } else { 0 }
+  }
 
-fn Draft.arrivals(self, place: Place) -> Arrivals {
-  Arrivals { marks: @marks[place].finish(), players: Packed.of(@players[place]) }
+  (first, min(first + waiting.trailing_zeros(), end))
 }
 
-// Who had a place at one of an innings' deliveries. Somebody has to have had it.
-pub fn Rota.holder(self, innings: Size, place: Place, offset: Size) -> Player {
-  row = @arrivals[place].marks.row(innings)
-  u32(@arrivals[place].players.get(row.first + row.count_before(offset + 1) - 1))
+fn Rota.search_begun(self, first: Size, end: Size, bowled: Size) -> Size {
+  hint.no_inline()
+  search.first_passing(first, end, index => @from(index) >= bowled)
 }
 
-// Visits the stints that began in an innings' first `bowled` deliveries, in the order they began.
-// One that went on is cut off there.
-pub fn Rota.each_stint(self, innings: Size, bowled: Size, visit: fn(Stint)) {
-  rows = [@arrivals[0].marks.row(innings), @arrivals[1].marks.row(innings)]
-  var visited = [0, 0], next = [start_of(rows[0], 0, bowled), start_of(rows[1], 0, bowled)]
-  while min(next[0], next[1]) < bowled {
-    place: Place = Int(next[1] < next[0])
-    player = u32(@arrivals[place].players.get(rows[place].first + visited[place]))
-    from = next[place]
-    visited[place] += 1
-    next[place] = start_of(rows[place], visited[place], bowled)
-    visit(Stint { player, place, from, to: next[place] })
+// The mark of a player's last stint to begin in an innings' first `bowled` deliveries.
+pub inline fn Rota.latest(self, innings: Size, player: Player, bowled: Size) -> Size? {
+  (first, begun) = @begun(innings, bowled)
+  var end = begun
+  loop {
+    start = max(end - window, first)
+    players = @players[start..start + window]
+    var matches = u32(0)
+    for k in 0..window {
+      matches |= if players[k] == player { u32(1) << k } else { 0 }
+    }
+
+    matches &= (u32(1) << (end - start)) - 1
+    if matches != 0 { return start + matches.bit_width() - 1 }
+    if start == first { return none }
+    end = start
   }
 }
 
-// Visits each range of offsets in which neither place changed hands, with the two stints that cover
-// it, the earlier one first.
-pub fn Rota.each_pair(self, innings: Size, bowled: Size, visit: fn([Stint; 2], Size, Size)) {
-  var latest: [Stint?; 2] = [none, none]
-  @each_stint(innings, bowled, stint => {
-    latest[stint.place] = stint
-    if latest[1 - stint.place] is some(other) and other.to > stint.from {
-      visit([other, stint], stint.from, min(other.to, stint.to))
-    }
-  })
+// Who had a place for the delivery with this number. Somebody has to have had it.
+pub inline fn Rota.holder(self, innings: Size, place: Place, number: Size) -> Player {
+  var index = @begun(innings, number).1 - 1
+  while @stint(index).place != place { index -= 1 }
+  @players[index]
 }
 
-// Where a stint starts, or `bowled` if it hadn't started by then.
-fn start_of(row: marks.Row, index: Size, bowled: Size) -> Size {
-  if index < row.size { min(row.offset(index), bowled) } else { bowled }
+pub inline fn Rota.player(self, index: Size) -> Player { @players[index] }
+
+// The moment at which a stint began.
+pub inline fn Rota.from(self, index: Size) -> Size {
+  if @starts[index] == late { @large_mark(index).from } else { @starts[index] }
+}
+
+pub inline fn Rota.stint(self, index: Size) -> Stint {
+  mark = @marks[index]
+  if mark.tag == large { return @large_mark(index).stint }
+  Stint { place: mark.tag % 2, to: mark.to, line: mark.line, ending: mark.tag / 2 }
+}
+
+// The player's figures at the end of a stint, with those of their earlier ones.
+pub inline fn Rota.closing(self, index: Size) -> Row {
+  mark = @marks[index]
+  if mark.tag == large { return @large_mark(index).closing }
+  row_by(k => if k < width { Int(mark.closing[k]) } else { 0 })
+}
+
+// The player's figures at a moment during a stint.
+pub inline fn Rota.figures_at(self, index: Size, blocks: Blocks, spot: Spot) -> Row {
+  mark = @marks[index]
+  ledger = @ledger(@stint(index).place)
+  packed = blocks.counters_at(spot, ledger)
+  if mark.tag == large {
+    return plus(@large_mark(index).lead, blocks.row_from(packed, spot, ledger))
+  }
+
+  unpack(packed +% joined(mark.lead), ledger.role)
+}
+
+fn Rota.large_mark(self, index: Size) -> read LargeMark {
+  hint.no_inline()
+  @large_marks[Int(joined(@marks[index].lead) | (joined(@marks[index].closing) << 32))]
+}
+
+inline fn joined<width>(bytes: [u8; width]) -> u64 {
+  var word = u64(0)
+  for k in 0..width { word |= u64(bytes[k]) << (8 * k) }
+  word
 }
 
 pub fn Rota.byte_size(self) -> Int {
-  @arrivals.sum(each => each.marks.byte_size() + each.players.byte_size())
+  @firsts.size * 8 + @players.size * 6 + @marks.size * (2 * width + 4) + @large_marks.size * 168
 }

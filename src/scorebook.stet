@@ -1,16 +1,17 @@
 // Takes in innings one at a time, checks them, and builds an archive of them.
-import ./archive { Archive, Span }
+import ./archive { Archive }
 import ./blocks { Page, block_size }
 import ./counters { Place }
 import ./huffman { Symbol }
 import ./outcome { Delivery, Outcome, Player }
-import ./rota
+import ./rota { Arrival, Rota }
 import ./tally { Worth, balls_per_over }
 
 pub type Scorebook {
   symbol_of: Map<Outcome, Symbol> = Map(),
   blocks: blocks.Draft = blocks.Draft(),
-  spans: List<Span> = [],
+  innings: Size = 0,
+  deliveries: Size = 0,
   batters: rota.Draft = rota.Draft(),
   bowlers: rota.Draft = rota.Draft(),
 }
@@ -39,31 +40,34 @@ pub fn Scorebook.add_innings(edit self, deliveries: [Delivery]) -> Int fails Ref
   claim if fails { identical(self, old self) }
 
   check(deliveries)
-  @spans.push(Span { start: @blocks.next_moment(), deliveries: deliveries.size })
-  var over = Over { end: 0 }, page = Page {}
+  var batters = Seats {}, bowlers = Seats {}
+  var over = Over {}, bowler_place: Place = 1, page = Page {}
   for offset, delivery in deliveries {
     within = offset % block_size
     symbol = @symbol_for(delivery.outcome)
     page.symbols[within] = @blocks.byte_for(symbol)
     page.legal |= u32(delivery.outcome.is_legal()) << within
-    page.on_strike |= u32(seat_batters(edit @batters, offset, delivery)) << within
-    page.ends |= u32(over.end) << within
-    @bowlers.seat(offset, over.end, delivery.bowler)
+    page.striker_places |= u32(seat_batters(edit batters, offset, delivery)) << within
+    if bowlers.holders[bowler_place] != delivery.bowler { bowler_place = 1 - bowler_place }
+    page.bowler_places |= u32(bowler_place) << within
+    bowlers.seat(offset, bowler_place, delivery.bowler)
 
     over.add(delivery, Worth.of(delivery.outcome))
     if over.legal_balls == balls_per_over {
       page.maidens |= u32(over.could_be_maiden) << within
-      over = Over { end: 1 - over.end }
+      over = Over {}
     }
 
     if within == block_size - 1 { @blocks.add(replace(edit page, Page {})) }
   }
 
   @blocks.add(page)
-  @blocks.end_innings()
-  @batters.end_innings()
-  @bowlers.end_innings()
-  @spans.size - 1
+  @blocks.end_innings(deliveries.size)
+  @batters.add_innings(batters.arrivals)
+  @bowlers.add_innings(bowlers.arrivals)
+  @deliveries += deliveries.size
+  @innings += 1
+  @innings - 1
 }
 
 fn Scorebook.symbol_for(edit self, outcome: Outcome) -> Symbol {
@@ -73,8 +77,23 @@ fn Scorebook.symbol_for(edit self, outcome: Outcome) -> Symbol {
   symbol
 }
 
+// The two places, who has each of them, and which arrival that was.
+type Seats {
+  arrivals: List<Arrival> = [],
+  holders: [Player?; 2] = [none, none],
+  latest: [Size; 2] = [0, 0],
+}
+
+// Notes that a player has a place at this delivery, and marks it if they've just arrived.
+fn Seats.seat(edit self, offset: Size, place: Place, player: Player) {
+  if @holders[place] == player { return }
+  @holders[place] = player
+  @latest[place] = @arrivals.size
+  @arrivals.push(Arrival(offset, player, place))
+}
+
 // The over that's being bowled.
-type Over { end: Place, legal_balls: Int = 0, bowler: Player? = none, could_be_maiden: Bool = true }
+type Over { legal_balls: Int = 0, bowler: Player? = none, could_be_maiden: Bool = true }
 
 // An over that two bowlers share is a maiden for neither.
 fn Over.add(edit self, delivery: Delivery, worth: Worth) {
@@ -108,22 +127,27 @@ fn fault_in(delivery: Delivery, dismissed: Set<Player>) -> Fault? {
 
 // A batter who's still in keeps their place. Of two new ones the striker gets place 0, and so comes
 // first in the batting order.
-fn seat_batters(edit batters: rota.Draft, offset: Size, delivery: Delivery) -> Place {
+fn seat_batters(edit batters: Seats, offset: Size, delivery: Delivery) -> Place {
   holders = batters.holders
   place: Place = Int(holders[1] == delivery.striker or holders[0] == delivery.non_striker)
   batters.seat(offset, place, delivery.striker)
   batters.seat(offset, 1 - place, delivery.non_striker)
+  if delivery.outcome.wicket is some(wicket) {
+    victim = if wicket.victim() is :striker { place } else { 1 - place }
+    batters.arrivals[batters.latest[victim]].dismiss(wicket)
+  }
+
   place
 }
 
 // Builds an archive of every innings so far. The tree's shape depends on all of them, so this takes
 // time in proportion to all their deliveries. The scorebook can go on taking innings afterward.
 pub fn Scorebook.archive(self) -> Archive {
+  built = @blocks.finish()
   Archive {
-    blocks: @blocks.finish(),
-    spans: @spans,
-    deliveries: @spans.sum(span => Int(span.deliveries)),
-    batters: @batters.finish(),
-    bowlers: @bowlers.finish(),
+    deliveries: @deliveries,
+    batters: Rota.of(@batters, built),
+    bowlers: Rota.of(@bowlers, built),
+    blocks: built,
   }
 }

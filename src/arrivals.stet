@@ -1,0 +1,112 @@
+// Records players as they arrive, and makes their marks once there are blocks to count in.
+part of rota
+
+pub type Arrival { from: Size, player: Player, is_place_one: Bool, ending: Ending = 0 }
+
+pub fn Arrival.new(from: Size, player: Player, place: Place) -> Arrival {
+  Arrival { from, player, is_place_one: place == 1 }
+}
+
+// Notes the wicket that ended the player's stint.
+pub fn Arrival.dismiss(edit self, wicket: Wicket) {
+  @ending = u8(endings.find_where(ending => ending == wicket) else panic("every wicket is listed"))
+}
+
+pub type Draft { firsts: List<Size> = [0], arrivals: List<Arrival> = [] }
+
+pub fn Draft.new() -> Draft { Draft {} }
+
+// The arrivals have to be in order.
+pub fn Draft.add_innings(edit self, arrivals: [Arrival]) {
+  @arrivals.extend(arrivals)
+  @firsts.push(@arrivals.size)
+}
+
+pub simd fn Rota.of(draft: Draft, blocks: Blocks) -> Rota<width> {
+  count = draft.arrivals.size
+  var rota = Rota<width> {
+    firsts: draft.firsts,
+    players: List.filled(count + window, u32(0)),
+    starts: List.filled(count + window, u16(0)),
+    marks: List.filled(count, Mark {
+      lead: [0; width],
+      closing: [0; width],
+      to: 0,
+      line: 0,
+      tag: 0,
+    }),
+    large_marks: [],
+  }
+
+  var figures = List<Row>()
+  for innings in 0..draft.firsts.size - 1 {
+    figures.clear()
+    rota.mark_innings(innings, draft.arrivals, blocks, edit figures)
+  }
+
+  rota
+}
+
+// `figures` starts empty, and gets each line's figures so far.
+inline fn Rota.mark_innings(
+  edit self,
+  innings: Size,
+  arrivals: [Arrival],
+  blocks: Blocks,
+  edit figures: List<Row>,
+) {
+  (first, end) = @range(innings)
+  (start, deliveries) = blocks.span(innings)
+  var roster = Roster.new(), ledgers = [zeros; 2]
+  for index in first..end {
+    arrival = arrivals[index]
+    place: Place = Int(arrival.is_place_one)
+    relief = arrivals[index + 1..end].first_where(next => next.is_place_one == arrival.is_place_one)
+    stint = Stint {
+      place,
+      to: relief?.from else deliveries,
+      line: roster.add(arrival.player),
+      ending: arrival.ending,
+    }
+
+    if stint.line == figures.size { figures.push(zeros) }
+
+    lead = minus(figures[stint.line], ledgers[place])
+    ledgers[place] = blocks.row_at(blocks.spot(start + stint.to), @ledger(place))
+    closing = plus(lead, ledgers[place])
+    figures[stint.line] = closing
+
+    @players[index] = arrival.player
+    @starts[index] = u16(min(arrival.from, late))
+    @marks[index] = @shrink(LargeMark { lead, closing, from: arrival.from, stint })
+  }
+}
+
+inline fn Rota.shrink(edit self, mark: LargeMark) -> Mark<width> {
+  stint = mark.stint
+  if counters.fits(mark.closing) and stint.to < late and stint.line < 256 {
+    return Mark {
+      lead: low_bytes(pack(mark.lead)),
+      closing: low_bytes(pack(mark.closing)),
+      to: u16(stint.to),
+      line: u8(stint.line),
+      tag: 2 * stint.ending + u8(stint.place),
+    }
+  }
+
+  position = u64(@large_marks.size)
+  @large_marks.push(mark)
+  Mark {
+    lead: low_bytes(position & 0xffff_ffff),
+    closing: low_bytes(position >> 32),
+    to: 0,
+    line: 0,
+    tag: large,
+  }
+}
+
+inline fn low_bytes<width>(word: u64) -> [u8; width] {
+  var bytes = [u8(0); width]
+  for k in 0..width { bytes[k] = u8.wrap(word >> (8 * k)) }
+  bytes
+}
