@@ -1,7 +1,7 @@
 // Records players as they arrive, and makes their marks once there are blocks to count in.
 part of rota
 
-pub type Arrival { from: Size, player: Player, is_place_one: Bool, ending: Ending = 0 }
+pub type Arrival { from: Size, pub readonly player: Player, is_place_one: Bool, ending: Ending = 0 }
 
 pub fn Arrival.new(from: Size, player: Player, place: Place) -> Arrival {
   Arrival { from, player, is_place_one: place == 1 }
@@ -16,11 +16,10 @@ pub type Draft { firsts: List<Size> = [0], arrivals: List<Arrival> = [] }
 
 pub fn Draft.new() -> Draft { Draft {} }
 
-// The arrivals have to be in order.
-pub fn Draft.add_innings(edit self, arrivals: [Arrival]) {
-  @arrivals.extend(arrivals)
-  @firsts.push(@arrivals.size)
-}
+// An innings' arrivals have to be added in order.
+pub fn Draft.add(edit self, arrival: Arrival) { @arrivals.push(arrival) }
+
+pub fn Draft.end_innings(edit self) { @firsts.push(@arrivals.size) }
 
 pub simd fn Rota.of(draft: Draft, blocks: Blocks) -> Rota<width> {
   count = draft.arrivals.size

@@ -1,20 +1,33 @@
 // Takes in innings one at a time, checks them, and builds an archive of them.
+part crease
+
+import hint
+
 import ./archive { Archive }
 import ./blocks { Page, block_size }
 import ./counters { Place }
 import ./huffman { Symbol }
-import ./outcome { Delivery, Outcome, Player }
+import ./outcome { Delivery, Outcome, Play, Player, Runs }
+import ./roster { Roster }
 import ./rota { Arrival, Rota }
 import ./tally { Worth, balls_per_over }
 
 pub type Scorebook {
-  symbol_of: Map<Outcome, Symbol> = Map(),
+  kinds: Map<Outcome, Kind> = Map(),
+  // Some of the same kinds, by `usual_key`, which is much quicker than hashing an outcome.
+  usual_kinds: [Kind?; usual_keys] = [none; usual_keys],
   blocks: blocks.Draft = blocks.Draft(),
   innings: Size = 0,
   deliveries: Size = 0,
   batters: rota.Draft = rota.Draft(),
   bowlers: rota.Draft = rota.Draft(),
 }
+
+// An outcome's symbol, and its step: 1 if it's legal, plus `spoiled` if it costs the bowler runs.
+// The sum of an over's steps then says both whether it has ended and whether it cost anything.
+type Kind { symbol: Symbol, step: u8 }
+
+const spoiled = 8
 
 // `delivery` is the first one that's at fault, counting from 1.
 pub data Refused { delivery: Int, fault: Fault }
@@ -39,105 +52,110 @@ pub fn Scorebook.new() -> Scorebook { Scorebook {} }
 pub fn Scorebook.add_innings(edit self, deliveries: [Delivery]) -> Int fails Refused {
   claim if fails { identical(self, old self) }
 
-  check(deliveries)
-  var batters = Seats {}, bowlers = Seats {}
-  var over = Over {}, bowler_place: Place = 1, page = Page {}
-  for offset, delivery in deliveries {
-    within = offset % block_size
-    symbol = @symbol_for(delivery.outcome)
-    page.symbols[within] = @blocks.byte_for(symbol)
-    page.legal |= u32(delivery.outcome.is_legal()) << within
-    page.striker_places |= u32(seat_batters(edit batters, offset, delivery)) << within
-    if bowlers.holders[bowler_place] != delivery.bowler { bowler_place = 1 - bowler_place }
-    page.bowler_places |= u32(bowler_place) << within
-    bowlers.seat(offset, bowler_place, delivery.bowler)
-
-    over.add(delivery, Worth.of(delivery.outcome))
-    if over.legal_balls == balls_per_over {
-      page.maidens |= u32(over.could_be_maiden) << within
-      over = Over {}
-    }
-
-    if within == block_size - 1 { @blocks.add(replace(edit page, Page {})) }
-  }
-
-  @blocks.add(page)
+  crease = follow_batters(deliveries)
+  for arrival in crease.arrivals { @batters.add(arrival) }
+  @add_pages(deliveries, crease.striker_places)
   @blocks.end_innings(deliveries.size)
-  @batters.add_innings(batters.arrivals)
-  @bowlers.add_innings(bowlers.arrivals)
+  @batters.end_innings()
+  @bowlers.end_innings()
   @deliveries += deliveries.size
   @innings += 1
   @innings - 1
 }
 
-fn Scorebook.symbol_for(edit self, outcome: Outcome) -> Symbol {
-  if @symbol_of.get(outcome) is some(symbol) { return symbol }
-  symbol = @blocks.new_symbol(outcome)
-  @symbol_of[outcome] = symbol
-  symbol
-}
+// One more than any player's number.
+const nobody = 1 << 32
 
-// The two places, who has each of them, and which arrival that was.
-type Seats {
-  arrivals: List<Arrival> = [],
-  holders: [Player?; 2] = [none, none],
-  latest: [Size; 2] = [0, 0],
-}
+// Records the outcomes, the bowlers and the maidens.
+simd fn Scorebook.add_pages(edit self, deliveries: [Delivery], striker_places: [u32]) {
+  // A new bowler takes the place of the one who's resting.
+  var bowler = nobody, resting = nobody, place = u32(1), over = 0
+  for number, strikers in striker_places {
+    start = number * block_size
+    var page = Page { striker_places: strikers }, legal = u32(0), bowler_places = u32(0)
+    for within, delivery in deliveries[start..].first_items(block_size) {
+      kind = @kind_of(delivery.outcome)
+      page.symbols[within] = @blocks.byte_for(kind.symbol)
+      legal |= u32(kind.step & 1) << within
 
-// Notes that a player has a place at this delivery, and marks it if they've just arrived.
-fn Seats.seat(edit self, offset: Size, place: Place, player: Player) {
-  if @holders[place] == player { return }
-  @holders[place] = player
-  @latest[place] = @arrivals.size
-  @arrivals.push(Arrival(offset, player, place))
-}
+      // The end of an over is hard to predict, so nothing here branches on it.
+      next = Int(delivery.bowler)
+      place ^= u32(next != bowler)
+      if min(next ^ bowler, next ^ resting) != 0 {
+        @bowlers.add(Arrival(start + within, delivery.bowler, place))
+      }
 
-// The over that's being bowled.
-type Over { legal_balls: Int = 0, bowler: Player? = none, could_be_maiden: Bool = true }
+      resting ^= (resting ^ bowler) & -Int(next != bowler)
+      bowler = next
+      bowler_places |= place <<% within
 
-// An over that two bowlers share is a maiden for neither.
-fn Over.add(edit self, delivery: Delivery, worth: Worth) {
-  // A dead ball between overs may name either bowler.
-  if delivery.outcome.play is :dead_ball { return }
-  is_shared = @bowler is some(bowler) and bowler != delivery.bowler
-  @could_be_maiden = @could_be_maiden and not is_shared and worth.bowling.runs == 0
-  @bowler = delivery.bowler
-  @legal_balls += worth.score.legal_balls
-}
+      over += kind.step
+      if over == balls_per_over and ends_unshared_over(deliveries[..start + within + 1]) {
+        page.maidens |= u32(1) << within
+      }
 
-fn check(deliveries: [Delivery]) {
-  var dismissed = Set<Player>()
-  for offset, delivery in deliveries {
-    if fault_in(delivery, dismissed) is some(fault) { fail Refused { delivery: offset + 1, fault } }
-    if delivery.outcome.wicket is some(wicket) {
-      dismissed.add(
-        if wicket.victim() is :striker { delivery.striker } else { delivery.non_striker }
-      )
+      over &= -Int((over & (spoiled - 1)) != balls_per_over)
     }
+
+    @blocks.add(Page { ..page, legal, bowler_places })
   }
 }
 
-fn fault_in(delivery: Delivery, dismissed: Set<Player>) -> Fault? {
-  if not delivery.outcome.is_possible() { return :impossible_wicket }
-  if delivery.striker == delivery.non_striker { return :batting_at_both_ends }
-  if dismissed.has(delivery.striker) { return :already_out(delivery.striker) }
-  if dismissed.has(delivery.non_striker) { return :already_out(delivery.non_striker) }
-  none
-}
-
-// A batter who's still in keeps their place. Of two new ones the striker gets place 0, and so comes
-// first in the batting order.
-fn seat_batters(edit batters: Seats, offset: Size, delivery: Delivery) -> Place {
-  holders = batters.holders
-  place: Place = Int(holders[1] == delivery.striker or holders[0] == delivery.non_striker)
-  batters.seat(offset, place, delivery.striker)
-  batters.seat(offset, 1 - place, delivery.non_striker)
-  if delivery.outcome.wicket is some(wicket) {
-    victim = if wicket.victim() is :striker { place } else { 1 - place }
-    batters.arrivals[batters.latest[victim]].dismiss(wicket)
+// Whether the over that has just ended had one bowler. One that two share is a maiden for neither.
+fn ends_unshared_over(deliveries: [Delivery]) -> Bool {
+  bowler = deliveries[deliveries.size - 1].bowler
+  var balls = 0
+  for delivery in reverse deliveries {
+    // In an over that cost nothing this is a dead ball, which may name any bowler.
+    if not delivery.outcome.is_legal() { continue }
+    if delivery.bowler != bowler { return false }
+    balls += 1
+    if balls == balls_per_over { break }
   }
 
-  place
+  true
+}
+
+inline fn Scorebook.kind_of(edit self, outcome: Outcome) -> Kind {
+  key = usual_key(outcome)
+  if key < usual_keys and @usual_kinds[key] is some(kind) { return kind }
+  @look_up(outcome)
+}
+
+fn Scorebook.look_up(edit self, outcome: Outcome) -> Kind {
+  hint.no_inline()
+  if @kinds.get(outcome) is some(kind) { return kind }
+  bowling = Worth.of(outcome).bowling
+  step = u8(bowling.legal_balls + if bowling.runs > 0 { spoiled } else { 0 })
+  kind = Kind { symbol: @blocks.new_symbol(outcome), step }
+  @kinds[outcome] = kind
+  if usual_key(outcome) < usual_keys { @usual_kinds[usual_key(outcome)] = kind }
+  kind
+}
+
+const usual_keys = 128
+
+// An outcome with no wicket, no penalty and under eight runs has a key of its own, which is less
+// than `usual_keys`. Any other's is more.
+inline fn usual_key(outcome: Outcome) -> Size {
+  play = match outcome.play {
+    :fair(runs) => runs_key(runs)
+    :no_ball(runs) => 5 + runs_key(runs)
+    :wide(runs) => 10 + 16 * Int(runs)
+    :dead_ball => 11
+  }
+
+  play + usual_keys * (Int(outcome.wicket is not none) + outcome.penalty)
+}
+
+inline fn runs_key(runs: Runs) -> Size {
+  match runs {
+    :off_bat(count) => 16 * Int(count)
+    :four => 1
+    :six => 2
+    :byes(count) => 3 + 16 * Int(count)
+    :leg_byes(count) => 4 + 16 * Int(count)
+  }
 }
 
 // Builds an archive of every innings so far. The tree's shape depends on all of them, so this takes
