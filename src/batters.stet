@@ -13,6 +13,8 @@ pub data Dismissal { wicket: Wicket, delivery: Int }
 // crease for any of those, or if the innings had fewer.
 pub simd fn Innings.batter_after(self, player: Player, bowled: Int) -> BatterLine? {
   if not 0 <= bowled <= @deliveries { return none }
+  @archive.blocks.prefetch(@start + bowled)
+  @archive.batters.prefetch(@number)
   mark = try @archive.batters.latest(@number, player, bowled)
   batter_line(
     player,

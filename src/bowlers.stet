@@ -7,6 +7,8 @@ pub data BowlerLine { player: Player, figures: Bowling = Bowling {}, maidens: In
 // of those, or if the innings had fewer.
 pub simd fn Innings.bowler_after(self, player: Player, bowled: Int) -> BowlerLine? {
   if not 0 <= bowled <= @deliveries { return none }
+  @archive.blocks.prefetch(@start + bowled)
+  @archive.bowlers.prefetch(@number)
   mark = try @archive.bowlers.latest(@number, player, bowled)
   bowler_line(player, @figures_after(@archive.bowlers, mark, bowled))
 }

@@ -11,6 +11,7 @@ pub data Card { score: Score, batters: List<BatterLine>, bowlers: List<BowlerLin
 // The scorecard once this many deliveries have been bowled, or none if the innings had fewer.
 pub simd fn Innings.card_after(self, bowled: Int) -> Card? {
   if not 0 <= bowled <= @deliveries { return none }
+  @prefetch(bowled)
   spot = @spot(bowled)
   batters = @lines_after(
     @archive.batters,

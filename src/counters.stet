@@ -4,8 +4,8 @@ import ./tally { Batting, Bowling, Extras, Score, Worth }
 // Two batters are in at a time, and two bowlers are on, and each of them has a place.
 pub type Place = Int where 0 <= it <= 1
 
-// Whose figures a row holds, and how many it has. `column` is where they start among a block's
-// totals, which leave room after each ledger for a whole word to be read.
+// Whose figures a row holds, and how many it has. `column` is where they start when every ledger's
+// are laid end to end.
 pub table Role | width: Size | column: Size {
   bowling      | 6           | 0
   batting      | 4           | 12

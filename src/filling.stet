@@ -52,8 +52,9 @@ pub simd fn Draft.finish(self) -> Blocks {
   for rank, symbol in order { renumbered[symbol] = u32(rank) }
 
   var tree = segments.Draft.new(order.map(symbol => counts[symbol]))
-  var blocks = List<Block>(), escapes = 0
+  var blocks = List<Block>(), details = List<Details>(), escapes = 0
   blocks.reserve_exact(@pages.size)
+  details.reserve_exact(@pages.size)
   for page in @pages {
     var halves = [[blank; segment_size]; 2]
     for k in 0..segment_size {
@@ -64,7 +65,9 @@ pub simd fn Draft.finish(self) -> Blocks {
       halves[1][k] = renumbered[@symbol_for(page.symbols[segment_size + k], edit escapes)]
     }
 
-    blocks.push(plant(edit tree, page, halves))
+    planted = plant(edit tree, page, halves)
+    blocks.push(planted.0)
+    details.push(planted.1)
   }
 
   outcomes = order.map(symbol => @outcomes[symbol])
@@ -75,10 +78,11 @@ pub simd fn Draft.finish(self) -> Blocks {
   ]
   var built = Blocks {
     blocks,
+    details,
     limits: @limits,
     tree: tree.tree,
     weights,
-    anchors: [Anchor {}],
+    anchors: Anchors {},
     outcomes,
   }
 
@@ -110,21 +114,21 @@ inline fn plant(
   edit tree: segments.Draft,
   page: Page,
   halves: [[Symbol; segment_size]; 2],
-) -> Block {
+) -> (Block, Details) {
   (first, first_turns) = tree.add(
     halves[0],
     ((page.striker_places <<% 16) | (page.bowler_places & 0xffff)).reverse_bits(),
   )
   (second, second_turns) =
     tree.add(halves[1], (page.striker_places >> 16) | (page.bowler_places & 0xffff_0000))
-  Block {
-    halves: [first, second],
+  details = Details {
     turns: [first_turns, second_turns],
     marks: ~page.legal | (page.maidens & page.bowler_places),
     maidens: page.maidens,
-    anchor: 0,
-    totals: [0; columns],
+    totals: [0; 20],
   }
+
+  (Block { halves: [first, second], team: 0 }, details)
 }
 
 fn weights_by(outcomes: [Outcome], weight: fn(Worth) -> u64) -> Weights {
@@ -137,11 +141,6 @@ fn weights_for(outcomes: [Outcome], role: Role) -> Weights {
   weights_by(outcomes, worth => pack(counters.row_of(worth, role)))
 }
 
-// Every ledger's counters, by role and place.
-type Running = [[Counters; 2]; 3]
-
-const nothing: Running = [[0; 2]; 3]
-
 simd fn Blocks.add_totals(edit self) {
   // No figure gains more from a delivery than this.
   ceilings = weights_by(@outcomes, worth => u64(max(worth.score.runs(), 1)))
@@ -152,63 +151,52 @@ simd fn Blocks.add_totals(edit self) {
 }
 
 inline fn Blocks.add_innings_totals(edit self, first: Size, end: Size, ceilings: Weights) {
-  var anchor = u32(0), since_anchor = nothing
+  var running = nothing, since_anchor = nothing, is_anchored = false, was_heavy = false
   for index in first..end {
-    (to_middle, to_end, is_heavy) = @gains_in(@blocks[index], ceilings)
-    var can_share = not is_heavy and not @anchors[anchor].is_heavy
+    (to_middle, to_end, is_heavy) = @gains_in(index, ceilings)
+    var still_fits = not is_heavy and not was_heavy
     each_ledger(ledger => {
       (role, place) = (Int(ledger.role), ledger.place)
-      can_share &= counters.sum_fits(since_anchor[role][place], to_end[role][place])
+      still_fits &= counters.sum_fits(since_anchor[role][place], to_end[role][place])
     })
 
-    if not can_share {
-      anchor = u32(@anchors.size)
-      start = if index == first {
-        Anchor {}
-      } else {
-        @anchor_after(@blocks[index - 1], since_anchor)
-      }
-
-      @anchors.push(Anchor { ..start, is_heavy })
+    is_anchored |= not still_fits
+    was_heavy = is_heavy
+    @anchors.note(index, is_anchored)
+    if not still_fits {
+      anchor = if index == first { Anchor {} } else { @anchor_after(index - 1, running) }
+      @anchors.start(index, Anchor { ..anchor, is_heavy })
       since_anchor = nothing
     }
 
-    @blocks[index].anchor = anchor
     each_ledger(ledger => {
       (role, place) = (Int(ledger.role), ledger.place)
-      start = counters_in(@anchors[anchor].totals, ledger) +% since_anchor[role][place]
-
-      // What this writes past the ledger's width, the next one writes over.
-      @blocks[index].totals.store_le64(ledger.column(), start +% to_middle[role][place])
+      @set_middle(index, ledger, running[role][place] +% to_middle[role][place])
+      running[role][place] +%= to_end[role][place]
       since_anchor[role][place] +%= to_end[role][place]
     })
   }
 }
 
+// A bowling ledger writes past its width, so they have to be set in the order of their columns.
+inline fn Blocks.set_middle(edit self, index: Size, ledger: Ledger, packed: Counters) {
+  match ledger.role {
+    :team => @blocks[index].team = packed
+    :batting => @details[index].totals.store_le32(ledger.column(), u32.wrap(packed))
+    :bowling => @details[index].totals.store_le64(ledger.column(), packed)
+  }
+}
+
 // What a block has gained by its middle and by its end, and whether it's heavy.
-inline fn Blocks.gains_in(self, block: Block, ceilings: Weights) -> (Running, Running, Bool) {
-  first = @tree.prefix(block.halves[0], segment_size)
-  second = @tree.prefix(block.halves[1], segment_size)
+inline fn Blocks.gains_in(self, index: Size, ceilings: Weights) -> (Running, Running, Bool) {
+  first = @tree.prefix(@blocks[index].halves[0], segment_size)
+  second = @tree.prefix(@blocks[index].halves[1], segment_size)
   var to_middle = nothing, to_end = nothing
   each_ledger(ledger => {
     (role, place) = (Int(ledger.role), ledger.place)
-    to_middle[role][place] = @gain(block, 0, first, 0xffff, ledger)
-    to_end[role][place] = to_middle[role][place] +% @gain(block, 1, second, 0xffff_0000, ledger)
+    to_middle[role][place] = @gain(index, 0, first, 0xffff, ledger)
+    to_end[role][place] = to_middle[role][place] +% @gain(index, 1, second, 0xffff_0000, ledger)
   })
 
   (to_middle, to_end, @tree.sum(first, ceilings) + @tree.sum(second, ceilings) > 255)
-}
-
-// The exact totals at the end of a block, given what's been gained since its own anchor.
-fn Blocks.anchor_after(self, block: Block, since_anchor: Running) -> Anchor {
-  var anchor = Anchor {}
-  each_ledger(ledger => {
-    packed = counters_in(@anchors[block.anchor].totals, ledger)
-      +% since_anchor[Int(ledger.role)][ledger.place]
-    row = @anchored_row(block, block_size, ledger, packed)
-    for k in 0..ledger.role.width { anchor.figures[ledger.column() + k] = row[k] }
-    anchor.totals.store_le64(ledger.column(), packed)
-  })
-
-  anchor
 }

@@ -26,6 +26,7 @@ internal fn Innings.of(archive: Archive, number: Size) -> Innings {
 // A delivery as it was recorded, or none if the innings has no delivery with this number.
 pub simd fn Innings.delivery(self, number: Int) -> Delivery? {
   if not 1 <= number <= @deliveries { return none }
+  @prefetch(number - 1)
   entry = @archive.blocks.entry(@start + number - 1)
   Delivery {
     striker: @archive.batters.holder(@number, entry.striker, number),
@@ -41,6 +42,13 @@ pub simd fn Innings.score_after(self, bowled: Int) -> Score? {
 
   if not 0 <= bowled <= @deliveries { return none }
   score_of(@row_after(team, bowled))
+}
+
+// Starts loading everything about a moment, so that the waits for memory overlap.
+inline fn Innings.prefetch(self, bowled: Size) {
+  @archive.blocks.prefetch(@start + bowled)
+  @archive.batters.prefetch(@number)
+  @archive.bowlers.prefetch(@number)
 }
 
 inline fn Innings.spot(self, bowled: Size) -> Spot { @archive.blocks.spot(@start + bowled) }

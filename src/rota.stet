@@ -87,6 +87,16 @@ pub inline fn Rota.range(self, innings: Size) -> (Size, Size) {
   (@firsts[innings], @firsts[innings + 1])
 }
 
+// Starts loading an innings' marks, so that they arrive while its players are being searched.
+pub inline fn Rota.prefetch(self, innings: Size) {
+  (first, end) = @range(innings)
+  @starts.prefetch(first)
+  @players.prefetch(first)
+  @marks.prefetch(first)
+  @marks.prefetch((first + end) / 2)
+  @marks.prefetch(end - 1)
+}
+
 // The positions of the marks whose stints began in an innings' first `bowled` deliveries.
 pub inline fn Rota.begun(self, innings: Size, bowled: Size) -> (Size, Size) {
   (first, end) = @range(innings)
@@ -148,20 +158,23 @@ pub inline fn Rota.stint(self, index: Size) -> Stint {
 // The player's figures at the end of a stint, with those of their earlier ones.
 pub inline fn Rota.closing(self, index: Size) -> Row {
   mark = @marks[index]
-  if mark.tag == large { return @large_mark(index).closing }
-  row_by(k => if k < width { Int(mark.closing[k]) } else { 0 })
+  if mark.tag != large {
+    return row_by(k => if k < width { Int(mark.closing[k]) } else { 0 })
+  }
+
+  closing = @large_mark(index).closing
+  row_by(k => closing[k])
 }
 
 // The player's figures at a moment during a stint.
 pub inline fn Rota.figures_at(self, index: Size, blocks: Blocks, spot: Spot) -> Row {
   mark = @marks[index]
   ledger = @ledger(@stint(index).place)
-  packed = blocks.counters_at(spot, ledger)
-  if mark.tag == large {
-    return plus(@large_mark(index).lead, blocks.row_from(packed, spot, ledger))
+  if mark.tag != large {
+    return unpack(blocks.counters_at(spot, ledger) +% joined(mark.lead), ledger.role)
   }
 
-  unpack(packed +% joined(mark.lead), ledger.role)
+  plus(@large_mark(index).lead, blocks.row_at(spot, ledger))
 }
 
 fn Rota.large_mark(self, index: Size) -> read LargeMark {

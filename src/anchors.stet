@@ -1,0 +1,100 @@
+// Exact totals for the blocks whose figures have passed 255, and so can't be read from counters.
+part of blocks
+
+// Every ledger's counters, by role and place.
+type Running = [[Counters; 2]; 3]
+
+const nothing: Running = [[0; 2]; 3]
+
+// The totals at the start of some block. Later blocks share it until a figure would pass it by more
+// than 255. Most innings never get that far from zero, and have no anchors.
+//
+// `is_heavy` is for a block that may gain more than 255 by itself, and has to be counted unpacked.
+type Anchor {
+  figures: [Int; columns] = [0; columns],
+  packed: Running = nothing,
+  is_heavy: Bool = false,
+}
+
+// A bit for each of 64 blocks: whether it has an anchor, and whether it's that anchor's first.
+type AnchorMarks { anchored: u64, first: u64, anchors_before: Size }
+
+type Anchors { marks: List<AnchorMarks> = [], anchors: List<Anchor> = [] }
+
+// Call this for each block in order.
+inline fn Anchors.note(edit self, index: Size, is_anchored: Bool) {
+  if index % 64 == 0 {
+    @marks.push(AnchorMarks { anchored: 0, first: 0, anchors_before: @anchors.size })
+  }
+
+  @marks[index / 64].anchored |= u64(is_anchored) << (index % 64)
+}
+
+// Gives the block that was noted last a new anchor.
+fn Anchors.start(edit self, index: Size, anchor: Anchor) {
+  @marks[index / 64].first |= u64(1) << (index % 64)
+  @anchors.push(anchor)
+}
+
+inline fn Anchors.has(self, index: Size) -> Bool {
+  ((@marks[index / 64].anchored >> (index % 64)) & 1) == 1
+}
+
+fn Anchors.of(self, index: Size) -> read Anchor {
+  marks = @marks[index / 64]
+  @anchors[marks.anchors_before + (marks.first <<% (63 - index % 64)).count_ones() - 1]
+}
+
+fn Anchors.byte_size(self) -> Int { @marks.size * 24 + @anchors.size * 280 }
+
+// A ledger's figures `within` deliveries into an anchored block, given its counters there.
+simd fn Blocks.anchored_row(
+  self,
+  index: Size,
+  within: Size,
+  ledger: Ledger,
+  packed: Counters,
+) -> Row {
+  hint.no_inline()
+  anchor = @anchors.of(index)
+  gain = if anchor.is_heavy {
+    @exact_gain(index, within, ledger)
+  } else {
+    unpack(packed -% anchor.packed[Int(ledger.role)][ledger.place], ledger.role)
+  }
+
+  row_by(k => if k < ledger.role.width { anchor.figures[ledger.column() + k] + gain[k] } else { 0 })
+}
+
+// What the first `within` deliveries of a block add to a ledger, counted without packing.
+fn Blocks.exact_gain(self, index: Size, within: Size, ledger: Ledger) -> Row {
+  hint.no_inline()
+  half: Half = Int(within > segment_size)
+  to_middle = @exact_count(index, 0, segment_size, ledger)
+  outward = @exact_count(index, half, from_middle(within), ledger)
+  var gain = if half == 0 { minus(to_middle, outward) } else { plus(to_middle, outward) }
+  gain[maidens_index] += @details[index].maidens_in(u32((1 << within) - 1), ledger)
+  gain
+}
+
+fn Blocks.exact_count(self, index: Size, half: Half, position: Position, ledger: Ledger) -> Row {
+  var total = zeros
+  turns = @details[index].turns_of(half, ledger)
+  @tree.each_count(@blocks[index].halves[half], position, turns, (symbol, count) => {
+    each = counters.row_of(Worth.of(@outcomes[symbol]), ledger.role)
+    total = plus(total, row_by(k => each[k] * count))
+  })
+
+  total
+}
+
+// The totals at the end of a block, given its counters there.
+fn Blocks.anchor_after(self, index: Size, packed: Running) -> Anchor {
+  var anchor = Anchor { packed }
+  each_ledger(ledger => {
+    row = @row_from(index, block_size, ledger, packed[Int(ledger.role)][ledger.place])
+    for k in 0..ledger.role.width { anchor.figures[ledger.column() + k] = row[k] }
+  })
+
+  anchor
+}
