@@ -86,6 +86,18 @@ pub inline fn Blocks.prefetch(self, moment: Size) {
   @details.prefetch(moment / block_size)
 }
 
+// Starts loading what a search of the scores at from..=to will read first.
+pub inline fn Blocks.prefetch_scores(self, from: Size, to: Size) {
+  for third in 0..3 {
+    @blocks.prefetch((from + (to - from) * third / 3) / block_size)
+  }
+}
+
+// Starts loading the first few blocks of from..=to, with their details.
+pub inline fn Blocks.prefetch_range(self, from: Size, to: Size) {
+  for step in 0..8 { @prefetch(min(from + step * block_size, to)) }
+}
+
 pub inline fn Blocks.counters_at(self, spot: Spot, ledger: Ledger) -> Counters {
   between = ((u32(1) << spot.within) - 1) ^ 0xffff
   gain = @gain(spot.index, spot.half, spot.prefix, between, ledger)
@@ -151,6 +163,29 @@ inline fn Blocks.row_from(
   // Copying it keeps the usual row, above, out of memory.
   row = @anchored_row(index, within, ledger, packed)
   row_by(k => row[k])
+}
+
+// The first moment after `from` at which a ledger's measure is `target` or more. It has to be short
+// of that at `from`, and reach it by `to`.
+pub inline fn Blocks.first_reaching(
+  self,
+  ledger: Ledger,
+  from: Size,
+  to: Size,
+  target: Int,
+  measure: pure fn(Row) -> Int,
+) -> Size {
+  // The totals at the blocks' middles narrow it to 32 deliveries, with no counting.
+  before = (from + segment_size) / block_size - 1
+  after = (to + segment_size - 1) / block_size
+  index = search.first_reaching(before, after, target, block => {
+    measure(@row_from(block, segment_size, ledger, @at_middle(block, ledger)))
+  })
+
+  middle = index * block_size + segment_size
+  search.first_reaching(max(middle - block_size, from), min(middle, to), target, moment => {
+    measure(@row_at(@spot(moment), ledger))
+  })
 }
 
 // One delivery, and its players' places.

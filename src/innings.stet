@@ -12,7 +12,6 @@ import ./counters {
 }
 import ./outcome { Delivery, Player, Wicket }
 import ./rota { Rota, Stint }
-import ./search
 import ./tally { Batting, Bowling, Overs, Score, balls_per_over }
 
 // A view of one innings, which borrows its archive.
@@ -55,10 +54,6 @@ inline fn Innings.spot(self, bowled: Size) -> Spot { @archive.blocks.spot(@start
 
 inline fn Innings.row_after(self, ledger: Ledger, bowled: Size) -> Row {
   @archive.blocks.row_at(@spot(bowled), ledger)
-}
-
-simd fn Innings.row_in(self, ledger: Ledger, from: Size, to: Size) -> Row {
-  minus(@row_after(ledger, to), @row_after(ledger, from))
 }
 
 // A player's figures at a moment, given the mark of their latest stint.

@@ -20,6 +20,8 @@ pub simd fn Innings.partnerships_after(self, bowled: Int) -> List<Partnership>? 
   if not 0 <= bowled <= @deliveries { return none }
 
   batters = @archive.batters
+  batters.prefetch(@number)
+  @archive.blocks.prefetch_range(@start, @start + bowled)
   (first, end) = batters.begun(@number, bowled)
   var partnerships = List<Partnership>()
   if first == end { return partnerships }

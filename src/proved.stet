@@ -29,5 +29,5 @@ pub fn find_milestone(totals: [u32], from: Size, to: Size, target: Int) -> Size 
   claim from < result <= to and totals[result] - totals[from] >= target
   claim every earlier in from..result { totals[earlier] - totals[from] < target }
 
-  search.first_reaching(from, to, target, (low, high) => Int(totals[high]) - Int(totals[low]))
+  search.first_reaching(from, to, totals[from] + target, moment => totals[moment])
 }

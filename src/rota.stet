@@ -122,17 +122,61 @@ pub inline fn Rota.latest(self, innings: Size, player: Player, bowled: Size) -> 
   var end = begun
   loop {
     start = max(end - window, first)
-    players = @players[start..start + window]
-    var matches = u32(0)
-    for k in 0..window {
-      matches |= if players[k] == player { u32(1) << k } else { 0 }
-    }
-
-    matches &= (u32(1) << (end - start)) - 1
+    matches = @matches(start, end, player)
     if matches != 0 { return start + matches.bit_width() - 1 }
     if start == first { return none }
     end = start
   }
+}
+
+// The mark of a player's first stint whose closing figures pass a test.
+pub inline fn Rota.first_where(
+  self,
+  innings: Size,
+  player: Player,
+  passes: fn(Row) -> Bool,
+) -> Size? {
+  (first, end) = @range(innings)
+  for start in first..end by window {
+    var matches = @matches(start, min(start + window, end), player)
+    while matches != 0 {
+      index = start + matches.trailing_zeros()
+      if passes(@closing(index)) { return index }
+      matches &= matches - 1
+    }
+  }
+
+  none
+}
+
+// A bit for each of the marks at start..end that's this player's.
+inline fn Rota.matches(self, start: Size, end: Size, player: Player) -> u32 {
+  require start <= end <= start + window
+
+  players = @players[start..start + window]
+  var matches = u32(0)
+  for k in 0..window {
+    matches |= if players[k] == player { u32(1) << k } else { 0 }
+  }
+
+  matches & ((u32(1) << (end - start)) - 1)
+}
+
+// The delivery on which an innings' nth wicket fell, counting them from 1.
+pub fn Rota.fall_of_wicket(self, innings: Size, nth: Int) -> Size? {
+  (first, end) = @range(innings)
+  if first == end { return none }
+
+  // Of the two who are in, the one who leaves first makes way for the next mark.
+  var staying = @stint(first), fallen = 0
+  for index in first + 1..end {
+    var leaving = @stint(index)
+    if leaving.to > staying.to { swap(edit leaving, edit staying) }
+    fallen += Int(leaving.ending != 0)
+    if fallen == nth { return leaving.to }
+  }
+
+  if staying.ending != 0 and fallen + 1 == nth { staying.to } else { none }
 }
 
 // Who had a place for the delivery with this number. Somebody has to have had it.

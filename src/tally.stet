@@ -140,17 +140,9 @@ internal fn Score.add(edit self, each: Score, times: Int) {
   @legal_balls += each.legal_balls * times
 }
 
-internal fn Batting.add(edit self, each: Batting, times: Int) {
+internal inline fn Batting.add(edit self, each: Batting, times: Int) {
   @runs += each.runs * times
   @balls += each.balls * times
   @fours += each.fours * times
   @sixes += each.sixes * times
-}
-
-internal fn Bowling.add(edit self, each: Bowling, times: Int) {
-  @legal_balls += each.legal_balls * times
-  @runs += each.runs * times
-  @wickets += each.wickets * times
-  @wides += each.wides * times
-  @no_balls += each.no_balls * times
 }
