@@ -40,6 +40,7 @@ simd fn follow_batters(deliveries: [Delivery]) -> Crease {
   crease
 }
 
+// The caller's deliveries are seldom in the cache, so this many ahead are asked for.
 const prefetch_distance = 96
 
 inline fn pair_of(delivery: Delivery) -> u64 {

@@ -19,8 +19,6 @@ pub type Draft {
   // The plan for each set of common symbols, which is given as a bit for each.
   plan_numbers: Map<u64, u16> = Map(),
   recipes: List<Recipe> = [Recipe {}],
-  // Each symbol's lane, in the segment that's being written.
-  lanes: List<u8>,
   pub readonly tree: Tree = Tree { plans: [Recipe {}.plan()], spills: [] },
 }
 
@@ -43,7 +41,7 @@ pub fn Draft.new(counts: [Size]) -> Draft {
 
   fork_splits =
     List.filled_by(shape.forks.size, fork => Size(fork_starts[fork] + shape.forks[fork][0].leaves))
-  Draft { shape, leaf_places, fork_splits, lanes: List.filled(counts.size, u8(0)) }
+  Draft { shape, leaf_places, fork_splits }
 }
 
 // Returns the segment for these symbols, and their flags in leaf order. `flags` holds two rows of
@@ -51,7 +49,7 @@ pub fn Draft.new(counts: [Size]) -> Draft {
 pub simd fn Draft.add(edit self, symbols: [Symbol; segment_size], flags: u32) -> (Segment, u32) {
   number = @plan_for(symbols)
   if number != 0 {
-    written = write(@recipes[number], symbols, flags, edit @lanes)
+    written = write(@recipes[number], planned_leaves, symbols, flags)
     if written.in_one_word() is some(bits) { return ((bits << 16) | number, written.flags) }
   }
 
@@ -61,7 +59,7 @@ pub simd fn Draft.add(edit self, symbols: [Symbol; segment_size], flags: u32) ->
 simd fn Draft.spill(edit self, symbols: [Symbol; segment_size], flags: u32) -> (Segment, u32) {
   hint.no_inline()
   recipe = @recipe_for(symbols)
-  written = write(recipe, symbols, flags, edit @lanes)
+  written = write(recipe, segment_size, symbols, flags)
   first = @tree.spills.size
   @tree.spills.push(Spill { symbol: recipe.symbols[0], bits: 0, source: u8(recipe.leaves - 1) })
   for fork in 0..recipe.leaves - 1 {
@@ -108,7 +106,7 @@ type Reached { link: Link, from: Size, to: Size }
 // Takes the symbols down the tree together, and keeps the forks at which they part.
 fn Draft.recipe_for(self, symbols: [Symbol; segment_size]) -> Recipe {
   var sorted = symbols
-  sorted.sort_by(symbol => @leaf_places[symbol])
+  sorted.sort_with((a, b) => @leaf_places[a] < @leaf_places[b])
   var recipe = Recipe {}, lane = 0
   var reached = [Reached { link: @shape.root, from: 0, to: segment_size }; segment_size]
   while lane < recipe.leaves {
@@ -154,35 +152,43 @@ type Written { bits: [u16; segment_size], sizes: [u16; segment_size], flags: u32
 // up by the others.
 inline fn write(
   recipe: Recipe,
+  most_leaves: Size,
   symbols: [Symbol; segment_size],
   flags: u32,
-  edit lanes: [u8],
 ) -> Written {
-  for lane in 0..recipe.leaves { lanes[recipe.symbols[lane]] = u8(lane) }
+  // Lanes that aren't needed have symbol 0, so an item's lane is the first with its symbol.
+  var lanes = [u32(0); segment_size]
+  for lane in reverse 0..most_leaves {
+    symbol = recipe.symbols[lane]
+    for k in 0..segment_size {
+      lanes[k] = if symbols[k] == symbol { u32(lane) } else { lanes[k] }
+    }
+  }
 
   // An item's place in leaf order is how many items have a smaller key.
-  var keys = [u16(0); segment_size], places = [u16(0); segment_size]
-  for item in 0..segment_size { keys[item] = (u16(lanes[symbols[item]]) << 4) | u16(item) }
+  var leaves = [u16(0); segment_size]
+  var keys = [u16(0); segment_size]
+  var places = [u16(0); segment_size]
+  for k in 0..segment_size { leaves[k] = u16.wrap(u32(1) << Int(lanes[k] & 15)) }
+  for k in 0..segment_size { keys[k] = u16.wrap((lanes[k] <<% 4) | u32(k)) }
 
   var bits = [u16(0); segment_size], sizes = [u16(0); segment_size]
   members = recipe.members
   ones = recipe.ones
   for item in reverse 0..segment_size {
-    key = keys[item]
-    leaf = u16(1) << Int(key >> 4)
+    (leaf, key) = (leaves[item], keys[item])
     for k in 0..segment_size {
-      passes = (members[k] & leaf) != 0
-      bits[k] = (if passes { bits[k] <<% 1 } else { bits[k] }) | min(ones[k] & leaf, 1)
-      sizes[k] +%= u16(passes)
-      places[k] +%= u16(key < keys[k])
+      passes = min(members[k] & leaf, 1)
+      bits[k] +%= bits[k] *% passes +% min(ones[k] & leaf, 1)
+      sizes[k] +%= passes
+      places[k] +%= (key -% keys[k]) >> 15
     }
   }
 
-  var sorted_flags = u32(0)
-  for k in 0..segment_size {
-    sorted_flags |= ((flags >> k) & 0x1_0001) << Int(places[k] & 15)
-  }
-
+  var moved = [u32(0); segment_size], sorted_flags = u32(0)
+  for k in 0..segment_size { moved[k] = places[k] }
+  for k in 0..segment_size { moved[k] = ((flags >> k) & 0x1_0001) <<% Int(moved[k] & 15) }
+  for k in 0..segment_size { sorted_flags |= moved[k] }
   Written { bits, sizes, flags: sorted_flags }
 }
 

@@ -1,7 +1,8 @@
 // Takes in innings one at a time, checks them, and builds an archive of them.
-part crease
+part attack, crease
 
 import hint
+import masks
 
 import ./archive { Archive }
 import ./blocks { Page, block_size }
@@ -23,11 +24,11 @@ pub type Scorebook {
   bowlers: rota.Draft = rota.Draft(),
 }
 
-// An outcome's symbol, and its step: 1 if it's legal, plus `spoiled` if it costs the bowler runs.
-// The sum of an over's steps then says both whether it has ended and whether it cost anything.
-type Kind { symbol: Symbol, step: u8 }
+// An outcome's symbol, whether it's legal, and whether it costs the bowler runs.
+type Kind { symbol: Symbol, flags: u8 }
 
-const spoiled = 8
+const legal_flag = 1
+const costly_flag = 2
 
 // `delivery` is the first one that's at fault, counting from 1.
 pub data Refused { delivery: Int, fault: Fault }
@@ -63,57 +64,30 @@ pub fn Scorebook.add_innings(edit self, deliveries: [Delivery]) -> Int fails Ref
   @innings - 1
 }
 
-// One more than any player's number.
-const nobody = 1 << 32
-
 // Records the outcomes, the bowlers and the maidens.
 simd fn Scorebook.add_pages(edit self, deliveries: [Delivery], striker_places: [u32]) {
-  // A new bowler takes the place of the one who's resting.
-  var bowler = nobody, resting = nobody, place = u32(1), over = 0
+  var attack = Attack {}, over = Over {}
   for number, strikers in striker_places {
     start = number * block_size
-    var page = Page { striker_places: strikers }, legal = u32(0), bowler_places = u32(0)
-    for within, delivery in deliveries[start..].first_items(block_size) {
+    on_page = deliveries[start..].first_items(block_size)
+    var page = Page { striker_places: strikers }, flags = [u8(0); block_size]
+    for within, delivery in on_page {
       kind = @kind_of(delivery.outcome)
       page.symbols[within] = @blocks.byte_for(kind.symbol)
-      legal |= u32(kind.step & 1) << within
-
-      // The end of an over is hard to predict, so nothing here branches on it.
-      next = Int(delivery.bowler)
-      place ^= u32(next != bowler)
-      if min(next ^ bowler, next ^ resting) != 0 {
-        @bowlers.add(Arrival(start + within, delivery.bowler, place))
-      }
-
-      resting ^= (resting ^ bowler) & -Int(next != bowler)
-      bowler = next
-      bowler_places |= place <<% within
-
-      over += kind.step
-      if over == balls_per_over and ends_unshared_over(deliveries[..start + within + 1]) {
-        page.maidens |= u32(1) << within
-      }
-
-      over &= -Int((over & (spoiled - 1)) != balls_per_over)
+      flags[within] = kind.flags
     }
 
-    @blocks.add(Page { ..page, legal, bowler_places })
-  }
-}
+    page.legal = masks.bitmask_x32(k => (flags[k] & legal_flag) != 0)
+    page.bowler_places = attack.follow(on_page, start, edit @bowlers)
+    var candidates = over.follow(page.legal, masks.bitmask_x32(k => (flags[k] & costly_flag) != 0))
+    while candidates != 0 {
+      within = candidates.trailing_zeros()
+      page.maidens |= u32(ends_unshared_over(deliveries[..start + within + 1])) << within
+      candidates &= candidates - 1
+    }
 
-// Whether the over that has just ended had one bowler. One that two share is a maiden for neither.
-fn ends_unshared_over(deliveries: [Delivery]) -> Bool {
-  bowler = deliveries[deliveries.size - 1].bowler
-  var balls = 0
-  for delivery in reverse deliveries {
-    // In an over that cost nothing this is a dead ball, which may name any bowler.
-    if not delivery.outcome.is_legal() { continue }
-    if delivery.bowler != bowler { return false }
-    balls += 1
-    if balls == balls_per_over { break }
+    @blocks.add(page)
   }
-
-  true
 }
 
 inline fn Scorebook.kind_of(edit self, outcome: Outcome) -> Kind {
@@ -126,8 +100,8 @@ fn Scorebook.look_up(edit self, outcome: Outcome) -> Kind {
   hint.no_inline()
   if @kinds.get(outcome) is some(kind) { return kind }
   bowling = Worth.of(outcome).bowling
-  step = u8(bowling.legal_balls + if bowling.runs > 0 { spoiled } else { 0 })
-  kind = Kind { symbol: @blocks.new_symbol(outcome), step }
+  flags = u8(bowling.legal_balls * legal_flag + Int(bowling.runs > 0) * costly_flag)
+  kind = Kind { symbol: @blocks.new_symbol(outcome), flags }
   @kinds[outcome] = kind
   if usual_key(outcome) < usual_keys { @usual_kinds[usual_key(outcome)] = kind }
   kind
@@ -148,14 +122,15 @@ inline fn usual_key(outcome: Outcome) -> Size {
   play + usual_keys * (Int(outcome.wicket is not none) + outcome.penalty)
 }
 
+// A `match` here would be a jump, which every boundary mispredicts.
 inline fn runs_key(runs: Runs) -> Size {
-  match runs {
-    :off_bat(count) => 16 * Int(count)
-    :four => 1
-    :six => 2
-    :byes(count) => 3 + 16 * Int(count)
-    :leg_byes(count) => 4 + 16 * Int(count)
-  }
+  kind = Int(runs is :four)
+    + 2 * Int(runs is :six)
+    + 3 * Int(runs is :byes(_))
+    + 4 * Int(runs is :leg_byes(_))
+  off_bat = if runs is :off_bat(count) { Int(count) } else { 0 }
+  extra = if kind >= 3 and runs is :byes(count) | :leg_byes(count) { Int(count) } else { 0 }
+  kind + 16 * (off_bat + extra)
 }
 
 // Builds an archive of every innings so far. The tree's shape depends on all of them, so this takes

@@ -82,7 +82,7 @@ test "the deepest and the widest shapes are counted" {
 test "a segment with every symbol has as many bits as the Huffman code" {
   symbols = row_of([0, 0, 1, 0, 2, 0, 1, 3, 0, 0, 1, 0, 2, 0, 1, 3])
   var draft = draft_for(symbols, 4)
-  written = write(draft.recipe_for(symbols), symbols, 0, edit draft.lanes)
+  written = write(draft.recipe_for(symbols), segment_size, symbols, 0)
   expect written.sizes.sum() == 8 * 1 + 4 * 2 + 2 * 3 + 2 * 3
 }
 
