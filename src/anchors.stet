@@ -40,12 +40,24 @@ inline fn Anchors.has(self, index: Size) -> Bool {
   ((@marks[index / 64].anchored >> (index % 64)) & 1) == 1
 }
 
-fn Anchors.of(self, index: Size) -> read Anchor {
+// The position of an anchored block's anchor.
+fn Anchors.find(self, index: Size) -> Size {
   marks = @marks[index / 64]
-  @anchors[marks.anchors_before + (marks.first <<% (63 - index % 64)).count_ones() - 1]
+  marks.anchors_before + (marks.first <<% (63 - index % 64)).count_ones() - 1
 }
 
+fn Anchors.of(self, index: Size) -> read Anchor { @anchors[@find(index)] }
+
 fn Anchors.byte_size(self) -> Int { @marks.size * 24 + @anchors.size * 280 }
+
+// Whether it's certain that no figure gains more than 255 between two moments of an innings.
+pub inline fn Blocks.gains_fit(self, from: Size, to: Size) -> Bool {
+  (first, last) = (from / block_size, to / block_size)
+  if not @anchors.has(last) { return true }
+  @anchors.has(first)
+    and @anchors.find(first) == @anchors.find(last)
+    and not @anchors.of(last).is_heavy
+}
 
 // A ledger's figures `within` deliveries into an anchored block, given its counters there.
 simd fn Blocks.anchored_row(

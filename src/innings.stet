@@ -5,10 +5,13 @@
 // offsets 0..bowled.
 part batters, bowlers, card, milestones, partnerships
 
+import hint
+
 import ./archive { Archive }
 import ./blocks { Spot }
 import ./counters {
-  Ledger, Place, Role, Row, batting_of, bowling_of, minus, plus, score_of, team, zeros,
+  Counters, unpack, Ledger, Place, Role, Row, batting_of, bowling_of, minus, plus, score_of, team,
+  zeros,
 }
 import ./outcome { Delivery, Player, Wicket }
 import ./rota { Rota, Stint }

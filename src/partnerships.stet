@@ -29,7 +29,7 @@ pub simd fn Innings.partnerships_after(self, bowled: Int) -> List<Partnership>? 
 
   // Each batter after the first joins the `older` one, and they're a pair until the next arrives. A
   // dismissal always changes the pair, so no pair's time together spans two partnerships.
-  var older = first, from: Size = 0, team_before = zeros, places_before = [Batting {}; 2]
+  var older = first, from: Size = 0, before = PairCounters {}
   for newer in first + 1..end {
     place = batters.stint(newer).place
     older += (newer - 1 - older) * (place ^ batters.stint(newer - 1).place)
@@ -37,28 +37,53 @@ pub simd fn Innings.partnerships_after(self, bowled: Int) -> List<Partnership>? 
     if to == from { continue }
 
     spot = @spot(to)
-    team_after = @archive.blocks.row_at(spot, team)
-    places_after = [@batting_at(spot, 0), @batting_at(spot, 1)]
-    shares = [
-      share_of(batters.player(older), places_before[1 - place], places_after[1 - place]),
-      share_of(batters.player(newer), places_before[place], places_after[place]),
-    ]
+    after = @pair_counters(spot)
+    (earlier, later) = (batters.player(older), batters.player(newer))
+    if @archive.blocks.gains_fit(@start + from, @start + to) {
+      add_pair(edit partnerships, from, to, score_of(unpack(after.team -% before.team, :team)), [
+        Share { player: earlier, figures: after.batting_since(before, 1 - place) },
+        Share { player: later, figures: after.batting_since(before, place) },
+      ])
+    } else {
+      (score, figures) = @exact_pair(from, to)
+      add_pair(edit partnerships, from, to, score, [
+        Share { player: earlier, figures: figures[1 - place] },
+        Share { player: later, figures: figures[place] },
+      ])
+    }
 
-    add_pair(edit partnerships, from, to, score_of(minus(team_after, team_before)), shares)
-    (from, team_before, places_before) = (to, team_after, places_after)
+    (from, before) = (to, after)
   }
 
   partnerships
 }
 
-inline fn Innings.batting_at(self, spot: Spot, place: Place) -> Batting {
-  batting_of(@archive.blocks.row_at(spot, Ledger { role: :batting, place }))
+type PairCounters { team: Counters = 0, places: [Counters; 2] = [0, 0] }
+
+inline fn Innings.pair_counters(self, spot: Spot) -> PairCounters {
+  stored = @archive.blocks
+  places = [stored.counters_at(spot, batting_at(0)), stored.counters_at(spot, batting_at(1))]
+  PairCounters { team: stored.counters_at(spot, team), places }
 }
 
-inline fn share_of(player: Player, before: Batting, after: Batting) -> Share {
-  var figures = after
-  figures.add(before, -1)
-  Share { player, figures }
+inline fn PairCounters.batting_since(self, before: PairCounters, place: Place) -> Batting {
+  batting_of(unpack(@places[place] -% before.places[place], :batting))
+}
+
+inline fn batting_at(place: Place) -> Ledger { Ledger { role: :batting, place } }
+
+// What a pair added between two moments, for totals that are too large for counters.
+simd fn Innings.exact_pair(self, from: Size, to: Size) -> (Score, [Batting; 2]) {
+  hint.no_inline()
+  (start, end) = (@spot(from), @spot(to))
+  (
+    score_of(@gain(team, start, end)),
+    [batting_of(@gain(batting_at(0), start, end)), batting_of(@gain(batting_at(1), start, end))],
+  )
+}
+
+inline fn Innings.gain(self, ledger: Ledger, start: Spot, end: Spot) -> Row {
+  minus(@archive.blocks.row_at(end, ledger), @archive.blocks.row_at(start, ledger))
 }
 
 inline fn add_pair(
