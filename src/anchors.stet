@@ -67,7 +67,6 @@ simd fn Blocks.anchored_row(
   ledger: Ledger,
   packed: Counters,
 ) -> Row {
-  hint.no_inline()
   anchor = @anchors.of(index)
   gain = if anchor.is_heavy {
     @exact_gain(index, within, ledger)
@@ -80,7 +79,6 @@ simd fn Blocks.anchored_row(
 
 // What the first `within` deliveries of a block add to a ledger, counted without packing.
 fn Blocks.exact_gain(self, index: Size, within: Size, ledger: Ledger) -> Row {
-  hint.no_inline()
   half: Half = Int(within > segment_size)
   to_middle = @exact_count(index, 0, segment_size, ledger)
   outward = @exact_count(index, half, from_middle(within), ledger)

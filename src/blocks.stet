@@ -6,8 +6,6 @@
 // there, so the first segment is stored backward, and what's counted in it is subtracted.
 part anchors, filling, legal_balls
 
-import hint
-
 import ./counters {
   Counters, Ledger, Place, Role, Row, columns, each_ledger, maidens_index, minus, pack, plus,
   row_by, team, unpack, zeros,

@@ -52,7 +52,6 @@ inline fn pair_of(delivery: Delivery) -> u64 {
 // A batter who's still in keeps their place. Of two new ones the striker gets place 0, and comes
 // first in the batting order.
 simd fn Crease.admit(edit self, offset: Size, delivery: Delivery) -> Place {
-  hint.no_inline()
   if fault_in(delivery, @dismissed) is some(fault) { fail Refused { delivery: offset + 1, fault } }
   place: Place = Int((@holders[1] == delivery.striker) | (@holders[0] == delivery.non_striker))
   @seat(offset, place, delivery.striker)

@@ -5,8 +5,6 @@
 // offsets 0..bowled.
 part batters, bowlers, card, milestones, partnerships
 
-import hint
-
 import ./archive { Archive }
 import ./blocks { Spot }
 import ./counters {

@@ -74,7 +74,6 @@ inline fn batting_at(place: Place) -> Ledger { Ledger { role: :batting, place } 
 
 // What a pair added between two moments, for totals that are too large for counters.
 simd fn Innings.exact_pair(self, from: Size, to: Size) -> (Score, [Batting; 2]) {
-  hint.no_inline()
   (start, end) = (@spot(from), @spot(to))
   (
     score_of(@gain(team, start, end)),

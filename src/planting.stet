@@ -57,7 +57,6 @@ pub simd fn Draft.add(edit self, symbols: [Symbol; segment_size], flags: u32) ->
 }
 
 simd fn Draft.spill(edit self, symbols: [Symbol; segment_size], flags: u32) -> (Segment, u32) {
-  hint.no_inline()
   recipe = @recipe_for(symbols)
   written = write(recipe, segment_size, symbols, flags)
   first = @tree.spills.size
@@ -83,7 +82,6 @@ inline fn Draft.plan_for(edit self, symbols: [Symbol; segment_size]) -> u16 {
 }
 
 fn Draft.add_plan(edit self, symbols: [Symbol; segment_size], present: u64) -> u16 {
-  hint.no_inline()
   if present.count_ones() > planned_leaves { return 0 }
   number = u16.of(@recipes.size) else return 0
   recipe = @recipe_for(symbols)

@@ -10,8 +10,6 @@
 // with.
 part arrivals
 
-import hint
-
 import ./blocks { Blocks, Spot }
 import ./counters { Counters, Ledger, Place, Role, Row, minus, pack, plus, row_by, unpack, zeros }
 import ./outcome { Player, Wicket }
@@ -112,7 +110,6 @@ pub inline fn Rota.begun(self, innings: Size, bowled: Size) -> (Size, Size) {
 }
 
 fn Rota.search_begun(self, first: Size, end: Size, bowled: Size) -> Size {
-  hint.no_inline()
   search.first_passing(first, end, index => @from(index) >= bowled)
 }
 
@@ -222,7 +219,6 @@ pub inline fn Rota.figures_at(self, index: Size, blocks: Blocks, spot: Spot) -> 
 }
 
 fn Rota.large_mark(self, index: Size) -> read LargeMark {
-  hint.no_inline()
   @large_marks[Int(joined(@marks[index].lead) | (joined(@marks[index].closing) << 32))]
 }
 

@@ -1,7 +1,6 @@
 // Takes in innings one at a time, checks them, and builds an archive of them.
 part attack, crease
 
-import hint
 import masks
 
 import ./archive { Archive }
@@ -97,7 +96,6 @@ inline fn Scorebook.kind_of(edit self, outcome: Outcome) -> Kind {
 }
 
 fn Scorebook.look_up(edit self, outcome: Outcome) -> Kind {
-  hint.no_inline()
   if @kinds.get(outcome) is some(kind) { return kind }
   bowling = Worth.of(outcome).bowling
   flags = u8(bowling.legal_balls * legal_flag + Int(bowling.runs > 0) * costly_flag)

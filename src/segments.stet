@@ -13,8 +13,6 @@
 // n + 1. In the end each lane is a leaf. The items, stably sorted by lane, are in *leaf order*.
 part planting
 
-import hint
-
 import ./huffman { Link, Shape, Symbol }
 
 pub const segment_size = 16
@@ -128,7 +126,6 @@ simd fn Tree.spilled_sum(
   weights: Weights,
   flags: u16,
 ) -> u64 {
-  hint.no_inline()
   var sum = u64(0)
   @each_count(segment, position, flags, (symbol, count) => {
     sum +%= weights[symbol] *% u64(count)
@@ -198,7 +195,6 @@ pub inline fn Tree.get(self, segment: Segment, index: Position) -> (Symbol, Int)
 }
 
 fn Tree.spilled_get(self, segment: Segment, index: Position) -> (Symbol, Int) {
-  hint.no_inline()
   var earlier = 0, start = 0, found: (Symbol, Int) = (0, 0)
   @each_leaf(segment, index, (_, size, count) => {
     earlier |= ((1 << count) - 1) << start
