@@ -181,3 +181,16 @@ test "an archive stays as it was when the book takes another innings" {
   expect (try earlier.innings(0)).card_after(1) == (try later.innings(0)).card_after(1)
   expect (try later.innings(1)).score_after(3)?.runs() == 3
 }
+
+test "player 0 can't be at both ends of the first ball either" {
+  expect Scorebook.new().add_innings([ball(0, 0, 0)]) fails Refused {
+    delivery: 1,
+    fault: :batting_at_both_ends,
+  }
+}
+
+test "a bowler who bowls from both ends has one line" {
+  stored = archive_of(List.filled(20, ball(ann, bo, kit)))
+  expect (try stored.innings(0)).card_after(15)?.bowlers
+    == [BowlerLine { player: kit, figures: Bowling { legal_balls: 15 }, maidens: 2 }]
+}

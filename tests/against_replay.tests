@@ -1,6 +1,6 @@
 // Asks made-up archives every question at every ball, and compares the answers with a replay's.
 import random
-import scorecard { Delivery, Innings, Milestone, Outcome, Overs, Scorebook, Target }
+import scorecard { Delivery, Innings, Milestone, Outcome, Overs, Refused, Scorebook, Target }
 
 import ./replay
 import /sample/seasons
@@ -192,4 +192,23 @@ test "any deliveries that are accepted read back and add up" (
   for offset, delivery in deliveries { expect innings.delivery(offset + 1) == delivery }
   expect_card(innings, deliveries)
   expect innings.partnerships_after(deliveries.size) == replay.partnerships(deliveries)
+}
+
+test "an innings is refused at the first delivery that a plain check faults" (seed: u32) {
+  var rng = random.new(seed)
+  var deliveries = seasons.innings(edit rng, seasons.Style { overs: 12, oddity: 0.1 })
+  for _ in 0..rng.below(3) {
+    at = rng.below(deliveries.size)
+    other = deliveries[if rng.chance(0.5) { max(at - 1, 0) } else { rng.below(deliveries.size) }]
+    match rng.below(4) {
+      0 => deliveries[at] = other
+      1 => deliveries[at].striker = other.non_striker
+      2 => deliveries[at].non_striker = other.striker
+      else => deliveries[at].outcome.wicket = :bowled
+    }
+  }
+
+  var refusal: Refused? = none
+  _ = Scorebook.new().add_innings(deliveries) catch e { refusal = e }
+  expect refusal == replay.refusal(deliveries)
 }

@@ -1,7 +1,7 @@
 // The plain version: it answers each question by replaying the deliveries with a pencil. It shares
-// the package's types, and calls none of its functions.
+// the package's types, and calls none of its functions but `is_possible`.
 import scorecard {
-  BatterLine, BowlerLine, Delivery, Dismissal, Partnership, Player, Score, Share, Wicket,
+  BatterLine, BowlerLine, Delivery, Dismissal, Partnership, Player, Refused, Score, Share, Wicket,
 }
 
 fn off_bat(delivery: Delivery) -> Int {
@@ -131,4 +131,23 @@ pub fn partnerships(deliveries: [Delivery]) -> List<Partnership> {
   }
 
   found
+}
+
+pub fn refusal(deliveries: [Delivery]) -> Refused? {
+  var dismissed = List<Player>()
+  for offset, each in deliveries {
+    delivery = offset + 1
+    if not each.outcome.is_possible() { return Refused { delivery, fault: :impossible_wicket } }
+    if each.striker == each.non_striker {
+      return Refused { delivery, fault: :batting_at_both_ends }
+    }
+
+    for player in [each.striker, each.non_striker] {
+      if dismissed.has(player) { return Refused { delivery, fault: :already_out(player) } }
+    }
+
+    if each.outcome.wicket is some(wicket) { dismissed.push(who_is_out(each, wicket)) }
+  }
+
+  none
 }
