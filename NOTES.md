@@ -6,6 +6,9 @@
 - "Players' figures" is read as their figures in one innings. Careers aren't added up.
 - "Each partnership between dismissals" is read strictly: when a batter retires hurt, the
   partnership goes on, and has three batters or more.
+- The tuning ticket puts time before memory, so an archive keeps running totals beside the tree, and
+  counts in the tree from the nearest of them. That takes 3.6 bytes a delivery. Without them it
+  takes one byte, and is about five times slower. Is that the trade that's wanted?
 
 ## Rules that must always hold
 1. The batters' runs plus the extras equal the team's total, at every ball.
@@ -14,7 +17,7 @@
 4. The score and the figures at any ball are what I'd get by replaying the innings up to it.
 5. Every run belongs to exactly one partnership, and a partnership ends only at a dismissal.
 6. Every delivery reads back as I recorded it, and an innings that's refused changes nothing.
-7. A commoner outcome never takes more bits than a rarer one.
+7. A commoner outcome never has a longer code in the tree than a rarer one.
 
 ## Other rules
 - The runs off a no-ball that are byes or leg byes count as those, and aren't charged to the bowler.

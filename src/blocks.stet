@@ -1,9 +1,9 @@
 // The deliveries, in blocks of 32. Each innings starts a new block, and its last one is filled out
 // with blanks.
 //
-// A block has all that's needed to give the figures at any of its moments: two
-// segments of the tree, the marks, and the running totals at its middle. Counting goes outward from
-// there, so the first segment is stored backward, and what's counted in it is subtracted.
+// A block has all that's needed to give the figures at any of its moments: two segments of the
+// tree, the marks, and the running totals at its middle. Counting goes outward from there, so the
+// first segment is stored backward, and what's counted in it is subtracted.
 part anchors, filling, legal_balls
 
 import ./counters {
@@ -96,6 +96,7 @@ pub inline fn Blocks.prefetch_range(self, from: Size, to: Size) {
   for step in 0..8 { @prefetch(min(from + step * block_size, to)) }
 }
 
+// A ledger's counters at a spot: those at the middle, less or plus the deliveries in between.
 pub inline fn Blocks.counters_at(self, spot: Spot, ledger: Ledger) -> Counters {
   between = ((u32(1) << spot.within) - 1) ^ 0xffff
   gain = @gain(spot.index, spot.half, spot.prefix, between, ledger)

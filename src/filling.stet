@@ -109,7 +109,7 @@ fn Draft.symbol_counts(self) -> List<Size> {
   counts
 }
 
-// Makes a block, all but its totals.
+// Makes a block, all but its totals. The first half's turns are reversed, as its symbols were.
 inline fn plant(
   edit tree: segments.Draft,
   page: Page,

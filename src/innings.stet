@@ -8,7 +8,7 @@ part batters, bowlers, card, milestones, partnerships
 import ./archive { Archive }
 import ./blocks { Spot }
 import ./counters {
-  Counters, unpack, Ledger, Place, Role, Row, batting_of, bowling_of, minus, plus, score_of, team,
+  Counters, Ledger, Place, Role, Row, batting_of, bowling_of, minus, plus, score_of, team, unpack,
   zeros,
 }
 import ./outcome { Delivery, Player, Wicket }

@@ -1,5 +1,5 @@
 // Laws about whole innings. This file is only here for its proofs, and users can't import it. It
-// gives the real functions a plain list, where the archive gives them counts from the tree.
+// gives the real functions a plain list, where the archive has the tree and its packed totals.
 import ./outcome { Outcome }
 import ./search
 import ./tally { Batting, Score, Worth }
