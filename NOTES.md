@@ -7,8 +7,8 @@
 - "Each partnership between dismissals" is read strictly: when a batter retires hurt, the
   partnership goes on, and has three batters or more.
 - The tuning ticket puts time before memory, so an archive keeps running totals beside the tree, and
-  counts in the tree from the nearest of them. That takes 3.6 bytes a delivery. Without them it
-  takes one byte, and is about five times slower. Is that the trade that's wanted?
+  counts in the tree from the nearest of them. That takes 3.6 bytes a delivery. Before tuning it
+  took one byte, and was about five times slower. Is that the trade that's wanted?
 
 ## Rules that must always hold
 1. The batters' runs plus the extras equal the team's total, at every ball.

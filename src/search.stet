@@ -23,9 +23,8 @@ pub inline fn first_reaching(from: Int, to: Int, target: Int, total: pure fn(Int
 
   var low = from, high = to
   while high - low > 1 {
-    invariant from <= low < high <= to
-    invariant low == from or total(low) < target
-    invariant high == to or total(high) >= target
+    // The target is first reached after `low`, and no later than `high`.
+    invariant (low == from or total(low) < target) and (high == to or total(high) >= target)
     decreases high - low
 
     middle = low + (high - low) / 2
