@@ -58,8 +58,10 @@ again. There's no file format. src/outcome.stet has everything that can happen o
 NOTES.md the finer points of scoring.
 
 ## How it works
-- **Outcomes** are in one Huffman-shaped wavelet tree, so a dot ball usually takes one bit. The
-  tree's bits for each 16 deliveries are stored together, usually in one word (src/segments.stet).
+- **Outcomes** are in one Huffman-shaped wavelet tree, whose bits for each 16 deliveries are stored
+  together (src/segments.stet). In an ordinary season a dot ball's code is one bit, which lets about
+  98% of those segments fit in one word. A segment takes that word however few of its bits it uses,
+  so more dot balls than that don't make an archive any smaller.
 - **Running totals** are kept at every 32nd delivery, a byte for each figure. A score is the nearest
   totals, plus or minus each outcome's count in between times what it's worth (src/blocks.stet).
   Figures above 255 stay exact (src/anchors.stet).

@@ -103,3 +103,21 @@ test "segments are spilled once the plans' numbers have run out" {
 
   expect draft.tree.spills.size == 3
 }
+
+// How many bits a segment spends on each item of each of its symbols.
+pub fn code_lengths(tree: Tree, segment: Segment) -> Map<Symbol, Int> {
+  sources = if plan_number(segment) == 0 {
+    tree.spills_of(segment)[1..].map(spill => Int(spill.source))
+  } else {
+    tree.plans[plan_number(segment)].shifts.map(shift => Int(shift) / 8)
+  }
+
+  var symbols = List<Symbol>(), depths: List<Int> = [0]
+  tree.each_leaf(segment, 0, (symbol, size, _) => if size > 0 { symbols.push(symbol) })
+  for source in sources[..symbols.size - 1] {
+    depths[source] += 1
+    depths.push(depths[source])
+  }
+
+  Map.of_pairs(List.filled_by(symbols.size, lane => (symbols[lane], depths[lane])))
+}
