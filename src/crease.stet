@@ -11,8 +11,29 @@ type Crease {
   // For each page, a bit for each delivery.
   striker_places: List<u32> = [],
 }
+  claim every place in 0..2 {
+    if @holders[place] is some(player) {
+      @latest[place] < @arrivals.size and @arrivals[@latest[place]].player == player
+    }
+  }
+
+// The first deliveries have no fault, and `dismissed` has everyone who was out off one of them.
+spec fn is_checked(deliveries: [Delivery], bowled: Int, dismissed: Roster) -> Bool {
+  0 <= bowled <= deliveries.size and is_faultless(deliveries, bowled) and every player: Player {
+    dismissed.players.has(player) == is_out(deliveries, bowled, player)
+  }
+}
+
+// The halves of `pair` are two different batters, and neither is out.
+spec fn may_bat(pair: u64, dismissed: Roster) -> Bool {
+  (a, b) = (u32.wrap(pair), u32(pair >> 32))
+  a != b and not dismissed.players.has(a) and not dismissed.players.has(b)
+}
 
 simd fn follow_batters(deliveries: [Delivery]) -> Crease {
+  claim succeeds == is_faultless(deliveries, deliveries.size)
+  claim if fails refused { is_first_fault(deliveries, refused) }
+
   var crease = Crease {}
   crease.arrivals.reserve(12)
   crease.striker_places.reserve(deliveries.size / block_size + 1)
@@ -20,17 +41,28 @@ simd fn follow_batters(deliveries: [Delivery]) -> Crease {
   // The same two batters as last time have been checked already, unless one of them was out.
   var pair = u64(0), is_settled = false
   for start in 0..=deliveries.size by block_size {
+    invariant is_checked(deliveries, min(start, deliveries.size), crease.dismissed)
+    invariant if is_settled { may_bat(pair, crease.dismissed) }
+
     var places = u32(0)
     for within, delivery in deliveries[start..].first_items(block_size) {
+      invariant is_checked(deliveries, start + within, crease.dismissed)
+      invariant if is_settled { may_bat(pair, crease.dismissed) }
+
+      prove delivery == deliveries[start + within]
+      prove fault_in(delivery, crease.dismissed) == fault_at(deliveries, start + within)
       deliveries.prefetch(start + within + prefetch_distance)
       batters = pair_of(delivery)
       is_same = min(batters ^ pair, batters ^ pair.rotate_left(32)) == 0
+      prove if is_same { batters == pair or batters == pair.rotate_left(32) }
+      prove if is_same and is_settled { may_bat(batters, crease.dismissed) }
       if not (is_settled & is_same & (delivery.outcome.wicket is none)) {
         place = crease.admit(start + within, delivery)
         pair = batters.rotate_left(32 * place)
         is_settled = delivery.outcome.wicket is none
       }
 
+      prove fault_at(deliveries, start + within) is none
       places |= u32(batters != pair) << within
     }
 
@@ -44,6 +76,8 @@ simd fn follow_batters(deliveries: [Delivery]) -> Crease {
 const prefetch_distance = 96
 
 inline fn pair_of(delivery: Delivery) -> u64 {
+  claim u32.wrap(result) == delivery.striker and result >> 32 == delivery.non_striker
+
   u64(delivery.striker) | (u64(delivery.non_striker) << 32)
 }
 
@@ -52,6 +86,16 @@ inline fn pair_of(delivery: Delivery) -> u64 {
 // A batter who's still in keeps their place. Of two new ones the striker gets place 0, and comes
 // first in the batting order.
 simd fn Crease.admit(edit self, offset: Size, delivery: Delivery) -> Place {
+  spec found = fault_in(delivery, old @dismissed)
+  claim succeeds == (found is none)
+  claim if fails refused { refused.delivery == offset + 1 and found == refused.fault }
+  claim if succeeds {
+    every player: Player {
+      @dismissed.players.has(player)
+        == ((old @dismissed).players.has(player) or dismisses(delivery, player))
+    }
+  }
+
   if fault_in(delivery, @dismissed) is some(fault) { fail Refused { delivery: offset + 1, fault } }
   place: Place = Int((@holders[1] == delivery.striker) | (@holders[0] == delivery.non_striker))
   @seat(offset, place, delivery.striker)

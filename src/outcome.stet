@@ -42,6 +42,14 @@ pub fn Outcome.is_legal(self) -> Bool { @play is :fair(_) }
 // Whether the Laws of Cricket allow this wicket off this play. An outcome that they don't allow
 // would give a bowler a wicket, or a batter runs, that they can't have had.
 pub fn Outcome.is_possible(self) -> Bool {
+  // A bowler gets no wicket from a no-ball or a dead ball, or from a ball that was scored off.
+  claim if result and @wicket is some(fallen) and fallen.is_bowlers() {
+    @play is :fair(:off_bat(0)) | :wide(0)
+  }
+
+  // Any ball may take no wicket or have a run out, and any wicket may fall off a dot ball.
+  claim if @wicket is none | some(:run_out(_)) or @play is :fair(:off_bat(0)) { result }
+
   wicket = @wicket else return true
   match wicket {
     :bowled | :caught | :lbw => @play is :fair(:off_bat(0))

@@ -46,11 +46,53 @@ Refused is Shown {
   }
 }
 
+// Whether this delivery dismisses this player.
+spec fn dismisses(delivery: Delivery, player: Player) -> Bool {
+  match delivery.outcome.wicket {
+    none => false
+    some(:run_out(:non_striker) | :obstructing(:non_striker)) => player == delivery.non_striker
+    some(:retired_out(:non_striker) | :timed_out(:non_striker)) => player == delivery.non_striker
+    else => player == delivery.striker
+  }
+}
+
+spec fn is_out(deliveries: [Delivery], bowled: Int, player: Player) -> Bool {
+  require 0 <= bowled <= deliveries.size
+
+  any offset in 0..bowled { dismisses(deliveries[offset], player) }
+}
+
+// What's wrong with one of an innings' deliveries, if anything is.
+spec fn fault_at(deliveries: [Delivery], offset: Int) -> Fault? {
+  require 0 <= offset < deliveries.size
+
+  Delivery { striker, non_striker, outcome, .. } = deliveries[offset]
+  if not outcome.is_possible() { return :impossible_wicket }
+  if striker == non_striker { return :batting_at_both_ends }
+  if is_out(deliveries, offset, striker) { return :already_out(striker) }
+  if is_out(deliveries, offset, non_striker) { :already_out(non_striker) } else { none }
+}
+
+spec fn is_faultless(deliveries: [Delivery], bowled: Int) -> Bool {
+  require 0 <= bowled <= deliveries.size
+
+  every offset in 0..bowled { fault_at(deliveries, offset) is none }
+}
+
+spec fn is_first_fault(deliveries: [Delivery], refused: Refused) -> Bool {
+  1 <= refused.delivery <= deliveries.size
+    and is_faultless(deliveries, refused.delivery - 1)
+    and fault_at(deliveries, refused.delivery - 1) == refused.fault
+}
+
 pub fn Scorebook.new() -> Scorebook { Scorebook {} }
 
 // Adds an innings, whole or as far as it went, and returns its number. The first is number 0.
 pub fn Scorebook.add_innings(edit self, deliveries: [Delivery]) -> Int fails Refused {
-  claim if fails { identical(self, old self) }
+  claim succeeds == is_faultless(deliveries, deliveries.size)
+  claim if fails refused {
+    is_first_fault(deliveries, refused) and identical(self, old self)
+  }
 
   crease = follow_batters(deliveries)
   for arrival in crease.arrivals { @batters.add(arrival) }
