@@ -101,7 +101,39 @@ pub inline fn minus(a: Row, b: Row) -> Row { row_by(k => a[k] - b[k]) }
 // way, and the result still unpacks exactly if its own figures are all from 0 to 255.
 pub type Counters = u64
 
+// The number that has these digits, however large or negative they are.
+pub spec fn number_of(row: [Int]) -> Int {
+  require row.size == 8
+
+  low = row[0] + (row[1] << 8) + (row[2] << 16) + (row[3] << 24)
+  low + (row[4] << 32) + (row[5] << 40) + (row[6] << 48) + (row[7] << 56)
+}
+
+// Whether counters and a number have the same bytes, as far as the role's width.
+pub spec fn agrees(counters: Counters, number: Int, role: Role) -> Bool {
+  match role {
+    :batting => (counters - number) % (1 << 32) == 0
+    :bowling => (counters - number) % (1 << 48) == 0
+    :team => (counters - number) % (1 << 64) == 0
+  }
+}
+
+// Whether each of a role's figures fits in a byte, and the row has no others.
+pub spec fn is_small(row: [Int], role: Role) -> Bool {
+  row.size == 8 and every k in 0..8 {
+    if k < role.width { 0 <= row[k] <= 255 } else { row[k] == 0 }
+  }
+}
+
+// However counters were added up, they unpack to the row that they stand for, if that's small.
+pub proof fn unpacks_exactly(counters: Counters, row: [Int], role: Role) {
+  require is_small(row, role), agrees(counters, number_of(row), role)
+  claim unpack(counters, role) == row by { cases role }
+}
+
 pub inline fn pack(row: Row) -> Counters {
+  claim agrees(result, number_of(row), :team)
+
   var counters = u64(0)
   for k in 0..8 { counters +%= u64.wrap(row[k]) <<% (8 * k) }
   counters
@@ -109,14 +141,20 @@ pub inline fn pack(row: Row) -> Counters {
 
 // Nothing carries downward, so whatever is in the bytes past the role's width does no harm.
 pub inline fn unpack(counters: Counters, role: Role) -> Row {
+  claim is_small(result, role) and agrees(counters, number_of(result), role)
+
   row_by(k => if k < role.width { Int((counters >> (8 * k)) & 255) } else { 0 })
 }
 
 pub inline fn fits(row: Row) -> Bool {
+  claim result == is_small(row, :team)
+
   0 <= (row[0] | row[1] | row[2] | row[3] | row[4] | row[5] | row[6] | row[7]) <= 255
 }
 
 // Whether the sum of two rows that fit still does.
 pub inline fn sum_fits(a: Counters, b: Counters) -> Bool {
+  claim result == every k in 0..8 { ((a >> (8 * k)) & 255) + ((b >> (8 * k)) & 255) <= 255 }
+
   (((a & b) | ((a | b) & ~(a +% b))) & 0x8080_8080_8080_8080) == 0
 }
