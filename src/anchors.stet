@@ -90,7 +90,7 @@ fn Blocks.exact_gain(self, index: Size, within: Size, ledger: Ledger) -> Row {
 fn Blocks.exact_count(self, index: Size, half: Half, position: Position, ledger: Ledger) -> Row {
   var total = zeros
   turns = @details[index].turns_of(half, ledger)
-  @tree.each_count(@blocks[index].halves[half], position, turns, (symbol, count) => {
+  @tree.each_count(@blocks[index].halves[half], position, turns, (_, symbol, count) => {
     each = counters.row_of(Worth.of(@outcomes[symbol]), ledger.role)
     total = plus(total, row_by(k => each[k] * count))
   })

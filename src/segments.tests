@@ -31,7 +31,7 @@ fn expect_segment(edit draft: Draft, items: [Symbol], flags: u32, weights: Weigh
     expect tree.sum(prefix, weights) == sum
     expect tree.flagged_sum(prefix, weights, u16.wrap(sorted_flags)) == flagged_sum
     var counted = u64(0)
-    tree.each_count(segment, position, u16.wrap(sorted_flags), (symbol, count) => {
+    tree.each_count(segment, position, u16.wrap(sorted_flags), (_, symbol, count) => {
       counted += weights[symbol] * u64(count)
     })
 
@@ -113,7 +113,7 @@ pub fn code_lengths(tree: Tree, segment: Segment) -> Map<Symbol, Int> {
   }
 
   var symbols = List<Symbol>(), depths: List<Int> = [0]
-  tree.each_leaf(segment, 0, (symbol, size, _) => if size > 0 { symbols.push(symbol) })
+  tree.each_leaf(segment, 0, (_, symbol, size, _) => if size > 0 { symbols.push(symbol) })
   for source in sources[..symbols.size - 1] {
     depths[source] += 1
     depths.push(depths[source])
