@@ -9,8 +9,18 @@ pub type Link = leaf(Symbol) | fork(u32)
 // `weight` is how often the branch's symbols occur, and `leaves` is how many different ones it has.
 pub data Branch { link: Link, weight: Size, leaves: Size }
 
-// A fork comes after the forks below it. Its side 0 never has more leaves than its side 1.
-pub data Shape { root: Link, forks: List<[Branch; 2]> }
+// A fork's side 0 never has more leaves than its side 1.
+pub type Shape { pub readonly root: Link, pub readonly forks: List<[Branch; 2]> }
+  claim are_ordered(@forks)
+
+// Each fork comes after the forks below it, so a walk down the tree ends.
+pub spec fn are_ordered(forks: [[Branch; 2]]) -> Bool {
+  every fork, sides in forks { max(sides[0].link.level(), sides[1].link.level()) <= fork }
+}
+
+pub spec fn Link.level(self) -> Int {
+  if self is :fork(fork) { fork + 1 } else { 0 }
+}
 
 // Whether a path of at most this many forks leads from the root to a link. For a leaf, that's
 // whether its symbol has a code of at most this many bits.
@@ -61,7 +71,7 @@ pub fn Shape.of(counts: [Size]) -> Shape {
 
   while waiting.pop(is_rarer) is some(a) {
     invariant is_heap(waiting.items(), is_rarer)
-    invariant is_joined_in_order(counts, forks)
+    invariant is_joined_in_order(counts, forks) and are_ordered(forks)
     invariant every branch in waiting.items() { is_weighed(counts, forks, branch) }
     invariant every branch in waiting.items() { outweighs_sides(branch.weight, forks) }
     invariant every link: Link {

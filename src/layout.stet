@@ -18,6 +18,11 @@ pub spec fn Tree.has(self, segment: Segment) -> Bool {
       or first < @spills.size and first + @spills[first].source < @spills.size)
 }
 
+// Whether this tree is an earlier one with more plans or spills.
+pub spec fn Tree.extends(self, earlier: Tree) -> Bool {
+  earlier.plans.is_prefix_of(@plans) and earlier.spills.is_prefix_of(@spills)
+}
+
 pub spec fn Tree.layout(self, segment: Segment) -> Layout {
   opaque
 

@@ -4,12 +4,15 @@ part of segments
 // A plan of any size, with what it takes to write a segment. For each fork, `members` has a bit for
 // each leaf's lane that's below it, and `ones` has those on its side 1.
 type Recipe {
-  leaves: Size = 1,
+  leaves: LeafCount = 1,
   symbols: [Symbol; segment_size] = [0; segment_size],
-  sources: [u8; segment_size] = [0; segment_size],
+  sources: [Lane; segment_size] = [0; segment_size],
   members: [u16; segment_size] = [0; segment_size],
   ones: [u16; segment_size] = [0; segment_size],
 }
+  claim @sources[0] == 0
+
+type LeafCount = Int where 1 <= it <= segment_size
 
 pub type Draft {
   shape: Shape,
@@ -21,6 +24,11 @@ pub type Draft {
   recipes: List<Recipe> = [Recipe {}],
   pub readonly tree: Tree = Tree { plans: [Recipe {}.plan()], spills: [] },
 }
+  claim @recipes.size == @tree.plans.size
+  claim every number in 1..@recipes.size { @recipes[number].is_planned_as(@tree.plans[number]) }
+  claim every present, number in @plan_numbers {
+    0 < number < @recipes.size and @recipes[number].has_set(present)
+  }
 
 // `counts` says how often each symbol will occur.
 pub fn Draft.new(counts: [Size]) -> Draft {
@@ -71,8 +79,15 @@ simd fn Draft.spill(edit self, symbols: [Symbol; segment_size], flags: u32) -> (
 
 // The number of the plan for these symbols, or 0 if they can't have one.
 inline fn Draft.plan_for(edit self, symbols: [Symbol; segment_size]) -> u16 {
+  claim if result != 0 { result < @recipes.size and @recipes[result].has_all(symbols) }
+  claim @tree.extends(old @tree)
+
   var present = u64(0), combined: Symbol = 0
   for k in 0..segment_size {
+    invariant is_set_of(present, symbols, k)
+    invariant every j in 0..k { symbols[j] <= combined }
+
+    proof set_bit_if(present, symbols[k] % common_symbols, true)
     present |= u64(1) << Int(symbols[k] % common_symbols)
     combined |= symbols[k]
   }
@@ -82,6 +97,11 @@ inline fn Draft.plan_for(edit self, symbols: [Symbol; segment_size]) -> u16 {
 }
 
 fn Draft.add_plan(edit self, symbols: [Symbol; segment_size], present: u64) -> u16 {
+  proved require is_set_of(present, symbols, segment_size)
+  proved require every symbol in symbols { symbol < common_symbols }
+  claim if result != 0 { result < @recipes.size and @recipes[result].has_all(symbols) }
+  claim @tree.extends(old @tree)
+
   if present.count_ones() > planned_leaves { return 0 }
   number = u16.of(@recipes.size) else return 0
   recipe = @recipe_for(symbols)
@@ -92,6 +112,10 @@ fn Draft.add_plan(edit self, symbols: [Symbol; segment_size], present: u64) -> u
 }
 
 fn Recipe.plan(self) -> Plan {
+  require @leaves <= planned_leaves
+  claim every lane in 0..planned_leaves { result.symbols[lane] == @symbols[lane] }
+  claim every fork in 0..planned_leaves - 1 { result.shifts[fork] == 8 * @sources[fork] }
+
   var plan = Plan { symbols: [0; planned_leaves], shifts: [0; planned_leaves - 1] }
   for lane in 0..planned_leaves { plan.symbols[lane] = u8(@symbols[lane]) }
   for fork in 0..planned_leaves - 1 { plan.shifts[fork] = 8 * @sources[fork] }
@@ -103,13 +127,28 @@ type Reached { link: Link, from: Size, to: Size }
 
 // Takes the symbols down the tree together, and keeps the forks at which they part.
 fn Draft.recipe_for(self, symbols: [Symbol; segment_size]) -> Recipe {
-  var sorted = symbols
-  sorted.sort_with((a, b) => @leaf_places[a] < @leaf_places[b])
+  claim result.has_members() and result.has_all(symbols)
+
+  sorted = in_leaf_order(symbols, @leaf_places)
   var recipe = Recipe {}, lane = 0
   var reached = [Reached { link: @shape.root, from: 0, to: segment_size }; segment_size]
   while lane < recipe.leaves {
+    invariant 0 <= lane <= recipe.leaves and recipe.is_tree() and recipe.has_no_members()
+    invariant every at in 0..segment_size {
+      recipe.has_before(lane, sorted[at]) or is_reached(reached, lane, recipe.leaves, at)
+    }
+
     var branch = copy reached[lane]
     while sorted[branch.from] != sorted[branch.to - 1] {
+      invariant lane < recipe.leaves and recipe.is_tree() and recipe.has_no_members()
+      invariant every at in 0..segment_size {
+        recipe.has_before(lane, sorted[at])
+          or branch.from <= at < branch.to
+          or is_reached(reached, lane + 1, recipe.leaves, at)
+      }
+
+      decreases branch.link.level()
+
       :fork(fork) = branch.link else panic("different symbols have different leaves")
       [zero, one] = @shape.forks[fork]
       var middle = branch.from
@@ -132,14 +171,41 @@ fn Draft.recipe_for(self, symbols: [Symbol; segment_size]) -> Recipe {
   recipe
 }
 
+inline fn in_leaf_order(symbols: [Symbol; segment_size], places: [Size]) -> [Symbol; segment_size] {
+  require symbols.all(symbol => symbol < places.size)
+  claim is_permutation(result, symbols) and is_grouped(result)
+
+  // No two symbols share a place, but saying so here spares the proof from knowing the shape.
+  var sorted = symbols
+  sorted.sort_with((a, b) => places[a] < places[b] or places[a] == places[b] and a < b)
+  prove every later in 0..segment_size {
+    every at in 0..later {
+      places[sorted[at]] < places[sorted[later]]
+        or places[sorted[at]] == places[sorted[later]] and sorted[at] <= sorted[later]
+    }
+  }
+
+  sorted
+}
+
 // Undoes the forks, the last one first, to gather the leaves that are below each.
 fn Recipe.find_members(edit self) {
+  proved require @is_tree() and @has_no_members()
+  claim @has_members() and @leaves == old @leaves and @symbols == old @symbols
+
   var below = [u16(0); segment_size]
   for lane in 0..segment_size { below[lane] = u16(1) << lane }
   for fork in reverse 0..@leaves - 1 {
+    invariant are_below(below, @sources, fork, @leaves)
+    invariant every later in 0..segment_size {
+      if later < fork { @members[later] == 0 and @ones[later] == 0 } else { @has_members_of(later) }
+    }
+
+    spec before = below
     @ones[fork] = below[fork + 1]
     below[@sources[fork]] |= @ones[fork]
     @members[fork] = below[@sources[fork]]
+    proof undoes_fork(before, below, @sources, fork, @leaves)
   }
 }
 
