@@ -137,3 +137,24 @@ pub spec fn Layout.sum(self, weights: [Int], flags: u16, position: Int) -> Int {
   weight = if has_bit(flags, @place(index)) { weights.get(@item(index)) else 0 } else { 0 }
   @sum(weights, flags, index) + weight
 }
+
+// Whether the segment has these symbols, and `sorted` has both rows of their flags in leaf order.
+pub spec fn Layout.holds(self, symbols: [Symbol; segment_size], flags: u32, sorted: u32) -> Bool {
+  every index in 0..segment_size {
+    @item(index) == symbols[index] and has_flags(sorted, @place(index), flags, index)
+  }
+}
+
+pub spec fn has_flags(sorted: u32, place: Int, flags: u32, index: Int) -> Bool {
+  has_bit32(sorted, place) == has_bit32(flags, index)
+    and has_bit32(sorted, 16 + place) == has_bit32(flags, 16 + index)
+}
+
+// Adding a segment doesn't change what an earlier one means.
+pub proof fn layout_is_kept(earlier: Tree, tree: Tree, segment: Segment) {
+  require tree.extends(earlier), earlier.has(segment)
+  claim tree.has(segment) and tree.layout(segment) == earlier.layout(segment)
+
+  unfold tree.layout(segment)
+  unfold earlier.layout(segment)
+}

@@ -55,26 +55,49 @@ pub fn Draft.new(counts: [Size]) -> Draft {
 // Returns the segment for these symbols, and their flags in leaf order. `flags` holds two rows of
 // them, in its low and its high 16 bits.
 pub simd fn Draft.add(edit self, symbols: [Symbol; segment_size], flags: u32) -> (Segment, u32) {
+  claim @tree.extends(old @tree) and @tree.has(result.0)
+  claim @tree.layout(result.0).holds(symbols, flags, result.1)
+
   number = @plan_for(symbols)
   if number != 0 {
     written = write(@recipes[number], planned_leaves, symbols, flags)
-    if written.in_one_word() is some(bits) { return ((bits << 16) | number, written.flags) }
+    if written.in_one_word() is some(bits) {
+      segment = (bits << 16) | number
+      prove plan_number(segment) == number and segment >> 16 == bits
+      prove @tree.layout(segment) == @tree.plans[number].layout(bits)
+      proof reads_back(@tree.layout(segment), @recipes[number], symbols, flags, written)
+      return (segment, written.flags)
+    }
   }
 
   @spill(symbols, flags)
 }
 
 simd fn Draft.spill(edit self, symbols: [Symbol; segment_size], flags: u32) -> (Segment, u32) {
+  claim @tree.extends(old @tree) and @tree.has(result.0)
+  claim @tree.layout(result.0).holds(symbols, flags, result.1)
+
   recipe = @recipe_for(symbols)
   written = write(recipe, segment_size, symbols, flags)
   first = @tree.spills.size
   @tree.spills.push(Spill { symbol: recipe.symbols[0], bits: 0, source: u8(recipe.leaves - 1) })
   for fork in 0..recipe.leaves - 1 {
+    invariant @tree.extends(old @tree) and @tree.spills.size == first + fork + 1
+    invariant @tree.spills[first].symbol == recipe.symbols[0]
+    invariant @tree.spills[first].source == recipe.leaves - 1
+    invariant every done in 0..fork {
+      is_spill_of(@tree.spills[first + done + 1], recipe, written, done)
+    }
+
     symbol = recipe.symbols[fork + 1]
     @tree.spills.push(Spill { symbol, bits: written.bits[fork], source: recipe.sources[fork] })
   }
 
-  (u64(first) << 16, written.flags)
+  segment = u64(first) << 16
+  prove plan_number(segment) == 0 and segment >> 16 == first
+  prove @tree.layout(segment) == spilled_layout(@tree.spills[first..])
+  proof reads_back(@tree.layout(segment), recipe, symbols, flags, written)
+  (segment, written.flags)
 }
 
 // The number of the plan for these symbols, or 0 if they can't have one.
@@ -212,22 +235,30 @@ fn Recipe.find_members(edit self) {
 // Each fork's bits and how many it has, and the flags in leaf order.
 type Written { bits: [u16; segment_size], sizes: [u16; segment_size], flags: u32 }
 
-// All the forks take each item at once, as one vector. The last item goes in first, and is shifted
-// up by the others.
 inline fn write(
   recipe: Recipe,
-  most_leaves: Size,
+  most_leaves: LeafCount,
   symbols: [Symbol; segment_size],
   flags: u32,
 ) -> Written {
+  proved require recipe.has_all(symbols) and recipe.leaves <= most_leaves
+  claim result.follows(recipe, symbols, flags)
+
   // Lanes that aren't needed have symbol 0, so an item's lane is the first with its symbol.
   var lanes = [u32(0); segment_size]
   for lane in reverse 0..most_leaves {
+    invariant every k in 0..segment_size {
+      if lane <= recipe.leaf(symbols[k]) { lanes[k] == recipe.leaf(symbols[k]) }
+    }
+
     symbol = recipe.symbols[lane]
     for k in 0..segment_size {
       lanes[k] = if symbols[k] == symbol { u32(lane) } else { lanes[k] }
     }
   }
+
+  spec item_leaves = recipe.leaves_of(symbols)
+  prove every k in 0..segment_size { lanes[k] == item_leaves[k] }
 
   // An item's place in leaf order is how many items have a smaller key.
   var leaves = [u16(0); segment_size]
@@ -235,13 +266,33 @@ inline fn write(
   var places = [u16(0); segment_size]
   for k in 0..segment_size { leaves[k] = u16.wrap(u32(1) << Int(lanes[k] & 15)) }
   for k in 0..segment_size { keys[k] = u16.wrap((lanes[k] <<% 4) | u32(k)) }
+  prove every k in 0..segment_size {
+    leaves[k] == 1 << item_leaves[k] and keys[k] == key_of(item_leaves, k)
+  }
 
+  // All the forks take each item at once, as one vector. The last item goes in first, and is
+  // shifted up by the others.
   var bits = [u16(0); segment_size], sizes = [u16(0); segment_size]
   members = recipe.members
   ones = recipe.ones
   for item in reverse 0..segment_size {
+    invariant every k in 0..segment_size {
+      bits[k] == fork_bits(members[k], ones[k], item_leaves, item)
+        and sizes[k] == passing(members[k], item_leaves, item)
+        and places[k] == smaller(item_leaves, keys[k], item)
+    }
+
     (leaf, key) = (leaves[item], keys[item])
     for k in 0..segment_size {
+      invariant every j in 0..segment_size {
+        bits[j] == fork_bits(members[j], ones[j], item_leaves, item + Int(j >= k))
+          and sizes[j] == passing(members[j], item_leaves, item + Int(j >= k))
+          and places[j] == smaller(item_leaves, keys[j], item + Int(j >= k))
+      }
+
+      proof picks_a_bit(members[k], leaf, item_leaves[item])
+      proof picks_a_bit(ones[k], leaf, item_leaves[item])
+      prove (key -% keys[k]) >> 15 == Int(key < keys[k])
       passes = min(members[k] & leaf, 1)
       bits[k] +%= bits[k] *% passes +% min(ones[k] & leaf, 1)
       sizes[k] +%= passes
@@ -249,17 +300,51 @@ inline fn write(
     }
   }
 
+  proof places_differ(item_leaves)
+  Written { bits, sizes, flags: moved_to(places, flags) }
+}
+
+// Moves each item's two flags to its place.
+inline fn moved_to(places: [u16; segment_size], flags: u32) -> u32 {
+  proved require every k in 0..segment_size {
+    places[k] < segment_size and every earlier in 0..k { places[earlier] != places[k] }
+  }
+
+  claim every k in 0..segment_size { has_flags(result, places[k], flags, k) }
+
   var moved = [u32(0); segment_size], sorted_flags = u32(0)
   for k in 0..segment_size { moved[k] = places[k] }
-  for k in 0..segment_size { moved[k] = ((flags >> k) & 0x1_0001) <<% Int(moved[k] & 15) }
-  for k in 0..segment_size { sorted_flags |= moved[k] }
-  Written { bits, sizes, flags: sorted_flags }
+  for k in 0..segment_size {
+    invariant every j in 0..segment_size {
+      moved[j] == if j < k { moved_flags(flags, j, places[j]) } else { u32(places[j]) }
+    }
+
+    moved[k] = ((flags >> k) & 0x1_0001) <<% Int(moved[k] & 15)
+  }
+
+  for k in 0..segment_size {
+    invariant every j in 0..segment_size {
+      has_flags(sorted_flags, places[j], if j < k { flags } else { 0 }, j)
+    }
+
+    proof sets_one_place(sorted_flags, flags, k, places[k])
+    sorted_flags |= moved[k]
+  }
+
+  sorted_flags
 }
 
 inline fn Written.in_one_word(self) -> u64? {
+  claim if result is some(word) { @is_packed_in(word) }
+
   var size = 0, word = u64(0)
   for fork in 0..planned_leaves - 1 { size += @sizes[fork] }
   if size > word_bits { return none }
-  for fork in reverse 0..planned_leaves - 1 { word = (word << Int(@sizes[fork])) | @bits[fork] }
+  for fork in reverse 0..planned_leaves - 1 {
+    invariant word == @joined(fork) and @are_joined_whole(fork)
+
+    word = (word << Int(@sizes[fork])) | @bits[fork]
+  }
+
   word
 }

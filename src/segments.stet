@@ -11,7 +11,7 @@
 // A walk keeps the branches that it has reached in numbered *lanes*, starting with the root in lane
 // 0. The plan's fork n leaves its side 0 in the lane that it was in, and puts its side 1 in lane
 // n + 1. In the end each lane is a leaf. The items, stably sorted by lane, are in *leaf order*.
-part layout, planting, proofs/counting, proofs/recipes
+part layout, planting, proofs/counting, proofs/recipes, proofs/writing
 
 import ./huffman { Link, Shape, Symbol }
 
