@@ -2,14 +2,21 @@
 part of scorebook
 
 // The over that's being bowled.
-type Over { legal_balls: Int = 0, has_cost: Bool = false }
+type Over { legal_balls: BallCount = 0, has_cost: Bool = false }
+
+type BallCount = Int where 0 <= it < balls_per_over
 
 // Takes a page's legal deliveries, and those that cost the bowler runs. Returns the last ball of
 // each over that cost nothing.
 inline fn Over.follow(edit self, legal: u32, costly: u32) -> u32 {
+  claim (result & ~legal) == 0
+
   var balls = legal, costs = costly, ends = u32(0)
   while @legal_balls + balls.count_ones() >= balls_per_over {
-    for ball in 1..balls_per_over { balls &= balls -% u32(ball > @legal_balls) }
+    invariant (balls & ~legal) == 0 and (ends & ~legal) == 0
+    decreases balls
+
+    balls = from_sixth(balls, @legal_balls)
     through_last = balls ^ (balls - 1)
     if not @has_cost and (costs & through_last) == 0 { ends |= balls & through_last }
     balls &= ~through_last
@@ -20,6 +27,17 @@ inline fn Over.follow(edit self, legal: u32, costly: u32) -> u32 {
   @legal_balls += balls.count_ones()
   @has_cost |= costs != 0
   ends
+}
+
+// Leaves out the balls that come before the over's last.
+inline fn from_sixth(balls: u32, bowled: BallCount) -> u32 {
+  require bowled + balls.count_ones() >= balls_per_over
+  claim result != 0 and result <= balls and (result & ~balls) == 0 by { cases bowled }
+  claim bowled + balls.count_ones() - result.count_ones() == 5 by { cases bowled }
+
+  var later = balls
+  for ball in 1..balls_per_over { later &= later -% u32(ball > bowled) }
+  later
 }
 
 // One more than any player's number.
@@ -54,6 +72,22 @@ inline fn Attack.follow(
   }
 
   places
+}
+
+// Takes the last balls of some overs, on the page at `start`, and keeps those that had one bowler.
+inline fn unshared(ends: u32, deliveries: [Delivery], start: Size) -> u32 {
+  claim (result & ~ends) == 0
+
+  var candidates = ends, kept = u32(0)
+  while candidates != 0 {
+    invariant (candidates & ~ends) == 0 and (kept & ~ends) == 0
+
+    within = candidates.trailing_zeros()
+    kept |= u32(ends_unshared_over(deliveries[..start + within + 1])) << within
+    candidates &= candidates - 1
+  }
+
+  kept
 }
 
 // Whether the over that has just ended had one bowler. One that two share is a maiden for neither.

@@ -4,17 +4,18 @@
 // A block has all that's needed to give the figures at any of its moments: two segments of the
 // tree, the marks, and the running totals at its middle. Counting goes outward from there, so the
 // first segment is stored backward, and what's counted in it is subtracted.
-part anchors, filling, legal_balls
+part anchors, filling, legal_balls, proofs/pages
 
 import ./counters {
   Counters, Ledger, Place, Role, Row, columns, each_ledger, maidens_index, minus, pack, plus,
   row_by, team, unpack, zeros,
 }
 import ./huffman { Symbol }
-import ./outcome { Outcome }
+import ./outcome { Delivery, Outcome }
 import ./search
 import ./segments { Position, Prefix, Segment, Tree, Weights, common_symbols, segment_size }
 import ./tally { Worth }
+import ./totals { Ball, has_deliveries }
 
 pub const block_size = 2 * segment_size
 

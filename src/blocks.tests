@@ -27,7 +27,7 @@ test "every ledger at every moment is a plain running sum" (seed: u32, drawn: Li
       byte = draft.byte_for(symbols[symbols.size - 1])
     }
 
-    draft.add(page)
+    draft.add(page, proof_only([]))
   }
 
   draft.end_innings(symbols.size - 1)
@@ -106,7 +106,7 @@ test "the shape is chosen from every symbol's true count, even past the first 25
       byte = draft.byte_for(u32(symbol))
     }
 
-    draft.add(page)
+    draft.add(page, proof_only([]))
   }
 
   expect draft.symbol_counts() == counts

@@ -33,6 +33,9 @@ spec fn may_bat(pair: u64, dismissed: Roster) -> Bool {
 simd fn follow_batters(deliveries: [Delivery]) -> Crease {
   claim succeeds == is_faultless(deliveries, deliveries.size)
   claim if fails refused { is_first_fault(deliveries, refused) }
+  claim if succeeds {
+    result.striker_places.size == deliveries.size / block_size + 1
+  }
 
   var crease = Crease {}
   crease.arrivals.reserve(12)
@@ -41,6 +44,7 @@ simd fn follow_batters(deliveries: [Delivery]) -> Crease {
   // The same two batters as last time have been checked already, unless one of them was out.
   var pair = u64(0), is_settled = false
   for start in 0..=deliveries.size by block_size {
+    invariant crease.striker_places.size == start / block_size
     invariant is_checked(deliveries, min(start, deliveries.size), crease.dismissed)
     invariant if is_settled { may_bat(pair, crease.dismissed) }
 

@@ -17,30 +17,73 @@ pub data Page {
 }
 
 pub type Draft {
-  outcomes: List<Outcome> = [Outcome { play: :dead_ball }],
+  pub readonly outcomes: List<Outcome> = [Outcome { play: :dead_ball }],
   pages: List<Page> = [],
   large_symbols: List<Symbol> = [],
-  limits: List<Size> = [0],
+  pub readonly limits: List<Size> = [0],
+  // What the pages stand for. `symbols` runs on into the page that's being written.
+  pub readonly balls: ProofOnly<List<Ball>> = proof_only([]),
+  symbols: ProofOnly<List<Symbol>> = proof_only([]),
+}
+  claim @outcomes.first() == Outcome { play: :dead_ball }
+  claim block_size * @pages.size == @balls.size <= @symbols.size
+  claim every symbol in @symbols { symbol < @outcomes.size }
+  claim @large_symbols == @symbols.filter(symbol => symbol >= escape)
+  claim every moment, ball in @balls {
+    @outcomes[@symbols[moment]] == ball.delivery.outcome
+      and @pages[moment / block_size].has(moment % block_size, @symbols[moment], ball)
+  }
+  claim are_limits(@limits, @balls.size)
+
+pub fn Draft.new() -> Draft {
+  claim result.is_between_innings() and result.limits == [0]
+
+  Draft {}
 }
 
-pub fn Draft.new() -> Draft { Draft {} }
-
 pub fn Draft.new_symbol(edit self, outcome: Outcome) -> Symbol {
+  claim @only_adds_outcomes_to(old self) and @outcomes.get(result) == outcome
+
   @outcomes.push(outcome)
   u32(@outcomes.size - 1)
 }
 
 // Returns what a page holds for the next delivery's symbol.
 pub inline fn Draft.byte_for(edit self, symbol: Symbol) -> u8 {
+  proved require symbol < @outcomes.size
+  claim result == min(symbol, escape) and @pending() == (old self).pending() + [symbol]
+  claim @outcomes == old @outcomes and @balls == old @balls and @limits == old @limits
+
+  @symbols = proof_only(@symbols + [symbol])
   if symbol < escape { return u8(symbol) }
   @large_symbols.push(symbol)
   escape
 }
 
-pub fn Draft.add(edit self, page: Page) { @pages.push(page) }
+pub fn Draft.add(edit self, page: Page, deliveries: ProofOnly<List<Delivery>>) {
+  proved require @awaits(page.symbols, deliveries) and has_legal(page.legal, deliveries)
+  proved require (page.maidens & ~page.legal) == 0
+  claim @balls == old @balls + page.balls(deliveries)
+  claim @pending() == [] and @outcomes == old @outcomes and @limits == old @limits
+
+  spec symbols = padded(@pending())
+  prove every within in 0..block_size {
+    page.has(within, symbols[within], page.balls(deliveries)[within])
+  }
+
+  @pages.push(page)
+  @symbols = proof_only(@symbols + symbols[deliveries.size..])
+  @balls = proof_only(@balls + page.balls(deliveries))
+}
 
 // An innings has to end with at least one blank, so that its last moment is in a block.
 pub fn Draft.end_innings(edit self, deliveries: Size) {
+  spec start = start_after(old @limits[old @limits.size - 1])
+  proved require @pending() == []
+    and @balls.size == start + block_size * (deliveries / block_size + 1)
+  claim @limits == old @limits + [start + deliveries + 1] and @is_between_innings()
+  claim @outcomes == old @outcomes and @balls == old @balls
+
   @limits.push((@pages.size - 1) * block_size + deliveries % block_size + 1)
 }
 

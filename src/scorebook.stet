@@ -4,30 +4,30 @@ part attack, crease
 import masks
 
 import ./archive { Archive }
-import ./blocks { Page, block_size }
+import ./blocks { Page, block_size, has_innings, has_legal }
 import ./counters { Place }
-import ./huffman { Symbol }
-import ./outcome { Delivery, Outcome, Play, Player, Runs }
+import ./kinds { Kinds, costly_flag, legal_flag }
+import ./outcome { Delivery, Player }
 import ./roster { Roster }
 import ./rota { Arrival, Rota }
-import ./tally { Worth, balls_per_over }
+import ./tally { balls_per_over }
+import ./totals { has_deliveries }
 
 pub type Scorebook {
-  kinds: Map<Outcome, Kind> = Map(),
-  // Some of the same kinds, by `usual_key`, which is much quicker than hashing an outcome.
-  usual_kinds: [Kind?; usual_keys] = [none; usual_keys],
+  kinds: Kinds = Kinds(),
   blocks: blocks.Draft = blocks.Draft(),
   innings: Size = 0,
   deliveries: Size = 0,
   batters: rota.Draft = rota.Draft(),
   bowlers: rota.Draft = rota.Draft(),
+  // Every innings that has been added, for claims to compare answers with.
+  pub readonly recorded: ProofOnly<List<List<Delivery>>> = proof_only([]),
 }
-
-// An outcome's symbol, whether it's legal, and whether it costs the bowler runs.
-type Kind { symbol: Symbol, flags: u8 }
-
-const legal_flag = 1
-const costly_flag = 2
+  claim @kinds.are_for(@blocks.outcomes) and @blocks.is_between_innings()
+  claim @innings == @recorded.size == @blocks.limits.size - 1
+  claim every number, deliveries in @recorded {
+    has_innings(@blocks.balls, @blocks.limits, number, deliveries)
+  }
 
 // `delivery` is the first one that's at fault, counting from 1.
 pub data Refused { delivery: Int, fault: Fault }
@@ -85,7 +85,11 @@ spec fn is_first_fault(deliveries: [Delivery], refused: Refused) -> Bool {
     and fault_at(deliveries, refused.delivery - 1) == refused.fault
 }
 
-pub fn Scorebook.new() -> Scorebook { Scorebook {} }
+pub fn Scorebook.new() -> Scorebook {
+  claim result.recorded == []
+
+  Scorebook {}
+}
 
 // Adds an innings, whole or as far as it went, and returns its number. The first is number 0.
 pub fn Scorebook.add_innings(edit self, deliveries: [Delivery]) -> Int fails Refused {
@@ -94,83 +98,94 @@ pub fn Scorebook.add_innings(edit self, deliveries: [Delivery]) -> Int fails Ref
     is_first_fault(deliveries, refused) and identical(self, old self)
   }
 
+  claim if succeeds {
+    result == old @recorded.size and @recorded == old @recorded + [deliveries]
+  }
+
   crease = follow_batters(deliveries)
   for arrival in crease.arrivals { @batters.add(arrival) }
-  @add_pages(deliveries, crease.striker_places)
+  add_pages(deliveries, crease.striker_places, edit @kinds, edit @blocks, edit @bowlers)
   @blocks.end_innings(deliveries.size)
   @batters.end_innings()
   @bowlers.end_innings()
   @deliveries += deliveries.size
   @innings += 1
+  @recorded = proof_only(@recorded + [deliveries])
   @innings - 1
 }
 
 // Records the outcomes, the bowlers and the maidens.
-simd fn Scorebook.add_pages(edit self, deliveries: [Delivery], striker_places: [u32]) {
+simd fn add_pages(
+  deliveries: [Delivery],
+  striker_places: [u32],
+  edit known: Kinds,
+  edit draft: blocks.Draft,
+  edit bowlers: rota.Draft,
+) {
+  spec origin = old draft.balls.size
+  proved require known.are_for(draft.outcomes) and draft.pending() == []
+  proved require striker_places.size == deliveries.size / block_size + 1
+  claim known.are_for(draft.outcomes) and draft.pending() == [] and draft.limits == old draft.limits
+  claim (old draft.balls).is_prefix_of(draft.balls)
+    and draft.balls.size == origin + block_size * striker_places.size
+  claim has_deliveries(draft.balls, origin, deliveries)
+
   var attack = Attack {}, over = Over {}
   for number, strikers in striker_places {
+    invariant known.are_for(draft.outcomes)
+      and draft.pending() == []
+      and draft.limits == old draft.limits
+    invariant (old draft.balls).is_prefix_of(draft.balls)
+      and draft.balls.size == origin + block_size * number
+    invariant has_deliveries(
+      draft.balls,
+      origin,
+      deliveries[..min(block_size * number, deliveries.size)],
+    )
+
     start = number * block_size
     on_page = deliveries[start..].first_items(block_size)
-    var page = Page { striker_places: strikers }, flags = [u8(0); block_size]
-    for within, delivery in on_page {
-      kind = @kind_of(delivery.outcome)
-      page.symbols[within] = @blocks.byte_for(kind.symbol)
-      flags[within] = kind.flags
-    }
-
-    page.legal = masks.bitmask_x32(k => (flags[k] & legal_flag) != 0)
-    page.bowler_places = attack.follow(on_page, start, edit @bowlers)
-    var candidates = over.follow(page.legal, masks.bitmask_x32(k => (flags[k] & costly_flag) != 0))
-    while candidates != 0 {
-      within = candidates.trailing_zeros()
-      page.maidens |= u32(ends_unshared_over(deliveries[..start + within + 1])) << within
-      candidates &= candidates - 1
-    }
-
-    @blocks.add(page)
+    var page = Page { striker_places: strikers }
+    costly = write_outcomes(on_page, edit page, edit known, edit draft)
+    page.bowler_places = attack.follow(on_page, start, edit bowlers)
+    page.maidens = unshared(over.follow(page.legal, costly), deliveries, start)
+    draft.add(page, proof_only(on_page))
   }
 }
 
-inline fn Scorebook.kind_of(edit self, outcome: Outcome) -> Kind {
-  key = usual_key(outcome)
-  if key < usual_keys and @usual_kinds[key] is some(kind) { return kind }
-  @look_up(outcome)
-}
+// Fills in a page's symbols and its legal deliveries. Returns those that cost the bowler runs.
+inline fn write_outcomes(
+  deliveries: [Delivery],
+  edit page: Page,
+  edit known: Kinds,
+  edit draft: blocks.Draft,
+) -> u32 {
+  require deliveries.size <= block_size
+  proved require known.are_for(draft.outcomes) and draft.pending() == []
+  proved require every byte in page.symbols { byte == 0 }
+  claim known.are_for(draft.outcomes)
+    and draft.balls == old draft.balls
+    and draft.limits == old draft.limits
+  claim draft.awaits(page.symbols, deliveries) and has_legal(page.legal, deliveries)
+  claim page.striker_places == old page.striker_places
 
-fn Scorebook.look_up(edit self, outcome: Outcome) -> Kind {
-  if @kinds.get(outcome) is some(kind) { return kind }
-  bowling = Worth.of(outcome).bowling
-  flags = u8(bowling.legal_balls * legal_flag + Int(bowling.runs > 0) * costly_flag)
-  kind = Kind { symbol: @blocks.new_symbol(outcome), flags }
-  @kinds[outcome] = kind
-  if usual_key(outcome) < usual_keys { @usual_kinds[usual_key(outcome)] = kind }
-  kind
-}
+  var flags = [u8(0); block_size]
+  for within, delivery in deliveries {
+    invariant known.are_for(draft.outcomes)
+      and draft.balls == old draft.balls
+      and draft.limits == old draft.limits
+    invariant draft.awaits(page.symbols, deliveries[..within])
+    invariant every k in 0..block_size {
+      ((flags[k] & legal_flag) != 0) == (k < within and deliveries[k].outcome.play is :fair(_))
+    }
 
-const usual_keys = 128
-
-// An outcome with no wicket, no penalty and under eight runs has a key of its own, which is less
-// than `usual_keys`. Any other's is more.
-inline fn usual_key(outcome: Outcome) -> Size {
-  play = match outcome.play {
-    :fair(runs) => runs_key(runs)
-    :no_ball(runs) => 5 + runs_key(runs)
-    :wide(runs) => 10 + 16 * Int(runs)
-    :dead_ball => 11
+    kind = known.find(delivery.outcome, edit draft)
+    page.symbols[within] = draft.byte_for(kind.symbol)
+    flags[within] = kind.flags
   }
 
-  play + usual_keys * (Int(outcome.wicket is not none) + outcome.penalty)
-}
-
-// A `match` here would be a jump, which every boundary mispredicts.
-inline fn runs_key(runs: Runs) -> Size {
-  kind = Int(runs is :four)
-    + 2 * Int(runs is :six)
-    + 3 * Int(runs is :byes(_))
-    + 4 * Int(runs is :leg_byes(_))
-  off_bat = if runs is :off_bat(count) { Int(count) } else { 0 }
-  extra = if kind >= 3 and runs is :byes(count) | :leg_byes(count) { Int(count) } else { 0 }
-  kind + 16 * (off_bat + extra)
+  page.legal = masks.bitmask_x32(k => (flags[k] & legal_flag) != 0)
+  masks.bitmask_x32(k => (flags[k] & costly_flag) != 0)
 }
 
 // Builds an archive of every innings so far. The tree's shape depends on all of them, so this takes
