@@ -4,7 +4,7 @@
 // A block has all that's needed to give the figures at any of its moments: two segments of the
 // tree, the marks, and the running totals at its middle. Counting goes outward from there, so the
 // first segment is stored backward, and what's counted in it is subtracted.
-part anchors, filling, legal_balls, proofs/pages
+part anchors, filling, legal_balls, proofs/pages, proofs/storing
 
 import ./counters {
   Counters, Ledger, Place, Role, Row, columns, each_ledger, maidens_index, minus, pack, plus,
@@ -13,7 +13,7 @@ import ./counters {
 import ./huffman { Symbol }
 import ./outcome { Delivery, Outcome }
 import ./search
-import ./segments { Position, Prefix, Segment, Tree, Weights, common_symbols, segment_size }
+import ./segments { Layout, Position, Prefix, Segment, Tree, Weights, common_symbols, segment_size }
 import ./tally { Worth }
 import ./totals { Ball, has_deliveries }
 
@@ -42,17 +42,27 @@ pub type Blocks {
   blocks: List<Block>,
   details: List<Details>,
   // Starts with 0, and then has the moment after each innings' first blank.
-  limits: List<Size>,
+  pub readonly limits: List<Size>,
   tree: Tree,
   weights: [Weights; 3],
   anchors: Anchors,
   outcomes: List<Outcome>,
+  // What the blocks stand for: the ball that comes just after each moment.
+  pub readonly balls: ProofOnly<List<Ball>>,
 }
+  claim @blocks.size == @details.size and @balls.size == block_size * @blocks.size
+  claim are_limits(@limits, @balls.size)
+  claim every index, block in @blocks {
+    is_stored(block, @details[index], index, @tree, @outcomes, @balls)
+  }
 
 pub fn Blocks.innings_count(self) -> Int { @limits.size - 1 }
 
 // The moment at which an innings starts, and how many deliveries it has.
 pub inline fn Blocks.span(self, innings: Size) -> (Size, Size) {
+  claim innings < @limits.size - 1 and result.0 == start_after(@limits[innings])
+  claim result.0 + result.1 + 1 == @limits[innings + 1]
+
   start = (@limits[innings] + block_size - 1) & -block_size
   (start, @limits[innings + 1] - 1 - start)
 }
@@ -193,11 +203,20 @@ pub data Entry { outcome: Outcome, striker: Place, bowler: Place }
 
 // The delivery that comes just after a moment.
 pub inline fn Blocks.entry(self, moment: Size) -> Entry {
+  spec ball = @balls[moment]
+  claim moment < @balls.size and result.outcome == ball.delivery.outcome
+  claim result.striker == ball.striker and result.bowler == ball.bowler
+
   index = moment / block_size
   within = moment % block_size
   half = within / segment_size
   (symbol, place) = @tree.get(@blocks[index].halves[half], from_middle(within) + half - 1)
+  spec at = from_middle(within) + half - 1
+  proof reads_item(self, index, half, at)
+  prove moment_of(index, half, at) == moment
   turns = @details[index].turns[half] >> place
+  prove (turns & 1) == Int(has_bit32(@details[index].turns[half], place))
+  prove ((turns >> 16) & 1) == Int(has_bit32(@details[index].turns[half], 16 + place))
   Entry { outcome: @outcomes[symbol], striker: Int(turns & 1), bowler: Int((turns >> 16) & 1) }
 }
 

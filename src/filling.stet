@@ -88,32 +88,40 @@ pub fn Draft.end_innings(edit self, deliveries: Size) {
 }
 
 pub simd fn Draft.finish(self) -> Blocks {
+  claim result.balls == @balls and result.limits == @limits
+
   // The tree wants the commonest symbols numbered first.
   counts = @symbol_counts()
   order = counts.sorted_indexes((a, b) => a > b)
-  var renumbered = List.filled(order.size, blank)
-  for rank, symbol in order { renumbered[symbol] = u32(rank) }
+  renumbered = inverse_of(order)
+  outcomes = order.map(symbol => @outcomes[symbol])
+  prove every symbol, outcome in @outcomes { outcomes.get(renumbered[symbol]) == outcome }
 
   var tree = segments.Draft.new(order.map(symbol => counts[symbol]))
   var blocks = List<Block>(), details = List<Details>(), escapes = 0
   blocks.reserve_exact(@pages.size)
   details.reserve_exact(@pages.size)
-  for page in @pages {
-    var halves = [[blank; segment_size]; 2]
-    for k in 0..segment_size {
-      halves[0][segment_size - 1 - k] = renumbered[@symbol_for(page.symbols[k], edit escapes)]
+  for index, page in @pages {
+    invariant blocks.size == index and details.size == index
+    invariant escapes == escapes_before(@symbols, block_size * index)
+    invariant every done, block in blocks {
+      is_stored(block, details[done], done, tree.tree, outcomes, @balls)
     }
 
-    for k in 0..segment_size {
-      halves[1][k] = renumbered[@symbol_for(page.symbols[segment_size + k], edit escapes)]
+    halves = @halves_of(index, renumbered, edit escapes)
+    spec earlier = tree.tree
+    (block, detail) = plant(edit tree, page, halves)
+    prove every done, kept in blocks {
+      is_stored(kept, details[done], done, tree.tree, outcomes, @balls)
+    } by {
+      stays_stored(kept, details[done], done, earlier, tree.tree, outcomes, @balls)
     }
 
-    planted = plant(edit tree, page, halves)
-    blocks.push(planted.0)
-    details.push(planted.1)
+    proof is_planted(self, index, renumbered, outcomes, halves, block, detail, tree.tree)
+    blocks.push(block)
+    details.push(detail)
   }
 
-  outcomes = order.map(symbol => @outcomes[symbol])
   weights = [
     weights_for(outcomes, :bowling),
     weights_for(outcomes, :batting),
@@ -127,10 +135,68 @@ pub simd fn Draft.finish(self) -> Blocks {
     weights,
     anchors: Anchors {},
     outcomes,
+    balls: @balls,
   }
 
   built.add_totals()
   built
+}
+
+// Where each number is, in a list that has them all.
+fn inverse_of(order: [Int]) -> List<Symbol> {
+  claim result.size == order.size
+  claim every symbol in order { order.get(result[symbol]) == symbol }
+
+  var ranks = List.filled(order.size, blank)
+  for rank, symbol in order {
+    invariant ranks.size == order.size
+    invariant every done in order[..rank] {
+      0 <= done < order.size and order.get(ranks[done]) == done
+    }
+
+    ranks[symbol] = u32(rank)
+  }
+
+  ranks
+}
+
+// A page's symbols, with their new numbers, going outward from its middle.
+inline fn Draft.halves_of(
+  self,
+  index: Size,
+  renumbered: [Symbol],
+  edit escapes: Int,
+) -> [[Symbol; segment_size]; 2] {
+  require index < @pages.size
+  proved require escapes == escapes_before(@symbols, block_size * index)
+  claim escapes == escapes_before(@symbols, block_size * (index + 1))
+  claim @has_halves(index, renumbered, result)
+
+  page = @pages[index]
+  spec start = block_size * index
+  var halves = [[blank; segment_size]; 2]
+  for k in 0..segment_size {
+    invariant escapes == escapes_before(@symbols, start + k)
+    invariant every at in segment_size - k..segment_size {
+      renumbered.get(@symbols[moment_of(index, 0, at)]) == halves[0][at]
+    }
+
+    proof finds_symbol(self, index, k)
+    halves[0][segment_size - 1 - k] = renumbered[@symbol_for(page.symbols[k], edit escapes)]
+  }
+
+  spec first = halves[0]
+  for k in 0..segment_size {
+    invariant escapes == escapes_before(@symbols, start + segment_size + k) and halves[0] == first
+    invariant every at in 0..k {
+      renumbered.get(@symbols[moment_of(index, 1, at)]) == halves[1][at]
+    }
+
+    proof finds_symbol(self, index, segment_size + k)
+    halves[1][k] = renumbered[@symbol_for(page.symbols[segment_size + k], edit escapes)]
+  }
+
+  halves
 }
 
 inline fn Draft.symbol_for(self, byte: u8, edit escapes: Int) -> Symbol {
@@ -140,6 +206,8 @@ inline fn Draft.symbol_for(self, byte: u8, edit escapes: Int) -> Symbol {
 }
 
 fn Draft.symbol_counts(self) -> List<Size> {
+  claim result.size == @outcomes.size
+
   // With one table, each dot ball would wait for the last one to be counted.
   var tables = [[0; 256]; 4]
   for page in @pages {
@@ -152,18 +220,34 @@ fn Draft.symbol_counts(self) -> List<Size> {
   counts
 }
 
-// Makes a block, all but its totals. The first half's turns are reversed, as its symbols were.
+// The batters' places and the bowlers' in one half. The first half's are reversed, as its symbols
+// are.
+inline fn Page.turns(self, half: Half) -> u32 {
+  claim every at in 0..segment_size {
+    has_bit32(result, at) == has_bit32(@striker_places, moment_of(0, half, at))
+      and has_bit32(result, 16 + at) == has_bit32(@bowler_places, moment_of(0, half, at))
+  }
+
+  if half == 0 {
+    return ((@striker_places <<% 16) | (@bowler_places & 0xffff)).reverse_bits()
+  }
+
+  (@striker_places >> 16) | (@bowler_places & 0xffff_0000)
+}
+
+// Makes a block, all but its totals.
 inline fn plant(
   edit tree: segments.Draft,
   page: Page,
   halves: [[Symbol; segment_size]; 2],
 ) -> (Block, Details) {
-  (first, first_turns) = tree.add(
-    halves[0],
-    ((page.striker_places <<% 16) | (page.bowler_places & 0xffff)).reverse_bits(),
-  )
-  (second, second_turns) =
-    tree.add(halves[1], (page.striker_places >> 16) | (page.bowler_places & 0xffff_0000))
+  claim tree.tree.extends(old tree.tree)
+    and is_made_from(result.0, result.1, tree.tree, page, halves)
+
+  (first, first_turns) = tree.add(halves[0], page.turns(0))
+  spec earlier = tree.tree
+  (second, second_turns) = tree.add(halves[1], page.turns(1))
+  proof segments.layout_is_kept(earlier, tree.tree, first)
   details = Details {
     turns: [first_turns, second_turns],
     marks: ~page.legal | (page.maidens & page.bowler_places),
@@ -185,6 +269,8 @@ fn weights_for(outcomes: [Outcome], role: Role) -> Weights {
 }
 
 simd fn Blocks.add_totals(edit self) {
+  claim @balls == old @balls and @limits == old @limits
+
   // No figure gains more from a delivery than this.
   ceilings = weights_by(@outcomes, worth => u64(max(worth.score.runs(), 1)))
   for innings in 0..@innings_count() {
