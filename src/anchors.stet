@@ -79,23 +79,52 @@ simd fn Blocks.anchored_row(
 
 // What the first `within` deliveries of a block add to a ledger, counted without packing.
 fn Blocks.exact_gain(self, index: Size, within: Size, ledger: Ledger) -> Row {
-  half: Half = Int(within > segment_size)
-  to_middle = @exact_count(index, 0, segment_size, ledger)
-  outward = @exact_count(index, half, from_middle(within), ledger)
-  var gain = if half == 0 { minus(to_middle, outward) } else { plus(to_middle, outward) }
-  gain[maidens_index] += @details[index].maidens_in(u32((1 << within) - 1), ledger)
-  gain
+  require within <= block_size
+  claim result == gained(@balls, ledger, block_size * index, block_size * index + within)
+
+  first_half = @exact_count(index, 0, 0, ledger)
+  if within < segment_size {
+    return minus(first_half, @exact_count(index, 0, within, ledger))
+  }
+
+  plus(first_half, @exact_count(index, 1, within, ledger))
 }
 
-fn Blocks.exact_count(self, index: Size, half: Half, position: Position, ledger: Ledger) -> Row {
-  var total = zeros
-  turns = @details[index].turns_of(half, ledger)
-  @tree.each_count(@blocks[index].halves[half], position, turns, (_, symbol, count) => {
-    each = counters.row_of(Worth.of(@outcomes[symbol]), ledger.role)
-    total = plus(total, row_by(k => each[k] * count))
+// What the deliveries between `within` and the block's middle add.
+fn Blocks.exact_count(self, index: Size, half: Half, within: Size, ledger: Ledger) -> Row {
+  require is_in_half(within, half)
+  claim every k in 0..8 {
+    result[k] == figure_gain(@balls, ledger, k, index, half, within)
+  }
+
+  var sum = zeros
+  details = @details[index]
+  (segment, position) = (@blocks[index].halves[half], from_middle(within))
+  turns = details.turns_of(half, ledger)
+  spec layout = @tree.layout(segment)
+  @tree.each_count(segment, position, turns, (lane, symbol, count) => {
+    invariant every k in 0..8 {
+      sum[k] == layout.lanes_sum(lane, column_of(@outcomes, ledger.role, k), turns, position)
+    }
+
+    sum = plus_times(sum, row_of(@outcomes[symbol], ledger.role), count)
   })
 
-  total
+  prove every k in 0..8 {
+    sum[k] == layout.sum(column_of(@outcomes, ledger.role, k), turns, position)
+  } by {
+    segments.lanes_make_the_sum(layout, column_of(@outcomes, ledger.role, k), turns, position)
+  }
+
+  proof half_is_counted(self, index, half, within, ledger)
+  sum[maidens_index] += details.maidens_in(to_middle(within), ledger)
+  sum
+}
+
+inline fn plus_times(sum: Row, each: Row, count: Size) -> Row {
+  claim every k in 0..8 { result[k] == sum[k] + each[k] * count }
+
+  row_by(k => sum[k] + each[k] * count)
 }
 
 // The totals at the end of a block, given its counters there.

@@ -4,18 +4,20 @@
 // A block has all that's needed to give the figures at any of its moments: two segments of the
 // tree, the marks, and the running totals at its middle. Counting goes outward from there, so the
 // first segment is stored backward, and what's counted in it is subtracted.
-part anchors, filling, legal_balls, proofs/pages, proofs/storing
+part anchors, filling, legal_balls, proofs/gains, proofs/pages, proofs/storing
 
 import ./counters {
-  Counters, Ledger, Place, Role, Row, columns, each_ledger, maidens_index, minus, pack, plus,
-  row_by, team, unpack, zeros,
+  Counters, Figure, Ledger, Place, Role, Row, agrees, columns, each_ledger, maidens_index, minus,
+  number_of, pack, plus, row_by, team, unpack, zeros,
 }
 import ./huffman { Symbol }
 import ./outcome { Delivery, Outcome }
 import ./search
-import ./segments { Layout, Position, Prefix, Segment, Tree, Weights, common_symbols, segment_size }
+import ./segments {
+  Layout, Position, Prefix, Segment, Tree, Weights, common_symbols, segment_size, wraps_to,
+}
 import ./tally { Worth }
-import ./totals { Ball, has_deliveries }
+import ./totals { Ball, gained, has_deliveries, packed_total, runs_in, total, worth }
 
 pub const block_size = 2 * segment_size
 
@@ -52,6 +54,7 @@ pub type Blocks {
 }
   claim @blocks.size == @details.size and @balls.size == block_size * @blocks.size
   claim are_limits(@limits, @balls.size)
+  claim every role: Role { are_weights(@weights[Int(role)], @outcomes, role) }
   claim every index, block in @blocks {
     is_stored(block, @details[index], index, @tree, @outcomes, @balls)
   }
@@ -70,8 +73,17 @@ pub inline fn Blocks.span(self, innings: Size) -> (Size, Size) {
 // A moment, with the deliveries between it and the middle of its block counted.
 pub type Spot { index: Size, within: Size, half: Half, prefix: Prefix } where within < block_size
 
+pub spec fn Spot.moment(self) -> Int { block_size * @index + @within }
+
+pub spec fn Blocks.is_spot(self, spot: Spot) -> Bool {
+  spot.half == spot.within / segment_size
+    and @is_prefix(spot.prefix, spot.index, spot.half, spot.within)
+}
+
 // `moment` counts the deliveries and blanks of all the earlier innings too.
 pub inline fn Blocks.spot(self, moment: Size) -> Spot {
+  claim @is_spot(result) and result.moment() == moment
+
   index = moment / block_size
   within = moment % block_size
   half = within / segment_size
@@ -83,10 +95,22 @@ pub inline fn Blocks.spot(self, moment: Size) -> Spot {
   }
 }
 
+// The middle is in both halves.
+inline fn is_in_half(within: Int, half: Half) -> Bool {
+  segment_size * half <= within <= segment_size * (half + 1)
+}
+
 inline fn from_middle(within: Size) -> Position {
   require within <= block_size
 
   max(within - segment_size, segment_size - within)
+}
+
+// A bit for each delivery between a moment of a block and its middle.
+inline fn to_middle(within: Size) -> u32 {
+  require within <= block_size
+
+  u32.wrap((1 << within) - 1) ^ 0xffff
 }
 
 // Starts loading what a player's figures at a moment will need.
@@ -109,8 +133,9 @@ pub inline fn Blocks.prefetch_range(self, from: Size, to: Size) {
 
 // A ledger's counters at a spot: those at the middle, less or plus the deliveries in between.
 pub inline fn Blocks.counters_at(self, spot: Spot, ledger: Ledger) -> Counters {
-  between = ((u32(1) << spot.within) - 1) ^ 0xffff
-  gain = @gain(spot.index, spot.half, spot.prefix, between, ledger)
+  proved require @is_spot(spot)
+
+  gain = @gain(spot.index, spot.half, spot.prefix, spot.within, ledger)
   @at_middle(spot.index, ledger) +% gain *% u64.wrap(2 * spot.half - 1)
 }
 
@@ -122,19 +147,23 @@ inline fn Blocks.at_middle(self, index: Size, ledger: Ledger) -> Counters {
   }
 }
 
-// What a prefix of one half adds to a ledger. `covered` has a bit for each of its deliveries.
+// What a prefix of one half adds to a ledger. It reaches from the middle to `within`.
 inline fn Blocks.gain(
   self,
   index: Size,
   half: Half,
   prefix: Prefix,
-  covered: u32,
+  within: Size,
   ledger: Ledger,
 ) -> Counters {
+  proved require @is_prefix(prefix, index, half, within)
+  claim wraps_to(packed_gain(@balls, ledger, index, half, within), result)
+
+  proof half_is_packed(self, index, half, within, ledger)
   weights = @weights[Int(ledger.role)]
   if ledger.role is :team { return @tree.sum(prefix, weights) }
   details = @details[index]
-  maidens = u64(details.maidens_in(covered, ledger)) <<% (8 * maidens_index)
+  maidens = u64(details.maidens_in(to_middle(within), ledger)) <<% (8 * maidens_index)
   @tree.flagged_sum(prefix, weights, details.turns_of(half, ledger)) +% maidens
 }
 
@@ -150,14 +179,18 @@ inline fn Details.turns_of(self, half: Half, ledger: Ledger) -> u16 {
 
 inline fn Details.maidens_in(self, covered: u32, ledger: Ledger) -> Int {
   if ledger.role is not :bowling { return 0 }
-  (covered & @maidens & (@marks ^ flip_for(ledger.place))).count_ones()
+  (covered & @maidens_of(ledger.place)).count_ones()
 }
+
+inline fn Details.maidens_of(self, place: Place) -> u32 { @maidens & (@marks ^ flip_for(place)) }
 
 // Turns bits that name a place into bits that are set for this one.
 inline fn flip_for(place: Place) -> u32 { u32.wrap(place - 1) }
 
 // A ledger's exact figures, however large they are.
 pub inline fn Blocks.row_at(self, spot: Spot, ledger: Ledger) -> Row {
+  proved require @is_spot(spot)
+
   @row_from(spot.index, spot.within, ledger, @counters_at(spot, ledger))
 }
 

@@ -16,7 +16,7 @@ pub const columns = 28
 
 // Running totals from the start of an innings: the team's, or those of everyone who has had a
 // place.
-pub data Ledger { role: Role, place: Place = 0 }
+pub data Ledger { role: Role, place: Place = 0 } where role is not :team or place == 0
 
 pub const team = Ledger { role: :team }
 

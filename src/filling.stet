@@ -258,21 +258,37 @@ inline fn plant(
   (Block { halves: [first, second], team: 0 }, details)
 }
 
-fn weights_by(outcomes: [Outcome], weight: fn(Worth) -> u64) -> Weights {
-  var weights = outcomes.map(outcome => weight(Worth.of(outcome)))
+inline fn weights_by(outcomes: [Outcome], weight: fn(Outcome) -> u64) -> Weights {
+  var weights = outcomes.map(weight)
   weights.grow_to(common_symbols, 0)
   weights
 }
 
 fn weights_for(outcomes: [Outcome], role: Role) -> Weights {
-  weights_by(outcomes, worth => pack(counters.row_of(worth, role)))
+  claim are_weights(result, outcomes, role)
+
+  weights_by(outcomes, outcome => pack(row_of(outcome, role)))
+}
+
+fn row_of(outcome: Outcome, role: Role) -> Row {
+  claim result == worth(outcome, role)
+
+  proof totals.worth_is_right(outcome, role)
+  counters.row_of(Worth.of(outcome), role)
+}
+
+// No figure gains more than this from an outcome.
+fn ceiling_of(outcome: Outcome) -> u64 {
+  claim result == ceiling(outcome)
+
+  proof totals.worth_is_right(outcome, :team)
+  u64(max(Worth.of(outcome).score.runs(), 1))
 }
 
 simd fn Blocks.add_totals(edit self) {
   claim @balls == old @balls and @limits == old @limits
 
-  // No figure gains more from a delivery than this.
-  ceilings = weights_by(@outcomes, worth => u64(max(worth.score.runs(), 1)))
+  ceilings = weights_by(@outcomes, ceiling_of)
   for innings in 0..@innings_count() {
     (start, deliveries) = @span(innings)
     @add_innings_totals(start / block_size, (start + deliveries) / block_size + 1, ceilings)
@@ -282,11 +298,11 @@ simd fn Blocks.add_totals(edit self) {
 inline fn Blocks.add_innings_totals(edit self, first: Size, end: Size, ceilings: Weights) {
   var running = nothing, since_anchor = nothing, is_anchored = false, was_heavy = false
   for index in first..end {
-    (to_middle, to_end, is_heavy) = @gains_in(index, ceilings)
+    (by_middle, by_end, is_heavy) = @gains_in(index, ceilings)
     var still_fits = not is_heavy and not was_heavy
     each_ledger(ledger => {
       (role, place) = (Int(ledger.role), ledger.place)
-      still_fits &= counters.sum_fits(since_anchor[role][place], to_end[role][place])
+      still_fits &= counters.sum_fits(since_anchor[role][place], by_end[role][place])
     })
 
     is_anchored |= not still_fits
@@ -300,9 +316,9 @@ inline fn Blocks.add_innings_totals(edit self, first: Size, end: Size, ceilings:
 
     each_ledger(ledger => {
       (role, place) = (Int(ledger.role), ledger.place)
-      @set_middle(index, ledger, running[role][place] +% to_middle[role][place])
-      running[role][place] +%= to_end[role][place]
-      since_anchor[role][place] +%= to_end[role][place]
+      @set_middle(index, ledger, running[role][place] +% by_middle[role][place])
+      running[role][place] +%= by_end[role][place]
+      since_anchor[role][place] +%= by_end[role][place]
     })
   }
 }
@@ -320,12 +336,12 @@ inline fn Blocks.set_middle(edit self, index: Size, ledger: Ledger, packed: Coun
 inline fn Blocks.gains_in(self, index: Size, ceilings: Weights) -> (Running, Running, Bool) {
   first = @tree.prefix(@blocks[index].halves[0], segment_size)
   second = @tree.prefix(@blocks[index].halves[1], segment_size)
-  var to_middle = nothing, to_end = nothing
+  var by_middle = nothing, by_end = nothing
   each_ledger(ledger => {
     (role, place) = (Int(ledger.role), ledger.place)
-    to_middle[role][place] = @gain(index, 0, first, 0xffff, ledger)
-    to_end[role][place] = to_middle[role][place] +% @gain(index, 1, second, 0xffff_0000, ledger)
+    by_middle[role][place] = @gain(index, 0, first, 0, ledger)
+    by_end[role][place] = by_middle[role][place] +% @gain(index, 1, second, block_size, ledger)
   })
 
-  (to_middle, to_end, @tree.sum(first, ceilings) + @tree.sum(second, ceilings) > 255)
+  (by_middle, by_end, @tree.sum(first, ceilings) + @tree.sum(second, ceilings) > 255)
 }

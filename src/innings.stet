@@ -51,7 +51,11 @@ inline fn Innings.prefetch(self, bowled: Size) {
   @archive.bowlers.prefetch(@number)
 }
 
-inline fn Innings.spot(self, bowled: Size) -> Spot { @archive.blocks.spot(@start + bowled) }
+inline fn Innings.spot(self, bowled: Size) -> Spot {
+  claim @archive.blocks.is_spot(result) and result.moment() == @start + bowled
+
+  @archive.blocks.spot(@start + bowled)
+}
 
 inline fn Innings.row_after(self, ledger: Ledger, bowled: Size) -> Row {
   @archive.blocks.row_at(@spot(bowled), ledger)

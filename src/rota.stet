@@ -209,6 +209,8 @@ pub inline fn Rota.closing(self, index: Size) -> Row {
 
 // The player's figures at a moment during a stint.
 pub inline fn Rota.figures_at(self, index: Size, blocks: Blocks, spot: Spot) -> Row {
+  proved require blocks.is_spot(spot)
+
   mark = @marks[index]
   ledger = @ledger(@stint(index).place)
   if mark.tag != large {

@@ -1,6 +1,7 @@
 // The plain replay that claims compare the archive with. None of it is ever run.
-import ./counters { Place }
-import ./outcome { Delivery }
+import ./counters { Figure, Ledger, Place, Role, maidens_index, number_of, row_of }
+import ./outcome { Delivery, Outcome }
+import ./tally { Worth }
 
 // A delivery or a blank, with its players' places.
 pub data Ball { delivery: Delivery, striker: Place, bowler: Place, ends_maiden: Bool }
@@ -8,4 +9,151 @@ pub data Ball { delivery: Delivery, striker: Place, bowler: Place, ends_maiden: 
 pub spec fn has_deliveries(balls: [Ball], start: Int, deliveries: [Delivery]) -> Bool {
   0 <= start <= balls.size - deliveries.size
     and every offset, delivery in deliveries { balls[start + offset].delivery == delivery }
+}
+
+pub spec fn off_bat(outcome: Outcome) -> Int {
+  match outcome.play {
+    :fair(:off_bat(runs)) | :no_ball(:off_bat(runs)) => runs
+    :fair(:four) | :no_ball(:four) => 4
+    :fair(:six) | :no_ball(:six) => 6
+    else => 0
+  }
+}
+
+// What an outcome adds to each of a role's figures, apart from maidens.
+pub spec fn worth(outcome: Outcome, role: Role) -> [Int] {
+  opaque
+
+  claim result.size == 8
+  claim every k in 0..8 { result[k] >= 0 and (k < role.width or result[k] == 0) }
+
+  play = outcome.play
+  (legal, no_balls) = (Int(play is :fair(_)), Int(play is :no_ball(_)))
+  wides = if play is :wide(runs) { 1 + Int(runs) } else { 0 }
+  match role {
+    :team => {
+      byes = if play is :fair(:byes(runs)) | :no_ball(:byes(runs)) { Int(runs) } else { 0 }
+      leg_byes = if play is :fair(:leg_byes(runs)) | :no_ball(:leg_byes(runs)) {
+        Int(runs)
+      } else {
+        0
+      }
+
+      wickets = Int(outcome.wicket is not none)
+      [off_bat(outcome), wides, no_balls, byes, leg_byes, Int(outcome.penalty), wickets, legal]
+    }
+    :batting => {
+      fours = Int(play is :fair(:four) | :no_ball(:four))
+      sixes = Int(play is :fair(:six) | :no_ball(:six))
+      [off_bat(outcome), legal + no_balls, fours, sixes, 0, 0, 0, 0]
+    }
+    :bowling => {
+      wickets = Int(outcome.wicket is some(:bowled | :caught | :lbw | :stumped | :hit_wicket))
+      [
+        legal,
+        off_bat(outcome) + wides + no_balls,
+        wickets,
+        Int(play is :wide(_)),
+        no_balls,
+        0,
+        0,
+        0,
+      ]
+    }
+  }
+}
+
+// The runs in one of the team's rows.
+pub spec fn runs_in(row: [Int]) -> Int {
+  require row.size == 8
+
+  row[0] + row[1] + row[2] + row[3] + row[4] + row[5]
+}
+
+pub proof fn worth_is_right(outcome: Outcome, role: Role) {
+  claim row_of(Worth.of(outcome), role) == worth(outcome, role) by { cases role }
+  claim Worth.of(outcome).score.runs() == runs_in(worth(outcome, :team))
+}
+
+// Whether a ball counts toward a ledger.
+pub spec fn Ball.is_for(self, ledger: Ledger) -> Bool {
+  match ledger.role {
+    :team => true
+    :batting => @striker == ledger.place
+    :bowling => @bowler == ledger.place
+  }
+}
+
+// What a ball adds to one of a role's figures.
+pub spec fn Ball.adds(self, role: Role, k: Figure) -> Int {
+  worth(@delivery.outcome, role)[k] + Int(@ends_maiden and role is :bowling and k == maidens_index)
+}
+
+// What all the balls before a moment add to one of a ledger's figures.
+pub spec fn total(balls: [Ball], ledger: Ledger, k: Figure, moment: Int) -> Int {
+  if moment <= 0 { return 0 }
+  added = if balls.get(moment - 1) is some(ball) and ball.is_for(ledger) {
+    ball.adds(ledger.role, k)
+  } else {
+    0
+  }
+
+  total(balls, ledger, k, moment - 1) + added
+}
+
+// What the balls between two moments add to a ledger.
+pub spec fn gained(balls: [Ball], ledger: Ledger, from: Int, to: Int) -> [Int] {
+  opaque
+
+  claim result.size == 8
+  claim every k in 0..8 {
+    result[k] == total(balls, ledger, k, to) - total(balls, ledger, k, from)
+  }
+
+  range_list(0, 8).map(k => total(balls, ledger, k, to) - total(balls, ledger, k, from))
+}
+
+// A ledger's totals at a moment, as the number that counters would be if they never wrapped.
+pub spec fn packed_total(balls: [Ball], ledger: Ledger, moment: Int) -> Int {
+  opaque
+
+  number_of(gained(balls, ledger, 0, moment))
+}
+
+pub proof fn gain_is_packed(balls: [Ball], ledger: Ledger, from: Int, to: Int) {
+  claim number_of(gained(balls, ledger, from, to))
+    == packed_total(balls, ledger, to) - packed_total(balls, ledger, from)
+
+  unfold packed_total(balls, ledger, to)
+  unfold packed_total(balls, ledger, from)
+}
+
+pub proof fn ball_is_packed(balls: [Ball], ledger: Ledger, moment: Int) {
+  require 0 <= moment < balls.size
+
+  ball = balls[moment]
+  maidens = Int(ball.ends_maiden and ledger.role is :bowling) << (8 * maidens_index)
+  claim packed_total(balls, ledger, moment + 1) - packed_total(balls, ledger, moment)
+    == if ball.is_for(ledger) {
+      number_of(worth(ball.delivery.outcome, ledger.role)) + maidens
+    } else {
+      0
+    }
+
+  gain_is_packed(balls, ledger, moment, moment + 1)
+  prove every k in 0..8 {
+    gained(balls, ledger, moment, moment + 1)[k]
+      == if ball.is_for(ledger) { ball.adds(ledger.role, k) } else { 0 }
+  }
+}
+
+pub proof fn never_falls(balls: [Ball], ledger: Ledger, from: Int, to: Int) {
+  require from <= to
+  decreases to - from
+  claim every k in 0..8 { total(balls, ledger, k, from) <= total(balls, ledger, k, to) }
+  claim every k in ledger.role.width..8 {
+    total(balls, ledger, k, from) == total(balls, ledger, k, to)
+  }
+
+  if from < to { never_falls(balls, ledger, from, to - 1) }
 }
