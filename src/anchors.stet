@@ -6,6 +6,38 @@ type Running = [[Counters; 2]; 3]
 
 const nothing: Running = [[0; 2]; 3]
 
+inline fn counters_of(running: Running, ledger: Ledger) -> Counters {
+  running[Int(ledger.role)][ledger.place]
+}
+
+inline fn running_by(each: pure fn(Ledger) -> Counters) -> Running {
+  var running = nothing
+  each_ledger(ledger => running[Int(ledger.role)][ledger.place] = each(ledger))
+  running
+}
+
+inline fn added(a: Running, b: Running) -> Running {
+  claim every ledger: Ledger {
+    counters_of(result, ledger) == counters_of(a, ledger) +% counters_of(b, ledger)
+  }
+
+  running_by(ledger => counters_of(a, ledger) +% counters_of(b, ledger))
+}
+
+inline fn sums_fit(a: Running, b: Running) -> Bool {
+  claim if result {
+    every ledger: Ledger {
+      counters.sum_fits(counters_of(a, ledger), counters_of(b, ledger))
+    }
+  }
+
+  var all_fit = true
+  each_ledger(
+    ledger => all_fit &= counters.sum_fits(counters_of(a, ledger), counters_of(b, ledger))
+  )
+  all_fit
+}
+
 // The totals at the start of some block. Later blocks share it until a figure would pass it by more
 // than 255. Most innings never get that far from zero, and have no anchors.
 //
@@ -14,36 +46,92 @@ type Anchor {
   figures: [Int; columns] = [0; columns],
   packed: Running = nothing,
   is_heavy: Bool = false,
+  moment: ProofOnly<Size>,
 }
 
 // A bit for each of 64 blocks: whether it has an anchor, and whether it's that anchor's first.
 type AnchorMarks { anchored: u64, first: u64, anchors_before: Size }
 
-type Anchors { marks: List<AnchorMarks> = [], anchors: List<Anchor> = [] }
+type Anchors {
+  marks: List<AnchorMarks> = [],
+  anchors: List<Anchor> = [],
+  // How many blocks have been noted.
+  noted: ProofOnly<Size> = proof_only(0),
+}
+  claim @marks.size == (@noted + 63) / 64
+  claim if @marks.last() is some(last) { last.ends_with((@noted - 1) % 64, @anchors.size) }
+  claim every index in 0..@noted { @marks[index / 64].position(index % 64) < @anchors.size }
+
+inline fn AnchorMarks.has(self, bit: Bit) -> Bool { ((@anchored >> bit) & 1) == 1 }
+
+type Bit = Int where 0 <= it < 64
+
+// The position of the last anchor to start at this block or an earlier one.
+inline fn AnchorMarks.latest(self, bit: Bit) -> Int {
+  claim result == @position(bit)
+
+  @anchors_before + (@first <<% (63 - bit)).count_ones() - 1
+}
+
+// A block's anchor, if it has one.
+spec fn Anchors.anchor(self, index: Int) -> Anchor? {
+  if not 0 <= index < @noted or not @marks[index / 64].has(index % 64) { return none }
+  @anchors.get(@marks[index / 64].position(index % 64))
+}
+
+spec fn Anchors.is_anchored(self, index: Int) -> Bool {
+  0 <= index < @noted and @marks[index / 64].has(index % 64)
+}
+
+spec fn Anchors.agrees_before(self, index: Int, earlier: Anchors) -> Bool {
+  every before in 0..index {
+    @anchor(before) == earlier.anchor(before)
+      and @is_anchored(before) == earlier.is_anchored(before)
+  }
+}
 
 // Call this for each block in order.
 inline fn Anchors.note(edit self, index: Size, is_anchored: Bool) {
+  proved require index == @noted
+  claim @noted == index + 1 and @anchors == old @anchors and @agrees_before(index, old self)
+  claim @is_anchored(index) == is_anchored
+    and @anchor(index) == if is_anchored { @anchors.last() } else { none }
+  claim not has_bit(@marks[index / 64].first, index % 64)
+
   if index % 64 == 0 {
     @marks.push(AnchorMarks { anchored: 0, first: 0, anchors_before: @anchors.size })
   }
 
+  spec before = @marks[index / 64]
   @marks[index / 64].anchored |= u64(is_anchored) << (index % 64)
+  @noted = proof_only(index + 1)
+  proof notes_block(before, @marks[index / 64], index % 64, @anchors.size, is_anchored)
 }
 
 // Gives the block that was noted last a new anchor.
 fn Anchors.start(edit self, index: Size, anchor: Anchor) {
+  proved require index == @noted - 1 and @is_anchored(index)
+  proved require not has_bit(@marks[index / 64].first, index % 64)
+  claim @noted == old @noted and @agrees_before(index, old self)
+  claim @is_anchored(index) and @anchor(index) == anchor and @anchors.last() == anchor
+
+  spec before = @marks[index / 64]
   @marks[index / 64].first |= u64(1) << (index % 64)
+  proof starts_anchor(before, @marks[index / 64], index % 64, @anchors.size)
   @anchors.push(anchor)
 }
 
 inline fn Anchors.has(self, index: Size) -> Bool {
-  ((@marks[index / 64].anchored >> (index % 64)) & 1) == 1
+  claim if index < @noted { result == @is_anchored(index) }
+
+  @marks[index / 64].has(index % 64)
 }
 
 // The position of an anchored block's anchor.
 fn Anchors.find(self, index: Size) -> Size {
-  marks = @marks[index / 64]
-  marks.anchors_before + (marks.first <<% (63 - index % 64)).count_ones() - 1
+  claim if @is_anchored(index) { @anchor(index) == @anchors.get(result) }
+
+  @marks[index / 64].latest(index % 64)
 }
 
 fn Anchors.of(self, index: Size) -> read Anchor { @anchors[@find(index)] }
@@ -67,14 +155,32 @@ simd fn Blocks.anchored_row(
   ledger: Ledger,
   packed: Counters,
 ) -> Row {
+  require within <= block_size
+  claim if @anchors.anchor(index) is some(anchor) {
+    gain = if anchor.is_heavy {
+      gained(@balls, ledger, block_size * index, block_size * index + within)
+    } else {
+      anchor.since(packed, ledger)
+    }
+
+    every k in 0..8 {
+      result[k] == anchor.figure(ledger, k) + if k < ledger.role.width { gain[k] } else { 0 }
+    }
+  }
+
   anchor = @anchors.of(index)
   gain = if anchor.is_heavy {
     @exact_gain(index, within, ledger)
   } else {
-    unpack(packed -% anchor.packed[Int(ledger.role)][ledger.place], ledger.role)
+    anchor.since(packed, ledger)
   }
 
   row_by(k => if k < ledger.role.width { anchor.figures[ledger.column() + k] + gain[k] } else { 0 })
+}
+
+// What a ledger has gained since the anchor, given its counters.
+inline fn Anchor.since(self, packed: Counters, ledger: Ledger) -> Row {
+  unpack(packed -% counters_of(@packed, ledger), ledger.role)
 }
 
 // What the first `within` deliveries of a block add to a ledger, counted without packing.
@@ -129,11 +235,33 @@ inline fn plus_times(sum: Row, each: Row, count: Size) -> Row {
 
 // The totals at the end of a block, given its counters there.
 fn Blocks.anchor_after(self, index: Size, packed: Running) -> Anchor {
-  var anchor = Anchor { packed }
+  spec end = block_size * (index + 1)
+  proved require index < @origins.size and are_packed(packed, @balls, @origins[index], end)
+  claim result.moment == end and result.is_exact(@balls, @origins[index])
+
+  var anchor = Anchor { packed, moment: proof_only(end) }
   each_ledger(ledger => {
-    row = @row_from(index, block_size, ledger, packed[Int(ledger.role)][ledger.place])
-    for k in 0..ledger.role.width { anchor.figures[ledger.column() + k] = row[k] }
+    anchor.set(ledger, @row_from(index, block_size, ledger, counters_of(packed, ledger)))
   })
 
   anchor
+}
+
+inline fn Anchor.set(edit self, ledger: Ledger, row: Row) {
+  claim @packed == old @packed and @moment == old @moment
+  claim every each: Ledger {
+    every k in 0..each.role.width {
+      @figure(each, k) == if each == ledger { row[k] } else { (old self).figure(each, k) }
+    }
+  }
+
+  start = ledger.column()
+  for k in 0..ledger.role.width {
+    invariant every column in 0..columns {
+      @figures[column]
+        == if start <= column < start + k { row[column - start] } else { (old @figures)[column] }
+    }
+
+    @figures[start + k] = row[k]
+  }
 }

@@ -4,11 +4,18 @@
 // A block has all that's needed to give the figures at any of its moments: two segments of the
 // tree, the marks, and the running totals at its middle. Counting goes outward from there, so the
 // first segment is stored backward, and what's counted in it is subtracted.
-part anchors, filling, legal_balls, proofs/gains, proofs/pages, proofs/storing
+part anchors
+part filling
+part legal_balls
+part proofs/anchor_marks
+part proofs/gains
+part proofs/pages
+part proofs/storing
+part proofs/totals
 
 import ./counters {
-  Counters, Figure, Ledger, Place, Role, Row, agrees, columns, each_ledger, maidens_index, minus,
-  number_of, pack, plus, row_by, team, unpack, zeros,
+  Counters, Figure, Ledger, Place, Role, Row, agrees, columns, each_ledger, is_small, maidens_index,
+  minus, number_of, pack, plus, row_by, team, unpack, zeros,
 }
 import ./huffman { Symbol }
 import ./outcome { Delivery, Outcome }
@@ -17,7 +24,7 @@ import ./segments {
   Layout, Position, Prefix, Segment, Tree, Weights, common_symbols, segment_size, wraps_to,
 }
 import ./tally { Worth }
-import ./totals { Ball, gained, has_deliveries, packed_total, runs_in, total, worth }
+import ./totals { Ball, gained, has_deliveries, packed_total, runs_in, stands_for, total, worth }
 
 pub const block_size = 2 * segment_size
 
@@ -51,13 +58,38 @@ pub type Blocks {
   outcomes: List<Outcome>,
   // What the blocks stand for: the ball that comes just after each moment.
   pub readonly balls: ProofOnly<List<Ball>>,
+  // For each block that has its totals, the moment at which its innings starts.
+  origins: ProofOnly<List<Size>> = proof_only([]),
 }
   claim @blocks.size == @details.size and @balls.size == block_size * @blocks.size
   claim are_limits(@limits, @balls.size)
-  claim every role: Role { are_weights(@weights[Int(role)], @outcomes, role) }
   claim every index, block in @blocks {
     is_stored(block, @details[index], index, @tree, @outcomes, @balls)
   }
+  claim every role: Role { are_weights(@weights[Int(role)], @outcomes, role) }
+  claim @origins.size <= min(@blocks.size, @anchors.noted)
+  claim every index, origin in @origins {
+    (@anchors.anchor(index) is not none) == @anchors.is_anchored(index)
+      and has_middles(@blocks[index].team, @details[index].totals, @balls, origin, index)
+      and can_unpack(@anchors.anchor(index), @balls, origin, index)
+  }
+
+// Whether an innings starts at `start`, and goes on at least as far as `end`.
+pub spec fn Blocks.spans(self, start: Int, end: Int) -> Bool {
+  0 <= start <= end
+    and start % block_size == 0
+    and every moment in start..=end { @origin(moment) == start }
+}
+
+pub spec fn Blocks.has_totals(self, innings: Int) -> Bool {
+  innings < @limits.size
+    and every done in 0..innings { @spans(start_after(@limits[done]), @limits[done + 1] - 1) }
+}
+
+// Where the innings that a moment is in starts.
+pub spec fn Blocks.origin(self, moment: Int) -> Int? {
+  if moment < 0 { none } else { @origins.get(moment / block_size) }
+}
 
 pub fn Blocks.innings_count(self) -> Int { @limits.size - 1 }
 
@@ -134,12 +166,26 @@ pub inline fn Blocks.prefetch_range(self, from: Size, to: Size) {
 // A ledger's counters at a spot: those at the middle, less or plus the deliveries in between.
 pub inline fn Blocks.counters_at(self, spot: Spot, ledger: Ledger) -> Counters {
   proved require @is_spot(spot)
+  claim if @origin(spot.moment()) is some(origin) {
+    stands_for(result, @balls, ledger, origin, spot.moment())
+  }
 
   gain = @gain(spot.index, spot.half, spot.prefix, spot.within, ledger)
-  @at_middle(spot.index, ledger) +% gain *% u64.wrap(2 * spot.half - 1)
+  @at_middle(spot.index, ledger) +% signed(gain, spot.half)
+}
+
+// What's counted in the first half is subtracted.
+inline fn signed(gain: Counters, half: Half) -> Counters {
+  claim wraps_to(if half == 0 { -Int(gain) } else { Int(gain) }, result) by { cases half }
+
+  gain *% u64.wrap(2 * half - 1)
 }
 
 inline fn Blocks.at_middle(self, index: Size, ledger: Ledger) -> Counters {
+  claim if @origins.get(index) is some(origin) {
+    stands_for(result, @balls, ledger, origin, block_size * index + segment_size)
+  }
+
   match ledger.role {
     :team => @blocks[index].team
     :batting => @details[index].totals.load_le32(ledger.column())
@@ -190,6 +236,9 @@ inline fn flip_for(place: Place) -> u32 { u32.wrap(place - 1) }
 // A ledger's exact figures, however large they are.
 pub inline fn Blocks.row_at(self, spot: Spot, ledger: Ledger) -> Row {
   proved require @is_spot(spot)
+  claim if @origin(spot.moment()) is some(origin) {
+    result == gained(@balls, ledger, origin, spot.moment())
+  }
 
   @row_from(spot.index, spot.within, ledger, @counters_at(spot, ledger))
 }
@@ -201,6 +250,18 @@ inline fn Blocks.row_from(
   ledger: Ledger,
   packed: Counters,
 ) -> Row {
+  require within <= block_size
+  spec moment = block_size * index + within
+  claim if @origins.get(index) is some(origin)
+      and stands_for(packed, @balls, ledger, origin, moment) {
+    result == gained(@balls, ledger, origin, moment)
+  }
+
+  proof if @origins.get(index) is some(origin)
+      and stands_for(packed, @balls, ledger, origin, moment) {
+    unpacks_in_block(@anchors.anchor(index), @balls, origin, index, within, ledger, packed)
+  }
+
   if not @anchors.has(index) { return unpack(packed, ledger.role) }
 
   // Copying it keeps the usual row, above, out of memory.

@@ -88,7 +88,7 @@ pub fn Draft.end_innings(edit self, deliveries: Size) {
 }
 
 pub simd fn Draft.finish(self) -> Blocks {
-  claim result.balls == @balls and result.limits == @limits
+  claim result.balls == @balls and result.limits == @limits and result.has_totals(@limits.size - 1)
 
   // The tree wants the commonest symbols numbered first.
   counts = @symbol_counts()
@@ -277,6 +277,12 @@ fn row_of(outcome: Outcome, role: Role) -> Row {
   counters.row_of(Worth.of(outcome), role)
 }
 
+fn ceilings_for(outcomes: [Outcome]) -> Weights {
+  claim are_ceilings(result, outcomes)
+
+  weights_by(outcomes, ceiling_of)
+}
+
 // No figure gains more than this from an outcome.
 fn ceiling_of(outcome: Outcome) -> u64 {
   claim result == ceiling(outcome)
@@ -286,62 +292,159 @@ fn ceiling_of(outcome: Outcome) -> u64 {
 }
 
 simd fn Blocks.add_totals(edit self) {
-  claim @balls == old @balls and @limits == old @limits
+  proved require @origins == [] and @anchors.noted == 0
+  claim @balls == old @balls and @limits == old @limits and @has_totals(@limits.size - 1)
 
-  ceilings = weights_by(@outcomes, ceiling_of)
+  ceilings = ceilings_for(@outcomes)
   for innings in 0..@innings_count() {
+    invariant @balls == old @balls and @limits == old @limits and @outcomes == old @outcomes
+    invariant @origins.size == @anchors.noted == start_after(@limits[innings]) / block_size
+    invariant @has_totals(innings)
+
     (start, deliveries) = @span(innings)
     @add_innings_totals(start / block_size, (start + deliveries) / block_size + 1, ceilings)
   }
 }
 
 inline fn Blocks.add_innings_totals(edit self, first: Size, end: Size, ceilings: Weights) {
-  var running = nothing, since_anchor = nothing, is_anchored = false, was_heavy = false
-  for index in first..end {
-    (by_middle, by_end, is_heavy) = @gains_in(index, ceilings)
-    var still_fits = not is_heavy and not was_heavy
-    each_ledger(ledger => {
-      (role, place) = (Int(ledger.role), ledger.place)
-      still_fits &= counters.sum_fits(since_anchor[role][place], by_end[role][place])
-    })
+  spec origin = block_size * first
+  proved require @origins.size == @anchors.noted == first
+    and first <= end
+    and are_ceilings(ceilings, @outcomes)
+  claim @balls == old @balls and @limits == old @limits and @outcomes == old @outcomes
+  claim @origins.size == @anchors.noted == end and (old @origins).is_prefix_of(@origins)
+  claim every index in first..end { @origins[index] == origin }
 
-    is_anchored |= not still_fits
-    was_heavy = is_heavy
-    @anchors.note(index, is_anchored)
-    if not still_fits {
-      anchor = if index == first { Anchor {} } else { @anchor_after(index - 1, running) }
-      @anchors.start(index, Anchor { ..anchor, is_heavy })
-      since_anchor = nothing
+  var running = nothing, since_anchor = nothing, is_anchored = false, was_heavy = false
+  spec var since = origin
+  proof starts_empty(@balls, origin)
+  for index in first..end {
+    invariant @balls == old @balls and @limits == old @limits and @outcomes == old @outcomes
+    invariant @origins.size == @anchors.noted == index and (old @origins).is_prefix_of(@origins)
+    invariant every done in first..index { @origins[done] == origin }
+    invariant origin <= since <= block_size * index
+    invariant are_packed(running, @balls, origin, block_size * index)
+    invariant are_packed(since_anchor, @balls, since, block_size * index)
+    invariant was_heavy or are_small(@balls, since, block_size * index)
+    invariant if is_anchored {
+      @anchors.anchors.last() is some(last)
+        and last.moment == since
+        and last.is_heavy == was_heavy
+        and last.is_exact(@balls, origin)
+    } else {
+      since == origin and not was_heavy
     }
 
-    each_ledger(ledger => {
-      (role, place) = (Int(ledger.role), ledger.place)
-      @set_middle(index, ledger, running[role][place] +% by_middle[role][place])
-      running[role][place] +%= by_end[role][place]
-      since_anchor[role][place] +%= by_end[role][place]
-    })
+    spec start = block_size * index
+    (by_middle, by_end, is_heavy) = @gains_in(index, ceilings)
+    still_fits = not (is_heavy | was_heavy) and sums_fit(since_anchor, by_end)
+    is_anchored |= not still_fits
+    was_heavy = is_heavy
+    proof if still_fits {
+      stays_small(since_anchor, by_end, @balls, since, start, start + block_size)
+    }
+
+    if still_fits {
+      @anchors.note(index, is_anchored)
+    } else {
+      @start_anchor(index, first, running, is_heavy)
+      since_anchor = nothing
+      spec since = start
+      proof starts_empty(@balls, start)
+    }
+
+    prove can_unpack(@anchors.anchor(index), @balls, origin, index)
+    proof adds_up(running, by_middle, @balls, origin, start, start + segment_size)
+    proof adds_up(running, by_end, @balls, origin, start, start + block_size)
+    proof adds_up(since_anchor, by_end, @balls, since, start, start + block_size)
+    @set_middles(index, added(running, by_middle), proof_only(origin))
+    running = added(running, by_end)
+    since_anchor = added(since_anchor, by_end)
   }
 }
 
-// A bowling ledger writes past its width, so they have to be set in the order of their columns.
-inline fn Blocks.set_middle(edit self, index: Size, ledger: Ledger, packed: Counters) {
-  match ledger.role {
-    :team => @blocks[index].team = packed
-    :batting => @details[index].totals.store_le32(ledger.column(), u32.wrap(packed))
-    :bowling => @details[index].totals.store_le64(ledger.column(), packed)
+// Gives a block a new anchor, with its innings' totals so far.
+fn Blocks.start_anchor(edit self, index: Size, first: Size, running: Running, is_heavy: Bool) {
+  spec origin = block_size * first
+  proved require @origins.size == @anchors.noted == index and index >= first
+  proved require (index == first or @origins[index - 1] == origin)
+    and are_packed(running, @balls, origin, block_size * index)
+  claim @balls == old @balls and @limits == old @limits and @outcomes == old @outcomes
+  claim @origins == old @origins and @anchors.noted == index + 1 and @anchors.is_anchored(index)
+  claim @anchors.anchor(index) is some(anchor)
+    and @anchors.anchors.last() == anchor
+    and anchor.moment == block_size * index
+    and anchor.is_heavy == is_heavy
+    and anchor.is_exact(@balls, origin)
+
+  proof starts_empty(@balls, origin)
+  anchor = if index == first {
+    Anchor { moment: proof_only(origin) }
+  } else {
+    @anchor_after(index - 1, running)
   }
+
+  @anchors.note(index, true)
+  @anchors.start(index, Anchor { ..anchor, is_heavy })
+}
+
+// Stores a block's totals, which is the last thing that it needs.
+inline fn Blocks.set_middles(edit self, index: Size, middles: Running, origin: ProofOnly<Size>) {
+  proved require @origins.size == index and @anchors.noted == index + 1
+  proved require (@anchors.anchor(index) is not none) == @anchors.is_anchored(index)
+  proved require can_unpack(@anchors.anchor(index), @balls, origin, index)
+  proved require are_packed(middles, @balls, origin, block_size * index + segment_size)
+  claim @balls == old @balls and @limits == old @limits and @outcomes == old @outcomes
+  claim @origins == old @origins + [origin] and @anchors == old @anchors
+
+  @blocks[index].team = counters_of(middles, team)
+  store_players(middles, edit @details[index].totals)
+  @origins = proof_only(@origins + [origin])
+  prove has_middles(@blocks[index].team, @details[index].totals, @balls, origin, index)
+}
+
+// A bowling ledger writes past its width, so they have to be stored in the order of their columns.
+inline fn store_players(running: Running, edit bytes: [u8; 20]) {
+  claim every ledger: Ledger {
+    agrees(
+      middle_in(counters_of(running, team), bytes, ledger),
+      counters_of(running, ledger),
+      ledger.role,
+    )
+  } by {
+    cases ledger.role, ledger.place
+  }
+
+  each_ledger(ledger => match ledger.role {
+    :team => {}
+    :batting => bytes.store_le32(ledger.column(), u32.wrap(counters_of(running, ledger)))
+    :bowling => bytes.store_le64(ledger.column(), counters_of(running, ledger))
+  })
 }
 
 // What a block has gained by its middle and by its end, and whether it's heavy.
 inline fn Blocks.gains_in(self, index: Size, ceilings: Weights) -> (Running, Running, Bool) {
+  spec start = block_size * index
+  proved require are_ceilings(ceilings, @outcomes)
+  claim are_packed(result.0, @balls, start, start + segment_size)
+  claim are_packed(result.1, @balls, start, start + block_size)
+  claim result.2 or are_small(@balls, start, start + block_size)
+
   first = @tree.prefix(@blocks[index].halves[0], segment_size)
   second = @tree.prefix(@blocks[index].halves[1], segment_size)
-  var by_middle = nothing, by_end = nothing
-  each_ledger(ledger => {
-    (role, place) = (Int(ledger.role), ledger.place)
-    by_middle[role][place] = @gain(index, 0, first, 0, ledger)
-    by_end[role][place] = by_middle[role][place] +% @gain(index, 1, second, block_size, ledger)
-  })
+  by_middle = @gains(index, 0, first)
+  after_middle = @gains(index, 1, second)
+  proof adds_up(by_middle, after_middle, @balls, start, start + segment_size, start + block_size)
+  (most_first, most_second) = (@tree.sum(first, ceilings), @tree.sum(second, ceilings))
+  proof light_block_is_small(self, index, ceilings, most_first, most_second)
+  (by_middle, added(by_middle, after_middle), most_first + most_second > 255)
+}
 
-  (by_middle, by_end, @tree.sum(first, ceilings) + @tree.sum(second, ceilings) > 255)
+// What the whole of one half adds to each ledger.
+inline fn Blocks.gains(self, index: Size, half: Half, whole: Prefix) -> Running {
+  spec start = block_size * index + segment_size * half
+  proved require @is_prefix(whole, index, half, block_size * half)
+  claim are_packed(result, @balls, start, start + segment_size)
+
+  running_by(ledger => @gain(index, half, whole, block_size * half, ledger))
 }

@@ -1,5 +1,8 @@
 // The plain replay that claims compare the archive with. None of it is ever run.
-import ./counters { Figure, Ledger, Place, Role, maidens_index, number_of, row_of }
+import ./counters {
+  Figure, Ledger, Place, Role, agrees, is_small, unpack, unpacks_exactly, Counters, maidens_index,
+  number_of, row_of,
+}
 import ./outcome { Delivery, Outcome }
 import ./tally { Worth }
 
@@ -156,4 +159,36 @@ pub proof fn never_falls(balls: [Ball], ledger: Ledger, from: Int, to: Int) {
   }
 
   if from < to { never_falls(balls, ledger, from, to - 1) }
+}
+
+// Whether counters stand for what a ledger gained between two moments, however large that is.
+pub spec fn stands_for(
+  counters: Counters,
+  balls: [Ball],
+  ledger: Ledger,
+  from: Int,
+  to: Int,
+) -> Bool {
+  agrees(counters, packed_total(balls, ledger, to) - packed_total(balls, ledger, from), ledger.role)
+}
+
+// Counters are exact for any part of a time in which no figure gains more than 255.
+pub proof fn unpacks_within(
+  counters: Counters,
+  balls: [Ball],
+  ledger: Ledger,
+  from: Int,
+  to: Int,
+  start: Int,
+  end: Int,
+) {
+  require start <= from <= to <= end, is_small(gained(balls, ledger, start, end), ledger.role)
+  require stands_for(counters, balls, ledger, from, to)
+  claim unpack(counters, ledger.role) == gained(balls, ledger, from, to)
+
+  never_falls(balls, ledger, start, from)
+  never_falls(balls, ledger, from, to)
+  never_falls(balls, ledger, to, end)
+  gain_is_packed(balls, ledger, from, to)
+  unpacks_exactly(counters, gained(balls, ledger, from, to), ledger.role)
 }
