@@ -1,13 +1,34 @@
 // What an archive stores. Every innings is in one tree, end to end, so that they share its shape.
-import ./blocks { Blocks }
+import ./blocks { Blocks, has_innings }
 import ./innings { Innings }
-import ./rota { Batters, Bowlers }
+import ./outcome { Delivery }
+import ./rota { Batters, Bowlers, Rota }
+import ./scorebook { Scorebook }
 
 pub type Archive {
-  internal blocks: Blocks,
-  internal deliveries: Size,
-  internal batters: Batters,
-  internal bowlers: Bowlers,
+  internal readonly blocks: Blocks,
+  deliveries: Size,
+  internal readonly batters: Batters,
+  internal readonly bowlers: Bowlers,
+  // Its scorebook's innings, for claims to compare answers with.
+  pub readonly recorded: ProofOnly<List<List<Delivery>>>,
+}
+  claim @recorded.size == @blocks.limits.size - 1 and @blocks.has_totals(@recorded.size)
+  claim every number, deliveries in @recorded {
+    has_innings(@blocks.balls, @blocks.limits, number, deliveries)
+  }
+
+internal fn Archive.of(book: Scorebook) -> Archive {
+  claim result.recorded == book.recorded
+
+  built = book.blocks.finish()
+  Archive {
+    deliveries: book.deliveries,
+    batters: Rota.of(book.batters, built),
+    bowlers: Rota.of(book.bowlers, built),
+    blocks: built,
+    recorded: book.recorded,
+  }
 }
 
 pub fn Archive.innings_count(self) -> Int { @blocks.innings_count() }
@@ -16,6 +37,9 @@ pub fn Archive.delivery_count(self) -> Int { @deliveries }
 
 // Returns the innings that `Scorebook.add_innings` gave this number, or none if there isn't one.
 pub fn Archive.innings(self, number: Int) -> Innings? {
+  claim (result is not none) == (0 <= number < @recorded.size)
+  claim if result is some(found) { found.recorded() == @recorded[number] }
+
   if 0 <= number < @innings_count() { Innings.of(self, number) } else { none }
 }
 

@@ -21,10 +21,12 @@ import ./huffman { Symbol }
 import ./outcome { Delivery, Outcome }
 import ./search
 import ./segments {
-  Layout, Position, Prefix, Segment, Tree, Weights, common_symbols, segment_size, wraps_to,
+  Layout, Position, Prefix, Segment, Tree, Weights, common_symbols, rank, segment_size, wraps_to,
 }
 import ./tally { Worth }
-import ./totals { Ball, gained, has_deliveries, packed_total, runs_in, stands_for, total, worth }
+import ./totals {
+  Ball, are_blanks, gained, has_deliveries, packed_total, runs_in, stands_for, total, worth,
+}
 
 pub const block_size = 2 * segment_size
 

@@ -148,13 +148,13 @@ fn inverse_of(order: [Int]) -> List<Symbol> {
   claim every symbol in order { order.get(result[symbol]) == symbol }
 
   var ranks = List.filled(order.size, blank)
-  for rank, symbol in order {
+  for position, symbol in order {
     invariant ranks.size == order.size
-    invariant every done in order[..rank] {
+    invariant every done in order[..position] {
       0 <= done < order.size and order.get(ranks[done]) == done
     }
 
-    ranks[symbol] = u32(rank)
+    ranks[symbol] = u32(position)
   }
 
   ranks

@@ -6,19 +6,30 @@
 part batters, bowlers, card, milestones, partnerships
 
 import ./archive { Archive }
-import ./blocks { Spot }
+import ./blocks { Spot, block_size, start_after }
 import ./counters {
   Counters, Ledger, Place, Role, Row, batting_of, bowling_of, minus, plus, score_of, team, unpack,
   zeros,
 }
 import ./outcome { Delivery, Player, Wicket }
+import ./replay { is_score_of, legal_balls }
 import ./rota { Rota, Stint }
 import ./tally { Batting, Bowling, Overs, Score, balls_per_over }
+import ./totals { are_blanks, gained, has_deliveries }
 
 // A view of one innings, which borrows its archive.
 pub type Innings { archive: read Archive, number: Size, start: Size, pub readonly deliveries: Size }
+  claim @number < @archive.recorded.size and @deliveries == @archive.recorded[@number].size
+  claim @start == start_after(@archive.blocks.limits[@number])
+  claim @archive.blocks.spans(@start, @start + @deliveries)
+  claim has_deliveries(@archive.blocks.balls, @start, @archive.recorded[@number])
+
+// The deliveries that were given to `add_innings`.
+pub spec fn Innings.recorded(self) -> [Delivery] { @archive.recorded[@number] }
 
 internal fn Innings.of(archive: Archive, number: Size) -> Innings {
+  claim number < archive.recorded.size and result.recorded() == archive.recorded[number]
+
   (start, deliveries) = archive.blocks.span(number)
   Innings { archive, number, start, deliveries }
 }
@@ -39,8 +50,10 @@ pub simd fn Innings.delivery(self, number: Int) -> Delivery? {
 // The score once this many deliveries have been bowled, or none if the innings had fewer.
 pub simd fn Innings.score_after(self, bowled: Int) -> Score? {
   claim (result is not none) == (0 <= bowled <= @deliveries)
+  claim if result is some(score) { is_score_of(score, @recorded()[..bowled]) }
 
   if not 0 <= bowled <= @deliveries { return none }
+  proof replay.replays_team(@archive.blocks.balls, @start, @recorded(), bowled)
   score_of(@row_after(team, bowled))
 }
 
@@ -58,6 +71,10 @@ inline fn Innings.spot(self, bowled: Size) -> Spot {
 }
 
 inline fn Innings.row_after(self, ledger: Ledger, bowled: Size) -> Row {
+  claim if bowled <= @deliveries {
+    result == gained(@archive.blocks.balls, ledger, @start, @start + bowled)
+  }
+
   @archive.blocks.row_at(@spot(bowled), ledger)
 }
 
@@ -75,14 +92,31 @@ inline fn Innings.figures_after<width>(
 // The overs on the scoreboard once this many deliveries have been bowled, or none if the innings
 // had fewer.
 pub fn Innings.overs_after(self, bowled: Int) -> Overs? {
+  claim (result is not none) == (0 <= bowled <= @deliveries)
+  claim if result is some(overs) {
+    6 * overs.completed + overs.balls == legal_balls(@recorded()[..bowled])
+  }
+
   if not 0 <= bowled <= @deliveries { return none }
+  proof replay.replays_team(@archive.blocks.balls, @start, @recorded(), bowled)
   Overs.of(@archive.blocks.legal_balls_at(@start + bowled))
 }
 
 // How many deliveries had been bowled when the scoreboard first showed these overs, or none if it
 // never did. For 12.3, that's the number of the third legal ball of the thirteenth over.
 pub simd fn Innings.delivery_at(self, overs: Overs) -> Int? {
-  legal_balls = overs.completed * balls_per_over + overs.balls
-  if legal_balls == 0 { return 0 }
-  (try @archive.blocks.moment_of_ball(@start, @start + @deliveries, legal_balls)) - @start
+  spec shown = 6 * overs.completed + overs.balls
+  claim (result is not none) == (shown <= legal_balls(@recorded()))
+  claim if result is some(bowled) {
+    0 <= bowled <= @deliveries
+      and legal_balls(@recorded()[..bowled]) == shown
+      and (bowled == 0 or @recorded()[bowled - 1].outcome.play is :fair(_))
+  }
+
+  ball = overs.completed * balls_per_over + overs.balls
+  if ball == 0 { return 0 }
+  proof replay.replays_team(@archive.blocks.balls, @start, @recorded(), @deliveries)
+  bowled = (try @archive.blocks.moment_of_ball(@start, @start + @deliveries, ball)) - @start
+  proof replay.replays_team(@archive.blocks.balls, @start, @recorded(), bowled)
+  bowled
 }

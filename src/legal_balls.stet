@@ -3,47 +3,159 @@ part of blocks
 
 inline fn Details.legal(self) -> u32 { ~@marks | @maidens }
 
+// How many legal balls came between two moments.
+pub spec fn Blocks.legal_between(self, from: Int, to: Int) -> Int {
+  total(@balls, team, 7, to) - total(@balls, team, 7, from)
+}
+
 // How many legal balls an innings had when a block started.
 inline fn Blocks.legal_before(self, index: Size) -> Int {
-  row = @row_from(index, segment_size, team, @blocks[index].team)
-  counters.score_of(row).legal_balls - (@details[index].legal() & 0xffff).count_ones()
+  claim if @origins.get(index) is some(origin) {
+    result == @legal_between(origin, block_size * index)
+  }
+
+  row = @row_from(index, segment_size, team, @at_middle(index, team))
+  proof marks_count_legal(self, index, segment_size)
+  counters.score_of(row).legal_balls - ones_before(@details[index].legal(), segment_size)
 }
 
 pub fn Blocks.legal_balls_at(self, moment: Size) -> Int {
-  index = moment / block_size
-  earlier = (u32(1) << (moment % block_size)) - 1
-  @legal_before(index) + (@details[index].legal() & earlier).count_ones()
+  claim if @origin(moment) is some(origin) { result == @legal_between(origin, moment) }
+
+  (index, within) = (moment / block_size, moment % block_size)
+  before = @legal_before(index)
+  proof marks_count_legal(self, index, within)
+  before + ones_before(@details[index].legal(), within)
 }
 
 // The moment just after a legal ball of the innings at start..=end, counting them from 1.
 pub inline fn Blocks.moment_of_ball(self, start: Size, end: Size, ball: Int) -> Size? {
   require ball >= 1
+  proved require @spans(start, end) and are_blanks(@balls, end, start_after(end + 1))
+  claim (result is not none) == (ball <= @legal_between(start, end))
+  claim if result is some(moment) {
+    start < moment <= end
+      and @legal_between(start, moment) == ball
+      and @balls[moment - 1].delivery.outcome.play is :fair(_)
+  }
+
+  last = end / block_size
+  prove every block in start / block_size..=last {
+    @origins.get(block) is some(own) and own == start
+  } by {
+    prove @origin(block_size * block) == start
+  }
+
+  prove start_after(end + 1) == block_size * (last + 1)
+  proof counts_balls(self, end, block_size * (last + 1))
+  index = try @block_of_ball(start / block_size, last, ball)
+  proof marks_count_legal(self, index, block_size)
+  within = find_one(@details[index].legal(), ball - @legal_before(index))
+  proof marks_count_legal(self, index, within)
+  proof marks_count_legal(self, index, within + 1)
+  proof is_marked_legal(self, index, within)
+  prove block_size * index + within < end
+  proof counts_balls(self, block_size * index + within + 1, end)
+  index * block_size + within + 1
+}
+
+inline fn Blocks.block_of_ball(self, first: Size, last: Size, ball: Int) -> Size? {
+  require ball >= 1
+  spec start = block_size * first
+  proved require first <= last
+    and every block in first..=last { @origins.get(block) is some(own) and own == start }
+  claim if result is none { @legal_between(start, block_size * (last + 1)) < ball }
+  claim if result is some(found) {
+    first <= found <= last
+      and @legal_between(start, block_size * found)
+        < ball
+        <= @legal_between(start, block_size * (found + 1))
+  }
 
   // Illegal deliveries are few, so it's nearly always in the first block that it could be in, or
   // in the next.
-  last = end / block_size
-  var index = start / block_size + (ball - 1) / block_size
+  var index = first + (ball - 1) / block_size
+  proof counts_balls(self, start, block_size * min(index, last + 1))
   if index > last { return none }
-  @prefetch((index + 1) * block_size)
+  @prefetch(min(index + 1, last) * block_size)
   index = min(index + Int(@legal_through(index) < ball), last)
-  if @legal_through(index) < ball {
-    index = search.first_passing(index + 1, last + 1, later => @legal_through(later) >= ball)
-    if index > last { return none }
-  }
-
-  index * block_size + find_one(@details[index].legal(), ball - @legal_before(index)) + 1
+  prove @legal_between(start, block_size * index) < ball
+  if @legal_through(index) >= ball { return index }
+  found = search.first_passing(index + 1, last + 1, later => @legal_through(later) >= ball)
+  prove index < found <= last + 1
+  prove @legal_between(start, block_size * found) < ball
+  if found > last { none } else { found }
 }
 
 inline fn Blocks.legal_through(self, index: Size) -> Int {
-  @legal_before(index) + @details[index].legal().count_ones()
+  claim if @origins.get(index) is some(origin) {
+    result == @legal_between(origin, block_size * (index + 1))
+  }
+
+  before = @legal_before(index)
+  proof marks_count_legal(self, index, block_size)
+  before + ones_before(@details[index].legal(), block_size)
+}
+
+inline fn ones_before(mask: u32, within: Int) -> Int {
+  require 0 <= within <= block_size
+  claim result == rank(mask, within)
+
+  proof segments.ones_below_is_rank(mask, within)
+  (u64(mask) & ((u64(1) << within) - 1)).count_ones()
 }
 
 // Where a mask's nth one is, counting them from 1.
 inline fn find_one(mask: u32, nth: Int) -> Int {
+  claim 0 <= result < block_size
+  claim if 1 <= nth <= rank(mask, block_size) {
+    rank(mask, result) == nth - 1 and has_bit(mask, result)
+  }
+
   var at = 0
-  for step in [16, 8, 4, 2, 1] {
-    at += step * Int((mask & ((u32(1) << (at + step)) - 1)).count_ones() < nth)
+  for halvings in 0..5 {
+    step = 16 >> halvings
+    at += step * Int(ones_before(mask, at + step) < nth)
   }
 
   at
+}
+
+proof fn is_marked_legal(blocks: Blocks, index: Size, within: Size) {
+  require index < blocks.blocks.size, within < block_size
+
+  (details, ball) = (blocks.details[index], blocks.balls[block_size * index + within])
+  claim has_bit(details.legal(), within) == (ball.delivery.outcome.play is :fair(_))
+  claim ball.adds(:team, 7) == Int(ball.delivery.outcome.play is :fair(_))
+
+  prove has_marks(details.marks, details.maidens, index, blocks.balls)
+  prove has_mark(details.marks, details.maidens, within, ball)
+  unfold worth(ball.delivery.outcome, :team)
+}
+
+proof fn marks_count_legal(blocks: Blocks, index: Size, within: Size) {
+  require within <= block_size
+  decreases within
+  claim if index < blocks.blocks.size {
+    rank(blocks.details[index].legal(), within)
+      == blocks.legal_between(block_size * index, block_size * index + within)
+  }
+
+  if within > 0 and index < blocks.blocks.size {
+    marks_count_legal(blocks, index, within - 1)
+    is_marked_legal(blocks, index, within - 1)
+  }
+}
+
+// A delivery is at most one legal ball, and a blank is none.
+proof fn counts_balls(blocks: Blocks, from: Int, to: Int) {
+  require from <= to
+  decreases to - from
+  claim 0 <= blocks.legal_between(from, to) <= to - from
+  claim if are_blanks(blocks.balls, from, to) { blocks.legal_between(from, to) == 0 }
+
+  if from < to {
+    counts_balls(blocks, from, to - 1)
+    if blocks.balls.get(to - 1) is some(ball) { unfold worth(ball.delivery.outcome, :team) }
+  }
 }

@@ -9,17 +9,17 @@ import ./counters { Place }
 import ./kinds { Kinds, costly_flag, legal_flag }
 import ./outcome { Delivery, Player }
 import ./roster { Roster }
-import ./rota { Arrival, Rota }
+import ./rota { Arrival }
 import ./tally { balls_per_over }
-import ./totals { has_deliveries }
+import ./totals { are_blanks, has_deliveries }
 
 pub type Scorebook {
   kinds: Kinds = Kinds(),
-  blocks: blocks.Draft = blocks.Draft(),
+  internal readonly blocks: blocks.Draft = blocks.Draft(),
   innings: Size = 0,
-  deliveries: Size = 0,
-  batters: rota.Draft = rota.Draft(),
-  bowlers: rota.Draft = rota.Draft(),
+  internal readonly deliveries: Size = 0,
+  internal readonly batters: rota.Draft = rota.Draft(),
+  internal readonly bowlers: rota.Draft = rota.Draft(),
   // Every innings that has been added, for claims to compare answers with.
   pub readonly recorded: ProofOnly<List<List<Delivery>>> = proof_only([]),
 }
@@ -129,6 +129,7 @@ simd fn add_pages(
   claim (old draft.balls).is_prefix_of(draft.balls)
     and draft.balls.size == origin + block_size * striker_places.size
   claim has_deliveries(draft.balls, origin, deliveries)
+  claim are_blanks(draft.balls, origin + deliveries.size, draft.balls.size)
 
   var attack = Attack {}, over = Over {}
   for number, strikers in striker_places {
@@ -142,6 +143,7 @@ simd fn add_pages(
       origin,
       deliveries[..min(block_size * number, deliveries.size)],
     )
+    invariant are_blanks(draft.balls, origin + deliveries.size, draft.balls.size)
 
     start = number * block_size
     on_page = deliveries[start..].first_items(block_size)
@@ -191,11 +193,7 @@ inline fn write_outcomes(
 // Builds an archive of every innings so far. The tree's shape depends on all of them, so this takes
 // time in proportion to all their deliveries. The scorebook can go on taking innings afterward.
 pub fn Scorebook.archive(self) -> Archive {
-  built = @blocks.finish()
-  Archive {
-    deliveries: @deliveries,
-    batters: Rota.of(@batters, built),
-    bowlers: Rota.of(@bowlers, built),
-    blocks: built,
-  }
+  claim result.recorded == @recorded
+
+  Archive.of(self)
 }

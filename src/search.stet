@@ -2,11 +2,13 @@
 
 // Returns the first number in from..to that passes, or `to` if none does. Once a number passes, all
 // the later ones have to.
-pub inline fn first_passing(from: Size, to: Size, passes: fn(Size) -> Bool) -> Size {
+pub inline fn first_passing(from: Size, to: Size, passes: pure fn(Size) -> Bool) -> Size {
   require from <= to
 
   var low = from, high = to
   while low < high {
+    // The first to pass is at `low` or later, and no later than `high`.
+    invariant (low == from or not passes(low - 1)) and (high == to or passes(high))
     decreases high - low
 
     middle = low + (high - low) / 2

@@ -14,6 +14,12 @@ pub spec fn has_deliveries(balls: [Ball], start: Int, deliveries: [Delivery]) ->
     and every offset, delivery in deliveries { balls[start + offset].delivery == delivery }
 }
 
+pub spec fn are_blanks(balls: [Ball], from: Int, to: Int) -> Bool {
+  every moment in from..to {
+    balls.get(moment) is some(ball) and ball.delivery.outcome.play is :dead_ball
+  }
+}
+
 pub spec fn off_bat(outcome: Outcome) -> Int {
   match outcome.play {
     :fair(:off_bat(runs)) | :no_ball(:off_bat(runs)) => runs

@@ -1,7 +1,7 @@
 // Why counting in a segment's forks gives what adding up its items one at a time would.
 part of segments
 
-proof fn ones_below_is_rank(bits: u64, count: Int) {
+pub proof fn ones_below_is_rank(bits: u64, count: Int) {
   require 0 <= count < 64
   claim (bits & ((u64(1) << count) - 1)).count_ones() == rank(bits, count)
 

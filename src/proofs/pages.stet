@@ -20,6 +20,7 @@ pub spec fn has_innings(
   0 <= innings < limits.size - 1
     and limits[innings + 1] == start_after(limits[innings]) + deliveries.size + 1
     and has_deliveries(balls, start_after(limits[innings]), deliveries)
+    and are_blanks(balls, limits[innings + 1] - 1, start_after(limits[innings + 1]))
 }
 
 // The symbols of the page that's being written.

@@ -1,0 +1,42 @@
+// What replaying an innings gives, in terms of its deliveries alone. The claims on an Innings
+// compare its answers with these, and none of it is ever run.
+import ./counters { Figure, team }
+import ./outcome { Delivery }
+import ./tally { Score }
+import ./totals { Ball, has_deliveries, total, worth }
+
+pub spec fn team_figure(deliveries: [Delivery], k: Figure) -> Int {
+  deliveries.sum(delivery => worth(delivery.outcome, :team)[k])
+}
+
+pub spec fn is_score_of(score: Score, deliveries: [Delivery]) -> Bool {
+  score.off_bat == team_figure(deliveries, 0)
+    and score.extras.wides == team_figure(deliveries, 1)
+    and score.extras.no_balls == team_figure(deliveries, 2)
+    and score.extras.byes == team_figure(deliveries, 3)
+    and score.extras.leg_byes == team_figure(deliveries, 4)
+    and score.extras.penalties == team_figure(deliveries, 5)
+    and score.wickets == team_figure(deliveries, 6)
+    and score.legal_balls == legal_balls(deliveries)
+}
+
+pub spec fn legal_balls(deliveries: [Delivery]) -> Int {
+  deliveries.count(delivery => delivery.outcome.play is :fair(_))
+}
+
+pub proof fn replays_team(balls: [Ball], start: Int, deliveries: [Delivery], bowled: Int) {
+  require has_deliveries(balls, start, deliveries), 0 <= bowled <= deliveries.size
+  decreases bowled
+  claim every k in 0..8 {
+    total(balls, team, k, start + bowled) - total(balls, team, k, start)
+      == team_figure(deliveries[..bowled], k)
+  }
+
+  claim team_figure(deliveries[..bowled], 7) == legal_balls(deliveries[..bowled])
+
+  if bowled > 0 {
+    replays_team(balls, start, deliveries, bowled - 1)
+    prove deliveries[..bowled] == deliveries[..bowled - 1] + [deliveries[bowled - 1]]
+    unfold worth(deliveries[bowled - 1].outcome, :team)
+  }
+}
