@@ -1,14 +1,30 @@
 // Records players as they arrive, and makes their marks once there are blocks to count in.
 part of rota
 
-pub type Arrival { from: Size, pub readonly player: Player, is_place_one: Bool, ending: Ending = 0 }
+pub type Arrival {
+  pub readonly from: Size,
+  pub readonly player: Player,
+  is_place_one: Bool,
+  ending: Ending = 0,
+}
+
+pub spec fn Arrival.place(self) -> Place { Int(@is_place_one) }
+
+pub spec fn Arrival.wicket(self) -> Wicket? { endings[@ending] }
 
 pub fn Arrival.new(from: Size, player: Player, place: Place) -> Arrival {
+  claim result.from == from
+    and result.player == player
+    and result.place() == place
+    and result.wicket() is none
+
   Arrival { from, player, is_place_one: place == 1 }
 }
 
 // Notes the wicket that ended the player's stint.
 pub fn Arrival.dismiss(edit self, wicket: Wicket) {
+  claim @is_same_as(old self) and @wicket() == wicket
+
   @ending = u8(endings.find_where(ending => ending == wicket) else panic("every wicket is listed"))
 }
 

@@ -10,10 +10,20 @@ type Crease {
   dismissed: Roster = Roster(),
   // For each page, a bit for each delivery.
   striker_places: List<u32> = [],
+  // The same, with an item for each delivery.
+  strikers: ProofOnly<List<Place>> = proof_only([]),
 }
+  claim every at, arrival in @arrivals {
+    @holders[arrival.place()] is not none and at <= @latest[arrival.place()]
+  }
+  claim every arrival in @arrivals {
+    arrival.wicket() is none or @dismissed.players.has(arrival.player)
+  }
   claim every place in 0..2 {
     if @holders[place] is some(player) {
-      @latest[place] < @arrivals.size and @arrivals[@latest[place]].player == player
+      @latest[place] < @arrivals.size
+        and @arrivals[@latest[place]].player == player
+        and @arrivals[@latest[place]].place() == place
     }
   }
 
@@ -30,11 +40,19 @@ spec fn may_bat(pair: u64, dismissed: Roster) -> Bool {
   a != b and not dismissed.players.has(a) and not dismissed.players.has(b)
 }
 
+// The low half of `pair` has place 0, and the high half has place 1.
+spec fn Crease.has_seated(self, pair: u64) -> Bool {
+  @holders[0] == u32.wrap(pair) and @holders[1] == u32(pair >> 32)
+}
+
 simd fn follow_batters(deliveries: [Delivery]) -> Crease {
   claim succeeds == is_faultless(deliveries, deliveries.size)
   claim if fails refused { is_first_fault(deliveries, refused) }
   claim if succeeds {
     result.striker_places.size == deliveries.size / block_size + 1
+      and result.strikers.size == deliveries.size
+      and has_places(result.striker_places, result.strikers)
+      and has_batters(result.arrivals, deliveries, result.strikers)
   }
 
   var crease = Crease {}
@@ -46,13 +64,26 @@ simd fn follow_batters(deliveries: [Delivery]) -> Crease {
   for start in 0..=deliveries.size by block_size {
     invariant crease.striker_places.size == start / block_size
     invariant is_checked(deliveries, min(start, deliveries.size), crease.dismissed)
-    invariant if is_settled { may_bat(pair, crease.dismissed) }
+    invariant if is_settled { may_bat(pair, crease.dismissed) and crease.has_seated(pair) }
+    invariant crease.strikers.size == min(start, deliveries.size)
+    invariant has_places(crease.striker_places, crease.strikers)
+    invariant has_batters(crease.arrivals, deliveries, crease.strikers)
 
     var places = u32(0)
     for within, delivery in deliveries[start..].first_items(block_size) {
       invariant is_checked(deliveries, start + within, crease.dismissed)
-      invariant if is_settled { may_bat(pair, crease.dismissed) }
+      invariant if is_settled { may_bat(pair, crease.dismissed) and crease.has_seated(pair) }
+      invariant crease.strikers.size == start + within
+        and crease.striker_places.size == start / block_size
+      invariant has_places(crease.striker_places, crease.strikers[..start])
+      invariant every k in 0..block_size {
+        has_bit32(places, k) == (k < within and crease.strikers[start + k] == 1)
+      }
 
+      invariant has_batters(crease.arrivals, deliveries, crease.strikers)
+
+      spec earlier = crease.arrivals
+      prove are_in_order(earlier, start + within)
       prove delivery == deliveries[start + within]
       prove fault_in(delivery, crease.dismissed) == fault_at(deliveries, start + within)
       deliveries.prefetch(start + within + prefetch_distance)
@@ -64,10 +95,22 @@ simd fn follow_batters(deliveries: [Delivery]) -> Crease {
         place = crease.admit(start + within, delivery)
         pair = batters.rotate_left(32 * place)
         is_settled = delivery.outcome.wicket is none
+        prove Int(batters != pair) == place and crease.has_seated(pair) by { cases place }
+      } else {
+        proof needs_no_arrival(crease, start + within, Int(batters != pair), delivery)
       }
 
       prove fault_at(deliveries, start + within) is none
+      proof takes_delivery(
+        earlier,
+        crease.arrivals,
+        deliveries,
+        crease.strikers,
+        Int(batters != pair),
+      )
+      proof set_bit_if32(places, within, batters != pair)
       places |= u32(batters != pair) << within
+      crease.strikers = proof_only(crease.strikers + [Int(batters != pair)])
     }
 
     crease.striker_places.push(places)
@@ -91,7 +134,15 @@ inline fn pair_of(delivery: Delivery) -> u64 {
 // first in the batting order.
 simd fn Crease.admit(edit self, offset: Size, delivery: Delivery) -> Place {
   spec found = fault_in(delivery, old @dismissed)
+  proved require are_in_order(@arrivals, offset)
   claim succeeds == (found is none)
+  claim @strikers == old @strikers and @striker_places == old @striker_places
+  claim if succeeds {
+    is_admitted(old @arrivals, @arrivals, offset, result, delivery)
+      and @holders[result] == delivery.striker
+      and @holders[1 - result] == delivery.non_striker
+  }
+
   claim if fails refused { refused.delivery == offset + 1 and found == refused.fault }
   claim if succeeds {
     every player: Player {
@@ -104,12 +155,21 @@ simd fn Crease.admit(edit self, offset: Size, delivery: Delivery) -> Place {
   place: Place = Int((@holders[1] == delivery.striker) | (@holders[0] == delivery.non_striker))
   @seat(offset, place, delivery.striker)
   @seat(offset, 1 - place, delivery.non_striker)
+  spec seated = @arrivals
+  prove are_in_order(seated, offset + 1) and (old @arrivals).is_prefix_of(seated)
+  prove every at in old @arrivals.size..seated.size {
+    seated[at].from == offset and seated[at].wicket() is none
+  }
+
+  prove seated[@latest[0]].wicket() is none and seated[@latest[1]].wicket() is none
   if delivery.outcome.wicket is some(wicket) {
     edit victim = @arrivals[@latest[if wicket.victim() is :striker { place } else { 1 - place }]]
     victim.dismiss(wicket)
     _ = @dismissed.add(victim.player)
   }
 
+  prove every at, arrival in @arrivals { arrival.is_same_as(seated[at]) }
+  proof holders_are_latest(self, offset)
   place
 }
 

@@ -1,7 +1,7 @@
 // What replaying an innings gives, in terms of its deliveries alone. The claims on an Innings
 // compare its answers with these, and none of it is ever run.
 import ./counters { Figure, team }
-import ./outcome { Delivery }
+import ./outcome { Delivery, Player, Wicket }
 import ./tally { Score }
 import ./totals { Ball, has_deliveries, total, worth }
 
@@ -22,6 +22,21 @@ pub spec fn is_score_of(score: Score, deliveries: [Delivery]) -> Bool {
 
 pub spec fn legal_balls(deliveries: [Delivery]) -> Int {
   deliveries.count(delivery => delivery.outcome.play is :fair(_))
+}
+
+// Whether this delivery dismisses this player.
+pub spec fn dismisses(delivery: Delivery, player: Player) -> Bool {
+  match delivery.outcome.wicket {
+    none => false
+    some(:run_out(:non_striker) | :obstructing(:non_striker)) => player == delivery.non_striker
+    some(:retired_out(:non_striker) | :timed_out(:non_striker)) => player == delivery.non_striker
+    else => player == delivery.striker
+  }
+}
+
+// The wicket that a player lost off a delivery, if they lost theirs.
+pub spec fn wicket_of(delivery: Delivery, player: Player) -> Wicket? {
+  if dismisses(delivery, player) { delivery.outcome.wicket } else { none }
 }
 
 pub proof fn replays_team(balls: [Ball], start: Int, deliveries: [Delivery], bowled: Int) {

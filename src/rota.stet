@@ -8,11 +8,12 @@
 // The blocks also keep a ledger for each place. While a player has that place, their figures differ
 // from its ledger by a constant, which is in their mark, along with the figures that they left
 // with.
-part arrivals
+part arrivals, seating
 
 import ./blocks { Blocks, Spot }
 import ./counters { Counters, Ledger, Place, Role, Row, minus, pack, plus, row_by, unpack, zeros }
-import ./outcome { Player, Wicket }
+import ./outcome { Delivery, Player, Wicket }
+import ./replay { wicket_of }
 import ./roster { Roster }
 import ./search
 

@@ -1,5 +1,5 @@
 // Takes in innings one at a time, checks them, and builds an archive of them.
-part attack, crease
+part attack, crease, proofs/crease
 
 import masks
 
@@ -8,8 +8,9 @@ import ./blocks { Page, block_size, has_innings, has_legal }
 import ./counters { Place }
 import ./kinds { Kinds, costly_flag, legal_flag }
 import ./outcome { Delivery, Player }
+import ./replay { dismisses, wicket_of }
 import ./roster { Roster }
-import ./rota { Arrival }
+import ./rota { Arrival, are_in_order, goes_on, has_pair, holder, is_turn, latest }
 import ./tally { balls_per_over }
 import ./totals { are_blanks, has_deliveries }
 
@@ -43,16 +44,6 @@ Refused is Shown {
     }
 
     "delivery {@delivery}: {reason}"
-  }
-}
-
-// Whether this delivery dismisses this player.
-spec fn dismisses(delivery: Delivery, player: Player) -> Bool {
-  match delivery.outcome.wicket {
-    none => false
-    some(:run_out(:non_striker) | :obstructing(:non_striker)) => player == delivery.non_striker
-    some(:retired_out(:non_striker) | :timed_out(:non_striker)) => player == delivery.non_striker
-    else => player == delivery.striker
   }
 }
 
