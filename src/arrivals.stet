@@ -28,14 +28,47 @@ pub fn Arrival.dismiss(edit self, wicket: Wicket) {
   @ending = u8(endings.find_where(ending => ending == wicket) else panic("every wicket is listed"))
 }
 
-pub type Draft { firsts: List<Size> = [0], arrivals: List<Arrival> = [] }
+pub type Draft {
+  firsts: List<Size> = [0],
+  arrivals: List<Arrival> = [],
+  // The same arrivals, with a list for each innings that has ended.
+  pub readonly ended: ProofOnly<List<List<Arrival>>> = proof_only([]),
+}
+  claim @firsts.size == @ended.size + 1 and @firsts[0] == 0
+  claim every first in @firsts { first <= @arrivals.size }
+  claim every innings, own in @ended {
+    @firsts[innings] <= @firsts[innings + 1]
+      and @arrivals[@firsts[innings]..@firsts[innings + 1]] == own
+  }
 
-pub fn Draft.new() -> Draft { Draft {} }
+// The arrivals of the innings that's being added.
+pub spec fn Draft.pending(self) -> [Arrival] { @arrivals[@firsts[@ended.size]..] }
+
+pub fn Draft.new() -> Draft {
+  claim result.ended == [] and result.pending() == []
+
+  Draft {}
+}
 
 // An innings' arrivals have to be added in order.
-pub fn Draft.add(edit self, arrival: Arrival) { @arrivals.push(arrival) }
+pub fn Draft.add(edit self, arrival: Arrival) {
+  claim @pending() == (old self).pending() + [arrival] and @ended == old @ended
 
-pub fn Draft.end_innings(edit self) { @firsts.push(@arrivals.size) }
+  @arrivals.push(arrival)
+}
+
+pub fn Draft.add_all(edit self, arrivals: [Arrival]) {
+  claim @pending() == (old self).pending() + arrivals and @ended == old @ended
+
+  @arrivals.extend(arrivals)
+}
+
+pub fn Draft.end_innings(edit self) {
+  claim @ended == old @ended + [(old self).pending()] and @pending() == []
+
+  @ended = proof_only(@ended + [@pending()])
+  @firsts.push(@arrivals.size)
+}
 
 pub simd fn Rota.of(draft: Draft, blocks: Blocks) -> Rota<width> {
   count = draft.arrivals.size

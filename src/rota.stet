@@ -10,12 +10,13 @@
 // with.
 part arrivals, seating
 
-import ./blocks { Blocks, Spot }
+import ./blocks { Blocks, Spot, balls_of }
 import ./counters { Counters, Ledger, Place, Role, Row, minus, pack, plus, row_by, unpack, zeros }
 import ./outcome { Delivery, Player, Wicket }
 import ./replay { wicket_of }
 import ./roster { Roster }
 import ./search
+import ./totals { Ball }
 
 // An unbroken time in one place, which ends at the moment `to`: a batter's stay, or a bowler's
 // spell. `line` is where the player comes on the card.

@@ -1,18 +1,18 @@
 // Takes in innings one at a time, checks them, and builds an archive of them.
-part attack, crease, proofs/crease
+part attack, crease, proofs/attack, proofs/crease
 
 import masks
 
 import ./archive { Archive }
-import ./blocks { Page, block_size, has_innings, has_legal }
+import ./blocks { Page, balls_of, block_size, has_innings, has_legal }
 import ./counters { Place }
 import ./kinds { Kinds, costly_flag, legal_flag }
 import ./outcome { Delivery, Player }
 import ./replay { dismisses, wicket_of }
 import ./roster { Roster }
-import ./rota { Arrival, are_in_order, goes_on, has_pair, holder, is_turn, latest }
+import ./rota { Arrival, are_in_order, are_seated, goes_on, has_pair, holder, is_turn, latest }
 import ./tally { balls_per_over }
-import ./totals { are_blanks, has_deliveries }
+import ./totals { Ball, are_blanks, has_deliveries }
 
 pub type Scorebook {
   kinds: Kinds = Kinds(),
@@ -25,6 +25,8 @@ pub type Scorebook {
   pub readonly recorded: ProofOnly<List<List<Delivery>>> = proof_only([]),
 }
   claim @kinds.are_for(@blocks.outcomes) and @blocks.is_between_innings()
+  claim @batters.pending() == [] and @batters.seats(:batting, @blocks.balls, @blocks.limits)
+  claim @bowlers.pending() == [] and @bowlers.seats(:bowling, @blocks.balls, @blocks.limits)
   claim @innings == @recorded.size == @blocks.limits.size - 1
   claim every number, deliveries in @recorded {
     has_innings(@blocks.balls, @blocks.limits, number, deliveries)
@@ -94,9 +96,21 @@ pub fn Scorebook.add_innings(edit self, deliveries: [Delivery]) -> Int fails Ref
   }
 
   crease = follow_batters(deliveries)
-  for arrival in crease.arrivals { @batters.add(arrival) }
+  @batters.add_all(crease.arrivals)
   add_pages(deliveries, crease.striker_places, edit @kinds, edit @blocks, edit @bowlers)
+  proof seats_everyone(
+    @blocks.balls,
+    old @blocks.balls.size,
+    deliveries,
+    crease,
+    @bowlers.pending(),
+  )
   @blocks.end_innings(deliveries.size)
+  prove every number in 0..@innings {
+    balls_of(@blocks.balls, @blocks.limits, number)
+      == balls_of(old @blocks.balls, old @blocks.limits, number)
+  }
+
   @batters.end_innings()
   @bowlers.end_innings()
   @deliveries += deliveries.size
@@ -115,33 +129,46 @@ simd fn add_pages(
 ) {
   spec origin = old draft.balls.size
   proved require known.are_for(draft.outcomes) and draft.pending() == []
-  proved require striker_places.size == deliveries.size / block_size + 1
+  proved require striker_places.size == deliveries.size / block_size + 1 and bowlers.pending() == []
   claim known.are_for(draft.outcomes) and draft.pending() == [] and draft.limits == old draft.limits
   claim (old draft.balls).is_prefix_of(draft.balls)
     and draft.balls.size == origin + block_size * striker_places.size
   claim has_deliveries(draft.balls, origin, deliveries)
   claim are_blanks(draft.balls, origin + deliveries.size, draft.balls.size)
+  claim has_turns(draft.balls, origin, deliveries.size, striker_places, bowlers.pending())
+  claim are_in_order(bowlers.pending(), deliveries.size) and bowlers.ended == old bowlers.ended
 
   var attack = Attack {}, over = Over {}
   for number, strikers in striker_places {
+    spec bowled = min(block_size * number, deliveries.size)
+
     invariant known.are_for(draft.outcomes)
       and draft.pending() == []
       and draft.limits == old draft.limits
     invariant (old draft.balls).is_prefix_of(draft.balls)
       and draft.balls.size == origin + block_size * number
-    invariant has_deliveries(
-      draft.balls,
-      origin,
-      deliveries[..min(block_size * number, deliveries.size)],
-    )
+    invariant has_deliveries(draft.balls, origin, deliveries[..bowled])
     invariant are_blanks(draft.balls, origin + deliveries.size, draft.balls.size)
+    invariant has_turns(draft.balls, origin, bowled, striker_places, bowlers.pending())
+    invariant attack.is_after(bowlers.pending(), bowled) and bowlers.ended == old bowlers.ended
 
     start = number * block_size
+    spec earlier = bowlers.pending()
     on_page = deliveries[start..].first_items(block_size)
     var page = Page { striker_places: strikers }
     costly = write_outcomes(on_page, edit page, edit known, edit draft)
     page.bowler_places = attack.follow(on_page, start, edit bowlers)
     page.maidens = unshared(over.follow(page.legal, costly), deliveries, start)
+    proof turns_page(
+      draft.balls,
+      origin,
+      number,
+      striker_places,
+      earlier,
+      bowlers.pending(),
+      page,
+      on_page,
+    )
     draft.add(page, proof_only(on_page))
   }
 }

@@ -62,6 +62,24 @@ pub spec fn has_pair(
     }
 }
 
+// Whether these are the arrivals of the innings that has these balls.
+pub spec fn are_seated(arrivals: [Arrival], role: Role, balls: [Ball]) -> Bool {
+  opaque
+
+  are_in_order(arrivals, balls.size) and every offset, ball in balls {
+    is_turn(arrivals, offset, ball.place(role), ball.player(role))
+      and (role is not :batting
+        or has_pair(arrivals, offset, ball.striker, ball.delivery, balls.size))
+  }
+}
+
+// Whether each innings' arrivals are right for its balls.
+pub spec fn Draft.seats(self, role: Role, balls: [Ball], limits: [Size]) -> Bool {
+  @ended.size == limits.size - 1 and every innings, arrivals in @ended {
+    are_seated(arrivals, role, balls_of(balls, limits, innings))
+  }
+}
+
 // Whether they differ in nothing but a wicket.
 pub spec fn Arrival.is_same_as(self, other: Arrival) -> Bool {
   @from == other.from and @player == other.player and @place() == other.place()

@@ -3,7 +3,7 @@ import ./counters {
   Figure, Ledger, Place, Role, agrees, is_small, unpack, unpacks_exactly, Counters, maidens_index,
   number_of, row_of,
 }
-import ./outcome { Delivery, Outcome }
+import ./outcome { Delivery, Outcome, Player }
 import ./tally { Worth }
 
 // A delivery or a blank, with its players' places.
@@ -91,6 +91,15 @@ pub spec fn Ball.is_for(self, ledger: Ledger) -> Bool {
     :batting => @striker == ledger.place
     :bowling => @bowler == ledger.place
   }
+}
+
+// The batter who faced a ball or the bowler who bowled it, and then that player's place.
+pub spec fn Ball.player(self, role: Role) -> Player {
+  if role is :batting { @delivery.striker } else { @delivery.bowler }
+}
+
+pub spec fn Ball.place(self, role: Role) -> Place {
+  if role is :batting { @striker } else { @bowler }
 }
 
 // What a ball adds to one of a role's figures.

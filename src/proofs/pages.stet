@@ -23,6 +23,13 @@ pub spec fn has_innings(
     and are_blanks(balls, limits[innings + 1] - 1, start_after(limits[innings + 1]))
 }
 
+// One innings' balls, without its blanks.
+pub spec fn balls_of(balls: [Ball], limits: [Size], innings: Int) -> [Ball] {
+  if not 0 <= innings < limits.size - 1 { return [] }
+  (start, end) = (start_after(limits[innings]), limits[innings + 1] - 1)
+  if start <= end <= balls.size { balls[start..end] } else { [] }
+}
+
 // The symbols of the page that's being written.
 pub spec fn Draft.pending(self) -> [Symbol] { @symbols[@balls.size..] }
 
