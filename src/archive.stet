@@ -1,8 +1,8 @@
 // What an archive stores. Every innings is in one tree, end to end, so that they share its shape.
-import ./blocks { Blocks, has_innings }
+import ./blocks { Blocks, balls_of, has_innings }
 import ./innings { Innings }
 import ./outcome { Delivery }
-import ./rota { Batters, Bowlers, Rota }
+import ./rota { Batters, Bowlers, Rota, are_seated }
 import ./scorebook { Scorebook }
 
 pub type Archive {
@@ -16,6 +16,13 @@ pub type Archive {
   claim @recorded.size == @blocks.limits.size - 1 and @blocks.has_totals(@recorded.size)
   claim every number, deliveries in @recorded {
     has_innings(@blocks.balls, @blocks.limits, number, deliveries)
+  }
+  claim every number in 0..@recorded.size {
+    balls = balls_of(@blocks.balls, @blocks.limits, number)
+    @batters.has_stints(number)
+      and @bowlers.has_stints(number)
+      and are_seated(@batters.seated[number], :batting, balls)
+      and are_seated(@bowlers.seated[number], :bowling, balls)
   }
 
 internal fn Archive.of(book: Scorebook) -> Archive {

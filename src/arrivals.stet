@@ -71,6 +71,10 @@ pub fn Draft.end_innings(edit self) {
 }
 
 pub simd fn Rota.of(draft: Draft, blocks: Blocks) -> Rota<width> {
+  proved require draft.seats(role_of(width), blocks.balls, blocks.limits)
+  claim result.seated == draft.ended
+    and every innings in 0..draft.ended.size { result.has_stints(innings) }
+
   count = draft.arrivals.size
   var rota = Rota<width> {
     firsts: draft.firsts,
@@ -84,10 +88,22 @@ pub simd fn Rota.of(draft: Draft, blocks: Blocks) -> Rota<width> {
       tag: 0,
     }),
     large_marks: [],
+    seated: draft.ended,
   }
 
   var figures = List<Row>()
   for innings in 0..draft.firsts.size - 1 {
+    invariant rota.firsts == draft.firsts
+      and rota.seated == draft.ended
+      and rota.marks.size == count
+    invariant rota.full.size == draft.firsts[innings]
+    invariant every done in 0..innings { rota.has_stints(done) }
+
+    prove are_seated(
+      draft.ended[innings],
+      role_of(width),
+      balls_of(blocks.balls, blocks.limits, innings),
+    )
     figures.clear()
     rota.mark_innings(innings, draft.arrivals, blocks, edit figures)
   }
@@ -103,16 +119,30 @@ inline fn Rota.mark_innings(
   blocks: Blocks,
   edit figures: List<Row>,
 ) {
+  spec own = (old @seated)[innings]
+  spec balls = balls_of(blocks.balls, blocks.limits, innings)
+  proved require innings < @seated.size
+    and innings + 1 < @firsts.size
+    and @full.size == @firsts[innings]
+  proved require @firsts[innings] <= @firsts[innings + 1] <= min(arrivals.size, @marks.size)
+  proved require own == arrivals[@firsts[innings]..@firsts[innings + 1]]
+    and are_seated(own, role_of(width), balls)
+  claim @goes_on_from(old self) and @full.size == @firsts[innings + 1] and @has_stints(innings)
+
   (first, end) = @range(innings)
   (start, deliveries) = blocks.span(innings)
   var roster = Roster.new(), ledgers = [zeros; 2]
+  prove deliveries == balls.size and are_in_order(own, deliveries)
   for index in first..end {
+    invariant @goes_on_from(old self) and @full.size == index
+    invariant every at in 0..index - first { @has_stint(first + at, own[at]) }
+
     arrival = arrivals[index]
+    prove arrival == own[index - first]
     place: Place = Int(arrival.is_place_one)
-    relief = arrivals[index + 1..end].first_where(next => next.is_place_one == arrival.is_place_one)
     stint = Stint {
       place,
-      to: relief?.from else deliveries,
+      to: stint_end(arrivals[first..end], index - first, deliveries),
       line: roster.add(arrival.player),
       ending: arrival.ending,
     }
@@ -124,15 +154,47 @@ inline fn Rota.mark_innings(
     closing = plus(lead, ledgers[place])
     figures[stint.line] = closing
 
-    @players[index] = arrival.player
-    @starts[index] = u16(min(arrival.from, late))
-    @marks[index] = @shrink(LargeMark { lead, closing, from: arrival.from, stint })
+    @set(index, arrival.player, LargeMark { lead, closing, from: arrival.from, stint })
   }
 }
 
-inline fn Rota.shrink(edit self, mark: LargeMark) -> Mark<width> {
+// The moment at which one of an innings' arrivals is relieved, or else the innings' end.
+inline fn stint_end(arrivals: [Arrival], at: Size, deliveries: Size) -> Size {
+  require at < arrivals.size
+  proved require are_in_order(arrivals, deliveries)
+  claim is_end(arrivals, at, result, deliveries)
+  claim every next in at + 1..arrivals.size {
+    if is_next_in_place(arrivals, at + 1, next) and arrivals[next].place() == arrivals[at].place() {
+      arrivals[next].from == result
+    }
+  }
+
+  for next in at + 1..arrivals.size {
+    invariant every passed in at + 1..next { arrivals[passed].place() != arrivals[at].place() }
+
+    if arrivals[next].is_place_one == arrivals[at].is_place_one { return arrivals[next].from }
+  }
+
+  deliveries
+}
+
+// Call this for each mark in order.
+inline fn Rota.set(edit self, index: Size, player: Player, mark: LargeMark) {
+  proved require index == @full.size
+  claim @goes_on_from(old self) and @full == old @full + [mark] and @players[index] == player
+
+  @marks[index] = shrink(mark, edit @large_marks)
+  @players[index] = player
+  @starts[index] = u16(min(mark.from, late))
+  @full = proof_only(@full + [mark])
+}
+
+inline fn shrink<width>(mark: LargeMark, edit large_marks: List<LargeMark>) -> Mark<width> {
+  claim result.is_shrunk_from(mark, large_marks) and (old large_marks).is_prefix_of(large_marks)
+
   stint = mark.stint
   if counters.fits(mark.closing) and stint.to < late and stint.line < 256 {
+    proof counters.unpacks_exactly(pack(mark.closing), mark.closing, :team)
     return Mark {
       lead: low_bytes(pack(mark.lead)),
       closing: low_bytes(pack(mark.closing)),
@@ -142,8 +204,8 @@ inline fn Rota.shrink(edit self, mark: LargeMark) -> Mark<width> {
     }
   }
 
-  position = u64(@large_marks.size)
-  @large_marks.push(mark)
+  position = u64(large_marks.size)
+  large_marks.push(mark)
   Mark {
     lead: low_bytes(position & 0xffff_ffff),
     closing: low_bytes(position >> 32),
@@ -154,6 +216,9 @@ inline fn Rota.shrink(edit self, mark: LargeMark) -> Mark<width> {
 }
 
 inline fn low_bytes<width>(word: u64) -> [u8; width] {
+  claim every k in 0..width { result[k] == (word >> (8 * k)) & 255 }
+  claim joined(result) == word % (1 << (8 * width))
+
   var bytes = [u8(0); width]
   for k in 0..width { bytes[k] = u8.wrap(word >> (8 * k)) }
   bytes

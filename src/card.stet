@@ -33,6 +33,8 @@ inline fn Innings.lines_after<width, Line: Plain>(
   spot: Spot,
   line_of: fn(Player, Row, Stint) -> Line,
 ) -> List<Line> {
+  proved require players.has_stints(@number) and @archive.blocks.is_spot(spot)
+
   (first, end) = players.begun(@number, bowled)
   var lines = List<Line>()
   lines.reserve_exact(end - first)

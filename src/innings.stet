@@ -6,16 +6,16 @@
 part batters, bowlers, card, milestones, partnerships
 
 import ./archive { Archive }
-import ./blocks { Spot, block_size, start_after }
+import ./blocks { Spot, balls_of, start_after }
 import ./counters {
   Counters, Ledger, Place, Role, Row, batting_of, bowling_of, minus, plus, score_of, team, unpack,
   zeros,
 }
 import ./outcome { Delivery, Player, Wicket }
 import ./replay { is_score_of, legal_balls }
-import ./rota { Rota, Stint }
+import ./rota { Rota, Stint, are_seated, has_pair, is_turn }
 import ./tally { Batting, Bowling, Overs, Score, balls_per_over }
-import ./totals { are_blanks, gained, has_deliveries }
+import ./totals { Ball, gained, has_deliveries }
 
 // A view of one innings, which borrows its archive.
 pub type Innings { archive: read Archive, number: Size, start: Size, pub readonly deliveries: Size }
@@ -23,6 +23,13 @@ pub type Innings { archive: read Archive, number: Size, start: Size, pub readonl
   claim @start == start_after(@archive.blocks.limits[@number])
   claim @archive.blocks.spans(@start, @start + @deliveries)
   claim has_deliveries(@archive.blocks.balls, @start, @archive.recorded[@number])
+  claim @archive.batters.has_stints(@number) and @archive.bowlers.has_stints(@number)
+  claim are_seated(@archive.batters.seated[@number], :batting, @balls())
+  claim are_seated(@archive.bowlers.seated[@number], :bowling, @balls())
+
+spec fn Innings.balls(self) -> [Ball] {
+  balls_of(@archive.blocks.balls, @archive.blocks.limits, @number)
+}
 
 // The deliveries that were given to `add_innings`.
 pub spec fn Innings.recorded(self) -> [Delivery] { @archive.recorded[@number] }
@@ -36,7 +43,14 @@ internal fn Innings.of(archive: Archive, number: Size) -> Innings {
 
 // A delivery as it was recorded, or none if the innings has no delivery with this number.
 pub simd fn Innings.delivery(self, number: Int) -> Delivery? {
+  claim result == @recorded().get(number - 1)
+
   if not 1 <= number <= @deliveries { return none }
+  spec (ball, batters) = (@balls()[number - 1], @archive.batters.seated[@number])
+  prove ball == @archive.blocks.balls[@start + number - 1]
+    and ball.delivery == @recorded()[number - 1]
+  prove has_pair(batters, number - 1, ball.striker, ball.delivery, @deliveries)
+  prove is_turn(@archive.bowlers.seated[@number], number - 1, ball.bowler, ball.delivery.bowler)
   @prefetch(number - 1)
   entry = @archive.blocks.entry(@start + number - 1)
   Delivery {

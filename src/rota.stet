@@ -8,10 +8,13 @@
 // The blocks also keep a ledger for each place. While a player has that place, their figures differ
 // from its ledger by a constant, which is in their mark, along with the figures that they left
 // with.
-part arrivals, seating
+part arrivals, proofs/marks, seating
 
 import ./blocks { Blocks, Spot, balls_of }
-import ./counters { Counters, Ledger, Place, Role, Row, minus, pack, plus, row_by, unpack, zeros }
+import ./counters {
+  Counters, Ledger, Place, Role, Row, agrees, is_small, minus, number_of, pack, plus, row_by,
+  unpack, zeros,
+}
 import ./outcome { Delivery, Player, Wicket }
 import ./replay { wicket_of }
 import ./roster { Roster }
@@ -55,7 +58,14 @@ type Mark<width> { lead: [u8; width], closing: [u8; width], to: u16, line: u8, t
 
 const large = 255
 
-type LargeMark { lead: Row, closing: Row, from: Size, stint: Stint }
+pub type LargeMark {
+  lead: Row,
+  pub readonly closing: Row,
+  pub readonly from: Size,
+  pub readonly stint: Stint,
+}
+  // A stint is never empty. Every mark is a large one before it's shrunk, so that covers them all.
+  claim @from < @stint.to
 
 // This many marks are searched at once.
 const window = 16
@@ -66,20 +76,30 @@ const window = 16
 // Each one's player and starting moment are kept apart, to be searched, with a window to spare at
 // the end. A start of `late` or more is stored as `late`, and its mark is a large one.
 pub type Rota<width> {
-  firsts: List<Size>,
-  players: List<Player>,
+  pub readonly firsts: List<Size>,
+  pub readonly players: List<Player>,
   starts: List<u16>,
   marks: List<Mark<width>>,
   large_marks: List<LargeMark>,
+  // What the marks that have been made so far stand for, and each innings' arrivals.
+  pub readonly full: ProofOnly<List<LargeMark>> = proof_only([]),
+  pub readonly seated: ProofOnly<List<List<Arrival>>>,
 }
+  claim @full.size <= @marks.size
+  claim @players.size == @marks.size + window and @starts.size == @marks.size + window
+  claim every index, mark in @full {
+    @starts[index] == min(mark.from, late) and @marks[index].is_shrunk_from(mark, @large_marks)
+  }
 
 const late = 65_535
 
 pub type Batters = Rota<4>
 pub type Bowlers = Rota<6>
 
-pub inline fn Rota.ledger(self, place: Place) -> Ledger {
-  Ledger { role: if width == Role.batting.width { :batting } else { :bowling }, place }
+pub inline fn Rota.ledger(self, place: Place) -> Ledger { Ledger { role: role_of(width), place } }
+
+inline fn role_of(width: Int) -> Role {
+  if width == Role.batting.width { :batting } else { :bowling }
 }
 
 // The positions of an innings' marks.
@@ -99,12 +119,22 @@ pub inline fn Rota.prefetch(self, innings: Size) {
 
 // The positions of the marks whose stints began in an innings' first `bowled` deliveries.
 pub inline fn Rota.begun(self, innings: Size, bowled: Size) -> (Size, Size) {
+  proved require @has_stints(innings)
+  claim result.0 == @firsts[innings] and result.0 <= result.1 <= @firsts[innings + 1]
+  claim every index in result.0..@firsts[innings + 1] {
+    (index < result.1) == (@full[index].from < bowled)
+  }
+
+  proof begin_in_order(self, innings)
   (first, end) = @range(innings)
   if end - first > window or bowled > late { return (first, @search_begun(first, end, bowled)) }
   starts = @starts[first..first + window]
   moment = u16(bowled)
   var waiting = u32(0)
   for k in 0..window {
+    invariant every j in 0..32 { has_bit32(waiting, j) == (j < k and starts[j] >= moment) }
+
+    proof set_bit_if32(waiting, k, starts[k] >= moment)
     waiting |= if starts[k] >= moment { u32(1) << k } else { 0 }
   }
 
@@ -112,11 +142,18 @@ pub inline fn Rota.begun(self, innings: Size, bowled: Size) -> (Size, Size) {
 }
 
 fn Rota.search_begun(self, first: Size, end: Size, bowled: Size) -> Size {
+  proved require first <= end <= @full.size
+  claim first <= result <= end
+  claim result == first or @full[result - 1].from < bowled
+  claim result == end or @full[result].from >= bowled
+
   search.first_passing(first, end, index => @from(index) >= bowled)
 }
 
 // The mark of a player's last stint to begin in an innings' first `bowled` deliveries.
 pub inline fn Rota.latest(self, innings: Size, player: Player, bowled: Size) -> Size? {
+  proved require @has_stints(innings)
+
   (first, begun) = @begun(innings, bowled)
   var end = begun
   loop {
@@ -180,8 +217,20 @@ pub fn Rota.fall_of_wicket(self, innings: Size, nth: Int) -> Size? {
 
 // Who had a place for the delivery with this number. Somebody has to have had it.
 pub inline fn Rota.holder(self, innings: Size, place: Place, number: Size) -> Player {
-  var index = @begun(innings, number).1 - 1
-  while @stint(index).place != place { index -= 1 }
+  proved require @has_stints(innings) and holder(@seated[innings], place, number - 1) is not none
+  claim holder(@seated[innings], place, number - 1) == result
+
+  (first, end) = @begun(innings, number)
+  spec own = first + latest(@seated[innings], place, number - 1)
+  prove @full[own].from < number and @full[own].stint.place == place
+  var index = end - 1
+  while @stint(index).place != place {
+    invariant own <= index < end
+
+    index -= 1
+  }
+
+  prove @seated[innings][index - first].has_taken(place, number - 1)
   @players[index]
 }
 
@@ -189,10 +238,14 @@ pub inline fn Rota.player(self, index: Size) -> Player { @players[index] }
 
 // The moment at which a stint began.
 pub inline fn Rota.from(self, index: Size) -> Size {
+  claim if index < @full.size { result == @full[index].from }
+
   if @starts[index] == late { @large_mark(index).from } else { @starts[index] }
 }
 
 pub inline fn Rota.stint(self, index: Size) -> Stint {
+  claim if index < @full.size { result == @full[index].stint }
+
   mark = @marks[index]
   if mark.tag == large { return @large_mark(index).stint }
   Stint { place: mark.tag % 2, to: mark.to, line: mark.line, ending: mark.tag / 2 }
@@ -200,6 +253,10 @@ pub inline fn Rota.stint(self, index: Size) -> Stint {
 
 // The player's figures at the end of a stint, with those of their earlier ones.
 pub inline fn Rota.closing(self, index: Size) -> Row {
+  claim if index < @full.size {
+    every k in 0..min(width, 8) { result[k] == @full[index].closing[k] }
+  }
+
   mark = @marks[index]
   if mark.tag != large {
     return row_by(k => if k < width { Int(mark.closing[k]) } else { 0 })
@@ -223,8 +280,13 @@ pub inline fn Rota.figures_at(self, index: Size, blocks: Blocks, spot: Spot) -> 
 }
 
 fn Rota.large_mark(self, index: Size) -> read LargeMark {
-  @large_marks[Int(joined(@marks[index].lead) | (joined(@marks[index].closing) << 32))]
+  claim @large_marks.get(@marks[index].position()) == result
+
+  @large_marks[Int(@marks[index].position())]
 }
+
+// Where a large mark is.
+inline fn Mark.position(self) -> u64 { joined(@lead) | (joined(@closing) <<% 32) }
 
 inline fn joined<width>(bytes: [u8; width]) -> u64 {
   var word = u64(0)

@@ -80,6 +80,21 @@ pub spec fn Draft.seats(self, role: Role, balls: [Ball], limits: [Size]) -> Bool
   }
 }
 
+// Whether an arrival has its place from when it comes until the moment `to`, and at no other time.
+spec fn is_end(arrivals: [Arrival], at: Int, to: Int, deliveries: Int) -> Bool {
+  arrivals.get(at) is some(arrival)
+    and arrival.from < to <= deliveries
+    and every offset in 0..deliveries {
+      (latest(arrivals, arrival.place(), offset) == at) == (arrival.from <= offset < to)
+    }
+}
+
+// Whether an arrival is the first to take its place, of those from the position `from` on.
+spec fn is_next_in_place(arrivals: [Arrival], from: Int, at: Int) -> Bool {
+  0 <= from <= at < arrivals.size
+    and every passed in from..at { arrivals[passed].place() != arrivals[at].place() }
+}
+
 // Whether they differ in nothing but a wicket.
 pub spec fn Arrival.is_same_as(self, other: Arrival) -> Bool {
   @from == other.from and @player == other.player and @place() == other.place()
