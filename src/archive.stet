@@ -2,7 +2,7 @@
 import ./blocks { Blocks, balls_of, has_innings }
 import ./innings { Innings }
 import ./outcome { Delivery }
-import ./rota { Batters, Bowlers, Rota, are_seated }
+import ./rota { Batters, Bowlers, Rota }
 import ./scorebook { Scorebook }
 
 pub type Archive {
@@ -19,10 +19,7 @@ pub type Archive {
   }
   claim every number in 0..@recorded.size {
     balls = balls_of(@blocks.balls, @blocks.limits, number)
-    @batters.has_stints(number)
-      and @bowlers.has_stints(number)
-      and are_seated(@batters.seated[number], :batting, balls)
-      and are_seated(@bowlers.seated[number], :bowling, balls)
+    @batters.has_marks(number, balls) and @bowlers.has_marks(number, balls)
   }
 
 internal fn Archive.of(book: Scorebook) -> Archive {

@@ -72,8 +72,10 @@ pub fn Draft.end_innings(edit self) {
 
 pub simd fn Rota.of(draft: Draft, blocks: Blocks) -> Rota<width> {
   proved require draft.seats(role_of(width), blocks.balls, blocks.limits)
-  claim result.seated == draft.ended
-    and every innings in 0..draft.ended.size { result.has_stints(innings) }
+  proved require blocks.has_totals(draft.ended.size) and width == role_of(width).width
+  claim result.seated == draft.ended and every innings in 0..draft.ended.size {
+    result.has_marks(innings, balls_of(blocks.balls, blocks.limits, innings))
+  }
 
   count = draft.arrivals.size
   var rota = Rota<width> {
@@ -97,7 +99,9 @@ pub simd fn Rota.of(draft: Draft, blocks: Blocks) -> Rota<width> {
       and rota.seated == draft.ended
       and rota.marks.size == count
     invariant rota.full.size == draft.firsts[innings]
-    invariant every done in 0..innings { rota.has_stints(done) }
+    invariant every done in 0..innings {
+      rota.has_marks(done, balls_of(blocks.balls, blocks.limits, done))
+    }
 
     prove are_seated(
       draft.ended[innings],
@@ -127,18 +131,33 @@ inline fn Rota.mark_innings(
   proved require @firsts[innings] <= @firsts[innings + 1] <= min(arrivals.size, @marks.size)
   proved require own == arrivals[@firsts[innings]..@firsts[innings + 1]]
     and are_seated(own, role_of(width), balls)
-  claim @goes_on_from(old self) and @full.size == @firsts[innings + 1] and @has_stints(innings)
+  proved require figures == [] and blocks.has_totals(innings + 1) and width == role_of(width).width
+  claim @goes_on_from(old self)
+    and @full.size == @firsts[innings + 1]
+    and @has_marks(innings, balls)
 
   (first, end) = @range(innings)
   (start, deliveries) = blocks.span(innings)
   var roster = Roster.new(), ledgers = [zeros; 2]
-  prove deliveries == balls.size and are_in_order(own, deliveries)
+  spec role = role_of(width)
+  prove deliveries == balls.size
+    and are_in_order(own, deliveries)
+    and blocks.spans(start, start + deliveries)
+  proof ledgers_start_empty(own, role, balls)
   for index in first..end {
-    invariant @goes_on_from(old self) and @full.size == index
-    invariant every at in 0..index - first { @has_stint(first + at, own[at]) }
+    spec at = index - first
+
+    invariant @goes_on_from(old self) and @full.size == index and roster.players == lineup(own, at)
+    invariant every done in 0..at {
+      @has_stint(first + done, own[done])
+        and is_mark_of(@full[first + done], own, done, role, balls)
+    }
+
+    invariant has_ledgers(ledgers, own, at, role, balls)
+      and has_lines(figures, own, at, role, balls)
 
     arrival = arrivals[index]
-    prove arrival == own[index - first]
+    prove arrival == own[at]
     place: Place = Int(arrival.is_place_one)
     stint = Stint {
       place,
@@ -147,14 +166,24 @@ inline fn Rota.mark_innings(
       ending: arrival.ending,
     }
 
+    spec (earlier_figures, earlier_ledgers) = (figures, ledgers)
+    proof brings_figures(figures, own, at, stint.line, role, balls)
     if stint.line == figures.size { figures.push(zeros) }
 
     lead = minus(figures[stint.line], ledgers[place])
     ledgers[place] = blocks.row_at(blocks.spot(start + stint.to), @ledger(place))
     closing = plus(lead, ledgers[place])
     figures[stint.line] = closing
+    mark = LargeMark { lead, closing, from: arrival.from, stint }
+    proof {
+      totals.total_in_part(blocks.balls, start, start + deliveries, @ledger(place), stint.to)
+      ledgers_move_on(earlier_ledgers, ledgers, own, at, stint.to, role, balls)
+      during_stint(own, role, balls, at, stint.to, stint.to)
+      prove is_mark_of(mark, own, at, role, balls)
+      lines_move_on(earlier_figures, figures, own, at, mark, role, balls)
+    }
 
-    @set(index, arrival.player, LargeMark { lead, closing, from: arrival.from, stint })
+    @set(index, arrival.player, mark)
   }
 }
 
@@ -162,12 +191,7 @@ inline fn Rota.mark_innings(
 inline fn stint_end(arrivals: [Arrival], at: Size, deliveries: Size) -> Size {
   require at < arrivals.size
   proved require are_in_order(arrivals, deliveries)
-  claim is_end(arrivals, at, result, deliveries)
-  claim every next in at + 1..arrivals.size {
-    if is_next_in_place(arrivals, at + 1, next) and arrivals[next].place() == arrivals[at].place() {
-      arrivals[next].from == result
-    }
-  }
+  claim is_end(arrivals, at, result, deliveries) and is_relieved_at(arrivals, at, result)
 
   for next in at + 1..arrivals.size {
     invariant every passed in at + 1..next { arrivals[passed].place() != arrivals[at].place() }

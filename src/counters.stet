@@ -92,9 +92,17 @@ pub inline fn row_by(figure: fn(Figure) -> Int) -> Row {
   [figure(0), figure(1), figure(2), figure(3), figure(4), figure(5), figure(6), figure(7)]
 }
 
-pub inline fn plus(a: Row, b: Row) -> Row { row_by(k => a[k] + b[k]) }
+pub inline fn plus(a: Row, b: Row) -> Row {
+  claim every k in 0..8 { result[k] == a[k] + b[k] }
 
-pub inline fn minus(a: Row, b: Row) -> Row { row_by(k => a[k] - b[k]) }
+  row_by(k => a[k] + b[k])
+}
+
+pub inline fn minus(a: Row, b: Row) -> Row {
+  claim every k in 0..8 { result[k] == a[k] - b[k] }
+
+  row_by(k => a[k] - b[k])
+}
 
 // A row as the digits of a number in base 256, modulo 2^64. Adding or subtracting counters, with
 // wrapping, does the same to their rows. A figure may carry into the next or go negative on the

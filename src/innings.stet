@@ -23,9 +23,8 @@ pub type Innings { archive: read Archive, number: Size, start: Size, pub readonl
   claim @start == start_after(@archive.blocks.limits[@number])
   claim @archive.blocks.spans(@start, @start + @deliveries)
   claim has_deliveries(@archive.blocks.balls, @start, @archive.recorded[@number])
-  claim @archive.batters.has_stints(@number) and @archive.bowlers.has_stints(@number)
-  claim are_seated(@archive.batters.seated[@number], :batting, @balls())
-  claim are_seated(@archive.bowlers.seated[@number], :bowling, @balls())
+  claim @archive.batters.has_marks(@number, @balls())
+    and @archive.bowlers.has_marks(@number, @balls())
 
 spec fn Innings.balls(self) -> [Ball] {
   balls_of(@archive.blocks.balls, @archive.blocks.limits, @number)

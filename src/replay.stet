@@ -1,9 +1,9 @@
 // What replaying an innings gives, in terms of its deliveries alone. The claims on an Innings
 // compare its answers with these, and none of it is ever run.
-import ./counters { Figure, team }
+import ./counters { Figure, Role, maidens_index, team }
 import ./outcome { Delivery, Player, Wicket }
-import ./tally { Score }
-import ./totals { Ball, has_deliveries, total, worth }
+import ./tally { Batting, Bowling, Score }
+import ./totals { Ball, has_deliveries, played, total, worth }
 
 pub spec fn team_figure(deliveries: [Delivery], k: Figure) -> Int {
   deliveries.sum(delivery => worth(delivery.outcome, :team)[k])
@@ -22,6 +22,32 @@ pub spec fn is_score_of(score: Score, deliveries: [Delivery]) -> Bool {
 
 pub spec fn legal_balls(deliveries: [Delivery]) -> Int {
   deliveries.count(delivery => delivery.outcome.play is :fair(_))
+}
+
+pub spec fn player_figure(deliveries: [Delivery], role: Role, player: Player, k: Figure) -> Int {
+  deliveries.sum(delivery => {
+    is_own = player == if role is :batting { delivery.striker } else { delivery.bowler }
+    if is_own { worth(delivery.outcome, role)[k] } else { 0 }
+  })
+}
+
+pub spec fn is_batting_of(batting: Batting, deliveries: [Delivery], player: Player) -> Bool {
+  batting.runs == player_figure(deliveries, :batting, player, 0)
+    and batting.balls == player_figure(deliveries, :batting, player, 1)
+    and batting.fours == player_figure(deliveries, :batting, player, 2)
+    and batting.sixes == player_figure(deliveries, :batting, player, 3)
+}
+
+pub spec fn is_bowling_of(bowling: Bowling, deliveries: [Delivery], player: Player) -> Bool {
+  bowling.legal_balls == player_figure(deliveries, :bowling, player, 0)
+    and bowling.runs == player_figure(deliveries, :bowling, player, 1)
+    and bowling.wickets == player_figure(deliveries, :bowling, player, 2)
+    and bowling.wides == player_figure(deliveries, :bowling, player, 3)
+    and bowling.no_balls == player_figure(deliveries, :bowling, player, 4)
+}
+
+pub spec fn is_at_crease(delivery: Delivery, player: Player) -> Bool {
+  delivery.striker == player or delivery.non_striker == player
 }
 
 // Whether this delivery dismisses this player.
@@ -53,5 +79,24 @@ pub proof fn replays_team(balls: [Ball], start: Int, deliveries: [Delivery], bow
     replays_team(balls, start, deliveries, bowled - 1)
     prove deliveries[..bowled] == deliveries[..bowled - 1] + [deliveries[bowled - 1]]
     unfold worth(deliveries[bowled - 1].outcome, :team)
+  }
+}
+
+pub proof fn replays_player(
+  balls: [Ball],
+  deliveries: [Delivery],
+  role: Role,
+  player: Player,
+  bowled: Int,
+) {
+  require has_deliveries(balls, 0, deliveries), 0 <= bowled <= deliveries.size
+  decreases bowled
+  claim every k in 0..maidens_index {
+    played(balls, role, player, k, bowled) == player_figure(deliveries[..bowled], role, player, k)
+  }
+
+  if bowled > 0 {
+    replays_player(balls, deliveries, role, player, bowled - 1)
+    prove deliveries[..bowled] == deliveries[..bowled - 1] + [deliveries[bowled - 1]]
   }
 }

@@ -8,7 +8,7 @@
 // The blocks also keep a ledger for each place. While a player has that place, their figures differ
 // from its ledger by a constant, which is in their mark, along with the figures that they left
 // with.
-part arrivals, proofs/marks, seating
+part arrivals, proofs/figures, proofs/marks, seating
 
 import ./blocks { Blocks, Spot, balls_of }
 import ./counters {
@@ -19,7 +19,7 @@ import ./outcome { Delivery, Player, Wicket }
 import ./replay { wicket_of }
 import ./roster { Roster }
 import ./search
-import ./totals { Ball }
+import ./totals { Ball, played, total }
 
 // An unbroken time in one place, which ends at the moment `to`: a batter's stay, or a bowler's
 // spell. `line` is where the player comes on the card.
@@ -59,7 +59,7 @@ type Mark<width> { lead: [u8; width], closing: [u8; width], to: u16, line: u8, t
 const large = 255
 
 pub type LargeMark {
-  lead: Row,
+  pub readonly lead: Row,
   pub readonly closing: Row,
   pub readonly from: Size,
   pub readonly stint: Stint,
@@ -98,7 +98,7 @@ pub type Bowlers = Rota<6>
 
 pub inline fn Rota.ledger(self, place: Place) -> Ledger { Ledger { role: role_of(width), place } }
 
-inline fn role_of(width: Int) -> Role {
+pub inline fn role_of(width: Int) -> Role {
   if width == Role.batting.width { :batting } else { :bowling }
 }
 

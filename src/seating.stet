@@ -81,7 +81,7 @@ pub spec fn Draft.seats(self, role: Role, balls: [Ball], limits: [Size]) -> Bool
 }
 
 // Whether an arrival has its place from when it comes until the moment `to`, and at no other time.
-spec fn is_end(arrivals: [Arrival], at: Int, to: Int, deliveries: Int) -> Bool {
+pub spec fn is_end(arrivals: [Arrival], at: Int, to: Int, deliveries: Int) -> Bool {
   arrivals.get(at) is some(arrival)
     and arrival.from < to <= deliveries
     and every offset in 0..deliveries {
@@ -93,6 +93,15 @@ spec fn is_end(arrivals: [Arrival], at: Int, to: Int, deliveries: Int) -> Bool {
 spec fn is_next_in_place(arrivals: [Arrival], from: Int, at: Int) -> Bool {
   0 <= from <= at < arrivals.size
     and every passed in from..at { arrivals[passed].place() != arrivals[at].place() }
+}
+
+// Whether the next to take an arrival's place, if anyone does, comes at this moment.
+spec fn is_relieved_at(arrivals: [Arrival], at: Int, moment: Int) -> Bool {
+  0 <= at < arrivals.size and every next in at + 1..arrivals.size {
+    if is_next_in_place(arrivals, at + 1, next) and arrivals[next].place() == arrivals[at].place() {
+      arrivals[next].from == moment
+    }
+  }
 }
 
 // Whether they differ in nothing but a wicket.

@@ -207,3 +207,38 @@ pub proof fn unpacks_within(
   gain_is_packed(balls, ledger, from, to)
   unpacks_exactly(counters, gained(balls, ledger, from, to), ledger.role)
 }
+
+// What the first few of an innings' balls add to one of a player's figures.
+pub spec fn played(balls: [Ball], role: Role, player: Player, k: Figure, bowled: Int) -> Int {
+  claim result >= 0 and (k < role.width or result == 0)
+
+  if bowled <= 0 { return 0 }
+  added = if balls.get(bowled - 1) is some(ball) and ball.player(role) == player {
+    ball.adds(role, k)
+  } else {
+    0
+  }
+
+  played(balls, role, player, k, bowled - 1) + added
+}
+
+pub proof fn player_never_falls(balls: [Ball], role: Role, player: Player, from: Int, to: Int) {
+  require from <= to
+  decreases to - from
+  claim every k in 0..8 {
+    played(balls, role, player, k, from) <= played(balls, role, player, k, to)
+  }
+
+  if from < to { player_never_falls(balls, role, player, from, to - 1) }
+}
+
+pub proof fn total_in_part(balls: [Ball], start: Int, end: Int, ledger: Ledger, bowled: Int) {
+  require 0 <= start, 0 <= bowled, start + bowled <= end <= balls.size
+  decreases bowled
+  claim every k in 0..8 {
+    total(balls[start..end], ledger, k, bowled)
+      == total(balls, ledger, k, start + bowled) - total(balls, ledger, k, start)
+  }
+
+  if bowled > 0 { total_in_part(balls, start, end, ledger, bowled - 1) }
+}

@@ -21,7 +21,7 @@ spec fn Rota.goes_on_from(self, earlier: Rota<width>) -> Bool {
     and every index in 0..earlier.full.size { @players[index] == earlier.players[index] }
 }
 
-spec fn Rota.has_stint(self, index: Int, arrival: Arrival) -> Bool {
+pub spec fn Rota.has_stint(self, index: Int, arrival: Arrival) -> Bool {
   @full.get(index) is some(mark)
     and @players[index] == arrival.player
     and mark.from == arrival.from

@@ -1,0 +1,391 @@
+// Why a player's figures are their place's ledger plus a constant, for as long as they have it.
+part of rota
+
+// The different players among the first few arrivals, in the order that they came.
+pub spec fn lineup(arrivals: [Arrival], count: Int) -> [Player] {
+  require 0 <= count <= arrivals.size
+  claim every at in 0..count { result.has(arrivals[at].player) }
+  claim every player in result {
+    any at in 0..count { arrivals[at].player == player }
+  }
+
+  claim every later in 0..result.size {
+    every line in 0..later { result[line] != result[later] }
+  }
+
+  if count == 0 { return [] }
+  (earlier, player) = (lineup(arrivals, count - 1), arrivals[count - 1].player)
+  if earlier.has(player) { earlier } else { earlier + [player] }
+}
+
+pub spec fn is_mark_of(
+  mark: LargeMark,
+  arrivals: [Arrival],
+  at: Int,
+  role: Role,
+  balls: [Ball],
+) -> Bool {
+  opaque
+
+  arrivals.get(at) is some(arrival)
+    and role is not :team
+    and is_end(arrivals, at, mark.stint.to, balls.size)
+    and lineup(arrivals, at + 1).get(mark.stint.line) == arrival.player
+    and every k in 0..8 {
+      mark.closing[k] == played(balls, role, arrival.player, k, mark.stint.to)
+        and mark.lead[k] + total(balls, Ledger { role, place: arrival.place() }, k, arrival.from)
+          == played(balls, role, arrival.player, k, arrival.from)
+    }
+}
+
+// Whether an innings' marks are right for its balls.
+pub spec fn Rota.has_marks(self, innings: Int, balls: [Ball]) -> Bool {
+  @has_stints(innings)
+    and width == role_of(width).width
+    and are_seated(@seated[innings], role_of(width), balls)
+    and every at in 0..@seated[innings].size {
+      is_mark_of(@full[@firsts[innings] + at], @seated[innings], at, role_of(width), balls)
+    }
+}
+
+pub spec fn has_a_place(arrivals: [Arrival], player: Player, offset: Int) -> Bool {
+  holder(arrivals, 0, offset) == player or holder(arrivals, 1, offset) == player
+}
+
+// Whether none of the arrivals from the position `from` on is this player's, before a moment.
+pub spec fn stays_away(arrivals: [Arrival], from: Int, player: Player, bowled: Int) -> Bool {
+  every at in max(from, 0)..arrivals.size {
+    arrivals[at].player != player or arrivals[at].from >= bowled
+  }
+}
+
+pub proof fn takes_turn(arrivals: [Arrival], role: Role, balls: [Ball], offset: Int) {
+  require are_seated(arrivals, role, balls), 0 <= offset < balls.size
+
+  ball = balls[offset]
+  claim are_in_order(arrivals, balls.size)
+    and is_turn(arrivals, offset, ball.place(role), ball.player(role))
+  claim role is not :batting or has_pair(arrivals, offset, ball.striker, ball.delivery, balls.size)
+
+  unfold are_seated(arrivals, role, balls)
+}
+
+proof fn during_stint(
+  arrivals: [Arrival],
+  role: Role,
+  balls: [Ball],
+  at: Int,
+  to: Int,
+  bowled: Int,
+) {
+  require are_seated(arrivals, role, balls), role is not :team, is_end(arrivals, at, to, balls.size)
+
+  arrival = arrivals[at]
+
+  require arrival.from <= bowled <= to
+  decreases bowled
+
+  ledger = Ledger { role, place: arrival.place() }
+  claim every k in 0..8 {
+    played(balls, role, arrival.player, k, bowled)
+        - played(balls, role, arrival.player, k, arrival.from)
+      == total(balls, ledger, k, bowled) - total(balls, ledger, k, arrival.from)
+  }
+
+  if bowled > arrival.from {
+    during_stint(arrivals, role, balls, at, to, bowled - 1)
+    takes_turn(arrivals, role, balls, bowled - 1)
+    prove holder(arrivals, arrival.place(), bowled - 1) == arrival.player
+    prove balls[bowled - 1].is_for(ledger) == (balls[bowled - 1].player(role) == arrival.player)
+  }
+}
+
+// A player's next stint starts no sooner than their last one ends.
+proof fn comes_back_later(
+  arrivals: [Arrival],
+  role: Role,
+  balls: [Ball],
+  at: Int,
+  to: Int,
+  next: Int,
+) {
+  require are_seated(arrivals, role, balls), is_end(arrivals, at, to, balls.size)
+  require at < next < arrivals.size, arrivals[next].player == arrivals[at].player
+  claim to <= arrivals[next].from
+
+  takes_turn(arrivals, role, balls, arrivals[at].from)
+  offset = arrivals[next].from
+  takes_turn(arrivals, role, balls, offset)
+  prove latest(arrivals, arrivals[next].place(), offset) == next
+  prove latest(arrivals, arrivals[at].place(), offset) != at
+}
+
+pub proof fn has_left(
+  arrivals: [Arrival],
+  role: Role,
+  balls: [Ball],
+  at: Int,
+  to: Int,
+  offset: Int,
+) {
+  require are_seated(arrivals, role, balls),
+    is_end(arrivals, at, to, balls.size),
+    to <= offset < balls.size
+
+  arrival = arrivals[at]
+
+  require stays_away(arrivals, at + 1, arrival.player, offset + 1)
+
+  claim not has_a_place(arrivals, arrival.player, offset)
+
+  takes_turn(arrivals, role, balls, arrival.from)
+  prove latest(arrivals, arrival.place(), arrival.from) == at
+  prove every place in 0..2 { holder(arrivals, place, offset) != arrival.player } by {
+    own = latest(arrivals, place, offset)
+    if 0 <= own < at { prove latest(arrivals, place, arrival.from) == own }
+  }
+}
+
+proof fn after_stint(
+  arrivals: [Arrival],
+  role: Role,
+  balls: [Ball],
+  at: Int,
+  to: Int,
+  bowled: Int,
+) {
+  require are_seated(arrivals, role, balls),
+    is_end(arrivals, at, to, balls.size),
+    to <= bowled <= balls.size
+
+  player = arrivals[at].player
+
+  require stays_away(arrivals, at + 1, player, bowled)
+  decreases bowled
+
+  claim every k in 0..8 {
+    played(balls, role, player, k, bowled) == played(balls, role, player, k, to)
+  }
+
+  if bowled > to {
+    after_stint(arrivals, role, balls, at, to, bowled - 1)
+    has_left(arrivals, role, balls, at, to, bowled - 1)
+    takes_turn(arrivals, role, balls, bowled - 1)
+  }
+}
+
+pub proof fn before_arriving(
+  arrivals: [Arrival],
+  role: Role,
+  balls: [Ball],
+  player: Player,
+  bowled: Int,
+) {
+  require are_seated(arrivals, role, balls),
+    0 <= bowled <= balls.size,
+    stays_away(arrivals, 0, player, bowled)
+  decreases bowled
+  claim every k in 0..8 { played(balls, role, player, k, bowled) == 0 }
+  claim every offset in 0..bowled {
+    not has_a_place(arrivals, player, offset) and balls[offset].player(role) != player
+  }
+
+  if bowled > 0 {
+    before_arriving(arrivals, role, balls, player, bowled - 1)
+    takes_turn(arrivals, role, balls, bowled - 1)
+  }
+}
+
+proof fn before_place_is_taken(arrivals: [Arrival], ledger: Ledger, balls: [Ball], bowled: Int) {
+  require are_seated(arrivals, ledger.role, balls),
+    ledger.role is not :team,
+    0 <= bowled <= balls.size
+  require every arrival in arrivals { arrival.place() != ledger.place or arrival.from >= bowled }
+  decreases bowled
+  claim every k in 0..8 { total(balls, ledger, k, bowled) == 0 }
+
+  if bowled > 0 {
+    before_place_is_taken(arrivals, ledger, balls, bowled - 1)
+    takes_turn(arrivals, ledger.role, balls, bowled - 1)
+    prove holder(arrivals, ledger.place, bowled - 1) is none
+  }
+}
+
+// Whether each place's row is its ledger as the next arrival to take it will find it.
+spec fn has_ledgers(
+  ledgers: [Row; 2],
+  arrivals: [Arrival],
+  done: Int,
+  role: Role,
+  balls: [Ball],
+) -> Bool {
+  opaque
+
+  role is not :team and every next in 0..arrivals.size {
+    if is_next_in_place(arrivals, done, next) {
+      place = arrivals[next].place()
+      every k in 0..8 {
+        ledgers[place][k] == total(balls, Ledger { role, place }, k, arrivals[next].from)
+      }
+    }
+  }
+}
+
+spec fn is_next_of_player(arrivals: [Arrival], from: Int, at: Int) -> Bool {
+  0 <= from <= at < arrivals.size
+    and every passed in from..at { arrivals[passed].player != arrivals[at].player }
+}
+
+// Whether each line's row is what its player will come back with.
+spec fn has_lines(
+  figures: [Row],
+  arrivals: [Arrival],
+  done: Int,
+  role: Role,
+  balls: [Ball],
+) -> Bool {
+  opaque
+
+  0 <= done <= arrivals.size
+    and figures.size == lineup(arrivals, done).size
+    and every line, player in lineup(arrivals, done) {
+      every next in 0..arrivals.size {
+        if is_next_of_player(arrivals, done, next) and arrivals[next].player == player {
+          every k in 0..8 {
+            figures[line][k] == played(balls, role, player, k, arrivals[next].from)
+          }
+        }
+      }
+    }
+}
+
+proof fn ledgers_start_empty(arrivals: [Arrival], role: Role, balls: [Ball]) {
+  require are_seated(arrivals, role, balls), role is not :team
+  claim has_ledgers([zeros; 2], arrivals, 0, role, balls)
+
+  prove are_in_order(arrivals, balls.size)
+  prove every next in 0..arrivals.size {
+    if is_next_in_place(arrivals, 0, next) {
+      every k in 0..8 {
+        total(balls, Ledger { role, place: arrivals[next].place() }, k, arrivals[next].from) == 0
+      }
+    }
+  } by {
+    before_place_is_taken(
+      arrivals,
+      Ledger { role, place: arrivals[next].place() },
+      balls,
+      arrivals[next].from,
+    )
+  }
+}
+
+proof fn ledgers_move_on(
+  ledgers: [Row; 2],
+  after: [Row; 2],
+  arrivals: [Arrival],
+  at: Int,
+  to: Int,
+  role: Role,
+  balls: [Ball],
+) {
+  require has_ledgers(ledgers, arrivals, at, role, balls),
+    0 <= at < arrivals.size,
+    role is not :team
+
+  place = arrivals[at].place()
+
+  require is_relieved_at(arrivals, at, to), after[1 - place] == ledgers[1 - place]
+  require every k in 0..8 {
+    after[place][k] == total(balls, Ledger { role, place }, k, to)
+  }
+
+  claim has_ledgers(after, arrivals, at + 1, role, balls)
+  claim every k in 0..8 {
+    ledgers[place][k] == total(balls, Ledger { role, place }, k, arrivals[at].from)
+  }
+
+  unfold has_ledgers(ledgers, arrivals, at, role, balls)
+  prove is_next_in_place(arrivals, at, at)
+  prove every next in 0..arrivals.size {
+    if is_next_in_place(arrivals, at + 1, next) and arrivals[next].place() != place {
+      is_next_in_place(arrivals, at, next)
+    }
+  }
+}
+
+// An arrival brings their line's row, or nothing if they're new.
+proof fn brings_figures(
+  figures: [Row],
+  arrivals: [Arrival],
+  at: Int,
+  line: Int,
+  role: Role,
+  balls: [Ball],
+) {
+  require are_seated(arrivals, role, balls),
+    has_lines(figures, arrivals, at, role, balls),
+    0 <= at < arrivals.size
+
+  arrival = arrivals[at]
+
+  require lineup(arrivals, at + 1).get(line) == arrival.player
+
+  claim line <= figures.size == lineup(arrivals, at).size
+  claim (line < figures.size) == lineup(arrivals, at).has(arrival.player)
+  claim every k in 0..8 {
+    (figures.get(line) else zeros)[k] == played(balls, role, arrival.player, k, arrival.from)
+  }
+
+  unfold has_lines(figures, arrivals, at, role, balls)
+  prove is_next_of_player(arrivals, at, at) and are_in_order(arrivals, balls.size)
+  if not lineup(arrivals, at).has(arrival.player) {
+    before_arriving(arrivals, role, balls, arrival.player, arrival.from)
+  }
+}
+
+proof fn lines_move_on(
+  figures: [Row],
+  after: [Row],
+  arrivals: [Arrival],
+  at: Int,
+  mark: LargeMark,
+  role: Role,
+  balls: [Ball],
+) {
+  require are_seated(arrivals, role, balls), has_lines(figures, arrivals, at, role, balls)
+  require 0 <= at < arrivals.size, is_mark_of(mark, arrivals, at, role, balls)
+
+  line = mark.stint.line
+
+  require after.size == max(figures.size, line + 1), after[line] == mark.closing
+  require every other in 0..figures.size { other == line or after[other] == figures[other] }
+
+  claim has_lines(after, arrivals, at + 1, role, balls)
+
+  player = arrivals[at].player
+  unfold is_mark_of(mark, arrivals, at, role, balls)
+  unfold has_lines(figures, arrivals, at, role, balls)
+  brings_figures(figures, arrivals, at, line, role, balls)
+  prove are_in_order(arrivals, balls.size)
+  prove every next in 0..arrivals.size {
+    if is_next_of_player(arrivals, at + 1, next) and arrivals[next].player == player {
+      every k in 0..8 {
+        mark.closing[k] == played(balls, role, player, k, arrivals[next].from)
+      }
+    }
+  } by {
+    comes_back_later(arrivals, role, balls, at, mark.stint.to, next)
+    after_stint(arrivals, role, balls, at, mark.stint.to, arrivals[next].from)
+  }
+
+  prove every next in 0..arrivals.size {
+    if is_next_of_player(arrivals, at + 1, next) and arrivals[next].player != player {
+      is_next_of_player(arrivals, at, next)
+    }
+  }
+
+  prove every other, each in lineup(arrivals, at + 1) {
+    other == line or each != player and lineup(arrivals, at).get(other) == each
+  }
+}
