@@ -9,19 +9,38 @@ pub type Standing = not_out | retired | out(Dismissal)
 
 pub data Dismissal { wicket: Wicket, delivery: Int }
 
+// Whether a batter's line is right for these deliveries. Their standing goes by the last one that
+// they were at the crease for.
+pub spec fn BatterLine.is_after(self, deliveries: [Delivery]) -> Bool {
+  last = deliveries.find_last_where(delivery => is_at_crease(delivery, @player)) else return false
+  is_batting_of(@figures, deliveries, @player) and match wicket_of(deliveries[last], @player) {
+    some(wicket) =>
+      @standing is :out(dismissal) and dismissal.wicket == wicket and dismissal.delivery == last + 1
+    none => @standing == if last == deliveries.size - 1 { Standing.not_out } else { :retired }
+  }
+}
+
 // A batter's line once this many deliveries have been bowled. It's none if they hadn't been at the
 // crease for any of those, or if the innings had fewer.
 pub simd fn Innings.batter_after(self, player: Player, bowled: Int) -> BatterLine? {
+  claim (result is not none)
+    == (0 <= bowled <= @deliveries
+      and any delivery in @recorded()[..bowled] { is_at_crease(delivery, player) })
+  claim if result is some(line) {
+    line.player == player and line.is_after(@recorded()[..bowled])
+  }
+
   if not 0 <= bowled <= @deliveries { return none }
   @archive.blocks.prefetch(@start + bowled)
   @archive.batters.prefetch(@number)
+  proof if stays_away(@archive.batters.seated[@number], 0, player, bowled) {
+    has_not_batted(self, player, bowled)
+  }
+
   mark = try @archive.batters.latest(@number, player, bowled)
-  batter_line(
-    player,
-    @figures_after(@archive.batters, mark, bowled),
-    @archive.batters.stint(mark),
-    bowled,
-  )
+  row = @figures_after(@archive.batters, mark, bowled)
+  proof gives_batter_line(self, mark, player, row, bowled)
+  batter_line(player, row, @archive.batters.stint(mark), bowled)
 }
 
 inline fn batter_line(player: Player, row: Row, latest: Stint, bowled: Size) -> BatterLine {

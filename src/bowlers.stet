@@ -6,9 +6,26 @@ pub data BowlerLine { player: Player, figures: Bowling = Bowling {}, maidens: In
 // A bowler's line once this many deliveries have been bowled. It's none if they hadn't bowled any
 // of those, or if the innings had fewer.
 pub simd fn Innings.bowler_after(self, player: Player, bowled: Int) -> BowlerLine? {
+  claim if 0 <= bowled <= @deliveries
+      and any delivery in @recorded()[..bowled] { delivery.bowler == player } {
+    result is not none
+  }
+
+  claim if result is some(line) {
+    0 <= bowled <= @deliveries
+      and line.player == player
+      and is_bowling_of(line.figures, @recorded()[..bowled], player)
+  }
+
   if not 0 <= bowled <= @deliveries { return none }
   @archive.blocks.prefetch(@start + bowled)
   @archive.bowlers.prefetch(@number)
+  spec arrivals = @archive.bowlers.seated[@number]
+  proof if stays_away(arrivals, 0, player, bowled) {
+    rota.before_arriving(arrivals, :bowling, @balls(), player, bowled)
+  }
+
+  proof replay.replays_player(@balls(), @recorded(), :bowling, player, bowled)
   mark = try @archive.bowlers.latest(@number, player, bowled)
   bowler_line(player, @figures_after(@archive.bowlers, mark, bowled))
 }

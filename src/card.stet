@@ -33,7 +33,10 @@ inline fn Innings.lines_after<width, Line: Plain>(
   spot: Spot,
   line_of: fn(Player, Row, Stint) -> Line,
 ) -> List<Line> {
-  proved require players.has_stints(@number) and @archive.blocks.is_spot(spot)
+  proved require players.has_marks(@number, @balls())
+    and @archive.blocks.is_spot(spot)
+    and spot.moment() == @start + bowled
+    and bowled <= @deliveries
 
   (first, end) = players.begun(@number, bowled)
   var lines = List<Line>()
@@ -43,7 +46,7 @@ inline fn Innings.lines_after<width, Line: Plain>(
     row = if stint.to <= bowled {
       players.closing(mark)
     } else {
-      players.figures_at(mark, @archive.blocks, spot)
+      @figures_during(players, mark, proof_only(bowled), spot)
     }
 
     line = line_of(players.player(mark), row, stint)

@@ -3,7 +3,7 @@
 // Callers number its deliveries from 1, legal or not, and name a moment by how many have been
 // bowled. Inside the package a delivery's `offset` counts from 0, so the moment `bowled` covers the
 // offsets 0..bowled.
-part batters, bowlers, card, milestones, partnerships
+part batters, bowlers, card, milestones, partnerships, proofs/standing
 
 import ./archive { Archive }
 import ./blocks { Spot, balls_of, start_after }
@@ -12,10 +12,10 @@ import ./counters {
   zeros,
 }
 import ./outcome { Delivery, Player, Wicket }
-import ./replay { is_score_of, legal_balls }
-import ./rota { Rota, Stint, are_seated, has_pair, is_turn }
+import ./replay { is_at_crease, is_batting_of, is_bowling_of, is_score_of, legal_balls, wicket_of }
+import ./rota { Rota, Stint, has_a_place, has_pair, is_turn, role_of, stays_away }
 import ./tally { Batting, Bowling, Overs, Score, balls_per_over }
-import ./totals { Ball, gained, has_deliveries }
+import ./totals { Ball, gained, has_deliveries, played }
 
 // A view of one innings, which borrows its archive.
 pub type Innings { archive: read Archive, number: Size, start: Size, pub readonly deliveries: Size }
@@ -25,6 +25,8 @@ pub type Innings { archive: read Archive, number: Size, start: Size, pub readonl
   claim has_deliveries(@archive.blocks.balls, @start, @archive.recorded[@number])
   claim @archive.batters.has_marks(@number, @balls())
     and @archive.bowlers.has_marks(@number, @balls())
+  claim @start + @deliveries <= @archive.blocks.balls.size
+  claim @balls() == @archive.blocks.balls[@start..@start + @deliveries]
 
 spec fn Innings.balls(self) -> [Ball] {
   balls_of(@archive.blocks.balls, @archive.blocks.limits, @number)
@@ -98,8 +100,52 @@ inline fn Innings.figures_after<width>(
   mark: Size,
   bowled: Size,
 ) -> Row {
+  proved require @is_marked(players, mark, bowled)
+  claim if players.is_latest(@number, mark, players.players[mark], bowled) {
+    @has_figures(result, role_of(width), players.players[mark], bowled)
+  }
+
+  proof rota.gives_figures(players, @number, @balls(), mark, bowled)
   if players.stint(mark).to <= bowled { return players.closing(mark) }
-  players.figures_at(mark, @archive.blocks, @spot(bowled))
+  @figures_during(players, mark, proof_only(bowled), @spot(bowled))
+}
+
+// The same, for a moment before the stint ends.
+inline fn Innings.figures_during<width>(
+  self,
+  players: Rota<width>,
+  mark: Size,
+  bowled: ProofOnly<Size>,
+  spot: Spot,
+) -> Row {
+  proved require @is_marked(players, mark, bowled) and bowled <= players.full[mark].stint.to
+  proved require @archive.blocks.is_spot(spot) and spot.moment() == @start + bowled
+  claim @has_figures(result, role_of(width), players.players[mark], bowled)
+
+  spec ledger = players.ledger(players.full[mark].stint.place)
+  proof {
+    rota.gives_figures(players, @number, @balls(), mark, bowled)
+    totals.total_in_part(@archive.blocks.balls, @start, @start + @deliveries, ledger, bowled)
+    prove @archive.blocks.origin(spot.moment()) == @start
+    prove rota.is_within_stint(
+      players.full[mark],
+      gained(@archive.blocks.balls, ledger, @start, spot.moment()),
+      width,
+    )
+  }
+
+  players.figures_at(mark, @archive.blocks, spot)
+}
+
+// Whether this is one of the innings' marks, whose stint had begun by a moment.
+spec fn Innings.is_marked<width>(self, players: Rota<width>, mark: Int, bowled: Int) -> Bool {
+  players.has_marks(@number, @balls())
+    and players.firsts[@number] <= mark < players.firsts[@number + 1]
+    and players.full[mark].from <= bowled <= @deliveries
+}
+
+spec fn Innings.has_figures(self, row: Row, role: Role, player: Player, bowled: Int) -> Bool {
+  every k in 0..role.width { row[k] == played(@balls(), role, player, k, bowled) }
 }
 
 // The overs on the scoreboard once this many deliveries have been bowled, or none if the innings

@@ -19,7 +19,7 @@ import ./outcome { Delivery, Player, Wicket }
 import ./replay { wicket_of }
 import ./roster { Roster }
 import ./search
-import ./totals { Ball, played, total }
+import ./totals { Ball, gained, played, total }
 
 // An unbroken time in one place, which ends at the moment `to`: a batter's stay, or a bowler's
 // spell. `line` is where the player comes on the card.
@@ -153,13 +153,37 @@ fn Rota.search_begun(self, first: Size, end: Size, bowled: Size) -> Size {
 // The mark of a player's last stint to begin in an innings' first `bowled` deliveries.
 pub inline fn Rota.latest(self, innings: Size, player: Player, bowled: Size) -> Size? {
   proved require @has_stints(innings)
+  claim if result is some(index) {
+    @is_latest(innings, index, player, bowled)
+  } else {
+    stays_away(@seated[innings], 0, player, bowled)
+  }
 
   (first, begun) = @begun(innings, bowled)
+  prove every at, arrival in @seated[innings] {
+    @has_stint(first + at, arrival) and (first + at < begun) == (arrival.from < bowled)
+  }
+
   var end = begun
   loop {
+    invariant first <= end <= begun and every later in end..begun { @players[later] != player }
+
     start = max(end - window, first)
     matches = @matches(start, end, player)
-    if matches != 0 { return start + matches.bit_width() - 1 }
+    if matches != 0 {
+      proof finds_highest(matches)
+      index = start + matches.bit_width() - 1
+      prove every later in index + 1..end { @players[later] != player } by {
+        prove not has_bit32(matches, later - start)
+      }
+
+      return index
+    }
+
+    prove every later in start..end { @players[later] != player } by {
+      prove not has_bit32(matches, later - start)
+    }
+
     if start == first { return none }
     end = start
   }
@@ -188,13 +212,20 @@ pub inline fn Rota.first_where(
 // A bit for each of the marks at start..end that's this player's.
 inline fn Rota.matches(self, start: Size, end: Size, player: Player) -> u32 {
   require start <= end <= start + window
+  claim every k in 0..32 {
+    has_bit32(result, k) == (start + k < end and @players.get(start + k) == player)
+  }
 
   players = @players[start..start + window]
   var matches = u32(0)
   for k in 0..window {
+    invariant every j in 0..32 { has_bit32(matches, j) == (j < k and players[j] == player) }
+
+    proof set_bit_if32(matches, k, players[k] == player)
     matches |= if players[k] == player { u32(1) << k } else { 0 }
   }
 
+  proof keeps_lowest(matches, end - start)
   matches & ((u32(1) << (end - start)) - 1)
 }
 
@@ -268,12 +299,31 @@ pub inline fn Rota.closing(self, index: Size) -> Row {
 
 // The player's figures at a moment during a stint.
 pub inline fn Rota.figures_at(self, index: Size, blocks: Blocks, spot: Spot) -> Row {
-  proved require blocks.is_spot(spot)
+  spec own = @full[index]
+  proved require blocks.is_spot(spot) and index < @full.size and width == role_of(width).width
+  claim if blocks.origin(spot.moment()) is some(origin) {
+    row = gained(blocks.balls, @ledger(own.stint.place), origin, spot.moment())
+    if is_within_stint(own, row, width) {
+      every k in 0..8 { result[k] == own.lead[k] + row[k] }
+    }
+  }
 
   mark = @marks[index]
   ledger = @ledger(@stint(index).place)
   if mark.tag != large {
-    return unpack(blocks.counters_at(spot, ledger) +% joined(mark.lead), ledger.role)
+    packed = blocks.counters_at(spot, ledger)
+    proof if blocks.origin(spot.moment()) is some(origin) {
+      totals.gain_is_packed(blocks.balls, ledger, origin, spot.moment())
+      unpacks_with_lead(
+        own,
+        gained(blocks.balls, ledger, origin, spot.moment()),
+        ledger.role,
+        packed,
+        joined(mark.lead),
+      )
+    }
+
+    return unpack(packed +% joined(mark.lead), ledger.role)
   }
 
   plus(@large_mark(index).lead, blocks.row_at(spot, ledger))

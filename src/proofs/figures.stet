@@ -389,3 +389,55 @@ proof fn lines_move_on(
     other == line or each != player and lineup(arrivals, at).get(other) == each
   }
 }
+
+// Whether this is the mark of a player's last stint to begin in an innings' first few deliveries.
+pub spec fn Rota.is_latest(self, innings: Int, index: Int, player: Player, bowled: Int) -> Bool {
+  @has_stints(innings)
+    and @firsts[innings] <= index < @firsts[innings + 1]
+    and @players[index] == player
+    and @full[index].from < bowled
+    and stays_away(@seated[innings], index - @firsts[innings] + 1, player, bowled)
+}
+
+pub proof fn gives_figures<width>(
+  rota: Rota<width>,
+  innings: Int,
+  balls: [Ball],
+  index: Int,
+  bowled: Int,
+) {
+  require rota.has_marks(innings, balls), rota.firsts[innings] <= index < rota.firsts[innings + 1]
+
+  (mark, player, role) = (rota.full[index], rota.players[index], role_of(width))
+  (arrivals, at) = (rota.seated[innings], index - rota.firsts[innings])
+
+  require mark.from <= bowled <= balls.size
+
+  claim is_end(arrivals, at, mark.stint.to, balls.size) and rota.has_stint(index, arrivals[at])
+  claim every k in 0..8 {
+    mark.closing[k] == played(balls, role, player, k, mark.stint.to)
+  }
+
+  claim if bowled <= mark.stint.to {
+    every k in 0..8 {
+      mark.lead[k] + total(balls, rota.ledger(mark.stint.place), k, bowled)
+        == played(balls, role, player, k, bowled)
+        <= mark.closing[k]
+    }
+  }
+
+  claim if bowled >= mark.stint.to and stays_away(arrivals, at + 1, player, bowled) {
+    every k in 0..8 { mark.closing[k] == played(balls, role, player, k, bowled) }
+  }
+
+  prove rota.has_stint(index, arrivals[at]) and is_mark_of(mark, arrivals, at, role, balls)
+  unfold is_mark_of(mark, arrivals, at, role, balls)
+  if bowled <= mark.stint.to {
+    during_stint(arrivals, role, balls, at, mark.stint.to, bowled)
+    totals.player_never_falls(balls, role, player, bowled, mark.stint.to)
+  }
+
+  if bowled >= mark.stint.to and stays_away(arrivals, at + 1, player, bowled) {
+    after_stint(arrivals, role, balls, at, mark.stint.to, bowled)
+  }
+}

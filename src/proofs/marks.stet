@@ -49,3 +49,46 @@ proof fn begin_in_order<width>(rota: Rota<width>, innings: Int) {
     prove rota.has_stint(later, rota.seated[innings][later - first])
   }
 }
+
+// Whether a ledger's row, with a mark's lead, gives figures that are no more than its closing ones.
+pub spec fn is_within_stint(mark: LargeMark, row: [Int], width: Int) -> Bool {
+  row.size == 8 and every k in 0..8 {
+    0 <= mark.lead[k] + row[k] <= mark.closing[k] and (k < width or mark.closing[k] == 0)
+  }
+}
+
+proof fn unpacks_with_lead(
+  mark: LargeMark,
+  row: [Int],
+  role: Role,
+  packed: Counters,
+  lead: Counters,
+) {
+  require row.size == 8, is_small(mark.closing, :team)
+  require agrees(packed, number_of(row), role), agrees(lead, number_of(mark.lead), role)
+  claim if is_within_stint(mark, row, role.width) {
+    every k in 0..8 { unpack(packed +% lead, role)[k] == mark.lead[k] + row[k] }
+  }
+
+  if is_within_stint(mark, row, role.width) {
+    figures = range_list(0, 8).map(k => mark.lead[k] + row[k])
+    prove number_of(figures) == number_of(mark.lead) + number_of(row)
+    prove agrees(packed +% lead, number_of(figures), role) by { cases role }
+    counters.unpacks_exactly(packed +% lead, figures, role)
+  }
+}
+
+proof fn finds_highest(mask: u32) {
+  require mask != 0
+  claim has_bit32(mask, mask.bit_width() - 1)
+  claim every bit in 0..32 {
+    if bit >= mask.bit_width() { not has_bit32(mask, bit) }
+  }
+}
+
+proof fn keeps_lowest(mask: u32, count: Int) {
+  require 0 <= count < 32
+  claim every bit in 0..32 {
+    has_bit32(mask & u32((1 << count) - 1), bit) == (bit < count and has_bit32(mask, bit))
+  }
+}
