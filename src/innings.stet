@@ -3,7 +3,7 @@
 // Callers number its deliveries from 1, legal or not, and name a moment by how many have been
 // bowled. Inside the package a delivery's `offset` counts from 0, so the moment `bowled` covers the
 // offsets 0..bowled.
-part batters, bowlers, card, milestones, partnerships, proofs/standing
+part batters, bowlers, card, milestones, partnerships, proofs/cards, proofs/standing
 
 import ./archive { Archive }
 import ./blocks { Spot, balls_of, start_after }
@@ -12,10 +12,13 @@ import ./counters {
   zeros,
 }
 import ./outcome { Delivery, Player, Wicket }
-import ./replay { is_at_crease, is_batting_of, is_bowling_of, is_score_of, legal_balls, wicket_of }
+import ./replay {
+  is_at_crease, is_batting_of, is_bowling_of, is_score_of, legal_balls, player_figure, team_figure,
+  wicket_of,
+}
 import ./rota { Rota, Stint, has_a_place, has_pair, is_turn, role_of, stays_away }
 import ./tally { Batting, Bowling, Overs, Score, balls_per_over }
-import ./totals { Ball, gained, has_deliveries, played }
+import ./totals { Ball, gained, has_deliveries, off_bat, played, worth }
 
 // A view of one innings, which borrows its archive.
 pub type Innings { archive: read Archive, number: Size, start: Size, pub readonly deliveries: Size }
@@ -119,7 +122,7 @@ inline fn Innings.figures_during<width>(
   spot: Spot,
 ) -> Row {
   proved require @is_marked(players, mark, bowled) and bowled <= players.full[mark].stint.to
-  proved require @archive.blocks.is_spot(spot) and spot.moment() == @start + bowled
+  proved require @is_spot_after(spot, bowled)
   claim @has_figures(result, role_of(width), players.players[mark], bowled)
 
   spec ledger = players.ledger(players.full[mark].stint.place)
@@ -142,6 +145,10 @@ spec fn Innings.is_marked<width>(self, players: Rota<width>, mark: Int, bowled: 
   players.has_marks(@number, @balls())
     and players.firsts[@number] <= mark < players.firsts[@number + 1]
     and players.full[mark].from <= bowled <= @deliveries
+}
+
+spec fn Innings.is_spot_after(self, spot: Spot, bowled: Int) -> Bool {
+  0 <= bowled <= @deliveries and @archive.blocks.is_spot(spot) and spot.moment() == @start + bowled
 }
 
 spec fn Innings.has_figures(self, row: Row, role: Role, player: Player, bowled: Int) -> Bool {

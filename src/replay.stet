@@ -3,7 +3,7 @@
 import ./counters { Figure, Role, maidens_index, team }
 import ./outcome { Delivery, Player, Wicket }
 import ./tally { Batting, Bowling, Score }
-import ./totals { Ball, has_deliveries, played, total, worth }
+import ./totals { Ball, has_deliveries, played, runs_in, total, worth }
 
 pub spec fn team_figure(deliveries: [Delivery], k: Figure) -> Int {
   deliveries.sum(delivery => worth(delivery.outcome, :team)[k])
@@ -18,6 +18,11 @@ pub spec fn is_score_of(score: Score, deliveries: [Delivery]) -> Bool {
     and score.extras.penalties == team_figure(deliveries, 5)
     and score.wickets == team_figure(deliveries, 6)
     and score.legal_balls == legal_balls(deliveries)
+}
+
+// The team's total.
+pub spec fn runs(deliveries: [Delivery]) -> Int {
+  deliveries.sum(delivery => runs_in(worth(delivery.outcome, :team)))
 }
 
 pub spec fn legal_balls(deliveries: [Delivery]) -> Int {
@@ -99,4 +104,14 @@ pub proof fn replays_player(
     replays_player(balls, deliveries, role, player, bowled - 1)
     prove deliveries[..bowled] == deliveries[..bowled - 1] + [deliveries[bowled - 1]]
   }
+}
+
+pub proof fn runs_add_up(deliveries: [Delivery]) {
+  claim runs(deliveries)
+    == team_figure(deliveries, 0)
+      + team_figure(deliveries, 1)
+      + team_figure(deliveries, 2)
+      + team_figure(deliveries, 3)
+      + team_figure(deliveries, 4)
+      + team_figure(deliveries, 5)
 }

@@ -441,3 +441,104 @@ pub proof fn gives_figures<width>(
     after_stint(arrivals, role, balls, at, mark.stint.to, bowled)
   }
 }
+
+// The players who have come on in an innings' first few deliveries, in order.
+pub spec fn Rota.lineup_after(self, innings: Int, bowled: Int) -> [Player] {
+  arrivals = @seated.get(innings) else return []
+  lineup(arrivals, begun_count(arrivals, bowled))
+}
+
+pub spec fn begun_count(arrivals: [Arrival], bowled: Int) -> Int {
+  opaque
+
+  claim 0 <= result <= arrivals.size
+  claim every at in 0..result { arrivals[at].from < bowled }
+  claim result == arrivals.size or arrivals[result].from >= bowled
+
+  arrivals.find_where(arrival => arrival.from >= bowled) else arrivals.size
+}
+
+pub spec fn Rota.last_mark(self, innings: Int, player: Player, bowled: Int) -> Int {
+  require @has_stints(innings)
+
+  at = @seated[innings].find_last_where(
+    arrival => arrival.player == player and arrival.from < bowled
+  )
+  @firsts[innings] + (at else 0)
+}
+
+pub proof fn counts_begun<width>(rota: Rota<width>, innings: Int, bowled: Int, end: Int) {
+  require rota.has_stints(innings), rota.firsts[innings] <= end <= rota.firsts[innings + 1]
+
+  first = rota.firsts[innings]
+
+  require every index in first..rota.firsts[innings + 1] {
+    (index < end) == (rota.full[index].from < bowled)
+  }
+
+  claim end - first == begun_count(rota.seated[innings], bowled)
+
+  prove every at, arrival in rota.seated[innings] {
+    rota.has_stint(first + at, arrival) and (first + at < end) == (arrival.from < bowled)
+  }
+
+  if first + begun_count(rota.seated[innings], bowled) < end {
+    prove rota.seated[innings][begun_count(rota.seated[innings], bowled)].from < bowled
+  }
+
+  if end < rota.firsts[innings + 1] { prove rota.seated[innings][end - first].from >= bowled }
+}
+
+proof fn keeps_its_line(arrivals: [Arrival], count: Int, later: Int) {
+  require 0 <= count <= later <= arrivals.size
+  decreases later
+  claim lineup(arrivals, count).is_prefix_of(lineup(arrivals, later))
+
+  if count < later { keeps_its_line(arrivals, count, later - 1) }
+}
+
+// A mark has its player's line, which is the next one if they're new.
+pub proof fn takes_its_line<width>(rota: Rota<width>, innings: Int, balls: [Ball], index: Int) {
+  require rota.has_marks(innings, balls), rota.firsts[innings] <= index < rota.firsts[innings + 1]
+
+  (arrivals, at, line) =
+    (rota.seated[innings], index - rota.firsts[innings], rota.full[index].stint.line)
+  (before, after) = (lineup(arrivals, at), lineup(arrivals, at + 1))
+  claim after.get(line) == rota.players[index] and before.is_prefix_of(after)
+  claim line <= before.size and after.size == max(before.size, line + 1)
+
+  prove rota.has_stint(index, arrivals[at])
+    and is_mark_of(rota.full[index], arrivals, at, role_of(width), balls)
+  unfold is_mark_of(rota.full[index], arrivals, at, role_of(width), balls)
+}
+
+pub proof fn has_latest_mark<width>(
+  rota: Rota<width>,
+  innings: Int,
+  balls: [Ball],
+  bowled: Int,
+  line: Int,
+) {
+  require rota.has_marks(innings, balls), 0 <= line < rota.lineup_after(innings, bowled).size
+
+  player = rota.lineup_after(innings, bowled)[line]
+  index = rota.last_mark(innings, player, bowled)
+  claim rota.is_latest(innings, index, player, bowled) and rota.full[index].stint.line == line
+
+  (arrivals, at) = (rota.seated[innings], index - rota.firsts[innings])
+  prove any arrival in arrivals { arrival.player == player and arrival.from < bowled }
+  prove rota.has_stint(index, arrivals[at]) and at < begun_count(arrivals, bowled)
+  takes_its_line(rota, innings, balls, index)
+  keeps_its_line(arrivals, at + 1, begun_count(arrivals, bowled))
+}
+
+pub proof fn holder_is_listed(arrivals: [Arrival], bowled: Int, player: Player, offset: Int) {
+  require are_in_order(arrivals, Int.max_value()),
+    offset < bowled,
+    has_a_place(arrivals, player, offset)
+  claim lineup(arrivals, begun_count(arrivals, bowled)).has(player)
+
+  prove every place in 0..2 {
+    latest(arrivals, place, offset) < begun_count(arrivals, bowled)
+  }
+}
