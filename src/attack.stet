@@ -86,7 +86,7 @@ inline fn Attack.follow(
     invariant every later in done..block_size { has_bit32(places, later) == (@place == 1) }
 
     within = changes.trailing_zeros()
-    proof clears_lowest(changes)
+    proof bits.clears_lowest(changes)
     proof bowls_on(self, arrivals.pending(), start, deliveries, first, places, done, within)
     spec (before, earlier, unflipped) = (self, arrivals.pending(), places)
     next = deliveries[within].bowler

@@ -14,8 +14,8 @@ part proofs/storing
 part proofs/totals
 
 import ./counters {
-  Counters, Figure, Ledger, Place, Role, Row, agrees, columns, each_ledger, is_small, maidens_index,
-  minus, number_of, pack, plus, row_by, team, unpack, zeros,
+  Counters, Figure, Ledger, Measure, Place, Role, Row, agrees, columns, each_ledger, is_small,
+  maidens_index, minus, number_of, pack, plus, row_by, team, unpack, zeros,
 }
 import ./huffman { Symbol }
 import ./outcome { Delivery, Outcome }
@@ -271,27 +271,57 @@ inline fn Blocks.row_from(
   row_by(k => row[k])
 }
 
-// The first moment after `from` at which a ledger's measure is `target` or more. It has to be short
-// of that at `from`, and reach it by `to`.
+// A ledger's measure at a moment.
+pub spec fn Blocks.measured(self, ledger: Ledger, measure: Measure, moment: Int) -> Int {
+  measure.amount(gained(@balls, ledger, @origin(moment) else moment, moment))
+}
+
+// The first moment after `from` at which a ledger's measure is `target` or more.
 pub inline fn Blocks.first_reaching(
   self,
   ledger: Ledger,
   from: Size,
   to: Size,
   target: Int,
-  measure: pure fn(Row) -> Int,
+  measure: Measure,
 ) -> Size {
+  proved require from < to
+    and @origin(from) is some(origin)
+    and origin <= from
+    and @spans(origin, to)
+  proved require @measured(ledger, measure, from) < target <= @measured(ledger, measure, to)
+  claim from < result <= to
+  claim @measured(ledger, measure, result - 1) < target <= @measured(ledger, measure, result)
+
   // The totals at the blocks' middles narrow it to 32 deliveries, with no counting.
   before = (from + segment_size) / block_size - 1
   after = (to + segment_size - 1) / block_size
-  index = search.first_reaching(before, after, target, block => {
-    measure(@row_from(block, segment_size, ledger, @at_middle(block, ledger)))
-  })
-
+  index = search.first_reaching(
+    before,
+    after,
+    target,
+    block => @measure_at_middle(block, ledger, measure),
+  )
   middle = index * block_size + segment_size
-  search.first_reaching(max(middle - block_size, from), min(middle, to), target, moment => {
-    measure(@row_at(@spot(moment), ledger))
-  })
+  (low, high) = (max(middle - block_size, from), min(middle, to))
+
+  // The second search's range holds the target, as the first one's did.
+  prove low < high and @origin(low) is not none and @origin(high) is not none
+  prove @measured(ledger, measure, low) < target <= @measured(ledger, measure, high)
+  search.first_reaching(low, high, target, moment => @measure_at(moment, ledger, measure))
+}
+
+inline fn Blocks.measure_at_middle(self, index: Size, ledger: Ledger, measure: Measure) -> Int {
+  spec middle = block_size * index + segment_size
+  claim if @origin(middle) is not none { result == @measured(ledger, measure, middle) }
+
+  measure.of(@row_from(index, segment_size, ledger, @at_middle(index, ledger)))
+}
+
+pub inline fn Blocks.measure_at(self, moment: Size, ledger: Ledger, measure: Measure) -> Int {
+  claim if @origin(moment) is not none { result == @measured(ledger, measure, moment) }
+
+  measure.of(@row_at(@spot(moment), ledger))
 }
 
 // One delivery, and its players' places.

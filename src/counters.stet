@@ -42,6 +42,26 @@ pub const zeros: Row = [0; 8]
 // A bowler's row has their maidens too, which don't come from any one outcome.
 pub const maidens_index = 5
 
+// Where some other figures are, in the team's row, a batter's and a bowler's.
+pub const team_wickets_index = 6
+pub const batter_runs_index = 0
+pub const bowler_wickets_index = 2
+
+// What a milestone goes by.
+pub type Measure = team_runs | figure(Figure)
+
+pub inline fn Measure.of(self, row: Row) -> Int {
+  claim result == @amount(row)
+
+  if self is :figure(k) { row[k] } else { score_of(row).runs() }
+}
+
+pub spec fn Measure.amount(self, row: [Int]) -> Int {
+  require row.size == 8
+
+  if self is :figure(k) { row[k] } else { row[0] + row[1] + row[2] + row[3] + row[4] + row[5] }
+}
+
 pub fn row_of(worth: Worth, role: Role) -> Row {
   Worth { score, batting, bowling } = worth
   Extras { wides, no_balls, byes, leg_byes, penalties } = score.extras

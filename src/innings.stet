@@ -3,13 +3,20 @@
 // Callers number its deliveries from 1, legal or not, and name a moment by how many have been
 // bowled. Inside the package a delivery's `offset` counts from 0, so the moment `bowled` covers the
 // offsets 0..bowled.
-part batters, bowlers, card, milestones, partnerships, proofs/cards, proofs/standing
+part batters
+part bowlers
+part card
+part milestones
+part partnerships
+part proofs/cards
+part proofs/milestones
+part proofs/standing
 
 import ./archive { Archive }
 import ./blocks { Spot, balls_of, start_after }
 import ./counters {
-  Counters, Ledger, Place, Role, Row, batting_of, bowling_of, minus, plus, score_of, team, unpack,
-  zeros,
+  Counters, Figure, Ledger, Measure, Place, Role, Row, batting_of, bowling_of, minus, plus,
+  score_of, team, unpack, zeros,
 }
 import ./outcome { Delivery, Player, Wicket }
 import ./replay {

@@ -16,13 +16,24 @@ pub spec fn is_score_of(score: Score, deliveries: [Delivery]) -> Bool {
     and score.extras.byes == team_figure(deliveries, 3)
     and score.extras.leg_byes == team_figure(deliveries, 4)
     and score.extras.penalties == team_figure(deliveries, 5)
-    and score.wickets == team_figure(deliveries, 6)
+    and score.wickets == wickets(deliveries)
     and score.legal_balls == legal_balls(deliveries)
 }
 
 // The team's total.
 pub spec fn runs(deliveries: [Delivery]) -> Int {
   deliveries.sum(delivery => runs_in(worth(delivery.outcome, :team)))
+}
+
+pub spec fn wickets(deliveries: [Delivery]) -> Int {
+  deliveries.count(delivery => delivery.outcome.wicket is not none)
+}
+
+// The runs of the partnership for a wicket, which are those scored with one wicket fewer down.
+pub spec fn stand_runs(deliveries: [Delivery], for_wicket: Int) -> Int {
+  last = deliveries.last() else return 0
+  before = deliveries[..deliveries.size - 1]
+  stand_runs(before, for_wicket) + if wickets(before) == for_wicket - 1 { runs([last]) } else { 0 }
 }
 
 pub spec fn legal_balls(deliveries: [Delivery]) -> Int {
@@ -79,6 +90,7 @@ pub proof fn replays_team(balls: [Ball], start: Int, deliveries: [Delivery], bow
   }
 
   claim team_figure(deliveries[..bowled], 7) == legal_balls(deliveries[..bowled])
+  claim team_figure(deliveries[..bowled], 6) == wickets(deliveries[..bowled])
 
   if bowled > 0 {
     replays_team(balls, start, deliveries, bowled - 1)

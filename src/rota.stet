@@ -10,10 +10,11 @@
 // with.
 part arrivals, proofs/figures, proofs/marks, seating
 
+import ./bits
 import ./blocks { Blocks, Spot, balls_of }
 import ./counters {
-  Counters, Ledger, Place, Role, Row, agrees, is_small, minus, number_of, pack, plus, row_by,
-  unpack, zeros,
+  Counters, Figure, Ledger, Place, Role, Row, agrees, is_small, minus, number_of, pack, plus,
+  row_by, unpack, zeros,
 }
 import ./outcome { Delivery, Player, Wicket }
 import ./replay { wicket_of }
@@ -171,7 +172,7 @@ pub inline fn Rota.latest(self, innings: Size, player: Player, bowled: Size) -> 
     start = max(end - window, first)
     matches = @matches(start, end, player)
     if matches != 0 {
-      proof finds_highest(matches)
+      proof bits.finds_highest(matches)
       index = start + matches.bit_width() - 1
       prove every later in index + 1..end { @players[later] != player } by {
         prove not has_bit32(matches, later - start)
@@ -189,24 +190,60 @@ pub inline fn Rota.latest(self, innings: Size, player: Player, bowled: Size) -> 
   }
 }
 
-// The mark of a player's first stint whose closing figures pass a test.
-pub inline fn Rota.first_where(
+// The mark of a player's first stint to close with one of their figures at a target or more.
+pub inline fn Rota.first_reaching(
   self,
   innings: Size,
   player: Player,
-  passes: fn(Row) -> Bool,
+  k: Figure,
+  target: Int,
 ) -> Size? {
+  proved require @has_stints(innings) and k < width
+  claim if result is some(index) {
+    @firsts[innings] <= index < @firsts[innings + 1]
+      and @players[index] == player
+      and @full[index].closing[k] >= target
+  }
+
+  claim @fall_short(@firsts[innings], result else @firsts[innings + 1], player, k, target)
+
   (first, end) = @range(innings)
   for start in first..end by window {
-    var matches = @matches(start, min(start + window, end), player)
+    invariant @fall_short(first, min(start, end), player, k, target)
+
+    stop = min(start + window, end)
+    var matches = @matches(start, stop, player)
     while matches != 0 {
+      invariant every bit in 0..32 {
+        if has_bit32(matches, bit) { start + bit < stop and @players[start + bit] == player }
+      }
+
+      invariant every index in start..stop {
+        has_bit32(matches, index - start) or @fall_short(index, index + 1, player, k, target)
+      }
+
+      proof bits.clears_lowest(matches)
       index = start + matches.trailing_zeros()
-      if passes(@closing(index)) { return index }
+      if @closing(index)[k] >= target { return index }
       matches &= matches - 1
     }
   }
 
   none
+}
+
+// Whether the player's stints among some marks all closed with a figure short of a target.
+pub spec fn Rota.fall_short(
+  self,
+  from: Int,
+  to: Int,
+  player: Player,
+  k: Figure,
+  target: Int,
+) -> Bool {
+  every index in max(from, 0)..min(to, @full.size) {
+    @players[index] != player or @full[index].closing[k] < target
+  }
 }
 
 // A bit for each of the marks at start..end that's this player's.
@@ -225,20 +262,46 @@ inline fn Rota.matches(self, start: Size, end: Size, player: Player) -> u32 {
     matches |= if players[k] == player { u32(1) << k } else { 0 }
   }
 
-  proof keeps_lowest(matches, end - start)
+  proof bits.keeps_lowest(matches, end - start)
   matches & ((u32(1) << (end - start)) - 1)
 }
 
 // The delivery on which an innings' nth wicket fell, counting them from 1.
 pub fn Rota.fall_of_wicket(self, innings: Size, nth: Int) -> Size? {
+  spec all_first = @firsts[innings]
+  spec all_end = @firsts[innings + 1]
+  proved require nth >= 1 and @has_stints(innings) and @are_two_at_a_time(all_first, all_end)
+  claim if result is some(moment) {
+    @fallen_by(all_first, all_end, moment - 1) < nth <= @fallen_by(all_first, all_end, moment)
+  } else {
+    every moment: Size { @fallen_by(all_first, all_end, moment) < nth }
+  }
+
   (first, end) = @range(innings)
   if first == end { return none }
 
   // Of the two who are in, the one who leaves first makes way for the next mark.
   var staying = @stint(first), fallen = 0
+  spec var own = first, reached = 0
   for index in first + 1..end {
+    invariant first <= own < index and staying == @full[own].stint and 0 <= fallen < nth
+    invariant reached <= staying.to and every later in index..end { reached <= @full[later].from }
+    invariant every moment in -1..=1 << 56 {
+      counted = fallen + Int(staying.ending != 0 and staying.to <= moment)
+      @fallen_by(first, index, moment) <= counted
+        and (moment < reached or @fallen_by(first, index, moment) == counted)
+    }
+
     var leaving = @stint(index)
-    if leaving.to > staying.to { swap(edit leaving, edit staying) }
+    spec reached = min(leaving.to, staying.to)
+    prove every later in index + 1..end { reached <= @full[later].from }
+    proof fall_later(self, first, index + 1, end, reached)
+    proof fall_later(self, first, index + 1, end, reached - 1)
+    if leaving.to > staying.to {
+      swap(edit leaving, edit staying)
+      spec own = index
+    }
+
     fallen += Int(leaving.ending != 0)
     if fallen == nth { return leaving.to }
   }

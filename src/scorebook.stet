@@ -4,6 +4,7 @@ part attack, crease, proofs/attack, proofs/crease
 import masks
 
 import ./archive { Archive }
+import ./bits
 import ./blocks { Page, balls_of, block_size, has_innings, has_legal }
 import ./counters { Place }
 import ./kinds { Kinds, costly_flag, legal_flag }

@@ -23,20 +23,6 @@ spec fn has_bowlers(arrivals: [Arrival], start: Int, deliveries: [Delivery], pla
   }
 }
 
-proof fn clears_lowest(mask: u32) {
-  require mask != 0
-
-  lowest = mask.trailing_zeros()
-  claim 0 <= lowest < 32 and has_bit32(mask, lowest)
-  claim every bit in 0..32 {
-    if bit < lowest { not has_bit32(mask, bit) }
-  }
-
-  claim every bit in 0..32 {
-    has_bit32(mask & u32(mask - 1), bit) == (bit > lowest and has_bit32(mask, bit))
-  }
-}
-
 // With no change of bowler, the same place has each delivery.
 proof fn bowls_on(
   attack: Attack,

@@ -78,17 +78,32 @@ proof fn unpacks_with_lead(
   }
 }
 
-proof fn finds_highest(mask: u32) {
-  require mask != 0
-  claim has_bit32(mask, mask.bit_width() - 1)
-  claim every bit in 0..32 {
-    if bit >= mask.bit_width() { not has_bit32(mask, bit) }
+// How many of some marks' stints had ended in a wicket by a moment.
+pub spec fn Rota.fallen_by(self, first: Int, end: Int, moment: Int) -> Int {
+  decreases end - first
+
+  if end <= first { return 0 }
+  has_fallen =
+    @full.get(end - 1) is some(mark) and mark.stint.ending != 0 and mark.stint.to <= moment
+  @fallen_by(first, end - 1, moment) + Int(has_fallen)
+}
+
+// Whether a stint only begins once one of any two earlier ones has ended.
+pub spec fn Rota.are_two_at_a_time(self, first: Int, end: Int) -> Bool {
+  0 <= first and end <= @full.size and every later in first..end {
+    every second in first..later {
+      every index in first..second {
+        min(@full[index].stint.to, @full[second].stint.to) <= @full[later].from
+      }
+    }
   }
 }
 
-proof fn keeps_lowest(mask: u32, count: Int) {
-  require 0 <= count < 32
-  claim every bit in 0..32 {
-    has_bit32(mask & u32((1 << count) - 1), bit) == (bit < count and has_bit32(mask, bit))
-  }
+pub proof fn fall_later<width>(rota: Rota<width>, first: Int, from: Int, end: Int, moment: Int) {
+  require 0 <= first <= from <= end <= rota.full.size
+  require every later in from..end { moment <= rota.full[later].from }
+  decreases end
+  claim rota.fallen_by(first, end, moment) == rota.fallen_by(first, from, moment)
+
+  if from < end { fall_later(rota, first, from, end - 1, moment) }
 }
