@@ -70,7 +70,7 @@ pub fn Draft.end_innings(edit self) {
   @firsts.push(@arrivals.size)
 }
 
-pub simd fn Rota.of(draft: Draft, blocks: Blocks) -> Rota<width> {
+internal simd fn Rota.of(draft: Draft, blocks: Blocks) -> Rota<width> {
   proved require draft.seats(role_of(width), blocks.balls, blocks.limits)
   proved require blocks.has_totals(draft.ended.size) and width == role_of(width).width
   claim result.seated == draft.ended and every innings in 0..draft.ended.size {

@@ -166,7 +166,7 @@ pub inline fn Blocks.prefetch_range(self, from: Size, to: Size) {
 }
 
 // A ledger's counters at a spot: those at the middle, less or plus the deliveries in between.
-pub inline fn Blocks.counters_at(self, spot: Spot, ledger: Ledger) -> Counters {
+internal inline fn Blocks.counters_at(self, spot: Spot, ledger: Ledger) -> Counters {
   proved require @is_spot(spot)
   claim if @origin(spot.moment()) is some(origin) {
     stands_for(result, @balls, ledger, origin, spot.moment())
@@ -236,7 +236,7 @@ inline fn Details.maidens_of(self, place: Place) -> u32 { @maidens & (@marks ^ f
 inline fn flip_for(place: Place) -> u32 { u32.wrap(place - 1) }
 
 // A ledger's exact figures, however large they are.
-pub inline fn Blocks.row_at(self, spot: Spot, ledger: Ledger) -> Row {
+internal inline fn Blocks.row_at(self, spot: Spot, ledger: Ledger) -> Row {
   proved require @is_spot(spot)
   claim if @origin(spot.moment()) is some(origin) {
     result == gained(@balls, ledger, origin, spot.moment())
@@ -277,7 +277,7 @@ pub spec fn Blocks.measured(self, ledger: Ledger, measure: Measure, moment: Int)
 }
 
 // The first moment after `from` at which a ledger's measure is `target` or more.
-pub inline fn Blocks.first_reaching(
+internal inline fn Blocks.first_reaching(
   self,
   ledger: Ledger,
   from: Size,

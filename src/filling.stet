@@ -49,7 +49,7 @@ pub fn Draft.new_symbol(edit self, outcome: Outcome) -> Symbol {
 }
 
 // Returns what a page holds for the next delivery's symbol.
-pub inline fn Draft.byte_for(edit self, symbol: Symbol) -> u8 {
+internal inline fn Draft.byte_for(edit self, symbol: Symbol) -> u8 {
   proved require symbol < @outcomes.size
   claim result == min(symbol, escape) and @pending() == (old self).pending() + [symbol]
   claim @outcomes == old @outcomes and @balls == old @balls and @limits == old @limits
@@ -60,7 +60,7 @@ pub inline fn Draft.byte_for(edit self, symbol: Symbol) -> u8 {
   escape
 }
 
-pub fn Draft.add(edit self, page: Page, deliveries: ProofOnly<List<Delivery>>) {
+internal fn Draft.add(edit self, page: Page, deliveries: ProofOnly<List<Delivery>>) {
   proved require @awaits(page.symbols, deliveries) and has_legal(page.legal, deliveries)
   proved require (page.maidens & ~page.legal) == 0
   claim @balls == old @balls + page.balls(deliveries)
@@ -77,7 +77,7 @@ pub fn Draft.add(edit self, page: Page, deliveries: ProofOnly<List<Delivery>>) {
 }
 
 // An innings has to end with at least one blank, so that its last moment is in a block.
-pub fn Draft.end_innings(edit self, deliveries: Size) {
+internal fn Draft.end_innings(edit self, deliveries: Size) {
   spec start = start_after(old @limits[old @limits.size - 1])
   proved require @pending() == []
     and @balls.size == start + block_size * (deliveries / block_size + 1)

@@ -40,7 +40,7 @@ pub fn Kinds.new() -> Kinds {
   Kinds {}
 }
 
-pub inline fn Kinds.find(edit self, outcome: Outcome, edit draft: blocks.Draft) -> Kind {
+internal inline fn Kinds.find(edit self, outcome: Outcome, edit draft: blocks.Draft) -> Kind {
   proved require @are_for(draft.outcomes)
   claim @are_for(draft.outcomes) and result.stands_for(outcome, draft.outcomes)
   claim draft.only_adds_outcomes_to(old draft)

@@ -29,7 +29,7 @@ pub fn Blocks.legal_balls_at(self, moment: Size) -> Int {
 }
 
 // The moment just after a legal ball of the innings at start..=end, counting them from 1.
-pub inline fn Blocks.moment_of_ball(self, start: Size, end: Size, ball: Int) -> Size? {
+internal inline fn Blocks.moment_of_ball(self, start: Size, end: Size, ball: Int) -> Size? {
   require ball >= 1
   proved require @spans(start, end) and are_blanks(@balls, end, start_after(end + 1))
   claim (result is not none) == (ball <= @legal_between(start, end))

@@ -119,7 +119,7 @@ pub inline fn Rota.prefetch(self, innings: Size) {
 }
 
 // The positions of the marks whose stints began in an innings' first `bowled` deliveries.
-pub inline fn Rota.begun(self, innings: Size, bowled: Size) -> (Size, Size) {
+internal inline fn Rota.begun(self, innings: Size, bowled: Size) -> (Size, Size) {
   proved require @has_stints(innings)
   claim result.0 == @firsts[innings] and result.0 <= result.1 <= @firsts[innings + 1]
   claim every index in result.0..@firsts[innings + 1] {
@@ -152,7 +152,7 @@ fn Rota.search_begun(self, first: Size, end: Size, bowled: Size) -> Size {
 }
 
 // The mark of a player's last stint to begin in an innings' first `bowled` deliveries.
-pub inline fn Rota.latest(self, innings: Size, player: Player, bowled: Size) -> Size? {
+internal inline fn Rota.latest(self, innings: Size, player: Player, bowled: Size) -> Size? {
   proved require @has_stints(innings)
   claim if result is some(index) {
     @is_latest(innings, index, player, bowled)
@@ -191,7 +191,7 @@ pub inline fn Rota.latest(self, innings: Size, player: Player, bowled: Size) -> 
 }
 
 // The mark of a player's first stint to close with one of their figures at a target or more.
-pub inline fn Rota.first_reaching(
+internal inline fn Rota.first_reaching(
   self,
   innings: Size,
   player: Player,
@@ -267,7 +267,7 @@ inline fn Rota.matches(self, start: Size, end: Size, player: Player) -> u32 {
 }
 
 // The delivery on which an innings' nth wicket fell, counting them from 1.
-pub fn Rota.fall_of_wicket(self, innings: Size, nth: Int) -> Size? {
+internal fn Rota.fall_of_wicket(self, innings: Size, nth: Int) -> Size? {
   spec all_first = @firsts[innings]
   spec all_end = @firsts[innings + 1]
   proved require nth >= 1 and @has_stints(innings) and @are_two_at_a_time(all_first, all_end)
@@ -310,7 +310,7 @@ pub fn Rota.fall_of_wicket(self, innings: Size, nth: Int) -> Size? {
 }
 
 // Who had a place for the delivery with this number. Somebody has to have had it.
-pub inline fn Rota.holder(self, innings: Size, place: Place, number: Size) -> Player {
+internal inline fn Rota.holder(self, innings: Size, place: Place, number: Size) -> Player {
   proved require @has_stints(innings) and holder(@seated[innings], place, number - 1) is not none
   claim holder(@seated[innings], place, number - 1) == result
 
@@ -361,7 +361,7 @@ pub inline fn Rota.closing(self, index: Size) -> Row {
 }
 
 // The player's figures at a moment during a stint.
-pub inline fn Rota.figures_at(self, index: Size, blocks: Blocks, spot: Spot) -> Row {
+internal inline fn Rota.figures_at(self, index: Size, blocks: Blocks, spot: Spot) -> Row {
   spec own = @full[index]
   proved require blocks.is_spot(spot) and index < @full.size and width == role_of(width).width
   claim if blocks.origin(spot.moment()) is some(origin) {
