@@ -12,9 +12,9 @@ inline fn Over.follow(edit self, legal: u32, costly: u32) -> u32 {
   claim (result & ~legal) == 0
 
   var balls = legal, costs = costly, ends = u32(0)
-  while @legal_balls + balls.count_ones() >= balls_per_over {
+  total = @legal_balls + legal.count_ones()
+  for _ in 0..total / balls_per_over {
     invariant (balls & ~legal) == 0 and (ends & ~legal) == 0
-    decreases balls
 
     balls = from_sixth(balls, @legal_balls)
     through_last = balls ^ (balls - 1)
@@ -24,7 +24,7 @@ inline fn Over.follow(edit self, legal: u32, costly: u32) -> u32 {
     self = Over {}
   }
 
-  @legal_balls += balls.count_ones()
+  @legal_balls = total % balls_per_over
   @has_cost |= costs != 0
   ends
 }

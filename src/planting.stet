@@ -161,7 +161,8 @@ fn Draft.recipe_for(self, symbols: [Symbol; segment_size]) -> Recipe {
       recipe.has_before(lane, sorted[at]) or is_reached(reached, lane, recipe.leaves, at)
     }
 
-    var branch = copy reached[lane]
+    // Each fork comes after the forks below it, so there are fewer to look among at each step.
+    var branch = copy reached[lane], below = @shape.forks[..]
     while sorted[branch.from] != sorted[branch.to - 1] {
       invariant lane < recipe.leaves and recipe.is_tree() and recipe.has_no_members()
       invariant every at in 0..segment_size {
@@ -170,10 +171,11 @@ fn Draft.recipe_for(self, symbols: [Symbol; segment_size]) -> Recipe {
           or is_reached(reached, lane + 1, recipe.leaves, at)
       }
 
-      decreases branch.link.level()
+      decreases below.size
 
       :fork(fork) = branch.link else panic("different symbols have different leaves")
-      [zero, one] = @shape.forks[fork]
+      [zero, one] = below[fork]
+      below = below[..fork]
       var middle = branch.from
       while middle < branch.to and @leaf_places[sorted[middle]] < @fork_splits[fork] { middle += 1 }
       if branch.from < middle < branch.to {

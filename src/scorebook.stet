@@ -87,6 +87,7 @@ pub fn Scorebook.new() -> Scorebook {
 
 // Adds an innings, whole or as far as it went, and returns its number. The first is number 0.
 pub fn Scorebook.add_innings(edit self, deliveries: [Delivery]) -> Int fails Refused {
+  claim terminates
   claim succeeds == is_faultless(deliveries, deliveries.size)
   claim if fails refused {
     is_first_fault(deliveries, refused) and identical(self, old self)
@@ -212,6 +213,7 @@ inline fn write_outcomes(
 // Builds an archive of every innings so far. The tree's shape depends on all of them, so this takes
 // time in proportion to all their deliveries. The scorebook can go on taking innings afterward.
 pub fn Scorebook.archive(self) -> Archive {
+  claim terminates
   claim result.recorded == @recorded
 
   Archive.of(self)
