@@ -73,21 +73,39 @@ NOTES.md the finer points of scoring.
 - **A milestone** is found by halving, first among the totals and then by counting in the tree.
 
 ## What's proved, and what's tested
-These are proved, for calls that return:
-- For any outcome, and for plain sums of them, the runs credited to batters plus the extras equal
-  the team's total, and only fair balls count toward the overs. An over is six of those.
-- A wide or a no-ball adds one run and whatever else was scored off it. No delivery takes runs
-  away, or charges its bowler more than the team got.
-- Given a running total that never falls, the milestone search finds the first delivery that reaches
-  or passes the target.
-- An innings that's refused leaves the scorebook as it was.
+The proofs are about the real code, from `add_innings` through the tree, the packed totals, the
+anchors and the marks. They compare each answer with a plain replay of the deliveries that were
+added (src/replay.stet and src/totals.stet), for any archive and any ball. The numbers are those of
+the rules in NOTES.md.
 
-The archive doesn't use plain sums, but adds its figures packed into words. That those, the tree and
-the marks give the right figures, and to the right players, is only tested. Every question is
-compared with a plain replay (tests/replay.tests) at every ball of generated innings, and on innings
-with huge scores or lengths, and test/decades.stet checks archives of full size. The Huffman shape,
-the refusals, the range that a milestone is searched in and the fall of each wicket are only tested
-too.
+**Proved,** for calls that return:
+- **The score and the overs** are the replay's (4). A wide or a no-ball adds one run and whatever
+  else was scored off it, only fair balls count toward the overs, and an over is six of those (2).
+  `delivery_at` finds the legal ball that it's asked for, if there was one.
+- **A batter's figures and standing, and a bowler's figures apart from maidens,** are the replay's
+  (4). Everyone who has been at the crease or has bowled has them, and has just one line on the card.
+- **On every card, the batters' runs and the extras make up the team's total** (1).
+- **A milestone** of any kind goes to the first delivery that reaches or passes it, and is none only
+  if no delivery does (3). No stint is empty, and each search is given a range that holds its target.
+- **Every delivery reads back** as it was recorded (6).
+- **An innings is refused exactly when a delivery has a fault.** The refusal names the first such
+  delivery and its fault, and leaves the scorebook as it was (6). Of the wickets that the Laws allow,
+  it's proved that a bowler gets none off a no-ball, a dead ball or a ball that was scored off.
+- **The Huffman shape** never gives a symbol a longer code than one with a smaller count (7).
 
-Every card is also checked as it's made, and panics if its batters' runs and its extras don't make
-up its total. Indexes and sums that aren't proved safe are checked at run time.
+It's also proved that `add_innings` and `archive()` end.
+
+**Only tested:**
+- `partnerships_after` (5), maidens, the order of a card's lines, and that a player who hasn't bowled
+  has no bowling figures. Every question is compared with a replay that shares no code with the
+  proofs (tests/replay.tests), at every ball of generated innings and on innings with huge scores or
+  lengths. test/decades.stet checks archives of full size.
+- The rest of rule 7: that the shape is chosen from the true counts, and that segments follow it.
+  src/blocks.tests measures the codes in built archives.
+- The rest of the table of wickets that the Laws allow (`Outcome.is_possible`), which the proof about
+  refusals takes as given.
+- `delivery_count()`, `byte_size()`, and the archive's size and speed.
+
+**Checked at run time:** it isn't proved that no call panics. `stet add` counts about 150 indexes and
+sums that keep a guard, so a bug there would stop the call and not give a wrong answer. A card also
+checks rule 1 as it's made.

@@ -1,5 +1,5 @@
-// Laws about whole innings. This file is only here for its proofs, and users can't import it. It
-// gives the real functions a plain list, where the archive has the tree and its packed totals.
+// Laws about plain sums and a plain search. This file is only here for its proofs, and users can't
+// import it. The claims about the archive itself are on the methods of Innings.
 import ./outcome { Outcome }
 import ./search
 import ./tally { Batting, Score, Worth }
