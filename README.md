@@ -87,6 +87,8 @@ the rules in NOTES.md.
 - **On every card, the batters' runs and the extras make up the team's total** (1).
 - **A milestone** of any kind goes to the first delivery that reaches or passes it, and is none only
   if no delivery does (3). No stint is empty, and each search is given a range that holds its target.
+- **The partnerships** share out the deliveries end to end, and each has the replay's score for its
+  own. A wicket falls only on a partnership's last delivery, and ends every one but the latest (5).
 - **Every delivery reads back** as it was recorded (6).
 - **An innings is refused exactly when a delivery has a fault.** The refusal names the first such
   delivery and its fault, and leaves the scorebook as it was (6). Of the wickets that the Laws allow,
@@ -96,9 +98,9 @@ the rules in NOTES.md.
 It's also proved that `add_innings` and `archive()` end.
 
 **Only tested:**
-- `partnerships_after` (5), maidens, the order of a card's lines, and that a player who hasn't bowled
-  has no bowling figures. Every question is compared with a replay that shares no code with the
-  proofs (tests/replay.tests), at every ball of generated innings and on innings with huge scores or
+- The batters' shares of a partnership, maidens, the order of a card's lines, and that a player who
+  hasn't bowled has no bowling figures. Every question is compared with a second replay
+  (tests/replay.tests), at every ball of generated innings and on innings with huge scores or
   lengths. test/decades.stet checks archives of full size.
 - The rest of rule 7: that the shape is chosen from the true counts, and that segments follow it.
   src/blocks.tests measures the codes in built archives.

@@ -140,7 +140,15 @@ fn Anchors.byte_size(self) -> Int { @marks.size * 24 + @anchors.size * 280 }
 
 // Whether it's certain that no figure gains more than 255 between two moments of an innings.
 pub inline fn Blocks.gains_fit(self, from: Size, to: Size) -> Bool {
+  claim if result and @origin(to) is some(origin) and @origin(from) == origin and from <= to {
+    every ledger: Ledger { is_small(gained(@balls, ledger, from, to), ledger.role) }
+  }
+
   (first, last) = (from / block_size, to / block_size)
+  proof if @origin(to) is some(origin) and @origin(from) == origin and from <= to {
+    share_an_anchor(@anchors.anchor(first), @anchors.anchor(last), @balls, origin, from, to)
+  }
+
   if not @anchors.has(last) { return true }
   @anchors.has(first)
     and @anchors.find(first) == @anchors.find(last)

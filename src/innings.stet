@@ -10,7 +10,7 @@ part milestones
 part partnerships
 part proofs/cards
 part proofs/milestones
-part proofs/standing
+part proofs/partnerships, proofs/standing
 
 import ./archive { Archive }
 import ./blocks { Spot, balls_of, start_after }

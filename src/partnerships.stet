@@ -14,15 +14,42 @@ pub data Partnership {
 
 pub data Share { player: Player, figures: Batting = Batting {} }
 
+// Whether partnerships share out an innings' first deliveries, end to end, and have their scores. A
+// wicket falls only on a partnership's last delivery, and one ended each partnership but the last.
+pub spec fn are_partnerships_of(
+  partnerships: [Partnership],
+  deliveries: [Delivery],
+  bowled: Int,
+) -> Bool {
+  covered(partnerships, partnerships.size) == bowled and every at, stand in partnerships {
+    (from, to) = (covered(partnerships, at), stand.last_delivery)
+    stand.for_wicket == at + 1
+      and stand.first_delivery == from + 1
+      and 0 <= from < to <= deliveries.size
+      and is_score_of(stand.score, deliveries[from..to])
+      and replay.wickets(deliveries[from..to - 1]) == 0
+      and (at == partnerships.size - 1 or stand.score.wickets == 1)
+  }
+}
+
+// How many deliveries the first few partnerships cover.
+pub spec fn covered(partnerships: [Partnership], count: Int) -> Int {
+  partnerships.get(count - 1)?.last_delivery else 0
+}
+
 // The partnerships in the first `bowled` deliveries, or none if the innings had fewer. The delivery
 // that takes a wicket belongs to the partnership that it ends.
 pub simd fn Innings.partnerships_after(self, bowled: Int) -> List<Partnership>? {
+  claim (result is not none) == (0 <= bowled <= @deliveries)
+  claim if result is some(stands) { are_partnerships_of(stands, @recorded(), bowled) }
+
   if not 0 <= bowled <= @deliveries { return none }
 
   batters = @archive.batters
   batters.prefetch(@number)
   @archive.blocks.prefetch_range(@start, @start + bowled)
   (first, end) = batters.begun(@number, bowled)
+  proof opens_with_two(self, bowled, end)
   var partnerships = List<Partnership>()
   if first == end { return partnerships }
   partnerships.reserve_exact(end - first - 1)
@@ -31,22 +58,28 @@ pub simd fn Innings.partnerships_after(self, bowled: Int) -> List<Partnership>? 
   // dismissal always changes the pair, so no pair's time together spans two partnerships.
   var older = first, from: Size = 0, before = PairCounters {}
   for newer in first + 1..end {
+    invariant from == if newer < end { batters.full[newer].from } else { bowled }
+    invariant are_partnerships_of(partnerships, @recorded(), from) and @has_team(before, from)
+
     place = batters.stint(newer).place
     older += (newer - 1 - older) * (place ^ batters.stint(newer - 1).place)
     to = if newer + 1 < end { batters.from(newer + 1) } else { bowled }
+    prove from <= to <= bowled by { rota.begin_in_order(batters, @number) }
+    proof pair_stays_in(self, newer, from, to)
     if to == from { continue }
 
     spot = @spot(to)
     after = @pair_counters(spot)
     (earlier, later) = (batters.player(older), batters.player(newer))
     if @archive.blocks.gains_fit(@start + from, @start + to) {
-      add_pair(edit partnerships, from, to, score_of(unpack(after.team -% before.team, :team)), [
+      proof counters_give_score(self, before, after, from, to)
+      @add_pair(edit partnerships, from, to, score_of(unpack(after.team -% before.team, :team)), [
         Share { player: earlier, figures: after.batting_since(before, 1 - place) },
         Share { player: later, figures: after.batting_since(before, place) },
       ])
     } else {
       (score, figures) = @exact_pair(from, to)
-      add_pair(edit partnerships, from, to, score, [
+      @add_pair(edit partnerships, from, to, score, [
         Share { player: earlier, figures: figures[1 - place] },
         Share { player: later, figures: figures[place] },
       ])
@@ -61,6 +94,10 @@ pub simd fn Innings.partnerships_after(self, bowled: Int) -> List<Partnership>? 
 type PairCounters { team: Counters = 0, places: [Counters; 2] = [0, 0] }
 
 inline fn Innings.pair_counters(self, spot: Spot) -> PairCounters {
+  spec bowled = spot.moment() - @start
+  proved require @is_spot_after(spot, bowled)
+  claim @has_team(result, bowled)
+
   stored = @archive.blocks
   places = [stored.counters_at(spot, batting_at(0)), stored.counters_at(spot, batting_at(1))]
   PairCounters { team: stored.counters_at(spot, team), places }
@@ -74,6 +111,10 @@ inline fn batting_at(place: Place) -> Ledger { Ledger { role: :batting, place } 
 
 // What a pair added between two moments, for totals that are too large for counters.
 simd fn Innings.exact_pair(self, from: Size, to: Size) -> (Score, [Batting; 2]) {
+  proved require from <= to <= @deliveries
+  claim is_score_of(result.0, @recorded()[from..to])
+
+  proof gain_is_score(self, from, to)
   (start, end) = (@spot(from), @spot(to))
   (
     score_of(@gain(team, start, end)),
@@ -82,16 +123,30 @@ simd fn Innings.exact_pair(self, from: Size, to: Size) -> (Score, [Batting; 2]) 
 }
 
 inline fn Innings.gain(self, ledger: Ledger, start: Spot, end: Spot) -> Row {
+  proved require @is_spot_after(start, start.moment() - @start)
+    and @is_spot_after(end, end.moment() - @start)
+  claim result == gained(@archive.blocks.balls, ledger, start.moment(), end.moment())
+
   minus(@archive.blocks.row_at(end, ledger), @archive.blocks.row_at(start, ledger))
 }
 
-inline fn add_pair(
+inline fn Innings.add_pair(
+  self,
   edit partnerships: List<Partnership>,
   from: Size,
   to: Size,
   score: Score,
   shares: [Share; 2],
 ) {
+  proved require are_partnerships_of(partnerships, @recorded(), from) and from < to <= @deliveries
+  proved require is_score_of(score, @recorded()[from..to])
+    and replay.wickets(@recorded()[from..to - 1]) == 0
+  claim are_partnerships_of(partnerships, @recorded(), to)
+
+  proof if partnerships.last() is some(stand) {
+    scores_join(@recorded(), stand.first_delivery - 1, from, to)
+  }
+
   if edit partnerships.last() is some(latest) and latest.score.wickets == 0 {
     latest.go_on(to, score, shares)
     return
@@ -109,6 +164,11 @@ inline fn add_pair(
 
 // Adds the pair that carried on after a retirement.
 fn Partnership.go_on(edit self, to: Size, score: Score, shares: [Share; 2]) {
+  claim @for_wicket == old @for_wicket
+    and @first_delivery == old @first_delivery
+    and @last_delivery == to
+  claim is_sum(@score, old @score, score)
+
   @last_delivery = to
   @score.add(score, 1)
   for added in shares {

@@ -38,7 +38,7 @@ pub spec fn Rota.has_stints(self, innings: Int) -> Bool {
     and every at, arrival in arrivals { @has_stint(@firsts[innings] + at, arrival) }
 }
 
-proof fn begin_in_order<width>(rota: Rota<width>, innings: Int) {
+pub proof fn begin_in_order<width>(rota: Rota<width>, innings: Int) {
   require rota.has_stints(innings)
 
   first = rota.firsts[innings]

@@ -227,3 +227,36 @@ proof fn light_block_is_small(
     totals.never_falls(blocks.balls, ledger, start, end)
   }
 }
+
+proof fn share_an_anchor(
+  first: Anchor?,
+  last: Anchor?,
+  balls: [Ball],
+  origin: Int,
+  from: Size,
+  to: Size,
+) {
+  require from <= to,
+    can_unpack(first, balls, origin, from / block_size),
+    can_unpack(last, balls, origin, to / block_size)
+
+  is_shared = if last is some(anchor) { first == anchor and not anchor.is_heavy } else { true }
+  claim every ledger: Ledger {
+    not is_shared or is_small(gained(balls, ledger, from, to), ledger.role)
+  } by {
+    if is_shared {
+      (start, end) = (
+        if last is some(anchor) { Int(anchor.moment) } else { origin },
+        block_size * (to / block_size + 1),
+      )
+      prove start <= from and are_small(balls, start, end)
+      prove is_small(gained(balls, ledger, start, end), ledger.role)
+      totals.never_falls(balls, ledger, start, from)
+      totals.never_falls(balls, ledger, from, to)
+      totals.never_falls(balls, ledger, to, end)
+    }
+  }
+
+  unfold can_unpack(first, balls, origin, from / block_size)
+  unfold can_unpack(last, balls, origin, to / block_size)
+}

@@ -1,0 +1,134 @@
+// Why the pairs of batters make up the partnerships.
+part of innings
+
+spec fn is_sum(sum: Score, a: Score, b: Score) -> Bool {
+  sum.off_bat == a.off_bat + b.off_bat
+    and sum.extras.wides == a.extras.wides + b.extras.wides
+    and sum.extras.no_balls == a.extras.no_balls + b.extras.no_balls
+    and sum.extras.byes == a.extras.byes + b.extras.byes
+    and sum.extras.leg_byes == a.extras.leg_byes + b.extras.leg_byes
+    and sum.extras.penalties == a.extras.penalties + b.extras.penalties
+    and sum.wickets == a.wickets + b.wickets
+    and sum.legal_balls == a.legal_balls + b.legal_balls
+}
+
+proof fn scores_join(deliveries: [Delivery], from: Int, between: Int, to: Int) {
+  require 0 <= from < between < to <= deliveries.size
+
+  (first, second, both) = (deliveries[from..between], deliveries[between..to], deliveries[from..to])
+  claim every k in 0..8 {
+    team_figure(both, k) == team_figure(first, k) + team_figure(second, k)
+  }
+
+  claim legal_balls(both) == legal_balls(first) + legal_balls(second)
+  claim replay.wickets(both) == replay.wickets(first) + replay.wickets(second)
+  claim replay.wickets(deliveries[from..to - 1])
+    == replay.wickets(first) + replay.wickets(deliveries[between..to - 1])
+  claim 0 <= replay.wickets(first) <= replay.wickets(deliveries[from..between - 1]) + 1
+
+  prove both == first + second
+}
+
+spec fn Innings.has_team(self, packed: PairCounters, bowled: Int) -> Bool {
+  totals.stands_for(packed.team, @archive.blocks.balls, team, @start, @start + bowled)
+}
+
+proof fn gain_is_score(innings: Innings, from: Size, to: Size) {
+  require from <= to <= innings.deliveries
+
+  (balls, deliveries) = (innings.archive.blocks.balls, innings.recorded()[from..to])
+  row = gained(balls, team, innings.start + from, innings.start + to)
+  claim every k in 0..8 { row[k] == team_figure(deliveries, k) }
+  claim row[6] == replay.wickets(deliveries) and row[7] == legal_balls(deliveries)
+
+  replay.replays_team(balls, innings.start + from, deliveries, to - from)
+}
+
+proof fn counters_give_score(
+  innings: Innings,
+  before: PairCounters,
+  after: PairCounters,
+  from: Size,
+  to: Size,
+) {
+  (balls, start, end) = (innings.archive.blocks.balls, innings.start + from, innings.start + to)
+
+  require from <= to <= innings.deliveries,
+    innings.has_team(before, from),
+    innings.has_team(after, to)
+  require counters.is_small(gained(balls, team, start, end), :team)
+
+  claim is_score_of(
+    score_of(unpack(after.team -% before.team, :team)),
+    innings.recorded()[from..to],
+  )
+
+  totals.unpacks_within(after.team -% before.team, balls, team, start, end, start, end)
+  gain_is_score(innings, from, to)
+}
+
+// Two batters arrive for the first delivery.
+proof fn opens_with_two(innings: Innings, bowled: Size, end: Int) {
+  batters = innings.archive.batters
+  first = batters.firsts[innings.number]
+
+  require bowled <= innings.deliveries, first <= end <= batters.firsts[innings.number + 1]
+  require every index in first..batters.firsts[innings.number + 1] {
+    (index < end) == (batters.full[index].from < bowled)
+  }
+
+  claim if bowled == 0 {
+    end == first
+  } else {
+    first + 2 <= end and batters.full[first + 1].from == 0
+  }
+
+  if bowled > 0 {
+    arrivals = batters.seated[innings.number]
+    has_place_at_crease(innings, 0, 0)
+    unfold has_pair(
+      arrivals,
+      0,
+      innings.balls()[0].striker,
+      innings.recorded()[0],
+      innings.deliveries,
+    )
+    prove max(rota.latest(arrivals, 0, 0), rota.latest(arrivals, 1, 0)) >= 1
+    is_a_stay(innings, first + 1)
+    prove batters.full[first + 1].from == 0
+  } else if first < end {
+    prove batters.full[first].from < bowled
+  }
+}
+
+// Between one arrival and the next, a wicket can only fall on the last delivery.
+proof fn pair_stays_in(innings: Innings, newer: Int, from: Size, to: Size) {
+  batters = innings.archive.batters
+  (first, end) = (batters.firsts[innings.number], batters.firsts[innings.number + 1])
+
+  require first <= newer < end, from == batters.full[newer].from, to <= innings.deliveries
+  require newer + 1 == end or to <= batters.full[newer + 1].from
+
+  claim if from < to { replay.wickets(innings.recorded()[from..to - 1]) == 0 }
+
+  arrivals = batters.seated[innings.number]
+  is_a_stay(innings, newer)
+  if newer + 1 < end { is_a_stay(innings, newer + 1) }
+  prove every offset in from..to - 1 { innings.recorded()[offset].outcome.wicket is none } by {
+    prove every arrival in arrivals { arrival.from != offset + 1 }
+    prove every place in 0..2 {
+      rota.latest(arrivals, place, offset + 1) == rota.latest(arrivals, place, offset)
+    }
+
+    has_place_at_crease(innings, 0, offset)
+    unfold has_pair(
+      arrivals,
+      offset,
+      innings.balls()[offset].striker,
+      innings.recorded()[offset],
+      innings.deliveries,
+    )
+    prove wicket_of(innings.recorded()[offset], innings.recorded()[offset].striker) is none
+    prove wicket_of(innings.recorded()[offset], innings.recorded()[offset].non_striker) is none
+  }
+}
