@@ -122,6 +122,8 @@ fn Anchors.start(edit self, index: Size, anchor: Anchor) {
 }
 
 inline fn Anchors.has(self, index: Size) -> Bool {
+  proved require index < @noted
+  claim never panics
   claim if index < @noted { result == @is_anchored(index) }
 
   @marks[index / 64].has(index % 64)
@@ -129,17 +131,26 @@ inline fn Anchors.has(self, index: Size) -> Bool {
 
 // The position of an anchored block's anchor.
 fn Anchors.find(self, index: Size) -> Size {
+  proved require @anchor(index) is not none
+  claim never panics
   claim if @is_anchored(index) { @anchor(index) == @anchors.get(result) }
 
   @marks[index / 64].latest(index % 64)
 }
 
-fn Anchors.of(self, index: Size) -> read Anchor { @anchors[@find(index)] }
+fn Anchors.of(self, index: Size) -> read Anchor {
+  proved require @anchor(index) is not none
+  claim never panics
+
+  @anchors[@find(index)]
+}
 
 fn Anchors.byte_size(self) -> Int { @marks.size * 24 + @anchors.size * 280 }
 
 // Whether it's certain that no figure gains more than 255 between two moments of an innings.
-pub inline fn Blocks.gains_fit(self, from: Size, to: Size) -> Bool {
+internal inline fn Blocks.gains_fit(self, from: Size, to: Size) -> Bool {
+  proved require @origin(from) is not none and @origin(to) is not none
+  claim never panics
   claim if result and @origin(to) is some(origin) and @origin(from) == origin and from <= to {
     every ledger: Ledger { is_small(gained(@balls, ledger, from, to), ledger.role) }
   }
@@ -164,6 +175,8 @@ simd fn Blocks.anchored_row(
   packed: Counters,
 ) -> Row {
   require within <= block_size
+  proved require index < @origins.size and @anchors.is_anchored(index)
+  claim never panics
   claim if @anchors.anchor(index) is some(anchor) {
     gain = if anchor.is_heavy {
       gained(@balls, ledger, block_size * index, block_size * index + within)
@@ -176,6 +189,7 @@ simd fn Blocks.anchored_row(
     }
   }
 
+  proof unfold can_unpack(@anchors.anchor(index), @balls, @origins[index], index)
   anchor = @anchors.of(index)
   gain = if anchor.is_heavy {
     @exact_gain(index, within, ledger)
@@ -194,6 +208,8 @@ inline fn Anchor.since(self, packed: Counters, ledger: Ledger) -> Row {
 // What the first `within` deliveries of a block add to a ledger, counted without packing.
 fn Blocks.exact_gain(self, index: Size, within: Size, ledger: Ledger) -> Row {
   require within <= block_size
+  proved require index < @blocks.size
+  claim never panics
   claim result == gained(@balls, ledger, block_size * index, block_size * index + within)
 
   first_half = @exact_count(index, 0, 0, ledger)
@@ -207,6 +223,9 @@ fn Blocks.exact_gain(self, index: Size, within: Size, ledger: Ledger) -> Row {
 // What the deliveries between `within` and the block's middle add.
 fn Blocks.exact_count(self, index: Size, half: Half, within: Size, ledger: Ledger) -> Row {
   require is_in_half(within, half)
+  proved require index < @blocks.size
+  claim never panics
+  claim every k in 0..8 { 0 <= result[k] <= 1 << 20 }
   claim every k in 0..8 {
     result[k] == figure_gain(@balls, ledger, k, index, half, within)
   }
@@ -217,6 +236,7 @@ fn Blocks.exact_count(self, index: Size, half: Half, within: Size, ledger: Ledge
   turns = details.turns_of(half, ledger)
   spec layout = @tree.layout(segment)
   @tree.each_count(segment, position, turns, (lane, symbol, count) => {
+    invariant every k in 0..8 { 0 <= sum[k] <= 256 * segment_size * lane }
     invariant every k in 0..8 {
       sum[k] == layout.lanes_sum(lane, column_of(@outcomes, ledger.role, k), turns, position)
     }
@@ -236,6 +256,10 @@ fn Blocks.exact_count(self, index: Size, half: Half, within: Size, ledger: Ledge
 }
 
 inline fn plus_times(sum: Row, each: Row, count: Size) -> Row {
+  proved require count <= segment_size
+    and every k in 0..8 { 0 <= sum[k] <= 1 << 20 and 0 <= each[k] <= 256 }
+  claim never panics
+  claim every k in 0..8 { 0 <= result[k] - sum[k] <= 256 * segment_size }
   claim every k in 0..8 { result[k] == sum[k] + each[k] * count }
 
   row_by(k => sum[k] + each[k] * count)

@@ -41,6 +41,7 @@ pub fn Archive.delivery_count(self) -> Int { @deliveries }
 
 // Returns the innings that `Scorebook.add_innings` gave this number, or none if there isn't one.
 pub fn Archive.innings(self, number: Int) -> Innings? {
+  claim never panics
   claim (result is not none) == (0 <= number < @recorded.size)
   claim if result is some(found) { found.recorded() == @recorded[number] }
 

@@ -23,6 +23,7 @@ pub spec fn BatterLine.is_after(self, deliveries: [Delivery]) -> Bool {
 // A batter's line once this many deliveries have been bowled. It's none if they hadn't been at the
 // crease for any of those, or if the innings had fewer.
 pub simd fn Innings.batter_after(self, player: Player, bowled: Int) -> BatterLine? {
+  claim never panics
   claim (result is not none)
     == (0 <= bowled <= @deliveries
       and any delivery in @recorded()[..bowled] { is_at_crease(delivery, player) })

@@ -64,7 +64,7 @@ pub type Blocks {
   origins: ProofOnly<List<Size>> = proof_only([]),
 }
   claim @blocks.size == @details.size and @balls.size == block_size * @blocks.size
-  claim are_limits(@limits, @balls.size)
+  claim are_limits(@limits, @balls.size) and @tree.alphabet == @outcomes.size
   claim every index, block in @blocks {
     is_stored(block, @details[index], index, @tree, @outcomes, @balls)
   }
@@ -96,7 +96,9 @@ pub spec fn Blocks.origin(self, moment: Int) -> Int? {
 pub fn Blocks.innings_count(self) -> Int { @limits.size - 1 }
 
 // The moment at which an innings starts, and how many deliveries it has.
-pub inline fn Blocks.span(self, innings: Size) -> (Size, Size) {
+internal inline fn Blocks.span(self, innings: Size) -> (Size, Size) {
+  proved require innings < @limits.size - 1
+  claim never panics
   claim innings < @limits.size - 1 and result.0 == start_after(@limits[innings])
   claim result.0 + result.1 + 1 == @limits[innings + 1]
 
@@ -115,7 +117,9 @@ pub spec fn Blocks.is_spot(self, spot: Spot) -> Bool {
 }
 
 // `moment` counts the deliveries and blanks of all the earlier innings too.
-pub inline fn Blocks.spot(self, moment: Size) -> Spot {
+internal inline fn Blocks.spot(self, moment: Size) -> Spot {
+  proved require moment < @balls.size
+  claim never panics
   claim @is_spot(result) and result.moment() == moment
 
   index = moment / block_size
@@ -168,6 +172,7 @@ pub inline fn Blocks.prefetch_range(self, from: Size, to: Size) {
 // A ledger's counters at a spot: those at the middle, less or plus the deliveries in between.
 internal inline fn Blocks.counters_at(self, spot: Spot, ledger: Ledger) -> Counters {
   proved require @is_spot(spot)
+  claim never panics
   claim if @origin(spot.moment()) is some(origin) {
     stands_for(result, @balls, ledger, origin, spot.moment())
   }
@@ -184,6 +189,8 @@ inline fn signed(gain: Counters, half: Half) -> Counters {
 }
 
 inline fn Blocks.at_middle(self, index: Size, ledger: Ledger) -> Counters {
+  proved require index < @blocks.size
+  claim never panics
   claim if @origins.get(index) is some(origin) {
     stands_for(result, @balls, ledger, origin, block_size * index + segment_size)
   }
@@ -205,6 +212,7 @@ inline fn Blocks.gain(
   ledger: Ledger,
 ) -> Counters {
   proved require @is_prefix(prefix, index, half, within)
+  claim never panics
   claim wraps_to(packed_gain(@balls, ledger, index, half, within), result)
 
   proof half_is_packed(self, index, half, within, ledger)
@@ -237,7 +245,9 @@ inline fn flip_for(place: Place) -> u32 { u32.wrap(place - 1) }
 
 // A ledger's exact figures, however large they are.
 internal inline fn Blocks.row_at(self, spot: Spot, ledger: Ledger) -> Row {
+  proved require @origin(spot.moment()) is not none
   proved require @is_spot(spot)
+  claim never panics
   claim if @origin(spot.moment()) is some(origin) {
     result == gained(@balls, ledger, origin, spot.moment())
   }
@@ -254,6 +264,8 @@ inline fn Blocks.row_from(
 ) -> Row {
   require within <= block_size
   spec moment = block_size * index + within
+  proved require index < @origins.size
+  claim never panics
   claim if @origins.get(index) is some(origin)
       and stands_for(packed, @balls, ledger, origin, moment) {
     result == gained(@balls, ledger, origin, moment)
@@ -313,12 +325,14 @@ internal inline fn Blocks.first_reaching(
 
 inline fn Blocks.measure_at_middle(self, index: Size, ledger: Ledger, measure: Measure) -> Int {
   spec middle = block_size * index + segment_size
+  proved require @origin(middle) is not none
   claim if @origin(middle) is not none { result == @measured(ledger, measure, middle) }
 
   measure.of(@row_from(index, segment_size, ledger, @at_middle(index, ledger)))
 }
 
-pub inline fn Blocks.measure_at(self, moment: Size, ledger: Ledger, measure: Measure) -> Int {
+internal inline fn Blocks.measure_at(self, moment: Size, ledger: Ledger, measure: Measure) -> Int {
+  proved require @origin(moment) is not none
   claim if @origin(moment) is not none { result == @measured(ledger, measure, moment) }
 
   measure.of(@row_at(@spot(moment), ledger))
@@ -328,8 +342,10 @@ pub inline fn Blocks.measure_at(self, moment: Size, ledger: Ledger, measure: Mea
 pub data Entry { outcome: Outcome, striker: Place, bowler: Place }
 
 // The delivery that comes just after a moment.
-pub inline fn Blocks.entry(self, moment: Size) -> Entry {
+internal inline fn Blocks.entry(self, moment: Size) -> Entry {
   spec ball = @balls[moment]
+  proved require moment < @balls.size
+  claim never panics
   claim moment < @balls.size and result.outcome == ball.delivery.outcome
   claim result.striker == ball.striker and result.bowler == ball.bowler
 

@@ -6,6 +6,7 @@ pub data BowlerLine { player: Player, figures: Bowling = Bowling {}, maidens: In
 // A bowler's line once this many deliveries have been bowled. It's none if they hadn't bowled any
 // of those, or if the innings had fewer.
 pub simd fn Innings.bowler_after(self, player: Player, bowled: Int) -> BowlerLine? {
+  claim never panics
   claim if 0 <= bowled <= @deliveries
       and any delivery in @recorded()[..bowled] { delivery.bowler == player } {
     result is not none

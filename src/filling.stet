@@ -102,7 +102,7 @@ pub simd fn Draft.finish(self) -> Blocks {
   blocks.reserve_exact(@pages.size)
   details.reserve_exact(@pages.size)
   for index, page in @pages {
-    invariant blocks.size == index and details.size == index
+    invariant blocks.size == index and details.size == index and tree.tree.alphabet == outcomes.size
     invariant escapes == escapes_before(@symbols, block_size * index)
     invariant every done, block in blocks {
       is_stored(block, details[done], done, tree.tree, outcomes, @balls)
@@ -309,7 +309,7 @@ simd fn Blocks.add_totals(edit self) {
 inline fn Blocks.add_innings_totals(edit self, first: Size, end: Size, ceilings: Weights) {
   spec origin = block_size * first
   proved require @origins.size == @anchors.noted == first
-    and first <= end
+    and first <= end <= @blocks.size
     and are_ceilings(ceilings, @outcomes)
   claim @balls == old @balls and @limits == old @limits and @outcomes == old @outcomes
   claim @origins.size == @anchors.noted == end and (old @origins).is_prefix_of(@origins)
@@ -425,7 +425,7 @@ inline fn store_players(running: Running, edit bytes: [u8; 20]) {
 // What a block has gained by its middle and by its end, and whether it's heavy.
 inline fn Blocks.gains_in(self, index: Size, ceilings: Weights) -> (Running, Running, Bool) {
   spec start = block_size * index
-  proved require are_ceilings(ceilings, @outcomes)
+  proved require index < @blocks.size and are_ceilings(ceilings, @outcomes)
   claim are_packed(result.0, @balls, start, start + segment_size)
   claim are_packed(result.1, @balls, start, start + block_size)
   claim result.2 or are_small(@balls, start, start + block_size)

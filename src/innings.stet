@@ -46,6 +46,8 @@ spec fn Innings.balls(self) -> [Ball] {
 pub spec fn Innings.recorded(self) -> [Delivery] { @archive.recorded[@number] }
 
 internal fn Innings.of(archive: Archive, number: Size) -> Innings {
+  proved require number < archive.recorded.size
+  claim never panics
   claim number < archive.recorded.size and result.recorded() == archive.recorded[number]
 
   (start, deliveries) = archive.blocks.span(number)
@@ -54,6 +56,7 @@ internal fn Innings.of(archive: Archive, number: Size) -> Innings {
 
 // A delivery as it was recorded, or none if the innings has no delivery with this number.
 pub simd fn Innings.delivery(self, number: Int) -> Delivery? {
+  claim never panics
   claim result == @recorded().get(number - 1)
 
   if not 1 <= number <= @deliveries { return none }
@@ -74,6 +77,7 @@ pub simd fn Innings.delivery(self, number: Int) -> Delivery? {
 
 // The score once this many deliveries have been bowled, or none if the innings had fewer.
 pub simd fn Innings.score_after(self, bowled: Int) -> Score? {
+  claim never panics
   claim (result is not none) == (0 <= bowled <= @deliveries)
   claim if result is some(score) { is_score_of(score, @recorded()[..bowled]) }
 
@@ -90,12 +94,16 @@ inline fn Innings.prefetch(self, bowled: Size) {
 }
 
 inline fn Innings.spot(self, bowled: Size) -> Spot {
+  proved require bowled <= @deliveries
+  claim never panics
   claim @archive.blocks.is_spot(result) and result.moment() == @start + bowled
 
   @archive.blocks.spot(@start + bowled)
 }
 
 inline fn Innings.row_after(self, ledger: Ledger, bowled: Size) -> Row {
+  proved require bowled <= @deliveries
+  claim never panics
   claim if bowled <= @deliveries {
     result == gained(@archive.blocks.balls, ledger, @start, @start + bowled)
   }
@@ -111,6 +119,7 @@ inline fn Innings.figures_after<width>(
   bowled: Size,
 ) -> Row {
   proved require @is_marked(players, mark, bowled)
+  claim never panics
   claim if players.is_latest(@number, mark, players.players[mark], bowled) {
     @has_figures(result, role_of(width), players.players[mark], bowled)
   }
@@ -130,6 +139,7 @@ inline fn Innings.figures_during<width>(
 ) -> Row {
   proved require @is_marked(players, mark, bowled) and bowled <= players.full[mark].stint.to
   proved require @is_spot_after(spot, bowled)
+  claim never panics
   claim @has_figures(result, role_of(width), players.players[mark], bowled)
 
   spec ledger = players.ledger(players.full[mark].stint.place)
@@ -165,6 +175,7 @@ spec fn Innings.has_figures(self, row: Row, role: Role, player: Player, bowled: 
 // The overs on the scoreboard once this many deliveries have been bowled, or none if the innings
 // had fewer.
 pub fn Innings.overs_after(self, bowled: Int) -> Overs? {
+  claim never panics
   claim (result is not none) == (0 <= bowled <= @deliveries)
   claim if result is some(overs) {
     6 * overs.completed + overs.balls == legal_balls(@recorded()[..bowled])
@@ -179,6 +190,7 @@ pub fn Innings.overs_after(self, bowled: Int) -> Overs? {
 // never did. For 12.3, that's the number of the third legal ball of the thirteenth over.
 pub simd fn Innings.delivery_at(self, overs: Overs) -> Int? {
   spec shown = 6 * overs.completed + overs.balls
+  claim never panics
   claim (result is not none) == (shown <= legal_balls(@recorded()))
   claim if result is some(bowled) {
     0 <= bowled <= @deliveries

@@ -20,7 +20,9 @@ pub spec fn Tree.has(self, segment: Segment) -> Bool {
 
 // Whether this tree is an earlier one with more plans or spills.
 pub spec fn Tree.extends(self, earlier: Tree) -> Bool {
-  earlier.plans.is_prefix_of(@plans) and earlier.spills.is_prefix_of(@spills)
+  earlier.alphabet == @alphabet
+    and earlier.plans.is_prefix_of(@plans)
+    and earlier.spills.is_prefix_of(@spills)
 }
 
 pub spec fn Tree.layout(self, segment: Segment) -> Layout {

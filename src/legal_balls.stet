@@ -10,6 +10,8 @@ pub spec fn Blocks.legal_between(self, from: Int, to: Int) -> Int {
 
 // How many legal balls an innings had when a block started.
 inline fn Blocks.legal_before(self, index: Size) -> Int {
+  proved require index < @origins.size
+  claim never panics
   claim if @origins.get(index) is some(origin) {
     result == @legal_between(origin, block_size * index)
   }
@@ -19,7 +21,9 @@ inline fn Blocks.legal_before(self, index: Size) -> Int {
   counters.score_of(row).legal_balls - ones_before(@details[index].legal(), segment_size)
 }
 
-pub fn Blocks.legal_balls_at(self, moment: Size) -> Int {
+internal fn Blocks.legal_balls_at(self, moment: Size) -> Int {
+  proved require @origin(moment) is not none
+  claim never panics
   claim if @origin(moment) is some(origin) { result == @legal_between(origin, moment) }
 
   (index, within) = (moment / block_size, moment % block_size)
@@ -32,6 +36,7 @@ pub fn Blocks.legal_balls_at(self, moment: Size) -> Int {
 internal inline fn Blocks.moment_of_ball(self, start: Size, end: Size, ball: Int) -> Size? {
   require ball >= 1
   proved require @spans(start, end) and are_blanks(@balls, end, start_after(end + 1))
+  claim never panics
   claim (result is not none) == (ball <= @legal_between(start, end))
   claim if result is some(moment) {
     start < moment <= end
@@ -64,6 +69,7 @@ inline fn Blocks.block_of_ball(self, first: Size, last: Size, ball: Int) -> Size
   spec start = block_size * first
   proved require first <= last
     and every block in first..=last { @origins.get(block) is some(own) and own == start }
+  claim never panics
   claim if result is none { @legal_between(start, block_size * (last + 1)) < ball }
   claim if result is some(found) {
     first <= found <= last
@@ -81,13 +87,15 @@ inline fn Blocks.block_of_ball(self, first: Size, last: Size, ball: Int) -> Size
   index = min(index + Int(@legal_through(index) < ball), last)
   prove @legal_between(start, block_size * index) < ball
   if @legal_through(index) >= ball { return index }
-  found = search.first_passing(index + 1, last + 1, later => @legal_through(later) >= ball)
+  found = search.first_reaching(index, last + 1, ball, later => @legal_through(later))
   prove index < found <= last + 1
   prove @legal_between(start, block_size * found) < ball
   if found > last { none } else { found }
 }
 
 inline fn Blocks.legal_through(self, index: Size) -> Int {
+  proved require index < @origins.size
+  claim never panics
   claim if @origins.get(index) is some(origin) {
     result == @legal_between(origin, block_size * (index + 1))
   }

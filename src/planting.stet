@@ -22,8 +22,9 @@ pub type Draft {
   // The plan for each set of common symbols, which is given as a bit for each.
   plan_numbers: Map<u64, u16> = Map(),
   recipes: List<Recipe> = [Recipe {}],
-  pub readonly tree: Tree = Tree { plans: [Recipe {}.plan()], spills: [] },
+  pub readonly tree: Tree,
 }
+  claim @tree.alphabet == @leaf_places.size and @tree.alphabet > 0
   claim @recipes.size == @tree.plans.size
   claim every number in 1..@recipes.size { @recipes[number].is_planned_as(@tree.plans[number]) }
   claim every present, number in @plan_numbers {
@@ -31,7 +32,10 @@ pub type Draft {
   }
 
 // `counts` says how often each symbol will occur.
-pub fn Draft.new(counts: [Size]) -> Draft {
+internal fn Draft.new(counts: [Size]) -> Draft {
+  proved require counts.size > 0
+  claim result.tree.alphabet == counts.size
+
   shape = Shape.of(counts)
   var leaf_places = List.filled(counts.size, Size(0))
   var fork_starts = List.filled(shape.forks.size, Size(0))
@@ -49,7 +53,8 @@ pub fn Draft.new(counts: [Size]) -> Draft {
 
   fork_splits =
     List.filled_by(shape.forks.size, fork => Size(fork_starts[fork] + shape.forks[fork][0].leaves))
-  Draft { shape, leaf_places, fork_splits }
+  tree = Tree { plans: [Recipe {}.plan()], spills: [], alphabet: proof_only(counts.size) }
+  Draft { shape, leaf_places, fork_splits, tree }
 }
 
 // Returns the segment for these symbols, and their flags in leaf order. `flags` holds two rows of
@@ -83,6 +88,7 @@ simd fn Draft.spill(edit self, symbols: [Symbol; segment_size], flags: u32) -> (
   @tree.spills.push(Spill { symbol: recipe.symbols[0], bits: 0, source: u8(recipe.leaves - 1) })
   for fork in 0..recipe.leaves - 1 {
     invariant @tree.extends(old @tree) and @tree.spills.size == first + fork + 1
+    invariant every spill in @tree.spills { spill.symbol < @tree.alphabet }
     invariant @tree.spills[first].symbol == recipe.symbols[0]
     invariant @tree.spills[first].source == recipe.leaves - 1
     invariant every done in 0..fork {
@@ -151,11 +157,13 @@ type Reached { link: Link, from: Size, to: Size }
 // Takes the symbols down the tree together, and keeps the forks at which they part.
 fn Draft.recipe_for(self, symbols: [Symbol; segment_size]) -> Recipe {
   claim result.has_members() and result.has_all(symbols)
+  claim every symbol in result.symbols { symbol < @tree.alphabet }
 
   sorted = in_leaf_order(symbols, @leaf_places)
   var recipe = Recipe {}, lane = 0
   var reached = [Reached { link: @shape.root, from: 0, to: segment_size }; segment_size]
   while lane < recipe.leaves {
+    invariant every symbol in recipe.symbols { symbol < @tree.alphabet }
     invariant 0 <= lane <= recipe.leaves and recipe.is_tree() and recipe.has_no_members()
     invariant every at in 0..segment_size {
       recipe.has_before(lane, sorted[at]) or is_reached(reached, lane, recipe.leaves, at)

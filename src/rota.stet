@@ -121,6 +121,7 @@ pub inline fn Rota.prefetch(self, innings: Size) {
 // The positions of the marks whose stints began in an innings' first `bowled` deliveries.
 internal inline fn Rota.begun(self, innings: Size, bowled: Size) -> (Size, Size) {
   proved require @has_stints(innings)
+  claim never panics
   claim result.0 == @firsts[innings] and result.0 <= result.1 <= @firsts[innings + 1]
   claim every index in result.0..@firsts[innings + 1] {
     (index < result.1) == (@full[index].from < bowled)
@@ -144,16 +145,18 @@ internal inline fn Rota.begun(self, innings: Size, bowled: Size) -> (Size, Size)
 
 fn Rota.search_begun(self, first: Size, end: Size, bowled: Size) -> Size {
   proved require first <= end <= @full.size
+  claim never panics
   claim first <= result <= end
   claim result == first or @full[result - 1].from < bowled
   claim result == end or @full[result].from >= bowled
 
-  search.first_passing(first, end, index => @from(index) >= bowled)
+  search.first_reaching(first - 1, end, bowled, index => @from(index))
 }
 
 // The mark of a player's last stint to begin in an innings' first `bowled` deliveries.
 internal inline fn Rota.latest(self, innings: Size, player: Player, bowled: Size) -> Size? {
   proved require @has_stints(innings)
+  claim never panics
   claim if result is some(index) {
     @is_latest(innings, index, player, bowled)
   } else {
@@ -198,6 +201,7 @@ internal inline fn Rota.first_reaching(
   k: Figure,
   target: Int,
 ) -> Size? {
+  claim never panics
   proved require @has_stints(innings) and k < width
   claim if result is some(index) {
     @firsts[innings] <= index < @firsts[innings + 1]
@@ -249,6 +253,8 @@ pub spec fn Rota.fall_short(
 // A bit for each of the marks at start..end that's this player's.
 inline fn Rota.matches(self, start: Size, end: Size, player: Player) -> u32 {
   require start <= end <= start + window
+  proved require start + window <= @players.size
+  claim never panics
   claim every k in 0..32 {
     has_bit32(result, k) == (start + k < end and @players.get(start + k) == player)
   }
@@ -270,6 +276,7 @@ inline fn Rota.matches(self, start: Size, end: Size, player: Player) -> u32 {
 internal fn Rota.fall_of_wicket(self, innings: Size, nth: Int) -> Size? {
   spec all_first = @firsts[innings]
   spec all_end = @firsts[innings + 1]
+  claim never panics
   proved require nth >= 1 and @has_stints(innings) and @are_two_at_a_time(all_first, all_end)
   claim if result is some(moment) {
     @fallen_by(all_first, all_end, moment - 1) < nth <= @fallen_by(all_first, all_end, moment)
@@ -312,6 +319,7 @@ internal fn Rota.fall_of_wicket(self, innings: Size, nth: Int) -> Size? {
 // Who had a place for the delivery with this number. Somebody has to have had it.
 internal inline fn Rota.holder(self, innings: Size, place: Place, number: Size) -> Player {
   proved require @has_stints(innings) and holder(@seated[innings], place, number - 1) is not none
+  claim never panics
   claim holder(@seated[innings], place, number - 1) == result
 
   (first, end) = @begun(innings, number)
@@ -331,14 +339,18 @@ internal inline fn Rota.holder(self, innings: Size, place: Place, number: Size) 
 pub inline fn Rota.player(self, index: Size) -> Player { @players[index] }
 
 // The moment at which a stint began.
-pub inline fn Rota.from(self, index: Size) -> Size {
-  claim if index < @full.size { result == @full[index].from }
+internal inline fn Rota.from(self, index: Size) -> Size {
+  proved require index < @full.size
+  claim never panics
+  claim result == @full[index].from
 
   if @starts[index] == late { @large_mark(index).from } else { @starts[index] }
 }
 
-pub inline fn Rota.stint(self, index: Size) -> Stint {
-  claim if index < @full.size { result == @full[index].stint }
+internal inline fn Rota.stint(self, index: Size) -> Stint {
+  proved require index < @full.size
+  claim never panics
+  claim result == @full[index].stint
 
   mark = @marks[index]
   if mark.tag == large { return @large_mark(index).stint }
@@ -346,10 +358,10 @@ pub inline fn Rota.stint(self, index: Size) -> Stint {
 }
 
 // The player's figures at the end of a stint, with those of their earlier ones.
-pub inline fn Rota.closing(self, index: Size) -> Row {
-  claim if index < @full.size {
-    every k in 0..min(width, 8) { result[k] == @full[index].closing[k] }
-  }
+internal inline fn Rota.closing(self, index: Size) -> Row {
+  proved require index < @full.size
+  claim never panics
+  claim every k in 0..min(width, 8) { result[k] == @full[index].closing[k] }
 
   mark = @marks[index]
   if mark.tag != large {
@@ -363,28 +375,19 @@ pub inline fn Rota.closing(self, index: Size) -> Row {
 // The player's figures at a moment during a stint.
 internal inline fn Rota.figures_at(self, index: Size, blocks: Blocks, spot: Spot) -> Row {
   spec own = @full[index]
+  spec origin = blocks.origin(spot.moment()) else 0
+  spec row = gained(blocks.balls, @ledger(own.stint.place), origin, spot.moment())
   proved require blocks.is_spot(spot) and index < @full.size and width == role_of(width).width
-  claim if blocks.origin(spot.moment()) is some(origin) {
-    row = gained(blocks.balls, @ledger(own.stint.place), origin, spot.moment())
-    if is_within_stint(own, row, width) {
-      every k in 0..8 { result[k] == own.lead[k] + row[k] }
-    }
-  }
+  proved require blocks.origin(spot.moment()) is not none and is_within_stint(own, row, width)
+  claim never panics
+  claim every k in 0..8 { result[k] == own.lead[k] + row[k] }
 
   mark = @marks[index]
   ledger = @ledger(@stint(index).place)
   if mark.tag != large {
     packed = blocks.counters_at(spot, ledger)
-    proof if blocks.origin(spot.moment()) is some(origin) {
-      totals.gain_is_packed(blocks.balls, ledger, origin, spot.moment())
-      unpacks_with_lead(
-        own,
-        gained(blocks.balls, ledger, origin, spot.moment()),
-        ledger.role,
-        packed,
-        joined(mark.lead),
-      )
-    }
+    proof totals.gain_is_packed(blocks.balls, ledger, origin, spot.moment())
+    proof unpacks_with_lead(own, row, ledger.role, packed, joined(mark.lead))
 
     return unpack(packed +% joined(mark.lead), ledger.role)
   }
@@ -393,6 +396,8 @@ internal inline fn Rota.figures_at(self, index: Size, blocks: Blocks, spot: Spot
 }
 
 fn Rota.large_mark(self, index: Size) -> read LargeMark {
+  proved require index < @full.size and @marks[index].tag == large
+  claim never panics
   claim @large_marks.get(@marks[index].position()) == result
 
   @large_marks[Int(@marks[index].position())]

@@ -46,8 +46,17 @@ type Spill { symbol: Symbol, bits: u16, source: Lane }
 
 type Lane = u8 where it < segment_size
 
-pub type Tree { plans: List<Plan>, spills: List<Spill> }
+pub type Tree {
+  plans: List<Plan>,
+  spills: List<Spill>,
+  // How many symbols there are.
+  pub readonly alphabet: ProofOnly<Size>,
+}
   claim @plans.size > 0
+  claim every plan in @plans {
+    every symbol in plan.symbols { symbol < @alphabet }
+  }
+  claim every spill in @spills { spill.symbol < @alphabet }
 
 // What each symbol adds to a sum. There are at least `common_symbols`.
 pub type Weights = List<u64> where it.size >= common_symbols
@@ -61,19 +70,18 @@ pub spec fn Tree.is_prefix(self, prefix: Prefix, segment: Segment, position: Int
 
   prefix.segment == segment
     and prefix.position == position
-    and if plan_number(segment) != 0 {
-      @has(segment)
-        and has_counts(prefix.sizes, @layout(segment), planned_leaves - 1, segment_size)
-        and has_counts(prefix.counts, @layout(segment), planned_leaves - 1, position)
-    } else {
-      plan_number(segment) < @plans.size
-    }
+    and @has(segment)
+    and (plan_number(segment) == 0
+      or has_counts(prefix.sizes, @layout(segment), planned_leaves - 1, segment_size)
+        and has_counts(prefix.counts, @layout(segment), planned_leaves - 1, position))
 }
 
 // Whether a word is a sum that has wrapped.
 pub spec fn wraps_to(sum: Int, word: u64) -> Bool { (word - sum) % (1 << 64) == 0 }
 
-pub inline fn Tree.prefix(self, segment: Segment, position: Position) -> Prefix {
+internal inline fn Tree.prefix(self, segment: Segment, position: Position) -> Prefix {
+  proved require @has(segment)
+  claim never panics
   claim @is_prefix(result, segment, position)
 
   plan = @plans[plan_number(segment)]
@@ -136,12 +144,11 @@ inline fn ones_below(bits: u64, count: Int) -> u64 {
 }
 
 // The sum of the weights of a prefix's items. It wraps, so that weights can be packed counters.
-pub inline fn Tree.sum(self, prefix: Prefix, weights: Weights) -> u64 {
+internal inline fn Tree.sum(self, prefix: Prefix, weights: Weights) -> u64 {
   spec layout = @layout(prefix.segment)
-  spec is_prefix = @is_prefix(prefix, prefix.segment, prefix.position)
-  claim if is_prefix {
-    wraps_to(layout.sum(weights, 0xffff, prefix.position), result)
-  }
+  proved require @is_prefix(prefix, prefix.segment, prefix.position) and @alphabet <= weights.size
+  claim never panics
+  claim wraps_to(layout.sum(weights, 0xffff, prefix.position), result)
 
   if plan_number(prefix.segment) == 0 {
     return @spilled_sum(prefix.segment, prefix.position, weights, 0xffff)
@@ -150,9 +157,7 @@ pub inline fn Tree.sum(self, prefix: Prefix, weights: Weights) -> u64 {
   plan = @plans[plan_number(prefix.segment)]
   var sum = u64(0)
   for lane in 0..planned_leaves {
-    invariant if is_prefix {
-      wraps_to(layout.lanes_sum(lane, weights, 0xffff, prefix.position), sum)
-    }
+    invariant wraps_to(layout.lanes_sum(lane, weights, 0xffff, prefix.position), sum)
 
     proof all_are_flagged(layout, lane, prefix.position)
     sum = add_times(sum, weights[plan.symbols[lane]], u64(lane_at(prefix.counts, 8 * lane)))
@@ -163,12 +168,11 @@ pub inline fn Tree.sum(self, prefix: Prefix, weights: Weights) -> u64 {
 }
 
 // The same sum, over just the items whose flag is set. The flags are in leaf order.
-pub inline fn Tree.flagged_sum(self, prefix: Prefix, weights: Weights, flags: u16) -> u64 {
+internal inline fn Tree.flagged_sum(self, prefix: Prefix, weights: Weights, flags: u16) -> u64 {
   spec layout = @layout(prefix.segment)
-  spec is_prefix = @is_prefix(prefix, prefix.segment, prefix.position)
-  claim if is_prefix {
-    wraps_to(layout.sum(weights, flags, prefix.position), result)
-  }
+  proved require @is_prefix(prefix, prefix.segment, prefix.position) and @alphabet <= weights.size
+  claim never panics
+  claim wraps_to(layout.sum(weights, flags, prefix.position), result)
 
   if plan_number(prefix.segment) == 0 {
     return @spilled_sum(prefix.segment, prefix.position, weights, flags)
@@ -177,15 +181,11 @@ pub inline fn Tree.flagged_sum(self, prefix: Prefix, weights: Weights, flags: u1
   plan = @plans[plan_number(prefix.segment)]
   var sum = u64(0), later_flags = u64(flags)
   for lane in 0..planned_leaves {
-    invariant if is_prefix {
-      wraps_to(layout.lanes_sum(lane, weights, flags, prefix.position), sum)
-    }
+    invariant wraps_to(layout.lanes_sum(lane, weights, flags, prefix.position), sum)
 
-    invariant if is_prefix { are_later_flags(later_flags, flags, layout, lane) }
+    invariant are_later_flags(later_flags, flags, layout, lane)
 
-    proof if is_prefix {
-      flags_move_on(later_flags, flags, layout, lane, prefix.position)
-    }
+    proof flags_move_on(later_flags, flags, layout, lane, prefix.position)
 
     count = ones_below(later_flags, lane_at(prefix.counts, 8 * lane))
     sum = add_times(sum, weights[plan.symbols[lane]], count)
@@ -210,6 +210,8 @@ simd fn Tree.spilled_sum(
   flags: u16,
 ) -> u64 {
   spec layout = @layout(segment)
+  proved require @has(segment) and plan_number(segment) == 0 and @alphabet <= weights.size
+  claim never panics
   claim wraps_to(layout.sum(weights, flags, position), result)
 
   var sum = u64(0)
@@ -224,13 +226,15 @@ simd fn Tree.spilled_sum(
 }
 
 // Visits the lanes in order, with each one's symbol and its flagged items before the position.
-pub inline fn Tree.each_count(
+internal inline fn Tree.each_count(
   self,
   segment: Segment,
   position: Position,
   flags: u16,
   visit: fn(Int, Symbol, Size),
 ) {
+  proved require @has(segment)
+
   spec layout = @layout(segment)
   var later_flags = u64(flags)
   @each_leaf(segment, position, (lane, symbol, size, count) => {
@@ -249,6 +253,8 @@ inline fn Tree.each_leaf(
   position: Position,
   visit: fn(Int, Symbol, Int, Int),
 ) {
+  proved require @has(segment)
+
   if plan_number(segment) != 0 {
     prefix = @prefix(segment, position)
     for lane, symbol in @plans[plan_number(segment)].symbols {
@@ -264,6 +270,9 @@ inline fn Tree.each_leaf(
 }
 
 fn Tree.spills_of(self, segment: Segment) -> [Spill] {
+  proved require @has(segment) and plan_number(segment) == 0
+  claim never panics
+  claim every spill in result { spill.symbol < @alphabet }
   claim 0 < result.size <= segment_size
   claim if plan_number(segment) == 0 { @layout(segment) == spilled_layout(result) }
 
@@ -278,6 +287,7 @@ inline fn count_spilled(
 ) -> ([u32; segment_size], [u32; segment_size]) {
   require 0 < spills.size <= segment_size
   spec layout = spilled_layout(spills)
+  claim never panics
   claim are_counts(result.0, layout, spills.size - 1, segment_size)
   claim are_counts(result.1, layout, spills.size - 1, position)
 
@@ -300,9 +310,11 @@ inline fn count_spilled(
 }
 
 // Returns the symbol of one of a segment's items, and its place in leaf order.
-pub inline fn Tree.get(self, segment: Segment, index: Position) -> (Symbol, Int) {
+internal inline fn Tree.get(self, segment: Segment, index: Position) -> (Symbol, Int) {
   require index < segment_size
   spec layout = @layout(segment)
+  proved require @has(segment)
+  claim never panics
   claim result.0 == layout.item(index) and result.1 == layout.place(index)
 
   if plan_number(segment) == 0 { return @spilled_get(segment, index) }
@@ -321,7 +333,8 @@ pub inline fn Tree.get(self, segment: Segment, index: Position) -> (Symbol, Int)
 
 fn Tree.spilled_get(self, segment: Segment, index: Position) -> (Symbol, Int) {
   require index < segment_size
-  proved require plan_number(segment) == 0
+  proved require @has(segment) and plan_number(segment) == 0
+  claim never panics
   spec layout = @layout(segment)
   claim result.0 == layout.item(index) and result.1 == layout.place(index)
 

@@ -34,7 +34,7 @@ pub spec fn worth(outcome: Outcome, role: Role) -> [Int] {
   opaque
 
   claim result.size == 8
-  claim every k in 0..8 { result[k] >= 0 and (k < role.width or result[k] == 0) }
+  claim every k in 0..8 { 0 <= result[k] <= 256 and (k < role.width or result[k] == 0) }
 
   play = outcome.play
   (legal, no_balls) = (Int(play is :fair(_)), Int(play is :no_ball(_)))
@@ -109,6 +109,8 @@ pub spec fn Ball.adds(self, role: Role, k: Figure) -> Int {
 
 // What all the balls before a moment add to one of a ledger's figures.
 pub spec fn total(balls: [Ball], ledger: Ledger, k: Figure, moment: Int) -> Int {
+  claim 0 <= result <= 257 * max(moment, 0)
+
   if moment <= 0 { return 0 }
   added = if balls.get(moment - 1) is some(ball) and ball.is_for(ledger) {
     ball.adds(ledger.role, k)
