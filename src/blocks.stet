@@ -302,6 +302,7 @@ internal inline fn Blocks.first_reaching(
     and origin <= from
     and @spans(origin, to)
   proved require @measured(ledger, measure, from) < target <= @measured(ledger, measure, to)
+  claim never panics
   claim from < result <= to
   claim @measured(ledger, measure, result - 1) < target <= @measured(ledger, measure, result)
 
@@ -326,15 +327,19 @@ internal inline fn Blocks.first_reaching(
 inline fn Blocks.measure_at_middle(self, index: Size, ledger: Ledger, measure: Measure) -> Int {
   spec middle = block_size * index + segment_size
   proved require @origin(middle) is not none
-  claim if @origin(middle) is not none { result == @measured(ledger, measure, middle) }
+  claim never panics
+  claim result == @measured(ledger, measure, middle) and 0 <= result <= 1 << 62
 
+  proof row_is_bounded(self, ledger, middle)
   measure.of(@row_from(index, segment_size, ledger, @at_middle(index, ledger)))
 }
 
 internal inline fn Blocks.measure_at(self, moment: Size, ledger: Ledger, measure: Measure) -> Int {
   proved require @origin(moment) is not none
-  claim if @origin(moment) is not none { result == @measured(ledger, measure, moment) }
+  claim never panics
+  claim result == @measured(ledger, measure, moment) and 0 <= result <= 1 << 62
 
+  proof row_is_bounded(self, ledger, moment)
   measure.of(@row_at(@spot(moment), ledger))
 }
 

@@ -29,6 +29,7 @@ pub spec fn are_bowlers_of(lines: [BowlerLine], deliveries: [Delivery]) -> Bool 
 
 // The scorecard once this many deliveries have been bowled, or none if the innings had fewer.
 pub simd fn Innings.card_after(self, bowled: Int) -> Card? {
+  claim never panics
   claim (result is not none) == (0 <= bowled <= @deliveries)
   claim if result is some(card) {
     so_far = @recorded()[..bowled]
@@ -43,10 +44,12 @@ pub simd fn Innings.card_after(self, bowled: Int) -> Card? {
   batters = @batter_lines(bowled, spot)
   bowlers = @bowler_lines(bowled, spot)
   proof replay.replays_team(@archive.blocks.balls, @start, @recorded(), bowled)
+  proof blocks.row_is_bounded(@archive.blocks, team, @start + bowled)
   score = score_of(@archive.blocks.row_at(spot, team))
 
   // Rule 1, before the card's own check could vouch for it.
   proof batters_and_extras_make_the_total(@recorded()[..bowled], score, batters)
+  proof replay.runs_add_up(@recorded()[..bowled])
   Card { score, batters, bowlers }
 }
 
@@ -73,6 +76,7 @@ pub proof fn batters_and_extras_make_the_total(
 
 inline fn Innings.batter_lines(self, bowled: Size, spot: Spot) -> List<BatterLine> {
   proved require @is_spot_after(spot, bowled)
+  claim never panics
   claim are_batters_of(result, @recorded()[..bowled])
 
   batters = @archive.batters
@@ -103,6 +107,7 @@ inline fn Innings.batter_lines(self, bowled: Size, spot: Spot) -> List<BatterLin
 
 inline fn Innings.bowler_lines(self, bowled: Size, spot: Spot) -> List<BowlerLine> {
   proved require @is_spot_after(spot, bowled)
+  claim never panics
   claim are_bowlers_of(result, @recorded()[..bowled])
 
   bowlers = @archive.bowlers

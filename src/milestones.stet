@@ -24,6 +24,7 @@ pub spec fn Milestone.surplus(self, deliveries: [Delivery]) -> Int {
 
 // The number of the first delivery that reached or passed a milestone, or none if none did.
 pub fn Innings.delivery_reaching(self, milestone: Milestone) -> Int? {
+  claim never panics
   claim if result is some(number) {
     1 <= number <= @deliveries and milestone.surplus(@recorded()[..number]) >= 0
   }
@@ -45,6 +46,7 @@ pub fn Innings.delivery_reaching(self, milestone: Milestone) -> Int? {
 }
 
 inline fn Innings.partnership_reaching(self, for_wicket: Target, runs: Target) -> Size? {
+  claim never panics
   claim crosses(result, :partnership_runs(for_wicket, runs), @recorded())
 
   start: Size? = if for_wicket == 1 { 0 } else { @fall_of_wicket(for_wicket - 1) }
@@ -58,6 +60,7 @@ inline fn Innings.partnership_reaching(self, for_wicket: Target, runs: Target) -
 
 simd fn Innings.reaching_runs(self, from: Size, to: Size, runs: Target) -> Size? {
   proved require from <= to <= @deliveries
+  claim never panics
   claim @gains_at(result, from, to, runs, :team_runs)
 
   @team_reaching(from, to, runs, :team_runs)
@@ -67,6 +70,7 @@ simd fn Innings.reaching_runs(self, from: Size, to: Size, runs: Target) -> Size?
 const few_stays = 32
 
 simd fn Innings.fall_of_wicket(self, wicket: Target) -> Size? {
+  claim never panics
   claim crosses(result, :team_wickets(wicket), @recorded())
 
   (first, end) = @archive.batters.range(@number)
@@ -81,12 +85,14 @@ simd fn Innings.fall_of_wicket(self, wicket: Target) -> Size? {
 }
 
 simd fn Innings.batter_reaching(self, player: Player, runs: Target) -> Size? {
+  claim never panics
   claim crosses(result, :batter_runs(player, runs), @recorded())
 
   @player_reaching(@archive.batters, player, runs, counters.batter_runs_index)
 }
 
 simd fn Innings.bowler_reaching(self, player: Player, wickets: Target) -> Size? {
+  claim never panics
   claim crosses(result, :bowler_wickets(player, wickets), @recorded())
 
   @player_reaching(@archive.bowlers, player, wickets, counters.bowler_wickets_index)
@@ -101,6 +107,7 @@ inline fn Innings.team_reaching(
   measure: Measure,
 ) -> Size? {
   proved require from <= to <= @deliveries
+  claim never panics
   claim @gains_at(result, from, to, gain, measure)
 
   stored = @archive.blocks
@@ -124,6 +131,7 @@ inline fn Innings.player_reaching<width>(
 ) -> Size? {
   spec role = role_of(width)
   proved require players.has_marks(@number, @balls()) and k < 4
+  claim never panics
   claim if result is some(number) {
     1 <= number <= @deliveries
       and player_figure(@recorded()[..number - 1], role, player, k)

@@ -201,8 +201,8 @@ internal inline fn Rota.first_reaching(
   k: Figure,
   target: Int,
 ) -> Size? {
-  claim never panics
   proved require @has_stints(innings) and k < width
+  claim never panics
   claim if result is some(index) {
     @firsts[innings] <= index < @firsts[innings + 1]
       and @players[index] == player
@@ -276,8 +276,8 @@ inline fn Rota.matches(self, start: Size, end: Size, player: Player) -> u32 {
 internal fn Rota.fall_of_wicket(self, innings: Size, nth: Int) -> Size? {
   spec all_first = @firsts[innings]
   spec all_end = @firsts[innings + 1]
-  claim never panics
   proved require nth >= 1 and @has_stints(innings) and @are_two_at_a_time(all_first, all_end)
+  claim never panics
   claim if result is some(moment) {
     @fallen_by(all_first, all_end, moment - 1) < nth <= @fallen_by(all_first, all_end, moment)
   } else {

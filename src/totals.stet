@@ -244,3 +244,22 @@ pub proof fn total_in_part(balls: [Ball], start: Int, end: Int, ledger: Ledger, 
 
   if bowled > 0 { total_in_part(balls, start, end, ledger, bowled - 1) }
 }
+
+// No ball adds more than 511 to a row, so adding up its figures can't overflow.
+pub proof fn gain_is_bounded(balls: [Ball], ledger: Ledger, from: Int, to: Int) {
+  require from <= to
+  decreases to - from
+  claim every figure in gained(balls, ledger, from, to) { figure >= 0 }
+  claim runs_in(gained(balls, ledger, from, to)) <= 511 * (to - from)
+
+  never_falls(balls, ledger, from, to)
+  if from < to {
+    gain_is_bounded(balls, ledger, from, to - 1)
+    if balls.get(to - 1) is some(ball) {
+      prove runs_in(worth(ball.delivery.outcome, ledger.role)) + Int(ledger.role is :bowling)
+          <= 511 by {
+        cases ledger.role
+      }
+    }
+  }
+}

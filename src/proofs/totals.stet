@@ -260,3 +260,14 @@ proof fn share_an_anchor(
   unfold can_unpack(first, balls, origin, from / block_size)
   unfold can_unpack(last, balls, origin, to / block_size)
 }
+
+pub proof fn row_is_bounded(blocks: Blocks, ledger: Ledger, moment: Int) {
+  require blocks.origin(moment) is not none
+
+  row = gained(blocks.balls, ledger, blocks.origin(moment) else 0, moment)
+  claim runs_in(row) <= 1 << 62 and every figure in row { 0 <= figure <= 1 << 62 }
+
+  index = moment / block_size
+  unfold can_unpack(blocks.anchors.anchor(index), blocks.balls, blocks.origins[index], index)
+  totals.gain_is_bounded(blocks.balls, ledger, blocks.origins[index], moment)
+}
