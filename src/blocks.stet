@@ -62,8 +62,8 @@ pub type Blocks {
   pub readonly balls: ProofOnly<List<Ball>>,
   // For each block that has its totals, the moment at which its innings starts.
   origins: ProofOnly<List<Size>> = proof_only([]),
-}
-  claim @blocks.size == @details.size and @balls.size == block_size * @blocks.size
+} where details.size == blocks.size
+  claim @balls.size == block_size * @blocks.size
   claim are_limits(@limits, @balls.size) and @tree.alphabet == @outcomes.size
   claim every index, block in @blocks {
     is_stored(block, @details[index], index, @tree, @outcomes, @balls)

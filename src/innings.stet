@@ -29,6 +29,7 @@ import ./totals { Ball, gained, has_deliveries, off_bat, played, worth }
 
 // A view of one innings, which borrows its archive.
 pub type Innings { archive: read Archive, number: Size, start: Size, pub readonly deliveries: Size }
+  where start + deliveries <= 1 << 56
   claim @number < @archive.recorded.size and @deliveries == @archive.recorded[@number].size
   claim @start == start_after(@archive.blocks.limits[@number])
   claim @archive.blocks.spans(@start, @start + @deliveries)

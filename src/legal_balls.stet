@@ -122,6 +122,8 @@ inline fn find_one(mask: u32, nth: Int) -> Int {
 
   var at = 0
   for halvings in 0..5 {
+    invariant 0 <= at <= block_size - (block_size >> halvings)
+
     step = 16 >> halvings
     at += step * Int(ones_before(mask, at + step) < nth)
   }

@@ -152,7 +152,7 @@ fn Recipe.plan(self) -> Plan {
 }
 
 // A branch of the whole tree, and the range of a segment's sorted symbols that's below it.
-type Reached { link: Link, from: Size, to: Size }
+type Reached { link: Link, from: Position, to: Position } where from < to
 
 // Takes the symbols down the tree together, and keeps the forks at which they part.
 fn Draft.recipe_for(self, symbols: [Symbol; segment_size]) -> Recipe {

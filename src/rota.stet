@@ -85,9 +85,8 @@ pub type Rota<width> {
   // What the marks that have been made so far stand for, and each innings' arrivals.
   pub readonly full: ProofOnly<List<LargeMark>> = proof_only([]),
   pub readonly seated: ProofOnly<List<List<Arrival>>>,
-}
+} where players.size == marks.size + window and starts.size == marks.size + window
   claim @full.size <= @marks.size
-  claim @players.size == @marks.size + window and @starts.size == @marks.size + window
   claim every index, mark in @full {
     @starts[index] == min(mark.from, late) and @marks[index].is_shrunk_from(mark, @large_marks)
   }

@@ -126,7 +126,7 @@ spec fn scored(runs: Runs) -> Int {
   }
 }
 
-internal fn Score.add(edit self, each: Score, times: Int) {
+internal inline fn Score.add(edit self, each: Score, times: Int) {
   claim @runs() == (old self).runs() + each.runs() * times
   claim @legal_balls == old @legal_balls + each.legal_balls * times
 
