@@ -17,3 +17,30 @@ test is_possible {
   :dead_ball, :run_out(:non_striker)         => true
   :dead_ball, :caught                        => false
 }
+
+// The replay and the proof about refusals both call `is_possible`, so neither would notice a slip
+// in it.
+test "every wicket is allowed off just the plays that the Laws allow" (drawn: Play, penalty: u8) {
+  play = each(drawn, :fair(:off_bat(0)), :no_ball(:off_bat(0)), :wide(0), :dead_ball)
+  var allowed = List<Wicket>()
+  if play == :fair(:off_bat(0)) {
+    allowed = [:bowled, :caught, :lbw, :stumped, :hit_wicket, :hit_ball_twice]
+  }
+
+  if play == :wide(0) { allowed = [:stumped, :hit_wicket] }
+  if play == :no_ball(:off_bat(0)) { allowed = [:hit_ball_twice] }
+  for wicket in [Wicket.bowled, :caught, :lbw, :stumped, :hit_wicket, :hit_ball_twice] {
+    expect Outcome { play, wicket, penalty }.is_possible() == allowed.has(wicket)
+  }
+
+  for batter in Batter.all {
+    for wicket in [
+      Wicket.run_out(batter),
+      :obstructing(batter),
+      :retired_out(batter),
+      :timed_out(batter),
+    ] {
+      expect Outcome { play, wicket, penalty }.is_possible()
+    }
+  }
+}
