@@ -178,6 +178,7 @@ test "an archive stays as it was when the book takes another innings" {
   _ = book.add_innings(List.filled(3, ball(cy, bo, lee, :wide(0))))
   later = book.archive()
   expect earlier.innings_count() == 1 and later.innings_count() == 2
+  expect earlier.delivery_count() == 1 and later.delivery_count() == 4
   expect (try earlier.innings(0)).card_after(1) == (try later.innings(0)).card_after(1)
   expect (try later.innings(1)).score_after(3)?.runs() == 3
 }
@@ -193,4 +194,21 @@ test "a bowler who bowls from both ends has one line" {
   stored = archive_of(List.filled(20, ball(ann, bo, kit)))
   expect (try stored.innings(0)).card_after(15)?.bowlers
     == [BowlerLine { player: kit, figures: Bowling { legal_balls: 15 }, maidens: 2 }]
+}
+
+// Overs are followed 32 deliveries at a time, so the dead balls put this one across two or three
+// lots.
+test "one run or one ball by another bowler spoils a maiden, wherever the over falls" {
+  (before, between) = (each(0, 26, 27, 28, 29, 30, 31, 32), each(0, 40))
+  dead = ball(ann, bo, kit, :dead_ball)
+  for spoiler in [ball(ann, bo, kit), ball(ann, bo, kit, :fair(:off_bat(1))), ball(ann, bo, lee)] {
+    for at in 0..6 {
+      var over = List.filled(6, ball(ann, bo, kit))
+      over[at] = spoiler
+      deliveries = List.filled(before, dead) + over[..3] + List.filled(between, dead) + over[3..]
+      stored = archive_of(deliveries)
+      card = try (try stored.innings(0)).card_after(deliveries.size)
+      expect card.bowlers.sum(line => line.maidens) == Int(spoiler == ball(ann, bo, kit))
+    }
+  }
 }
