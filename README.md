@@ -95,7 +95,8 @@ the rules in NOTES.md.
   it's proved that a bowler gets none off a no-ball, a dead ball or a ball that was scored off.
 - **The Huffman shape** never gives a symbol a longer code than one with a smaller count (7).
 
-It's also proved that `add_innings` and `archive()` end.
+It's also proved that no question panics, whatever it's asked, apart from `partnerships_after`, and
+that `add_innings` and `archive()` end.
 
 **Only tested:**
 - The batters' shares of a partnership, maidens, the order of a card's lines, and that a player who
@@ -108,6 +109,7 @@ It's also proved that `add_innings` and `archive()` end.
   refusals takes as given.
 - `delivery_count()`, `byte_size()`, and the archive's size and speed.
 
-**Checked at run time:** it isn't proved that no call panics. `stet add` counts about 150 indexes and
-sums that keep a guard, so a bug there would stop the call and not give a wrong answer. A card also
-checks rule 1 as it's made.
+**Checked at run time:** it isn't proved that `add_innings`, `archive()` and `partnerships_after`
+never panic. Their indexes and sums keep guards, which stop the call if they fail. `stet add` counts
+143 guards in all, because it doesn't use the proofs, and so includes those in the other questions.
+A card also checks rule 1 as it's made.
