@@ -288,12 +288,5 @@ inline fn Anchor.set(edit self, ledger: Ledger, row: Row) {
   }
 
   start = ledger.column()
-  for k in 0..ledger.role.width {
-    invariant every column in 0..columns {
-      @figures[column]
-        == if start <= column < start + k { row[column - start] } else { (old @figures)[column] }
-    }
-
-    @figures[start + k] = row[k]
-  }
+  for k in 0..ledger.role.width { @figures[start + k] = row[k] }
 }

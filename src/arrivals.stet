@@ -95,19 +95,10 @@ internal simd fn Rota.of(draft: Draft, blocks: Blocks) -> Rota<width> {
 
   var figures = List<Row>()
   for innings in 0..draft.firsts.size - 1 {
-    invariant rota.firsts == draft.firsts
-      and rota.seated == draft.ended
-      and rota.marks.size == count
-    invariant rota.full.size == draft.firsts[innings]
     invariant every done in 0..innings {
       rota.has_marks(done, balls_of(blocks.balls, blocks.limits, done))
     }
 
-    prove are_seated(
-      draft.ended[innings],
-      role_of(width),
-      balls_of(blocks.balls, blocks.limits, innings),
-    )
     figures.clear()
     rota.mark_innings(innings, draft.arrivals, blocks, edit figures)
   }
@@ -194,8 +185,6 @@ inline fn stint_end(arrivals: [Arrival], at: Size, deliveries: Size) -> Size {
   claim is_end(arrivals, at, result, deliveries) and is_relieved_at(arrivals, at, result)
 
   for next in at + 1..arrivals.size {
-    invariant every passed in at + 1..next { arrivals[passed].place() != arrivals[at].place() }
-
     if arrivals[next].is_place_one == arrivals[at].is_place_one { return arrivals[next].from }
   }
 
@@ -218,7 +207,6 @@ inline fn shrink<width>(mark: LargeMark, edit large_marks: List<LargeMark>) -> M
 
   stint = mark.stint
   if counters.fits(mark.closing) and stint.to < late and stint.line < 256 {
-    proof counters.unpacks_exactly(pack(mark.closing), mark.closing, :team)
     return Mark {
       lead: low_bytes(pack(mark.lead)),
       closing: low_bytes(pack(mark.closing)),

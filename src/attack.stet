@@ -32,8 +32,8 @@ inline fn Over.follow(edit self, legal: u32, costly: u32) -> u32 {
 // Leaves out the balls that come before the over's last.
 inline fn from_sixth(balls: u32, bowled: BallCount) -> u32 {
   require bowled + balls.count_ones() >= balls_per_over
-  claim result != 0 and result <= balls and (result & ~balls) == 0 by { cases bowled }
-  claim bowled + balls.count_ones() - result.count_ones() == 5 by { cases bowled }
+  claim result != 0 and result <= balls and (result & ~balls) == 0
+  claim bowled + balls.count_ones() - result.count_ones() == 5
 
   var later = balls
   for ball in 1..balls_per_over { later &= later -% u32(ball > bowled) }
@@ -81,7 +81,6 @@ inline fn Attack.follow(
     invariant 0 <= done <= deliveries.size and @bowler == bowler_before(deliveries, first, done)
     invariant are_changes(changes, deliveries, first, done)
     invariant @is_after(arrivals.pending(), start + done) and arrivals.ended == old arrivals.ended
-    invariant goes_on((old arrivals).pending(), arrivals.pending(), start)
     invariant has_bowlers(arrivals.pending(), start, deliveries[..done], places)
     invariant every later in done..block_size { has_bit32(places, later) == (@place == 1) }
 
@@ -123,7 +122,6 @@ inline fn changes_in(deliveries: [Delivery], first: Int) -> u32 {
       has_bit32(changes, k) == (k < within and is_change(deliveries, first, k))
     }
 
-    proof set_bit_if32(changes, within, delivery.bowler != previous)
     changes |= u32(delivery.bowler != previous) << within
     previous = delivery.bowler
   }

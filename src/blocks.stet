@@ -183,7 +183,7 @@ internal inline fn Blocks.counters_at(self, spot: Spot, ledger: Ledger) -> Count
 
 // What's counted in the first half is subtracted.
 inline fn signed(gain: Counters, half: Half) -> Counters {
-  claim wraps_to(if half == 0 { -Int(gain) } else { Int(gain) }, result) by { cases half }
+  claim wraps_to(if half == 0 { -Int(gain) } else { Int(gain) }, result)
 
   gain *% u64.wrap(2 * half - 1)
 }
@@ -318,8 +318,9 @@ internal inline fn Blocks.first_reaching(
   middle = index * block_size + segment_size
   (low, high) = (max(middle - block_size, from), min(middle, to))
 
-  // The second search's range holds the target, as the first one's did.
   prove low < high and @origin(low) is not none and @origin(high) is not none
+
+  // The second search's range holds the target, as the first one's did.
   prove @measured(ledger, measure, low) < target <= @measured(ledger, measure, high)
   search.first_reaching(low, high, target, moment => @measure_at(moment, ledger, measure))
 }
@@ -360,10 +361,7 @@ internal inline fn Blocks.entry(self, moment: Size) -> Entry {
   (symbol, place) = @tree.get(@blocks[index].halves[half], from_middle(within) + half - 1)
   spec at = from_middle(within) + half - 1
   proof reads_item(self, index, half, at)
-  prove moment_of(index, half, at) == moment
   turns = @details[index].turns[half] >> place
-  prove (turns & 1) == Int(has_bit32(@details[index].turns[half], place))
-  prove ((turns >> 16) & 1) == Int(has_bit32(@details[index].turns[half], 16 + place))
   Entry { outcome: @outcomes[symbol], striker: Int(turns & 1), bowler: Int((turns >> 16) & 1) }
 }
 

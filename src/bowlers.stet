@@ -21,10 +21,6 @@ pub simd fn Innings.bowler_after(self, player: Player, bowled: Int) -> BowlerLin
   if not 0 <= bowled <= @deliveries { return none }
   @archive.blocks.prefetch(@start + bowled)
   @archive.bowlers.prefetch(@number)
-  spec arrivals = @archive.bowlers.seated[@number]
-  proof if stays_away(arrivals, 0, player, bowled) {
-    rota.before_arriving(arrivals, :bowling, @balls(), player, bowled)
-  }
 
   proof replay.replays_player(@balls(), @recorded(), :bowling, player, bowled)
   mark = try @archive.bowlers.latest(@number, player, bowled)

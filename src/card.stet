@@ -70,7 +70,6 @@ pub proof fn batters_and_extras_make_the_total(
     == replay.runs(deliveries)
 
   every_run_is_credited(batters, deliveries, deliveries.size)
-  lines_have_their_credit(batters, deliveries, batters.size)
   replay.runs_add_up(deliveries)
 }
 

@@ -156,7 +156,7 @@ pub spec fn is_small(row: [Int], role: Role) -> Bool {
 // However counters were added up, they unpack to the row that they stand for, if that's small.
 pub proof fn unpacks_exactly(counters: Counters, row: [Int], role: Role) {
   require is_small(row, role), agrees(counters, number_of(row), role)
-  claim unpack(counters, role) == row by { cases role }
+  claim unpack(counters, role) == row
 }
 
 pub inline fn pack(row: Row) -> Counters {

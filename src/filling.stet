@@ -67,9 +67,6 @@ internal fn Draft.add(edit self, page: Page, deliveries: ProofOnly<List<Delivery
   claim @pending() == [] and @outcomes == old @outcomes and @limits == old @limits
 
   spec symbols = padded(@pending())
-  prove every within in 0..block_size {
-    page.has(within, symbols[within], page.balls(deliveries)[within])
-  }
 
   @pages.push(page)
   @symbols = proof_only(@symbols + symbols[deliveries.size..])
@@ -103,10 +100,6 @@ pub simd fn Draft.finish(self) -> Blocks {
   details.reserve_exact(@pages.size)
   for index, page in @pages {
     invariant blocks.size == index and details.size == index and tree.tree.alphabet == outcomes.size
-    invariant escapes == escapes_before(@symbols, block_size * index)
-    invariant every done, block in blocks {
-      is_stored(block, details[done], done, tree.tree, outcomes, @balls)
-    }
 
     halves = @halves_of(index, renumbered, edit escapes)
     spec earlier = tree.tree
@@ -148,14 +141,7 @@ fn inverse_of(order: [Int]) -> List<Symbol> {
   claim every symbol in order { order.get(result[symbol]) == symbol }
 
   var ranks = List.filled(order.size, blank)
-  for position, symbol in order {
-    invariant ranks.size == order.size
-    invariant every done in order[..position] {
-      0 <= done < order.size and order.get(ranks[done]) == done
-    }
-
-    ranks[symbol] = u32(position)
-  }
+  for position, symbol in order { ranks[symbol] = u32(position) }
 
   ranks
 }
@@ -273,7 +259,6 @@ fn weights_for(outcomes: [Outcome], role: Role) -> Weights {
 fn row_of(outcome: Outcome, role: Role) -> Row {
   claim result == worth(outcome, role)
 
-  proof totals.worth_is_right(outcome, role)
   counters.row_of(Worth.of(outcome), role)
 }
 
@@ -287,7 +272,6 @@ fn ceilings_for(outcomes: [Outcome]) -> Weights {
 fn ceiling_of(outcome: Outcome) -> u64 {
   claim result == ceiling(outcome)
 
-  proof totals.worth_is_right(outcome, :team)
   u64(max(Worth.of(outcome).score.runs(), 1))
 }
 
@@ -297,9 +281,7 @@ simd fn Blocks.add_totals(edit self) {
 
   ceilings = ceilings_for(@outcomes)
   for innings in 0..@innings_count() {
-    invariant @balls == old @balls and @limits == old @limits and @outcomes == old @outcomes
     invariant @origins.size == @anchors.noted == start_after(@limits[innings]) / block_size
-    invariant @has_totals(innings)
 
     (start, deliveries) = @span(innings)
     @add_innings_totals(start / block_size, (start + deliveries) / block_size + 1, ceilings)
@@ -317,14 +299,8 @@ inline fn Blocks.add_innings_totals(edit self, first: Size, end: Size, ceilings:
 
   var running = nothing, since_anchor = nothing, is_anchored = false, was_heavy = false
   spec var since = origin
-  proof starts_empty(@balls, origin)
   for index in first..end {
-    invariant @balls == old @balls and @limits == old @limits and @outcomes == old @outcomes
-    invariant @origins.size == @anchors.noted == index and (old @origins).is_prefix_of(@origins)
-    invariant every done in first..index { @origins[done] == origin }
     invariant origin <= since <= block_size * index
-    invariant are_packed(running, @balls, origin, block_size * index)
-    invariant are_packed(since_anchor, @balls, since, block_size * index)
     invariant was_heavy or are_small(@balls, since, block_size * index)
     invariant if is_anchored {
       @anchors.anchors.last() is some(last)
@@ -350,10 +326,8 @@ inline fn Blocks.add_innings_totals(edit self, first: Size, end: Size, ceilings:
       @start_anchor(index, first, running, is_heavy)
       since_anchor = nothing
       spec since = start
-      proof starts_empty(@balls, start)
     }
 
-    prove can_unpack(@anchors.anchor(index), @balls, origin, index)
     proof adds_up(running, by_middle, @balls, origin, start, start + segment_size)
     proof adds_up(running, by_end, @balls, origin, start, start + block_size)
     proof adds_up(since_anchor, by_end, @balls, since, start, start + block_size)
@@ -400,7 +374,6 @@ inline fn Blocks.set_middles(edit self, index: Size, middles: Running, origin: P
   @blocks[index].team = counters_of(middles, team)
   store_players(middles, edit @details[index].totals)
   @origins = proof_only(@origins + [origin])
-  prove has_middles(@blocks[index].team, @details[index].totals, @balls, origin, index)
 }
 
 // A bowling ledger writes past its width, so they have to be stored in the order of their columns.
@@ -434,7 +407,6 @@ inline fn Blocks.gains_in(self, index: Size, ceilings: Weights) -> (Running, Run
   second = @tree.prefix(@blocks[index].halves[1], segment_size)
   by_middle = @gains(index, 0, first)
   after_middle = @gains(index, 1, second)
-  proof adds_up(by_middle, after_middle, @balls, start, start + segment_size, start + block_size)
   (most_first, most_second) = (@tree.sum(first, ceilings), @tree.sum(second, ceilings))
   proof light_block_is_small(self, index, ceilings, most_first, most_second)
   (by_middle, added(by_middle, after_middle), most_first + most_second > 255)

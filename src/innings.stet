@@ -62,8 +62,6 @@ pub simd fn Innings.delivery(self, number: Int) -> Delivery? {
 
   if not 1 <= number <= @deliveries { return none }
   spec (ball, batters) = (@balls()[number - 1], @archive.batters.seated[@number])
-  prove ball == @archive.blocks.balls[@start + number - 1]
-    and ball.delivery == @recorded()[number - 1]
   prove has_pair(batters, number - 1, ball.striker, ball.delivery, @deliveries)
   prove is_turn(@archive.bowlers.seated[@number], number - 1, ball.bowler, ball.delivery.bowler)
   @prefetch(number - 1)
@@ -147,12 +145,6 @@ inline fn Innings.figures_during<width>(
   proof {
     rota.gives_figures(players, @number, @balls(), mark, bowled)
     totals.total_in_part(@archive.blocks.balls, @start, @start + @deliveries, ledger, bowled)
-    prove @archive.blocks.origin(spot.moment()) == @start
-    prove rota.is_within_stint(
-      players.full[mark],
-      gained(@archive.blocks.balls, ledger, @start, spot.moment()),
-      width,
-    )
   }
 
   players.figures_at(mark, @archive.blocks, spot)

@@ -46,10 +46,7 @@ internal inline fn Kinds.find(edit self, outcome: Outcome, edit draft: blocks.Dr
   claim draft.only_adds_outcomes_to(old draft)
 
   key = usual_key(outcome)
-  if key < usual_keys and @usual[key] is some(kind) {
-    proof keys_differ(outcome, draft.outcomes[kind.symbol])
-    return kind
-  }
+  if key < usual_keys and @usual[key] is some(kind) { return kind }
 
   @look_up(outcome, edit draft)
 }
@@ -67,11 +64,6 @@ fn Kinds.look_up(edit self, outcome: Outcome, edit draft: blocks.Draft) -> Kind 
   key = usual_key(outcome)
   if key < usual_keys { @usual[key] = kind }
   kind
-}
-
-proof fn keys_differ(a: Outcome, b: Outcome) {
-  require usual_key(a) == usual_key(b) < usual_keys
-  claim a == b
 }
 
 const usual_keys = 128

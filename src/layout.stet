@@ -156,7 +156,4 @@ pub spec fn has_flags(sorted: u32, place: Int, flags: u32, index: Int) -> Bool {
 pub proof fn layout_is_kept(earlier: Tree, tree: Tree, segment: Segment) {
   require tree.extends(earlier), earlier.has(segment)
   claim tree.has(segment) and tree.layout(segment) == earlier.layout(segment)
-
-  unfold tree.layout(segment)
-  unfold earlier.layout(segment)
 }

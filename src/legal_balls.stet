@@ -51,16 +51,12 @@ internal inline fn Blocks.moment_of_ball(self, start: Size, end: Size, ball: Int
     prove @origin(block_size * block) == start
   }
 
-  prove start_after(end + 1) == block_size * (last + 1)
-  proof counts_balls(self, end, block_size * (last + 1))
   index = try @block_of_ball(start / block_size, last, ball)
   proof marks_count_legal(self, index, block_size)
   within = find_one(@details[index].legal(), ball - @legal_before(index))
-  proof marks_count_legal(self, index, within)
   proof marks_count_legal(self, index, within + 1)
   proof is_marked_legal(self, index, within)
   prove block_size * index + within < end
-  proof counts_balls(self, block_size * index + within + 1, end)
   index * block_size + within + 1
 }
 
@@ -85,11 +81,9 @@ inline fn Blocks.block_of_ball(self, first: Size, last: Size, ball: Int) -> Size
   if index > last { return none }
   @prefetch(min(index + 1, last) * block_size)
   index = min(index + Int(@legal_through(index) < ball), last)
-  prove @legal_between(start, block_size * index) < ball
   if @legal_through(index) >= ball { return index }
   found = search.first_reaching(index, last + 1, ball, later => @legal_through(later))
   prove index < found <= last + 1
-  prove @legal_between(start, block_size * found) < ball
   if found > last { none } else { found }
 }
 
@@ -137,10 +131,6 @@ proof fn is_marked_legal(blocks: Blocks, index: Size, within: Size) {
   (details, ball) = (blocks.details[index], blocks.balls[block_size * index + within])
   claim has_bit(details.legal(), within) == (ball.delivery.outcome.play is :fair(_))
   claim ball.adds(:team, 7) == Int(ball.delivery.outcome.play is :fair(_))
-
-  prove has_marks(details.marks, details.maidens, index, blocks.balls)
-  prove has_mark(details.marks, details.maidens, within, ball)
-  unfold worth(ball.delivery.outcome, :team)
 }
 
 proof fn marks_count_legal(blocks: Blocks, index: Size, within: Size) {
@@ -151,10 +141,7 @@ proof fn marks_count_legal(blocks: Blocks, index: Size, within: Size) {
       == blocks.legal_between(block_size * index, block_size * index + within)
   }
 
-  if within > 0 and index < blocks.blocks.size {
-    marks_count_legal(blocks, index, within - 1)
-    is_marked_legal(blocks, index, within - 1)
-  }
+  if within > 0 and index < blocks.blocks.size { marks_count_legal(blocks, index, within - 1) }
 }
 
 // A delivery is at most one legal ball, and a blank is none.
@@ -164,8 +151,5 @@ proof fn counts_balls(blocks: Blocks, from: Int, to: Int) {
   claim 0 <= blocks.legal_between(from, to) <= to - from
   claim if are_blanks(blocks.balls, from, to) { blocks.legal_between(from, to) == 0 }
 
-  if from < to {
-    counts_balls(blocks, from, to - 1)
-    if blocks.balls.get(to - 1) is some(ball) { unfold worth(ball.delivery.outcome, :team) }
-  }
+  if from < to { counts_balls(blocks, from, to - 1) }
 }

@@ -154,7 +154,5 @@ inline fn Innings.player_reaching<width>(
   surplus = players.closing(mark)[k] - target
   ledger_target = stored.measure_at(to, ledger, measure) - surplus
   found = stored.first_reaching(ledger, from, to, ledger_target, measure) - @start
-  prove stored.measured(ledger, measure, @start + (found - 1)) + players.full[mark].lead[k]
-    == player_figure(@recorded()[..found - 1], role, player, k)
   found
 }

@@ -59,7 +59,6 @@ pub simd fn Innings.partnerships_after(self, bowled: Int) -> List<Partnership>? 
   var older = first, from: Size = 0, before = PairCounters {}
   for newer in first + 1..end {
     invariant from == if newer < end { batters.full[newer].from } else { bowled }
-    invariant are_partnerships_of(partnerships, @recorded(), from) and @has_team(before, from)
 
     place = batters.stint(newer).place
     older += (newer - 1 - older) * (place ^ batters.stint(newer - 1).place)

@@ -69,7 +69,6 @@ pub simd fn Draft.add(edit self, symbols: [Symbol; segment_size], flags: u32) ->
     if written.in_one_word() is some(bits) {
       segment = (bits << 16) | number
       prove plan_number(segment) == number and segment >> 16 == bits
-      prove @tree.layout(segment) == @tree.plans[number].layout(bits)
       proof reads_back(@tree.layout(segment), @recipes[number], symbols, flags, written)
       return (segment, written.flags)
     }
@@ -88,9 +87,6 @@ simd fn Draft.spill(edit self, symbols: [Symbol; segment_size], flags: u32) -> (
   @tree.spills.push(Spill { symbol: recipe.symbols[0], bits: 0, source: u8(recipe.leaves - 1) })
   for fork in 0..recipe.leaves - 1 {
     invariant @tree.extends(old @tree) and @tree.spills.size == first + fork + 1
-    invariant every spill in @tree.spills { spill.symbol < @tree.alphabet }
-    invariant @tree.spills[first].symbol == recipe.symbols[0]
-    invariant @tree.spills[first].source == recipe.leaves - 1
     invariant every done in 0..fork {
       is_spill_of(@tree.spills[first + done + 1], recipe, written, done)
     }
@@ -100,8 +96,6 @@ simd fn Draft.spill(edit self, symbols: [Symbol; segment_size], flags: u32) -> (
   }
 
   segment = u64(first) << 16
-  prove plan_number(segment) == 0 and segment >> 16 == first
-  prove @tree.layout(segment) == spilled_layout(@tree.spills[first..])
   proof reads_back(@tree.layout(segment), recipe, symbols, flags, written)
   (segment, written.flags)
 }
@@ -113,10 +107,8 @@ inline fn Draft.plan_for(edit self, symbols: [Symbol; segment_size]) -> u16 {
 
   var present = u64(0), combined: Symbol = 0
   for k in 0..segment_size {
-    invariant is_set_of(present, symbols, k)
     invariant every j in 0..k { symbols[j] <= combined }
 
-    proof set_bit_if(present, symbols[k] % common_symbols, true)
     present |= u64(1) << Int(symbols[k] % common_symbols)
     combined |= symbols[k]
   }
@@ -163,7 +155,6 @@ fn Draft.recipe_for(self, symbols: [Symbol; segment_size]) -> Recipe {
   var recipe = Recipe {}, lane = 0
   var reached = [Reached { link: @shape.root, from: 0, to: segment_size }; segment_size]
   while lane < recipe.leaves {
-    invariant every symbol in recipe.symbols { symbol < @tree.alphabet }
     invariant 0 <= lane <= recipe.leaves and recipe.is_tree() and recipe.has_no_members()
     invariant every at in 0..segment_size {
       recipe.has_before(lane, sorted[at]) or is_reached(reached, lane, recipe.leaves, at)
@@ -172,7 +163,6 @@ fn Draft.recipe_for(self, symbols: [Symbol; segment_size]) -> Recipe {
     // Each fork comes after the forks below it, so there are fewer to look among at each step.
     var branch = copy reached[lane], below = @shape.forks[..]
     while sorted[branch.from] != sorted[branch.to - 1] {
-      invariant lane < recipe.leaves and recipe.is_tree() and recipe.has_no_members()
       invariant every at in 0..segment_size {
         recipe.has_before(lane, sorted[at])
           or branch.from <= at < branch.to
@@ -211,12 +201,6 @@ inline fn in_leaf_order(symbols: [Symbol; segment_size], places: [Size]) -> [Sym
   // No two symbols share a place, but saying so here spares the proof from knowing the shape.
   var sorted = symbols
   sorted.sort_with((a, b) => places[a] < places[b] or places[a] == places[b] and a < b)
-  prove every later in 0..segment_size {
-    every at in 0..later {
-      places[sorted[at]] < places[sorted[later]]
-        or places[sorted[at]] == places[sorted[later]] and sorted[at] <= sorted[later]
-    }
-  }
 
   sorted
 }
@@ -230,15 +214,10 @@ fn Recipe.find_members(edit self) {
   for lane in 0..segment_size { below[lane] = u16(1) << lane }
   for fork in reverse 0..@leaves - 1 {
     invariant are_below(below, @sources, fork, @leaves)
-    invariant every later in 0..segment_size {
-      if later < fork { @members[later] == 0 and @ones[later] == 0 } else { @has_members_of(later) }
-    }
 
-    spec before = below
     @ones[fork] = below[fork + 1]
     below[@sources[fork]] |= @ones[fork]
     @members[fork] = below[@sources[fork]]
-    proof undoes_fork(before, below, @sources, fork, @leaves)
   }
 }
 
@@ -268,7 +247,6 @@ inline fn write(
   }
 
   spec item_leaves = recipe.leaves_of(symbols)
-  prove every k in 0..segment_size { lanes[k] == item_leaves[k] }
 
   // An item's place in leaf order is how many items have a smaller key.
   var leaves = [u16(0); segment_size]
@@ -324,13 +302,7 @@ inline fn moved_to(places: [u16; segment_size], flags: u32) -> u32 {
 
   var moved = [u32(0); segment_size], sorted_flags = u32(0)
   for k in 0..segment_size { moved[k] = places[k] }
-  for k in 0..segment_size {
-    invariant every j in 0..segment_size {
-      moved[j] == if j < k { moved_flags(flags, j, places[j]) } else { u32(places[j]) }
-    }
-
-    moved[k] = ((flags >> k) & 0x1_0001) <<% Int(moved[k] & 15)
-  }
+  for k in 0..segment_size { moved[k] = ((flags >> k) & 0x1_0001) <<% Int(moved[k] & 15) }
 
   for k in 0..segment_size {
     invariant every j in 0..segment_size {

@@ -92,11 +92,7 @@ pub proof fn replays_team(balls: [Ball], start: Int, deliveries: [Delivery], bow
   claim team_figure(deliveries[..bowled], 7) == legal_balls(deliveries[..bowled])
   claim team_figure(deliveries[..bowled], 6) == wickets(deliveries[..bowled])
 
-  if bowled > 0 {
-    replays_team(balls, start, deliveries, bowled - 1)
-    prove deliveries[..bowled] == deliveries[..bowled - 1] + [deliveries[bowled - 1]]
-    unfold worth(deliveries[bowled - 1].outcome, :team)
-  }
+  if bowled > 0 { replays_team(balls, start, deliveries, bowled - 1) }
 }
 
 pub proof fn replays_player(
@@ -112,10 +108,7 @@ pub proof fn replays_player(
     played(balls, role, player, k, bowled) == player_figure(deliveries[..bowled], role, player, k)
   }
 
-  if bowled > 0 {
-    replays_player(balls, deliveries, role, player, bowled - 1)
-    prove deliveries[..bowled] == deliveries[..bowled - 1] + [deliveries[bowled - 1]]
-  }
+  if bowled > 0 { replays_player(balls, deliveries, role, player, bowled - 1) }
 }
 
 pub proof fn runs_add_up(deliveries: [Delivery]) {

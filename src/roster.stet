@@ -29,7 +29,6 @@ pub inline fn Roster.find(self, player: Player) -> Size? {
   for k in 0..few {
     invariant every j in 0..32 { has_bit32(matches, j) == (j < k and @first[j] == player) }
 
-    proof set_bit_if32(matches, k, @first[k] == player)
     matches |= if @first[k] == player { u32(1) << k } else { 0 }
   }
 

@@ -135,7 +135,6 @@ internal inline fn Rota.begun(self, innings: Size, bowled: Size) -> (Size, Size)
   for k in 0..window {
     invariant every j in 0..32 { has_bit32(waiting, j) == (j < k and starts[j] >= moment) }
 
-    proof set_bit_if32(waiting, k, starts[k] >= moment)
     waiting |= if starts[k] >= moment { u32(1) << k } else { 0 }
   }
 
@@ -163,9 +162,6 @@ internal inline fn Rota.latest(self, innings: Size, player: Player, bowled: Size
   }
 
   (first, begun) = @begun(innings, bowled)
-  prove every at, arrival in @seated[innings] {
-    @has_stint(first + at, arrival) and (first + at < begun) == (arrival.from < bowled)
-  }
 
   var end = begun
   loop {
@@ -176,15 +172,9 @@ internal inline fn Rota.latest(self, innings: Size, player: Player, bowled: Size
     if matches != 0 {
       proof bits.finds_highest(matches)
       index = start + matches.bit_width() - 1
-      prove every later in index + 1..end { @players[later] != player } by {
-        prove not has_bit32(matches, later - start)
-      }
+      prove every later in index + 1..end { @players[later] != player }
 
       return index
-    }
-
-    prove every later in start..end { @players[later] != player } by {
-      prove not has_bit32(matches, later - start)
     }
 
     if start == first { return none }
@@ -261,13 +251,9 @@ inline fn Rota.matches(self, start: Size, end: Size, player: Player) -> u32 {
   players = @players[start..start + window]
   var matches = u32(0)
   for k in 0..window {
-    invariant every j in 0..32 { has_bit32(matches, j) == (j < k and players[j] == player) }
-
-    proof set_bit_if32(matches, k, players[k] == player)
     matches |= if players[k] == player { u32(1) << k } else { 0 }
   }
 
-  proof bits.keeps_lowest(matches, end - start)
   matches & ((u32(1) << (end - start)) - 1)
 }
 
@@ -300,7 +286,6 @@ internal fn Rota.fall_of_wicket(self, innings: Size, nth: Int) -> Size? {
 
     var leaving = @stint(index)
     spec reached = min(leaving.to, staying.to)
-    prove every later in index + 1..end { reached <= @full[later].from }
     proof fall_later(self, first, index + 1, end, reached)
     proof fall_later(self, first, index + 1, end, reached - 1)
     if leaving.to > staying.to {
@@ -331,7 +316,6 @@ internal inline fn Rota.holder(self, innings: Size, place: Place, number: Size) 
     index -= 1
   }
 
-  prove @seated[innings][index - first].has_taken(place, number - 1)
   @players[index]
 }
 

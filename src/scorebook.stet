@@ -142,17 +142,9 @@ simd fn add_pages(
 
   var attack = Attack {}, over = Over {}
   for number, strikers in striker_places {
-    spec bowled = min(block_size * number, deliveries.size)
-
     invariant known.are_for(draft.outcomes)
       and draft.pending() == []
       and draft.limits == old draft.limits
-    invariant (old draft.balls).is_prefix_of(draft.balls)
-      and draft.balls.size == origin + block_size * number
-    invariant has_deliveries(draft.balls, origin, deliveries[..bowled])
-    invariant are_blanks(draft.balls, origin + deliveries.size, draft.balls.size)
-    invariant has_turns(draft.balls, origin, bowled, striker_places, bowlers.pending())
-    invariant attack.is_after(bowlers.pending(), bowled) and bowlers.ended == old bowlers.ended
 
     start = number * block_size
     spec earlier = bowlers.pending()
@@ -193,10 +185,6 @@ inline fn write_outcomes(
 
   var flags = [u8(0); block_size]
   for within, delivery in deliveries {
-    invariant known.are_for(draft.outcomes)
-      and draft.balls == old draft.balls
-      and draft.limits == old draft.limits
-    invariant draft.awaits(page.symbols, deliveries[..within])
     invariant every k in 0..block_size {
       ((flags[k] & legal_flag) != 0) == (k < within and deliveries[k].outcome.play is :fair(_))
     }

@@ -94,9 +94,6 @@ internal inline fn Tree.prefix(self, segment: Segment, position: Position) -> Pr
 
     shift = if fork == 0 { 0 } else { Int(plan.shifts[fork]) }
     size = lane_at(sizes, shift)
-    prove shift == 8 * layout.source(fork)
-    prove size == layout.count(fork, layout.source(fork), segment_size)
-    prove lane_at(counts, shift) == layout.count(fork, layout.source(fork), position)
     counts = split(counts, shift, fork, ones_below(bits, lane_at(counts, shift)))
     sizes = split(sizes, shift, fork, ones_below(bits, size))
     bits >>= size
@@ -296,10 +293,8 @@ inline fn count_spilled(
   counts[0] = u32(position)
   for lane in 1..spills.size {
     invariant are_counts(sizes, layout, lane - 1, segment_size)
-    invariant are_counts(counts, layout, lane - 1, position)
 
     Spill { bits, source, .. } = spills[lane]
-    prove layout.source(lane - 1) == source and layout.bits(lane - 1) == bits
     sizes[lane] = u32(ones_below(bits, sizes[source]))
     counts[lane] = u32(ones_below(bits, counts[source]))
     sizes[source] -= sizes[lane]

@@ -80,7 +80,7 @@ pub spec fn runs_in(row: [Int]) -> Int {
 }
 
 pub proof fn worth_is_right(outcome: Outcome, role: Role) {
-  claim row_of(Worth.of(outcome), role) == worth(outcome, role) by { cases role }
+  claim row_of(Worth.of(outcome), role) == worth(outcome, role)
   claim Worth.of(outcome).score.runs() == runs_in(worth(outcome, :team))
 }
 
@@ -143,9 +143,6 @@ pub spec fn packed_total(balls: [Ball], ledger: Ledger, moment: Int) -> Int {
 pub proof fn gain_is_packed(balls: [Ball], ledger: Ledger, from: Int, to: Int) {
   claim number_of(gained(balls, ledger, from, to))
     == packed_total(balls, ledger, to) - packed_total(balls, ledger, from)
-
-  unfold packed_total(balls, ledger, to)
-  unfold packed_total(balls, ledger, from)
 }
 
 pub proof fn ball_is_packed(balls: [Ball], ledger: Ledger, moment: Int) {
@@ -160,7 +157,6 @@ pub proof fn ball_is_packed(balls: [Ball], ledger: Ledger, moment: Int) {
       0
     }
 
-  gain_is_packed(balls, ledger, moment, moment + 1)
   prove every k in 0..8 {
     gained(balls, ledger, moment, moment + 1)[k]
       == if ball.is_for(ledger) { ball.adds(ledger.role, k) } else { 0 }
@@ -204,9 +200,7 @@ pub proof fn unpacks_within(
   claim unpack(counters, ledger.role) == gained(balls, ledger, from, to)
 
   never_falls(balls, ledger, start, from)
-  never_falls(balls, ledger, from, to)
   never_falls(balls, ledger, to, end)
-  gain_is_packed(balls, ledger, from, to)
   unpacks_exactly(counters, gained(balls, ledger, from, to), ledger.role)
 }
 
@@ -252,14 +246,10 @@ pub proof fn gain_is_bounded(balls: [Ball], ledger: Ledger, from: Int, to: Int) 
   claim every figure in gained(balls, ledger, from, to) { figure >= 0 }
   claim runs_in(gained(balls, ledger, from, to)) <= 511 * (to - from)
 
-  never_falls(balls, ledger, from, to)
   if from < to {
     gain_is_bounded(balls, ledger, from, to - 1)
     if balls.get(to - 1) is some(ball) {
-      prove runs_in(worth(ball.delivery.outcome, ledger.role)) + Int(ledger.role is :bowling)
-          <= 511 by {
-        cases ledger.role
-      }
+      prove runs_in(worth(ball.delivery.outcome, ledger.role)) + Int(ledger.role is :bowling) <= 511
     }
   }
 }

@@ -37,13 +37,10 @@ proof fn starts_anchor(before: AnchorMarks, after: AnchorMarks, bit: Bit, anchor
     prove after.first <<% (63 - earlier) == before.first <<% (63 - earlier) by bits
   }
 
-  prove after.first < 1 << (bit + 1) by bits
-  prove after.first.count_ones() == before.first.count_ones() + 1 by { cases bit }
-
   keeps_its_ones(after.first, bit)
 }
 
 proof fn keeps_its_ones(word: u64, bit: Bit) {
   require word < 1 << (bit + 1)
-  claim (word <<% (63 - bit)).count_ones() == word.count_ones() by { cases bit }
+  claim (word <<% (63 - bit)).count_ones() == word.count_ones()
 }

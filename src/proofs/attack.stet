@@ -49,20 +49,6 @@ proof fn bowls_on(
 
   if from < to {
     bowls_on(attack, arrivals, start, deliveries, first, places, from, to - 1)
-    prove every place in 0..2 {
-      latest(arrivals, place, start + to) == latest(arrivals, place, start + to - 1)
-    }
-
-    prove is_turn(arrivals, start + to - 1, attack.place, deliveries[to - 1].bowler)
-  }
-}
-
-proof fn keeps_turn(earlier: [Arrival], arrivals: [Arrival], bowled: Int, offset: Int) {
-  require goes_on(earlier, arrivals, bowled), offset < bowled
-  claim every place in 0..2 {
-    holder(arrivals, place, offset) == holder(earlier, place, offset)
-  } by {
-    rota.keeps_holder(earlier, arrivals, bowled, place, offset)
   }
 }
 
@@ -95,22 +81,12 @@ proof fn changes_bowler(
   claim has_bowlers(arrivals, start, deliveries[..within + 1], flipped)
   claim every later in within..block_size { has_bit32(flipped, later) == (after.place == 1) }
 
-  prove every bit in 0..block_size {
-    has_bit32(flipped, bit) == (has_bit32(places, bit) != (bit >= within))
-  }
-
-  prove goes_on(earlier, arrivals, start + within) and are_in_order(arrivals, start + within + 1)
   prove every place in 0..2 {
     latest(arrivals, place, start + within + 1) == latest(arrivals, place, start + within)
   }
 
-  prove latest(arrivals, before.place, start + within)
-    == latest(earlier, before.place, start + within)
-  prove holder(arrivals, after.place, start + within) == next by { cases next != before.resting }
   prove every done in 0..within {
     is_turn(arrivals, start + done, Int(has_bit32(places, done)), deliveries[done].bowler)
-  } by {
-    keeps_turn(earlier, arrivals, start + within, start + done)
   }
 }
 
@@ -158,11 +134,7 @@ proof fn turns_page(
   unfold has_turns(balls, origin, start, striker_places, earlier)
   prove every offset in 0..start {
     is_turn(bowlers, offset, after[origin + offset].bowler, after[origin + offset].delivery.bowler)
-  } by {
-    keeps_turn(earlier, bowlers, start, offset)
   }
-
-  unfold has_turns(after, origin, start + deliveries.size, striker_places, bowlers)
 }
 
 proof fn seats_everyone(
@@ -180,20 +152,4 @@ proof fn seats_everyone(
 
   own = balls[origin..origin + deliveries.size]
   claim are_seated(crease.arrivals, :batting, own) and are_seated(bowlers, :bowling, own)
-
-  unfold has_turns(balls, origin, deliveries.size, crease.striker_places, bowlers)
-  unfold has_batters(crease.arrivals, deliveries, crease.strikers)
-  prove every offset, ball in own {
-    ball.striker == crease.strikers[offset] and ball.delivery == deliveries[offset]
-  }
-
-  prove every offset, ball in own {
-    has_pair(crease.arrivals, offset, ball.striker, ball.delivery, own.size)
-  }
-
-  prove every offset, ball in own {
-    is_turn(crease.arrivals, offset, ball.striker, ball.delivery.striker)
-  } by {
-    unfold has_pair(crease.arrivals, offset, ball.striker, ball.delivery, own.size)
-  }
 }

@@ -15,7 +15,6 @@ proof fn lists_every_batter(innings: Innings, bowled: Size, lines: [BatterLine])
   } by {
     (arrivals, own) = (innings.archive.batters.seated[innings.number], innings.recorded()[offset])
     has_place_at_crease(innings, own.striker, offset)
-    has_place_at_crease(innings, own.non_striker, offset)
     rota.holder_is_listed(arrivals, bowled, own.striker, offset)
     rota.holder_is_listed(arrivals, bowled, own.non_striker, offset)
   }
@@ -32,7 +31,6 @@ proof fn lists_every_bowler(innings: Innings, bowled: Size, lines: [BowlerLine])
     any line in lines { line.player == innings.recorded()[offset].bowler }
   } by {
     arrivals = innings.archive.bowlers.seated[innings.number]
-    rota.takes_turn(arrivals, :bowling, innings.balls(), offset)
     rota.holder_is_listed(arrivals, bowled, innings.recorded()[offset].bowler, offset)
   }
 }
@@ -72,21 +70,9 @@ proof fn every_run_is_credited(lines: [BatterLine], deliveries: [Delivery], bowl
   decreases bowled
   claim credited(lines, lines.size, deliveries[..bowled]) == team_figure(deliveries[..bowled], 0)
 
-  if bowled == 0 {
-    prove every count in 0..=lines.size { credited(lines, count, []) == 0 }
-  } else {
+  if bowled == 0 {} else {
     last = deliveries[bowled - 1]
     every_run_is_credited(lines, deliveries, bowled - 1)
     credits_the_striker(lines, lines.size, deliveries[..bowled - 1], last)
-    prove deliveries[..bowled] == deliveries[..bowled - 1] + [last]
-    prove worth(last.outcome, :batting)[0] == worth(last.outcome, :team)[0]
   }
-}
-
-proof fn lines_have_their_credit(lines: [BatterLine], deliveries: [Delivery], count: Int) {
-  require 0 <= count <= lines.size, every line in lines { line.is_after(deliveries) }
-  decreases count
-  claim lines[..count].sum(line => line.figures.runs) == credited(lines, count, deliveries)
-
-  if count > 0 { lines_have_their_credit(lines, deliveries, count - 1) }
 }

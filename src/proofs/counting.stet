@@ -132,15 +132,7 @@ proof fn item_adds_to_its_lane(layout: Layout, lanes: Int, weights: [Int], flags
   if lanes > 0 {
     item_adds_to_its_lane(layout, lanes - 1, weights, flags, index)
     counts_one_lane(layout, layout.sources.size, lanes - 1, index)
-    prove layout.flagged(lanes - 1, flags, index + 1)
-      == layout.flagged(lanes - 1, flags, index) + Int(
-        layout.lane(layout.sources.size, index) == lanes - 1 and has_bit(flags, layout.place(index))
-      )
   }
-}
-
-proof fn lanes_start_empty(layout: Layout, lanes: Int, weights: [Int], flags: u16) {
-  claim layout.lanes_sum(lanes, weights, flags, 0) == 0
 }
 
 pub proof fn lanes_make_the_sum(layout: Layout, weights: [Int], flags: u16, position: Int) {
@@ -149,9 +141,7 @@ pub proof fn lanes_make_the_sum(layout: Layout, weights: [Int], flags: u16, posi
   claim layout.lanes_sum(layout.sources.size + 1, weights, flags, position)
     == layout.sum(weights, flags, position)
 
-  if position == 0 {
-    lanes_start_empty(layout, layout.sources.size + 1, weights, flags)
-  } else {
+  if position == 0 {} else {
     lanes_make_the_sum(layout, weights, flags, position - 1)
     item_adds_to_its_lane(layout, layout.sources.size + 1, weights, flags, position - 1)
   }
@@ -168,8 +158,6 @@ proof fn fills_byte(word: u64, own: Int, count: u64) {
   claim every lane in 0..8 {
     byte_at(word | (count <<% (8 * own)), lane)
       == if lane == own { Int(count) } else { byte_at(word, lane) }
-  } by {
-    cases own
   }
 }
 
@@ -204,7 +192,6 @@ proof fn all_are_flagged(layout: Layout, lane: Int, position: Int) {
 
   lane_fits(layout, lane, position)
   rank_of_all(layout.start(forks, lane))
-  rank_of_all(layout.start(forks, lane) + layout.count(forks, lane, position))
 }
 
 // The flags of the items in this lane and the later ones.
@@ -250,7 +237,7 @@ proof fn one_byte_rose(before: u64, after: u64, own: Int) {
 
   claim after > before and u64(after - before).trailing_zeros() == 8 * own
 
-  prove after == before + (1 << (8 * own)) by { cases own }
+  prove after == before + (1 << (8 * own))
 }
 
 // Multiplying adds up the bytes below each one.

@@ -56,19 +56,11 @@ proof fn keeps_pair(
   require is_admitted(earlier, arrivals, bowled, next, deliveries[bowled])
   claim has_pair(arrivals, offset, striker, deliveries[offset], bowled + 1)
 
-  unfold has_pair(earlier, offset, striker, deliveries[offset], bowled)
   rota.keeps_holder(earlier, arrivals, bowled, 0, offset)
   rota.keeps_holder(earlier, arrivals, bowled, 1, offset)
   if offset + 1 < bowled {
     rota.keeps_holder(earlier, arrivals, bowled, 0, offset + 1)
     rota.keeps_holder(earlier, arrivals, bowled, 1, offset + 1)
-  }
-
-  prove every place in 0..2 {
-    own = latest(arrivals, place, offset)
-    if latest(arrivals, place, offset + 1) != own {
-      own >= 0 and arrivals[own].wicket() == earlier[own].wicket()
-    }
   }
 
   unfold has_pair(arrivals, offset, striker, deliveries[offset], bowled + 1)
@@ -88,15 +80,11 @@ proof fn takes_delivery(
 
   claim has_batters(arrivals, deliveries, strikers + [next])
 
-  unfold has_batters(earlier, deliveries, strikers)
   prove every offset, place in strikers {
     has_pair(arrivals, offset, place, deliveries[offset], bowled + 1)
   } by {
     keeps_pair(earlier, arrivals, deliveries, offset, place, bowled, next)
   }
-
-  prove has_pair(arrivals, bowled, next, deliveries[bowled], bowled + 1)
-  unfold has_batters(arrivals, deliveries, strikers + [next])
 }
 
 proof fn holders_are_latest(crease: Crease, offset: Int) {

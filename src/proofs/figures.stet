@@ -66,8 +66,6 @@ pub proof fn takes_turn(arrivals: [Arrival], role: Role, balls: [Ball], offset: 
   claim are_in_order(arrivals, balls.size)
     and is_turn(arrivals, offset, ball.place(role), ball.player(role))
   claim role is not :batting or has_pair(arrivals, offset, ball.striker, ball.delivery, balls.size)
-
-  unfold are_seated(arrivals, role, balls)
 }
 
 proof fn during_stint(
@@ -92,12 +90,7 @@ proof fn during_stint(
       == total(balls, ledger, k, bowled) - total(balls, ledger, k, arrival.from)
   }
 
-  if bowled > arrival.from {
-    during_stint(arrivals, role, balls, at, to, bowled - 1)
-    takes_turn(arrivals, role, balls, bowled - 1)
-    prove holder(arrivals, arrival.place(), bowled - 1) == arrival.player
-    prove balls[bowled - 1].is_for(ledger) == (balls[bowled - 1].player(role) == arrival.player)
-  }
+  if bowled > arrival.from { during_stint(arrivals, role, balls, at, to, bowled - 1) }
 }
 
 // A player's next stint starts no sooner than their last one ends.
@@ -113,11 +106,8 @@ proof fn comes_back_later(
   require at < next < arrivals.size, arrivals[next].player == arrivals[at].player
   claim to <= arrivals[next].from
 
-  takes_turn(arrivals, role, balls, arrivals[at].from)
   offset = arrivals[next].from
   takes_turn(arrivals, role, balls, offset)
-  prove latest(arrivals, arrivals[next].place(), offset) == next
-  prove latest(arrivals, arrivals[at].place(), offset) != at
 }
 
 pub proof fn has_left(
@@ -139,11 +129,6 @@ pub proof fn has_left(
   claim not has_a_place(arrivals, arrival.player, offset)
 
   takes_turn(arrivals, role, balls, arrival.from)
-  prove latest(arrivals, arrival.place(), arrival.from) == at
-  prove every place in 0..2 { holder(arrivals, place, offset) != arrival.player } by {
-    own = latest(arrivals, place, offset)
-    if 0 <= own < at { prove latest(arrivals, place, arrival.from) == own }
-  }
 }
 
 proof fn after_stint(
@@ -170,7 +155,6 @@ proof fn after_stint(
   if bowled > to {
     after_stint(arrivals, role, balls, at, to, bowled - 1)
     has_left(arrivals, role, balls, at, to, bowled - 1)
-    takes_turn(arrivals, role, balls, bowled - 1)
   }
 }
 
@@ -190,25 +174,7 @@ pub proof fn before_arriving(
     not has_a_place(arrivals, player, offset) and balls[offset].player(role) != player
   }
 
-  if bowled > 0 {
-    before_arriving(arrivals, role, balls, player, bowled - 1)
-    takes_turn(arrivals, role, balls, bowled - 1)
-  }
-}
-
-proof fn before_place_is_taken(arrivals: [Arrival], ledger: Ledger, balls: [Ball], bowled: Int) {
-  require are_seated(arrivals, ledger.role, balls),
-    ledger.role is not :team,
-    0 <= bowled <= balls.size
-  require every arrival in arrivals { arrival.place() != ledger.place or arrival.from >= bowled }
-  decreases bowled
-  claim every k in 0..8 { total(balls, ledger, k, bowled) == 0 }
-
-  if bowled > 0 {
-    before_place_is_taken(arrivals, ledger, balls, bowled - 1)
-    takes_turn(arrivals, ledger.role, balls, bowled - 1)
-    prove holder(arrivals, ledger.place, bowled - 1) is none
-  }
+  if bowled > 0 { before_arriving(arrivals, role, balls, player, bowled - 1) }
 }
 
 // Whether each place's row is its ledger as the next arrival to take it will find it.
@@ -262,22 +228,6 @@ spec fn has_lines(
 proof fn ledgers_start_empty(arrivals: [Arrival], role: Role, balls: [Ball]) {
   require are_seated(arrivals, role, balls), role is not :team
   claim has_ledgers([zeros; 2], arrivals, 0, role, balls)
-
-  prove are_in_order(arrivals, balls.size)
-  prove every next in 0..arrivals.size {
-    if is_next_in_place(arrivals, 0, next) {
-      every k in 0..8 {
-        total(balls, Ledger { role, place: arrivals[next].place() }, k, arrivals[next].from) == 0
-      }
-    }
-  } by {
-    before_place_is_taken(
-      arrivals,
-      Ledger { role, place: arrivals[next].place() },
-      balls,
-      arrivals[next].from,
-    )
-  }
 }
 
 proof fn ledgers_move_on(
@@ -303,14 +253,6 @@ proof fn ledgers_move_on(
   claim has_ledgers(after, arrivals, at + 1, role, balls)
   claim every k in 0..8 {
     ledgers[place][k] == total(balls, Ledger { role, place }, k, arrivals[at].from)
-  }
-
-  unfold has_ledgers(ledgers, arrivals, at, role, balls)
-  prove is_next_in_place(arrivals, at, at)
-  prove every next in 0..arrivals.size {
-    if is_next_in_place(arrivals, at + 1, next) and arrivals[next].place() != place {
-      is_next_in_place(arrivals, at, next)
-    }
   }
 }
 
@@ -338,7 +280,6 @@ proof fn brings_figures(
   }
 
   unfold has_lines(figures, arrivals, at, role, balls)
-  prove is_next_of_player(arrivals, at, at) and are_in_order(arrivals, balls.size)
   if not lineup(arrivals, at).has(arrival.player) {
     before_arriving(arrivals, role, balls, arrival.player, arrival.from)
   }
@@ -364,10 +305,6 @@ proof fn lines_move_on(
   claim has_lines(after, arrivals, at + 1, role, balls)
 
   player = arrivals[at].player
-  unfold is_mark_of(mark, arrivals, at, role, balls)
-  unfold has_lines(figures, arrivals, at, role, balls)
-  brings_figures(figures, arrivals, at, line, role, balls)
-  prove are_in_order(arrivals, balls.size)
   prove every next in 0..arrivals.size {
     if is_next_of_player(arrivals, at + 1, next) and arrivals[next].player == player {
       every k in 0..8 {
@@ -377,16 +314,6 @@ proof fn lines_move_on(
   } by {
     comes_back_later(arrivals, role, balls, at, mark.stint.to, next)
     after_stint(arrivals, role, balls, at, mark.stint.to, arrivals[next].from)
-  }
-
-  prove every next in 0..arrivals.size {
-    if is_next_of_player(arrivals, at + 1, next) and arrivals[next].player != player {
-      is_next_of_player(arrivals, at, next)
-    }
-  }
-
-  prove every other, each in lineup(arrivals, at + 1) {
-    other == line or each != player and lineup(arrivals, at).get(other) == each
   }
 }
 
@@ -431,10 +358,8 @@ pub proof fn gives_figures<width>(
   }
 
   prove rota.has_stint(index, arrivals[at]) and is_mark_of(mark, arrivals, at, role, balls)
-  unfold is_mark_of(mark, arrivals, at, role, balls)
   if bowled <= mark.stint.to {
     during_stint(arrivals, role, balls, at, mark.stint.to, bowled)
-    totals.player_never_falls(balls, role, player, bowled, mark.stint.to)
   }
 
   if bowled >= mark.stint.to and stays_away(arrivals, at + 1, player, bowled) {
@@ -477,16 +402,6 @@ pub proof fn counts_begun<width>(rota: Rota<width>, innings: Int, bowled: Int, e
   }
 
   claim end - first == begun_count(rota.seated[innings], bowled)
-
-  prove every at, arrival in rota.seated[innings] {
-    rota.has_stint(first + at, arrival) and (first + at < end) == (arrival.from < bowled)
-  }
-
-  if first + begun_count(rota.seated[innings], bowled) < end {
-    prove rota.seated[innings][begun_count(rota.seated[innings], bowled)].from < bowled
-  }
-
-  if end < rota.firsts[innings + 1] { prove rota.seated[innings][end - first].from >= bowled }
 }
 
 proof fn keeps_its_line(arrivals: [Arrival], count: Int, later: Int) {
@@ -506,10 +421,6 @@ pub proof fn takes_its_line<width>(rota: Rota<width>, innings: Int, balls: [Ball
   (before, after) = (lineup(arrivals, at), lineup(arrivals, at + 1))
   claim after.get(line) == rota.players[index] and before.is_prefix_of(after)
   claim line <= before.size and after.size == max(before.size, line + 1)
-
-  prove rota.has_stint(index, arrivals[at])
-    and is_mark_of(rota.full[index], arrivals, at, role_of(width), balls)
-  unfold is_mark_of(rota.full[index], arrivals, at, role_of(width), balls)
 }
 
 pub proof fn has_latest_mark<width>(
@@ -526,9 +437,7 @@ pub proof fn has_latest_mark<width>(
   claim rota.is_latest(innings, index, player, bowled) and rota.full[index].stint.line == line
 
   (arrivals, at) = (rota.seated[innings], index - rota.firsts[innings])
-  prove any arrival in arrivals { arrival.player == player and arrival.from < bowled }
   prove rota.has_stint(index, arrivals[at]) and at < begun_count(arrivals, bowled)
-  takes_its_line(rota, innings, balls, index)
   keeps_its_line(arrivals, at + 1, begun_count(arrivals, bowled))
 }
 
@@ -537,8 +446,4 @@ pub proof fn holder_is_listed(arrivals: [Arrival], bowled: Int, player: Player, 
     offset < bowled,
     has_a_place(arrivals, player, offset)
   claim lineup(arrivals, begun_count(arrivals, bowled)).has(player)
-
-  prove every place in 0..2 {
-    latest(arrivals, place, offset) < begun_count(arrivals, bowled)
-  }
 }

@@ -71,9 +71,7 @@ proof fn turn_is_flagged(details: Details, half: Half, ledger: Ledger, place: In
 
   bit = if ledger.role is :bowling { 16 + place } else { place }
   claim has_bit(details.turns_of(half, ledger), place)
-      == (ledger.role is :team or has_bit32(details.turns[half], bit) == (ledger.place == 1)) by {
-    cases ledger.role, ledger.place
-  }
+    == (ledger.role is :team or has_bit32(details.turns[half], bit) == (ledger.place == 1))
 }
 
 // What going one delivery further from the middle, to `within`, takes in.
@@ -94,7 +92,6 @@ proof fn takes_in_ball(blocks: Blocks, index: Size, half: Half, within: Size, le
   turn_is_flagged(details, half, ledger, layout.place(at))
   own = details.maidens_of(ledger.place)
   covers_one_more(own, within)
-  prove has_mark(details.marks, details.maidens, min(within, inward(within)), ball)
   prove every bit in 0..block_size {
     has_bit32(own, bit)
       == (has_bit32(details.maidens, bit) and has_bit32(details.marks, bit) == (ledger.place == 1))
@@ -119,7 +116,6 @@ proof fn half_is_packed(blocks: Blocks, index: Size, half: Half, within: Size, l
     half_is_packed(blocks, index, half, inward(within), ledger)
     takes_in_ball(blocks, index, half, within, ledger)
     totals.ball_is_packed(blocks.balls, ledger, block_size * index + min(within, inward(within)))
-    prove are_weights(blocks.weights[Int(ledger.role)], blocks.outcomes, ledger.role)
     symbol = layout.item(distance(within) - 1)
     prove symbol < blocks.weights[Int(ledger.role)].size
       and wraps_to(

@@ -44,9 +44,6 @@ pub proof fn begin_in_order<width>(rota: Rota<width>, innings: Int) {
   first = rota.firsts[innings]
   claim every later in first..rota.firsts[innings + 1] {
     every index in first..later { rota.full[index].from <= rota.full[later].from }
-  } by {
-    prove rota.has_stint(index, rota.seated[innings][index - first])
-    prove rota.has_stint(later, rota.seated[innings][later - first])
   }
 }
 
@@ -72,8 +69,6 @@ proof fn unpacks_with_lead(
 
   if is_within_stint(mark, row, role.width) {
     figures = range_list(0, 8).map(k => mark.lead[k] + row[k])
-    prove number_of(figures) == number_of(mark.lead) + number_of(row)
-    prove agrees(packed +% lead, number_of(figures), role) by { cases role }
     counters.unpacks_exactly(packed +% lead, figures, role)
   }
 }

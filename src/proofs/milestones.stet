@@ -14,13 +14,7 @@ proof fn never_recedes(milestone: Milestone, deliveries: [Delivery], from: Int, 
   decreases to
   claim milestone.surplus(deliveries[..from]) <= milestone.surplus(deliveries[..to])
 
-  if from < to {
-    never_recedes(milestone, deliveries, from, to - 1)
-    prove deliveries[..to] == deliveries[..to - 1] + [deliveries[to - 1]]
-    prove milestone.surplus(deliveries[..to - 1]) <= milestone.surplus(deliveries[..to]) by {
-      cases milestone
-    }
-  }
+  if from < to { never_recedes(milestone, deliveries, from, to - 1) }
 }
 
 proof fn crosses_once(found: Size?, milestone: Milestone, deliveries: [Delivery]) {
@@ -65,7 +59,6 @@ proof fn team_is_measured(innings: Innings, measure: Measure) {
     stored.measured(team, measure, innings.start + bowled)
       == team_amount(innings.recorded()[..bowled], measure)
   } by {
-    prove stored.origin(innings.start + bowled) == innings.start
     replay.replays_team(stored.balls, innings.start, innings.recorded(), bowled)
     replay.runs_add_up(innings.recorded()[..bowled])
   }
@@ -92,21 +85,12 @@ proof fn stand_is_counted(
 
   if bowled > 0 {
     stand_is_counted(deliveries, for_wicket, from, to, bowled - 1)
-    prove deliveries[..bowled] == deliveries[..bowled - 1] + [deliveries[bowled - 1]]
   }
 }
 
 proof fn never_began(deliveries: [Delivery], for_wicket: Target) {
   require replay.wickets(deliveries) < for_wicket - 1
   claim replay.stand_runs(deliveries, for_wicket) == 0
-
-  prove every offset in 0..deliveries.size {
-    replay.wickets(deliveries[..offset]) < for_wicket - 1
-  } by {
-    never_recedes(:team_wickets(1), deliveries, offset, deliveries.size)
-  }
-
-  stand_is_counted(deliveries, for_wicket, 0, 0, deliveries.size)
 }
 
 proof fn stands_between(deliveries: [Delivery], for_wicket: Target, from: Size, end: Size?) {
@@ -131,21 +115,6 @@ proof fn stands_between(deliveries: [Delivery], for_wicket: Target, from: Size, 
   if for_wicket > 1 {
     crosses_once(from, :team_wickets(for_wicket - 1), deliveries)
   }
-
-  prove from <= to
-  prove every offset in from..deliveries.size {
-    replay.wickets(deliveries[..offset]) >= for_wicket - 1
-  } by {
-    never_recedes(:team_wickets(1), deliveries, from, offset)
-  }
-
-  prove every offset in to..deliveries.size {
-    replay.wickets(deliveries[..offset]) >= for_wicket
-  } by {
-    never_recedes(:team_wickets(1), deliveries, to, offset)
-  }
-
-  prove is_stand(deliveries, for_wicket, from, to)
 }
 
 // A player who was short of a target at the end of each stint is short of it as their next begins.
@@ -168,15 +137,11 @@ proof fn is_short_before<width>(
   claim player_figure(innings.recorded()[..bowled], role_of(width), player, k) < target
 
   arrivals = players.seated[innings.number]
-  prove rota.are_in_order(arrivals, innings.deliveries)
-  if next < end { prove players.has_stint(next, arrivals[next - first]) }
   replay.replays_player(innings.balls(), innings.recorded(), role_of(width), player, bowled)
   if stays_away(arrivals, 0, player, bowled) {
     rota.before_arriving(arrivals, role_of(width), innings.balls(), player, bowled)
   } else {
     mark = players.last_mark(innings.number, player, bowled)
-    prove players.has_stint(mark, arrivals[mark - first])
-    prove players.is_latest(innings.number, mark, player, bowled) and mark < next
     rota.gives_figures(players, innings.number, innings.balls(), mark, bowled)
   }
 }
@@ -195,7 +160,6 @@ proof fn stint_is_measured<width>(innings: Innings, players: Rota<width>, index:
     stored.measured(ledger, :figure(k), innings.start + bowled) + mark.lead[k]
       == player_figure(innings.recorded()[..bowled], role_of(width), player, k)
   } by {
-    prove stored.origin(innings.start + bowled) == innings.start
     rota.gives_figures(players, innings.number, innings.balls(), index, bowled)
     totals.total_in_part(
       stored.balls,
@@ -221,10 +185,6 @@ proof fn is_a_stay(innings: Innings, index: Int) {
   claim batters.has_stint(index, arrivals[index - first])
     and rota.are_in_order(arrivals, innings.deliveries)
   claim rota.is_end(arrivals, index - first, batters.full[index].stint.to, innings.deliveries)
-
-  prove rota.are_in_order(arrivals, innings.deliveries)
-    and batters.has_stint(index, arrivals[index - first])
-  rota.gives_figures(batters, innings.number, innings.balls(), index, innings.deliveries)
 }
 
 proof fn bat_two_at_a_time(innings: Innings) {
@@ -242,7 +202,6 @@ proof fn bat_two_at_a_time(innings: Innings) {
   } by {
     is_a_stay(innings, index)
     is_a_stay(innings, second)
-    is_a_stay(innings, later)
     prove rota.latest(arrivals, arrivals[later - first].place(), batters.full[later].from)
       >= later - first
   }
@@ -272,7 +231,6 @@ proof fn falls_on_its_delivery(innings: Innings, end: Int, offset: Size) {
     falls_on_its_delivery(innings, end - 1, offset)
     is_a_stay(innings, end - 1)
     mark = batters.full[end - 1]
-    prove (mark.stint.wicket() is none) == (mark.stint.ending == 0)
     if mark.from <= offset < mark.stint.to { during_stay(innings, end - 1, offset) }
   }
 }
@@ -289,20 +247,9 @@ proof fn marks_count_wickets(innings: Innings, bowled: Size) {
   if bowled == 0 {
     rota.fall_later(batters, first, first, end, 0)
   } else {
-    delivery = innings.recorded()[bowled - 1]
     marks_count_wickets(innings, bowled - 1)
     falls_on_its_delivery(innings, end, bowled - 1)
     has_place_at_crease(innings, 0, bowled - 1)
-    unfold has_pair(
-      batters.seated[innings.number],
-      bowled - 1,
-      innings.balls()[bowled - 1].striker,
-      delivery,
-      innings.deliveries,
-    )
-    prove Int(innings.falls(0, bowled - 1, end)) + Int(innings.falls(1, bowled - 1, end))
-      == Int(delivery.outcome.wicket is not none)
-    prove innings.recorded()[..bowled] == innings.recorded()[..bowled - 1] + [delivery]
   }
 }
 
@@ -334,14 +281,7 @@ proof fn marks_give_the_fall(innings: Innings, nth: Target, found: Size?) {
   claim crosses(found, :team_wickets(nth), innings.recorded())
 
   marks_count_wickets(innings, innings.deliveries)
-  marks_count_wickets(innings, 0)
   if found is some(moment) {
-    if moment > innings.deliveries {
-      all_have_fallen(innings, end, moment)
-      all_have_fallen(innings, end, moment - 1)
-    } else if moment > 0 {
-      marks_count_wickets(innings, moment)
-      marks_count_wickets(innings, moment - 1)
-    }
+    if moment > innings.deliveries { all_have_fallen(innings, end, moment) } else if moment > 0 {}
   }
 }

@@ -25,8 +25,6 @@ proof fn scores_join(deliveries: [Delivery], from: Int, between: Int, to: Int) {
   claim replay.wickets(deliveries[from..to - 1])
     == replay.wickets(first) + replay.wickets(deliveries[between..to - 1])
   claim 0 <= replay.wickets(first) <= replay.wickets(deliveries[from..between - 1]) + 1
-
-  prove both == first + second
 }
 
 spec fn Innings.has_team(self, packed: PairCounters, bowled: Int) -> Bool {
@@ -86,19 +84,8 @@ proof fn opens_with_two(innings: Innings, bowled: Size, end: Int) {
   if bowled > 0 {
     arrivals = batters.seated[innings.number]
     has_place_at_crease(innings, 0, 0)
-    unfold has_pair(
-      arrivals,
-      0,
-      innings.balls()[0].striker,
-      innings.recorded()[0],
-      innings.deliveries,
-    )
     prove max(rota.latest(arrivals, 0, 0), rota.latest(arrivals, 1, 0)) >= 1
-    is_a_stay(innings, first + 1)
-    prove batters.full[first + 1].from == 0
-  } else if first < end {
-    prove batters.full[first].from < bowled
-  }
+  } else if first < end {}
 }
 
 // Between one arrival and the next, a wicket can only fall on the last delivery.
@@ -112,8 +99,6 @@ proof fn pair_stays_in(innings: Innings, newer: Int, from: Size, to: Size) {
   claim if from < to { replay.wickets(innings.recorded()[from..to - 1]) == 0 }
 
   arrivals = batters.seated[innings.number]
-  is_a_stay(innings, newer)
-  if newer + 1 < end { is_a_stay(innings, newer + 1) }
   prove every offset in from..to - 1 { innings.recorded()[offset].outcome.wicket is none } by {
     prove every arrival in arrivals { arrival.from != offset + 1 }
     prove every place in 0..2 {
@@ -121,14 +106,5 @@ proof fn pair_stays_in(innings: Innings, newer: Int, from: Size, to: Size) {
     }
 
     has_place_at_crease(innings, 0, offset)
-    unfold has_pair(
-      arrivals,
-      offset,
-      innings.balls()[offset].striker,
-      innings.recorded()[offset],
-      innings.deliveries,
-    )
-    prove wicket_of(innings.recorded()[offset], innings.recorded()[offset].striker) is none
-    prove wicket_of(innings.recorded()[offset], innings.recorded()[offset].non_striker) is none
   }
 }

@@ -98,26 +98,3 @@ spec fn are_below(
     }
   }
 }
-
-proof fn undoes_fork(
-  before: [u16; segment_size],
-  after: [u16; segment_size],
-  sources: [Lane; segment_size],
-  fork: Int,
-  leaves: LeafCount,
-) {
-  require 0 <= fork < leaves - 1,
-    sources[fork] <= fork,
-    are_below(before, sources, fork + 1, leaves)
-
-  source = sources[fork]
-
-  require after == before.with_item_at(source, before[source] | before[fork + 1])
-
-  claim are_below(after, sources, fork, leaves)
-
-  prove every leaf in 0..leaves {
-    has_bit(after[source], leaf)
-      == (has_bit(before[source], leaf) or has_bit(before[fork + 1], leaf))
-  }
-}

@@ -7,9 +7,6 @@ proof fn has_place_at_crease(innings: Innings, player: Player, offset: Int) {
   (arrivals, ball) = (innings.archive.batters.seated[innings.number], innings.balls()[offset])
   claim has_a_place(arrivals, player, offset) == is_at_crease(innings.recorded()[offset], player)
   claim has_pair(arrivals, offset, ball.striker, innings.recorded()[offset], innings.deliveries)
-
-  rota.takes_turn(arrivals, :batting, innings.balls(), offset)
-  unfold has_pair(arrivals, offset, ball.striker, ball.delivery, innings.deliveries)
 }
 
 proof fn has_not_batted(innings: Innings, player: Player, bowled: Int) {
@@ -20,8 +17,6 @@ proof fn has_not_batted(innings: Innings, player: Player, bowled: Int) {
   claim every offset in 0..bowled { not is_at_crease(innings.recorded()[offset], player) } by {
     has_place_at_crease(innings, player, offset)
   }
-
-  rota.before_arriving(arrivals, :batting, innings.balls(), player, bowled)
 }
 
 // A batter is at the crease throughout a stay, and its wicket falls on its last delivery.
@@ -39,13 +34,6 @@ proof fn during_stay(innings: Innings, mark: Int, offset: Int) {
   rota.gives_figures(batters, innings.number, innings.balls(), mark, offset)
   has_place_at_crease(innings, player, offset)
   prove rota.latest(arrivals, stay.place, offset) == mark - batters.firsts[innings.number]
-  unfold has_pair(
-    arrivals,
-    offset,
-    innings.balls()[offset].striker,
-    innings.recorded()[offset],
-    innings.deliveries,
-  )
 }
 
 proof fn gives_batter_line(innings: Innings, mark: Int, player: Player, row: Row, bowled: Size) {
@@ -59,7 +47,6 @@ proof fn gives_batter_line(innings: Innings, mark: Int, player: Player, row: Row
 
   arrivals = batters.seated[innings.number]
   last = min(stay.to, bowled) - 1
-  rota.gives_figures(batters, innings.number, innings.balls(), mark, bowled)
   replay.replays_player(innings.balls(), innings.recorded(), :batting, player, bowled)
   during_stay(innings, mark, last)
   prove every offset in last + 1..bowled {
@@ -75,7 +62,4 @@ proof fn gives_batter_line(innings: Innings, mark: Int, player: Player, row: Row
     )
     has_place_at_crease(innings, player, offset)
   }
-
-  prove innings.recorded()[..bowled].find_last_where(delivery => is_at_crease(delivery, player))
-    == last
 }

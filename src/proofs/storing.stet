@@ -74,9 +74,6 @@ proof fn stays_stored(
 ) {
   require tree.extends(earlier), is_stored(block, details, index, earlier, outcomes, balls)
   claim is_stored(block, details, index, tree, outcomes, balls)
-
-  segments.layout_is_kept(earlier, tree, block.halves[0])
-  segments.layout_is_kept(earlier, tree, block.halves[1])
 }
 
 proof fn reads_item(blocks: Blocks, index: Int, half: Half, at: Int) {
@@ -89,8 +86,6 @@ proof fn reads_item(blocks: Blocks, index: Int, half: Half, at: Int) {
   claim has_mark(details.marks, details.maidens, moment_of(0, half, at), ball)
   claim 0 <= layout.place(at) < segment_size
 
-  prove has_half(layout, details.turns[half], index, half, blocks.outcomes, blocks.balls)
-  prove has_marks(details.marks, details.maidens, index, blocks.balls)
   segments.place_fits(layout, at)
 }
 
@@ -104,8 +99,6 @@ proof fn finds_large(symbols: [Symbol], moment: Int) {
   require 0 <= moment < symbols.size, symbols[moment] >= escape
   claim symbols.filter(symbol => symbol >= escape).get(escapes_before(symbols, moment))
     == symbols[moment]
-
-  prove symbols == symbols[..moment] + [symbols[moment]] + symbols[moment + 1..]
 }
 
 proof fn finds_symbol(draft: Draft, index: Int, within: Int) {
@@ -118,7 +111,6 @@ proof fn finds_symbol(draft: Draft, index: Int, within: Int) {
   claim escapes_before(draft.symbols, moment + 1) == escapes + Int(symbol >= escape)
   claim if symbol >= escape { draft.large_symbols.get(escapes) == symbol }
 
-  prove draft.pages[index].has(within, symbol, draft.balls[moment])
   if symbol >= escape { finds_large(draft.symbols, moment) }
 }
 
@@ -172,13 +164,6 @@ proof fn is_planted(
     page.has(within, draft.symbols[start + within], draft.balls[start + within])
   }
 
-  prove every within in 0..block_size {
-    has_bit32(details.marks, within)
-      == (not has_bit32(page.legal, within)
-        or has_bit32(page.maidens, within) and has_bit32(page.bowler_places, within))
-  }
-
-  prove has_marks(details.marks, details.maidens, index, draft.balls)
   prove every half in 0..2 {
     every at in 0..segment_size {
       has_ball(

@@ -101,16 +101,10 @@ proof fn unpacks_in_block(
     }
   }
 
-  unfold can_unpack(anchor, balls, origin, index)
   totals.never_falls(balls, ledger, origin, moment)
   if anchor is some(own) {
     if not own.is_heavy {
       since = packed -% counters_of(own.packed, ledger)
-      prove wraps_to(
-        packed_total(balls, ledger, own.moment) - packed_total(balls, ledger, origin),
-        counters_of(own.packed, ledger),
-      )
-      prove stands_for(since, balls, ledger, own.moment, moment) by { cases ledger.role }
       totals.unpacks_within(
         since,
         balls,
@@ -150,13 +144,11 @@ proof fn stays_small(
   prove every ledger: Ledger { is_small(gained(balls, ledger, from, to), ledger.role) } by {
     (a, b) = (counters_of(first, ledger), counters_of(second, ledger))
     (earlier, later) = (gained(balls, ledger, from, between), gained(balls, ledger, between, to))
-    prove is_small(earlier, ledger.role) and is_small(later, ledger.role)
     totals.gain_is_packed(balls, ledger, from, between)
-    totals.gain_is_packed(balls, ledger, between, to)
     counters.unpacks_exactly(a, earlier, :team)
     counters.unpacks_exactly(b, later, :team)
     prove counters.sum_fits(a, b)
-    prove every k in 0..8 { unpack(a, :team)[k] + unpack(b, :team)[k] <= 255 } by { cases k }
+    prove every k in 0..8 { unpack(a, :team)[k] + unpack(b, :team)[k] <= 255 }
   }
 }
 
@@ -169,10 +161,7 @@ spec fn are_ceilings(weights: [u64], outcomes: [Outcome]) -> Bool {
 
 proof fn ceiling_is_most(ball: Ball, role: Role) {
   claim 1 <= ceiling(ball.delivery.outcome) <= 511
-  claim every k in 0..8 { ball.adds(role, k) <= ceiling(ball.delivery.outcome) } by { cases role }
-
-  unfold worth(ball.delivery.outcome, role)
-  unfold worth(ball.delivery.outcome, :team)
+  claim every k in 0..8 { ball.adds(role, k) <= ceiling(ball.delivery.outcome) }
 }
 
 proof fn half_is_bounded(
@@ -249,16 +238,10 @@ proof fn share_an_anchor(
         if last is some(anchor) { Int(anchor.moment) } else { origin },
         block_size * (to / block_size + 1),
       )
-      prove start <= from and are_small(balls, start, end)
-      prove is_small(gained(balls, ledger, start, end), ledger.role)
       totals.never_falls(balls, ledger, start, from)
-      totals.never_falls(balls, ledger, from, to)
       totals.never_falls(balls, ledger, to, end)
     }
   }
-
-  unfold can_unpack(first, balls, origin, from / block_size)
-  unfold can_unpack(last, balls, origin, to / block_size)
 }
 
 pub proof fn row_is_bounded(blocks: Blocks, ledger: Ledger, moment: Int) {
@@ -268,6 +251,5 @@ pub proof fn row_is_bounded(blocks: Blocks, ledger: Ledger, moment: Int) {
   claim runs_in(row) <= 1 << 62 and every figure in row { 0 <= figure <= 1 << 62 }
 
   index = moment / block_size
-  unfold can_unpack(blocks.anchors.anchor(index), blocks.balls, blocks.origins[index], index)
   totals.gain_is_bounded(blocks.balls, ledger, blocks.origins[index], moment)
 }

@@ -73,7 +73,7 @@ spec fn Written.follows(self, recipe: Recipe, symbols: [Symbol; segment_size], f
 
 proof fn picks_a_bit(mask: u16, bit: u16, leaf: Lane) {
   require bit == 1 << leaf
-  claim min(mask & bit, 1) == Int(has_bit(mask, leaf)) by { cases leaf }
+  claim min(mask & bit, 1) == Int(has_bit(mask, leaf))
 }
 
 spec fn moved_flags(flags: u32, index: Int, place: Int) -> u32 {
@@ -86,21 +86,8 @@ proof fn sets_one_place(sorted: u32, flags: u32, index: Int, place: Int) {
   require 0 <= index < segment_size, 0 <= place < segment_size, has_flags(sorted, place, 0, index)
 
   after = sorted | moved_flags(flags, index, place)
-  claim has_flags(after, place, flags, index) by { cases index }
-  claim every other in 0..segment_size {
-    other == place or has_flags(after, other, sorted, other)
-  } by {
-    cases place
-  }
-}
-
-proof fn next_key(leaves: Leaves, key: Int, from: Int) {
-  require 0 <= key, 0 <= from <= segment_size
-  decreases segment_size - from
-  claim smaller(leaves, key + 1, from)
-    == smaller(leaves, key, from) + Int(key % 16 >= from and leaves[key % 16] == key / 16)
-
-  if from < segment_size { next_key(leaves, key, from + 1) }
+  claim has_flags(after, place, flags, index)
+  claim every other in 0..segment_size { other == place or has_flags(after, other, sorted, other) }
 }
 
 proof fn larger_key(leaves: Leaves, index: Int, key: Int) {
@@ -108,14 +95,11 @@ proof fn larger_key(leaves: Leaves, index: Int, key: Int) {
   decreases key
   claim smaller(leaves, key_of(leaves, index), 0) < smaller(leaves, key, 0)
 
-  next_key(leaves, key - 1, 0)
   if key_of(leaves, index) < key - 1 { larger_key(leaves, index, key - 1) }
 }
 
 proof fn places_differ(leaves: Leaves) {
-  claim every k in 0..segment_size { smaller(leaves, key_of(leaves, k), 0) < segment_size } by {
-    larger_key(leaves, k, 256)
-  }
+  claim every k in 0..segment_size { smaller(leaves, key_of(leaves, k), 0) < segment_size }
 
   claim every k in 0..segment_size {
     every j in 0..k {
@@ -143,12 +127,9 @@ proof fn keys_give_places(layout: Layout, leaves: Leaves, lane: Int, position: I
 
   if position > 0 {
     keys_give_places(layout, leaves, lane, position - 1)
-    next_key(leaves, 16 * lane + position - 1, 0)
     counts_one_lane(layout, forks, lane, position - 1)
   } else if lane > 0 {
     keys_give_places(layout, leaves, lane - 1, segment_size)
-  } else {
-    prove every from in 0..=segment_size { smaller(leaves, 0, segment_size - from) == 0 }
   }
 }
 
@@ -185,9 +166,7 @@ proof fn fork_has_bit(members: u16, ones: u16, leaves: Leaves, from: Int, index:
 proof fn shifts_up(bits: u16, is_one: Bool, at: Int) {
   require 0 <= at < segment_size
   claim has_bit(bits +% bits +% u16(is_one), at)
-      == if at == 0 { is_one } else { has_bit(bits, at - 1) } by {
-    cases at
-  }
+    == if at == 0 { is_one } else { has_bit(bits, at - 1) }
 }
 
 // The bits of this fork and the later ones, end to end.
@@ -214,8 +193,8 @@ proof fn comes_apart(later: u64, bits: u16, size: Int) {
   require 0 <= size <= segment_size, bits < 1 << size, later << size <= u64.max_value()
 
   word = (later <<% size) | bits
-  claim word >> size == later by { cases size }
-  claim every at in 0..size { has_bit(word, at) == has_bit(bits, at) } by { cases size }
+  claim word >> size == later
+  claim every at in 0..size { has_bit(word, at) == has_bit(bits, at) }
 }
 
 spec fn is_spill_of(spill: Spill, recipe: Recipe, written: Written, fork: Int) -> Bool {
@@ -288,8 +267,6 @@ spec fn Recipe.suits(self, leaves: Leaves) -> Bool {
 proof fn ones_are_members(recipe: Recipe, leaves: Leaves, fork: Int) {
   require recipe.suits(leaves), 0 <= fork < segment_size
   claim has_ones_within(recipe.members[fork], recipe.ones[fork], leaves)
-
-  unfold recipe.has_members()
 }
 
 // A fork that has the right bits sends each item to the right side.
@@ -306,7 +283,7 @@ proof fn fork_sends_items(layout: Layout, recipe: Recipe, leaves: Leaves, fork: 
   claim layout.has_lanes(fork + 1, recipe, leaves)
   claim layout.count(fork, layout.source(fork), segment_size) == passing(members, leaves, 0)
 
-  prove recipe.has_members_of(fork) and recipe.is_tree() by { unfold recipe.has_members() }
+  prove recipe.has_members_of(fork) and recipe.is_tree()
   ones_are_members(recipe, leaves, fork)
   counts_members(layout, fork, layout.source(fork), members, leaves, segment_size)
   prove every index in 0..segment_size {
@@ -331,7 +308,7 @@ proof fn spare_forks_are_empty(
 
   if fork < planned_leaves - 1 {
     spare_forks_are_empty(recipe, symbols, flags, written, fork + 1)
-    prove recipe.has_members_of(fork) by { unfold recipe.has_members() }
+    prove recipe.has_members_of(fork)
     prove every count in 0..=segment_size {
       fork_bits(0, 0, recipe.leaves_of(symbols), segment_size - count) == 0
     }
@@ -357,7 +334,6 @@ proof fn forks_send_items(
   claim if is_packed { layout.bits(forks) == written.joined(forks) }
 
   if forks == 0 {
-    prove recipe.is_tree() by { unfold recipe.has_members() }
     prove every leaf in leaves { lane_of(recipe.sources, 0, leaf) == 0 } by {
       lane_is_there(recipe, 0, leaf)
     }
@@ -369,7 +345,6 @@ proof fn forks_send_items(
   forks_send_items(layout, recipe, symbols, flags, written, fork)
   if fork >= recipe.leaves - 1 {
     spare_forks_are_empty(recipe, symbols, flags, written, fork)
-    spare_forks_are_empty(recipe, symbols, flags, written, forks)
     return
   }
 
@@ -395,7 +370,6 @@ proof fn reads_back(
 
   leaves = recipe.leaves_of(symbols)
   forks_send_items(layout, recipe, symbols, flags, written, layout.sources.size)
-  prove every index in 0..segment_size { layout.lane(layout.sources.size, index) == leaves[index] }
   prove every index in 0..segment_size {
     layout.place(index) == smaller(leaves, key_of(leaves, index), 0)
   } by {
