@@ -95,8 +95,8 @@ the rules in NOTES.md.
   it's proved that a bowler gets none off a no-ball, a dead ball or a ball that was scored off.
 - **The Huffman shape** never gives a symbol a longer code than one with a smaller count (7).
 
-It's also proved that no question panics, whatever it's asked, apart from `partnerships_after`, and
-that `add_innings` and `archive()` end.
+It's also proved that `add_innings` and `archive()` end, and that no question to an innings panics,
+apart from `partnerships_after`. Making a milestone with a target below 1 does.
 
 **Only tested:**
 - The batters' shares of a partnership, maidens, the order of a card's lines, and that a player who
