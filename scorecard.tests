@@ -212,3 +212,14 @@ test "one run or one ball by another bowler spoils a maiden, wherever the over f
     }
   }
 }
+
+test "a dead ball doesn't make a bowler of the player that it names" {
+  penalty = Delivery { ..ball(ann, bo, lee), outcome: Outcome { play: :dead_ball, penalty: 5 } }
+  stored = archive_of([penalty, ball(ann, bo, kit), ball(ann, bo, lee, :wide(0))])
+  played = try stored.innings(0)
+  expect played.card_after(1)?.bowlers.size == 0
+  expect (try played.card_after(2)).bowlers.map(line => line.player) == [kit]
+  expect played.bowler_after(lee, 2) is none
+  expect played.bowler_after(lee, 3)?.figures == Bowling { runs: 1, wides: 1 }
+  expect played.delivery(1) == penalty
+}
