@@ -7,15 +7,10 @@ pub data BowlerLine { player: Player, figures: Bowling = Bowling {}, maidens: In
 // of those, or if the innings had fewer.
 pub simd fn Innings.bowler_after(self, player: Player, bowled: Int) -> BowlerLine? {
   claim never panics
-  claim if 0 <= bowled <= @deliveries
-      and any delivery in @recorded()[..bowled] { delivery.bowler == player } {
-    result is not none
-  }
-
+  claim (result is not none)
+    == (0 <= bowled <= @deliveries and has_bowled(@recorded()[..bowled], player))
   claim if result is some(line) {
-    0 <= bowled <= @deliveries
-      and line.player == player
-      and is_bowling_of(line.figures, @recorded()[..bowled], player)
+    line.player == player and is_bowling_of(line.figures, @recorded()[..bowled], player)
   }
 
   if not 0 <= bowled <= @deliveries { return none }

@@ -18,12 +18,12 @@ pub spec fn are_batters_of(lines: [BatterLine], deliveries: [Delivery]) -> Bool 
     }
 }
 
-// The same for the bowlers, apart from their maidens.
+// The same for the bowlers, apart from their maidens. Nobody else has a line.
 pub spec fn are_bowlers_of(lines: [BowlerLine], deliveries: [Delivery]) -> Bool {
   lines.all_distinct(line => line.player)
     and (every line in lines { is_bowling_of(line.figures, deliveries, line.player) })
-    and every delivery in deliveries {
-      any line in lines { line.player == delivery.bowler }
+    and every player: Player {
+      (any line in lines { line.player == player }) == has_bowled(deliveries, player)
     }
 }
 

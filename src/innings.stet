@@ -20,8 +20,8 @@ import ./counters {
 }
 import ./outcome { Delivery, Player, Wicket }
 import ./replay {
-  is_at_crease, is_batting_of, is_bowling_of, is_score_of, legal_balls, player_figure, team_figure,
-  wicket_of,
+  has_bowled, is_at_crease, is_batting_of, is_bowling_of, is_score_of, legal_balls, player_figure,
+  team_figure, wicket_of,
 }
 import ./rota { Rota, Stint, has_a_place, has_pair, is_turn, role_of, stays_away }
 import ./tally { Batting, Bowling, Overs, Score, balls_per_over }

@@ -66,6 +66,13 @@ pub spec fn is_at_crease(delivery: Delivery, player: Player) -> Bool {
   delivery.striker == player or delivery.non_striker == player
 }
 
+// Whether a player bowled any of these deliveries. Nobody bowls a dead ball, whoever it names.
+pub spec fn has_bowled(deliveries: [Delivery], player: Player) -> Bool {
+  any delivery in deliveries {
+    delivery.bowler == player and delivery.outcome.play is not :dead_ball
+  }
+}
+
 // Whether this delivery dismisses this player.
 pub spec fn dismisses(delivery: Delivery, player: Player) -> Bool {
   match delivery.outcome.wicket {

@@ -73,7 +73,7 @@ test "each batter's line at every ball is the replay's" (seed: u32) {
 
 test "each bowler's line at every ball is the replay's" (seed: u32) {
   for_each_innings(seed, (innings, deliveries) => {
-    everyone = replay.bowlers(deliveries).map(line => line.player)
+    everyone = Set.of(deliveries.map(delivery => delivery.bowler))
     for bowled in 0..=deliveries.size {
       lines = replay.bowlers(deliveries[..bowled])
       for player in everyone {
@@ -158,9 +158,11 @@ test "every player's milestone goes to the first delivery to reach it" (seed: u3
     }
 
     bowlers = List.filled_by(deliveries.size, offset => replay.bowlers(deliveries[..offset + 1]))
-    for index, line in replay.bowlers(deliveries) {
-      totals = bowlers.map(so_far => so_far.get(index)?.figures.wickets else 0)
-      expect_milestones(innings, totals, count => :bowler_wickets(line.player, count))
+    for player in Set.of(deliveries.map(delivery => delivery.bowler)) {
+      totals = bowlers.map(
+        so_far => so_far.first_where(line => line.player == player)?.figures.wickets else 0
+      )
+      expect_milestones(innings, totals, count => :bowler_wickets(player, count))
     }
   })
 }

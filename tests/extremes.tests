@@ -32,6 +32,8 @@ fn expect_moment(innings: Innings, so_far: [Delivery]) {
   last = so_far.last() else return
   added = replay.score([last])
   expect innings.delivery(bowled) == last
+  expect innings.bowler_after(last.bowler, bowled)
+    == card.bowlers.first_where(line => line.player == last.bowler)
   if added.legal_balls > 0 { expect innings.delivery_at(card.score.overs()) == bowled }
   if added.wickets > 0 {
     expect innings.delivery_reaching(:team_wickets(card.score.wickets)) == bowled
@@ -48,6 +50,7 @@ fn expect_moment(innings: Innings, so_far: [Delivery]) {
     expect innings.delivery_reaching(:batter_runs(batter.player, batter.figures.runs)) == bowled
   }
 
+  if last.outcome.play is :dead_ball { return }
   bowler = innings.bowler_after(last.bowler, bowled) else panic("they bowled it")
   if replay.bowlers([last])[0].figures.wickets > 0 {
     expect innings.delivery_reaching(:bowler_wickets(bowler.player, bowler.figures.wickets))

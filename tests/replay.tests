@@ -78,9 +78,9 @@ fn conceded(delivery: Delivery) -> Int {
   }
 }
 
-// In the order they came on.
+// Those who have bowled a ball, in the order they came on.
 pub fn bowlers(deliveries: [Delivery]) -> List<BowlerLine> {
-  var lines = Map<Player, BowlerLine>(), over = List<Delivery>()
+  var lines = Map<Player, BowlerLine>(), over = List<Delivery>(), have_bowled = Set<Player>()
   for delivery in deliveries {
     play = delivery.outcome.play
     edit line = lines.get_or_insert(delivery.bowler, BowlerLine { player: delivery.bowler })
@@ -92,7 +92,9 @@ pub fn bowlers(deliveries: [Delivery]) -> List<BowlerLine> {
       line.figures.wickets += 1
     }
 
-    if play is not :dead_ball { over.push(delivery) }
+    if play is :dead_ball { continue }
+    have_bowled.add(delivery.bowler)
+    over.push(delivery)
     if over.count(each => each.outcome.play is :fair(_)) == 6 {
       if over.all(each => each.bowler == delivery.bowler and conceded(each) == 0) {
         line.maidens += 1
@@ -102,7 +104,7 @@ pub fn bowlers(deliveries: [Delivery]) -> List<BowlerLine> {
     }
   }
 
-  lines.values()
+  lines.values().filter(line => have_bowled.has(line.player))
 }
 
 pub fn partnerships(deliveries: [Delivery]) -> List<Partnership> {
