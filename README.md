@@ -83,7 +83,8 @@ the rules in NOTES.md.
   else was scored off it, only fair balls count toward the overs, and an over is six of those (2).
   `delivery_at` finds the legal ball that it's asked for, if there was one.
 - **A batter's figures and standing, and a bowler's figures apart from maidens,** are the replay's
-  (4). Everyone who has been at the crease or has bowled has them, and has just one line on the card.
+  (4). Everyone who has been at the crease or has bowled a ball has them, and has just one line on
+  the card. Nobody else has.
 - **On every card, the batters' runs and the extras make up the team's total** (1).
 - **A milestone** of any kind goes to the first delivery that reaches or passes it, and is none only
   if no delivery does (3). No stint is empty, and each search is given a range that holds its target.
@@ -99,10 +100,9 @@ It's also proved that `add_innings` and `archive()` end, and that no question to
 apart from `partnerships_after`. Making a milestone with a target below 1 does.
 
 **Only tested:**
-- The batters' shares of a partnership, maidens, the order of a card's lines, and that a player who
-  hasn't bowled has no bowling figures. Every question is compared with a second replay
-  (tests/replay.tests), at every ball of generated innings and on innings with huge scores or
-  lengths. test/decades.stet checks archives of full size.
+- The batters' shares of a partnership, maidens, and the order of a card's lines. Every question is
+  compared with a second replay (tests/replay.tests), at every ball of generated innings and on
+  innings with huge scores or lengths. test/decades.stet checks archives of full size.
 - The rest of rule 7: that the shape is chosen from the true counts, and that segments follow it.
   src/blocks.tests measures the codes in built archives.
 - The rest of the table of wickets that the Laws allow (`Outcome.is_possible`), which the proof about

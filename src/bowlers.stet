@@ -4,7 +4,7 @@ part of innings
 pub data BowlerLine { player: Player, figures: Bowling = Bowling {}, maidens: Int = 0 }
 
 // A bowler's line once this many deliveries have been bowled. It's none if they hadn't bowled any
-// of those, or if the innings had fewer.
+// of those, or if the innings had fewer. Nobody bowls a dead ball.
 pub simd fn Innings.bowler_after(self, player: Player, bowled: Int) -> BowlerLine? {
   claim never panics
   claim (result is not none)
@@ -18,8 +18,15 @@ pub simd fn Innings.bowler_after(self, player: Player, bowled: Int) -> BowlerLin
   @archive.bowlers.prefetch(@number)
 
   proof replay.replays_player(@balls(), @recorded(), :bowling, player, bowled)
+  proof replay.figures_show_who_bowled(@recorded()[..bowled], player)
   mark = try @archive.bowlers.latest(@number, player, bowled)
-  bowler_line(player, @figures_after(@archive.bowlers, mark, bowled))
+  line = bowler_line(player, @figures_after(@archive.bowlers, mark, bowled))
+  if line.has_a_ball() { line } else { none }
+}
+
+// Whoever a dead ball names gets a spell, so that it reads back. So a spell may have no balls.
+inline fn BowlerLine.has_a_ball(self) -> Bool {
+  @figures.legal_balls > 0 or @figures.wides > 0 or @figures.no_balls > 0
 }
 
 inline fn bowler_line(player: Player, row: Row) -> BowlerLine {

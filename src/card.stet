@@ -110,7 +110,7 @@ inline fn Innings.bowler_lines(self, bowled: Size, spot: Spot) -> List<BowlerLin
   claim are_bowlers_of(result, @recorded()[..bowled])
 
   bowlers = @archive.bowlers
-  lines = @lines_after(bowlers, bowled, spot, (player, row, _) => bowler_line(player, row))
+  var lines = @lines_after(bowlers, bowled, spot, (player, row, _) => bowler_line(player, row))
   spec lineup = bowlers.lineup_after(@number, bowled)
   prove every at, player in lineup {
     lines[at].player == player and is_bowling_of(lines[at].figures, @recorded()[..bowled], player)
@@ -120,6 +120,13 @@ inline fn Innings.bowler_lines(self, bowled: Size, spot: Spot) -> List<BowlerLin
   }
 
   proof lists_every_bowler(self, bowled, lines)
+  prove every line in lines {
+    line.has_a_ball() == has_bowled(@recorded()[..bowled], line.player)
+  } by {
+    replay.figures_show_who_bowled(@recorded()[..bowled], line.player)
+  }
+
+  lines.retain(line => line.has_a_ball())
   lines
 }
 

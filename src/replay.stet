@@ -118,6 +118,19 @@ pub proof fn replays_player(
   if bowled > 0 { replays_player(balls, deliveries, role, player, bowled - 1) }
 }
 
+pub proof fn figures_show_who_bowled(deliveries: [Delivery], player: Player) {
+  decreases deliveries.size
+  claim every k in 0..8 { player_figure(deliveries, :bowling, player, k) >= 0 }
+  claim has_bowled(deliveries, player)
+    == (player_figure(deliveries, :bowling, player, 0) > 0
+      or player_figure(deliveries, :bowling, player, 3) > 0
+      or player_figure(deliveries, :bowling, player, 4) > 0)
+
+  if deliveries.size > 0 {
+    figures_show_who_bowled(deliveries[..deliveries.size - 1], player)
+  }
+}
+
 pub proof fn runs_add_up(deliveries: [Delivery]) {
   claim runs(deliveries)
     == team_figure(deliveries, 0)
