@@ -133,3 +133,13 @@ test "a wicket off every ball brings in hundreds of batters, and none can come b
     fault: :already_out(player),
   }
 }
+
+test "a partnership that outlasts 300,000 retirements is worked out in good time" {
+  deliveries =
+    List.filled_by(300_000, n => Delivery { striker: u32(n + 1), non_striker: 0, bowler: 0 })
+  var book = Scorebook.new()
+  number = book.add_innings(deliveries)
+  archive = book.archive()
+  stands = try (try archive.innings(number)).partnerships_after(deliveries.size)
+  expect stands.map(stand => stand.shares.size) == [deliveries.size + 1]
+}
