@@ -12,6 +12,8 @@ part proofs/cards
 part proofs/milestones
 part proofs/partnerships, proofs/standing
 
+import cost
+
 import ./archive { Archive }
 import ./blocks { Spot, balls_of, start_after }
 import ./counters {
