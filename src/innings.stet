@@ -25,6 +25,7 @@ import ./replay {
   has_bowled, is_at_crease, is_batting_of, is_bowling_of, is_score_of, legal_balls, player_figure,
   team_figure, wicket_of,
 }
+import ./roster { Roster }
 import ./rota { Rota, Stint, has_a_place, has_pair, is_turn, role_of, stays_away }
 import ./tally { Batting, Bowling, Overs, Score, balls_per_over }
 import ./totals { Ball, gained, has_deliveries, off_bat, played, worth }

@@ -53,6 +53,7 @@ pub simd fn Innings.partnerships_after(self, bowled: Int) -> List<Partnership>? 
   proof opens_with_two(self, bowled, end)
   var partnerships = List<Partnership>()
   if first == end { return partnerships }
+  proof rota.come_two_at_most(batters, @number, end - 1)
   partnerships.reserve_exact(end - first - 1)
 
   // Each batter after the first joins the `older` one, and they're a pair until the next arrives. A
@@ -60,6 +61,10 @@ pub simd fn Innings.partnerships_after(self, bowled: Int) -> List<Partnership>? 
   var older = first, from: Size = 0, before = PairCounters {}
   for newer in first + 1..end {
     invariant from == if newer < end { batters.full[newer].from } else { bowled }
+    invariant are_partnerships_of(partnerships, @recorded(), from) and @has_team(before, from)
+    invariant partnerships.size <= newer - first - 1
+    invariant share_count(partnerships) <= 2 * (newer - first - 1)
+    invariant cost.steps() <= 1000 + 100 * (end - first) + 1500 * (newer - first)
 
     place = batters.stint(newer).place
     older += (newer - 1 - older) * (place ^ batters.stint(newer - 1).place)
@@ -88,6 +93,7 @@ pub simd fn Innings.partnerships_after(self, bowled: Int) -> List<Partnership>? 
     (from, before) = (to, after)
   }
 
+  merge_shares(edit partnerships)
   partnerships
 }
 
@@ -142,6 +148,7 @@ inline fn Innings.add_pair(
   proved require is_score_of(score, @recorded()[from..to])
     and replay.wickets(@recorded()[from..to - 1]) == 0
   claim are_partnerships_of(partnerships, @recorded(), to)
+  claim share_count(partnerships) == share_count(old partnerships) + 2
 
   proof if partnerships.last() is some(stand) {
     scores_join(@recorded(), stand.first_delivery - 1, from, to)
@@ -162,20 +169,44 @@ inline fn Innings.add_pair(
   })
 }
 
-// Adds the pair that carried on after a retirement.
+// Adds the pair that carried on after a retirement. Their shares are merged with the others later,
+// since searching those for each pair would take quadratic time.
 fn Partnership.go_on(edit self, to: Size, score: Score, shares: [Share; 2]) {
   claim @for_wicket == old @for_wicket
     and @first_delivery == old @first_delivery
     and @last_delivery == to
-  claim is_sum(@score, old @score, score)
+  claim is_sum(@score, old @score, score) and @shares == old @shares + shares
 
   @last_delivery = to
   @score.add(score, 1)
-  for added in shares {
-    if edit @shares.last_where(each => each.player == added.player) is some(share) {
-      share.figures.add(added.figures, 1)
-    } else {
-      @shares.push(added)
+  @shares.extend(shares)
+}
+
+// Leaves each batter with one share in a partnership that had several pairs.
+inline fn merge_shares(edit partnerships: List<Partnership>) {
+  claim cost.steps() <= 200 * (partnerships.size + share_count(old partnerships) + 1)
+  claim partnerships.size == old partnerships.size
+  claim every at, stand in partnerships { stand.is_same_as((old partnerships)[at]) }
+
+  for at, edit stand in partnerships {
+    invariant cost.steps() <= 200 * (at + share_count((old partnerships)[..at]) + 1)
+    invariant every later in at..partnerships.size {
+      partnerships[later] == (old partnerships)[later]
     }
+
+    if stand.shares.size > 2 { stand.shares = merged(stand.shares) }
   }
+}
+
+// Adds up each batter's shares, and keeps them in the order that they first appear.
+fn merged(shares: [Share]) -> List<Share> {
+  claim cost.steps() <= 100 * (shares.size + 1)
+
+  var roster = Roster.new(), sums = List<Share>()
+  for share in shares {
+    at = roster.add(share.player)
+    if at < sums.size { sums[at].figures.add(share.figures, 1) } else { sums.push(share) }
+  }
+
+  sums
 }
