@@ -90,7 +90,8 @@ the rules in NOTES.md.
   if no delivery does (3). No stint is empty, and each search is given a range that holds its target.
 - **The partnerships** share out the deliveries end to end, and each has the replay's score for its
   own. A wicket falls only on a partnership's last delivery, and ends every one but the latest (5).
-- **Every delivery reads back** as it was recorded (6).
+- **Every delivery reads back** as it was recorded (6), and the counts of innings and deliveries are
+  those that were added.
 - **An innings is refused exactly when a delivery has a fault.** The refusal names the first such
   delivery and its fault, and leaves the scorebook as it was (6). Of the wickets that the Laws allow,
   it's proved that a bowler gets none off a no-ball, a dead ball or a ball that was scored off.
@@ -107,7 +108,7 @@ apart from `partnerships_after`. Making a milestone with a target below 1 does.
   src/blocks.tests measures the codes in built archives.
 - The rest of the table of wickets that the Laws allow (`Outcome.is_possible`), which the proof about
   refusals takes as given.
-- `delivery_count()`, `byte_size()`, and the archive's size and speed.
+- `byte_size()`, and the archive's size and speed.
 
 **Checked at run time:** it isn't proved that `add_innings`, `archive()` and `partnerships_after`
 never panic. Their indexes and sums keep guards, which stop the call if they fail. `stet add` counts

@@ -14,6 +14,7 @@ pub type Archive {
   pub readonly recorded: ProofOnly<List<List<Delivery>>>,
 }
   claim @recorded.size == @blocks.limits.size - 1 and @blocks.has_totals(@recorded.size)
+  claim @deliveries == @recorded.sum(deliveries => deliveries.size)
   claim every number, deliveries in @recorded {
     has_innings(@blocks.balls, @blocks.limits, number, deliveries)
   }
@@ -35,9 +36,17 @@ internal fn Archive.of(book: Scorebook) -> Archive {
   }
 }
 
-pub fn Archive.innings_count(self) -> Int { @blocks.innings_count() }
+pub fn Archive.innings_count(self) -> Int {
+  claim result == @recorded.size
 
-pub fn Archive.delivery_count(self) -> Int { @deliveries }
+  @blocks.innings_count()
+}
+
+pub fn Archive.delivery_count(self) -> Int {
+  claim result == @recorded.sum(deliveries => deliveries.size)
+
+  @deliveries
+}
 
 // Returns the innings that `Scorebook.add_innings` gave this number, or none if there isn't one.
 pub fn Archive.innings(self, number: Int) -> Innings? {

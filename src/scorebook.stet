@@ -29,6 +29,7 @@ pub type Scorebook {
   claim @batters.pending() == [] and @batters.seats(:batting, @blocks.balls, @blocks.limits)
   claim @bowlers.pending() == [] and @bowlers.seats(:bowling, @blocks.balls, @blocks.limits)
   claim @innings == @recorded.size == @blocks.limits.size - 1
+  claim @deliveries == @recorded.sum(deliveries => deliveries.size)
   claim every number, deliveries in @recorded {
     has_innings(@blocks.balls, @blocks.limits, number, deliveries)
   }

@@ -38,7 +38,11 @@ pub data Score {
 // The team's total.
 pub fn Score.runs(self) -> Int { @off_bat + @extras.total() }
 
-pub fn Score.overs(self) -> Overs { Overs.of(@legal_balls) }
+pub fn Score.overs(self) -> Overs {
+  claim 6 * result.completed + result.balls == @legal_balls
+
+  Overs.of(@legal_balls)
+}
 
 Score is Shown {
   fn text(self) -> Text { "{@runs()}/{@wickets} ({@overs()})" }
@@ -56,7 +60,11 @@ pub data Bowling {
   no_balls: Int = 0,
 }
 
-pub fn Bowling.overs(self) -> Overs { Overs.of(@legal_balls) }
+pub fn Bowling.overs(self) -> Overs {
+  claim 6 * result.completed + result.balls == @legal_balls
+
+  Overs.of(@legal_balls)
+}
 
 // What one delivery adds to each tally.
 pub data Worth { score: Score, batting: Batting, bowling: Bowling }
