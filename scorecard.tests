@@ -169,6 +169,10 @@ test "a milestone goes to the delivery that reaches or passes it, and not to the
 test "a refusal says which delivery, and why" {
   expect "{Refused { delivery: 7, fault: :already_out(bo) }}"
     == "delivery 7: player 2 is already out"
+  expect "{Refused { delivery: 1, fault: :batting_at_both_ends }}"
+    == "delivery 1: the striker is also the non-striker"
+  expect "{Refused { delivery: 1, fault: :impossible_wicket }}"
+    == "delivery 1: the Laws don't allow that wicket off that ball"
 }
 
 test "an archive stays as it was when the book takes another innings" {
