@@ -53,6 +53,10 @@ programs are using the cache.
 Unusual data takes more room: about 6 bytes a delivery in innings of 400 overs, and about 20 if
 nearly every ball is a rarity, or once an innings passes 65,000 deliveries.
 
+Questions about players read an innings' marks, so they slow down if it has thousands of changes of
+batter or bowler. If one batter outlasts 100,000 others, `delivery` averages 60 µs, `batter_after`
+4 µs, and the last card takes about a millisecond.
+
 An archive doesn't change. To add a season, add its innings to the scorebook and call `archive()`
 again. There's no file format. src/outcome.stet has everything that can happen off a ball, and
 NOTES.md the finer points of scoring.
@@ -96,6 +100,9 @@ the rules in NOTES.md.
   delivery and its fault, and leaves the scorebook as it was (6). Of the wickets that the Laws allow,
   it's proved that a bowler gets none off a no-ball, a dead ball or a ball that was scored off.
 - **The Huffman shape** never gives a symbol a longer code than one with a smaller count (7).
+- **The score and the overs need no replay.** `score_after`, `overs_after` and `delivery_at` have a
+  fixed limit on their steps, however long the innings is. The limit on `partnerships_after` is in
+  proportion to the deliveries, if a Map's lookups take constant time.
 
 It's also proved that `add_innings` and `archive()` end, and that no question to an innings panics,
 apart from `partnerships_after`. Making a milestone with a target below 1 does.
@@ -108,7 +115,8 @@ apart from `partnerships_after`. Making a milestone with a target below 1 does.
   src/blocks.tests measures the codes in built archives.
 - The rest of the table of wickets that the Laws allow (`Outcome.is_possible`), which the proof about
   refusals takes as given.
-- `byte_size()`, and the archive's size and speed.
+- `byte_size()`, and the archive's size and speed. test/growth.stet checks that no other call's time
+  grows with the square of an innings' length.
 
 **Checked at run time:** it isn't proved that `add_innings`, `archive()` and `partnerships_after`
 never panic. Their indexes and sums keep guards, which stop the call if they fail. `stet add` counts
