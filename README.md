@@ -94,6 +94,8 @@ the rules in NOTES.md.
   if no delivery does (3). No stint is empty, and each search is given a range that holds its target.
 - **The partnerships** share out the deliveries end to end, and each has the replay's score for its
   own. A wicket falls only on a partnership's last delivery, and ends every one but the latest (5).
+  Each batter who was in during one has one share of it, with the replay's figures, and nobody else
+  has. The shares make up its runs off the bat (1).
 - **Every delivery reads back** as it was recorded (6), and the counts of innings and deliveries are
   those that were added.
 - **An innings is refused exactly when a delivery has a fault.** The refusal names the first such
@@ -108,7 +110,7 @@ It's also proved that `add_innings` and `archive()` end, and that no question to
 apart from `partnerships_after`. Making a milestone with a target below 1 does.
 
 **Only tested:**
-- The batters' shares of a partnership, maidens, and the order of a card's lines. Every question is
+- Maidens, and the order of a card's lines and of a partnership's shares. Every question is
   compared with a second replay (tests/replay.tests), at every ball of generated innings and on
   innings with huge scores or lengths. test/decades.stet checks archives of full size.
 - The rest of rule 7: that the shape is chosen from the true counts, and that segments follow it.

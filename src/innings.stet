@@ -10,7 +10,7 @@ part milestones
 part partnerships
 part proofs/cards
 part proofs/milestones
-part proofs/partnerships, proofs/standing
+part proofs/partnerships, proofs/shares, proofs/standing
 
 import cost
 

@@ -32,6 +32,32 @@ pub spec fn are_partnerships_of(
   }
 }
 
+// Whether everyone who was in during a partnership has one share, with their figures off its
+// deliveries, and nobody else has. The shares make up its runs off the bat.
+pub spec fn Partnership.is_shared_out(self, deliveries: [Delivery]) -> Bool {
+  own = @part_of(deliveries)
+  @shares.all_distinct(share => share.player)
+    and (every share in @shares { is_batting_of(share.figures, own, share.player) })
+    and (every player: Player { has_share(@shares, player) == was_in(own, player) })
+    and @shares.sum(share => share.figures.runs) == @score.off_bat
+}
+
+pub spec fn Partnership.part_of(self, deliveries: [Delivery]) -> [Delivery] {
+  if 1 <= @first_delivery <= @last_delivery <= deliveries.size {
+    deliveries[@first_delivery - 1..@last_delivery]
+  } else {
+    []
+  }
+}
+
+pub spec fn has_share(shares: [Share], player: Player) -> Bool {
+  any share in shares { share.player == player }
+}
+
+pub spec fn was_in(deliveries: [Delivery], player: Player) -> Bool {
+  any delivery in deliveries { is_at_crease(delivery, player) }
+}
+
 // How many deliveries the first few partnerships cover.
 pub spec fn covered(partnerships: [Partnership], count: Int) -> Int {
   partnerships.get(count - 1)?.last_delivery else 0
@@ -43,6 +69,9 @@ pub simd fn Innings.partnerships_after(self, bowled: Int) -> List<Partnership>? 
   claim (result is not none) == (0 <= bowled <= @deliveries)
   claim cost.steps() <= 10_000 * (max(bowled, 0) + 1)
   claim if result is some(stands) { are_partnerships_of(stands, @recorded(), bowled) }
+  claim if result is some(stands) {
+    every stand in stands { stand.is_shared_out(@recorded()) }
+  }
 
   if not 0 <= bowled <= @deliveries { return none }
 
@@ -61,13 +90,16 @@ pub simd fn Innings.partnerships_after(self, bowled: Int) -> List<Partnership>? 
   var older = first, from: Size = 0, before = PairCounters {}
   for newer in first + 1..end {
     invariant from == if newer < end { batters.full[newer].from } else { bowled }
-    invariant are_partnerships_of(partnerships, @recorded(), from) and @has_team(before, from)
+    invariant are_partnerships_of(partnerships, @recorded(), from) and @has_counters(before, from)
+    invariant are_gathered(partnerships, @recorded())
+    invariant if newer == first + 1 { older == first } else { @is_partner(older, newer - 1) }
     invariant partnerships.size <= newer - first - 1
     invariant share_count(partnerships) <= 2 * (newer - first - 1)
     invariant cost.steps() <= 1000 + 100 * (end - first) + 1500 * (newer - first)
 
     place = batters.stint(newer).place
     older += (newer - 1 - older) * (place ^ batters.stint(newer - 1).place)
+    prove @is_partner(older, newer)
     to = if newer + 1 < end { batters.from(newer + 1) } else { bowled }
     prove from <= to <= bowled by { rota.begin_in_order(batters, @number) }
     proof pair_stays_in(self, newer, from, to)
@@ -76,24 +108,36 @@ pub simd fn Innings.partnerships_after(self, bowled: Int) -> List<Partnership>? 
     spot = @spot(to)
     after = @pair_counters(spot)
     (earlier, later) = (batters.player(older), batters.player(newer))
+    proof pair_has_the_places(self, older, newer, from, to)
     if @archive.blocks.gains_fit(@start + from, @start + to) {
       proof counters_give_score(self, before, after, from, to)
-      @add_pair(edit partnerships, from, to, score_of(unpack(after.team -% before.team, :team)), [
+      proof counters_give_batting(self, before, after, from, to)
+      shares = [
         Share { player: earlier, figures: after.batting_since(before, 1 - place) },
         Share { player: later, figures: after.batting_since(before, place) },
-      ])
+      ]
+      proof places_give_shares(self, place, shares, from, to)
+      @add_pair(
+        edit partnerships,
+        from,
+        to,
+        score_of(unpack(after.team -% before.team, :team)),
+        shares,
+      )
     } else {
       (score, figures) = @exact_pair(from, to)
-      @add_pair(edit partnerships, from, to, score, [
+      shares = [
         Share { player: earlier, figures: figures[1 - place] },
         Share { player: later, figures: figures[place] },
-      ])
+      ]
+      proof places_give_shares(self, place, shares, from, to)
+      @add_pair(edit partnerships, from, to, score, shares)
     }
 
     (from, before) = (to, after)
   }
 
-  merge_shares(edit partnerships)
+  merge_shares(edit partnerships, proof_only(@recorded()))
   partnerships
 }
 
@@ -102,7 +146,7 @@ type PairCounters { team: Counters = 0, places: [Counters; 2] = [0, 0] }
 inline fn Innings.pair_counters(self, spot: Spot) -> PairCounters {
   spec bowled = spot.moment() - @start
   proved require @is_spot_after(spot, bowled)
-  claim @has_team(result, bowled)
+  claim @has_counters(result, bowled)
 
   stored = @archive.blocks
   places = [stored.counters_at(spot, batting_at(0)), stored.counters_at(spot, batting_at(1))]
@@ -119,6 +163,7 @@ inline fn batting_at(place: Place) -> Ledger { Ledger { role: :batting, place } 
 simd fn Innings.exact_pair(self, from: Size, to: Size) -> (Score, [Batting; 2]) {
   proved require from <= to <= @deliveries
   claim is_score_of(result.0, @recorded()[from..to])
+  claim every place in 0..2 { @is_gain_of(result.1[place], place, from, to) }
 
   proof gain_is_score(self, from, to)
   (start, end) = (@spot(from), @spot(to))
@@ -147,11 +192,15 @@ inline fn Innings.add_pair(
   proved require are_partnerships_of(partnerships, @recorded(), from) and from < to <= @deliveries
   proved require is_score_of(score, @recorded()[from..to])
     and replay.wickets(@recorded()[from..to - 1]) == 0
+  proved require are_gathered(partnerships, @recorded())
+    and add_up_to(shares, @recorded()[from..to])
   claim are_partnerships_of(partnerships, @recorded(), to)
+    and are_gathered(partnerships, @recorded())
   claim share_count(partnerships) == share_count(old partnerships) + 2
 
   proof if partnerships.last() is some(stand) {
     scores_join(@recorded(), stand.first_delivery - 1, from, to)
+    shares_join(stand.shares, shares, @recorded(), stand.first_delivery - 1, from, to)
   }
 
   if edit partnerships.last() is some(latest) and latest.score.wickets == 0 {
@@ -183,7 +232,12 @@ fn Partnership.go_on(edit self, to: Size, score: Score, shares: [Share; 2]) {
 }
 
 // Leaves each batter with one share in a partnership that had several pairs.
-inline fn merge_shares(edit partnerships: List<Partnership>) {
+inline fn merge_shares(
+  edit partnerships: List<Partnership>,
+  deliveries: ProofOnly<List<Delivery>>,
+) {
+  proved require are_gathered(partnerships, deliveries)
+  claim every stand in partnerships { stand.is_shared_out(deliveries) }
   claim cost.steps() <= 200 * (partnerships.size + share_count(old partnerships) + 1)
   claim partnerships.size == old partnerships.size
   claim every at, stand in partnerships { stand.is_same_as((old partnerships)[at]) }
@@ -194,18 +248,29 @@ inline fn merge_shares(edit partnerships: List<Partnership>) {
       partnerships[later] == (old partnerships)[later]
     }
 
+    invariant every done in 0..at { partnerships[done].is_shared_out(deliveries) }
+
+    spec gathered = stand
     if stand.shares.size > 2 { stand.shares = merged(stand.shares) }
+    proof shares_out(gathered, stand, deliveries)
   }
 }
 
 // Adds up each batter's shares, and keeps them in the order that they first appear.
 fn merged(shares: [Share]) -> List<Share> {
   claim cost.steps() <= 100 * (shares.size + 1)
+  claim is_merged(result, shares)
 
   var roster = Roster.new(), sums = List<Share>()
-  for share in shares {
+  for done, share in shares {
+    invariant is_merged(sums, shares[..done])
+    invariant roster.players.size == sums.size
+      and every k, sum in sums { roster.players[k] == sum.player }
+
+    spec earlier = sums
     at = roster.add(share.player)
     if at < sums.size { sums[at].figures.add(share.figures, 1) } else { sums.push(share) }
+    proof merges_one(earlier, sums, shares[..done], share, at)
   }
 
   sums

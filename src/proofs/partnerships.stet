@@ -39,8 +39,11 @@ proof fn scores_join(deliveries: [Delivery], from: Int, between: Int, to: Int) {
   claim 0 <= replay.wickets(first) <= replay.wickets(deliveries[from..between - 1]) + 1
 }
 
-spec fn Innings.has_team(self, packed: PairCounters, bowled: Int) -> Bool {
-  totals.stands_for(packed.team, @archive.blocks.balls, team, @start, @start + bowled)
+spec fn Innings.has_counters(self, packed: PairCounters, bowled: Int) -> Bool {
+  (balls, end) = (@archive.blocks.balls, @start + bowled)
+  totals.stands_for(packed.team, balls, team, @start, end)
+    and totals.stands_for(packed.places[0], balls, batting_at(0), @start, end)
+    and totals.stands_for(packed.places[1], balls, batting_at(1), @start, end)
 }
 
 proof fn gain_is_score(innings: Innings, from: Size, to: Size) {
@@ -64,8 +67,8 @@ proof fn counters_give_score(
   (balls, start, end) = (innings.archive.blocks.balls, innings.start + from, innings.start + to)
 
   require from <= to <= innings.deliveries,
-    innings.has_team(before, from),
-    innings.has_team(after, to)
+    innings.has_counters(before, from),
+    innings.has_counters(after, to)
   require counters.is_small(gained(balls, team, start, end), :team)
 
   claim is_score_of(
