@@ -106,8 +106,9 @@ the rules in NOTES.md.
   fixed limit on their steps, however long the innings is. The limit on `partnerships_after` is in
   proportion to the deliveries, if a Map's lookups take constant time.
 
-It's also proved that `add_innings` and `archive()` end, and that no question to an innings panics,
-apart from `partnerships_after`. Making a milestone with a target below 1 does.
+It's also proved that `add_innings` and `archive()` end, and that no question to an innings panics.
+For `partnerships_after`, that leaves out a count overflowing an Int. Making a milestone with a
+target below 1 does panic, and so does making an `Overs` with six balls or more.
 
 **Only tested:**
 - Maidens, and the order of a card's lines and of a partnership's shares. Every question is
@@ -120,7 +121,7 @@ apart from `partnerships_after`. Making a milestone with a target below 1 does.
 - `byte_size()`, and the archive's size and speed. test/growth.stet checks that no other call's time
   grows with the square of an innings' length.
 
-**Checked at run time:** it isn't proved that `add_innings`, `archive()` and `partnerships_after`
-never panic. Their indexes and sums keep guards, which stop the call if they fail. `stet add` counts
-143 guards in all, because it doesn't use the proofs, and so includes those in the other questions.
-A card also checks rule 1 as it's made.
+**Checked at run time:** it isn't proved that `add_innings` and `archive()` never panic. Their
+indexes and sums keep guards, which stop the call if they fail. `stet add` counts about 140 guards
+in all, because it doesn't use the proofs, and so includes those in the questions. A card also
+checks rule 1 as it's made.

@@ -67,6 +67,9 @@ pub spec fn covered(partnerships: [Partnership], count: Int) -> Int {
 // that takes a wicket belongs to the partnership that it ends.
 pub simd fn Innings.partnerships_after(self, bowled: Int) -> List<Partnership>? {
   claim (result is not none) == (0 <= bowled <= @deliveries)
+
+  // Those only add up counts, which would take more deliveries to overflow than memory can hold.
+  claim never panics except [Score.add, Batting.add, Roster.add]
   claim cost.steps() <= 10_000 * (max(bowled, 0) + 1)
   claim if result is some(stands) { are_partnerships_of(stands, @recorded(), bowled) }
   claim if result is some(stands) {
