@@ -1,5 +1,5 @@
 # scorecard
-A ball-by-ball cricket archive, as a Stet package. It keeps decades of deliveries in under four bytes
+A ball-by-ball cricket archive, as a Stet package. It keeps decades of deliveries in about four bytes
 each, players included, and gives the score, the figures, the partnerships and the milestones at any
 ball by counting bits, without replaying the innings.
 
@@ -50,8 +50,9 @@ deliveries take 17 MB, and 90 ms to add and build. It asks each kind of question
 questions mostly wait for memory, so they can take twice as long if the kinds are mixed, or if other
 programs are using the cache.
 
-Unusual data takes more room: about 6 bytes a delivery in innings of 400 overs, and about 20 if
-nearly every ball is a rarity, or once an innings passes 65,000 deliveries.
+That's 3.6 bytes a delivery, and other lengths take more: a little over 4 in innings of 20 or 50
+overs, 5 in those of 10, and about 6 in those of 400. It's about 20 if nearly every ball is a
+rarity, or once an innings passes 65,000 deliveries, and about 190 with a new batter for every ball.
 
 Questions about players read an innings' marks, so they slow down if it has thousands of changes of
 batter or bowler. If one batter outlasts 100,000 others, `delivery` averages 60 µs, `batter_after`
