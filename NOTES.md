@@ -1,6 +1,18 @@
 # Notes
 
 ## Open questions
+- A run out, an obstruction, a retirement or a timed out is accepted off any play. So a batter can
+  be run out off a boundary, or hit a six and be timed out off the same ball, and keep the runs. The
+  Laws allow neither. Should they be refused? That would catch some slips in a scorebook, but an
+  innings that loads today would then be refused whole.
+- Every innings is scored by today's Laws. Older books charged a no-ball's byes to the bowler, and
+  had "handled the ball", which has to be recorded as an obstruction. Should old seasons keep their
+  own rules?
+- An over's sixth ball is asked for as 13.0. Commentary calls it 12.6, and making that `Overs`
+  panics, as a milestone's target of 0 does. Should those be accepted?
+- A question about players takes time in proportion to the innings' changes of batter or bowler,
+  which only shows with thousands of them. An index would end that, and take more memory. Is it
+  wanted?
 - The spec doesn't say whether an archive is saved. It lives in memory, and has no file format. A
   program keeps its own records, and builds the archive from them when it starts.
 - "Players' figures" is read as their figures in one innings. Careers aren't added up.
@@ -32,6 +44,8 @@
   listed from its first delivery.
 - An innings is refused only for a wicket that the Laws don't allow off that ball, a batter at both
   ends, or a batter who's already out. Nothing limits its wickets or overs, or who bowls when.
+- A player's number may be both a batter's and a bowler's, even for one delivery, so each side can
+  have its own numbers.
 - The over changes after the sixth legal ball, even if the umpire miscounted.
 - A delivery has at most one wicket, and each of its counts of runs is at most 255.
 - A milestone's target is at least 1. Passing less is a caller's mistake, and panics.

@@ -117,8 +117,8 @@ target below 1 does panic, and so does making an `Overs` with six balls or more.
   innings with huge scores or lengths. test/decades.stet checks archives of full size.
 - The rest of rule 7: that the shape is chosen from the true counts, and that segments follow it.
   src/blocks.tests measures the codes in built archives.
-- The rest of the table of wickets that the Laws allow (`Outcome.is_possible`), which the proof about
-  refusals takes as given.
+- The rest of the table of wickets (`Outcome.is_possible`), which the proof about refusals takes as
+  given. It accepts a few outcomes that the Laws don't, which NOTES.md lists.
 - `byte_size()`, and the archive's size and speed. test/growth.stet checks that no other call's time
   grows with the square of an innings' length.
 

@@ -20,7 +20,10 @@ test is_possible {
 
 // The replay and the proof about refusals both call `is_possible`, so neither would notice a slip
 // in it.
-test "every wicket is allowed off just the plays that the Laws allow" (drawn: Play, penalty: u8) {
+test "six wickets are allowed off just the plays that the Laws allow, and four off any play" (
+  drawn: Play,
+  penalty: u8,
+) {
   play = each(drawn, :fair(:off_bat(0)), :no_ball(:off_bat(0)), :wide(0), :dead_ball)
   var allowed = List<Wicket>()
   if play == :fair(:off_bat(0)) {
