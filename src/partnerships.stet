@@ -200,6 +200,7 @@ inline fn Innings.add_pair(
   claim are_partnerships_of(partnerships, @recorded(), to)
     and are_gathered(partnerships, @recorded())
   claim share_count(partnerships) == share_count(old partnerships) + 2
+    and partnerships.size <= old partnerships.size + 1
 
   proof if partnerships.last() is some(stand) {
     scores_join(@recorded(), stand.first_delivery - 1, from, to)
@@ -247,11 +248,6 @@ inline fn merge_shares(
 
   for at, edit stand in partnerships {
     invariant cost.steps() <= 200 * (at + share_count((old partnerships)[..at]) + 1)
-    invariant every later in at..partnerships.size {
-      partnerships[later] == (old partnerships)[later]
-    }
-
-    invariant every done in 0..at { partnerships[done].is_shared_out(deliveries) }
 
     spec gathered = stand
     if stand.shares.size > 2 { stand.shares = merged(stand.shares) }
@@ -266,6 +262,7 @@ fn merged(shares: [Share]) -> List<Share> {
 
   var roster = Roster.new(), sums = List<Share>()
   for done, share in shares {
+    // Each batter so far has one sum, at their number in the roster.
     invariant is_merged(sums, shares[..done])
     invariant roster.players.size == sums.size
       and every k, sum in sums { roster.players[k] == sum.player }

@@ -57,8 +57,6 @@ pub proof fn come_two_at_most<width>(rota: Rota<width>, innings: Int, index: Int
   if at >= 2 {
     come_two_at_most(rota, innings, index - 2)
     prove arrivals[at - 2].from <= arrivals[at - 1].from <= arrivals[at].from
-    prove arrivals[at - 2].from < arrivals[at].from
-    prove rota.has_stint(index, arrivals[at]) and rota.has_stint(index - 2, arrivals[at - 2])
   }
 }
 

@@ -183,7 +183,6 @@ proof fn places_give_shares(
   claim add_up_to(shares, own)
 
   pair_gains(innings, place, shares[0].player, shares[1].player, from, to, 0)
-  prove is_at_crease(own[0], shares[0].player) and is_at_crease(own[0], shares[1].player)
   prove every player: Player {
     every k in 0..4 {
       share_figure(shares, player, k) == player_figure(own, :batting, player, k)
