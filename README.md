@@ -1,7 +1,7 @@
 # scorecard
-A ball-by-ball cricket archive, as a Stet package. It keeps decades of deliveries in about four bytes
-each, players included, and gives the score, the figures, the partnerships and the milestones at any
-ball by counting bits, without replaying the innings.
+A ball-by-ball cricket archive, as a Stet package. It keeps decades of deliveries in about four
+bytes each, players included, and gives the score, the figures, the partnerships and the milestones
+at any ball by counting bits, without replaying the innings.
 
 Add it to your program with `stet add PATH/TO/THIS/FOLDER club/scorecard`.
 
@@ -50,9 +50,10 @@ deliveries take 17 MB, and 90 ms to add and build. It asks each kind of question
 questions mostly wait for memory, so they can take twice as long if the kinds are mixed, or if other
 programs are using the cache.
 
-That's 3.6 bytes a delivery, and other lengths take more: a little over 4 in innings of 20 or 50
-overs, 5 in those of 10, and about 6 in those of 400. It's about 20 if nearly every ball is a
-rarity, or once an innings passes 65,000 deliveries, and about 190 with a new batter for every ball.
+Those innings take 3.6 bytes a delivery, and other lengths take more: a little over 4 in innings of
+20 or 50 overs, 5 in those of 10, and about 6 in those of 400. It's about 20 if nearly every ball is
+a rarity, or once an innings passes 65,000 deliveries, and about 190 with a new batter for every
+ball.
 
 Questions about players read an innings' marks, so they slow down if it has thousands of changes of
 batter or bowler. If one batter outlasts 100,000 others, `delivery` averages 60 µs, `batter_after`
@@ -112,9 +113,9 @@ For `partnerships_after`, that leaves out a count overflowing an Int. Making a m
 target below 1 does panic, and so does making an `Overs` with six balls or more.
 
 **Only tested:**
-- Maidens, and the order of a card's lines and of a partnership's shares. Every question is
-  compared with a second replay (tests/replay.tests), at every ball of generated innings and on
-  innings with huge scores or lengths. test/decades.stet checks archives of full size.
+- Maidens, and the order of a card's lines and of a partnership's shares. Every question is compared
+  with a second replay (tests/replay.tests), at every ball of generated innings and on innings with
+  huge scores or lengths. test/decades.stet checks archives of full size.
 - The rest of rule 7: that the shape is chosen from the true counts, and that segments follow it.
   src/blocks.tests measures the codes in built archives.
 - The rest of the table of wickets (`Outcome.is_possible`), which the proof about refusals takes as
