@@ -104,9 +104,6 @@ the rules in NOTES.md.
   delivery and its fault, and leaves the scorebook as it was (6). Of the wickets that the Laws allow,
   it's proved that a bowler gets none off a no-ball, a dead ball or a ball that was scored off.
 - **The Huffman shape** never gives a symbol a longer code than one with a smaller count (7).
-- **The score and the overs need no replay.** `score_after`, `overs_after` and `delivery_at` have a
-  fixed limit on their steps, however long the innings is. The limit on `partnerships_after` is in
-  proportion to the deliveries, if a Map's lookups take constant time.
 
 It's also proved that `add_innings` and `archive()` end, and that no question to an innings panics.
 For `partnerships_after`, that leaves out a count overflowing an Int. Making a milestone with a
@@ -120,8 +117,8 @@ target below 1 does panic, and so does making an `Overs` with six balls or more.
   src/blocks.tests measures the codes in built archives.
 - The rest of the table of wickets (`Outcome.is_possible`), which the proof about refusals takes as
   given. It accepts a few outcomes that the Laws don't, which NOTES.md lists.
-- `byte_size()`, and the archive's size and speed. test/growth.stet checks that no other call's time
-  grows with the square of an innings' length.
+- `byte_size()`, and the archive's size and speed. test/growth.stet checks that no call's time grows
+  with the square of an innings' length, and that the score and the overs need no replay.
 
 **Checked at run time:** it isn't proved that `add_innings` and `archive()` never panic. Their
 indexes and sums keep guards, which stop the call if they fail. `stet add` counts about 140 guards

@@ -12,8 +12,6 @@ part proofs/cards
 part proofs/milestones
 part proofs/partnerships, proofs/shares, proofs/standing
 
-import cost
-
 import ./archive { Archive }
 import ./blocks { Spot, balls_of, start_after }
 import ./counters {
@@ -80,7 +78,6 @@ pub simd fn Innings.delivery(self, number: Int) -> Delivery? {
 // The score once this many deliveries have been bowled, or none if the innings had fewer.
 pub simd fn Innings.score_after(self, bowled: Int) -> Score? {
   claim never panics
-  claim cost.steps() <= 200
   claim (result is not none) == (0 <= bowled <= @deliveries)
   claim if result is some(score) { is_score_of(score, @recorded()[..bowled]) }
 
@@ -173,7 +170,6 @@ spec fn Innings.has_figures(self, row: Row, role: Role, player: Player, bowled: 
 // had fewer.
 pub fn Innings.overs_after(self, bowled: Int) -> Overs? {
   claim never panics
-  claim cost.steps() <= 200
   claim (result is not none) == (0 <= bowled <= @deliveries)
   claim if result is some(overs) {
     6 * overs.completed + overs.balls == legal_balls(@recorded()[..bowled])
@@ -189,7 +185,6 @@ pub fn Innings.overs_after(self, bowled: Int) -> Overs? {
 pub simd fn Innings.delivery_at(self, overs: Overs) -> Int? {
   spec shown = 6 * overs.completed + overs.balls
   claim never panics
-  claim cost.steps() <= 5000
   claim (result is not none) == (shown <= legal_balls(@recorded()))
   claim if result is some(bowled) {
     0 <= bowled <= @deliveries

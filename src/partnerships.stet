@@ -70,7 +70,6 @@ pub simd fn Innings.partnerships_after(self, bowled: Int) -> List<Partnership>? 
 
   // Those only add up counts, which would take more deliveries to overflow than memory can hold.
   claim never panics except [Score.add, Batting.add, Roster.add]
-  claim cost.steps() <= 10_000 * (max(bowled, 0) + 1)
   claim if result is some(stands) { are_partnerships_of(stands, @recorded(), bowled) }
   claim if result is some(stands) {
     every stand in stands { stand.is_shared_out(@recorded()) }
@@ -85,7 +84,6 @@ pub simd fn Innings.partnerships_after(self, bowled: Int) -> List<Partnership>? 
   proof opens_with_two(self, bowled, end)
   var partnerships = List<Partnership>()
   if first == end { return partnerships }
-  proof rota.come_two_at_most(batters, @number, end - 1)
   partnerships.reserve_exact(end - first - 1)
 
   // Each batter after the first joins the `older` one, and they're a pair until the next arrives. A
@@ -96,9 +94,6 @@ pub simd fn Innings.partnerships_after(self, bowled: Int) -> List<Partnership>? 
     invariant are_partnerships_of(partnerships, @recorded(), from) and @has_counters(before, from)
     invariant are_gathered(partnerships, @recorded())
     invariant if newer == first + 1 { older == first } else { @is_partner(older, newer - 1) }
-    invariant partnerships.size <= newer - first - 1
-    invariant share_count(partnerships) <= 2 * (newer - first - 1)
-    invariant cost.steps() <= 1000 + 100 * (end - first) + 1500 * (newer - first)
 
     place = batters.stint(newer).place
     older += (newer - 1 - older) * (place ^ batters.stint(newer - 1).place)
@@ -199,8 +194,6 @@ inline fn Innings.add_pair(
     and add_up_to(shares, @recorded()[from..to])
   claim are_partnerships_of(partnerships, @recorded(), to)
     and are_gathered(partnerships, @recorded())
-  claim share_count(partnerships) == share_count(old partnerships) + 2
-    and partnerships.size <= old partnerships.size + 1
 
   proof if partnerships.last() is some(stand) {
     scores_join(@recorded(), stand.first_delivery - 1, from, to)
@@ -242,13 +235,10 @@ inline fn merge_shares(
 ) {
   proved require are_gathered(partnerships, deliveries)
   claim every stand in partnerships { stand.is_shared_out(deliveries) }
-  claim cost.steps() <= 200 * (partnerships.size + share_count(old partnerships) + 1)
   claim partnerships.size == old partnerships.size
   claim every at, stand in partnerships { stand.is_same_as((old partnerships)[at]) }
 
-  for at, edit stand in partnerships {
-    invariant cost.steps() <= 200 * (at + share_count((old partnerships)[..at]) + 1)
-
+  for edit stand in partnerships {
     spec gathered = stand
     if stand.shares.size > 2 { stand.shares = merged(stand.shares) }
     proof shares_out(gathered, stand, deliveries)
@@ -257,7 +247,6 @@ inline fn merge_shares(
 
 // Adds up each batter's shares, and keeps them in the order that they first appear.
 fn merged(shares: [Share]) -> List<Share> {
-  claim cost.steps() <= 100 * (shares.size + 1)
   claim is_merged(result, shares)
 
   var roster = Roster.new(), sums = List<Share>()

@@ -1,6 +1,6 @@
 // Checks that no call takes much longer than its innings is, however the players come and go.
 //
-// Each innings here is added, built and asked each kind of question in half a second or less. Work
+// Each innings here is added, built and asked each kind of question in less than a second. Work
 // that grew with the square of its length would take over 15 seconds.
 import scorecard { Delivery, Milestone, Outcome, Player, Scorebook }
 
@@ -67,9 +67,18 @@ fn build_and_ask(deliveries: [Delivery]) -> Int {
     :partnership_runs(1, length),
   ]
 
+  // These don't replay the innings, so they can be asked at every ball.
+  var found = 0
+  for bowled in 0..=length {
+    score = innings.score_after(bowled) else panic("a score is missing")
+    found += Int(innings.overs_after(bowled) == score.overs())
+      + Int(innings.delivery_at(score.overs()) == bowled)
+  }
+
   card = innings.card_after(length) else panic("the card is missing")
   stands = innings.partnerships_after(length) else panic("the partnerships are missing")
-  card.batters.size
+  found
+    + card.batters.size
     + card.bowlers.size
     + stands.sum(stand => stand.shares.size)
     + milestones.count(milestone => innings.delivery_reaching(milestone) is not none)

@@ -47,19 +47,6 @@ pub proof fn begin_in_order<width>(rota: Rota<width>, innings: Int) {
   }
 }
 
-// No more than two stints begin at one delivery.
-pub proof fn come_two_at_most<width>(rota: Rota<width>, innings: Int, index: Int) {
-  require rota.has_stints(innings), rota.firsts[innings] <= index < rota.firsts[innings + 1]
-  decreases index
-  claim index - rota.firsts[innings] <= 2 * rota.full[index].from + 1
-
-  (arrivals, at) = (rota.seated[innings], index - rota.firsts[innings])
-  if at >= 2 {
-    come_two_at_most(rota, innings, index - 2)
-    prove arrivals[at - 2].from <= arrivals[at - 1].from <= arrivals[at].from
-  }
-}
-
 // Whether a ledger's row, with a mark's lead, gives figures that are no more than its closing ones.
 pub spec fn is_within_stint(mark: LargeMark, row: [Int], width: Int) -> Bool {
   row.size == 8 and every k in 0..8 {

@@ -12,10 +12,6 @@ spec fn is_sum(sum: Score, a: Score, b: Score) -> Bool {
     and sum.legal_balls == a.legal_balls + b.legal_balls
 }
 
-spec fn share_count(partnerships: [Partnership]) -> Int {
-  partnerships.sum(stand => stand.shares.size)
-}
-
 // Whether they differ in nothing but their shares.
 spec fn Partnership.is_same_as(self, other: Partnership) -> Bool {
   @for_wicket == other.for_wicket
