@@ -92,6 +92,8 @@ pub simd fn Innings.partnerships_after(self, bowled: Int) -> List<Partnership>? 
   for newer in first + 1..end {
     invariant from == if newer < end { batters.full[newer].from } else { bowled }
     invariant are_partnerships_of(partnerships, @recorded(), from) and @has_counters(before, from)
+
+    // The shares add up, though a batter may have several until they're merged.
     invariant are_gathered(partnerships, @recorded())
     invariant if newer == first + 1 { older == first } else { @is_partner(older, newer - 1) }
 
