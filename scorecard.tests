@@ -227,3 +227,14 @@ test "a dead ball doesn't make a bowler of the player that it names" {
   expect played.bowler_after(lee, 3)?.figures == Bowling { runs: 1, wides: 1 }
   expect played.delivery(1) == penalty
 }
+
+test "an over's last ball can be asked for as 0.6, which is the same moment as 1.0" {
+  (dot, wide) = (ball(ann, bo, kit), ball(ann, bo, kit, :wide(0)))
+  stored = archive_of([dot, wide, dot, dot, dot, dot, dot, wide, dot])
+  played = try stored.innings(0)
+  for (completed, balls, number) in [(0, 6, some(7)), (1, 0, 7), (1, 1, 9), (1, 6, none)] {
+    expect played.delivery_at(Overs { completed, balls }) == number
+  }
+
+  expect "{try played.overs_after(each(7, 8))}" == "1.0"
+}
