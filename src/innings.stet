@@ -172,7 +172,7 @@ pub fn Innings.overs_after(self, bowled: Int) -> Overs? {
   claim never panics
   claim (result is not none) == (0 <= bowled <= @deliveries)
   claim if result is some(overs) {
-    6 * overs.completed + overs.balls == legal_balls(@recorded()[..bowled])
+    6 * overs.completed + overs.balls == legal_balls(@recorded()[..bowled]) and overs.balls < 6
   }
 
   if not 0 <= bowled <= @deliveries { return none }

@@ -39,7 +39,7 @@ pub data Score {
 pub fn Score.runs(self) -> Int { @off_bat + @extras.total() }
 
 pub fn Score.overs(self) -> Overs {
-  claim 6 * result.completed + result.balls == @legal_balls
+  claim 6 * result.completed + result.balls == @legal_balls and result.balls < 6
 
   Overs.of(@legal_balls)
 }
@@ -61,7 +61,7 @@ pub data Bowling {
 }
 
 pub fn Bowling.overs(self) -> Overs {
-  claim 6 * result.completed + result.balls == @legal_balls
+  claim 6 * result.completed + result.balls == @legal_balls and result.balls < 6
 
   Overs.of(@legal_balls)
 }

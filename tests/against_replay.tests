@@ -53,6 +53,27 @@ test "an over is six legal balls, however many deliveries it takes" (seed: u32) 
   })
 }
 
+test "commentary's name for any legal ball finds it, and no answer shows six balls" (seed: u32) {
+  for_each_innings(seed, (innings, deliveries) => {
+    var legal_balls = 0
+    for offset, delivery in deliveries {
+      if delivery.outcome.play is not :fair(_) { continue }
+      expect innings.delivery_at(commentary(legal_balls)) == offset + 1
+      legal_balls += 1
+
+      card = innings.card_after(offset + 1) else panic("no card after {offset + 1}")
+      expect innings.overs_after(offset + 1)?.balls == legal_balls % 6
+      expect card.score.overs().balls == legal_balls % 6
+      expect card.bowlers.all(line => line.figures.overs().balls < 6)
+    }
+
+    expect innings.delivery_at(commentary(legal_balls)) is none
+  })
+}
+
+// What commentary calls the ball that comes after this many legal ones, from 0.1 to 0.6 and on.
+fn commentary(before: Size) -> Overs { Overs { completed: before / 6, balls: before % 6 + 1 } }
+
 fn one_ball_after(board: Overs) -> Overs {
   if board.balls == 5 { return Overs { completed: board.completed + 1 } }
   Overs { ..board, balls: board.balls + 1 }
