@@ -8,8 +8,6 @@
 - Every innings is scored by today's Laws. Older books charged a no-ball's byes to the bowler, and
   had "handled the ball", which has to be recorded as an obstruction. Should old seasons keep their
   own rules?
-- An over's sixth ball is asked for as 13.0. Commentary calls it 12.6, and making that `Overs`
-  panics, as a milestone's target of 0 does. Should those be accepted?
 - A question about players takes time in proportion to the innings' changes of batter or bowler,
   which only shows with thousands of them. An index would end that, and take more memory. Is it
   wanted?
@@ -24,7 +22,8 @@
 
 ## Rules that must always hold
 1. The batters' runs plus the extras equal the team's total, at every ball.
-2. A wide or a no-ball adds its runs and doesn't advance the over. An over is six legal balls.
+2. A wide or a no-ball adds its runs and doesn't advance the over. An over is six legal balls,
+   however I write its last one.
 3. A milestone is credited to the first delivery that reaches or passes it.
 4. The score and the figures at any ball are what I'd get by replaying the innings up to it.
 5. Every run belongs to exactly one partnership, and a partnership ends only at a dismissal.
@@ -48,4 +47,7 @@
   have its own numbers.
 - The over changes after the sixth legal ball, even if the umpire miscounted.
 - A delivery has at most one wicket, and each of its counts of runs is at most 255.
-- A milestone's target is at least 1. Passing less is a caller's mistake, and panics.
+- An `Overs` keeps the way that it was written. So 12.6 finds the same delivery as 13.0, but it
+  prints as 12.6, and the two aren't `==`.
+- An `Overs` has at most six balls, and a milestone's target is at least 1. Anything else is a
+  caller's mistake, and panics.

@@ -43,7 +43,8 @@ start and `innings.deliveries` is the end. A call returns none for what isn't th
 | `delivery_reaching(milestone)` | The delivery that brought up a team's runs or wickets, a batter's or a partnership's runs, or a bowler's wickets | 105 ns | 190 ns |
 | `delivery_at(overs)`, and then `delivery(number)` | From overs such as 12.3 to a moment, and the delivery as it was recorded | 60 ns | 135 ns |
 
-`overs_after(bowled)` turns a moment back into overs.
+`overs_after(bowled)` turns a moment back into overs. You can ask for an over's last ball as 12.6 or
+as 13.0, and answers always say 13.0.
 
 The times are from bench/main.stet, for 20,000 made-up innings of 40 overs. Those 4.8 million
 deliveries take 17 MB, and 90 ms to add and build. It asks each kind of question in a batch. Random
@@ -87,7 +88,8 @@ the rules in NOTES.md.
 **Proved,** for calls that return:
 - **The score and the overs** are the replay's (4). A wide or a no-ball adds one run and whatever
   else was scored off it, only fair balls count toward the overs, and an over is six of those (2).
-  `delivery_at` finds the legal ball that it's asked for, if there was one.
+  `delivery_at` finds the legal ball that it's asked for, if there was one, whether it's written
+  as 12.6 or 13.0. No answer shows six balls.
 - **A batter's figures and standing, and a bowler's figures apart from maidens,** are the replay's
   (4). Everyone who has been at the crease or has bowled a ball has them, and has just one line on
   the card. Nobody else has.
@@ -107,7 +109,7 @@ the rules in NOTES.md.
 
 It's also proved that `add_innings` and `archive()` end, and that no question to an innings panics.
 For `partnerships_after`, that leaves out a count overflowing an Int. Making a milestone with a
-target below 1 does panic, and so does making an `Overs` with six balls or more.
+target below 1 does panic, and so does making an `Overs` with seven balls or more.
 
 **Only tested:**
 - Maidens, and the order of a card's lines and of a partnership's shares. Every question is compared

@@ -51,7 +51,7 @@ test "an innings or a moment that isn't there has no answer" {
   expect played.card_after(bowled) is none
   expect played.bowler_after(kit, bowled) is none
   expect played.batter_after(ann, bowled) is none
-  expect played.delivery_at(Overs { completed: 1 << 56, balls: 5 }) is none
+  expect played.delivery_at(Overs { completed: 1 << 56, balls: each(5, 6) }) is none
 }
 
 test "a refused innings leaves nothing behind, and the book goes on" {

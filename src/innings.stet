@@ -181,7 +181,8 @@ pub fn Innings.overs_after(self, bowled: Int) -> Overs? {
 }
 
 // How many deliveries had been bowled when the scoreboard first showed these overs, or none if it
-// never did. For 12.3, that's the number of the third legal ball of the thirteenth over.
+// never did. For 12.3, that's the number of the third legal ball of the thirteenth over. Its
+// last ball is both 12.6 and 13.0.
 pub simd fn Innings.delivery_at(self, overs: Overs) -> Int? {
   spec shown = 6 * overs.completed + overs.balls
   claim never panics

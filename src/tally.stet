@@ -4,8 +4,9 @@ import ./outcome { Outcome, Runs }
 
 pub const balls_per_over = 6
 
-// What a scoreboard shows as 12.3, which is twelve overs and three legal balls.
-pub data Overs { completed: Size, balls: Size = 0 } where balls < balls_per_over
+// What a scoreboard shows as 12.3, which is twelve overs and three legal balls. A caller may
+// write an over's last ball as 12.6, which is the same moment as 13.0. The package returns 13.0.
+pub data Overs { completed: Size, balls: Size = 0 } where balls <= balls_per_over
 
 Overs is Shown {
   fn text(self) -> Text { "{@completed}.{@balls}" }
