@@ -238,3 +238,18 @@ test "an over's last ball can be asked for as 0.6, which is the same moment as 1
 
   expect "{try played.overs_after(each(7, 8))}" == "1.0"
 }
+
+test "a dead ball before play doesn't make the player that it names the opening bowler" {
+  penalty = Delivery { ..ball(ann, bo, 13), outcome: Outcome { play: :dead_ball, penalty: 5 } }
+  overs = List.filled(6, ball(ann, bo, 11)) + List.filled(6, ball(ann, bo, 12))
+  stored = archive_of([penalty] + overs + [ball(ann, bo, 13, :wide(0))])
+  played = try stored.innings(0)
+  card = try played.card_after(played.deliveries)
+  expect "{card.score}" == "6/0 (2.0)"
+  expect card.bowlers == [
+    BowlerLine { player: 11, figures: Bowling { legal_balls: 6 }, maidens: 1 },
+    BowlerLine { player: 12, figures: Bowling { legal_balls: 6 }, maidens: 1 },
+    BowlerLine { player: 13, figures: Bowling { runs: 1, wides: 1 } },
+  ]
+  expect played.delivery(1) == penalty
+}
