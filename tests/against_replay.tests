@@ -1,6 +1,8 @@
 // Asks made-up archives every question at every ball, and compares the answers with a replay's.
 import random
-import scorecard { Delivery, Innings, Milestone, Outcome, Overs, Refused, Scorebook, Target }
+import scorecard {
+  Delivery, Innings, Milestone, Outcome, Overs, Play, Player, Refused, Scorebook, Target,
+}
 
 import ./replay
 import /sample/seasons
@@ -215,6 +217,28 @@ test "any deliveries that are accepted read back and add up" (
   for offset, delivery in deliveries { expect innings.delivery(offset + 1) == delivery }
   expect_card(innings, deliveries)
   expect innings.partnerships_after(deliveries.size) == replay.partnerships(deliveries)
+}
+
+test "whoever the dead balls name, every card lists the bowlers by their first balls" (seed: u32) {
+  var rng = random.new(seed), book = Scorebook.new()
+  (players, dead_share) = ([2, 3, 6, 40][rng.below(4)], [0.1, 0.5, 0.9][rng.below(3)])
+  recorded = List.filled_by(3, _ => List.filled_by(rng.below(80), _ => {
+    live = [Play.fair(:off_bat(0)), :wide(0), :no_ball(:byes(1))][rng.below(3)]
+    outcome = Outcome { play: if rng.chance(dead_share) { :dead_ball } else { live } }
+    Delivery { striker: 1, non_striker: 2, bowler: u32(rng.below(players)), outcome }
+  }))
+
+  for deliveries in recorded { _ = book.add_innings(deliveries) }
+  archive = book.archive()
+  for number, deliveries in recorded {
+    innings = try archive.innings(number)
+    var order = List<Player>()
+    for offset, delivery in deliveries {
+      if delivery.outcome.play is not :dead_ball { order.push_unique(delivery.bowler) }
+      expect (try innings.card_after(offset + 1)).bowlers.map(line => line.player) == order
+      expect_card(innings, deliveries[..offset + 1])
+    }
+  }
 }
 
 test "an innings is refused at the first delivery that a plain check faults" (seed: u32) {

@@ -78,11 +78,12 @@ fn conceded(delivery: Delivery) -> Int {
   }
 }
 
-// Those who have bowled a ball, in the order they came on.
+// Those who have bowled a ball, in the order of their first balls.
 pub fn bowlers(deliveries: [Delivery]) -> List<BowlerLine> {
-  var lines = Map<Player, BowlerLine>(), over = List<Delivery>(), have_bowled = Set<Player>()
+  var lines = Map<Player, BowlerLine>(), over = List<Delivery>()
   for delivery in deliveries {
     play = delivery.outcome.play
+    if play is :dead_ball { continue }
     edit line = lines.get_or_insert(delivery.bowler, BowlerLine { player: delivery.bowler })
     line.figures.runs += conceded(delivery)
     if play is :fair(_) { line.figures.legal_balls += 1 }
@@ -92,8 +93,6 @@ pub fn bowlers(deliveries: [Delivery]) -> List<BowlerLine> {
       line.figures.wickets += 1
     }
 
-    if play is :dead_ball { continue }
-    have_bowled.add(delivery.bowler)
     over.push(delivery)
     if over.count(each => each.outcome.play is :fair(_)) == 6 {
       if over.all(each => each.bowler == delivery.bowler and conceded(each) == 0) {
@@ -104,7 +103,7 @@ pub fn bowlers(deliveries: [Delivery]) -> List<BowlerLine> {
     }
   }
 
-  lines.values().filter(line => have_bowled.has(line.player))
+  lines.values()
 }
 
 pub fn partnerships(deliveries: [Delivery]) -> List<Partnership> {
