@@ -34,8 +34,8 @@
 - The runs off a no-ball that are byes or leg byes count as those, and aren't charged to the bowler.
   All of a wide's runs are. Penalty runs are extras, and are charged to nobody.
 - A batter faces a no-ball, and doesn't face a wide or a dead ball.
-- Nobody bowls a dead ball, so the bowler that it names has no figures until they bowl a ball. Their
-  line on the card then comes where it would if they had come on at the dead ball.
+- Nobody bowls a dead ball, so the bowler that it names has no figures until they bowl a ball.
+- A card lists the bowlers by the first ball that each bowled, counting wides and no-balls.
 - A maiden is a whole over by one bowler that cost them nothing. Byes and leg byes don't spoil it.
 - A batter comes onto the card with the first delivery that they're at either end for. One who
   misses a delivery without being out is shown as retired, and carries on their score on returning.

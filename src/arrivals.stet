@@ -70,9 +70,13 @@ pub fn Draft.end_innings(edit self) {
   @firsts.push(@arrivals.size)
 }
 
-internal simd fn Rota.of(draft: Draft, blocks: Blocks) -> Rota<width> {
+// For some innings, the players who come first on the card. Any others follow as they arrive.
+pub type Lineups = Map<Size, Roster>
+
+internal simd fn Rota.of(draft: Draft, blocks: Blocks, lineups: Lineups) -> Rota<width> {
   proved require draft.seats(role_of(width), blocks.balls, blocks.limits)
   proved require blocks.has_totals(draft.ended.size) and width == role_of(width).width
+  proved require role_of(width) is not :batting or lineups.is_empty()
   claim result.seated == draft.ended and every innings in 0..draft.ended.size {
     result.has_marks(innings, balls_of(blocks.balls, blocks.limits, innings))
   }
@@ -99,19 +103,22 @@ internal simd fn Rota.of(draft: Draft, blocks: Blocks) -> Rota<width> {
       rota.has_marks(done, balls_of(blocks.balls, blocks.limits, done))
     }
 
+    var roster = lineups.get(innings) else Roster.new()
     figures.clear()
-    rota.mark_innings(innings, draft.arrivals, blocks, edit figures)
+    figures.grow_to(roster.size, zeros)
+    rota.mark_innings(innings, draft.arrivals, blocks, edit roster, edit figures)
   }
 
   rota
 }
 
-// `figures` starts empty, and gets each line's figures so far.
+// `roster` has each line's player so far, and `figures` has their figures.
 inline fn Rota.mark_innings(
   edit self,
   innings: Size,
   arrivals: [Arrival],
   blocks: Blocks,
+  edit roster: Roster,
   edit figures: List<Row>,
 ) {
   spec own = (old @seated)[innings]
@@ -122,34 +129,39 @@ inline fn Rota.mark_innings(
   proved require @firsts[innings] <= @firsts[innings + 1] <= min(arrivals.size, @marks.size)
   proved require own == arrivals[@firsts[innings]..@firsts[innings + 1]]
     and are_seated(own, role_of(width), balls)
-  proved require figures == [] and blocks.has_totals(innings + 1) and width == role_of(width).width
+  proved require figures.size == roster.size and every row in figures { row == zeros }
+  proved require role_of(width) is not :batting or roster.size == 0
+  proved require blocks.has_totals(innings + 1) and width == role_of(width).width
   claim @goes_on_from(old self)
     and @full.size == @firsts[innings + 1]
     and @has_marks(innings, balls)
 
   (first, end) = @range(innings)
   (start, deliveries) = blocks.span(innings)
-  var roster = Roster.new(), ledgers = [zeros; 2]
+  var ledgers = [zeros; 2]
   spec role = role_of(width)
   prove deliveries == balls.size
     and are_in_order(own, deliveries)
     and blocks.spans(start, start + deliveries)
   proof ledgers_start_empty(own, role, balls)
+  proof lines_start_empty(figures, roster.players, own, role, balls)
   for index in first..end {
     spec at = index - first
 
-    invariant @goes_on_from(old self) and @full.size == index and roster.players == lineup(own, at)
+    invariant @goes_on_from(old self) and @full.size == index
+    invariant follow_roster(@full[first..], own, roster.players, role)
     invariant every done in 0..at {
       @has_stint(first + done, own[done])
         and is_mark_of(@full[first + done], own, done, role, balls)
     }
 
     invariant has_ledgers(ledgers, own, at, role, balls)
-      and has_lines(figures, own, at, role, balls)
+      and has_lines(figures, roster.players, own, at, role, balls)
 
     arrival = arrivals[index]
     prove arrival == own[at]
     place: Place = Int(arrival.is_place_one)
+    spec earlier_roster = roster
     stint = Stint {
       place,
       to: stint_end(arrivals[first..end], index - first, deliveries),
@@ -158,7 +170,9 @@ inline fn Rota.mark_innings(
     }
 
     spec (earlier_figures, earlier_ledgers) = (figures, ledgers)
-    proof brings_figures(figures, own, at, stint.line, role, balls)
+    proof brings_figures(
+      figures, earlier_roster.players, roster.players, own, at, stint.line, role, balls,
+    )
     if stint.line == figures.size { figures.push(zeros) }
 
     lead = minus(figures[stint.line], ledgers[place])
@@ -171,7 +185,8 @@ inline fn Rota.mark_innings(
       ledgers_move_on(earlier_ledgers, ledgers, own, at, stint.to, role, balls)
       during_stint(own, role, balls, at, stint.to, stint.to)
       prove is_mark_of(mark, own, at, role, balls)
-      lines_move_on(earlier_figures, figures, own, at, mark, role, balls)
+      lines_move_on(earlier_figures, figures, earlier_roster, roster, own, at, mark, role, balls)
+      takes_a_line(@full[first..], mark, own, earlier_roster, roster, role)
     }
 
     @set(index, arrival.player, mark)

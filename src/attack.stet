@@ -129,6 +129,18 @@ inline fn changes_in(deliveries: [Delivery], first: Int) -> u32 {
   changes
 }
 
+// The bowlers, in the order of their first balls. Wides and no-balls count, and dead balls don't.
+fn bowling_order(deliveries: [Delivery]) -> Roster {
+  var order = Roster.new(), bowler = nobody
+  for delivery in deliveries {
+    if delivery.bowler == bowler or delivery.outcome.play is :dead_ball { continue }
+    bowler = delivery.bowler
+    _ = order.add(delivery.bowler)
+  }
+
+  order
+}
+
 // Takes the last balls of some overs, on the page at `start`, and keeps those that had one bowler.
 inline fn unshared(ends: u32, deliveries: [Delivery], start: Size) -> u32 {
   claim (result & ~ends) == 0

@@ -1,7 +1,7 @@
 // The whole scorecard at a moment.
 part of innings
 
-// The batters are in batting order, and the bowlers in the order they came on.
+// The batters are in batting order, and the bowlers in the order of their first balls.
 //
 // The score and the batters' figures come from separate totals. `card_after` is proved to meet the
 // `where`, which is also checked whenever a card is made.
@@ -83,17 +83,19 @@ inline fn Innings.batter_lines(self, bowled: Size, spot: Spot) -> List<BatterLin
     batters,
     bowled,
     spot,
+    BatterLine { player: 0 },
     (player, row, stay) => batter_line(player, row, stay, bowled),
   )
-  spec lineup = batters.lineup_after(@number, bowled)
-  prove every at, player in lineup {
-    lines[at].player == player and lines[at].is_after(@recorded()[..bowled])
+  prove every mark in 0..batters.full.size {
+    (player, stay) = (batters.players[mark], batters.full[mark].stint)
+    if batters.is_latest(@number, mark, player, bowled) {
+      lines[stay.line].player == player and lines[stay.line].is_after(@recorded()[..bowled])
+    }
   } by {
-    mark = batters.last_mark(@number, player, bowled)
-    rota.has_latest_mark(batters, @number, @balls(), bowled, at)
+    (player, stay) = (batters.players[mark], batters.full[mark].stint)
     prove every row: Row {
       if @has_figures(row, :batting, player, bowled) {
-        batter_line(player, row, batters.full[mark].stint, bowled).is_after(@recorded()[..bowled])
+        batter_line(player, row, stay, bowled).is_after(@recorded()[..bowled])
       }
     } by {
       gives_batter_line(self, mark, player, row, bowled)
@@ -110,37 +112,45 @@ inline fn Innings.bowler_lines(self, bowled: Size, spot: Spot) -> List<BowlerLin
   claim are_bowlers_of(result, @recorded()[..bowled])
 
   bowlers = @archive.bowlers
-  var lines = @lines_after(bowlers, bowled, spot, (player, row, _) => bowler_line(player, row))
-  spec lineup = bowlers.lineup_after(@number, bowled)
-  prove every at, player in lineup {
-    lines[at].player == player and is_bowling_of(lines[at].figures, @recorded()[..bowled], player)
+  var lines = @lines_after(
+    bowlers,
+    bowled,
+    spot,
+    BowlerLine { player: 0 },
+    (player, row, _) => bowler_line(player, row),
+  )
+  prove every mark in 0..bowlers.full.size {
+    (player, spell) = (bowlers.players[mark], bowlers.full[mark].stint)
+    if bowlers.is_latest(@number, mark, player, bowled) {
+      lines[spell.line].player == player
+        and is_bowling_of(lines[spell.line].figures, @recorded()[..bowled], player)
+    }
   } by {
-    rota.has_latest_mark(bowlers, @number, @balls(), bowled, at)
-    replay.replays_player(@balls(), @recorded(), :bowling, player, bowled)
+    replay.replays_player(@balls(), @recorded(), :bowling, bowlers.players[mark], bowled)
   }
 
   proof lists_every_bowler(self, bowled, lines)
-  prove every line in lines {
-    line.has_a_ball() == has_bowled(@recorded()[..bowled], line.player)
-  } by {
-    replay.figures_show_who_bowled(@recorded()[..bowled], line.player)
-  }
-
   lines.retain(line => line.has_a_ball())
   lines
 }
 
 // A line for each player so far. A stint's figures include the player's earlier ones, so its line
-// replaces theirs.
+// replaces theirs. A dead ball can bring a bowler on ahead of those above them on the card, whose
+// lines are then `vacant` until they come.
 inline fn Innings.lines_after<width, Line: Plain>(
   self,
   players: Rota<width>,
   bowled: Size,
   spot: Spot,
+  vacant: Line,
   line_of: pure fn(Player, Row, Stint) -> Line,
 ) -> List<Line> {
   proved require players.has_marks(@number, @balls()) and @is_spot_after(spot, bowled)
-  claim result.size == players.lineup_after(@number, bowled).size
+  claim every at, line in result {
+    players.is_taken(@number, at, bowled)
+      or (role_of(width) is :bowling and identical(line, vacant))
+  }
+
   claim every mark in 0..players.full.size {
     (player, stint) = (players.players[mark], players.full[mark].stint)
     if players.is_latest(@number, mark, player, bowled) {
@@ -152,17 +162,19 @@ inline fn Innings.lines_after<width, Line: Plain>(
   }
 
   (first, end) = players.begun(@number, bowled)
-  proof rota.counts_begun(players, @number, bowled, end)
   var lines = List<Line>()
   lines.reserve_exact(end - first)
   spec var rows = List<Row>()
   for mark in first..end {
-    invariant lines.size == rota.lineup(players.seated[@number], mark - first).size
-      and rows.size == mark - first
+    invariant rows.size == mark - first
+    invariant every at, line in lines {
+      players.is_taken(@number, at, bowled)
+        or (role_of(width) is :bowling and identical(line, vacant))
+    }
+
     invariant every done in first..mark {
       (player, stint) = (players.players[done], players.full[done].stint)
       stint.line < lines.size
-        and rota.lineup(players.seated[@number], mark - first)[stint.line] == player
         and if players.is_latest(@number, done, player, bowled) {
           @has_figures(rows[done - first], role_of(width), player, bowled)
             and identical(lines[stint.line], line_of(player, rows[done - first], stint))
@@ -179,6 +191,7 @@ inline fn Innings.lines_after<width, Line: Plain>(
     }
 
     line = line_of(players.player(mark), row, stint)
+    if lines.size < stint.line { lines.grow_to(stint.line, vacant) }
     if stint.line < lines.size { lines[stint.line] = line } else { lines.push(line) }
     spec rows = rows + [row]
   }

@@ -7,10 +7,10 @@ const few = 16
 pub type Roster {
   first: [Player; few] = [0; few],
   others: Map<Player, Size> = Map(),
-  size: Size = 0,
+  pub readonly size: Size = 0,
   pub readonly players: ProofOnly<List<Player>> = proof_only([]),
 }
-  claim @players.size == @size
+  claim @players.size == @size and @players.all_distinct(player => player)
   claim every k in 0..min(@size, few) { @first[k] == @players[k] }
   claim every k in few..@size { @others.get(@players[k]) == k }
   claim every player, k in @others { few <= k < @size and @players[k] == player }

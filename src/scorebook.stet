@@ -11,7 +11,9 @@ import ./kinds { Kinds, costly_flag, legal_flag }
 import ./outcome { Delivery, Player }
 import ./replay { dismisses, wicket_of }
 import ./roster { Roster }
-import ./rota { Arrival, are_in_order, are_seated, goes_on, has_pair, holder, is_turn, latest }
+import ./rota {
+  Arrival, Lineups, are_in_order, are_seated, goes_on, has_pair, holder, is_turn, latest,
+}
 import ./tally { balls_per_over }
 import ./totals { Ball, are_blanks, has_deliveries }
 
@@ -22,6 +24,8 @@ pub type Scorebook {
   internal readonly deliveries: Size = 0,
   internal readonly batters: rota.Draft = rota.Draft(),
   internal readonly bowlers: rota.Draft = rota.Draft(),
+  // Only an innings that has a dead ball has one.
+  internal readonly bowling_orders: Lineups = Map(),
   // Every innings that has been added, for claims to compare answers with.
   pub readonly recorded: ProofOnly<List<List<Delivery>>> = proof_only([]),
 }
@@ -112,6 +116,11 @@ pub fn Scorebook.add_innings(edit self, deliveries: [Delivery]) -> Int fails Ref
   prove every number in 0..@innings {
     balls_of(@blocks.balls, @blocks.limits, number)
       == balls_of(old @blocks.balls, old @blocks.limits, number)
+  }
+
+  // A dead ball brings on the player that it names, who may not bowl until later.
+  if deliveries.any(delivery => delivery.outcome.play is :dead_ball) {
+    @bowling_orders[@innings] = bowling_order(deliveries)
   }
 
   @batters.end_innings()

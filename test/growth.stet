@@ -10,7 +10,7 @@ const time_limit = 10s
 // How the striker and the bowler change from one delivery to the next.
 type Turnover = same | three_in_turn | always_new | each_twice
 
-type Outcomes = dots | dead_balls | wickets | all_different
+type Outcomes = dots | dead_balls | dead_then_dots | wickets | all_different
 
 fn main() {
   for players in Turnover.all {
@@ -48,6 +48,7 @@ fn outcome_at(at: Size, outcomes: Outcomes) -> Outcome {
   match outcomes {
     :dots => Outcome {}
     :dead_balls => Outcome { play: :dead_ball }
+    :dead_then_dots => if at < length / 3 { Outcome { play: :dead_ball } } else { Outcome {} }
     :wickets => Outcome { wicket: :bowled }
     :all_different => Outcome { play: :fair(:off_bat(u8(at % 256))), penalty: u8(at / 256 % 256) }
   }

@@ -1,38 +1,138 @@
 // Why a card lists everyone, and adds up.
 part of innings
 
-proof fn lists_every_batter(innings: Innings, bowled: Size, lines: [BatterLine]) {
-  lineup = innings.archive.batters.lineup_after(innings.number, bowled)
+// Each line that's taken is that of its player's latest mark, and whoever has played has one.
+proof fn lists_everyone<width>(
+  innings: Innings,
+  players: Rota<width>,
+  bowled: Size,
+  listed: [Player],
+) {
+  (number, balls) = (innings.number, innings.balls())
 
-  require bowled <= innings.deliveries, lines.size == lineup.size
-  require every at, player in lineup { lines[at].player == player }
+  require players.has_marks(number, balls), bowled <= innings.deliveries
+  require every mark in 0..players.full.size {
+    if players.is_latest(number, mark, players.players[mark], bowled) {
+      listed.get(players.full[mark].stint.line) == players.players[mark]
+    }
+  }
 
-  claim lines.all_distinct(line => line.player)
+  claim every at, player in listed {
+    if players.is_taken(number, at, bowled) { players.has_line(number, player, at, bowled) }
+  }
+
   claim every offset in 0..bowled {
-    delivery = innings.recorded()[offset]
-    (any line in lines { line.player == delivery.striker })
-      and any line in lines { line.player == delivery.non_striker }
+    every player: Player {
+      if has_a_place(players.seated[number], player, offset) {
+        any at in 0..listed.size {
+          listed[at] == player and players.is_taken(number, at, bowled)
+        }
+      }
+    }
+  }
+
+  prove every mark in 0..players.full.size {
+    if players.has_begun(number, mark, bowled) {
+      (player, at) = (players.players[mark], players.full[mark].stint.line)
+      listed.get(at) == player and players.has_line(number, player, at, bowled)
+    }
   } by {
-    (arrivals, own) = (innings.archive.batters.seated[innings.number], innings.recorded()[offset])
-    has_place_at_crease(innings, own.striker, offset)
-    rota.holder_is_listed(arrivals, bowled, own.striker, offset)
-    rota.holder_is_listed(arrivals, bowled, own.non_striker, offset)
+    rota.has_latest_mark(players, number, balls, bowled, mark)
+  }
+
+  prove every offset in 0..bowled {
+    every place in 0..2 {
+      if rota.holder(players.seated[number], place, offset) is some(player) {
+        mark = players.firsts[number] + rota.latest(players.seated[number], place, offset)
+        players.has_begun(number, mark, bowled) and players.players[mark] == player
+      }
+    }
+  }
+}
+
+proof fn lists_every_batter(innings: Innings, bowled: Size, lines: [BatterLine]) {
+  (batters, number) = (innings.archive.batters, innings.number)
+
+  require bowled <= innings.deliveries
+
+  so_far = innings.recorded()[..bowled]
+
+  require every at in 0..lines.size { batters.is_taken(number, at, bowled) }
+  require every mark in 0..batters.full.size {
+    (player, at) = (batters.players[mark], batters.full[mark].stint.line)
+    if batters.is_latest(number, mark, player, bowled) {
+      at < lines.size and lines[at].player == player and lines[at].is_after(so_far)
+    }
+  }
+
+  claim are_batters_of(lines, so_far)
+
+  lists_everyone(innings, batters, bowled, lines.map(line => line.player))
+  prove every at, line in lines { batters.has_line(number, line.player, at, bowled) }
+  prove every offset in 0..bowled {
+    (any line in lines { line.player == so_far[offset].striker })
+      and any line in lines { line.player == so_far[offset].non_striker }
+  } by {
+    has_place_at_crease(innings, so_far[offset].striker, offset)
+    has_place_at_crease(innings, so_far[offset].non_striker, offset)
   }
 }
 
 proof fn lists_every_bowler(innings: Innings, bowled: Size, lines: [BowlerLine]) {
-  lineup = innings.archive.bowlers.lineup_after(innings.number, bowled)
+  (bowlers, number) = (innings.archive.bowlers, innings.number)
 
-  require bowled <= innings.deliveries, lines.size == lineup.size
-  require every at, player in lineup { lines[at].player == player }
+  require bowled <= innings.deliveries
 
-  claim lines.all_distinct(line => line.player)
-  claim every offset in 0..bowled {
-    any line in lines { line.player == innings.recorded()[offset].bowler }
-  } by {
-    arrivals = innings.archive.bowlers.seated[innings.number]
-    rota.holder_is_listed(arrivals, bowled, innings.recorded()[offset].bowler, offset)
+  so_far = innings.recorded()[..bowled]
+
+  require every at, line in lines {
+    bowlers.is_taken(number, at, bowled) or not line.has_a_ball()
   }
+
+  require every mark in 0..bowlers.full.size {
+    (player, at) = (bowlers.players[mark], bowlers.full[mark].stint.line)
+    if bowlers.is_latest(number, mark, player, bowled) {
+      at < lines.size
+        and lines[at].player == player
+        and is_bowling_of(lines[at].figures, so_far, player)
+    }
+  }
+
+  claim are_bowlers_of(lines.filter(line => line.has_a_ball()), so_far)
+
+  lists_everyone(innings, bowlers, bowled, lines.map(line => line.player))
+  prove every at, line in lines {
+    if bowlers.is_taken(number, at, bowled) {
+      bowlers.has_line(number, line.player, at, bowled)
+        and is_bowling_of(line.figures, so_far, line.player)
+        and line.has_a_ball() == has_bowled(so_far, line.player)
+    }
+  } by {
+    replay.figures_show_who_bowled(so_far, line.player)
+  }
+
+  prove every offset in 0..bowled {
+    any at in 0..lines.size {
+      lines[at].player == so_far[offset].bowler and bowlers.is_taken(number, at, bowled)
+    }
+  } by {
+    rota.takes_turn(bowlers.seated[number], :bowling, innings.balls(), offset)
+    prove has_a_place(bowlers.seated[number], so_far[offset].bowler, offset)
+  }
+
+  keeps_one_line_each(lines)
+}
+
+proof fn keeps_one_line_each(lines: [BowlerLine]) {
+  require every at, line in lines {
+    every above in lines[..at] {
+      above.player != line.player or not (above.has_a_ball() and line.has_a_ball())
+    }
+  }
+
+  claim lines.filter(line => line.has_a_ball()).all_distinct(line => line.player)
+
+  if lines.size > 0 { keeps_one_line_each(lines[..lines.size - 1]) }
 }
 
 // The runs that the first few lines' batters made off these deliveries.

@@ -105,7 +105,7 @@ proof fn needs_no_arrival(crease: Crease, offset: Int, striker: Place, delivery:
   require are_in_order(crease.arrivals, offset), delivery.outcome.wicket is none
   require crease.holders[striker] == delivery.striker,
     crease.holders[1 - striker] == delivery.non_striker
-  require fault_in(delivery, crease.dismissed) is none
+  require may_bat(pair_of(delivery), crease.dismissed)
   claim is_admitted(crease.arrivals, crease.arrivals, offset, striker, delivery)
 
   holders_are_latest(crease, offset)

@@ -1,21 +1,56 @@
 // Why a player's figures are their place's ledger plus a constant, for as long as they have it.
 part of rota
 
-// The different players among the first few arrivals, in the order that they came.
-pub spec fn lineup(arrivals: [Arrival], count: Int) -> [Player] {
-  require 0 <= count <= arrivals.size
-  claim every at in 0..count { result.has(arrivals[at].player) }
-  claim every player in result {
-    any at in 0..count { arrivals[at].player == player }
-  }
+// Whether two of an innings' marks share a line just when they share a player. The batters' lines
+// are also taken in order, so none is ever vacant.
+pub spec fn are_lined_up(marks: [LargeMark], arrivals: [Arrival], role: Role) -> Bool {
+  opaque
 
-  claim every later in 0..result.size {
-    every line in 0..later { result[line] != result[later] }
+  marks.size <= arrivals.size and every at, mark in marks {
+    (every other in 0..marks.size {
+      (marks[other].stint.line == mark.stint.line)
+        == (arrivals[other].player == arrivals[at].player)
+    }) and (role is not :batting or is_next_line(marks[..at], mark.stint.line))
   }
+}
 
-  if count == 0 { return [] }
-  (earlier, player) = (lineup(arrivals, count - 1), arrivals[count - 1].player)
-  if earlier.has(player) { earlier } else { earlier + [player] }
+// Whether a line leaves no gap after those of some marks.
+pub spec fn is_next_line(marks: [LargeMark], line: Int) -> Bool {
+  line == 0 or any mark in marks { line <= mark.stint.line + 1 }
+}
+
+// Whether these marks have the lines that a roster of these players gives them.
+spec fn follow_roster(
+  marks: [LargeMark],
+  arrivals: [Arrival],
+  players: [Player],
+  role: Role,
+) -> Bool {
+  opaque
+
+  are_lined_up(marks, arrivals, role)
+    and marks.size <= arrivals.size
+    and (every at, mark in marks { players.get(mark.stint.line) == arrivals[at].player })
+    and (role is not :batting or is_next_line(marks, players.size))
+}
+
+proof fn takes_a_line(
+  marks: [LargeMark],
+  mark: LargeMark,
+  arrivals: [Arrival],
+  before: Roster,
+  after: Roster,
+  role: Role,
+) {
+  require follow_roster(marks, arrivals, before.players, role), marks.size < arrivals.size
+  require is_added(before.players, after.players, arrivals[marks.size].player, mark.stint.line)
+  claim follow_roster(marks + [mark], arrivals, after.players, role)
+}
+
+// Whether a player has this line, which is the next one if they're new.
+spec fn is_added(before: [Player], after: [Player], player: Player, line: Int) -> Bool {
+  after == (if before.has(player) { before } else { before + [player] })
+    and after.get(line) == player
 }
 
 pub spec fn is_mark_of(
@@ -30,7 +65,6 @@ pub spec fn is_mark_of(
   arrivals.get(at) is some(arrival)
     and role is not :team
     and is_end(arrivals, at, mark.stint.to, balls.size)
-    and lineup(arrivals, at + 1).get(mark.stint.line) == arrival.player
     and every k in 0..8 {
       mark.closing[k] == played(balls, role, arrival.player, k, mark.stint.to)
         and mark.lead[k] + total(balls, Ledger { role, place: arrival.place() }, k, arrival.from)
@@ -43,6 +77,11 @@ pub spec fn Rota.has_marks(self, innings: Int, balls: [Ball]) -> Bool {
   @has_stints(innings)
     and width == role_of(width).width
     and are_seated(@seated[innings], role_of(width), balls)
+    and are_lined_up(
+      @full[@firsts[innings]..@firsts[innings + 1]],
+      @seated[innings],
+      role_of(width),
+    )
     and every at in 0..@seated[innings].size {
       is_mark_of(@full[@firsts[innings] + at], @seated[innings], at, role_of(width), balls)
     }
@@ -205,6 +244,7 @@ spec fn is_next_of_player(arrivals: [Arrival], from: Int, at: Int) -> Bool {
 // Whether each line's row is what its player will come back with.
 spec fn has_lines(
   figures: [Row],
+  players: [Player],
   arrivals: [Arrival],
   done: Int,
   role: Role,
@@ -213,8 +253,9 @@ spec fn has_lines(
   opaque
 
   0 <= done <= arrivals.size
-    and figures.size == lineup(arrivals, done).size
-    and every line, player in lineup(arrivals, done) {
+    and figures.size == players.size
+    and (every at in 0..done { players.has(arrivals[at].player) })
+    and every line, player in players {
       every next in 0..arrivals.size {
         if is_next_of_player(arrivals, done, next) and arrivals[next].player == player {
           every k in 0..8 {
@@ -228,6 +269,30 @@ spec fn has_lines(
 proof fn ledgers_start_empty(arrivals: [Arrival], role: Role, balls: [Ball]) {
   require are_seated(arrivals, role, balls), role is not :team
   claim has_ledgers([zeros; 2], arrivals, 0, role, balls)
+}
+
+proof fn lines_start_empty(
+  figures: [Row],
+  players: [Player],
+  arrivals: [Arrival],
+  role: Role,
+  balls: [Ball],
+) {
+  require are_seated(arrivals, role, balls), figures.size == players.size
+  require every row in figures { row == zeros }
+  require role is not :batting or players == []
+  claim has_lines(figures, players, arrivals, 0, role, balls)
+  claim follow_roster([], arrivals, players, role)
+
+  prove every next in 0..arrivals.size {
+    if is_next_of_player(arrivals, 0, next) {
+      every k in 0..8 {
+        played(balls, role, arrivals[next].player, k, arrivals[next].from) == 0
+      }
+    }
+  } by {
+    before_arriving(arrivals, role, balls, arrivals[next].player, arrivals[next].from)
+  }
 }
 
 proof fn ledgers_move_on(
@@ -259,6 +324,8 @@ proof fn ledgers_move_on(
 // An arrival brings their line's row, or nothing if they're new.
 proof fn brings_figures(
   figures: [Row],
+  before: [Player],
+  after: [Player],
   arrivals: [Arrival],
   at: Int,
   line: Int,
@@ -266,21 +333,21 @@ proof fn brings_figures(
   balls: [Ball],
 ) {
   require are_seated(arrivals, role, balls),
-    has_lines(figures, arrivals, at, role, balls),
+    has_lines(figures, before, arrivals, at, role, balls),
     0 <= at < arrivals.size
 
   arrival = arrivals[at]
 
-  require lineup(arrivals, at + 1).get(line) == arrival.player
+  require is_added(before, after, arrival.player, line)
 
-  claim line <= figures.size == lineup(arrivals, at).size
-  claim (line < figures.size) == lineup(arrivals, at).has(arrival.player)
+  claim line <= figures.size == before.size
+  claim (line < figures.size) == before.has(arrival.player)
   claim every k in 0..8 {
     (figures.get(line) else zeros)[k] == played(balls, role, arrival.player, k, arrival.from)
   }
 
-  unfold has_lines(figures, arrivals, at, role, balls)
-  if not lineup(arrivals, at).has(arrival.player) {
+  unfold has_lines(figures, before, arrivals, at, role, balls)
+  if not before.has(arrival.player) {
     before_arriving(arrivals, role, balls, arrival.player, arrival.from)
   }
 }
@@ -288,21 +355,25 @@ proof fn brings_figures(
 proof fn lines_move_on(
   figures: [Row],
   after: [Row],
+  earlier: Roster,
+  roster: Roster,
   arrivals: [Arrival],
   at: Int,
   mark: LargeMark,
   role: Role,
   balls: [Ball],
 ) {
-  require are_seated(arrivals, role, balls), has_lines(figures, arrivals, at, role, balls)
+  require are_seated(arrivals, role, balls),
+    has_lines(figures, earlier.players, arrivals, at, role, balls)
   require 0 <= at < arrivals.size, is_mark_of(mark, arrivals, at, role, balls)
 
   line = mark.stint.line
 
+  require is_added(earlier.players, roster.players, arrivals[at].player, line)
   require after.size == max(figures.size, line + 1), after[line] == mark.closing
   require every other in 0..figures.size { other == line or after[other] == figures[other] }
 
-  claim has_lines(after, arrivals, at + 1, role, balls)
+  claim has_lines(after, roster.players, arrivals, at + 1, role, balls)
 
   player = arrivals[at].player
   prove every next in 0..arrivals.size {
@@ -367,22 +438,6 @@ pub proof fn gives_figures<width>(
   }
 }
 
-// The players who have come on in an innings' first few deliveries, in order.
-pub spec fn Rota.lineup_after(self, innings: Int, bowled: Int) -> [Player] {
-  arrivals = @seated.get(innings) else return []
-  lineup(arrivals, begun_count(arrivals, bowled))
-}
-
-pub spec fn begun_count(arrivals: [Arrival], bowled: Int) -> Int {
-  opaque
-
-  claim 0 <= result <= arrivals.size
-  claim every at in 0..result { arrivals[at].from < bowled }
-  claim result == arrivals.size or arrivals[result].from >= bowled
-
-  arrivals.find_where(arrival => arrival.from >= bowled) else arrivals.size
-}
-
 pub spec fn Rota.last_mark(self, innings: Int, player: Player, bowled: Int) -> Int {
   require @has_stints(innings)
 
@@ -392,35 +447,39 @@ pub spec fn Rota.last_mark(self, innings: Int, player: Player, bowled: Int) -> I
   @firsts[innings] + (at else 0)
 }
 
-pub proof fn counts_begun<width>(rota: Rota<width>, innings: Int, bowled: Int, end: Int) {
-  require rota.has_stints(innings), rota.firsts[innings] <= end <= rota.firsts[innings + 1]
+// Whether this is one of an innings' marks, whose stint began in its first few deliveries.
+pub spec fn Rota.has_begun(self, innings: Int, index: Int, bowled: Int) -> Bool {
+  @has_stints(innings)
+    and @firsts[innings] <= index < @firsts[innings + 1]
+    and @full[index].from < bowled
+}
 
-  first = rota.firsts[innings]
-
-  require every index in first..rota.firsts[innings + 1] {
-    (index < end) == (rota.full[index].from < bowled)
+// Whether a line's player had come on in an innings' first few deliveries.
+pub spec fn Rota.is_taken(self, innings: Int, line: Int, bowled: Int) -> Bool {
+  any index in 0..@full.size {
+    @has_begun(innings, index, bowled) and @full[index].stint.line == line
   }
-
-  claim end - first == begun_count(rota.seated[innings], bowled)
 }
 
-proof fn keeps_its_line(arrivals: [Arrival], count: Int, later: Int) {
-  require 0 <= count <= later <= arrivals.size
-  decreases later
-  claim lineup(arrivals, count).is_prefix_of(lineup(arrivals, later))
-
-  if count < later { keeps_its_line(arrivals, count, later - 1) }
+// Whether a player's latest mark has this line.
+pub spec fn Rota.has_line(self, innings: Int, player: Player, line: Int, bowled: Int) -> Bool {
+  @has_stints(innings)
+    and @is_latest(innings, @last_mark(innings, player, bowled), player, bowled)
+    and @full[@last_mark(innings, player, bowled)].stint.line == line
 }
 
-// A mark has its player's line, which is the next one if they're new.
+// A mark's line is its player's alone, and a batter's leaves no gap.
 pub proof fn takes_its_line<width>(rota: Rota<width>, innings: Int, balls: [Ball], index: Int) {
   require rota.has_marks(innings, balls), rota.firsts[innings] <= index < rota.firsts[innings + 1]
 
-  (arrivals, at, line) =
-    (rota.seated[innings], index - rota.firsts[innings], rota.full[index].stint.line)
-  (before, after) = (lineup(arrivals, at), lineup(arrivals, at + 1))
-  claim after.get(line) == rota.players[index] and before.is_prefix_of(after)
-  claim line <= before.size and after.size == max(before.size, line + 1)
+  (first, line) = (rota.firsts[innings], rota.full[index].stint.line)
+  claim every other in first..rota.firsts[innings + 1] {
+    (rota.full[other].stint.line == line) == (rota.players[other] == rota.players[index])
+  }
+
+  claim role_of(width) is not :batting
+    or line == 0
+    or any earlier in first..index { line <= rota.full[earlier].stint.line + 1 }
 }
 
 pub proof fn has_latest_mark<width>(
@@ -428,22 +487,16 @@ pub proof fn has_latest_mark<width>(
   innings: Int,
   balls: [Ball],
   bowled: Int,
-  line: Int,
+  index: Int,
 ) {
-  require rota.has_marks(innings, balls), 0 <= line < rota.lineup_after(innings, bowled).size
+  require rota.has_marks(innings, balls), rota.has_begun(innings, index, bowled)
 
-  player = rota.lineup_after(innings, bowled)[line]
-  index = rota.last_mark(innings, player, bowled)
-  claim rota.is_latest(innings, index, player, bowled) and rota.full[index].stint.line == line
+  player = rota.players[index]
+  claim rota.has_line(innings, player, rota.full[index].stint.line, bowled)
 
-  (arrivals, at) = (rota.seated[innings], index - rota.firsts[innings])
-  prove rota.has_stint(index, arrivals[at]) and at < begun_count(arrivals, bowled)
-  keeps_its_line(arrivals, at + 1, begun_count(arrivals, bowled))
-}
-
-pub proof fn holder_is_listed(arrivals: [Arrival], bowled: Int, player: Player, offset: Int) {
-  require are_in_order(arrivals, Int.max_value()),
-    offset < bowled,
-    has_a_place(arrivals, player, offset)
-  claim lineup(arrivals, begun_count(arrivals, bowled)).has(player)
+  last = rota.last_mark(innings, player, bowled)
+  arrivals = rota.seated[innings]
+  prove rota.has_stint(index, arrivals[index - rota.firsts[innings]])
+  prove rota.has_stint(last, arrivals[last - rota.firsts[innings]])
+  takes_its_line(rota, innings, balls, index)
 }
