@@ -253,3 +253,36 @@ test "a dead ball before play doesn't make the player that it names the opening 
   ]
   expect played.delivery(1) == penalty
 }
+
+// How an innings of one delivery ends.
+fn score_off(play: Play, wicket: Wicket) -> Text {
+  stored = archive_of([ball(ann, bo, kit, play, wicket)])
+  score = stored.innings(0)?.score_after(1) else panic("it has one delivery")
+  "{score}"
+}
+
+test score_off {
+  :fair(:off_bat(4)), :run_out(:non_striker) => "4/1 (0.1)"
+  :fair(:byes(4)), :run_out(:non_striker)    => "4/1 (0.1)"
+  :fair(:six), :retired_out(:striker)        => "6/1 (0.1)"
+  :dead_ball, :timed_out(:striker)           => "0/1 (0.0)"
+}
+
+test "nobody is run out or obstructs off a boundary, or is timed out off a ball" {
+  slip = each(
+    ball(ann, bo, kit, :fair(:four), :run_out(:non_striker)),
+    ball(ann, bo, kit, :no_ball(:six), :obstructing(:striker)),
+    ball(ann, bo, kit, wicket: :timed_out(:striker)),
+    ball(ann, bo, kit, :wide(0), :timed_out(:non_striker)),
+    ball(ann, bo, kit, :fair(:six), :timed_out(:striker)),
+  )
+
+  var book = Scorebook.new()
+  expect book.add_innings([ball(ann, bo, kit), slip]) fails Refused {
+    delivery: 2,
+    fault: :impossible_wicket,
+  }
+
+  expect book.archive().innings_count() == 0 and book.archive().delivery_count() == 0
+  expect book.add_innings([ball(ann, bo, kit)]) == 0
+}
