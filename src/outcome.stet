@@ -50,8 +50,22 @@ pub fn Outcome.is_possible(self) -> Bool {
     @play is :fair(:off_bat(0)) | :wide(0)
   }
 
-  // Any ball may take no wicket or have a run out, and any wicket may fall off a dot ball.
-  claim if @wicket is none | some(:run_out(_)) or @play is :fair(:off_bat(0)) { result }
+  // The ball is dead once it reaches the boundary, so a batter can then only retire.
+  claim if result and @play is :fair(:four | :six) | :no_ball(:four | :six) {
+    @wicket is none | some(:retired_out(_))
+  }
+
+  // A batter is timed out while no ball is being bowled.
+  claim if @wicket is some(:timed_out(_)) { result == (@play is :dead_ball) }
+
+  // Any play may take no wicket or have a retirement. Any but a boundary may have a run out or an
+  // obstruction, and any wicket but a timed out may fall off a dot ball.
+  claim if @wicket is none | some(:retired_out(_)) { result }
+  claim if @wicket is some(:run_out(_) | :obstructing(_)) {
+    result or @play is :fair(:four | :six) | :no_ball(:four | :six)
+  }
+
+  claim if @play is :fair(:off_bat(0)) { result or @wicket is some(:timed_out(_)) }
 
   wicket = @wicket else return true
   match wicket {

@@ -1,7 +1,8 @@
 // Asks made-up archives every question at every ball, and compares the answers with a replay's.
 import random
 import scorecard {
-  Delivery, Innings, Milestone, Outcome, Overs, Play, Player, Refused, Scorebook, Target,
+  Batter, Delivery, Innings, Milestone, Outcome, Overs, Play, Player, Refused, Runs, Scorebook,
+  Target, Wicket,
 }
 
 import ./replay
@@ -258,4 +259,31 @@ test "an innings is refused at the first delivery that a plain check faults" (se
   var refusal: Refused? = none
   _ = Scorebook.new().add_innings(deliveries) catch e { refusal = e }
   expect refusal == replay.refusal(deliveries)
+}
+
+test "any wicket off any play is refused just when a plain check faults it" (
+  runs: u8,
+  penalty: u8,
+) {
+  count = each(0, 4, 6, runs)
+  scored = each(Runs.off_bat(count), :four, :six, :byes(count), :leg_byes(count))
+  var wickets: List<Wicket> = [:bowled, :caught, :lbw, :stumped, :hit_wicket, :hit_ball_twice]
+  for batter in Batter.all {
+    wickets.extend([
+      :run_out(batter),
+      :obstructing(batter),
+      :retired_out(batter),
+      :timed_out(batter),
+    ])
+  }
+
+  dot = Delivery { striker: 1, non_striker: 2, bowler: 11 }
+  for play in [Play.fair(scored), :no_ball(scored), :wide(count), :dead_ball] {
+    for wicket in wickets {
+      deliveries = [dot, Delivery { ..dot, outcome: Outcome { play, wicket, penalty } }]
+      var refusal: Refused? = none
+      _ = Scorebook.new().add_innings(deliveries) catch e { refusal = e }
+      expect refusal == replay.refusal(deliveries)
+    }
+  }
 }

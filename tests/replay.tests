@@ -1,7 +1,8 @@
 // The plain version: it answers each question by replaying the deliveries with a pencil. It shares
-// the package's types, and calls none of its functions but `is_possible`.
+// the package's types, and calls none of its functions.
 import scorecard {
-  BatterLine, BowlerLine, Delivery, Dismissal, Partnership, Player, Refused, Score, Share, Wicket,
+  BatterLine, BowlerLine, Delivery, Dismissal, Outcome, Partnership, Player, Refused, Score, Share,
+  Wicket,
 }
 
 fn off_bat(delivery: Delivery) -> Int {
@@ -134,11 +135,26 @@ pub fn partnerships(deliveries: [Delivery]) -> List<Partnership> {
   found
 }
 
+// Goes by the play, where the package goes by the wicket.
+fn is_lawful(outcome: Outcome) -> Bool {
+  wicket = outcome.wicket else return true
+  if wicket is :retired_out(_) { return true }
+  is_in_the_field = wicket is :run_out(_) | :obstructing(_)
+  match outcome.play {
+    :fair(:four | :six) | :no_ball(:four | :six) => false
+    :fair(:off_bat(0)) => wicket is not :timed_out(_)
+    :no_ball(:off_bat(0)) => is_in_the_field or wicket is :hit_ball_twice
+    :wide(0) => is_in_the_field or wicket is :stumped | :hit_wicket
+    :dead_ball => is_in_the_field or wicket is :timed_out(_)
+    else => is_in_the_field
+  }
+}
+
 pub fn refusal(deliveries: [Delivery]) -> Refused? {
   var dismissed = List<Player>()
   for offset, each in deliveries {
     delivery = offset + 1
-    if not each.outcome.is_possible() { return Refused { delivery, fault: :impossible_wicket } }
+    if not is_lawful(each.outcome) { return Refused { delivery, fault: :impossible_wicket } }
     if each.striker == each.non_striker {
       return Refused { delivery, fault: :batting_at_both_ends }
     }
