@@ -1,10 +1,6 @@
 # Notes
 
 ## Open questions
-- A run out, an obstruction, a retirement or a timed out is accepted off any play. So a batter can
-  be run out off a boundary, or hit a six and be timed out off the same ball, and keep the runs. The
-  Laws allow neither. Should they be refused? That would catch some slips in a scorebook, but an
-  innings that loads today would then be refused whole.
 - Every innings is scored by today's Laws. Older books charged a no-ball's byes to the bowler, and
   had "handled the ball", which has to be recorded as an obstruction. Should old seasons keep their
   own rules?
@@ -43,6 +39,9 @@
   listed from its first delivery.
 - An innings is refused only for a wicket that the Laws don't allow off that ball, a batter at both
   ends, or a batter who's already out. Nothing limits its wickets or overs, or who bowls when.
+- Nobody is run out or out obstructing off a boundary four or six, from a fair ball or a no-ball.
+  Four byes, leg byes or wides may have been run, so they aren't boundaries. A batter is timed out
+  only off a dead ball, and may retire out off any play.
 - A player's number may be both a batter's and a bowler's, even for one delivery, so each side can
   have its own numbers.
 - The over changes after the sixth legal ball, even if the umpire miscounted.

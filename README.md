@@ -104,7 +104,8 @@ the rules in NOTES.md.
   those that were added.
 - **An innings is refused exactly when a delivery has a fault.** The refusal names the first such
   delivery and its fault, and leaves the scorebook as it was (6). Of the wickets that the Laws allow,
-  it's proved that a bowler gets none off a no-ball, a dead ball or a ball that was scored off.
+  it's proved that a bowler gets none off a no-ball, a dead ball or a ball that was scored off,
+  that only a retirement can come off a boundary, and that a timed out comes only off a dead ball.
 - **The Huffman shape** never gives a symbol a longer code than one with a smaller count (7).
 
 It's also proved that `add_innings` and `archive()` end, and that no question to an innings panics.
@@ -118,7 +119,7 @@ target below 1 does panic, and so does making an `Overs` with seven balls or mor
 - The rest of rule 7: that the shape is chosen from the true counts, and that segments follow it.
   src/blocks.tests measures the codes in built archives.
 - The rest of the table of wickets (`Outcome.is_possible`), which the proof about refusals takes as
-  given. It accepts a few outcomes that the Laws don't, which NOTES.md lists.
+  given. The replay has a table of its own, and every wicket is tried off every kind of play.
 - `byte_size()`, and the archive's size and speed. test/growth.stet checks that no call's time grows
   with the square of an innings' length, and that the score and the overs need no replay.
 

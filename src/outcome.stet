@@ -41,9 +41,6 @@ pub fn Outcome.is_legal(self) -> Bool { @play is :fair(_) }
 
 // Whether the Laws of Cricket allow this wicket off this play. An outcome that they don't allow
 // would give a bowler a wicket, or a batter runs, that they can't have had.
-//
-// It's more lenient than the Laws about a batter who's run out, obstructs, retires or is timed out,
-// and accepts those off any play, even a boundary.
 pub fn Outcome.is_possible(self) -> Bool {
   // A bowler gets no wicket from a no-ball or a dead ball, or from a ball that was scored off.
   claim if result and @wicket is some(fallen) and fallen.is_bowlers() {
@@ -72,7 +69,9 @@ pub fn Outcome.is_possible(self) -> Bool {
     :bowled | :caught | :lbw => @play is :fair(:off_bat(0))
     :stumped | :hit_wicket => @play is :fair(:off_bat(0)) | :wide(0)
     :hit_ball_twice => @play is :fair(:off_bat(0)) | :no_ball(:off_bat(0))
-    :run_out(_) | :obstructing(_) | :retired_out(_) | :timed_out(_) => true
+    :run_out(_) | :obstructing(_) => @play is not :fair(:four | :six) | :no_ball(:four | :six)
+    :timed_out(_) => @play is :dead_ball
+    :retired_out(_) => true
   }
 }
 

@@ -18,13 +18,11 @@ test is_possible {
   :dead_ball, :caught                        => false
 }
 
-// The replay and the proof about refusals both call `is_possible`, so neither would notice a slip
-// in it.
-test "six wickets are allowed off just the plays that the Laws allow, and four off any play" (
-  drawn: Play,
-  penalty: u8,
-) {
-  play = each(drawn, :fair(:off_bat(0)), :no_ball(:off_bat(0)), :wide(0), :dead_ball)
+// The proof about refusals calls `is_possible`, so it wouldn't notice a slip in it.
+test "each wicket is allowed off just the plays that the Laws allow" (drawn: Play, penalty: u8) {
+  boundaries = [Play.fair(:four), :fair(:six), :no_ball(:four), :no_ball(:six)]
+  play =
+    each(drawn, :fair(:off_bat(0)), :no_ball(:off_bat(0)), :wide(0), :dead_ball, each(boundaries))
   var allowed = List<Wicket>()
   if play == :fair(:off_bat(0)) {
     allowed = [:bowled, :caught, :lbw, :stumped, :hit_wicket, :hit_ball_twice]
@@ -37,13 +35,13 @@ test "six wickets are allowed off just the plays that the Laws allow, and four o
   }
 
   for batter in Batter.all {
-    for wicket in [
-      Wicket.run_out(batter),
-      :obstructing(batter),
-      :retired_out(batter),
-      :timed_out(batter),
+    for (wicket, is_allowed) in [
+      (Wicket.run_out(batter), not boundaries.has(play)),
+      (Wicket.obstructing(batter), not boundaries.has(play)),
+      (Wicket.retired_out(batter), true),
+      (Wicket.timed_out(batter), play == :dead_ball),
     ] {
-      expect Outcome { play, wicket, penalty }.is_possible()
+      expect Outcome { play, wicket, penalty }.is_possible() == is_allowed
     }
   }
 }
