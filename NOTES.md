@@ -1,20 +1,7 @@
 # Notes
 
 ## Open questions
-- Every innings is scored by today's Laws. Older books charged a no-ball's byes to the bowler, and
-  had "handled the ball", which has to be recorded as an obstruction. Should old seasons keep their
-  own rules?
-- A question about players takes time in proportion to the innings' changes of batter or bowler,
-  which only shows with thousands of them. An index would end that, and take more memory. Is it
-  wanted?
-- The spec doesn't say whether an archive is saved. It lives in memory, and has no file format. A
-  program keeps its own records, and builds the archive from them when it starts.
-- "Players' figures" is read as their figures in one innings. Careers aren't added up.
-- "Each partnership between dismissals" is read strictly: when a batter retires hurt, the
-  partnership goes on, and has three batters or more.
-- The tuning ticket puts time before memory, so an archive keeps running totals beside the tree, and
-  counts in the tree from the nearest of them. That takes 3.6 bytes a delivery. Before tuning it
-  took one byte, and was about five times slower. Is that the trade that's wanted?
+There are none.
 
 ## Rules that must always hold
 1. The batters' runs plus the extras equal the team's total, at every ball.
@@ -24,9 +11,11 @@
 4. The score and the figures at any ball are what I'd get by replaying the innings up to it.
 5. Every run belongs to exactly one partnership, and a partnership ends only at a dismissal.
 6. Every delivery reads back as I recorded it, and an innings that's refused changes nothing.
-7. A commoner outcome never has a longer code in the tree than a rarer one.
+7. A commoner outcome never takes more bits than a rarer one, in the tree or in the saved bytes.
+8. What I save opens with every delivery as I recorded it, and damaged bytes are refused.
 
 ## Other rules
+- Every season is scored by today's Laws, and a player's figures are for one innings.
 - The runs off a no-ball that are byes or leg byes count as those, and aren't charged to the bowler.
   All of a wide's runs are. Penalty runs are extras, and are charged to nobody.
 - A batter faces a no-ball, and doesn't face a wide or a dead ball.
@@ -35,6 +24,7 @@
 - A maiden is a whole over by one bowler that cost them nothing. Byes and leg byes don't spoil it.
 - A batter comes onto the card with the first delivery that they're at either end for. One who
   misses a delivery without being out is shown as retired, and carries on their score on returning.
+- A partnership goes on through a retirement, and then has three batters or more.
 - The delivery that takes a wicket belongs to the partnership that it ends. The next partnership is
   listed from its first delivery.
 - An innings is refused only for a wicket that the Laws don't allow off that ball, a batter at both
@@ -50,3 +40,9 @@
   prints as 12.6, and the two aren't `==`.
 - An `Overs` has at most six balls, and a milestone's target is at least 1. Anything else is a
   caller's mistake, and panics.
+- Saved bytes open as a scorebook with the same innings under the same numbers, which can take more.
+- An ordinary season saves in under 9 bits a delivery, with everything counted, and more dot balls
+  make it smaller. Fifty seasons save, and open, in a second or two.
+- Bytes that are cut short, added to, changed in any one byte or not a saved archive are refused
+  with a reason. So is a version of the format that isn't known, whatever follows it.
+- No bytes make opening panic or hang, or let in an innings that adding would refuse.
