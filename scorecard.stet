@@ -6,6 +6,7 @@
 pub module
 
 import ./src/archive
+import ./src/envelope
 import ./src/innings
 import ./src/outcome
 import ./src/scorebook
@@ -22,6 +23,9 @@ pub type Play = outcome.Play
 pub type Runs = outcome.Runs
 pub type Wicket = outcome.Wicket
 pub type Batter = outcome.Batter
+
+// Saving
+pub type Unreadable = envelope.Unreadable
 
 // Asking
 pub type Archive = archive.Archive
