@@ -3,6 +3,7 @@ import ./blocks { Blocks, balls_of, has_innings }
 import ./innings { Innings }
 import ./outcome { Delivery }
 import ./rota { Batters, Bowlers, Rota }
+import ./saving
 import ./scorebook { Scorebook }
 
 pub type Archive {
@@ -14,6 +15,7 @@ pub type Archive {
   pub readonly recorded: ProofOnly<List<List<Delivery>>>,
 }
   claim @recorded.size == @blocks.limits.size - 1 and @blocks.has_totals(@recorded.size)
+  claim scorebook.are_faultless(@recorded)
   claim @deliveries == @recorded.sum(deliveries => deliveries.size)
   claim every number, deliveries in @recorded {
     has_innings(@blocks.balls, @blocks.limits, number, deliveries)
@@ -55,6 +57,14 @@ pub fn Archive.innings(self, number: Int) -> Innings? {
   claim if result is some(found) { found.recorded() == @recorded[number] }
 
   if 0 <= number < @innings_count() { Innings.of(self, number) } else { none }
+}
+
+// The whole archive as bytes, for `Scorebook.open`. They're much smaller than it is in memory.
+pub fn Archive.save(self) -> List<u8> {
+  claim terminates
+  claim saving.is_saved(result, @recorded)
+
+  saving.save(self)
 }
 
 // About how much memory the archive takes, leaving out what doesn't grow with it.

@@ -75,6 +75,31 @@ pub simd fn Innings.delivery(self, number: Int) -> Delivery? {
   }
 }
 
+// Every delivery as it was recorded. Asking `delivery` for each would search the marks every time.
+internal simd fn Innings.read_back(self) -> List<Delivery> {
+  claim never panics
+  claim result == @recorded()
+
+  batters = @archive.batters.holders(@number, @deliveries, proof_only(@balls()))
+  bowlers = @archive.bowlers.holders(@number, @deliveries, proof_only(@balls()))
+  var deliveries = List<Delivery>()
+  for offset in 0..@deliveries {
+    invariant deliveries == @recorded()[..offset]
+
+    proof rota.takes_turn(@archive.batters.seated[@number], :batting, @balls(), offset)
+    proof rota.takes_turn(@archive.bowlers.seated[@number], :bowling, @balls(), offset)
+    entry = @archive.blocks.entry(@start + offset)
+    deliveries.push(Delivery {
+      striker: batters[offset][entry.striker],
+      non_striker: batters[offset][1 - entry.striker],
+      bowler: bowlers[offset][entry.bowler],
+      outcome: entry.outcome,
+    })
+  }
+
+  deliveries
+}
+
 // The score once this many deliveries have been bowled, or none if the innings had fewer.
 pub simd fn Innings.score_after(self, bowled: Int) -> Score? {
   claim never panics

@@ -319,6 +319,47 @@ internal inline fn Rota.holder(self, innings: Size, place: Place, number: Size) 
   @players[index]
 }
 
+// Who had each place, for each of an innings' deliveries. A place that nobody has had yet shows 0.
+internal fn Rota.holders(
+  self,
+  innings: Size,
+  deliveries: Size,
+  balls: ProofOnly<List<Ball>>,
+) -> List<[Player; 2]> {
+  spec arrivals = @seated[innings]
+  proved require @has_marks(innings, balls) and deliveries == balls.size
+  claim never panics
+  claim result.size == deliveries and are_holders(result, arrivals, arrivals.size)
+
+  (first, end) = @range(innings)
+  var holders = List.filled(deliveries, [Player(0); 2])
+  for index in first..end {
+    invariant holders.size == deliveries and are_holders(holders, arrivals, index - first)
+
+    proof gives_figures(self, innings, balls, index, deliveries)
+    (from, stint) = (@from(index), @stint(index))
+    for offset in from..stint.to {
+      invariant holders.size == deliveries and are_holders(holders, arrivals, index - first)
+      invariant every done in from..offset { holders[done][stint.place] == @players[index] }
+
+      holders[offset][stint.place] = @players[index]
+    }
+  }
+
+  holders
+}
+
+// Whether a list of each place's players is right wherever one of the first few arrivals had it.
+pub spec fn are_holders(holders: [[Player; 2]], arrivals: [Arrival], count: Int) -> Bool {
+  every offset in 0..holders.size {
+    every place in 0..2 {
+      if 0 <= latest(arrivals, place, offset) < count {
+        holder(arrivals, place, offset) == holders[offset][place]
+      }
+    }
+  }
+}
+
 pub inline fn Rota.player(self, index: Size) -> Player { @players[index] }
 
 // The moment at which a stint began.

@@ -7,6 +7,7 @@ import ./archive { Archive }
 import ./bits
 import ./blocks { Page, balls_of, block_size, has_innings, has_legal }
 import ./counters { Place }
+import ./envelope { Unreadable }
 import ./kinds { Kinds, costly_flag, legal_flag }
 import ./outcome { Delivery, Player }
 import ./replay { dismisses, wicket_of }
@@ -14,6 +15,7 @@ import ./roster { Roster }
 import ./rota {
   Arrival, Lineups, are_in_order, are_seated, goes_on, has_pair, holder, is_turn, latest,
 }
+import ./saving
 import ./tally { balls_per_over }
 import ./totals { Ball, are_blanks, has_deliveries }
 
@@ -32,6 +34,7 @@ pub type Scorebook {
   claim @kinds.are_for(@blocks.outcomes) and @blocks.is_between_innings()
   claim @batters.pending() == [] and @batters.seats(:batting, @blocks.balls, @blocks.limits)
   claim @bowlers.pending() == [] and @bowlers.seats(:bowling, @blocks.balls, @blocks.limits)
+  claim are_faultless(@recorded)
   claim @innings == @recorded.size == @blocks.limits.size - 1
   claim @deliveries == @recorded.sum(deliveries => deliveries.size)
   claim every number, deliveries in @recorded {
@@ -78,6 +81,16 @@ spec fn is_faultless(deliveries: [Delivery], bowled: Int) -> Bool {
   every offset in 0..bowled { fault_at(deliveries, offset) is none }
 }
 
+pub spec fn are_faultless(recorded: [List<Delivery>]) -> Bool {
+  every deliveries in recorded { is_accepted(deliveries) }
+}
+
+pub spec fn is_accepted(deliveries: [Delivery]) -> Bool {
+  opaque
+
+  is_faultless(deliveries, deliveries.size)
+}
+
 spec fn is_first_fault(deliveries: [Delivery], refused: Refused) -> Bool {
   1 <= refused.delivery <= deliveries.size
     and is_faultless(deliveries, refused.delivery - 1)
@@ -88,6 +101,19 @@ pub fn Scorebook.new() -> Scorebook {
   claim result.recorded == []
 
   Scorebook {}
+}
+
+// Opens the bytes from `Archive.save`. The innings keep their numbers, and more can be added.
+pub fn Scorebook.open(bytes: [u8]) -> Scorebook fails Unreadable {
+  claim terminates
+  claim if succeeds { envelope.is_sealed(bytes) }
+  claim every recorded: List<List<Delivery>> {
+    if saving.is_saved(bytes, recorded) and are_faultless(recorded) {
+      succeeds and result.recorded == recorded
+    }
+  }
+
+  saving.open(bytes)
 }
 
 // Adds an innings, whole or as far as it went, and returns its number. The first is number 0.
