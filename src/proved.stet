@@ -1,8 +1,31 @@
-// Laws about plain sums and a plain search. This file is only here for its proofs, and users can't
-// import it. The claims about the archive itself are on the methods of Innings.
+// Laws about saving, plain sums and a plain search. This file is only here for its proofs, and
+// users can't import it. The claims about the archive itself are on the methods of Innings.
+import ./archive { Archive }
+import ./envelope
 import ./outcome { Outcome }
+import ./saving
+import ./scorebook { Scorebook }
 import ./search
 import ./tally { Batting, Score, Worth }
+
+// Rule 8. What's saved is never refused, and opens with the same deliveries in the same innings.
+pub fn save_and_open(stored: Archive) -> Archive {
+  claim succeeds and result.recorded == stored.recorded
+
+  saved = stored.save()
+  prove saving.is_saved(saved, stored.recorded) and scorebook.are_faultless(stored.recorded)
+  Scorebook.open(saved).archive()
+}
+
+// The rest of rule 8. Saved bytes are refused once they're cut, added to or changed in one byte.
+pub fn open_instead(stored: Archive, bytes: [u8]) -> (List<u8>, Bool) {
+  claim if envelope.is_spoiled(bytes, result.0) { not result.1 }
+
+  saved = stored.save()
+  proof if envelope.is_spoiled(bytes, saved) { envelope.shows_spoiling(bytes, saved) }
+  _ = Scorebook.open(bytes) catch _ { return (saved, false) }
+  (saved, true)
+}
 
 // However many times each outcome happened, the runs credited to batters and the extras make up the
 // total, and only the fair balls count toward the overs.

@@ -18,11 +18,14 @@ import ./outcome_code { Code, Paths, path_to, write_leaf }
 import ./player_code { Playing }
 import ./scorebook { Scorebook, are_faultless }
 
-// Whether these bytes are a saved archive of these innings, in any code.
+// Whether these bytes are a saved archive of these innings, in any code. The limit on their size
+// lets a claim about every list that a machine could hold apply to them.
 pub spec fn is_saved(bytes: [u8], recorded: [List<Delivery>]) -> Bool {
-  is_sealed(bytes) and any code: Code {
-    any paths: Paths { is_saved_in(contents_of(bytes), code, paths, recorded) }
-  }
+  is_sealed(bytes)
+    and (every deliveries in recorded { deliveries.size <= Size.max_items() })
+    and any code: Code {
+      any paths: Paths { is_saved_in(contents_of(bytes), code, paths, recorded) }
+    }
 }
 
 spec fn is_saved_in(contents: [u8], code: Code, paths: Paths, recorded: [List<Delivery>]) -> Bool {
@@ -61,7 +64,10 @@ pub fn save(stored: Archive) -> List<u8> {
   for number in 0..stored.innings_count() {
     invariant writer.bits + book_bits(paths, stored.recorded[number..])
       == code.bits() + book_bits(paths, stored.recorded)
-    invariant every done in 0..number { can_write(code, paths, stored.recorded[done]) }
+    invariant every done in 0..number {
+      can_write(code, paths, stored.recorded[done])
+        and stored.recorded[done].size <= Size.max_items()
+    }
 
     writer.put(true)
     write_innings(edit writer, paths, deliveries_of(stored, number))

@@ -82,3 +82,24 @@ test "any deliveries that are accepted open as they were recorded" (drawn: List<
 
   expect read_back(Scorebook.open(archive_of([deliveries]).save()).archive()) == [deliveries]
 }
+
+test "saved bytes are refused when they're cut, added to or changed in any one byte" {
+  saved = archive_of(three_innings()).save()
+  for size in 0..saved.size { expect Scorebook.open(saved[..size]) fails :cut_short }
+  expect Scorebook.open(saved + [0]) fails :added_to
+  for at in 0..saved.size {
+    var changed = copy saved
+    for flip in 1..256 {
+      changed[at] = saved[at] ^ u8(flip)
+      expect Scorebook.open(changed) fails _
+    }
+  }
+}
+
+expect Scorebook.open("not an archive") fails :not_an_archive
+
+test "a later version of the format is refused as such" {
+  var bytes = archive_of(three_innings()).save()
+  bytes[10] = 2
+  expect Scorebook.open(bytes) fails :unknown_version(2)
+}
