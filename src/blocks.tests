@@ -62,7 +62,7 @@ fn deliveries_of(outcomes: [Outcome]) -> List<Delivery> {
   outcomes.map(outcome => Delivery { striker: 1, non_striker: 2, bowler: 3, outcome })
 }
 
-test "in an archive, a commoner outcome never has a longer code than a rarer one" (seed: u32) {
+test "in the tree, a commoner outcome never takes more bits than a rarer one" (seed: u32) {
   var rng = random.new(seed), book = Scorebook.new()
   outcomes = List.filled_by(2 + rng.below(14), n => Outcome { play: :fair(:off_bat(u8(n))) })
   repeats = outcomes.map(_ => rng.below(1 << rng.below(10)))

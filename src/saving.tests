@@ -1,8 +1,41 @@
-// Opens bytes that have a good envelope, but that no archive saved.
+// Measures the bits that are saved, and opens bytes with a good envelope that no archive saved.
 import random
 
 import ./scorebook { Refused }
 import /sample/seasons { Style }
+
+test "in the saved bytes, a commoner outcome never takes more bits than a rarer one" (seed: u32) {
+  var rng = random.new(seed), book = Scorebook.new(), counts = Map<Outcome, Int>()
+  recorded = List.filled_by(1 + rng.below(5), _ => seasons.innings(edit rng, Style {
+    overs: rng.below(30),
+    oddity: [0.0, 0.1, 1.0][rng.below(3)],
+  }))
+
+  for deliveries in recorded {
+    _ = book.add_innings(deliveries)
+    for delivery in deliveries { counts.increment(delivery.outcome) }
+  }
+
+  bytes = book.archive().save()
+  var reader = Reader(envelope.unseal(bytes)), taken = Set<(Int, Int)>()
+  code = Code.read(edit reader)
+  for deliveries in recorded {
+    expect reader.bit()
+    var playing = Playing {}
+    for delivery in deliveries {
+      before = reader.position
+      expect code.read_leaf(edit reader) == delivery.outcome
+      taken.add((try counts.get(delivery.outcome), reader.position - before))
+      playing = playing.after(playing.read(edit reader, delivery.outcome))
+    }
+
+    expect code.read_leaf(edit reader) is none
+  }
+
+  for (common, bits) in taken {
+    expect taken.all(((rare, other_bits)) => rare >= common or bits <= other_bits)
+  }
+}
 
 // Writes innings without asking whether a scorebook would take them.
 fn forged(recorded: [List<Delivery>]) -> List<u8> {

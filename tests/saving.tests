@@ -1,6 +1,7 @@
 // Saves archives and opens them again.
+import codec
 import random
-import scorecard { Archive, Delivery, Outcome, Scorebook }
+import scorecard { Archive, Batter, Delivery, Outcome, Runs, Scorebook, Wicket }
 
 import /sample/seasons { Style }
 
@@ -102,4 +103,60 @@ test "a later version of the format is refused as such" {
   var bytes = archive_of(three_innings()).save()
   bytes[10] = 2
   expect Scorebook.open(bytes) fails :unknown_version(2)
+}
+
+// Files like these are kept for decades, so they must always open. Never replace them.
+const version_1: List<Text> = [
+  "73636f726563617264000100000000000000d5c92e000080100000ad0000300700a00010002e8003740118c0055080",
+  "02c000080004d005400017a001ba000b6000004001a000040003e80224800b7000350000500100a0f50fff1e000074",
+  "040040158082a2000048030030105cf0e00a00001c5a001080e20b0f2e7aec038fccf0c393f8f8644ee4d11398d089",
+  "4dee042775a293ec190c3eb6130094a6ffffffff3ff0ffffffffa77b007cece5c5d212e41ebc50d1fc386082494e4c",
+  "34d9e484930e4d3cf9f0052ca17a11cba85cc852662e6639cd0b5a52e3a29615bfb0a5c52e6e79f90b5ce208970d07",
+  "c7",
+]
+
+// Every kind of play, and every wicket.
+fn every_kind() -> List<List<Delivery>> {
+  var outcomes: List<Outcome> = [Outcome { play: :wide(2), penalty: 5 }]
+  for runs in [Runs.off_bat(1), :four, :six, :byes(2), :leg_byes(3)] {
+    outcomes.extend([Outcome { play: :fair(runs) }, Outcome { play: :no_ball(runs) }])
+  }
+
+  for wicket in [Wicket.bowled, :caught, :lbw, :stumped, :hit_wicket, :hit_ball_twice] {
+    outcomes.push(Outcome { wicket })
+  }
+
+  for batter in Batter.all {
+    for wicket in [
+      Wicket.run_out(batter),
+      :obstructing(batter),
+      :retired_out(batter),
+      :timed_out(batter),
+    ] {
+      outcomes.push(Outcome { play: :dead_ball, wicket })
+    }
+  }
+
+  // The first pair change ends until the wickets start, and then each ball has a new pair.
+  deliveries = List.filled_by(outcomes.size, at => {
+    (striker, non_striker) = if at <= 11 {
+      (at / 2 % 2, 1 - at / 2 % 2)
+    } else {
+      (2 * at, 2 * at + 1)
+    }
+
+    Delivery {
+      striker: u32(striker),
+      non_striker: u32(non_striker),
+      bowler: u32(11 + at / 6 % 2),
+      outcome: outcomes[at],
+    }
+  })
+
+  three_innings() + [deliveries]
+}
+
+test "bytes that version 1 saved still open" {
+  bytes = try codec.from_hex(version_1.join(""))
+  expect read_back(Scorebook.open(bytes).archive()) == every_kind()
 }

@@ -1,9 +1,10 @@
 import random
-import scorecard { Delivery, Scorebook }
+import scorecard { Delivery, Outcome, Runs, Scorebook }
 
+import ./saving { archive_of }
 import /sample/seasons
 
-test "an ordinary season takes under four bytes for each delivery, with its players" {
+test "an ordinary season takes under four bytes of memory for each delivery, with its players" {
   var rng = random.new(3), book = Scorebook.new()
   for _ in 0..400 { _ = book.add_innings(seasons.innings(edit rng)) }
   archive = book.archive()
@@ -38,4 +39,54 @@ test "a new batter for every ball takes about 190 bytes for each" {
   deliveries =
     List.filled_by(20_000, n => Delivery { striker: u32(n + 1), non_striker: 0, bowler: 0 })
   expect 185 <= bytes_per_delivery([deliveries]) <= 190
+}
+
+fn ordinary_season() -> List<List<Delivery>> {
+  var rng = random.new(3)
+  List.filled_by(400, _ => seasons.innings(edit rng))
+}
+
+test "an ordinary season saves in under 9 bits for each delivery, with everything counted" {
+  archive = archive_of(ordinary_season())
+  bits = F64(8 * archive.save().size) / F64(archive.delivery_count())
+  expect bits < 9.0
+  expect bits.to_fixed(1) == "6.3"  // README.md gives this.
+}
+
+test "the more of an ordinary season is dot balls, the smaller it saves" {
+  var rng = random.new(4), season = ordinary_season()
+  var size = archive_of(season).save().size
+  for chance in [0.05, 0.25, 0.5, 1.0] {
+    for edit deliveries in season {
+      for edit delivery in deliveries {
+        if rng.chance(chance) { delivery.outcome = Outcome {} }
+      }
+    }
+
+    smaller = archive_of(season).save().size
+    expect smaller < size
+    size = smaller
+  }
+}
+
+// The saved size of 2,000 innings of 120 fair balls, each drawn evenly from these.
+fn saved_size(choices: [Runs]) -> Int {
+  var rng = random.new(5)
+  recorded = List.filled_by(2000, _ => List.filled_by(120, offset => Delivery {
+    striker: 1,
+    non_striker: 2,
+    bowler: u32(11 + offset / 6 % 2),
+    outcome: Outcome { play: :fair(choices[rng.below(choices.size)]) },
+  }))
+
+  archive_of(recorded).save().size
+}
+
+test "all dot balls save at least 25,000 bytes smaller than dots, twos, fours and sixes" {
+  expect saved_size([:off_bat(0)]) + 25_000 <= saved_size([:off_bat(0), :off_bat(2), :four, :six])
+}
+
+test "more dot balls save smaller even when there's only one other outcome" {
+  dot = Runs.off_bat(0)
+  expect saved_size([dot, dot, dot, :four]) < saved_size([dot, dot, :four])
 }
