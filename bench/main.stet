@@ -1,5 +1,6 @@
-// Times a club's fifty seasons: adding them, building the archive and asking it four million
-// questions. The argument `long`, `odd` or `tiny` picks a less usual archive.
+// Times a club's fifty seasons: adding them, building the archive, asking it four million
+// questions, saving it and opening it. The argument `long`, `odd` or `tiny` picks a less usual
+// archive.
 //
 // It also prints a checksum of the answers, so that two builds can be compared.
 import random { Rng }
@@ -38,6 +39,16 @@ fn main() {
   laps.print()
   archive = build(recorded, edit laps)
   Console.print("{archive.delivery_count()} deliveries in {archive.byte_size()} bytes")
+  save_and_open(archive)
+}
+
+fn save_and_open(archive: Archive) {
+  started = Clock.monotonic()
+  bytes = archive.save()
+  saved = Clock.monotonic()
+  _ = Scorebook.open(bytes)
+  opened = Clock.monotonic()
+  Console.print("saved as {bytes.size} bytes in {saved - started}, and opened in {opened - saved}")
 }
 
 fn build(recorded: [List<Delivery>], edit laps: Laps) -> Archive {

@@ -1,6 +1,7 @@
-// Builds archives at full size, and checks every innings in them against running totals.
+// Builds archives at full size, and checks every innings in them against running totals. Each is
+// also saved and opened, and then checked again at every delivery.
 import random
-import scorecard { Delivery, Innings, Outcome, Runs, Scorebook }
+import scorecard { Archive, Delivery, Innings, Outcome, Runs, Scorebook }
 
 import /sample/seasons { Style }
 
@@ -31,6 +32,30 @@ fn check_archive(title: Str, recorded: [List<Delivery>]) {
   }
 
   Console.print("{title}: {archive.delivery_count()} deliveries in {archive.byte_size()} bytes")
+  check_saved(archive, recorded)
+}
+
+// The owner asked for a second or two. This allows for a slow machine that's doing other things.
+const time_limit = 10s
+
+fn check_saved(archive: Archive, recorded: [List<Delivery>]) {
+  started = Clock.monotonic()
+  bytes = archive.save()
+  opened = Scorebook.open(bytes).archive()
+  taken = Clock.monotonic() - started
+  Console.print("  saved as {bytes.size} bytes, and opened, in {taken}")
+  if taken > time_limit { panic("that took too long") }
+
+  if opened.innings_count() != recorded.size { panic("the count of innings changed") }
+  for number, deliveries in recorded {
+    innings = opened.innings(number) else panic("innings {number} is missing")
+    if innings.deliveries != deliveries.size { panic("an innings' length changed") }
+    for offset, delivery in deliveries {
+      if innings.delivery(offset + 1) != delivery { panic("a saved delivery didn't read back") }
+    }
+
+    check_innings(innings, deliveries)
+  }
 }
 
 fn check_innings(innings: Innings, deliveries: [Delivery]) {

@@ -1,7 +1,7 @@
 // Checks that no call takes much longer than its innings is, however the players come and go.
 //
-// Each innings here is added, built and asked each kind of question in less than a second. Work
-// that grew with the square of its length would take over 15 seconds.
+// Each innings here is added, built, saved, opened and asked each kind of question in about a
+// second at most. Work that grew with the square of its length would take over 15 seconds.
 import scorecard { Delivery, Milestone, Outcome, Player, Scorebook }
 
 const length = 200_000
@@ -58,7 +58,7 @@ fn outcome_at(at: Size, outcomes: Outcomes) -> Outcome {
 fn build_and_ask(deliveries: [Delivery]) -> Int {
   var book = Scorebook.new()
   number = book.add_innings(deliveries)
-  archive = book.archive()
+  archive = Scorebook.open(book.archive().save()).archive()
   innings = archive.innings(number) else panic("it was just added")
   milestones: List<Milestone> = [
     :team_runs(length),
