@@ -53,11 +53,7 @@ pub inline fn Writer.put(edit self, bit: Bool) {
 pub fn Writer.put_field(edit self, number: u32, width: Width) {
   claim @bits == old @bits + field_bits(number, width)
 
-  for place in 0..width {
-    invariant @bits == old @bits + field_bits(number, place)
-
-    @put((number >> place) % 2 == 1)
-  }
+  for place in 0..width { @put((number >> place) % 2 == 1) }
 }
 
 pub fn Writer.put_number(edit self, number: u32) {
@@ -89,11 +85,6 @@ pub spec fn Reader.is_at(self, bits: [Bool]) -> Bool { has_bits(@bytes, @positio
 pub spec fn has_bits(bytes: [u8], position: Int, bits: [Bool]) -> Bool {
   0 <= position <= 8 * bytes.size - bits.size
     and bits_of(bytes)[position..position + bits.size] == bits
-}
-
-pub proof fn has_both(bytes: [u8], position: Int, a: [Bool], b: [Bool]) {
-  claim has_bits(bytes, position, a + b)
-    == (has_bits(bytes, position, a) and has_bits(bytes, position + a.size, b))
 }
 
 pub fn Reader.bits_left(self) -> Int { 8 * @bytes.size - @position }

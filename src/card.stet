@@ -167,6 +167,8 @@ inline fn Innings.lines_after<width, Line: Plain>(
   spec var rows = List<Row>()
   for mark in first..end {
     invariant rows.size == mark - first
+
+    // Only the bowlers can have a vacant line, and it's dropped with those that have no ball.
     invariant every at, line in lines {
       players.is_taken(@number, at, bowled)
         or (role_of(width) is :bowling and identical(line, vacant))

@@ -78,7 +78,6 @@ pub proof fn shows_spoiling(bytes: [u8], saved: [u8]) {
     }
   } by {
     crc.crc32_shows_change(0, saved[..end], at, bytes[at])
-    prove bytes[..end] == saved[..end].with_item_at(at, bytes[at])
   }
 }
 

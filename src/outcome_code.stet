@@ -7,7 +7,7 @@
 //   0 0           the end of an innings
 //   0 1, 24 bits  an outcome: 4 for its kind of play, 8 for its runs, 4 for its wicket and 8 for
 //                 its penalty
-import ./bit_stream { Reader, Writer, field_bits, has_bits, has_both, number_bits }
+import ./bit_stream { Reader, Writer, field_bits, number_bits }
 import ./envelope { Unreadable }
 import ./huffman { Link, Shape }
 import ./outcome { Outcome, Play, Runs, Wicket }
@@ -61,8 +61,6 @@ pub fn Code.paths(self) -> Paths {
   var paths = Paths()
   paths[@root] = []
   for fork, sides in reverse @forks {
-    invariant @has_paths(paths)
-
     above = copy (paths.get(:fork(u32(fork))) else panic("a fork comes before the one above it"))
     paths[sides[0]] = above + [false]
     paths[sides[1]] = above + [true]
@@ -77,11 +75,7 @@ pub fn write_leaf(edit writer: Writer, paths: Paths, leaf: Outcome?) {
   claim paths.has(:leaf(leaf)) and writer.bits == old writer.bits + path_to(paths, leaf)
 
   path = paths.get(:leaf(leaf)) else panic("every outcome was counted")
-  for at, side in path {
-    invariant writer.bits == old writer.bits + path[..at]
-
-    writer.put(side)
-  }
+  for side in path { writer.put(side) }
 }
 
 // Each step takes a bit, so this ends even if the forks that were read make a ring.
@@ -98,7 +92,6 @@ pub fn Code.read_leaf(self, edit reader: Reader) -> Outcome? fails Unreadable {
   var node = @root
   loop {
     decreases reader.bits_left()
-    invariant reader.bytes == old reader.bytes and reader.position >= old reader.position
     invariant every path: List<Bool> {
       if @follow(path) is some(:leaf(_)) and (old reader).is_at(path) {
         reader.position - start <= path.size and @follow(path[..reader.position - start]) == node

@@ -3,7 +3,6 @@
 import ./archive { Archive }
 import ./envelope
 import ./outcome { Outcome }
-import ./saving
 import ./scorebook { Scorebook }
 import ./search
 import ./tally { Batting, Score, Worth }
@@ -12,9 +11,7 @@ import ./tally { Batting, Score, Worth }
 pub fn save_and_open(stored: Archive) -> Archive {
   claim succeeds and result.recorded == stored.recorded
 
-  saved = stored.save()
-  prove saving.is_saved(saved, stored.recorded) and scorebook.are_faultless(stored.recorded)
-  Scorebook.open(saved).archive()
+  Scorebook.open(stored.save()).archive()
 }
 
 // The rest of rule 8. Saved bytes are refused once they're cut, added to or changed in one byte.

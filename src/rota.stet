@@ -338,12 +338,7 @@ internal fn Rota.holders(
 
     proof gives_figures(self, innings, balls, index, deliveries)
     (from, stint) = (@from(index), @stint(index))
-    for offset in from..stint.to {
-      invariant holders.size == deliveries and are_holders(holders, arrivals, index - first)
-      invariant every done in from..offset { holders[done][stint.place] == @players[index] }
-
-      holders[offset][stint.place] = @players[index]
-    }
+    for offset in from..stint.to { holders[offset][stint.place] = @players[index] }
   }
 
   holders

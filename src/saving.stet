@@ -75,7 +75,6 @@ pub fn save(stored: Archive) -> List<u8> {
 
   writer.put(false)
   contents = writer.finish()
-  prove is_saved_in(contents, code, paths, stored.recorded)
   envelope.seal(contents)
 }
 
@@ -196,7 +195,6 @@ fn read_innings(edit reader: Reader, code: Code) -> List<Delivery> fails Unreada
   var deliveries = List<Delivery>(), playing = Playing {}
   while code.read_leaf(edit reader) is some(outcome) {
     decreases reader.bits_left()
-    invariant reader.bytes == old reader.bytes and reader.position >= old reader.position
     invariant every paths: Paths {
       every saved: List<Delivery> {
         bits = innings_bits(paths, Playing {}, saved)

@@ -68,7 +68,6 @@ proof fn lists_every_batter(innings: Innings, bowled: Size, lines: [BatterLine])
   claim are_batters_of(lines, so_far)
 
   lists_everyone(innings, batters, bowled, lines.map(line => line.player))
-  prove every at, line in lines { batters.has_line(number, line.player, at, bowled) }
   prove every offset in 0..bowled {
     (any line in lines { line.player == so_far[offset].striker })
       and any line in lines { line.player == so_far[offset].non_striker }
@@ -116,23 +115,8 @@ proof fn lists_every_bowler(innings: Innings, bowled: Size, lines: [BowlerLine])
       lines[at].player == so_far[offset].bowler and bowlers.is_taken(number, at, bowled)
     }
   } by {
-    rota.takes_turn(bowlers.seated[number], :bowling, innings.balls(), offset)
     prove has_a_place(bowlers.seated[number], so_far[offset].bowler, offset)
   }
-
-  keeps_one_line_each(lines)
-}
-
-proof fn keeps_one_line_each(lines: [BowlerLine]) {
-  require every at, line in lines {
-    every above in lines[..at] {
-      above.player != line.player or not (above.has_a_ball() and line.has_a_ball())
-    }
-  }
-
-  claim lines.filter(line => line.has_a_ball()).all_distinct(line => line.player)
-
-  if lines.size > 0 { keeps_one_line_each(lines[..lines.size - 1]) }
 }
 
 // The runs that the first few lines' batters made off these deliveries.

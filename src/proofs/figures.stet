@@ -283,16 +283,6 @@ proof fn lines_start_empty(
   require role is not :batting or players == []
   claim has_lines(figures, players, arrivals, 0, role, balls)
   claim follow_roster([], arrivals, players, role)
-
-  prove every next in 0..arrivals.size {
-    if is_next_of_player(arrivals, 0, next) {
-      every k in 0..8 {
-        played(balls, role, arrivals[next].player, k, arrivals[next].from) == 0
-      }
-    }
-  } by {
-    before_arriving(arrivals, role, balls, arrivals[next].player, arrivals[next].from)
-  }
 }
 
 proof fn ledgers_move_on(
@@ -344,11 +334,6 @@ proof fn brings_figures(
   claim (line < figures.size) == before.has(arrival.player)
   claim every k in 0..8 {
     (figures.get(line) else zeros)[k] == played(balls, role, arrival.player, k, arrival.from)
-  }
-
-  unfold has_lines(figures, before, arrivals, at, role, balls)
-  if not before.has(arrival.player) {
-    before_arriving(arrivals, role, balls, arrival.player, arrival.from)
   }
 }
 
@@ -428,7 +413,6 @@ pub proof fn gives_figures<width>(
     every k in 0..8 { mark.closing[k] == played(balls, role, player, k, bowled) }
   }
 
-  prove rota.has_stint(index, arrivals[at]) and is_mark_of(mark, arrivals, at, role, balls)
   if bowled <= mark.stint.to {
     during_stint(arrivals, role, balls, at, mark.stint.to, bowled)
   }
@@ -493,10 +477,4 @@ pub proof fn has_latest_mark<width>(
 
   player = rota.players[index]
   claim rota.has_line(innings, player, rota.full[index].stint.line, bowled)
-
-  last = rota.last_mark(innings, player, bowled)
-  arrivals = rota.seated[innings]
-  prove rota.has_stint(index, arrivals[index - rota.firsts[innings]])
-  prove rota.has_stint(last, arrivals[last - rota.firsts[innings]])
-  takes_its_line(rota, innings, balls, index)
 }
