@@ -63,6 +63,12 @@ pub fn Draft.add_all(edit self, arrivals: [Arrival]) {
   @arrivals.extend(arrivals)
 }
 
+// Whether anyone in the innings that's being added arrived on a dead ball.
+pub fn Draft.has_early_arrival(self, deliveries: [Delivery]) -> Bool {
+  own = @arrivals[@firsts[@firsts.size - 1]..]
+  own.any(arrival => deliveries[arrival.from].outcome.play is :dead_ball)
+}
+
 pub fn Draft.end_innings(edit self) {
   claim @ended == old @ended + [(old self).pending()] and @pending() == []
 

@@ -26,7 +26,7 @@ pub type Scorebook {
   internal readonly deliveries: Size = 0,
   internal readonly batters: rota.Draft = rota.Draft(),
   internal readonly bowlers: rota.Draft = rota.Draft(),
-  // Only an innings that has a dead ball has one.
+  // The bowlers by their first balls, for each innings in which a dead ball brought one on.
   internal readonly bowling_orders: Lineups = Map(),
   // Every innings that has been added, for claims to compare answers with.
   pub readonly recorded: ProofOnly<List<List<Delivery>>> = proof_only([]),
@@ -145,7 +145,7 @@ pub fn Scorebook.add_innings(edit self, deliveries: [Delivery]) -> Int fails Ref
   }
 
   // A dead ball brings on the player that it names, who may not bowl until later.
-  if deliveries.any(delivery => delivery.outcome.play is :dead_ball) {
+  if @bowlers.has_early_arrival(deliveries) {
     @bowling_orders[@innings] = bowling_order(deliveries)
   }
 
