@@ -1,7 +1,11 @@
 # Notes
 
 ## Open questions
-There are none.
+- Rule 7 is read, for the tree, as each outcome's code in the whole tree. A stretch of 16 deliveries
+  skips the forks that it doesn't need, so there an outcome can use fewer bits than its code, and a
+  rarer one sometimes skips more than a commoner one. That saves it no room, since the stretch takes
+  a whole word anyway, and the layout in memory was to stay. The saved bytes skip nothing. Is that
+  reading right?
 
 ## Rules that must always hold
 1. The batters' runs plus the extras equal the team's total, at every ball.
@@ -45,4 +49,6 @@ There are none.
   make it smaller. Fifty seasons save, and open, in a second or two.
 - Bytes that are cut short, added to, changed in any one byte or not a saved archive are refused
   with a reason. So is a version of the format that isn't known, whatever follows it.
+- An empty file counts as cut short. Damage to the first 19 bytes is reported as whatever it looks
+  like, such as an unknown version.
 - No bytes make opening panic or hang, or let in an innings that adding would refuse.

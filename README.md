@@ -1,7 +1,8 @@
 # scorecard
 A ball-by-ball cricket archive, as a Stet package. It keeps decades of deliveries in about four
-bytes each, players included, and gives the score, the figures, the partnerships and the milestones
-at any ball by counting bits, without replaying the innings.
+bytes of memory each, players included, and gives the score, the figures, the partnerships and the
+milestones at any ball by counting bits, without replaying the innings. Saved, a delivery takes less
+than a byte.
 
 Add it to your program with `stet add PATH/TO/THIS/FOLDER club/scorecard`.
 
@@ -61,14 +62,44 @@ batter or bowler. If one batter outlasts 100,000 others, `delivery` averages 60 
 4 µs, and the last card takes about a millisecond.
 
 An archive doesn't change. To add a season, add its innings to the scorebook and call `archive()`
-again. There's no file format. src/outcome.stet has everything that can happen off a ball, and
-NOTES.md the finer points of scoring.
+again. src/outcome.stet has everything that can happen off a ball, and NOTES.md the finer points of
+scoring.
+
+## Saving and opening
+`save` turns an archive into bytes, and `Scorebook.open` turns them into a scorebook that has the
+same innings under the same numbers. Your program reads and writes the file.
+
+```stet
+import club/scorecard { Archive, Delivery, Scorebook }
+import io
+
+fn keep(archive: Archive) { io.save("club.scorecard", archive.save()) }
+
+fn add_to_file(deliveries: [Delivery]) {
+  var book = Scorebook.open(io.read("club.scorecard")) catch scorecard.Unreadable(reason) {
+    Log.line("can't open it: {reason}")  // For example, "the archive is cut short"
+    return
+  }
+
+  _ = book.add_innings(deliveries)
+  keep(book.archive())
+}
+```
+
+The benchmark's fifty seasons, of 4.8 million deliveries, save as 3.7 MB in 0.4 s. They open in
+0.15 s, and `archive()` then takes 0.06 s. That's 6.3 bits a delivery with everything counted, and
+so is the one season in tests/size.tests. More dot balls make it smaller, down to one bit for each
+outcome. The players take about four bits, or more if their numbers are much larger than 3,000.
+
+An `Unreadable` says that the bytes are `not_an_archive`, of an `unknown_version`, `cut_short`,
+`added_to` or `damaged`, or that they hold a `refused_innings`. Opening takes time and memory in
+proportion to the bytes. The checksum shows accidents, and isn't a defense against forgery.
 
 ## How it works
 - **Outcomes** are in one Huffman-shaped wavelet tree, whose bits for each 16 deliveries are stored
   together (src/segments.stet). In an ordinary season a dot ball's code is one bit, which lets about
   98% of those segments fit in one word. A segment takes that word however few of its bits it uses,
-  so more dot balls than that don't make an archive any smaller.
+  so more dot balls than that only make an archive smaller once it's saved.
 - **Running totals** are kept at every 32nd delivery, a byte for each figure. A score is the nearest
   totals, plus or minus each outcome's count in between times what it's worth (src/blocks.stet).
   Figures above 255 stay exact (src/anchors.stet).
@@ -78,6 +109,9 @@ NOTES.md the finer points of scoring.
 - **Illegal deliveries** have marks of their own, which turn overs into deliveries and back. So do
   maidens.
 - **A milestone** is found by halving, first among the totals and then by counting in the tree.
+- **The saved bytes** have only the deliveries: each one's outcome in a Huffman code, and then how
+  its players differ from the last one's (src/saving.stet). Around those go a version, a size and a
+  CRC-32 (src/envelope.stet). Opening adds each innings to a new scorebook.
 
 ## What's proved, and what's tested
 The proofs are about the real code, from `add_innings` through the tree, the packed totals, the
@@ -103,27 +137,37 @@ the rules in NOTES.md.
 - **Every delivery reads back** as it was recorded (6), and the counts of innings and deliveries are
   those that were added.
 - **An innings is refused exactly when a delivery has a fault.** The refusal names the first such
-  delivery and its fault, and leaves the scorebook as it was (6). Of the wickets that the Laws allow,
-  it's proved that a bowler gets none off a no-ball, a dead ball or a ball that was scored off,
-  that only a retirement can come off a boundary, and that a timed out comes only off a dead ball.
-- **The Huffman shape** never gives a symbol a longer code than one with a smaller count (7).
+  delivery and its fault, and leaves the scorebook as it was (6). Of the wickets that the Laws
+  allow, it's proved that a bowler gets none off a no-ball, a dead ball or a ball that was scored
+  off, that only a retirement can come off a boundary, and that a timed out comes only off a dead
+  ball.
+- **The Huffman shape** never gives a symbol a longer code than one with a smaller count (7). The
+  tree and the saved bytes both take their codes from it.
+- **What's saved opens,** with the same deliveries in the same innings (8). It's refused once it's
+  cut to any shorter length, added to, or changed in any one byte. Whatever the bytes, no scorebook
+  holds an innings that adding would refuse.
 
-It's also proved that `add_innings` and `archive()` end, and that no question to an innings panics.
-For `partnerships_after`, that leaves out a count overflowing an Int. Making a milestone with a
-target below 1 does panic, and so does making an `Overs` with seven balls or more.
+It's also proved that `add_innings`, `archive()`, `save` and `open` end, that checking and decoding
+bytes never panics, and that no question to an innings does. For `partnerships_after`, that leaves
+out a count overflowing an Int. Making a milestone with a target below 1 does panic, and so does
+making an `Overs` with seven balls or more.
 
 **Only tested:**
 - Maidens, and the order of a card's lines and of a partnership's shares. Every question is compared
   with a second replay (tests/replay.tests), at every ball of generated innings and on innings with
   huge scores or lengths. test/decades.stet checks archives of full size.
-- The rest of rule 7: that the shape is chosen from the true counts, and that segments follow it.
-  src/blocks.tests measures the codes in built archives.
+- The rest of rule 7: that each shape is chosen from the true counts, and that the segments and the
+  saved bytes follow it. src/blocks.tests measures the codes in built archives, and src/saving.tests
+  the bits that each outcome takes in the bytes.
+- Which reason a refusal to open gives, and that a file of version 1 still opens.
 - The rest of the table of wickets (`Outcome.is_possible`), which the proof about refusals takes as
   given. The replay has a table of its own, and every wicket is tried off every kind of play.
-- `byte_size()`, and the archive's size and speed. test/growth.stet checks that no call's time grows
-  with the square of an innings' length, and that the score and the overs need no replay.
+- `byte_size()`, and the archive's size and speed, in memory and saved. test/growth.stet checks that
+  no call's time grows with the square of an innings' length, and that the score and the overs need
+  no replay.
 
-**Checked at run time:** it isn't proved that `add_innings` and `archive()` never panic. Their
-indexes and sums keep guards, which stop the call if they fail. `stet add` counts about 140 guards
-in all, because it doesn't use the proofs, and so includes those in the questions. A card also
-checks rule 1 as it's made.
+**Checked at run time:** it isn't proved that `add_innings`, `archive()` and `save` never panic, and
+`open` calls the first of those. Their indexes and sums keep guards, which stop the call if they
+fail. Opening is tested on forged bytes that have a good checksum. `stet add` counts about 150
+guards in all, and one loop that may not end, because it doesn't use the proofs. So it includes the
+guards in the questions. A card also checks rule 1 as it's made.
