@@ -141,8 +141,7 @@ the rules in NOTES.md.
   allow, it's proved that a bowler gets none off a no-ball, a dead ball or a ball that was scored
   off, that only a retirement can come off a boundary, and that a timed out comes only off a dead
   ball.
-- **The Huffman shape** never gives a symbol a longer code than one with a smaller count (7). The
-  tree and the saved bytes both take their codes from it.
+- **The Huffman shape** never gives a symbol a longer code than one with a smaller count (7).
 - **What's saved opens,** with the same deliveries in the same innings (8). It's refused once it's
   cut to any shorter length, added to, or changed in any one byte. Whatever the bytes, no scorebook
   holds an innings that adding would refuse.
