@@ -1,11 +1,7 @@
 # Notes
 
 ## Open questions
-- Rule 7 is read, for the tree, as each outcome's code in the whole tree. A stretch of 16 deliveries
-  skips the forks that it doesn't need, so there an outcome can use fewer bits than its code, and a
-  rarer one sometimes skips more than a commoner one. That saves it no room, since the stretch takes
-  a whole word anyway, and the layout in memory was to stay. The saved bytes skip nothing. Is that
-  reading right?
+None.
 
 ## Rules that must always hold
 1. The batters' runs plus the extras equal the team's total, at every ball.
@@ -17,9 +13,13 @@
 6. Every delivery reads back as I recorded it, and an innings that's refused changes nothing.
 7. A commoner outcome never takes more bits than a rarer one, in the tree or in the saved bytes.
 8. What I save opens with every delivery as I recorded it, and damaged bytes are refused.
+9. A player's figures for a span are exactly what their lines on its cards add up to.
+10. A career milestone is credited to the first delivery that reaches or passes it.
 
 ## Other rules
-- Every season is scored by today's Laws, and a player's figures are for one innings.
+- Every season is scored by today's Laws.
+- In the tree, rule 7 is about each outcome's code in the whole tree. A stretch of 16 deliveries
+  skips the forks that it doesn't need, so there a rarer outcome may use fewer bits.
 - The runs off a no-ball that are byes or leg byes count as those, and aren't charged to the bowler.
   All of a wide's runs are. Penalty runs are extras, and are charged to nobody.
 - A batter faces a no-ball, and doesn't face a wide or a dead ball.
@@ -36,8 +36,8 @@
 - Nobody is run out or out obstructing off a boundary four or six, from a fair ball or a no-ball.
   Four byes, leg byes or wides may have been run, so they aren't boundaries. A batter is timed out
   only off a dead ball, and may retire out off any play.
-- A player's number may be both a batter's and a bowler's, even for one delivery, so each side can
-  have its own numbers.
+- A player's number may be both a batter's and a bowler's, even for one delivery. Careers take it to
+  be one person, and count their batting and their bowling apart.
 - The over changes after the sixth legal ball, even if the umpire miscounted.
 - A delivery has at most one wicket, and each of its counts of runs is at most 255.
 - An `Overs` keeps the way that it was written. So 12.6 finds the same delivery as 13.0, but it
@@ -52,3 +52,18 @@
 - An empty file counts as cut short. Damage to the first 19 bytes is reported as whatever it looks
   like, such as an unknown version.
 - No bytes make opening panic or hang, or let in an innings that adding would refuse.
+- A span's last innings counts as its card stands at that moment, so at its start it adds nothing.
+  The whole of an archive with no innings is a span, and its tables are empty.
+- Being on a card is one innings for a batter, even without facing, however often they retire and
+  return. It's a not out unless they were dismissed, and retired out is a dismissal.
+- A fifty is 50 to 99, a hundred is 100 or more, and a duck is out for 0, even without facing.
+- Of two equal scores, a not out is the higher, and then the earlier.
+- An innings counts for a bowler who's among its card's bowlers, and overs add by balls. The best
+  figures are the most wickets, even if that's none, then the fewest runs, then the earlier.
+- Two averages are `==` if they're exactly the same number, as 14 for 2 and 7 for 1 are.
+- In a table, those with no average come last. Ties, theirs included, go to more runs for batters
+  and more wickets for bowlers, and then to the lower number. A qualification below 0 is like 0.
+- A career milestone that's counted from an innings that isn't there is none.
+- Careers take up to a second to prepare for fifty seasons. A player's figures or milestone then
+  take microseconds, and a season's tables milliseconds. They cost nothing until they're asked for,
+  and aren't saved.
