@@ -6,6 +6,7 @@
 pub module
 
 import ./src/archive
+import ./src/average
 import ./src/envelope
 import ./src/innings
 import ./src/outcome
@@ -44,3 +45,6 @@ pub type Partnership = innings.Partnership
 pub type Share = innings.Share
 pub type Milestone = innings.Milestone
 pub type Target = innings.Target
+
+// Careers
+pub type Average = average.Average
