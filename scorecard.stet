@@ -7,6 +7,8 @@ pub module
 
 import ./src/archive
 import ./src/average
+import ./src/batter_figures
+import ./src/bowler_figures
 import ./src/envelope
 import ./src/innings
 import ./src/outcome
@@ -48,3 +50,7 @@ pub type Target = innings.Target
 
 // Careers
 pub type Average = average.Average
+pub type BatterFigures = batter_figures.BatterFigures
+pub type HighestScore = batter_figures.HighestScore
+pub type BowlerFigures = bowler_figures.BowlerFigures
+pub type BestBowling = bowler_figures.BestBowling

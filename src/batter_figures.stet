@@ -1,0 +1,67 @@
+// A batter's figures over many innings.
+import ./average { Average }
+import ./figures { Figures }
+import ./innings { BatterLine }
+import ./outcome { Player }
+
+pub data BatterFigures {
+  player: Player,
+  innings: Int,
+  not_outs: Int,
+  runs: Int,
+  balls: Int,
+  fours: Int,
+  sixes: Int,
+  fifties: Int,
+  hundreds: Int,
+  ducks: Int,
+  highest: HighestScore,
+}
+
+// `innings` is the number of the innings in which it was made.
+pub data HighestScore { runs: Int, is_not_out: Bool, innings: Int }
+
+// Runs for each dismissal, or none if they were never out.
+pub fn BatterFigures.average(self) -> Average? { Average.of(@runs, @innings - @not_outs) }
+
+pub BatterFigures is Figures {
+  Line = BatterLine
+
+  fn of(number: Size, line: BatterLine) -> BatterFigures {
+    runs = line.figures.runs
+    is_out = line.standing is :out(_)
+    BatterFigures {
+      player: line.player,
+      innings: 1,
+      not_outs: Int(not is_out),
+      runs,
+      balls: line.figures.balls,
+      fours: line.figures.fours,
+      sixes: line.figures.sixes,
+      fifties: Int(50 <= runs < 100),
+      hundreds: Int(runs >= 100),
+      ducks: Int(is_out and runs == 0),
+      highest: HighestScore { runs, is_not_out: not is_out, innings: number },
+    }
+  }
+
+  fn plus(self, later: BatterFigures) -> BatterFigures {
+    BatterFigures {
+      player: @player,
+      innings: @innings + later.innings,
+      not_outs: @not_outs + later.not_outs,
+      runs: @runs + later.runs,
+      balls: @balls + later.balls,
+      fours: @fours + later.fours,
+      sixes: @sixes + later.sixes,
+      fifties: @fifties + later.fifties,
+      hundreds: @hundreds + later.hundreds,
+      ducks: @ducks + later.ducks,
+      highest: if later.highest.beats(@highest) { later.highest } else { @highest },
+    }
+  }
+}
+
+fn HighestScore.beats(self, other: HighestScore) -> Bool {
+  if @runs != other.runs { @runs > other.runs } else { @is_not_out and not other.is_not_out }
+}

@@ -1,0 +1,13 @@
+// What a batter's and a bowler's figures over many innings have in common, so that one career, and
+// one way of adding it up, can serve for both.
+
+internal trait Figures: Plain {
+  // A player's line on one card.
+  type Line: Plain
+
+  // The figures for just the innings with this number.
+  of(number: Size, line: Self.Line) -> Self
+
+  // Adds the same player's figures for some later innings.
+  plus(self, later: Self) -> Self
+}
