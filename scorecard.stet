@@ -1,7 +1,8 @@
 // A ball-by-ball cricket archive that gives the score and the players' figures at any moment,
 // without replaying the innings.
 //
-// Add each innings to a Scorebook, call `archive()`, and ask the Archive for an Innings.
+// Add each innings to a Scorebook, call `archive()`, and ask the Archive for an Innings, or for
+// its Careers.
 
 pub module
 
@@ -9,6 +10,7 @@ import ./src/archive
 import ./src/average
 import ./src/batter_figures
 import ./src/bowler_figures
+import ./src/careers
 import ./src/envelope
 import ./src/innings
 import ./src/outcome
@@ -49,6 +51,8 @@ pub type Milestone = innings.Milestone
 pub type Target = innings.Target
 
 // Careers
+pub type Careers = careers.Careers
+pub type Span = careers.Span
 pub type Average = average.Average
 pub type BatterFigures = batter_figures.BatterFigures
 pub type HighestScore = batter_figures.HighestScore

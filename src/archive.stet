@@ -1,5 +1,6 @@
 // What an archive stores. Every innings is in one tree, end to end, so that they share its shape.
 import ./blocks { Blocks, balls_of, has_innings }
+import ./careers { Careers }
 import ./innings { Innings }
 import ./outcome { Delivery }
 import ./rota { Batters, Bowlers, Rota }
@@ -58,6 +59,9 @@ pub fn Archive.innings(self, number: Int) -> Innings? {
 
   if 0 <= number < @innings_count() { Innings.of(self, number) } else { none }
 }
+
+// Prepares every player's career. That reads each innings' last card, so keep what it returns.
+pub fn Archive.careers(self) -> Careers { Careers.of(self) }
 
 // The whole archive as bytes, for `Scorebook.open`. They're much smaller than it is in memory.
 pub fn Archive.save(self) -> List<u8> {

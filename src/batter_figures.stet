@@ -1,7 +1,7 @@
 // A batter's figures over many innings.
 import ./average { Average }
 import ./figures { Figures }
-import ./innings { BatterLine }
+import ./innings { BatterLine, Card, Innings }
 import ./outcome { Player }
 
 pub data BatterFigures {
@@ -26,6 +26,14 @@ pub fn BatterFigures.average(self) -> Average? { Average.of(@runs, @innings - @n
 
 pub BatterFigures is Figures {
   Line = BatterLine
+
+  fn player_of(line: BatterLine) -> Player { line.player }
+
+  fn lines_on(take card: Card) -> List<BatterLine> { card.batters }
+
+  fn line_after(innings: Innings, player: Player, bowled: Size) -> BatterLine? {
+    innings.batter_after(player, bowled)
+  }
 
   fn of(number: Size, line: BatterLine) -> BatterFigures {
     runs = line.figures.runs

@@ -1,7 +1,7 @@
 // A bowler's figures over many innings.
 import ./average { Average }
 import ./figures { Figures }
-import ./innings { BowlerLine }
+import ./innings { BowlerLine, Card, Innings }
 import ./outcome { Player }
 import ./tally { Overs, balls_per_over }
 
@@ -32,6 +32,14 @@ pub fn BowlerFigures.economy(self) -> Average? { Average.of(@runs * balls_per_ov
 
 pub BowlerFigures is Figures {
   Line = BowlerLine
+
+  fn player_of(line: BowlerLine) -> Player { line.player }
+
+  fn lines_on(take card: Card) -> List<BowlerLine> { card.bowlers }
+
+  fn line_after(innings: Innings, player: Player, bowled: Size) -> BowlerLine? {
+    innings.bowler_after(player, bowled)
+  }
 
   fn of(number: Size, line: BowlerLine) -> BowlerFigures {
     (runs, wickets) = (line.figures.runs, line.figures.wickets)

@@ -30,6 +30,13 @@ internal fn Career.add(edit self, number: Size, line: F.Line) {
   if end % stride == 0 { @stretches.push(@add_up(stretch_start(end), end)) }
 }
 
+// Gives back the room that was kept for more lines.
+internal fn Career.shrink(edit self) {
+  @numbers.shrink_to_fit()
+  @lines.shrink_to_fit()
+  @stretches.shrink_to_fit()
+}
+
 // The figures for the innings first..end, or none if the player has no line in those.
 internal fn Career.figures(self, first: Size, end: Size) -> F? {
   (from, to) = (@lines_before(first), @lines_before(end))

@@ -1,0 +1,155 @@
+// The owner's cases for careers.
+import scorecard {
+  Archive, Average, BatterFigures, BestBowling, BowlerFigures, Delivery, HighestScore, Outcome,
+  Play, Player, Scorebook, Wicket,
+}
+
+fn ball(
+  play: Play = :fair(:off_bat(0)),
+  wicket: Wicket? = none,
+  striker: Player = 1,
+  non_striker: Player = 2,
+  bowler: Player = 11,
+) -> Delivery {
+  Delivery { striker, non_striker, bowler, outcome: Outcome { play, wicket } }
+}
+
+fn archive_of(recorded: [List<Delivery>]) -> Archive {
+  var book = Scorebook.new()
+  for deliveries in recorded { _ = book.add_innings(deliveries) }
+  book.archive()
+}
+
+fn four_innings() -> Archive {
+  archive_of([
+    [ball(:fair(:four)), ball(:wide(0)), ball(:fair(:six)), ball(wicket: :caught)],
+    [],
+    [
+      ball(:no_ball(:four)),
+      ball(:fair(:leg_byes(2))),
+      ball(:fair(:six)),
+      ball(striker: 3),
+      ball(striker: 3),
+    ],
+    [ball(:dead_ball, :run_out(:non_striker), bowler: 12), ball(wicket: :bowled, non_striker: 3)],
+  ])
+}
+
+fn printed(average: Average?) -> Text { average.map(known => "{known}") else "none" }
+
+test "a batter's figures over the whole archive" {
+  archive = four_innings()
+  careers = archive.careers()
+  all = careers.whole_archive()
+  one = try all.batter(1)
+  expect printed(one.average()) == "10.00"
+  expect one == BatterFigures {
+    player: 1,
+    innings: 3,
+    not_outs: 1,
+    runs: 20,
+    balls: 7,
+    fours: 2,
+    sixes: 2,
+    fifties: 0,
+    hundreds: 0,
+    ducks: 1,
+    highest: HighestScore { runs: 10, is_not_out: true, innings: 2 },
+  }
+
+  two = try all.batter(2)
+  expect (two.innings, two.not_outs, two.balls, two.ducks) == (3, 2, 0, 1)
+  expect two.highest == HighestScore { runs: 0, is_not_out: true, innings: 0 }
+  expect printed(two.average()) == "0.00"
+
+  three = try all.batter(3)
+  expect (three.innings, three.not_outs, three.ducks) == (2, 2, 0) and three.average() is none
+  expect all.batter(11) is none
+}
+
+test "a bowler's figures over the whole archive" {
+  archive = four_innings()
+  careers = archive.careers()
+  bowler = try careers.whole_archive().bowler(11)
+  expect bowler == BowlerFigures {
+    player: 11,
+    innings: 3,
+    legal_balls: 8,
+    maidens: 0,
+    runs: 22,
+    wickets: 2,
+    wides: 1,
+    no_balls: 1,
+    five_fors: 0,
+    best: BestBowling { wickets: 1, runs: 0, innings: 3 },
+  }
+
+  expect "{bowler.overs()} {printed(bowler.average())} {printed(bowler.economy())}"
+    == "1.2 11.00 16.50"
+  expect careers.whole_archive().bowler(12) is none
+}
+
+test "a span's last innings counts as its card stands" {
+  archive = four_innings()
+  careers = archive.careers()
+  before = try (try careers.span(0, 2, 0)).batter(1)
+  expect (before.innings, before.runs) == (1, 10)
+
+  after = try (try careers.span(0, 2, 1)).batter(1)
+  expect (after.innings, after.not_outs, after.runs) == (2, 1, 14)
+  expect after.highest == HighestScore { runs: 10, is_not_out: false, innings: 0 }
+  expect printed(after.average()) == "14.00"
+
+  later = try (try careers.whole_innings(2, 3)).batter(1)
+  expect (later.innings, later.runs) == (2, 10)
+
+  empty = try careers.whole_innings(1, 1)
+  expect empty.batter(1) is none and empty.bowler(11) is none
+}
+
+test "a span that runs backward, or names what isn't there, has no answer" {
+  archive = four_innings()
+  careers = archive.careers()
+  expect careers.whole_innings(3, 2) is none and careers.span(3, 2, 5) is none
+  expect careers.span(0, 2, 6) is none and careers.span(0, 2, 5) is not none
+
+  missing = each(Int.min_value(), -1, 4, Int.max_value())
+  expect careers.whole_innings(0, missing) is none and careers.whole_innings(missing, 3) is none
+  expect careers.span(0, missing, 0) is none and careers.span(missing, 3, 0) is none
+  expect careers.span(0, 3, missing) is none
+}
+
+test "an archive with no innings has no figures" {
+  archive = archive_of([])
+  careers = archive.careers()
+  expect careers.whole_archive().batter(1) is none and careers.whole_archive().bowler(11) is none
+  expect careers.whole_innings(0, 0) is none and careers.span(0, 0, 0) is none
+}
+
+test "a fifty stops being one when it becomes a hundred" {
+  six = ball(:fair(:six))
+  archive = archive_of([List.filled(17, six) + [ball(wicket: :bowled)], List.filled(9, six)])
+  careers = archive.careers()
+  at_fifty = try (try careers.span(0, 0, 9)).batter(1)
+  expect (at_fifty.fifties, at_fifty.hundreds) == (1, 0)
+
+  at_hundred = try (try careers.span(0, 0, 17)).batter(1)
+  expect (at_hundred.fifties, at_hundred.hundreds) == (0, 1) and at_hundred.average() is none
+  expect at_hundred.highest == HighestScore { runs: 102, is_not_out: true, innings: 0 }
+
+  all = try careers.whole_archive().batter(1)
+  expect (all.fifties, all.hundreds) == (1, 1) and printed(all.average()) == "156.00"
+  expect all.highest == HighestScore { runs: 102, is_not_out: false, innings: 0 }
+}
+
+test "the best figures so far can be spoiled by the rest of their innings" {
+  five = [Player(1), 3, 4, 5, 6].map(striker => ball(wicket: :bowled, striker: striker))
+  archive = archive_of([[ball(:fair(:four))] + five, five + [ball(:fair(:six), striker: 7)]])
+  careers = archive.careers()
+  expect (try careers.span(0, 1, 5)).bowler(11)?.best
+    == BestBowling { wickets: 5, runs: 0, innings: 1 }
+
+  all = try careers.whole_archive().bowler(11)
+  expect all.best == BestBowling { wickets: 5, runs: 4, innings: 0 } and all.five_fors == 2
+  expect "{all.overs()} {printed(all.average())} {printed(all.economy())}" == "2.0 1.00 5.00"
+}
