@@ -48,6 +48,26 @@ pub fn innings(edit rng: Rng, style: Style = Style {}) -> List<Delivery> {
   deliveries
 }
 
+// The same innings, played by a club's few members. They're numbered in the order that they come
+// in, or come on to bowl, starting from `opener`. It's cut short if the club runs out of batters.
+pub fn at_one_club(deliveries: [Delivery], members: Size, opener: Size) -> List<Delivery> {
+  var batters = Map<Player, Player>(), bowlers = Map<Player, Player>(), played = List<Delivery>()
+  for delivery in deliveries {
+    striker = member(delivery.striker, edit batters, members, opener)
+    non_striker = member(delivery.non_striker, edit batters, members, opener)
+    bowler = member(delivery.bowler, edit bowlers, members, opener)
+    if batters.size > members { break }
+    played.push(Delivery { ..delivery, striker, non_striker, bowler })
+  }
+
+  played
+}
+
+fn member(player: Player, edit known: Map<Player, Player>, members: Size, opener: Size) -> Player {
+  next = Player((opener + known.size) % members)
+  known.get_or_insert(player, next)
+}
+
 fn have_crossed(outcome: Outcome) -> Bool {
   match outcome.play {
     :fair(runs) | :no_ball(runs) => runs is :off_bat(n) | :byes(n) | :leg_byes(n) and n % 2 == 1

@@ -1,0 +1,63 @@
+// The plain version of careers: it goes through the replay's card for every innings of a span. It
+// shares the package's types, and calls none of its functions.
+import scorecard {
+  BatterFigures, BatterLine, BestBowling, BowlerFigures, BowlerLine, Delivery, HighestScore, Player,
+}
+
+import ./replay
+
+// The lines on one innings' card.
+pub data Page { number: Int, batters: List<BatterLine>, bowlers: List<BowlerLine> }
+
+pub fn page(number: Int, deliveries: [Delivery]) -> Page {
+  Page { number, batters: replay.batters(deliveries), bowlers: replay.bowlers(deliveries) }
+}
+
+pub fn batter(pages: [Page], player: Player) -> BatterFigures? {
+  var lines = List<BatterLine>(), scores = List<HighestScore>()
+  for on in pages {
+    line = on.batters.first_where(each => each.player == player) else continue
+    lines.push(line)
+    is_not_out = line.standing is :not_out | :retired
+    scores.push(HighestScore { runs: line.figures.runs, is_not_out, innings: on.number })
+  }
+
+  highest = try scores.min_by(score => (-score.runs, not score.is_not_out, score.innings))
+  BatterFigures {
+    player,
+    innings: lines.size,
+    not_outs: scores.count(score => score.is_not_out),
+    runs: scores.sum(score => score.runs),
+    balls: lines.sum(line => line.figures.balls),
+    fours: lines.sum(line => line.figures.fours),
+    sixes: lines.sum(line => line.figures.sixes),
+    fifties: scores.count(score => score.runs is 50..=99),
+    hundreds: scores.count(score => score.runs > 99),
+    ducks: scores.count(score => score.runs == 0 and not score.is_not_out),
+    highest,
+  }
+}
+
+pub fn bowler(pages: [Page], player: Player) -> BowlerFigures? {
+  var lines = List<BowlerLine>(), hauls = List<BestBowling>()
+  for on in pages {
+    line = on.bowlers.first_where(each => each.player == player) else continue
+    lines.push(line)
+    figures = line.figures
+    hauls.push(BestBowling { wickets: figures.wickets, runs: figures.runs, innings: on.number })
+  }
+
+  best = try hauls.min_by(haul => (-haul.wickets, haul.runs, haul.innings))
+  BowlerFigures {
+    player,
+    innings: lines.size,
+    legal_balls: lines.sum(line => line.figures.legal_balls),
+    maidens: lines.sum(line => line.maidens),
+    runs: hauls.sum(haul => haul.runs),
+    wickets: hauls.sum(haul => haul.wickets),
+    wides: lines.sum(line => line.figures.wides),
+    no_balls: lines.sum(line => line.figures.no_balls),
+    five_fors: hauls.count(haul => haul.wickets > 4),
+    best,
+  }
+}

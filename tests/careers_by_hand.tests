@@ -1,0 +1,68 @@
+// Asks made-up clubs about their careers, and compares the answers with those worked out by hand.
+import random { Rng }
+import scorecard { Careers, Delivery, Player, Scorebook, Span }
+
+import ./by_hand { Page }
+import /sample/seasons { Style }
+
+// Few enough that everyone plays often. The last never plays, and the first few also bowl.
+const players = 24
+
+// Innings from empty to long and from ordinary to very odd. In some the bowling is so poor that
+// hundreds are made.
+fn club_innings(edit rng: Rng) -> List<Delivery> {
+  style = Style {
+    overs: [0, 1, 1, 4, 4, 30][rng.below(6)],
+    wickets: 1 + rng.below(10),
+    oddity: [0.0, 0.0, 0.05, 1.0][rng.below(4)],
+  }
+
+  var deliveries = seasons.at_one_club(seasons.innings(edit rng, style), players - 1, rng.below(3))
+  if rng.chance(0.2) {
+    for edit delivery in deliveries {
+      if delivery.outcome.wicket is none and rng.chance(0.5) { delivery.outcome.play = :fair(:six) }
+    }
+  }
+
+  deliveries
+}
+
+fn with_club(edit rng: Rng, check: fn(edit Rng, Careers, [List<Delivery>])) {
+  var book = Scorebook.new()
+  recorded = List.filled_by([1, 5, 20, 70][rng.below(4)], _ => club_innings(edit rng))
+  for deliveries in recorded {
+    _ = book.add_innings(deliveries) catch e { panic("refused: {e}") }
+  }
+
+  archive = book.archive()
+  check(edit rng, archive.careers(), recorded)
+}
+
+// Checks the whole archive, some whole innings, and every moment of one innings.
+fn for_each_span(seed: u32, check: fn(Span, [Page])) {
+  var rng = random.new(seed)
+  with_club(edit rng, (draws, careers, recorded) => {
+    pages = List.filled_by(recorded.size, number => by_hand.page(number, recorded[number]))
+    check(careers.whole_archive(), pages)
+    for last in 0..recorded.size {
+      first = draws.below(last + 1)
+      check(careers.whole_innings(first, last) else panic("no span"), pages[first..last + 1])
+    }
+
+    last = draws.below(recorded.size)
+    for bowled in 0..=recorded[last].size {
+      first = draws.below(last + 1)
+      span = careers.span(first, last, bowled) else panic("no span")
+      check(span, pages[first..last] + [by_hand.page(last, recorded[last][..bowled])])
+    }
+  })
+}
+
+test "every player's figures for a span are what their lines add up to" (seed: u32) {
+  for_each_span(seed, (span, pages) => {
+    for player in 0..Player(players) {
+      expect span.batter(player) == by_hand.batter(pages, player)
+      expect span.bowler(player) == by_hand.bowler(pages, player)
+    }
+  })
+}
