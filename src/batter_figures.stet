@@ -24,6 +24,16 @@ pub data HighestScore { runs: Int, is_not_out: Bool, innings: Int }
 // Runs for each dismissal, or none if they were never out.
 pub fn BatterFigures.average(self) -> Average? { Average.of(@runs, @innings - @not_outs) }
 
+// The order of the batting table.
+internal fn BatterFigures.ranks_above(self, other: BatterFigures) -> Bool {
+  match (@average(), other.average()) {
+    (some(own), some(theirs)) if own != theirs => theirs.is_below(own)
+    (some(_), none) => true
+    (none, some(_)) => false
+    else => if @runs != other.runs { @runs > other.runs } else { @player < other.player }
+  }
+}
+
 pub BatterFigures is Figures {
   Line = BatterLine
 

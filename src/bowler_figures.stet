@@ -30,6 +30,20 @@ pub fn BowlerFigures.average(self) -> Average? { Average.of(@runs, @wickets) }
 // Runs for each six legal balls, or none if they bowled none.
 pub fn BowlerFigures.economy(self) -> Average? { Average.of(@runs * balls_per_over, @legal_balls) }
 
+// The order of the bowling table.
+internal fn BowlerFigures.ranks_above(self, other: BowlerFigures) -> Bool {
+  match (@average(), other.average()) {
+    (some(own), some(theirs)) if own != theirs => own.is_below(theirs)
+    (some(_), none) => true
+    (none, some(_)) => false
+    else => if @wickets != other.wickets {
+      @wickets > other.wickets
+    } else {
+      @player < other.player
+    }
+  }
+}
+
 pub BowlerFigures is Figures {
   Line = BowlerLine
 

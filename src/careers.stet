@@ -2,7 +2,7 @@
 //
 // A number is one person throughout the archive, and innings were played in the order of their
 // numbers.
-part span
+part span, tables
 
 import ./archive { Archive }
 import ./batter_figures { BatterFigures }

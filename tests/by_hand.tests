@@ -61,3 +61,25 @@ pub fn bowler(pages: [Page], player: Player) -> BowlerFigures? {
     best,
   }
 }
+
+// Floats are exact enough to compare averages of these sizes.
+fn average(runs: Int, divisor: Int) -> F64 {
+  if divisor == 0 { 0.0 } else { F64(runs) / F64(divisor) }
+}
+
+pub fn batting_table(pages: [Page], fewest_innings: Int) -> List<BatterFigures> {
+  everyone = Set.of(pages.flat_map(on => on.batters.map(line => line.player))).keys()
+  rows = everyone.filter_map(player => batter(pages, player))
+  rows.filter(row => row.innings >= fewest_innings).sorted_by(row => {
+    outs = row.innings - row.not_outs
+    (outs == 0, -average(row.runs, outs), -row.runs, row.player)
+  })
+}
+
+pub fn bowling_table(pages: [Page], fewest_wickets: Int) -> List<BowlerFigures> {
+  everyone = Set.of(pages.flat_map(on => on.bowlers.map(line => line.player))).keys()
+  rows = everyone.filter_map(player => bowler(pages, player))
+  rows.filter(row => row.wickets >= fewest_wickets).sorted_by(row => {
+    (row.wickets == 0, average(row.runs, row.wickets), -row.wickets, row.player)
+  })
+}

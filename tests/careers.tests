@@ -105,6 +105,7 @@ test "a span's last innings counts as its card stands" {
 
   empty = try careers.whole_innings(1, 1)
   expect empty.batter(1) is none and empty.bowler(11) is none
+  expect empty.batting_table(0) == [] and empty.bowling_table(0) == []
 }
 
 test "a span that runs backward, or names what isn't there, has no answer" {
@@ -123,6 +124,7 @@ test "an archive with no innings has no figures" {
   archive = archive_of([])
   careers = archive.careers()
   expect careers.whole_archive().batter(1) is none and careers.whole_archive().bowler(11) is none
+  expect careers.whole_archive().batting_table(0) == []
   expect careers.whole_innings(0, 0) is none and careers.span(0, 0, 0) is none
 }
 
@@ -152,4 +154,48 @@ test "the best figures so far can be spoiled by the rest of their innings" {
   all = try careers.whole_archive().bowler(11)
   expect all.best == BestBowling { wickets: 5, runs: 4, innings: 0 } and all.five_fors == 2
   expect "{all.overs()} {printed(all.average())} {printed(all.economy())}" == "2.0 1.00 5.00"
+}
+
+// The striker makes their whole score off the first ball, and is bowled by the second.
+fn score_and_go(striker: Player, runs: u8, bowler: Player) -> List<Delivery> {
+  [
+    ball(:fair(:off_bat(runs)), striker: striker, bowler: bowler),
+    ball(wicket: :bowled, striker: striker, bowler: bowler),
+  ]
+}
+
+test "the tables go by average, and list those who qualify" {
+  archive = archive_of([
+    score_and_go(1, 20, 11),
+    score_and_go(1, 0, 11),
+    score_and_go(1, 0, 11),
+    score_and_go(4, 7, 12),
+    score_and_go(5, 7, 12),
+    score_and_go(5, 7, 12),
+  ])
+
+  careers = archive.careers()
+  all = careers.whole_archive()
+  expect all.batting_table(0).map(row => "{row.player} {printed(row.average())}")
+    == ["5 7.00", "4 7.00", "1 6.66", "2 none"]
+  expect all.batting_table(2).map(row => row.player) == [5, 1, 2]
+  expect all.bowling_table(3).map(row => "{row.player} {printed(row.average())}")
+    == ["11 6.66", "12 7.00"]
+  expect all.bowling_table(4) == []
+  expect all.batting_table(Int.min_value()) == all.batting_table(0)
+}
+
+test "averages that print alike aren't tied" {
+  // The leaders have fewer runs or wickets, and the higher numbers, so a tie would reverse them.
+  archive = archive_of(
+    List.filled_by(101, at => score_and_go(4, u8(Int(at == 0)), if at < 100 { 11 } else { 12 }))
+      + List.filled_by(203, at => score_and_go(3, u8(Int(at < 2)), 11))
+  )
+
+  careers = archive.careers()
+  all = careers.whole_archive()
+  expect all.batting_table(0).map(row => "{row.player} {printed(row.average())}")
+    == ["4 0.00", "3 0.00", "2 none"]
+  expect all.bowling_table(0).map(row => "{row.player} {printed(row.average())}")
+    == ["12 0.00", "11 0.00"]
 }

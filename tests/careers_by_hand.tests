@@ -66,3 +66,12 @@ test "every player's figures for a span are what their lines add up to" (seed: u
     }
   })
 }
+
+test "a span's tables are those that are sorted by hand" (seed: u32) {
+  for_each_span(seed, (span, pages) => {
+    for fewest in [0, 1, 3] {
+      expect span.batting_table(fewest) == by_hand.batting_table(pages, fewest)
+      expect span.bowling_table(fewest) == by_hand.bowling_table(pages, fewest)
+    }
+  })
+}
