@@ -53,6 +53,8 @@ pub type Target = innings.Target
 // Careers
 pub type Careers = careers.Careers
 pub type Span = careers.Span
+pub type CareerMilestone = careers.CareerMilestone
+pub type Reached = careers.Reached
 pub type Average = average.Average
 pub type BatterFigures = batter_figures.BatterFigures
 pub type HighestScore = batter_figures.HighestScore

@@ -78,6 +78,8 @@ pub BatterFigures is Figures {
       highest: if later.highest.beats(@highest) { later.highest } else { @highest },
     }
   }
+
+  fn progress(self) -> Int { @runs }
 }
 
 fn HighestScore.beats(self, other: HighestScore) -> Bool {

@@ -85,6 +85,8 @@ pub BowlerFigures is Figures {
       best: if later.best.beats(@best) { later.best } else { @best },
     }
   }
+
+  fn progress(self) -> Int { @wickets }
 }
 
 fn BestBowling.beats(self, other: BestBowling) -> Bool {

@@ -1,6 +1,8 @@
 // One player's lines, for batting or for bowling, which can be added up over any range of innings
 // without reading them all.
 import ./figures { Figures }
+import ./innings { Target }
+import ./search
 
 // A stretch of lines ends after every this many. It has to be a power of two.
 const stride = 8
@@ -41,6 +43,19 @@ internal fn Career.shrink(edit self) {
 internal fn Career.figures(self, first: Size, end: Size) -> F? {
   (from, to) = (@lines_before(first), @lines_before(end))
   if from < to { @add_up(from, to) } else { none }
+}
+
+// The innings that brought up a target, counting from innings `first`, and how much of the target
+// was left when it began.
+internal fn Career.innings_reaching(self, first: Size, target: Target) -> (Size, Target)? {
+  from = @lines_before(first)
+  if @progress(from, @lines.size) < target { return none }
+  to = search.first_reaching(from, @lines.size, target, end => @progress(from, end))
+  (@numbers[to - 1], target - @progress(from, to - 1))
+}
+
+fn Career.progress(self, from: Size, to: Size) -> Int {
+  if from < to { @add_up(from, to).progress() } else { 0 }
 }
 
 fn Career.lines_before(self, innings: Size) -> Size {

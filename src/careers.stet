@@ -2,14 +2,14 @@
 //
 // A number is one person throughout the archive, and innings were played in the order of their
 // numbers.
-part span, tables
+part career_milestones, span, tables
 
 import ./archive { Archive }
 import ./batter_figures { BatterFigures }
 import ./bowler_figures { BowlerFigures }
 import ./career { Career }
 import ./figures { Figures }
-import ./innings { Innings }
+import ./innings { Innings, Milestone, Target }
 import ./outcome { Player }
 
 // It borrows its archive.

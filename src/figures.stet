@@ -16,4 +16,7 @@ internal trait Figures: Plain {
 
   // Adds the same player's figures for some later innings.
   plus(self, later: Self) -> Self
+
+  // What a milestone goes by, which is a batter's runs or a bowler's wickets.
+  progress(self) -> Int
 }

@@ -1,7 +1,7 @@
 // The owner's cases for careers.
 import scorecard {
   Archive, Average, BatterFigures, BestBowling, BowlerFigures, Delivery, HighestScore, Outcome,
-  Play, Player, Scorebook, Wicket,
+  Play, Player, Reached, Scorebook, Wicket,
 }
 
 fn ball(
@@ -198,4 +198,35 @@ test "averages that print alike aren't tied" {
     == ["4 0.00", "3 0.00", "2 none"]
   expect all.bowling_table(0).map(row => "{row.player} {printed(row.average())}")
     == ["12 0.00", "11 0.00"]
+}
+
+test "a career milestone goes to the delivery that reaches or passes it" {
+  archive = four_innings()
+  careers = archive.careers()
+  expect careers.delivery_reaching(:batter_runs(1, 10), 0) == Reached { innings: 0, delivery: 3 }
+  expect careers.delivery_reaching(:batter_runs(1, 11), 0) == Reached { innings: 2, delivery: 1 }
+  expect careers.delivery_reaching(:batter_runs(1, 20), 0) == Reached { innings: 2, delivery: 3 }
+  expect careers.delivery_reaching(:batter_runs(1, each(21, Int.max_value())), 0) is none
+  expect careers.delivery_reaching(:batter_runs(1, 5), 1) == Reached { innings: 2, delivery: 3 }
+  expect careers.delivery_reaching(:bowler_wickets(11, 2), 0) == Reached { innings: 3, delivery: 2 }
+}
+
+test "there's no milestone for a player who didn't play, or from an innings that isn't there" {
+  archive = four_innings()
+  careers = archive.careers()
+  expect careers.delivery_reaching(:batter_runs(11, 1), 0) is none
+  expect careers.delivery_reaching(:bowler_wickets(12, 1), 0) is none
+
+  missing = each(Int.min_value(), -1, 4, Int.max_value())
+  expect careers.delivery_reaching(:batter_runs(1, 1), missing) is none
+}
+
+test "careers go on in an archive that was saved and added to, and not in the old one" {
+  before = four_innings()
+  var book = Scorebook.open(before.save())
+  _ = book.add_innings([ball(:fair(:off_bat(1)))])
+  after = book.archive()
+  expect after.careers().delivery_reaching(:batter_runs(1, 21), 0)
+    == Reached { innings: 4, delivery: 1 }
+  expect before.careers().whole_archive().batter(1)?.runs == 20
 }

@@ -1,8 +1,9 @@
 // Asks made-up clubs about their careers, and compares the answers with those worked out by hand.
 import random { Rng }
-import scorecard { Careers, Delivery, Player, Scorebook, Span }
+import scorecard { CareerMilestone, Careers, Delivery, Player, Reached, Scorebook, Span, Target }
 
 import ./by_hand { Page }
+import ./replay
 import /sample/seasons { Style }
 
 // Few enough that everyone plays often. The last never plays, and the first few also bowl.
@@ -72,6 +73,61 @@ test "a span's tables are those that are sorted by hand" (seed: u32) {
     for fewest in [0, 1, 3] {
       expect span.batting_table(fewest) == by_hand.batting_table(pages, fewest)
       expect span.bowling_table(fewest) == by_hand.bowling_table(pages, fewest)
+    }
+  })
+}
+
+// Counts a delivery at a time, and tries every target up to one that's out of reach.
+fn expect_milestones(
+  careers: Careers,
+  recorded: [List<Delivery>],
+  first: Size,
+  gain: fn(Delivery) -> Int,
+  milestone: fn(Target) -> CareerMilestone,
+) {
+  var total = 0
+  for number in first..recorded.size {
+    for offset, delivery in recorded[number] {
+      for _ in 0..gain(delivery) {
+        total += 1
+        expect careers.delivery_reaching(milestone(total), first)
+          == Reached { innings: number, delivery: offset + 1 }
+      }
+    }
+  }
+
+  expect careers.delivery_reaching(milestone(total + 1), first) is none
+}
+
+fn runs_for(player: Player, delivery: Delivery) -> Int {
+  if delivery.striker == player { replay.score([delivery]).off_bat } else { 0 }
+}
+
+fn wickets_for(player: Player, delivery: Delivery) -> Int {
+  if delivery.bowler != player { return 0 }
+  replay.bowlers([delivery]).sum(line => line.figures.wickets)
+}
+
+test "every career milestone goes to the first delivery to reach it" (seed: u32) {
+  var rng = random.new(seed)
+  with_club(edit rng, (draws, careers, recorded) => {
+    for player in 0..Player(players) {
+      first = draws.below(recorded.size)
+      expect_milestones(
+        careers,
+        recorded,
+        first,
+        ball => runs_for(player, ball),
+        runs => { :batter_runs(player, runs) },
+      )
+
+      expect_milestones(
+        careers,
+        recorded,
+        first,
+        ball => wickets_for(player, ball),
+        wickets => { :bowler_wickets(player, wickets) },
+      )
     }
   })
 }
