@@ -49,13 +49,15 @@ internal fn Career.figures(self, first: Size, end: Size) -> F? {
 // was left when it began.
 internal fn Career.innings_reaching(self, first: Size, target: Target) -> (Size, Target)? {
   from = @lines_before(first)
-  if @progress(from, @lines.size) < target { return none }
-  to = search.first_reaching(from, @lines.size, target, end => @progress(from, end))
-  (@numbers[to - 1], target - @progress(from, to - 1))
+  before = @progress(from)
+  if @progress(@lines.size) - before < target { return none }
+  to = search.first_reaching(from, @lines.size, before + target, count => @progress(count))
+  (@numbers[to - 1], before + target - @progress(to - 1))
 }
 
-fn Career.progress(self, from: Size, to: Size) -> Int {
-  if from < to { @add_up(from, to).progress() } else { 0 }
+// The runs or wickets in the first few lines. Every stretch fits in those, so they're quick to add.
+fn Career.progress(self, count: Size) -> Int {
+  if count > 0 { @add_up(0, count).progress() } else { 0 }
 }
 
 fn Career.lines_before(self, innings: Size) -> Size {
