@@ -2,7 +2,7 @@
 //
 // Each innings here is added, built, saved, opened and asked each kind of question in about a
 // second at most. Work that grew with the square of its length would take over 15 seconds.
-import scorecard { Delivery, Milestone, Outcome, Player, Scorebook }
+import scorecard { Careers, Delivery, Milestone, Outcome, Player, Scorebook }
 
 const length = 200_000
 const time_limit = 10s
@@ -86,4 +86,15 @@ fn build_and_ask(deliveries: [Delivery]) -> Int {
     + Int(innings.batter_after(0, length)?.figures.runs == 0)
     + Int(innings.bowler_after(1, length)?.maidens == 0)
     + Int(innings.delivery(length) == deliveries.last())
+    + ask_careers(archive.careers())
+}
+
+fn ask_careers(careers: Careers) -> Int {
+  span = careers.span(0, 0, length) else panic("the span is missing")
+  span.batting_table(0).size
+    + span.bowling_table(0).size
+    + Int(span.batter(0)?.runs == 0)
+    + Int(span.bowler(1)?.maidens == 0)
+    + Int(careers.delivery_reaching(:batter_runs(1, length), 0) is not none)
+    + Int(careers.delivery_reaching(:bowler_wickets(1, 1), 0) is not none)
 }
