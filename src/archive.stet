@@ -61,7 +61,12 @@ pub fn Archive.innings(self, number: Int) -> Innings? {
 }
 
 // Prepares every player's career. That reads each innings' last card, so keep what it returns.
-pub fn Archive.careers(self) -> Careers { Careers.of(self) }
+pub fn Archive.careers(self) -> Careers {
+  claim terminates
+  claim result.recorded() == @recorded
+
+  Careers.of(self)
+}
 
 // The whole archive as bytes, for `Scorebook.open`. They're much smaller than it is in memory.
 pub fn Archive.save(self) -> List<u8> {

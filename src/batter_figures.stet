@@ -2,7 +2,8 @@
 import ./average { Average }
 import ./figures { Figures }
 import ./innings { BatterLine, Card, Innings }
-import ./outcome { Player }
+import ./outcome { Delivery, Player }
+import ./replay { has_batted, player_figure, was_dismissed }
 
 pub data BatterFigures {
   player: Player,
@@ -80,6 +81,47 @@ pub BatterFigures is Figures {
   }
 
   fn progress(self) -> Int { @runs }
+
+  spec fn is_on(card: [Delivery], player: Player) -> Bool { has_batted(card, player) }
+
+  spec fn is_right(line: BatterLine, card: [Delivery]) -> Bool { line.is_after(card) }
+
+  spec fn are_for(self, player: Player, cards: [List<Delivery>], first: Int) -> Bool {
+    @player == player
+      and @are_totals_of(cards.filter(card => has_batted(card, player)))
+      and @highest.is_highest(player, cards, first)
+  }
+}
+
+spec fn runs_on(card: [Delivery], player: Player) -> Int {
+  player_figure(card, :batting, player, 0)
+}
+
+spec fn BatterFigures.are_totals_of(self, own: [List<Delivery>]) -> Bool {
+  @innings == own.size
+    and @not_outs == own.count(card => not was_dismissed(card, @player))
+    and @runs == own.sum(card => runs_on(card, @player))
+    and @balls == own.sum(card => player_figure(card, :batting, @player, 1))
+    and @fours == own.sum(card => player_figure(card, :batting, @player, 2))
+    and @sixes == own.sum(card => player_figure(card, :batting, @player, 3))
+    and @fifties == own.count(card => 50 <= runs_on(card, @player) <= 99)
+    and @hundreds == own.count(card => runs_on(card, @player) >= 100)
+    and @ducks == own.count(card => was_dismissed(card, @player) and runs_on(card, @player) == 0)
+}
+
+// Whether this is a player's score on one of the cards, and they have no higher one, or an equal
+// one that's earlier. A not out counts as half a run more.
+spec fn HighestScore.is_highest(self, player: Player, cards: [List<Delivery>], first: Int) -> Bool {
+  own = cards.get(@innings - first) else return false
+  has_batted(own, player)
+    and @runs == runs_on(own, player)
+    and @is_not_out == not was_dismissed(own, player)
+    and every at, card in cards {
+      halves = 2 * runs_on(card, player) + Int(not was_dismissed(card, player))
+      if has_batted(card, player) {
+        halves + Int(first + at < @innings) <= 2 * @runs + Int(@is_not_out)
+      }
+    }
 }
 
 fn HighestScore.beats(self, other: HighestScore) -> Bool {

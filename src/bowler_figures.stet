@@ -2,7 +2,8 @@
 import ./average { Average }
 import ./figures { Figures }
 import ./innings { BowlerLine, Card, Innings }
-import ./outcome { Player }
+import ./outcome { Delivery, Player }
+import ./replay { has_bowled, is_bowling_of, player_figure }
 import ./tally { Overs, balls_per_over }
 
 // `five_fors` is the innings in which they took five wickets or more.
@@ -87,6 +88,52 @@ pub BowlerFigures is Figures {
   }
 
   fn progress(self) -> Int { @wickets }
+
+  spec fn is_on(card: [Delivery], player: Player) -> Bool { has_bowled(card, player) }
+
+  spec fn is_right(line: BowlerLine, card: [Delivery]) -> Bool {
+    is_bowling_of(line.figures, card, line.player)
+  }
+
+  spec fn are_for(self, player: Player, cards: [List<Delivery>], first: Int) -> Bool {
+    @player == player
+      and @are_totals_of(cards.filter(card => has_bowled(card, player)))
+      and @best.is_best(player, cards, first)
+  }
+}
+
+spec fn runs_on(card: [Delivery], player: Player) -> Int {
+  player_figure(card, :bowling, player, 1)
+}
+
+spec fn wickets_on(card: [Delivery], player: Player) -> Int {
+  player_figure(card, :bowling, player, 2)
+}
+
+// This leaves out the maidens, as the claims on a card do.
+spec fn BowlerFigures.are_totals_of(self, own: [List<Delivery>]) -> Bool {
+  @innings == own.size
+    and @legal_balls == own.sum(card => player_figure(card, :bowling, @player, 0))
+    and @runs == own.sum(card => runs_on(card, @player))
+    and @wickets == own.sum(card => wickets_on(card, @player))
+    and @wides == own.sum(card => player_figure(card, :bowling, @player, 3))
+    and @no_balls == own.sum(card => player_figure(card, :bowling, @player, 4))
+    and @five_fors == own.count(card => wickets_on(card, @player) >= 5)
+}
+
+// Whether these are a player's figures on one of the cards, and they have no better ones, or equal
+// ones that are earlier.
+spec fn BestBowling.is_best(self, player: Player, cards: [List<Delivery>], first: Int) -> Bool {
+  own = cards.get(@innings - first) else return false
+  has_bowled(own, player)
+    and @wickets == wickets_on(own, player)
+    and @runs == runs_on(own, player)
+    and every at, card in cards {
+      (wickets, runs) = (wickets_on(card, player), runs_on(card, player))
+      if has_bowled(card, player) {
+        wickets < @wickets or (wickets == @wickets and runs >= @runs + Int(first + at < @innings))
+      }
+    }
 }
 
 fn BestBowling.beats(self, other: BestBowling) -> Bool {

@@ -5,7 +5,7 @@ import ./innings { BatterLine }
 import ./tally { Batting }
 
 test "every range of innings adds up as its lines do one at a time" (seed: u32) {
-  var rng = random.new(seed), career = Career<BatterFigures>.new()
+  var rng = random.new(seed), career = Career<BatterFigures>.new(proof_only(1), proof_only([]))
 
   // The scores are few, so that the highest is often tied.
   played = List.filled_by(rng.below(160), _ => {

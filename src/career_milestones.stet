@@ -24,6 +24,8 @@ pub fn Careers.delivery_reaching(self, milestone: CareerMilestone, first: Int) -
 }
 
 fn Careers.reached_in(self, number: Size, rest: Milestone) -> Reached {
+  require number < @archive.innings_count()
+
   delivery = Innings.of(@archive, number).delivery_reaching(rest)
     else panic("the player's line for that innings has that many")
   Reached { innings: number, delivery }

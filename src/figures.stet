@@ -1,7 +1,12 @@
 // What a batter's and a bowler's figures over many innings have in common, so that one career, and
 // one way of adding it up, can serve for both.
+//
+// In claims, a card is the deliveries that it was made from, and `first` is the number of the first
+// card's innings.
+part proofs/adding
+
 import ./innings { Card, Innings }
-import ./outcome { Player }
+import ./outcome { Delivery, Player }
 
 internal trait Figures: Plain {
   // A player's line on one card.
@@ -19,4 +24,61 @@ internal trait Figures: Plain {
 
   // What a milestone goes by, which is a batter's runs or a bowler's wickets.
   progress(self) -> Int
+
+  // Whether a player has a line on a card, and whether a line is right for it.
+  spec is_on(card: [Delivery], player: Player) -> Bool
+  spec is_right(line: Self.Line, card: [Delivery]) -> Bool
+
+  // Whether a player has lines on these cards, and these figures are what they add up to.
+  spec are_for(self, player: Player, cards: [List<Delivery>], first: Int) -> Bool
+}
+
+// Rule 9. A player has no figures only if they're on none of the cards.
+internal spec fn are_figures<F: Figures>(
+  figures: F?,
+  player: Player,
+  cards: [List<Delivery>],
+  first: Int,
+) -> Bool {
+  if figures is some(own) {
+    own.are_for(player, cards, first)
+  } else {
+    every card in cards { not F.is_on(card, player) }
+  }
+}
+
+internal spec fn is_line_of<F: Figures>(line: F.Line, player: Player, card: [Delivery]) -> Bool {
+  F.player_of(line) == player and F.is_on(card, player) and F.is_right(line, card)
+}
+
+// Whether each player who's on a card has one line, and it's right. Nobody else has one.
+internal spec fn are_lines_of<F: Figures>(lines: [F.Line], card: [Delivery]) -> Bool {
+  lines.all_distinct(line => F.player_of(line))
+    and (every line in lines { is_line_of<F>(line, F.player_of(line), card) })
+    and every player: Player {
+      if F.is_on(card, player) {
+        any line in lines { F.player_of(line) == player }
+      }
+    }
+}
+
+// Whether a player misses the cards from..to.
+internal spec fn misses<F: Figures>(
+  player: Player,
+  cards: [List<Delivery>],
+  from: Int,
+  to: Int,
+) -> Bool {
+  every number in max(from, 0)..min(to, cards.size) { not F.is_on(cards[number], player) }
+}
+
+// Whether these are a player's figures for the cards from..to.
+internal spec fn covers<F: Figures>(
+  figures: F,
+  player: Player,
+  cards: [List<Delivery>],
+  from: Int,
+  to: Int,
+) -> Bool {
+  0 <= from <= to <= cards.size and figures.are_for(player, cards[from..to], from)
 }

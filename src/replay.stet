@@ -66,6 +66,16 @@ pub spec fn is_at_crease(delivery: Delivery, player: Player) -> Bool {
   delivery.striker == player or delivery.non_striker == player
 }
 
+pub spec fn has_batted(deliveries: [Delivery], player: Player) -> Bool {
+  any delivery in deliveries { is_at_crease(delivery, player) }
+}
+
+// Whether a player lost their wicket off the last delivery that they were at the crease for.
+pub spec fn was_dismissed(deliveries: [Delivery], player: Player) -> Bool {
+  last = deliveries.find_last_where(delivery => is_at_crease(delivery, player)) else return false
+  wicket_of(deliveries[last], player) is not none
+}
+
 // Whether a player bowled any of these deliveries. Nobody bowls a dead ball, whoever it names.
 pub spec fn has_bowled(deliveries: [Delivery], player: Player) -> Bool {
   any delivery in deliveries {

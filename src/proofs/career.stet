@@ -1,0 +1,63 @@
+// Why a career's lines and stretches add up to the figures for their innings.
+part of career
+
+// The player misses every innings between two of their lines, and after the last.
+proof fn has_no_line<F: Figures>(career: Career<F>, from: Int, count: Int, to: Int) {
+  require career.is_up_to(career.cards.size), 0 <= count <= career.numbers.size
+  require career.after(count) <= from, count == career.numbers.size or to <= career.numbers[count]
+  claim misses<F>(career.player, career.cards, from, to)
+}
+
+proof fn sums_one_line<F: Figures>(career: Career<F>, one: F, at: Int) {
+  require 0 <= at < career.lines.size, identical(one, F.of(career.numbers[at], career.lines[at]))
+  claim career.is_sum(one, at, at + 1)
+
+  (number, cards) = (career.numbers[at], career.cards)
+  figures.starts(one, career.lines[at], career.player, cards[number], number)
+  prove cards[number..number + 1] == [cards[number]]
+}
+
+proof fn joins_parts<F: Figures>(
+  career: Career<F>,
+  earlier: F,
+  later: F,
+  total: F,
+  from: Int,
+  middle: Int,
+  to: Int,
+) {
+  require career.is_sum(earlier, from, middle), career.is_sum(later, middle, to)
+  require identical(total, earlier.plus(later))
+  claim career.is_sum(total, from, to)
+
+  (player, cards) = (career.player, career.cards)
+  (first, next, end) = (career.numbers[from], career.numbers[middle], career.after(to))
+  figures.widens(earlier, player, cards, first, first, career.after(middle), next)
+  figures.joins(earlier, later, total, player, cards[first..next], cards[next..end], first)
+  prove cards[first..next] + cards[next..end] == cards[first..end]
+}
+
+// The line that's about to be added completes a stretch.
+proof fn ends_stretch<F: Figures>(
+  career: Career<F>,
+  earlier: F,
+  latest: F,
+  total: F,
+  from: Int,
+  number: Size,
+  line: F.Line,
+) {
+  (player, cards, count) = (career.player, career.cards, career.numbers.size)
+
+  require career.is_sum(earlier, from, count), career.is_up_to(number), number < cards.size
+  require is_line_of<F>(line, player, cards[number]), identical(latest, F.of(number, line))
+  require identical(total, earlier.plus(latest))
+
+  claim covers(total, player, cards, career.numbers[from], number + 1)
+
+  first = career.numbers[from]
+  figures.starts(latest, line, player, cards[number], number)
+  figures.widens(earlier, player, cards, first, first, career.after(count), number)
+  figures.joins(earlier, latest, total, player, cards[first..number], [cards[number]], first)
+  prove cards[first..number] + [cards[number]] == cards[first..number + 1]
+}
