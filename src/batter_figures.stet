@@ -1,7 +1,7 @@
 // A batter's figures over many innings.
 import ./average { Average }
 import ./figures { Figures }
-import ./innings { BatterLine, Card, Innings }
+import ./innings { BatterLine, Card, Innings, Milestone, Target }
 import ./outcome { Delivery, Player }
 import ./replay { has_batted, player_figure, was_dismissed }
 
@@ -82,9 +82,13 @@ pub BatterFigures is Figures {
 
   fn progress(self) -> Int { @runs }
 
+  fn milestone(player: Player, runs: Target) -> Milestone { :batter_runs(player, runs) }
+
   spec fn is_on(card: [Delivery], player: Player) -> Bool { has_batted(card, player) }
 
   spec fn is_right(line: BatterLine, card: [Delivery]) -> Bool { line.is_after(card) }
+
+  spec fn progress_on(card: [Delivery], player: Player) -> Int { runs_on(card, player) }
 
   spec fn are_for(self, player: Player, cards: [List<Delivery>], first: Int) -> Bool {
     @player == player

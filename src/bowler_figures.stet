@@ -1,7 +1,7 @@
 // A bowler's figures over many innings.
 import ./average { Average }
 import ./figures { Figures }
-import ./innings { BowlerLine, Card, Innings }
+import ./innings { BowlerLine, Card, Innings, Milestone, Target }
 import ./outcome { Delivery, Player }
 import ./replay { has_bowled, is_bowling_of, player_figure }
 import ./tally { Overs, balls_per_over }
@@ -89,11 +89,15 @@ pub BowlerFigures is Figures {
 
   fn progress(self) -> Int { @wickets }
 
+  fn milestone(player: Player, wickets: Target) -> Milestone { :bowler_wickets(player, wickets) }
+
   spec fn is_on(card: [Delivery], player: Player) -> Bool { has_bowled(card, player) }
 
   spec fn is_right(line: BowlerLine, card: [Delivery]) -> Bool {
     is_bowling_of(line.figures, card, line.player)
   }
+
+  spec fn progress_on(card: [Delivery], player: Player) -> Int { wickets_on(card, player) }
 
   spec fn are_for(self, player: Player, cards: [List<Delivery>], first: Int) -> Bool {
     @player == player

@@ -2,9 +2,10 @@
 // without reading them all.
 part proofs/career
 
-import ./figures { Figures, are_figures, covers, is_line_of, misses }
+import ./figures { Figures, are_figures, covers, gained, is_line_of, misses }
 import ./innings { Target }
 import ./outcome { Delivery, Player }
+import ./scorebook { are_faultless }
 import ./search
 
 // A stretch of lines ends after every this many. It has to be a power of two.
@@ -105,18 +106,39 @@ internal fn Career.figures(self, first: Size, end: Size) -> F? {
 // The innings that brought up a target, counting from innings `first`, and how much of the target
 // was left when it began.
 internal fn Career.innings_reaching(self, first: Size, target: Target) -> (Size, Target)? {
+  proved require first <= @cards.size and @is_up_to(@cards.size) and are_faultless(@cards)
+  claim if result is some((number, left)) {
+    first <= number < @cards.size
+      and gained<F>(@player, @cards, first, number) + left == target
+      and left <= F.progress_on(@cards[number], @player)
+  } else {
+    gained<F>(@player, @cards, first, @cards.size) < target
+  }
+
   from = @lines_before(first)
   before = @progress(from)
+  proof gains_between_lines(self, first, from, @cards.size, @lines.size)
   if @progress(@lines.size) - before < target { return none }
   to = search.first_reaching(from, @lines.size, before + target, count => @progress(count))
-  (@numbers[to - 1], before + target - @progress(to - 1))
+  number = @numbers[to - 1]
+  proof gains_between_lines(self, first, from, number, to - 1)
+  proof gains_between_lines(self, number, to - 1, number + 1, to)
+  prove @cards[number..number + 1] == [@cards[number]]
+  prove gained<F>(@player, @cards, number, number + 1) == F.progress_on(@cards[number], @player)
+  prove gained<F>(@player, @cards, 0, @after(to)) >= before + target
+  (number, before + target - @progress(to - 1))
 }
 
 // The runs or wickets in the first few lines. Every stretch fits in those, so they're quick to add.
 fn Career.progress(self, count: Size) -> Int {
-  require count <= @lines.size
+  proved require count <= @lines.size and are_faultless(@cards)
+  claim result == gained<F>(@player, @cards, 0, @after(count))
 
-  if count > 0 { @add_up(0, count).progress() } else { 0 }
+  if count == 0 { return 0 }
+  total = @add_up(0, count)
+  proof figures.widens(total, @player, @cards, 0, @numbers[0], @after(count), @after(count))
+  proof figures.shows_progress(total, @player, @cards, 0, @after(count))
+  total.progress()
 }
 
 fn Career.lines_before(self, innings: Size) -> Size {

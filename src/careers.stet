@@ -3,14 +3,17 @@
 // A number is one person throughout the archive, and innings were played in the order of their
 // numbers.
 part career_milestones, span, tables
+part proofs/career_milestones
 
 import ./archive { Archive }
 import ./batter_figures { BatterFigures }
 import ./bowler_figures { BowlerFigures }
 import ./career { Career }
-import ./figures { Figures, are_figures, are_lines_of, is_line_of, misses }
-import ./innings { Innings, Milestone, Target }
+import ./figures { Figures, are_figures, are_lines_of, gained, is_line_of, misses }
+import ./innings { Innings, Target }
 import ./outcome { Delivery, Player }
+import ./replay { player_figure }
+import ./scorebook { are_faultless }
 
 // It borrows its archive.
 pub type Careers {

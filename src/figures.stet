@@ -5,8 +5,10 @@
 // card's innings.
 part proofs/adding
 
-import ./innings { Card, Innings }
+import ./innings { Card, Innings, Milestone, Target }
 import ./outcome { Delivery, Player }
+import ./replay
+import ./scorebook { are_faultless, is_accepted }
 
 internal trait Figures: Plain {
   // A player's line on one card.
@@ -24,10 +26,14 @@ internal trait Figures: Plain {
 
   // What a milestone goes by, which is a batter's runs or a bowler's wickets.
   progress(self) -> Int
+  milestone(player: Player, target: Target) -> Milestone
 
   // Whether a player has a line on a card, and whether a line is right for it.
   spec is_on(card: [Delivery], player: Player) -> Bool
   spec is_right(line: Self.Line, card: [Delivery]) -> Bool
+
+  // The runs that a batter made on a card, or the wickets that a bowler took.
+  spec progress_on(card: [Delivery], player: Player) -> Int
 
   // Whether a player has lines on these cards, and these figures are what they add up to.
   spec are_for(self, player: Player, cards: [List<Delivery>], first: Int) -> Bool
@@ -60,6 +66,18 @@ internal spec fn are_lines_of<F: Figures>(lines: [F.Line], card: [Delivery]) -> 
         any line in lines { F.player_of(line) == player }
       }
     }
+}
+
+// A player's runs or wickets on the cards from..to.
+internal spec fn gained<F: Figures>(
+  player: Player,
+  cards: [List<Delivery>],
+  from: Int,
+  to: Int,
+) -> Int {
+  require 0 <= from <= to <= cards.size
+
+  cards[from..to].sum(card => F.progress_on(card, player))
 }
 
 // Whether a player misses the cards from..to.

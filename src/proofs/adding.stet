@@ -70,3 +70,59 @@ internal proof fn passes_over<F: Figures>(
 
   if figures is some(own) { pads(own, player, [], before, [card], first) }
 }
+
+// Nobody loses runs or wickets, or gains any on a card that they aren't on.
+internal proof fn gains_on_own_cards<F: Figures>(player: Player, card: [Delivery]) {
+  require is_accepted(card)
+  claim F.progress_on(card, player) >= 0
+  claim F.is_on(card, player) or F.progress_on(card, player) == 0
+
+  scorebook.has_possible_outcomes(card)
+  replay.only_players_gain(card, player)
+  replay.figures_only_grow(card, :batting, player, 0)
+  replay.figures_only_grow(card, :bowling, player, 2)
+}
+
+internal proof fn gains_between<F: Figures>(
+  player: Player,
+  cards: [List<Delivery>],
+  from: Int,
+  to: Int,
+) {
+  require are_faultless(cards), 0 <= from <= to <= cards.size
+  decreases to - from
+  claim gained<F>(player, cards, from, to) >= 0
+  claim gained<F>(player, cards, 0, to)
+    == gained<F>(player, cards, 0, from) + gained<F>(player, cards, from, to)
+  claim if misses<F>(player, cards, from, to) { gained<F>(player, cards, from, to) == 0 }
+
+  if from < to {
+    gains_between<F>(player, cards, from, to - 1)
+    gains_on_own_cards<F>(player, cards[to - 1])
+  }
+}
+
+proof fn gains_only_when_on<F: Figures>(player: Player, cards: [List<Delivery>]) {
+  require are_faultless(cards)
+  decreases cards.size
+  claim cards.filter(card => F.is_on(card, player)).sum(card => F.progress_on(card, player))
+    == cards.sum(card => F.progress_on(card, player))
+
+  if cards.size > 0 {
+    gains_only_when_on<F>(player, cards[..cards.size - 1])
+    gains_on_own_cards<F>(player, cards[cards.size - 1])
+  }
+}
+
+internal proof fn shows_progress<F: Figures>(
+  figures: F,
+  player: Player,
+  cards: [List<Delivery>],
+  from: Int,
+  to: Int,
+) {
+  require are_faultless(cards), covers(figures, player, cards, from, to)
+  claim figures.progress() == gained<F>(player, cards, from, to)
+
+  gains_only_when_on<F>(player, cards[from..to])
+}

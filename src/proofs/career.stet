@@ -61,3 +61,32 @@ proof fn ends_stretch<F: Figures>(
   figures.joins(earlier, latest, total, player, cards[first..number], [cards[number]], first)
   prove cards[first..number] + [cards[number]] == cards[first..number + 1]
 }
+
+// Whether an innings is after the first few lines, and no later than the next.
+spec fn Career.follows(self, innings: Int, count: Int) -> Bool {
+  0 <= count <= @numbers.size and @after(count) <= innings <= (@numbers.get(count) else @cards.size)
+}
+
+// What's gained between two innings is the difference between the lines that come before each.
+proof fn gains_between_lines<F: Figures>(
+  career: Career<F>,
+  first: Int,
+  from: Int,
+  end: Int,
+  to: Int,
+) {
+  (player, cards) = (career.player, career.cards)
+
+  require career.is_up_to(cards.size), are_faultless(cards), first <= end
+  require career.follows(first, from), career.follows(end, to)
+
+  claim gained<F>(player, cards, first, end)
+    == gained<F>(player, cards, 0, career.after(to))
+      - gained<F>(player, cards, 0, career.after(from))
+
+  has_no_line(career, career.after(from), from, first)
+  has_no_line(career, career.after(to), to, end)
+  figures.gains_between<F>(player, cards, career.after(from), first)
+  figures.gains_between<F>(player, cards, career.after(to), end)
+  figures.gains_between<F>(player, cards, first, end)
+}
