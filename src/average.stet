@@ -2,6 +2,15 @@
 
 pub type Average { runs: Size, divisor: Size } where divisor >= 1
 
+// Whether an average is this fraction, or is none because there's nothing to divide by.
+pub spec fn is_ratio(average: Average?, runs: Int, divisor: Int) -> Bool {
+  if average is some(known) {
+    known.runs == runs and known.divisor == divisor
+  } else {
+    divisor == 0
+  }
+}
+
 // With nothing to divide by, there is no average.
 internal fn Average.of(runs: Size, divisor: Size) -> Average? {
   if divisor == 0 { none } else { Average { runs, divisor } }
@@ -16,8 +25,22 @@ pub Average is Equal {
 }
 
 // The average in hundredths, cut and not rounded.
-pub fn Average.hundredths(self) -> Int { @runs * 100 / @divisor }
+pub fn Average.hundredths(self) -> Int {
+  claim result * @divisor <= 100 * @runs < (result + 1) * @divisor
+
+  @runs * 100 / @divisor
+}
 
 Average is Shown {
   fn text(self) -> Text { "{@hundredths() / 100}.{(@hundredths() % 100).zero_pad(2)}" }
+}
+
+// If a/x <= b/y <= c/z, then a/x <= c/z, and they're equal only if all three are.
+internal proof fn is_transitive(a: Int, x: Int, b: Int, y: Int, c: Int, z: Int) {
+  require x > 0, y > 0, z > 0
+  claim if a * y <= b * x and b * z <= c * y {
+    a * z < c * x or (a * z == c * x and a * y == b * x and b * z == c * y)
+  }
+
+  prove (c * x - a * z) * y == (b * x - a * y) * z + (c * y - b * z) * x
 }

@@ -1,5 +1,5 @@
 // A batter's figures over many innings.
-import ./average { Average }
+import ./average { Average, is_ratio }
 import ./figures { Figures }
 import ./innings { BatterLine, Card, Innings, Milestone, Target }
 import ./outcome { Delivery, Player }
@@ -7,32 +7,71 @@ import ./replay { has_batted, player_figure, was_dismissed }
 
 pub data BatterFigures {
   player: Player,
-  innings: Int,
-  not_outs: Int,
-  runs: Int,
-  balls: Int,
-  fours: Int,
-  sixes: Int,
-  fifties: Int,
-  hundreds: Int,
-  ducks: Int,
+  innings: Size,
+  not_outs: Size,
+  runs: Size,
+  balls: Size,
+  fours: Size,
+  sixes: Size,
+  fifties: Size,
+  hundreds: Size,
+  ducks: Size,
   highest: HighestScore,
-}
+} where not_outs <= innings
 
 // `innings` is the number of the innings in which it was made.
 pub data HighestScore { runs: Int, is_not_out: Bool, innings: Int }
 
 // Runs for each dismissal, or none if they were never out.
-pub fn BatterFigures.average(self) -> Average? { Average.of(@runs, @innings - @not_outs) }
+pub fn BatterFigures.average(self) -> Average? {
+  claim is_ratio(result, @runs, @innings - @not_outs)
 
-// The order of the batting table.
-internal fn BatterFigures.ranks_above(self, other: BatterFigures) -> Bool {
+  Average.of(@runs, @innings - @not_outs)
+}
+
+// The order of the batting table. Averages are compared by multiplying out their divisors.
+pub spec fn BatterFigures.is_above(self, other: BatterFigures) -> Bool {
+  (outs, other_outs) = (@innings - @not_outs, other.innings - other.not_outs)
+  lead = @runs * other_outs - other.runs * outs
+  if (outs == 0) != (other_outs == 0) { return other_outs == 0 }
+  lead > 0
+    or (lead == 0 and (@runs > other.runs or (@runs == other.runs and @player < other.player)))
+}
+
+fn BatterFigures.ranks_above(self, other: BatterFigures) -> Bool {
+  claim never panics
+  claim result == @is_above(other)
+
   match (@average(), other.average()) {
     (some(own), some(theirs)) if own != theirs => theirs.is_below(own)
     (some(_), none) => true
     (none, some(_)) => false
     else => if @runs != other.runs { @runs > other.runs } else { @player < other.player }
   }
+}
+
+internal fn sort(edit rows: List<BatterFigures>) {
+  claim is_permutation(rows, old rows)
+  claim every i in 0..rows.size {
+    every j in 0..i { not rows[i].is_above(rows[j]) }
+  }
+
+  prove every a in rows {
+    every b in rows {
+      every c in rows { not a.is_above(c) or a.is_above(b) or b.is_above(c) }
+    }
+  } by {
+    fits_between(a, b, c)
+  }
+
+  rows.sort_with((a, b) => a.ranks_above(b))
+}
+
+proof fn fits_between(a: BatterFigures, b: BatterFigures, c: BatterFigures) {
+  claim not a.is_above(c) or a.is_above(b) or b.is_above(c)
+
+  (x, y, z) = (a.innings - a.not_outs, b.innings - b.not_outs, c.innings - c.not_outs)
+  if x > 0 and y > 0 and z > 0 { average.is_transitive(a.runs, x, b.runs, y, c.runs, z) }
 }
 
 pub BatterFigures is Figures {
@@ -84,6 +123,8 @@ pub BatterFigures is Figures {
 
   fn milestone(player: Player, runs: Target) -> Milestone { :batter_runs(player, runs) }
 
+  spec fn whose(self) -> Player { @player }
+
   spec fn is_on(card: [Delivery], player: Player) -> Bool { has_batted(card, player) }
 
   spec fn is_right(line: BatterLine, card: [Delivery]) -> Bool { line.is_after(card) }
@@ -99,6 +140,12 @@ pub BatterFigures is Figures {
 
 spec fn runs_on(card: [Delivery], player: Player) -> Int {
   player_figure(card, :batting, player, 0)
+}
+
+// Whether a player belongs in the batting table for these cards.
+pub spec fn qualifies(player: Player, cards: [List<Delivery>], fewest_innings: Int) -> Bool {
+  own = cards.filter(card => has_batted(card, player))
+  own.size > 0 and own.size >= fewest_innings
 }
 
 spec fn BatterFigures.are_totals_of(self, own: [List<Delivery>]) -> Bool {

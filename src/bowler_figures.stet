@@ -1,5 +1,5 @@
 // A bowler's figures over many innings.
-import ./average { Average }
+import ./average { Average, is_ratio }
 import ./figures { Figures }
 import ./innings { BowlerLine, Card, Innings, Milestone, Target }
 import ./outcome { Delivery, Player }
@@ -9,30 +9,53 @@ import ./tally { Overs, balls_per_over }
 // `five_fors` is the innings in which they took five wickets or more.
 pub data BowlerFigures {
   player: Player,
-  innings: Int,
-  legal_balls: Int,
-  maidens: Int,
-  runs: Int,
-  wickets: Int,
-  wides: Int,
-  no_balls: Int,
-  five_fors: Int,
+  innings: Size,
+  legal_balls: Size,
+  maidens: Size,
+  runs: Size,
+  wickets: Size,
+  wides: Size,
+  no_balls: Size,
+  five_fors: Size,
   best: BestBowling,
 }
 
 // `innings` is the number of the innings in which they were taken.
 pub data BestBowling { wickets: Int, runs: Int, innings: Int }
 
-pub fn BowlerFigures.overs(self) -> Overs { Overs.of(@legal_balls) }
+pub fn BowlerFigures.overs(self) -> Overs {
+  claim 6 * result.completed + result.balls == @legal_balls and result.balls < 6
+
+  Overs.of(@legal_balls)
+}
 
 // Runs for each wicket, or none if they took none.
-pub fn BowlerFigures.average(self) -> Average? { Average.of(@runs, @wickets) }
+pub fn BowlerFigures.average(self) -> Average? {
+  claim is_ratio(result, @runs, @wickets)
+
+  Average.of(@runs, @wickets)
+}
 
 // Runs for each six legal balls, or none if they bowled none.
-pub fn BowlerFigures.economy(self) -> Average? { Average.of(@runs * balls_per_over, @legal_balls) }
+pub fn BowlerFigures.economy(self) -> Average? {
+  claim is_ratio(result, 6 * @runs, @legal_balls)
 
-// The order of the bowling table.
-internal fn BowlerFigures.ranks_above(self, other: BowlerFigures) -> Bool {
+  Average.of(@runs * balls_per_over, @legal_balls)
+}
+
+// The order of the bowling table. Averages are compared by multiplying out their divisors.
+pub spec fn BowlerFigures.is_above(self, other: BowlerFigures) -> Bool {
+  lead = other.runs * @wickets - @runs * other.wickets
+  if (@wickets == 0) != (other.wickets == 0) { return other.wickets == 0 }
+  lead > 0
+    or (lead == 0
+      and (@wickets > other.wickets or (@wickets == other.wickets and @player < other.player)))
+}
+
+fn BowlerFigures.ranks_above(self, other: BowlerFigures) -> Bool {
+  claim never panics
+  claim result == @is_above(other)
+
   match (@average(), other.average()) {
     (some(own), some(theirs)) if own != theirs => own.is_below(theirs)
     (some(_), none) => true
@@ -42,6 +65,31 @@ internal fn BowlerFigures.ranks_above(self, other: BowlerFigures) -> Bool {
     } else {
       @player < other.player
     }
+  }
+}
+
+internal fn sort(edit rows: List<BowlerFigures>) {
+  claim is_permutation(rows, old rows)
+  claim every i in 0..rows.size {
+    every j in 0..i { not rows[i].is_above(rows[j]) }
+  }
+
+  prove every a in rows {
+    every b in rows {
+      every c in rows { not a.is_above(c) or a.is_above(b) or b.is_above(c) }
+    }
+  } by {
+    fits_between(a, b, c)
+  }
+
+  rows.sort_with((a, b) => a.ranks_above(b))
+}
+
+proof fn fits_between(a: BowlerFigures, b: BowlerFigures, c: BowlerFigures) {
+  claim not a.is_above(c) or a.is_above(b) or b.is_above(c)
+
+  if a.wickets > 0 and b.wickets > 0 and c.wickets > 0 {
+    average.is_transitive(c.runs, c.wickets, b.runs, b.wickets, a.runs, a.wickets)
   }
 }
 
@@ -91,6 +139,8 @@ pub BowlerFigures is Figures {
 
   fn milestone(player: Player, wickets: Target) -> Milestone { :bowler_wickets(player, wickets) }
 
+  spec fn whose(self) -> Player { @player }
+
   spec fn is_on(card: [Delivery], player: Player) -> Bool { has_bowled(card, player) }
 
   spec fn is_right(line: BowlerLine, card: [Delivery]) -> Bool {
@@ -112,6 +162,12 @@ spec fn runs_on(card: [Delivery], player: Player) -> Int {
 
 spec fn wickets_on(card: [Delivery], player: Player) -> Int {
   player_figure(card, :bowling, player, 2)
+}
+
+// Whether a player belongs in the bowling table for these cards.
+pub spec fn qualifies(player: Player, cards: [List<Delivery>], fewest_wickets: Int) -> Bool {
+  own = cards.filter(card => has_bowled(card, player))
+  own.size > 0 and own.sum(card => wickets_on(card, player)) >= fewest_wickets
 }
 
 // This leaves out the maidens, as the claims on a card do.

@@ -85,6 +85,11 @@ fn Careers.reaching<F: Figures>(
   proof figures.gains_between<F>(player, cards, first, cards.size)
   (number, left) = try (try careers.get(player)).innings_reaching(first, target)
   found = Innings.of(@archive, number).delivery_reaching(F.milestone(player, left))
+  prove cards[number][..cards[number].size] == cards[number]
+  prove every bowled in 0..=cards[number].size {
+    F.milestone(player, left).surplus(cards[number][..bowled])
+      == F.progress_on(cards[number][..bowled], player) - left
+  }
 
   // So the claim doesn't rest on the panic below.
   prove found is not none

@@ -28,6 +28,8 @@ internal trait Figures: Plain {
   progress(self) -> Int
   milestone(player: Player, target: Target) -> Milestone
 
+  spec whose(self) -> Player
+
   // Whether a player has a line on a card, and whether a line is right for it.
   spec is_on(card: [Delivery], player: Player) -> Bool
   spec is_right(line: Self.Line, card: [Delivery]) -> Bool

@@ -4,22 +4,63 @@ part of careers
 // The batters with this many innings or more, from the highest average to those with none. Ties go
 // to more runs, and then to the lower number.
 pub fn Span.batting_table(self, fewest_innings: Int) -> List<BatterFigures> {
-  var rows = @everyone<BatterFigures>().values().filter(row => row.innings >= fewest_innings)
-  rows.sort_with((a, b) => a.ranks_above(b))
+  claim every row in result {
+    are_figures<BatterFigures>(row, row.player, @cards(), @first) and row.innings >= fewest_innings
+  }
+
+  claim every player: Player {
+    if batter_figures.qualifies(player, @cards(), fewest_innings) {
+      any row in result { row.player == player }
+    }
+  }
+
+  claim result.all_distinct(row => row.player)
+  claim every i in 0..result.size {
+    every j in 0..i { not result[i].is_above(result[j]) }
+  }
+
+  var rows = @everyone<BatterFigures>().filter(row => row.innings >= fewest_innings)
+  batter_figures.sort(edit rows)
   rows
 }
 
 // The bowlers with this many wickets or more, from the lowest average to those with none. Ties go
 // to more wickets, and then to the lower number.
 pub fn Span.bowling_table(self, fewest_wickets: Int) -> List<BowlerFigures> {
-  var rows = @everyone<BowlerFigures>().values().filter(row => row.wickets >= fewest_wickets)
-  rows.sort_with((a, b) => a.ranks_above(b))
+  claim every row in result {
+    are_figures<BowlerFigures>(row, row.player, @cards(), @first) and row.wickets >= fewest_wickets
+  }
+
+  claim every player: Player {
+    if bowler_figures.qualifies(player, @cards(), fewest_wickets) {
+      any row in result { row.player == player }
+    }
+  }
+
+  claim result.all_distinct(row => row.player)
+  claim every i in 0..result.size {
+    every j in 0..i { not result[i].is_above(result[j]) }
+  }
+
+  all = @everyone<BowlerFigures>()
+  prove every player: Player {
+    if bowler_figures.qualifies(player, @cards(), fewest_wickets) {
+      any row in all { row.player == player and row.wickets >= fewest_wickets }
+    }
+  }
+
+  var rows = all.filter(row => row.wickets >= fewest_wickets)
+  bowler_figures.sort(edit rows)
   rows
 }
 
 // This reads the span's cards, so that its time doesn't depend on who played in other seasons.
-fn Span.everyone<F: Figures>(self) -> Map<Player, F> {
-  claim are_rows(result, @cards(), @first)
+fn Span.everyone<F: Figures>(self) -> List<F> {
+  claim result.all_distinct(row => row.whose())
+  claim every row in result { row.are_for(row.whose(), @cards(), @first) }
+  claim every player: Player {
+    (any row in result { row.whose() == player }) or are_figures<F>(none, player, @cards(), @first)
+  }
 
   archive = @careers.archive
   var rows = Map<Player, F>()
@@ -39,7 +80,8 @@ fn Span.everyone<F: Figures>(self) -> Map<Player, F> {
     add_card(edit rows, Innings.of(archive, @end), @end, bowled, proof_only(before))
   }
 
-  rows
+  prove are_rows(rows, @cards(), @first)
+  rows.values()
 }
 
 spec fn are_rows<F: Figures>(rows: Map<Player, F>, cards: [List<Delivery>], first: Int) -> Bool {
