@@ -61,6 +61,15 @@ pub fn Careers.delivery_reaching(self, milestone: CareerMilestone, first: Int) -
     result is none
   }
 
+  // Nobody is credited with a delivery that someone else faced or bowled.
+  claim if result is some(at) {
+    delivery = @recorded()[at.innings][at.delivery - 1]
+    match milestone {
+      :batter_runs(player, _) => delivery.striker == player
+      :bowler_wickets(player, _) => delivery.bowler == player
+    }
+  }
+
   if not 0 <= first < @archive.innings_count() { return none }
   found = match milestone {
     :batter_runs(player, runs) => @reaching(@batters, player, runs, first)
@@ -68,6 +77,7 @@ pub fn Careers.delivery_reaching(self, milestone: CareerMilestone, first: Int) -
   }
 
   proof crosses_first(found, milestone, @recorded(), first)
+  proof if found is some(at) { gains_off_own_ball(@recorded()[at.innings], at.delivery) }
   found
 }
 

@@ -54,6 +54,11 @@ pub fn Careers.whole_archive(self) -> Span {
 pub fn Span.batter(self, player: Player) -> BatterFigures? {
   claim are_figures(result, player, @cards(), @first)
 
+  // Retiring and returning gives nobody an extra innings, and nothing from outside the span counts.
+  claim if result is some(own) {
+    1 <= own.innings <= @cards().size and @first <= own.highest.innings < @first + @cards().size
+  }
+
   @figures(@careers.batters, player)
 }
 

@@ -77,6 +77,20 @@ test "a span's tables are those that are sorted by hand" (seed: u32) {
   })
 }
 
+test "the tables account for every run, wicket and ball on the scoreboards" (seed: u32) {
+  var rng = random.new(seed)
+  with_club(edit rng, (_, careers, recorded) => {
+    scores = recorded.map(deliveries => replay.score(deliveries))
+    all = careers.whole_archive()
+    (batting, bowling) = (all.batting_table(0), all.bowling_table(0))
+    expect batting.sum(row => row.runs) == scores.sum(score => score.off_bat)
+    expect batting.sum(row => row.innings - row.not_outs) == scores.sum(score => score.wickets)
+    expect bowling.sum(row => row.legal_balls) == scores.sum(score => score.legal_balls)
+    expect bowling.sum(row => row.runs)
+      == scores.sum(score => score.off_bat + score.extras.wides + score.extras.no_balls)
+  })
+}
+
 // Counts a delivery at a time, and tries every target up to one that's out of reach.
 fn expect_milestones(
   careers: Careers,

@@ -68,3 +68,18 @@ proof fn crosses_first(
     }
   }
 }
+
+proof fn gains_off_own_ball(card: [Delivery], number: Int) {
+  require 1 <= number <= card.size
+
+  (before, after, delivery) = (card[..number - 1], card[..number], card[number - 1])
+  claim every player: Player {
+    player == delivery.striker
+      or player_figure(after, :batting, player, 0) == player_figure(before, :batting, player, 0)
+  }
+
+  claim every player: Player {
+    player == delivery.bowler
+      or player_figure(after, :bowling, player, 2) == player_figure(before, :bowling, player, 2)
+  }
+}
