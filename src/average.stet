@@ -34,13 +34,3 @@ pub fn Average.hundredths(self) -> Int {
 Average is Shown {
   fn text(self) -> Text { "{@hundredths() / 100}.{(@hundredths() % 100).zero_pad(2)}" }
 }
-
-// If a/x <= b/y <= c/z, then a/x <= c/z, and they're equal only if all three are.
-internal proof fn is_transitive(a: Int, x: Int, b: Int, y: Int, c: Int, z: Int) {
-  require x > 0, y > 0, z > 0
-  claim if a * y <= b * x and b * z <= c * y {
-    a * z < c * x or (a * z == c * x and a * y == b * x and b * z == c * y)
-  }
-
-  prove (c * x - a * z) * y == (b * x - a * y) * z + (c * y - b * z) * x
-}

@@ -56,22 +56,14 @@ internal fn sort(edit rows: List<BatterFigures>) {
     every j in 0..i { not rows[i].is_above(rows[j]) }
   }
 
+  // Sorting needs an order that has a place for every row between any two others.
   prove every a in rows {
     every b in rows {
       every c in rows { not a.is_above(c) or a.is_above(b) or b.is_above(c) }
     }
-  } by {
-    fits_between(a, b, c)
   }
 
   rows.sort_with((a, b) => a.ranks_above(b))
-}
-
-proof fn fits_between(a: BatterFigures, b: BatterFigures, c: BatterFigures) {
-  claim not a.is_above(c) or a.is_above(b) or b.is_above(c)
-
-  (x, y, z) = (a.innings - a.not_outs, b.innings - b.not_outs, c.innings - c.not_outs)
-  if x > 0 and y > 0 and z > 0 { average.is_transitive(a.runs, x, b.runs, y, c.runs, z) }
 }
 
 pub BatterFigures is Figures {

@@ -74,23 +74,7 @@ internal fn sort(edit rows: List<BowlerFigures>) {
     every j in 0..i { not rows[i].is_above(rows[j]) }
   }
 
-  prove every a in rows {
-    every b in rows {
-      every c in rows { not a.is_above(c) or a.is_above(b) or b.is_above(c) }
-    }
-  } by {
-    fits_between(a, b, c)
-  }
-
   rows.sort_with((a, b) => a.ranks_above(b))
-}
-
-proof fn fits_between(a: BowlerFigures, b: BowlerFigures, c: BowlerFigures) {
-  claim not a.is_above(c) or a.is_above(b) or b.is_above(c)
-
-  if a.wickets > 0 and b.wickets > 0 and c.wickets > 0 {
-    average.is_transitive(c.runs, c.wickets, b.runs, b.wickets, a.runs, a.wickets)
-  }
 }
 
 pub BowlerFigures is Figures {

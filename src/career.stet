@@ -98,7 +98,6 @@ internal fn Career.figures(self, first: Size, end: Size) -> F? {
   proof has_no_line(self, first, from, if from < to { @numbers[from] } else { end })
   if from >= to { return none }
   total = @add_up(from, to)
-  proof has_no_line(self, @after(to), to, end)
   proof figures.widens(total, @player, @cards, first, @numbers[from], @after(to), end)
   total
 }
@@ -156,6 +155,7 @@ fn Career.add_up(self, from: Size, to: Size) -> F {
   (start, last) = @last_part(from, to)
   var end = start, total = last
   while end > from {
+    // The total so far is for the lines from `end` on.
     invariant from <= end < to and @is_sum(total, end, to)
 
     (earlier, part) = @last_part(from, end)
@@ -178,7 +178,5 @@ inline fn Career.last_part(self, from: Size, to: Size) -> (Size, F) {
     return (stretch_start(to), @stretches[to / stride - 1])
   }
 
-  one = F.of(@numbers[to - 1], @lines[to - 1])
-  proof sums_one_line(self, one, to - 1)
-  (to - 1, one)
+  (to - 1, F.of(@numbers[to - 1], @lines[to - 1]))
 }

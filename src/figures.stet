@@ -7,7 +7,6 @@ part proofs/adding
 
 import ./innings { Card, Innings, Milestone, Target }
 import ./outcome { Delivery, Player }
-import ./replay
 import ./scorebook { are_faultless, is_accepted }
 
 internal trait Figures: Plain {

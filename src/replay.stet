@@ -149,16 +149,6 @@ pub proof fn figures_only_grow(deliveries: [Delivery], role: Role, player: Playe
   }
 }
 
-// A dead ball names a bowler, but the Laws give them no wicket off it.
-pub proof fn only_players_gain(deliveries: [Delivery], player: Player) {
-  require every delivery in deliveries { delivery.outcome.is_possible() }
-  decreases deliveries.size
-  claim has_batted(deliveries, player) or player_figure(deliveries, :batting, player, 0) == 0
-  claim has_bowled(deliveries, player) or player_figure(deliveries, :bowling, player, 2) == 0
-
-  if deliveries.size > 0 { only_players_gain(deliveries[..deliveries.size - 1], player) }
-}
-
 pub proof fn runs_add_up(deliveries: [Delivery]) {
   claim runs(deliveries)
     == team_figure(deliveries, 0)

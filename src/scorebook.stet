@@ -91,13 +91,6 @@ pub spec fn is_accepted(deliveries: [Delivery]) -> Bool {
   is_faultless(deliveries, deliveries.size)
 }
 
-pub proof fn has_possible_outcomes(deliveries: [Delivery]) {
-  require is_accepted(deliveries)
-  claim every delivery in deliveries { delivery.outcome.is_possible() }
-
-  unfold is_accepted(deliveries)
-}
-
 spec fn is_first_fault(deliveries: [Delivery], refused: Refused) -> Bool {
   1 <= refused.delivery <= deliveries.size
     and is_faultless(deliveries, refused.delivery - 1)

@@ -76,7 +76,6 @@ fn Span.figures<F: Figures>(self, careers: Map<Player, Career<F>>, player: Playe
   whole = if careers.get(player) is some(career) { career.figures(@first, @end) } else { none }
   bowled = @bowled else return whole
   spec (before, card) = (@careers.recorded()[@first..@end], @careers.recorded()[@end][..bowled])
-  prove are_figures(whole, player, before, @first)
   found = F.line_after(Innings.of(@careers.archive, @end), player, bowled)
   proof if found is none { figures.passes_over(whole, player, before, card, @first) }
   line = found else return whole

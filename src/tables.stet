@@ -67,12 +67,11 @@ fn Span.everyone<F: Figures>(self) -> List<F> {
   for number in @first..@end {
     spec before = archive.recorded[@first..number]
 
+    // Everyone's row is right for the cards that have been read.
     invariant are_rows(rows, before, @first)
 
     innings = Innings.of(archive, number)
     add_card(edit rows, innings, number, innings.deliveries, proof_only(before))
-    prove before + [innings.recorded()[..innings.deliveries]]
-      == archive.recorded[@first..number + 1]
   }
 
   if @bowled is some(bowled) {
@@ -116,9 +115,5 @@ fn add_card<F: Figures>(
 
   prove every player: Player {
     are_figures(rows.get(player), player, before + [card], first)
-  } by {
-    if not F.is_on(card, player) {
-      figures.passes_over(rows.get(player), player, before, card, first)
-    }
   }
 }

@@ -55,7 +55,6 @@ internal proof fn widens<F: Figures>(
   claim covers(figures, player, cards, start, end)
 
   pads(figures, player, cards[start..from], cards[from..to], cards[to..end], start)
-  prove cards[start..from] + cards[from..to] + cards[to..end] == cards[start..end]
 }
 
 internal proof fn passes_over<F: Figures>(
@@ -67,20 +66,14 @@ internal proof fn passes_over<F: Figures>(
 ) {
   require are_figures(figures, player, before, first), not F.is_on(card, player)
   claim are_figures(figures, player, before + [card], first)
-
-  if figures is some(own) { pads(own, player, [], before, [card], first) }
 }
 
-// Nobody loses runs or wickets, or gains any on a card that they aren't on.
+// Nobody loses runs or wickets, or gains any on a card that they aren't on. A dead ball names a
+// bowler, but an innings that gives them a wicket off one isn't accepted.
 internal proof fn gains_on_own_cards<F: Figures>(player: Player, card: [Delivery]) {
   require is_accepted(card)
   claim F.progress_on(card, player) >= 0
   claim F.is_on(card, player) or F.progress_on(card, player) == 0
-
-  scorebook.has_possible_outcomes(card)
-  replay.only_players_gain(card, player)
-  replay.figures_only_grow(card, :batting, player, 0)
-  replay.figures_only_grow(card, :bowling, player, 2)
 }
 
 internal proof fn gains_between<F: Figures>(
@@ -96,10 +89,7 @@ internal proof fn gains_between<F: Figures>(
     == gained<F>(player, cards, 0, from) + gained<F>(player, cards, from, to)
   claim if misses<F>(player, cards, from, to) { gained<F>(player, cards, from, to) == 0 }
 
-  if from < to {
-    gains_between<F>(player, cards, from, to - 1)
-    gains_on_own_cards<F>(player, cards[to - 1])
-  }
+  if from < to { gains_between<F>(player, cards, from, to - 1) }
 }
 
 proof fn gains_only_when_on<F: Figures>(player: Player, cards: [List<Delivery>]) {

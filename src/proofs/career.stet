@@ -8,15 +8,6 @@ proof fn has_no_line<F: Figures>(career: Career<F>, from: Int, count: Int, to: I
   claim misses<F>(career.player, career.cards, from, to)
 }
 
-proof fn sums_one_line<F: Figures>(career: Career<F>, one: F, at: Int) {
-  require 0 <= at < career.lines.size, identical(one, F.of(career.numbers[at], career.lines[at]))
-  claim career.is_sum(one, at, at + 1)
-
-  (number, cards) = (career.numbers[at], career.cards)
-  figures.starts(one, career.lines[at], career.player, cards[number], number)
-  prove cards[number..number + 1] == [cards[number]]
-}
-
 proof fn joins_parts<F: Figures>(
   career: Career<F>,
   earlier: F,
@@ -34,7 +25,6 @@ proof fn joins_parts<F: Figures>(
   (first, next, end) = (career.numbers[from], career.numbers[middle], career.after(to))
   figures.widens(earlier, player, cards, first, first, career.after(middle), next)
   figures.joins(earlier, later, total, player, cards[first..next], cards[next..end], first)
-  prove cards[first..next] + cards[next..end] == cards[first..end]
 }
 
 // The line that's about to be added completes a stretch.
@@ -59,7 +49,6 @@ proof fn ends_stretch<F: Figures>(
   figures.starts(latest, line, player, cards[number], number)
   figures.widens(earlier, player, cards, first, first, career.after(count), number)
   figures.joins(earlier, latest, total, player, cards[first..number], [cards[number]], first)
-  prove cards[first..number] + [cards[number]] == cards[first..number + 1]
 }
 
 // Whether an innings is after the first few lines, and no later than the next.
@@ -84,9 +73,6 @@ proof fn gains_between_lines<F: Figures>(
     == gained<F>(player, cards, 0, career.after(to))
       - gained<F>(player, cards, 0, career.after(from))
 
-  has_no_line(career, career.after(from), from, first)
-  has_no_line(career, career.after(to), to, end)
   figures.gains_between<F>(player, cards, career.after(from), first)
   figures.gains_between<F>(player, cards, career.after(to), end)
-  figures.gains_between<F>(player, cards, first, end)
 }

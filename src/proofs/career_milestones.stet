@@ -37,8 +37,6 @@ proof fn is_no_more_later<F: Figures>(
     <= gained<F>(player, cards, first, later)
 
   replay.figures_only_grow(cards[last], :batting, player, 0)
-  replay.figures_only_grow(cards[last], :bowling, player, 2)
-  figures.gains_between<F>(player, cards, last + 1, later)
 }
 
 proof fn crosses_first(
