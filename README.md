@@ -2,7 +2,7 @@
 A ball-by-ball cricket archive, as a Stet package. It keeps decades of deliveries in about four
 bytes of memory each, players included, and gives the score, the figures, the partnerships and the
 milestones at any ball by counting bits, without replaying the innings. Saved, a delivery takes less
-than a byte.
+than a byte. It also gives careers and a season's averages, up to any ball.
 
 Add it to your program with `stet add PATH/TO/THIS/FOLDER club/scorecard`.
 
@@ -65,6 +65,55 @@ An archive doesn't change. To add a season, add its innings to the scorebook and
 again. src/outcome.stet has everything that can happen off a ball, and NOTES.md the finer points of
 scoring.
 
+## Careers and season averages
+For careers, **a number is one person throughout the archive, and innings were played in the order
+of their numbers.** Batting and bowling are counted apart. `archive.careers()` prepares them all, so
+call it once and keep the result, which borrows the archive.
+
+```stet
+careers = archive.careers()
+season = careers.whole_innings(40, 59) else panic("those are the third season's")
+for row in season.batting_table(10).first_items(3) {
+  if row.average() is some(average) { Console.print("{row.player}: {row.runs} at {average}") }
+}
+
+thousandth = careers.delivery_reaching(:batter_runs(3, 1000), 0)
+```
+
+demo/averages.stet does that and a little more, for a made-up club:
+
+```text
+Player 13: 316 runs at 35.11, highest 94*
+Player 3: 441 runs at 31.50, highest 107
+Player 4: 346 runs at 26.61, highest 47
+Player 10: 12 wickets at 12.58, best 5/46
+Player 1: 13 wickets at 20.23, best 3/48
+Player 6: 14 wickets at 20.28, best 4/18
+Player 3 reached 1,000 runs off delivery 120 of innings 58.
+```
+
+Figures are for a span. `careers.span(first, last, bowled)` runs from the start of innings `first`
+to a moment of innings `last`, which counts as its card stands then. `whole_innings(first, last)`
+includes all of `last`, and `whole_archive()` everything. There's no span that runs backward, or
+that names an innings or a moment that isn't there.
+
+| Call | What it gives | 3,000 players | The same eleven |
+|-|-|-:|-:|
+| `archive.careers()` | Everyone's career | 65 ms, 25 MB | 30 ms, 21 MB |
+| `span.batter(player)` | Innings, not outs, runs, balls, fours, sixes, fifties, hundreds, ducks, the `highest` score and `average()`, or none if they didn't bat | 1.5 µs | 3.5 µs |
+| `span.bowler(player)` | Innings, `overs()`, maidens, runs, wickets, wides, no-balls, `five_fors`, the `best` figures, `average()` and `economy()`, or none if they didn't bowl | 1 µs | 3 µs |
+| `span.batting_table(fewest_innings)` and `span.bowling_table(fewest_wickets)` | Those figures for each player who qualifies, with the best average first. 0 lists everyone | 1.1 ms | 0.4 ms |
+| `careers.delivery_reaching(milestone, first)` | The innings and the delivery that brought up `:batter_runs(player, target)` or `:bowler_wickets(player, target)`, counting from innings `first` | 4 µs | 9 µs |
+
+An `Average` prints with two decimals, cut and not rounded, and `==` and `is_below` compare two
+exactly. With nothing to divide by, there is none.
+
+The times are from bench/careers.stet, for the same fifty seasons, on a machine that takes about
+twice as long as the first table says. In the last column, eleven players share every innings. The
+tables' time is for both, over a season of 400 innings, and over all fifty they take about 25 ms.
+The memory is how much the process grew, on top of the archive. It's 50 MB if nobody plays twice.
+A program that doesn't call `careers()` pays nothing for them, and they aren't saved.
+
 ## Saving and opening
 `save` turns an archive into bytes, and `Scorebook.open` turns them into a scorebook that has the
 same innings under the same numbers. Your program reads and writes the file.
@@ -109,6 +158,9 @@ proportion to the bytes. The checksum shows accidents, and isn't a defense again
 - **Illegal deliveries** have marks of their own, which turn overs into deliveries and back. So do
   maidens.
 - **A milestone** is found by halving, first among the totals and then by counting in the tree.
+- **A career** is a player's lines, copied from each innings' last card, with a Fenwick tree of
+  their figures over every eight (src/career.stet). A span adds up a few of those, and the line as
+  it stands in its last innings. A table adds up the span's own cards (src/tables.stet).
 - **The saved bytes** have only the deliveries: each one's outcome in a Huffman code, and then how
   its players differ from the last one's (src/saving.stet). Around those go a version, a size and a
   CRC-32 (src/envelope.stet). Opening adds each innings to a new scorebook.
@@ -129,7 +181,8 @@ the rules in NOTES.md.
   the card. Nobody else has.
 - **On every card, the batters' runs and the extras make up the team's total** (1).
 - **A milestone** of any kind goes to the first delivery that reaches or passes it, and is none only
-  if no delivery does (3). No stint is empty, and each search is given a range that holds its target.
+  if no delivery does (3). No stint is empty, and each search is given a range that holds its
+  target.
 - **The partnerships** share out the deliveries end to end, and each has the replay's score for its
   own. A wicket falls only on a partnership's last delivery, and ends every one but the latest (5).
   Each batter who was in during one has one share of it, with the replay's figures, and nobody else
@@ -145,16 +198,28 @@ the rules in NOTES.md.
 - **What's saved opens,** with the same deliveries in the same innings (8). It's refused once it's
   cut to any shorter length, added to, or changed in any one byte. Whatever the bytes, no scorebook
   holds an innings that adding would refuse.
+- **A player's figures for a span, apart from maidens,** are what the replay's lines for its cards
+  add up to (9), with the highest score and the best figures that the rules pick. They're none only
+  for someone who's on none of those cards. A span is none only if it runs backward or names what
+  isn't there. Each average and economy is the exact fraction, and none only with no divisor.
+- **A table** has one row for each player who qualifies, with those figures, and no others. Its rows
+  are in order of exact average, with ties broken as NOTES.md says.
+- **A career milestone** goes to the first delivery that reaches or passes it, which that player
+  faced or bowled (10). It's none only if no delivery does, or the innings to count from isn't
+  there.
 
-It's also proved that `add_innings`, `archive()`, `save` and `open` end, that checking and decoding
-bytes never panics, and that no question to an innings does. For `partnerships_after`, that leaves
-out a count overflowing an Int. Making a milestone with a target below 1 does panic, and so does
-making an `Overs` with seven balls or more.
+It's also proved that `add_innings`, `archive()`, `careers()`, `save` and `open` end, that checking
+and decoding bytes never panics, and that no question to an innings does. For `partnerships_after`,
+that leaves out a count overflowing an Int. Making a milestone with a target below 1 does panic, and
+so does making an `Overs` with seven balls or more.
 
 **Only tested:**
 - Maidens, and the order of a card's lines and of a partnership's shares. Every question is compared
   with a second replay (tests/replay.tests), at every ball of generated innings and on innings with
   huge scores or lengths. test/decades.stet checks archives of full size.
+- The maidens in a span, and how an average prints. Figures, tables and career milestones are
+  compared with those worked out by hand (tests/by_hand.tests) for generated clubs, and
+  test/careers.stet checks fifty seasons, and that no question reads a whole career.
 - The rest of rule 7: that each shape is chosen from the true counts, and that the segments and the
   saved bytes follow it. src/blocks.tests measures the codes in built archives, and src/saving.tests
   the bits that each outcome takes in the bytes.
@@ -167,6 +232,7 @@ making an `Overs` with seven balls or more.
 
 **Checked at run time:** it isn't proved that `add_innings`, `archive()` and `save` never panic, and
 `open` calls the first of those. Their indexes and sums keep guards, which stop the call if they
-fail. Opening is tested on forged bytes that have a good checksum. `stet add` counts about 150
-guards in all, and one loop that may not end, because it doesn't use the proofs. So it includes the
-guards in the questions. A card also checks rule 1 as it's made.
+fail. So do those in `careers()`, and in a career's figures, tables and milestones. Opening is
+tested on forged bytes that have a good checksum. `stet add` counts about 190 guards in all, and one
+loop that may not end, because it doesn't use the proofs. So it includes the guards in the
+questions. A card also checks rule 1 as it's made.
