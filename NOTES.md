@@ -1,7 +1,12 @@
 # Notes
 
 ## Open questions
-None.
+- **What should changing a number do if both numbers batted in one innings, and can't be one
+  person there?** They may have been in together, or one may have batted after the other was out.
+  The ticket doesn't say. Adding refuses such an innings, so its saved bytes wouldn't open, which
+  would break rule 8. For now the whole change is refused, and names the innings and the delivery.
+  Changing just the other innings would leave the career split, and there's no way yet to correct a
+  single innings.
 
 ## Rules that must always hold
 1. The batters' runs plus the extras equal the team's total, at every ball.
@@ -10,11 +15,14 @@ None.
 3. A milestone is credited to the first delivery that reaches or passes it.
 4. The score and the figures at any ball are what I'd get by replaying the innings up to it.
 5. Every run belongs to exactly one partnership, and a partnership ends only at a dismissal.
-6. Every delivery reads back as I recorded it, and an innings that's refused changes nothing.
+6. Every delivery reads back as I recorded it, and an innings that's refused changes nothing. Once
+   I've changed a number, the corrected deliveries count as what I recorded.
 7. A commoner outcome never takes more bits than a rarer one, in the tree or in the saved bytes.
 8. What I save opens with every delivery as I recorded it, and damaged bytes are refused.
 9. A player's figures for a span are exactly what their lines on its cards add up to.
 10. A career milestone is credited to the first delivery that reaches or passes it.
+11. Changing a number changes no team's score at any ball, and no figures but those of the two
+    numbers.
 
 ## Other rules
 - Every season is scored by today's Laws.
@@ -67,3 +75,13 @@ None.
 - Careers take up to a second to prepare for fifty seasons. A player's figures or milestone then
   take microseconds, and a season's tables milliseconds. They cost nothing until they're asked for,
   and aren't saved.
+- Changing a number corrects every delivery that has it as the striker, the non-striker or the
+  bowler, even a dead ball, and counts each of those once. The count is 0 if the wrong number isn't
+  in the book, or is the same as the right one. The right one needn't be in the book.
+- A change is refused if it would leave an innings that adding would refuse, and then nothing
+  changes in any innings. The refusal names the first such innings, and its first delivery at fault.
+- Two numbers that become one have one line on a card. An over that they shared can be a maiden, and
+  if one retired and the other came in later, that's one batter who returned.
+- A change reaches only the archives that are made after it. The old number isn't remembered, and
+  may be someone else's in later innings.
+- A change takes up to a second or two on fifty seasons, and costs nothing until it's asked for.
