@@ -20,6 +20,7 @@ import ./src/tally
 // Recording
 pub type Scorebook = scorebook.Scorebook
 pub type Refused = scorebook.Refused
+pub type RefusedChange = scorebook.RefusedChange
 pub type Fault = scorebook.Fault
 pub type Delivery = outcome.Delivery
 pub type Player = outcome.Player

@@ -1,5 +1,5 @@
 // Takes in innings one at a time, checks them, and builds an archive of them.
-part attack, crease, proofs/attack, proofs/crease
+part attack, crease, renumbering, proofs/attack, proofs/crease
 
 import masks
 
@@ -8,6 +8,7 @@ import ./bits
 import ./blocks { Page, balls_of, block_size, has_innings, has_legal }
 import ./counters { Place }
 import ./envelope { Unreadable }
+import ./innings { Innings }
 import ./kinds { Kinds, costly_flag, legal_flag }
 import ./outcome { Delivery, Player }
 import ./replay { dismisses, wicket_of }
