@@ -11,7 +11,7 @@ import ./envelope { Unreadable }
 import ./innings { Innings }
 import ./kinds { Kinds, costly_flag, legal_flag }
 import ./outcome { Delivery, Player }
-import ./replay { dismisses, wicket_of }
+import ./replay { dismisses, has_batted, is_at_crease, wicket_of }
 import ./roster { Roster }
 import ./rota {
   Arrival, Lineups, are_in_order, are_seated, goes_on, has_pair, holder, is_turn, latest,
