@@ -1,8 +1,9 @@
-// Laws about saving, plain sums and a plain search. This file is only here for its proofs, and
-// users can't import it. The claims about the archive itself are on the methods of Innings.
+// Laws about saving, changing a number, plain sums and a plain search. This file is only here for
+// its proofs, and users can't import it. The claims about the archive itself are on the methods of
+// Innings.
 import ./archive { Archive }
 import ./envelope
-import ./outcome { Outcome }
+import ./outcome { Outcome, Player }
 import ./scorebook { Scorebook }
 import ./search
 import ./tally { Batting, Score, Worth }
@@ -22,6 +23,50 @@ pub fn open_instead(stored: Archive, bytes: [u8]) -> (List<u8>, Bool) {
   proof if envelope.is_spoiled(bytes, saved) { envelope.shows_spoiling(bytes, saved) }
   _ = Scorebook.open(bytes) catch _ { return (saved, false) }
   (saved, true)
+}
+
+// Rule 11. Whether or not a change is refused, every innings has the same score at every ball.
+pub fn keeps_every_score(
+  edit book: Scorebook,
+  wrong: Player,
+  right: Player,
+  number: Int,
+  bowled: Int,
+) -> Bool {
+  claim result
+
+  before = book.archive()
+  _ = book.change_number(wrong, right) catch _ {}
+  after = book.archive()
+  proof if before.recorded.get(number) is some(deliveries) and 0 <= bowled <= deliveries.size {
+    scorebook.keeps_score(deliveries, wrong, right, bowled)
+  }
+
+  after.innings(number)?.score_after(bowled) == before.innings(number)?.score_after(bowled)
+}
+
+// The rest of rule 11, apart from maidens. Anyone else has the same lines at every ball.
+pub fn keeps_other_lines(
+  edit book: Scorebook,
+  wrong: Player,
+  right: Player,
+  other: Player,
+  number: Int,
+  bowled: Int,
+) -> Bool {
+  require other != wrong, other != right
+  claim result
+
+  before = book.archive()
+  _ = book.change_number(wrong, right) catch _ {}
+  after = book.archive()
+  proof if before.recorded.get(number) is some(deliveries) and 0 <= bowled <= deliveries.size {
+    scorebook.keeps_figures(deliveries, wrong, right, other, bowled)
+  }
+
+  (was, now) = (before.innings(number), after.innings(number))
+  now?.batter_after(other, bowled) == was?.batter_after(other, bowled)
+    and now?.bowler_after(other, bowled)?.figures == was?.bowler_after(other, bowled)?.figures
 }
 
 // However many times each outcome happened, the runs credited to batters and the extras make up the

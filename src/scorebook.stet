@@ -1,5 +1,5 @@
 // Takes in innings one at a time, checks them, and builds an archive of them.
-part attack, crease, renumbering, proofs/attack, proofs/crease
+part attack, crease, renumbering, proofs/attack, proofs/crease, proofs/renumbering
 
 import masks
 
@@ -11,7 +11,9 @@ import ./envelope { Unreadable }
 import ./innings { Innings }
 import ./kinds { Kinds, costly_flag, legal_flag }
 import ./outcome { Delivery, Player }
-import ./replay { dismisses, has_batted, is_at_crease, wicket_of }
+import ./replay {
+  dismisses, has_batted, has_bowled, is_at_crease, player_figure, team_figure, wicket_of,
+}
 import ./roster { Roster }
 import ./rota {
   Arrival, Lineups, are_in_order, are_seated, goes_on, has_pair, holder, is_turn, latest,
