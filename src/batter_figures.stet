@@ -1,9 +1,10 @@
 // A batter's figures over many innings.
 import ./average { Average, is_ratio }
-import ./figures { Figures }
+import ./figures { Figures, are_figures }
 import ./innings { BatterLine, Card, Innings, Milestone, Target }
 import ./outcome { Delivery, Player }
 import ./replay { has_batted, player_figure, was_dismissed }
+import ./scorebook { are_alike }
 
 pub data BatterFigures {
   player: Player,
@@ -169,4 +170,51 @@ spec fn HighestScore.is_highest(self, player: Player, cards: [List<Delivery>], f
 
 fn HighestScore.beats(self, other: HighestScore) -> Bool {
   if @runs != other.runs { @runs > other.runs } else { @is_not_out and not other.is_not_out }
+}
+
+// Cards that are alike for a player give them the same figures.
+internal proof fn follow_cards(
+  before: BatterFigures?,
+  after: BatterFigures?,
+  was: [List<Delivery>],
+  now: [List<Delivery>],
+  player: Player,
+  first: Int,
+) {
+  require now.size == was.size, every at, card in was { are_alike(card, now[at], player) }
+  require are_figures(before, player, was, first), are_figures(after, player, now, first)
+  claim before == after
+
+  have_same_totals(was, now, player)
+  prove every at, card in now { are_alike(was[at], card, player) }
+  prove (before is none) == (after is none)
+  prove before?.highest == after?.highest
+}
+
+proof fn have_same_totals(was: [List<Delivery>], now: [List<Delivery>], player: Player) {
+  require now.size == was.size, every at, card in was { are_alike(card, now[at], player) }
+  decreases was.size
+
+  a = was.filter(card => has_batted(card, player))
+  b = now.filter(card => has_batted(card, player))
+  claim a.size == b.size
+  claim a.sum(card => runs_on(card, player)) == b.sum(card => runs_on(card, player))
+  claim a.sum(card => player_figure(card, :batting, player, 1))
+    == b.sum(card => player_figure(card, :batting, player, 1))
+  claim a.sum(card => player_figure(card, :batting, player, 2))
+    == b.sum(card => player_figure(card, :batting, player, 2))
+  claim a.sum(card => player_figure(card, :batting, player, 3))
+    == b.sum(card => player_figure(card, :batting, player, 3))
+  claim a.count(card => not was_dismissed(card, player))
+    == b.count(card => not was_dismissed(card, player))
+  claim a.count(card => 50 <= runs_on(card, player) <= 99)
+    == b.count(card => 50 <= runs_on(card, player) <= 99)
+  claim a.count(card => runs_on(card, player) >= 100)
+    == b.count(card => runs_on(card, player) >= 100)
+  claim a.count(card => was_dismissed(card, player) and runs_on(card, player) == 0)
+    == b.count(card => was_dismissed(card, player) and runs_on(card, player) == 0)
+
+  if was.size > 0 {
+    have_same_totals(was[..was.size - 1], now[..now.size - 1], player)
+  }
 }

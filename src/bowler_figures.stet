@@ -1,9 +1,10 @@
 // A bowler's figures over many innings.
 import ./average { Average, is_ratio }
-import ./figures { Figures }
+import ./figures { Figures, are_figures }
 import ./innings { BowlerLine, Card, Innings, Milestone, Target }
 import ./outcome { Delivery, Player }
 import ./replay { has_bowled, is_bowling_of, player_figure }
+import ./scorebook { are_alike }
 import ./tally { Overs, balls_per_over }
 
 // `five_fors` is the innings in which they took five wickets or more.
@@ -182,4 +183,47 @@ spec fn BestBowling.is_best(self, player: Player, cards: [List<Delivery>], first
 
 fn BestBowling.beats(self, other: BestBowling) -> Bool {
   if @wickets != other.wickets { @wickets > other.wickets } else { @runs < other.runs }
+}
+
+// Cards that are alike for a player give them the same figures, apart from maidens.
+internal proof fn follow_cards(
+  before: BowlerFigures?,
+  after: BowlerFigures?,
+  was: [List<Delivery>],
+  now: [List<Delivery>],
+  player: Player,
+  first: Int,
+) {
+  require now.size == was.size, every at, card in was { are_alike(card, now[at], player) }
+  require are_figures(before, player, was, first), are_figures(after, player, now, first)
+  claim (before is none) == (after is none)
+  claim if before is some(a) and after is some(b) { a == BowlerFigures { ..b, maidens: a.maidens } }
+
+  have_same_totals(was, now, player)
+  prove every at, card in now { are_alike(was[at], card, player) }
+  prove (before is none) == (after is none)
+  prove before?.best == after?.best
+}
+
+proof fn have_same_totals(was: [List<Delivery>], now: [List<Delivery>], player: Player) {
+  require now.size == was.size, every at, card in was { are_alike(card, now[at], player) }
+  decreases was.size
+
+  a = was.filter(card => has_bowled(card, player))
+  b = now.filter(card => has_bowled(card, player))
+  claim a.size == b.size
+  claim a.sum(card => runs_on(card, player)) == b.sum(card => runs_on(card, player))
+  claim a.sum(card => wickets_on(card, player)) == b.sum(card => wickets_on(card, player))
+  claim a.sum(card => player_figure(card, :bowling, player, 0))
+    == b.sum(card => player_figure(card, :bowling, player, 0))
+  claim a.sum(card => player_figure(card, :bowling, player, 3))
+    == b.sum(card => player_figure(card, :bowling, player, 3))
+  claim a.sum(card => player_figure(card, :bowling, player, 4))
+    == b.sum(card => player_figure(card, :bowling, player, 4))
+  claim a.count(card => wickets_on(card, player) >= 5)
+    == b.count(card => wickets_on(card, player) >= 5)
+
+  if was.size > 0 {
+    have_same_totals(was[..was.size - 1], now[..now.size - 1], player)
+  }
 }

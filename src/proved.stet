@@ -2,6 +2,8 @@
 // its proofs, and users can't import it. The claims about the archive itself are on the methods of
 // Innings.
 import ./archive { Archive }
+import ./batter_figures
+import ./bowler_figures { BowlerFigures }
 import ./envelope
 import ./outcome { Outcome, Player }
 import ./scorebook { Scorebook }
@@ -67,6 +69,42 @@ pub fn keeps_other_lines(
   (was, now) = (before.innings(number), after.innings(number))
   now?.batter_after(other, bowled) == was?.batter_after(other, bowled)
     and now?.bowler_after(other, bowled)?.figures == was?.bowler_after(other, bowled)?.figures
+}
+
+// They have the same figures for every span, too.
+pub fn keeps_other_careers(
+  edit book: Scorebook,
+  wrong: Player,
+  right: Player,
+  other: Player,
+  first: Int,
+  last: Int,
+  bowled: Int,
+) -> Bool {
+  require other != wrong, other != right
+  claim result
+
+  before = book.archive()
+  _ = book.change_number(wrong, right) catch _ { return true }
+  after = book.archive()
+  (old_careers, new_careers) = (before.careers(), after.careers())
+  was = old_careers.span(first, last, bowled)
+    else return new_careers.span(first, last, bowled) is none
+
+  now = new_careers.span(first, last, bowled) else return false
+  (old_batter, new_batter) = (was.batter(other), now.batter(other))
+  (old_bowler, new_bowler) = (was.bowler(other), now.bowler(other))
+  proof {
+    scorebook.keeps_cards(was.cards(), now.cards(), wrong, right, other)
+    batter_figures.follow_cards(old_batter, new_batter, was.cards(), now.cards(), other, first)
+    bowler_figures.follow_cards(old_bowler, new_bowler, was.cards(), now.cards(), other, first)
+  }
+
+  old_batter == new_batter and match (old_bowler, new_bowler) {
+    (some(a), some(b)) => a == BowlerFigures { ..b, maidens: a.maidens }
+    (none, none) => true
+    else => false
+  }
 }
 
 // However many times each outcome happened, the runs credited to batters and the extras make up the

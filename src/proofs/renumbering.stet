@@ -39,3 +39,30 @@ internal proof fn keeps_figures(
 
   if bowled > 0 { keeps_figures(deliveries, wrong, right, other, bowled - 1) }
 }
+
+// Whether a player has the same line on two cards, or is on neither.
+internal spec fn are_alike(was: [Delivery], now: [Delivery], player: Player) -> Bool {
+  has_batted(now, player) == has_batted(was, player)
+    and has_bowled(now, player) == has_bowled(was, player)
+    and replay.was_dismissed(now, player) == replay.was_dismissed(was, player)
+    and every k in 0..8 {
+      player_figure(now, :batting, player, k) == player_figure(was, :batting, player, k)
+        and player_figure(now, :bowling, player, k) == player_figure(was, :bowling, player, k)
+    }
+}
+
+internal proof fn keeps_cards(
+  was: [List<Delivery>],
+  now: [List<Delivery>],
+  wrong: Player,
+  right: Player,
+  other: Player,
+) {
+  require now.size == was.size, other != wrong, other != right
+  require every at, card in was { now[at] == renumbered(card, wrong, right) }
+  claim every at, card in was { are_alike(card, now[at], other) }
+
+  prove every at, card in was { are_alike(card, now[at], other) } by {
+    keeps_figures(card, wrong, right, other, card.size)
+  }
+}
