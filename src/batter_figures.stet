@@ -186,9 +186,7 @@ internal proof fn follow_cards(
   claim before == after
 
   have_same_totals(was, now, player)
-  prove every at, card in now { are_alike(was[at], card, player) }
   prove (before is none) == (after is none)
-  prove before?.highest == after?.highest
 }
 
 proof fn have_same_totals(was: [List<Delivery>], now: [List<Delivery>], player: Player) {

@@ -200,9 +200,6 @@ internal proof fn follow_cards(
   claim if before is some(a) and after is some(b) { a == BowlerFigures { ..b, maidens: a.maidens } }
 
   have_same_totals(was, now, player)
-  prove every at, card in now { are_alike(was[at], card, player) }
-  prove (before is none) == (after is none)
-  prove before?.best == after?.best
 }
 
 proof fn have_same_totals(was: [List<Delivery>], now: [List<Delivery>], player: Player) {

@@ -63,6 +63,7 @@ pub fn Scorebook.change_number(edit self, wrong: Player, right: Player) -> Int f
   before = @archive()
   var corrected = Scorebook.new(), changed = 0
   for number in 0..before.innings_count() {
+    // The new book has the earlier innings, as they should be.
     invariant corrected.recorded.size == number
     invariant every done in 0..number {
       corrected.recorded[done] == renumbered(was[done], wrong, right)
