@@ -1,7 +1,7 @@
 // Checks that no call takes much longer than its innings is, however the players come and go.
 //
-// Each innings here is added, built, saved, opened and asked each kind of question in about a
-// second at most. Work that grew with the square of its length would take over 15 seconds.
+// Each innings here is added, changed, built, saved, opened and asked each kind of question in
+// about a second at most. Work that grew with the square of its length would take over 15 seconds.
 import scorecard { Careers, Delivery, Milestone, Outcome, Player, Scorebook }
 
 const length = 200_000
@@ -58,6 +58,7 @@ fn outcome_at(at: Size, outcomes: Outcomes) -> Outcome {
 fn build_and_ask(deliveries: [Delivery]) -> Int {
   var book = Scorebook.new()
   number = book.add_innings(deliveries)
+  changed = book.change_number(1, length + 1) + book.change_number(length + 1, 1)
   archive = Scorebook.open(book.archive().save()).archive()
   innings = archive.innings(number) else panic("it was just added")
   milestones: List<Milestone> = [
@@ -79,6 +80,7 @@ fn build_and_ask(deliveries: [Delivery]) -> Int {
   card = innings.card_after(length) else panic("the card is missing")
   stands = innings.partnerships_after(length) else panic("the partnerships are missing")
   found
+    + changed
     + card.batters.size
     + card.bowlers.size
     + stands.sum(stand => stand.shares.size)
