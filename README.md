@@ -114,6 +114,33 @@ tables' time is for both, over a season of 400 innings, and over all fifty they 
 The memory is how much the process grew, on top of the archive. It's 50 MB if nobody plays twice.
 A program that doesn't call `careers()` pays nothing for them, and they aren't saved.
 
+## One player under two numbers
+If someone was entered twice, `book.change_number(wrong, right)` gives the right number to every
+delivery that has the wrong one as its striker, non-striker or bowler. It returns how many
+deliveries changed.
+
+```stet
+changed = book.change_number(7, 1) catch refusal {
+  Log.line("can't change it: {refusal}")  // "innings 4, delivery 9: player 1 is already out"
+  return
+}
+
+Console.print("{changed} deliveries changed")
+archive = book.archive()  // Player 1 now has the whole career.
+```
+
+The corrected deliveries count as what you recorded. An archive that you made earlier doesn't
+change, so make another, and save that. The old number isn't remembered, and is free for someone
+else.
+
+**A change is refused if the two numbers can't be one person in some innings,** because they were in
+together, or one batted after the other was out. Nothing then changes, in any innings. The
+`RefusedChange` has the first such `innings`, and the `refused` delivery and its fault.
+
+One change takes 0.23 s on fifty seasons, whether it changes seven thousand deliveries or two
+million (bench/renumbering.stet). It needs about 40 MB more memory while it runs. A program that
+never calls `change_number` pays nothing for it.
+
 ## Saving and opening
 `save` turns an archive into bytes, and `Scorebook.open` turns them into a scorebook that has the
 same innings under the same numbers. Your program reads and writes the file.
@@ -164,6 +191,8 @@ proportion to the bytes. The checksum shows accidents, and isn't a defense again
 - **The saved bytes** have only the deliveries: each one's outcome in a Huffman code, and then how
   its players differ from the last one's (src/saving.stet). Around those go a version, a size and a
   CRC-32 (src/envelope.stet). Opening adds each innings to a new scorebook.
+- **A change of number** reads every innings back, corrects it and adds it to a new scorebook, which
+  then replaces the old one (src/renumbering.stet).
 
 ## What's proved, and what's tested
 The proofs are about the real code, from `add_innings` through the tree, the packed totals, the
@@ -207,11 +236,17 @@ the rules in NOTES.md.
 - **A career milestone** goes to the first delivery that reaches or passes it, which that player
   faced or bowled (10). It's none only if no delivery does, or the innings to count from isn't
   there.
+- **A change of number** leaves the book with the corrected deliveries and no other difference in
+  them (6), and counts each that changed once. It's refused exactly when adding would refuse a
+  corrected innings, which takes two different numbers that both batted in it. The refusal names the
+  first such innings and its first fault, and leaves the scorebook as it was.
+- **A change keeps every score at every ball,** and everyone else's batting and bowling, in an
+  innings or a span, apart from maidens (11).
 
-It's also proved that `add_innings`, `archive()`, `careers()`, `save` and `open` end, that checking
-and decoding bytes never panics, and that no question to an innings does. For `partnerships_after`,
-that leaves out a count overflowing an Int. Making a milestone with a target below 1 does panic, and
-so does making an `Overs` with seven balls or more.
+It's also proved that `add_innings`, `change_number`, `archive()`, `careers()`, `save` and `open`
+end, that checking and decoding bytes never panics, and that no question to an innings does. For
+`partnerships_after`, that leaves out a count overflowing an Int. Making a milestone with a target
+below 1 does panic, and so does making an `Overs` with seven balls or more.
 
 **Only tested:**
 - Maidens, and the order of a card's lines and of a partnership's shares. Every question is compared
@@ -220,6 +255,9 @@ so does making an `Overs` with seven balls or more.
 - The maidens in a span, and how an average prints. Figures, tables and career milestones are
   compared with those worked out by hand (tests/by_hand.tests) for generated clubs, and
   test/careers.stet checks fifty seasons, and that no question reads a whole career.
+- Maidens after a change of number, both the two numbers' and everyone else's, and that a change of
+  nothing saves as the same bytes. Generated books are compared with ones corrected by hand
+  (tests/renumbering_by_hand.tests), and test/renumbering.stet changes fifty seasons.
 - The rest of rule 7: that each shape is chosen from the true counts, and that the segments and the
   saved bytes follow it. src/blocks.tests measures the codes in built archives, and src/saving.tests
   the bits that each outcome takes in the bytes.
@@ -231,8 +269,8 @@ so does making an `Overs` with seven balls or more.
   no replay.
 
 **Checked at run time:** it isn't proved that `add_innings`, `archive()` and `save` never panic, and
-`open` calls the first of those. Their indexes and sums keep guards, which stop the call if they
-fail. So do those in `careers()`, and in a career's figures, tables and milestones. Opening is
+`open` and `change_number` rely on those. Their indexes and sums keep guards, which stop the call if
+they fail. So do those in `careers()`, and in a career's figures, tables and milestones. Opening is
 tested on forged bytes that have a good checksum. `stet add` counts about 190 guards in all, and one
 loop that may not end, because it doesn't use the proofs. So it includes the guards in the
 questions. A card also checks rule 1 as it's made.
