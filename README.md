@@ -195,82 +195,74 @@ proportion to the bytes. The checksum shows accidents, and isn't a defense again
   then replaces the old one (src/renumbering.stet).
 
 ## What's proved, and what's tested
-The proofs are about the real code, from `add_innings` through the tree, the packed totals, the
-anchors and the marks. They compare each answer with a plain replay of the deliveries that were
-added (src/replay.stet and src/totals.stet), for any archive and any ball. The numbers are those of
-the rules in NOTES.md.
+The proofs are about the real code, for any archive and any ball. They compare each answer with a
+plain replay of the deliveries that were added (src/replay.stet and src/totals.stet). The numbers in
+brackets are those of the rules in NOTES.md.
 
-**Proved,** for calls that return:
+Two gaps run through them all. **Nothing is proved about maidens,** so "figures" below leaves them
+out. And a proof is about a call that returns: see "Panics" for the calls that might not.
+
+**Proved:**
 - **The score and the overs** are the replay's (4). A wide or a no-ball adds one run and whatever
-  else was scored off it, only fair balls count toward the overs, and an over is six of those (2).
-  `delivery_at` finds the legal ball that it's asked for, if there was one, whether it's written
-  as 12.6 or 13.0. No answer shows six balls.
-- **A batter's figures and standing, and a bowler's figures apart from maidens,** are the replay's
-  (4). Everyone who has been at the crease or has bowled a ball has them, and has just one line on
-  the card. Nobody else has.
+  else was scored off it, and doesn't advance the over, which is six legal balls (2). `delivery_at`
+  finds a legal ball if it was bowled, whether you write 12.6 or 13.0. Answers always say 13.0.
+- **Each player's figures, and whether and how a batter is out,** are the replay's (4). A card has
+  one line for each batter who has been in and each bowler who has bowled, and no others.
 - **On every card, the batters' runs and the extras make up the team's total** (1).
-- **A milestone** of any kind goes to the first delivery that reaches or passes it, and is none only
-  if no delivery does (3). No stint is empty, and each search is given a range that holds its
-  target.
-- **The partnerships** share out the deliveries end to end, and each has the replay's score for its
-  own. A wicket falls only on a partnership's last delivery, and ends every one but the latest (5).
-  Each batter who was in during one has one share of it, with the replay's figures, and nobody else
-  has. The shares make up its runs off the bat (1).
+- **A milestone** goes to the first delivery that reaches or passes it, in an innings (3) or a
+  career (10). It's none only if no delivery does, or the innings to count from isn't there.
+- **Every delivery is in exactly one partnership,** and a partnership ends at a wicket and nowhere
+  else (5). Its score and each batter's share are the replay's. Everyone who was in during it has
+  one share, nobody else has, and the shares make up its runs off the bat (1).
 - **Every delivery reads back** as it was recorded (6), and the counts of innings and deliveries are
-  those that were added.
-- **An innings is refused exactly when a delivery has a fault.** The refusal names the first such
-  delivery and its fault, and leaves the scorebook as it was (6). Of the wickets that the Laws
-  allow, it's proved that a bowler gets none off a no-ball, a dead ball or a ball that was scored
-  off, that only a retirement can come off a boundary, and that a timed out comes only off a dead
-  ball.
-- **The Huffman shape** never gives a symbol a longer code than one with a smaller count (7).
+  right.
+- **An innings is refused exactly when** it has a batter at both ends, a batter who's already out,
+  or a wicket that `Outcome.is_possible` rules out. The refusal names the first such delivery and
+  its fault, and leaves the scorebook as it was (6).
+- **Some wickets are always ruled out:** a bowler's wicket off a no-ball, a dead ball or a ball that
+  the batters scored from, any but retired out off a boundary, and timed out off anything but a dead
+  ball. That `is_possible` follows the rest of the Laws is only tested.
+- **Given how often each outcome happened, a commoner one never gets a longer code** (7). That the
+  counts are right, and that the tree and the saved bytes use those codes, is only tested.
 - **What's saved opens,** with the same deliveries in the same innings (8). It's refused once it's
-  cut to any shorter length, added to, or changed in any one byte. Whatever the bytes, no scorebook
-  holds an innings that adding would refuse.
-- **A player's figures for a span, apart from maidens,** are what the replay's lines for its cards
-  add up to (9), with the highest score and the best figures that the rules pick. They're none only
-  for someone who's on none of those cards. A span is none only if it runs backward or names what
-  isn't there. Each average and economy is the exact fraction, and none only with no divisor.
+  cut short, added to, or changed in any one byte. No bytes let in an innings that adding would
+  refuse.
+- **A player's figures for a span** are what their lines on its cards add up to (9), with the right
+  highest score and best bowling. Averages and economies are exact, and are none only with nothing
+  to divide by. Everyone on those cards has figures, and every span that the archive covers can be
+  asked for.
 - **A table** has one row for each player who qualifies, with those figures, and no others. Its rows
   are in order of exact average, with ties broken as NOTES.md says.
-- **A career milestone** goes to the first delivery that reaches or passes it, which that player
-  faced or bowled (10). It's none only if no delivery does, or the innings to count from isn't
-  there.
-- **A change of number** leaves the book with the corrected deliveries and no other difference in
-  them (6), and counts each that changed once. It's refused exactly when adding would refuse a
-  corrected innings, which takes two different numbers that both batted in it. The refusal names the
-  first such innings and its first fault, and leaves the scorebook as it was.
-- **A change keeps every score at every ball,** and everyone else's batting and bowling, in an
-  innings or a span, apart from maidens (11).
-
-It's also proved that `add_innings`, `change_number`, `archive()`, `careers()`, `save` and `open`
-end, that checking and decoding bytes never panics, and that no question to an innings does. For
-`partnerships_after`, that leaves out a count overflowing an Int. Making a milestone with a target
-below 1 does panic, and so does making an `Overs` with seven balls or more.
+- **A change of number** corrects every delivery that has the wrong number, alters nothing else in
+  any delivery (6), and counts each that changed once. It keeps every score at every ball, and
+  everyone else's figures in an innings or a span (11).
+- **A change is refused exactly when** adding would refuse a corrected innings, which can only
+  happen if both numbers batted in it. The refusal names the first such innings and its first fault,
+  and leaves the scorebook as it was.
 
 **Only tested:**
-- Maidens, and the order of a card's lines and of a partnership's shares. Every question is compared
-  with a second replay (tests/replay.tests), at every ball of generated innings and on innings with
-  huge scores or lengths. test/decades.stet checks archives of full size.
-- The maidens in a span, and how an average prints. Figures, tables and career milestones are
-  compared with those worked out by hand (tests/by_hand.tests) for generated clubs, and
-  test/careers.stet checks fifty seasons, and that no question reads a whole career.
-- Maidens after a change of number, both the two numbers' and everyone else's, and that a change of
-  nothing saves as the same bytes. Generated books are compared with ones corrected by hand
-  (tests/renumbering_by_hand.tests), and test/renumbering.stet changes fifty seasons.
-- The rest of rule 7: that each shape is chosen from the true counts, and that the segments and the
-  saved bytes follow it. src/blocks.tests measures the codes in built archives, and src/saving.tests
-  the bits that each outcome takes in the bytes.
+- Maidens: on a card, in a span, and after a change of number.
+- The order of a card's lines, and of a partnership's shares.
+- How scores, overs and averages print.
 - Which reason a refusal to open gives, and that a file of version 1 still opens.
-- The rest of the table of wickets (`Outcome.is_possible`), which the proof about refusals takes as
-  given. The replay has a table of its own, and every wicket is tried off every kind of play.
-- `byte_size()`, and the archive's size and speed, in memory and saved. test/growth.stet checks that
-  no call's time grows with the square of an innings' length, and that the score and the overs need
-  no replay.
+- That a change of nothing saves as the same bytes.
+- Every size and time, and `byte_size()`. test/growth.stet checks that the score and the overs need
+  no replay, and that no call's time grows with the square of an innings' length.
 
-**Checked at run time:** it isn't proved that `add_innings`, `archive()` and `save` never panic, and
-`open` and `change_number` rely on those. Their indexes and sums keep guards, which stop the call if
-they fail. So do those in `careers()`, and in a career's figures, tables and milestones. Opening is
-tested on forged bytes that have a good checksum. `stet add` counts about 190 guards in all, and one
-loop that may not end, because it doesn't use the proofs. So it includes the guards in the
-questions. A card also checks rule 1 as it's made.
+The tests compare every question with a second replay (tests/replay.tests), at every ball of
+generated innings, and on innings with huge scores or lengths. Careers and changed books are
+compared with ones worked out by hand. Every wicket is tried off every kind of play, the codes are
+measured in built archives and in saved bytes, and the scripts in test/ run fifty seasons.
+
+**Panics:**
+- It's proved that no question to an innings panics, unless a count in `partnerships_after`
+  overflows an Int. Nor does checking or decoding saved bytes.
+- `add_innings`, `change_number`, `archive()`, `careers()`, `save` and `open` are proved not to run
+  forever, but not to be free of panics. Their indexes and sums are checked as they run, and a check
+  that fails stops the call. A career's figures, tables and milestones have such checks too. Opening
+  is tested on forged bytes that have a good checksum.
+- Making a milestone with a target below 1 does panic, and so does making an `Overs` with seven
+  balls or more.
+
+`stet add` doesn't use the proofs, so it reports about 190 checks that could panic, including those
+in the questions, and one loop that may not end.
