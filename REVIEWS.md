@@ -40,3 +40,45 @@ These all do what README.md or NOTES.md says, but could hurt a user. The worst i
 6. **A file from a stranger can't be trusted.** Of the forgeries, 43% opened. A file can also be
    much smaller than its archive: a million empty innings save as 125 KB, and their archive takes
    84 MB.
+
+## 2027-01-09, at 2628f50
+**No bug was found.** This review looked where the one above didn't, again from a program that added
+the package. It compared answers with a new model in Python, which shares no code with tests/.
+
+- 2,800 random books, and 10.9 million answers. Besides cards and tables, those cover the five
+  milestones of an innings, bowlers' career milestones, `delivery_at`, `delivery`, `batter_after`
+  and `bowler_after`, and how scores, overs, averages and refusals print. Plain and development
+  builds ran them all, and a release and a build without AVX-512 each ran some.
+- The edges of what's stored, in all four builds: more sets of outcomes than the tree has plans for,
+  a wicket at each delivery around the 65,535th, and spells of 255 to 600 maidens. For maidens, also
+  29,120 innings with two oddities, such as a wide or another bowler's ball, at each place in an
+  over that crosses a block's end.
+- 500 books saved by the package as it was before `change_number` (7232987). Both versions save the
+  same bytes, and the old one opens what the new one has changed. A separate decoder found that
+  rule 7 holds in each file.
+- A program that never changes a number is as fast and as small as it was. The benchmark's `tiny`
+  load runs the same number of instructions, to within 50 in 4.8 billion.
+- Sizes for 1 to 400 innings of 5 to 90 overs, high scores, player numbers that are multiples of
+  4,096, the memory that a change really takes, 14 tasks that share one archive, both demos, and a
+  caller's attempts to reach private fields.
+
+Builds for JavaScript, Wasm and other processors weren't tried.
+
+### For the owner to decide
+The six points above still stand. These are new, and none breaks SPEC.md, README.md or NOTES.md. The
+worst is first.
+
+1. **An innings that's added twice counts twice, and can't be taken out.** Player 1 has 54 when rain
+   stops play, and I add the innings "as far as it went", as `add_innings` invites me to. They reach
+   60 the next day, and I add it whole. Their career then has 2 innings, 114 runs, 2 fifties and a
+   100th run that they never scored. Importing a season twice does the same. The only way back is an
+   earlier file, or copying the other innings to a new book. Should a book be able to replace one?
+2. **An old scorebook that turns up late moves career milestones, with no warning.** An innings can
+   only go at the end, and careers take that as the order of play. Player 1 makes 60 and then 48,
+   all in sixes, so the 100th run is off delivery 7 of the 48. If the 60 is entered second, it's
+   credited to delivery 9 of the 60. README.md states the assumption, but not that the cure is to
+   build the book again, which renumbers the later innings.
+3. **Removing a line from one's own copy of a card stops the program.** With `var card` from
+   `card_after`, `card.batters.retain(line => line.standing is :not_out)` panics if a batter that it
+   drops had scored, since a `Card` has to add up. `card.batters.filter(…)` is safe. The type says
+   so, but README.md's list of panics doesn't.
