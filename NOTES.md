@@ -7,6 +7,12 @@
   would break rule 8. For now the whole change is refused, and names the innings and the delivery.
   Changing just the other innings would leave the career split, and there's no way yet to correct a
   single innings.
+- **Is it right that, for one bowler's maidens, all the others count as one?** The rule for where an
+  over ends could otherwise break rule 11. Say that 11 bowls three dots, 13 bowls three and a wide,
+  and 12 bowls nine dots. By the rule alone 12 has a maiden, and would lose it if 13 were changed to
+  11. For now 12 has none either way. It matters only to a bowler who takes over straight after a
+  wide or a no-ball, and then bowls seven legal balls or more running. The other way to keep rule 11
+  is to refuse such a change of number.
 
 ## Rules that must always hold
 1. The batters' runs plus the extras equal the team's total, at every ball.
@@ -23,6 +29,8 @@
 10. A career milestone is credited to the first delivery that reaches or passes it.
 11. Changing a number changes no team's score at any ball, and no figures but those of the two
     numbers.
+12. If the umpire counts every over right, and nobody bowls in two overs running, the maidens are
+    the scoreboard's overs that had one bowler and cost them nothing.
 
 ## Other rules
 - Every season is scored by today's Laws.
@@ -33,7 +41,11 @@
 - A batter faces a no-ball, and doesn't face a wide or a dead ball.
 - Nobody bowls a dead ball, so the bowler that it names has no figures until they bowl a ball.
 - A card lists the bowlers by the first ball that each bowled, counting wides and no-balls.
-- A maiden is a whole over by one bowler that cost them nothing. Byes and leg byes don't spoil it.
+- For maidens only, an over ends after its sixth legal ball, and also when a legal ball is followed
+  by another bowler's ball, leaving dead balls aside. For one bowler's maidens, all the others count
+  as one bowler (see the open question).
+- A maiden is such an over that has six legal balls, has one bowler, and cost them nothing. It
+  counts from its sixth legal ball. Byes and leg byes don't spoil it.
 - A batter comes onto the card with the first delivery that they're at either end for. One who
   misses a delivery without being out is shown as retired, and carries on their score on returning.
 - A partnership goes on through a retirement, and then has three batters or more.
@@ -46,7 +58,7 @@
   only off a dead ball, and may retire out off any play.
 - A player's number may be both a batter's and a bowler's, even for one delivery. Careers take it to
   be one person, and count their batting and their bowling apart.
-- The over changes after the sixth legal ball, even if the umpire miscounted.
+- The team's and the bowlers' overs are their legal balls in sixes, even if the umpire miscounted.
 - A delivery has at most one wicket, and each of its counts of runs is at most 255.
 - An `Overs` keeps the way that it was written. So 12.6 finds the same delivery as 13.0, but it
   prints as 12.6, and the two aren't `==`.

@@ -47,6 +47,11 @@ start and `innings.deliveries` is the end. A call returns none for what isn't th
 `overs_after(bowled)` turns a moment back into overs. You can ask for an over's last ball as 12.6 or
 as 13.0, and answers always say 13.0.
 
+The deliveries don't say where the umpire called over. So for maidens only, an over ends after its
+sixth legal ball, and also when a legal ball is followed by another bowler's ball. A miscounted over
+then doesn't cost the later ones their maidens, but **a five-ball over is never a maiden, and a
+seventh ball doesn't spoil one.** NOTES.md has the rule in full, with one rare exception.
+
 The times are from bench/main.stet, for 20,000 made-up innings of 40 overs. Those 4.8 million
 deliveries take 17 MB, and 90 ms to add and build. It asks each kind of question in a batch. Random
 questions mostly wait for memory, so they can take twice as long if the kinds are mixed, or if other
@@ -241,7 +246,7 @@ out. And a proof is about a call that returns: see "Panics" for the calls that m
   and leaves the scorebook as it was.
 
 **Only tested:**
-- Maidens: on a card, in a span, and after a change of number.
+- Maidens: on a card, in a span, after a miscounted over or none (12), and after a change of number.
 - The order of a card's lines, and of a partnership's shares.
 - How scores, overs and averages print.
 - Which reason a refusal to open gives, and that a file of version 1 still opens.

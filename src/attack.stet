@@ -1,12 +1,70 @@
 // Follows an innings' overs and bowlers, a page at a time.
 part of scorebook
 
+// Finds an innings' maidens. The deliveries don't say where the umpire called over, so here an over
+// ends after its sixth legal ball, and also where a legal ball is followed by another bowler's.
+// Dead balls are left aside, whoever they name.
+type Maidens {
+  over: Over = Over {},
+  // Who bowled the last ball, and whether it was legal.
+  bowler: Int = nobody,
+  was_legal: Bool = true,
+  // How many legal balls the innings has had.
+  legal_balls: Int = 0,
+  // For each bowler who has come off, how many it had at the start of the over that came after
+  // their last ball, or that they left unfinished. Only the remainder by six matters, so this stays
+  // empty while the overs are the scoreboard's.
+  starts: Map<Int, Int> = Map(),
+}
+
+// Takes a page's deliveries, and those that cost the bowler runs. Returns each maiden's sixth ball.
+inline fn Maidens.follow(edit self, deliveries: [Delivery], page: Page, costly: u32) -> u32 {
+  claim (result & ~page.legal) == 0
+
+  changes = page.bowler_places ^ (page.bowler_places <<% 1)
+
+  // A wide or a no-ball always costs a run, so this leaves out just the dead balls.
+  var balls = page.legal | costly, ends = u32(0)
+  while balls != 0 {
+    decreases balls
+    invariant (ends & ~page.legal) == 0
+
+    bowler = deliveries[balls.trailing_zeros()].bowler
+    if bowler != @bowler { @change_bowler(bowler) }
+
+    // Their spell runs from this ball up to the next change.
+    later = changes & ~(balls ^ (balls - 1))
+    spell = balls & ~later & (later -% 1)
+    legal = spell & page.legal
+    ends |= @over.follow(legal, spell & costly)
+    @legal_balls += legal.count_ones()
+    @was_legal = legal > (spell & ~legal)  // The greater mask has the later ball.
+    balls &= ~spell
+  }
+
+  ends
+}
+
+inline fn Maidens.change_bowler(edit self, next: Player) {
+  if @was_legal { @over = Over {} }
+  start = @legal_balls - @over.legal_balls
+  if start % balls_per_over != 0 or @starts.size > 0 { @starts[@bowler] = start }
+  @bowler = next
+
+  // After a wide or a no-ball they finish a spoiled over. How much of it is left mustn't depend on
+  // which of the others are one person, or changing a number could move this bowler's maidens
+  // (rule 11). So it's counted as if one bowler had bowled everything since they came off.
+  if not @was_legal {
+    @over.legal_balls = (@legal_balls - (@starts.get(next) else 0)) % balls_per_over
+  }
+}
+
 // The over that's being bowled.
 type Over { legal_balls: BallCount = 0, has_cost: Bool = false }
 
 type BallCount = Int where 0 <= it < balls_per_over
 
-// Takes a page's legal deliveries, and those that cost the bowler runs. Returns the last ball of
+// Takes one bowler's legal deliveries, and those that cost them runs. Returns the last ball of
 // each over that cost nothing.
 inline fn Over.follow(edit self, legal: u32, costly: u32) -> u32 {
   claim (result & ~legal) == 0
@@ -139,35 +197,4 @@ fn bowling_order(deliveries: [Delivery]) -> Roster {
   }
 
   order
-}
-
-// Takes the last balls of some overs, on the page at `start`, and keeps those that had one bowler.
-inline fn unshared(ends: u32, deliveries: [Delivery], start: Size) -> u32 {
-  claim (result & ~ends) == 0
-
-  var candidates = ends, kept = u32(0)
-  while candidates != 0 {
-    invariant (candidates & ~ends) == 0 and (kept & ~ends) == 0
-
-    within = candidates.trailing_zeros()
-    kept |= u32(ends_unshared_over(deliveries[..start + within + 1])) << within
-    candidates &= candidates - 1
-  }
-
-  kept
-}
-
-// Whether the over that has just ended had one bowler. One that two share is a maiden for neither.
-fn ends_unshared_over(deliveries: [Delivery]) -> Bool {
-  bowler = deliveries[deliveries.size - 1].bowler
-  var balls = 0
-  for delivery in reverse deliveries {
-    // In an over that cost nothing this is a dead ball, which may name any bowler.
-    if not delivery.outcome.is_legal() { continue }
-    if delivery.bowler != bowler { return false }
-    balls += 1
-    if balls == balls_per_over { break }
-  }
-
-  true
 }

@@ -179,7 +179,7 @@ simd fn add_pages(
   claim has_turns(draft.balls, origin, deliveries.size, striker_places, bowlers.pending())
   claim are_in_order(bowlers.pending(), deliveries.size) and bowlers.ended == old bowlers.ended
 
-  var attack = Attack {}, over = Over {}
+  var attack = Attack {}, maidens = Maidens {}
   for number, strikers in striker_places {
     invariant known.are_for(draft.outcomes)
       and draft.pending() == []
@@ -191,7 +191,7 @@ simd fn add_pages(
     var page = Page { striker_places: strikers }
     costly = write_outcomes(on_page, edit page, edit known, edit draft)
     page.bowler_places = attack.follow(on_page, start, edit bowlers)
-    page.maidens = unshared(over.follow(page.legal, costly), deliveries, start)
+    page.maidens = maidens.follow(on_page, page, costly)
     proof turns_page(
       draft.balls,
       origin,

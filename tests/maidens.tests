@@ -67,3 +67,11 @@ test "an over that two bowlers share is a maiden for neither, but a dead ball sh
   expect ending(balls(11, 3) + balls(13, 1, :dead_ball) + balls(11, 3))
     == "0/0 (1.0), 11: 1.0-1-0-0"
 }
+
+// If 11 and 13 were told apart, 12 would have a maiden only until they turned out to be one person.
+test "a bowler who finishes an over and goes on has the same maidens, whoever began it" {
+  second: Player = each(11, 13)
+  begun = balls(11, 3) + balls(second, 3) + balls(second, 1, :wide(0))
+  expect ending(begun + balls(12, 9)).ends_with("12: 1.3-0-0-0")
+  expect ending(begun + balls(12, 12)).ends_with("12: 2.0-1-0-0")
+}

@@ -118,3 +118,36 @@ test "whoever bowls when, a change of number moves nobody else's maidens" (seed:
     }
   }
 }
+
+test "whoever bowls when, every card has the replay's maidens" (seed: u32) {
+  var rng = random.new(seed)
+  deliveries = any_spells(edit rng)
+  archive = archive_of([deliveries])
+  innings = try archive.innings(0)
+  for bowled in 0..=deliveries.size {
+    expect innings.card_after(bowled)?.bowlers == replay.bowlers(deliveries[..bowled])
+  }
+}
+
+// Whether they took over straight after a wide or a no-ball, and bowled seven legal balls running.
+fn finishes_and_goes_on(bowler: Player, deliveries: [Delivery]) -> Bool {
+  spells =
+    deliveries.filter(each => each.outcome.play is not :dead_ball).chunks_by(each => each.bowler)
+  any at in 1..spells.size {
+    spells[at][0].bowler == bowler
+      and spells[at - 1].last()?.outcome.is_legal() == false
+      and replay.score(spells[at]).legal_balls >= 7
+  }
+}
+
+test "counting the others as one matters only to a bowler who finishes an over and goes on" (
+  seed: u32,
+) {
+  var rng = random.new(seed)
+  deliveries = any_spells(edit rng)
+  archive = archive_of([deliveries])
+  for line in (try archive.innings(0)?.card_after(deliveries.size)).bowlers {
+    expect line.maidens == replay.maidens(line.player, deliveries)
+      or finishes_and_goes_on(line.player, deliveries)
+  }
+}

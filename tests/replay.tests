@@ -81,7 +81,7 @@ fn conceded(delivery: Delivery) -> Int {
 
 // Those who have bowled a ball, in the order of their first balls.
 pub fn bowlers(deliveries: [Delivery]) -> List<BowlerLine> {
-  var lines = Map<Player, BowlerLine>(), over = List<Delivery>()
+  var lines = Map<Player, BowlerLine>()
   for delivery in deliveries {
     play = delivery.outcome.play
     if play is :dead_ball { continue }
@@ -93,18 +93,42 @@ pub fn bowlers(deliveries: [Delivery]) -> List<BowlerLine> {
     if delivery.outcome.wicket is some(:bowled | :caught | :lbw | :stumped | :hit_wicket) {
       line.figures.wickets += 1
     }
+  }
+
+  lines.values().map(line => {
+    BowlerLine { ..line, maidens: maidens(line.player, with_one_other(line.player, deliveries)) }
+  })
+}
+
+// An over ends after its sixth legal ball, and also when a legal ball is followed by another
+// bowler's ball, leaving dead balls aside.
+pub fn maidens(bowler: Player, deliveries: [Delivery]) -> Int {
+  var count = 0, over = List<Delivery>()
+  for delivery in deliveries {
+    if delivery.outcome.play is :dead_ball { continue }
+    if over.last() is some(last)
+        and last.outcome.play is :fair(_)
+        and last.bowler != delivery.bowler {
+      over.clear()
+    }
 
     over.push(delivery)
     if over.count(each => each.outcome.play is :fair(_)) == 6 {
-      if over.all(each => each.bowler == delivery.bowler and conceded(each) == 0) {
-        line.maidens += 1
-      }
-
+      if over.all(each => each.bowler == bowler and conceded(each) == 0) { count += 1 }
       over.clear()
     }
   }
 
-  lines.values()
+  count
+}
+
+// For a bowler's maidens, everyone else counts as one bowler (rule 11).
+fn with_one_other(bowler: Player, deliveries: [Delivery]) -> List<Delivery> {
+  deliveries.map(each => if each.bowler == bowler {
+    each
+  } else {
+    Delivery { ..each, bowler: ~bowler }
+  })
 }
 
 pub fn partnerships(deliveries: [Delivery]) -> List<Partnership> {
