@@ -1,12 +1,6 @@
 # Notes
 
 ## Open questions
-- **What should changing a number do if both numbers batted in one innings, and can't be one
-  person there?** They may have been in together, or one may have batted after the other was out.
-  The ticket doesn't say. Adding refuses such an innings, so its saved bytes wouldn't open, which
-  would break rule 8. For now the whole change is refused, and names the innings and the delivery.
-  Changing just the other innings would leave the career split, and there's no way yet to correct a
-  single innings.
 - **Is it right that, for one bowler's maidens, all the others count as one?** The rule for where an
   over ends could otherwise break rule 11. Say that 11 bowls three dots, 13 bowls three and a wide,
   and 12 bowls nine dots. By the rule alone 12 has a maiden, and would lose it if 13 were changed to
@@ -22,7 +16,7 @@
 4. The score and the figures at any ball are what I'd get by replaying the innings up to it.
 5. Every run belongs to exactly one partnership, and a partnership ends only at a dismissal.
 6. Every delivery reads back as I recorded it, and an innings that's refused changes nothing. Once
-   I've changed a number, the corrected deliveries count as what I recorded.
+   I've changed a number or replaced an innings, the corrected deliveries count as what I recorded.
 7. A commoner outcome never takes more bits than a rarer one, in the tree or in the saved bytes.
 8. What I save opens with every delivery as I recorded it, and damaged bytes are refused.
 9. A player's figures for a span are exactly what their lines on its cards add up to.
@@ -31,6 +25,8 @@
     numbers.
 12. If the umpire counts every over right, and nobody bowls in two overs running, the maidens are
     the scoreboard's overs that had one bowler and cost them nothing.
+13. After a replacement, the book is as if I had recorded it that way from the start, and a refused
+    one changes nothing.
 
 ## Other rules
 - Every season is scored by today's Laws.
@@ -90,10 +86,19 @@
 - Changing a number corrects every delivery that has it as the striker, the non-striker or the
   bowler, even a dead ball, and counts each of those once. The count is 0 if the wrong number isn't
   in the book, or is the same as the right one. The right one needn't be in the book.
-- A change is refused if it would leave an innings that adding would refuse, and then nothing
-  changes in any innings. The refusal names the first such innings, and its first delivery at fault.
+- A change is refused if it would leave an innings that adding would refuse, because the two numbers
+  were in together, or one batted after the other was out. Nothing then changes in any innings. The
+  refusal names the first such innings, and its first delivery at fault. Replacing that innings lets
+  the change go through.
 - Two numbers that become one have one line on a card. An over that they shared can be a maiden, and
   if one retired and the other came in later, that's one batter who returned.
 - A change reaches only the archives that are made after it. The old number isn't remembered, and
   may be someone else's in later innings.
 - A change takes up to a second or two on fifty seasons, and costs nothing until it's asked for.
+- Adding can't know that an innings is already in the book, so one that's added twice counts twice.
+- Replacing an innings takes its number and all of its deliveries. It keeps its number, and the
+  others are untouched. An empty one counts for nobody, but is still one of the archive's innings.
+- A replacement is refused if the book has no such innings, whatever the deliveries are. Otherwise
+  it's refused just as adding those deliveries would be, for the same delivery and fault.
+- A replacement reaches only the archives that are made after it. It takes up to a second or two on
+  fifty seasons, and costs nothing until it's asked for.
