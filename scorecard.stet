@@ -21,6 +21,7 @@ import ./src/tally
 pub type Scorebook = scorebook.Scorebook
 pub type Refused = scorebook.Refused
 pub type RefusedChange = scorebook.RefusedChange
+pub type RefusedReplacement = scorebook.RefusedReplacement
 pub type Fault = scorebook.Fault
 pub type Delivery = outcome.Delivery
 pub type Player = outcome.Player

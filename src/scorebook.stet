@@ -1,5 +1,5 @@
 // Takes in innings one at a time, checks them, and builds an archive of them.
-part attack, crease, renumbering, proofs/attack, proofs/crease, proofs/renumbering
+part attack, crease, renumbering, replacing, proofs/attack, proofs/crease, proofs/renumbering
 
 import masks
 

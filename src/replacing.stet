@@ -1,0 +1,33 @@
+// Replaces one of a scorebook's innings.
+//
+// The innings are stored end to end, and share their outcomes' symbols. So they're all added to a
+// new book, which is then just what recording them that way from the start would have made.
+part of scorebook
+
+// Either the book has no innings with that number, or adding would refuse the deliveries.
+pub type RefusedReplacement = no_such_innings(Int) | refused(Refused)
+
+RefusedReplacement is Shown {
+  fn text(self) -> Text {
+    match self {
+      :no_such_innings(number) => "the book has no innings {number}"
+      :refused(refused) => "{refused}"
+    }
+  }
+}
+
+// Gives an innings these deliveries in place of all that it had. With none, it counts for nobody.
+// It takes time in proportion to the whole book, and nothing changes if it's refused.
+pub fn Scorebook.replace_innings(edit self, number: Int, deliveries: [Delivery])
+    fails RefusedReplacement {
+  if not 0 <= number < @innings { fail :no_such_innings(number) }
+
+  before = @archive()
+  var corrected = Scorebook.new()
+  for at in 0..before.innings_count() {
+    recorded = if at == number { copy deliveries } else { Innings.of(before, at).read_back() }
+    _ = corrected.add_innings(recorded) catch refused { fail :refused(refused) }
+  }
+
+  self = corrected
+}
