@@ -8,7 +8,7 @@ import /sample/seasons { Style }
 // Few enough that two numbers often meet in an innings. The last never plays.
 const players = 16
 
-fn club_innings(edit rng: Rng) -> List<Delivery> {
+pub fn club_innings(edit rng: Rng) -> List<Delivery> {
   style = Style {
     overs: [0, 1, 4, 12][rng.below(4)],
     wickets: 1 + rng.below(4),
@@ -34,7 +34,7 @@ fn first_refusal(recorded: [List<Delivery>]) -> RefusedChange? {
   none
 }
 
-fn expect_holds(archive: Archive, recorded: [List<Delivery>]) {
+pub fn expect_holds(archive: Archive, recorded: [List<Delivery>]) {
   expect archive.innings_count() == recorded.size
   for number, deliveries in recorded {
     innings = archive.innings(number) else panic("innings {number} is missing")
