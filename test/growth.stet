@@ -1,7 +1,8 @@
 // Checks that no call takes much longer than its innings is, however the players come and go.
 //
-// Each innings here is added, changed, built, saved, opened and asked each kind of question in
-// about a second at most. Work that grew with the square of its length would take over 15 seconds.
+// Each innings here is added, replaced, changed, built, saved, opened and asked each kind of
+// question in a second or two at most. Work that grew with the square of its length would take over
+// 15 seconds.
 import scorecard { Careers, Delivery, Milestone, Outcome, Player, Scorebook }
 
 const length = 200_000
@@ -10,7 +11,7 @@ const time_limit = 10s
 // How the striker and the bowler change from one delivery to the next.
 type Turnover = same | three_in_turn | always_new | each_twice
 
-type Outcomes = dots | dead_balls | dead_then_dots | wickets | all_different
+type Outcomes = dots | dead_balls | dead_then_dots | dots_and_wides | wickets | all_different
 
 fn main() {
   for players in Turnover.all {
@@ -49,6 +50,7 @@ fn outcome_at(at: Size, outcomes: Outcomes) -> Outcome {
     :dots => Outcome {}
     :dead_balls => Outcome { play: :dead_ball }
     :dead_then_dots => if at < length / 3 { Outcome { play: :dead_ball } } else { Outcome {} }
+    :dots_and_wides => if at % 2 == 0 { Outcome {} } else { Outcome { play: :wide(0) } }
     :wickets => Outcome { wicket: :bowled }
     :all_different => Outcome { play: :fair(:off_bat(u8(at % 256))), penalty: u8(at / 256 % 256) }
   }
@@ -58,6 +60,7 @@ fn outcome_at(at: Size, outcomes: Outcomes) -> Outcome {
 fn build_and_ask(deliveries: [Delivery]) -> Int {
   var book = Scorebook.new()
   number = book.add_innings(deliveries)
+  book.replace_innings(number, deliveries)
   changed = book.change_number(1, length + 1) + book.change_number(length + 1, 1)
   archive = Scorebook.open(book.archive().save()).archive()
   innings = archive.innings(number) else panic("it was just added")
