@@ -20,11 +20,24 @@ RefusedReplacement is Shown {
 // It takes time in proportion to the whole book, and nothing changes if it's refused.
 pub fn Scorebook.replace_innings(edit self, number: Int, deliveries: [Delivery])
     fails RefusedReplacement {
+  spec was = old @recorded
+  claim terminates
+  claim succeeds == (0 <= number < was.size and is_accepted(deliveries))
+  claim if succeeds { @recorded == was.with_item_at(number, deliveries) }
+  claim if fails refusal {
+    identical(self, old self) and match refusal {
+      :no_such_innings(asked) => asked == number and not 0 <= number < was.size
+      :refused(refused) => 0 <= number < was.size and is_first_fault(deliveries, refused)
+    }
+  }
+
   if not 0 <= number < @innings { fail :no_such_innings(number) }
 
   before = @archive()
   var corrected = Scorebook.new()
   for at in 0..before.innings_count() {
+    invariant corrected.recorded == was.with_item_at(number, deliveries)[..at]
+
     recorded = if at == number { copy deliveries } else { Innings.of(before, at).read_back() }
     _ = corrected.add_innings(recorded) catch refused { fail :refused(refused) }
   }
