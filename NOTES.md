@@ -7,6 +7,10 @@
   11. For now 12 has none either way. It matters only to a bowler who takes over straight after a
   wide or a no-ball, and then bowls seven legal balls or more running. The other way to keep rule 11
   is to refuse such a change of number.
+- **Is a season that loses six wickets an innings ordinary, for the promise of 9 bits?** At the
+  promise's limit, made-up seasons lose about four and save in 8.1 bits. But 2 in 100,000 lost six,
+  and took 9.1 and 9.2. The format is to be kept, so for now those don't count as ordinary. If real
+  seasons lose that many, the limit needs fewer digits or longer innings.
 
 ## Rules that must always hold
 1. The batters' runs plus the extras equal the team's total, at every ball.
@@ -61,8 +65,9 @@
 - An `Overs` has at most six balls, and a milestone's target is at least 1. Anything else is a
   caller's mistake, and panics.
 - Saved bytes open as a scorebook with the same innings under the same numbers, which can take more.
-- An ordinary season saves in under 9 bits a delivery, with everything counted, and more dot balls
-  make it smaller. Fifty seasons save, and open, in a second or two.
+- An ordinary season saves in under 9 bits a delivery, with everything counted, if it has 20 innings
+  or more, of 20 overs or more, with numbers of up to six digits. More dot balls make it smaller.
+  Fifty seasons save, and open, in a second or two.
 - Bytes that are cut short, added to, changed in any one byte or not a saved archive are refused
   with a reason. So is a version of the format that isn't known, whatever follows it.
 - An empty file counts as cut short. Damage to the first 19 bytes is reported as whatever it looks

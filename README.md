@@ -169,8 +169,13 @@ fn add_to_file(deliveries: [Delivery]) {
 
 The benchmark's fifty seasons, of 4.8 million deliveries, save as 3.7 MB in 0.4 s. They open in
 0.15 s, and `archive()` then takes 0.06 s. That's 6.3 bits a delivery with everything counted, and
-so is the one season in tests/size.tests. More dot balls make it smaller, down to one bit for each
+so is a full season in tests/size.tests. More dot balls make it smaller, down to one bit for each
 outcome. The players take about four bits, or more if their numbers are much larger than 3,000.
+
+**An ordinary season saves in under 9 bits a delivery, if it has 20 innings or more, of 20 overs or
+more, with numbers of up to six digits.** Right at that limit, made-up seasons that lose about four
+wickets an innings take 8.1 bits. Six wickets an innings can take one just past 9, and ten-digit
+numbers past 10.
 
 An `Unreadable` says that the bytes are `not_an_archive`, of an `unknown_version`, `cut_short`,
 `added_to` or `damaged`, or that they hold a `refused_innings`. Opening takes time and memory in

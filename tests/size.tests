@@ -53,6 +53,33 @@ test "an ordinary season saves in under 9 bits for each delivery, with everythin
   expect bits.to_fixed(1) == "6.3"  // README.md gives this.
 }
 
+// The promise's limit: 20 innings of 20 overs, with numbers from 990,000 up.
+fn bits_at_the_limit(seed: Int) -> F64 {
+  var rng = random.new(seed)
+  archive = archive_of(List.filled_by(20, _ => {
+    seasons.innings(edit rng, seasons.Style { overs: 20 }).map(each => Delivery {
+      striker: 990_000 + each.striker,
+      non_striker: 990_000 + each.non_striker,
+      bowler: 990_000 + each.bowler,
+      outcome: each.outcome,
+    })
+  }))
+
+  F64(8 * archive.save().size) / F64(archive.delivery_count())
+}
+
+test "twenty ordinary innings of 20 overs, with six-digit numbers, save in under 9 bits" {
+  bits = List.filled_by(100, seed => bits_at_the_limit(seed))
+  expect bits.all(each => each < 9.0)
+  expect (bits.sum() / 100.0).to_fixed(1) == "8.1"  // README.md gives this.
+}
+
+// Of the first 100,000 seeds, only these reach 9. They lose six wickets an innings, where four is
+// usual, and each wicket names two batters afresh. NOTES.md asks whether that's ordinary.
+test "a season at that limit with far more wickets than usual takes a little over 9 bits" {
+  expect [24_340, 44_355].map(seed => bits_at_the_limit(seed).to_fixed(1)) == ["9.1", "9.2"]
+}
+
 test "the more of an ordinary season is dot balls, the smaller it saves" {
   var rng = random.new(4), season = ordinary_season()
   var size = archive_of(season).save().size
