@@ -273,6 +273,12 @@ measured in built archives and in saved bytes, and the scripts in test/ run fift
   is tested on forged bytes that have a good checksum.
 - Making a milestone with a target below 1 does panic, and so does making an `Overs` with seven
   balls or more.
+- **A `Card` has to add up, even your own copy.** Removing a batter who scored, as
+  `card.batters.retain(…)` may, panics. So does any other edit after which the batters' runs and the
+  extras don't make the total. To show just some lines, filter them into a list of your own:
+  `still_in = card.batters.filter(line => line.standing is :not_out)`.
+- Your own copy of a player's figures for a span panics if you give it more not outs than innings.
+  So does a count below 0 there, or in an `Overs`.
 
 `stet add` doesn't use the proofs, so it reports about 190 checks that could panic, including those
 in the questions, and one loop that may not end.
