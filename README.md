@@ -119,6 +119,35 @@ tables' time is for both, over a season of 400 innings, and over all fifty they 
 The memory is how much the process grew, on top of the archive. It's 50 MB if nobody plays twice.
 A program that doesn't call `careers()` pays nothing for them, and they aren't saved.
 
+## Replacing an innings
+Adding can't know that an innings is already in the book, so one that's added at a rain break and
+again whole counts twice. To finish or correct one, give `book.replace_innings` its number and all
+of its deliveries.
+
+```stet
+number = book.add_innings(until_the_rain)
+
+// The next day:
+book.replace_innings(number, whole_innings) catch refusal {
+  Log.line("can't replace it: {refusal}")  // "delivery 2: player 1 is already out"
+  return
+}
+
+archive = book.archive()  // It has the innings once, whole.
+```
+
+The book is then as if you had recorded it that way from the start. The innings keeps its number,
+and the others are untouched. To strike out a duplicate, replace it with `[]`, which counts for
+nobody. An archive that you made earlier doesn't change, so make another, and save that.
+
+A `RefusedReplacement` is `:no_such_innings(number)` if the book has none with that number, whatever
+the deliveries are. Otherwise it's `:refused(refused)`, with the delivery and the fault that adding
+would give. Either way, nothing changes.
+
+One replacement takes 0.22 s on fifty seasons, whichever innings it is (bench/replacing.stet). It
+needs about 50 MB more memory while it runs. A program that never calls `replace_innings` pays
+nothing for it.
+
 ## One player under two numbers
 If someone was entered twice, `book.change_number(wrong, right)` gives the right number to every
 delivery that has the wrong one as its striker, non-striker or bowler. It returns how many
@@ -140,7 +169,9 @@ else.
 
 **A change is refused if the two numbers can't be one person in some innings,** because they were in
 together, or one batted after the other was out. Nothing then changes, in any innings. The
-`RefusedChange` has the first such `innings`, and the `refused` delivery and its fault.
+`RefusedChange` has the first such `innings`, and the `refused` delivery and its fault. If that's a
+slip, such as the wrong number for the next batter, put that innings right with `replace_innings`,
+and then make the change again.
 
 One change takes 0.23 s on fifty seasons, whether it changes seven thousand deliveries or two
 million (bench/renumbering.stet). It needs about 40 MB more memory while it runs. A program that
@@ -202,7 +233,8 @@ proportion to the bytes. The checksum shows accidents, and isn't a defense again
   its players differ from the last one's (src/saving.stet). Around those go a version, a size and a
   CRC-32 (src/envelope.stet). Opening adds each innings to a new scorebook.
 - **A change of number** reads every innings back, corrects it and adds it to a new scorebook, which
-  then replaces the old one (src/renumbering.stet).
+  then replaces the old one (src/renumbering.stet). **A replacement** does the same, with the new
+  deliveries in their innings' place (src/replacing.stet).
 
 ## What's proved, and what's tested
 The proofs are about the real code, for any archive and any ball. They compare each answer with a
@@ -249,28 +281,36 @@ out. And a proof is about a call that returns: see "Panics" for the calls that m
 - **A change is refused exactly when** adding would refuse a corrected innings, which can only
   happen if both numbers batted in it. The refusal names the first such innings and its first fault,
   and leaves the scorebook as it was.
+- **After a replacement,** the book has the new deliveries under that number, and every other
+  innings as it was (13). All that's proved above then holds of those deliveries.
+- **A replacement is refused exactly when** the book has no such innings, or adding would refuse the
+  deliveries. The refusal says which, gives the same delivery and fault as adding, and leaves the
+  scorebook as it was (13).
 
 **Only tested:**
-- Maidens: on a card, in a span, after a miscounted over or none (12), and after a change of number.
+- Maidens: on a card, in a span, whether or not the umpire miscounts (12), and after a change of
+  number or a replacement.
 - The order of a card's lines, and of a partnership's shares.
-- How scores, overs and averages print.
+- How scores, overs, averages and refusals print.
 - Which reason a refusal to open gives, and that a file of version 1 still opens.
-- That a change of nothing saves as the same bytes.
+- That a change of nothing saves as the same bytes, and a replacement as those of a book that was
+  recorded that way from the start.
 - Every size and time, and `byte_size()`. test/growth.stet checks that the score and the overs need
   no replay, and that no call's time grows with the square of an innings' length.
 
 The tests compare every question with a second replay (tests/replay.tests), at every ball of
-generated innings, and on innings with huge scores or lengths. Careers and changed books are
-compared with ones worked out by hand. Every wicket is tried off every kind of play, the codes are
-measured in built archives and in saved bytes, and the scripts in test/ run fifty seasons.
+generated innings, and on innings with huge scores or lengths. Careers and corrected books are
+compared with ones worked out by hand, and maidens with the overs that a made-up umpire called.
+Every wicket is tried off every kind of play, the codes are measured in built archives and in saved
+bytes, and the scripts in test/ run fifty seasons.
 
 **Panics:**
 - It's proved that no question to an innings panics, unless a count in `partnerships_after`
   overflows an Int. Nor does checking or decoding saved bytes.
-- `add_innings`, `change_number`, `archive()`, `careers()`, `save` and `open` are proved not to run
-  forever, but not to be free of panics. Their indexes and sums are checked as they run, and a check
-  that fails stops the call. A career's figures, tables and milestones have such checks too. Opening
-  is tested on forged bytes that have a good checksum.
+- `add_innings`, `replace_innings`, `change_number`, `archive()`, `careers()`, `save` and `open` are
+  proved not to run forever, but not to be free of panics. Their indexes and sums are checked as
+  they run, and a check that fails stops the call. A career's figures, tables and milestones have
+  such checks too. Opening is tested on forged bytes that have a good checksum.
 - Making a milestone with a target below 1 does panic, and so does making an `Overs` with seven
   balls or more.
 - **A `Card` has to add up, even your own copy.** Removing a batter who scored, as
@@ -281,4 +321,4 @@ measured in built archives and in saved bytes, and the scripts in test/ run fift
   So does a count below 0 there, or in an `Overs`.
 
 `stet add` doesn't use the proofs, so it reports about 190 checks that could panic, including those
-in the questions, and one loop that may not end.
+in the questions, and two loops that may not end.
