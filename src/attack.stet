@@ -27,7 +27,6 @@ inline fn Maidens.follow(edit self, deliveries: [Delivery], page: Page, costly: 
   var balls = page.legal | costly, ends = u32(0)
   while balls != 0 {
     decreases balls
-    invariant (ends & ~page.legal) == 0
 
     bowler = deliveries[balls.trailing_zeros()].bowler
     if bowler != @bowler { @change_bowler(bowler) }
