@@ -204,9 +204,11 @@ so is a full season in tests/size.tests. More dot balls make it smaller, down to
 outcome. The players take about four bits, or more if their numbers are much larger than 3,000.
 
 **An ordinary season saves in under 9 bits a delivery, if it has 20 innings or more, of 20 overs or
-more, with numbers of up to six digits.** Right at that limit, made-up seasons that lose about four
-wickets an innings take 8.1 bits. Six wickets an innings can take one just past 9, and ten-digit
-numbers past 10.
+more, with numbers of up to six digits, and loses about four wickets an innings.** Right at that
+limit, made-up seasons take 8.1 bits on average. Real sides often lose more wickets, and then
+shorter numbers help. With six wickets an innings, seasons at the limit averaged 8.7 bits with
+six-digit numbers, and 7.7 with four-digit ones. Six wickets can take a season just past 9 bits, and
+ten-digit numbers can take one past 10.
 
 An `Unreadable` says that the bytes are `not_an_archive`, of an `unknown_version`, `cut_short`,
 `added_to` or `damaged`, or that they hold a `refused_innings`. Opening takes time and memory in
@@ -251,8 +253,8 @@ out. And a proof is about a call that returns: see "Panics" for the calls that m
 - **Each player's figures, and whether and how a batter is out,** are the replay's (4). A card has
   one line for each batter who has been in and each bowler who has bowled, and no others.
 - **On every card, the batters' runs and the extras make up the team's total** (1).
-- **A milestone** goes to the first delivery that reaches or passes it, in an innings (3) or a
-  career (10). It's none only if no delivery does, or the innings to count from isn't there.
+- **A milestone** goes to the first delivery that reaches or passes it, in an innings or a
+  career (3). It's none only if no delivery does, or the innings to count from isn't there.
 - **Every delivery is in exactly one partnership,** and a partnership ends at a wicket and nowhere
   else (5). Its score and each batter's share are the replay's. Everyone who was in during it has
   one share, nobody else has, and the shares make up its runs off the bat (1).
@@ -277,18 +279,18 @@ out. And a proof is about a call that returns: see "Panics" for the calls that m
   are in order of exact average, with ties broken as NOTES.md says.
 - **A change of number** corrects every delivery that has the wrong number, alters nothing else in
   any delivery (6), and counts each that changed once. It keeps every score at every ball, and
-  everyone else's figures in an innings or a span (11).
+  everyone else's figures in an innings or a span (10).
 - **A change is refused exactly when** adding would refuse a corrected innings, which can only
   happen if both numbers batted in it. The refusal names the first such innings and its first fault,
   and leaves the scorebook as it was.
 - **After a replacement,** the book has the new deliveries under that number, and every other
-  innings as it was (13). All that's proved above then holds of those deliveries.
+  innings as it was (6). All that's proved above then holds of those deliveries.
 - **A replacement is refused exactly when** the book has no such innings, or adding would refuse the
   deliveries. The refusal says which, gives the same delivery and fault as adding, and leaves the
-  scorebook as it was (13).
+  scorebook as it was (6).
 
 **Only tested:**
-- Maidens: on a card, in a span, whether or not the umpire miscounts (12), and after a change of
+- Maidens: on a card, in a span, whether or not the umpire miscounts (11), and after a change of
   number or a replacement.
 - The order of a card's lines, and of a partnership's shares.
 - How scores, overs, averages and refusals print.

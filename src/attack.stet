@@ -52,7 +52,7 @@ inline fn Maidens.change_bowler(edit self, next: Player) {
 
   // After a wide or a no-ball they finish a spoiled over. How much of it is left mustn't depend on
   // which of the others are one person, or changing a number could move this bowler's maidens
-  // (rule 11). So it's counted as if one bowler had bowled everything since they came off.
+  // (rule 10). So it's counted as if one bowler had bowled everything since they came off.
   if not @was_legal {
     @over.legal_balls = (@legal_balls - (@starts.get(next) else 0)) % balls_per_over
   }

@@ -26,7 +26,7 @@ pub spec fn CareerMilestone.is_reached(
   }
 }
 
-// Rule 10. The milestone is reached at the delivery that was found, and at no moment before it.
+// Rule 3. The milestone is reached at the delivery that was found, and at no moment before it.
 pub spec fn CareerMilestone.is_first_reached(
   self,
   found: Reached?,

@@ -27,7 +27,7 @@ pub fn open_instead(stored: Archive, bytes: [u8]) -> (List<u8>, Bool) {
   (saved, true)
 }
 
-// Rule 11. Whether or not a change is refused, every innings has the same score at every ball.
+// Rule 10. Whether or not a change is refused, every innings has the same score at every ball.
 pub fn keeps_every_score(
   edit book: Scorebook,
   wrong: Player,
@@ -47,7 +47,7 @@ pub fn keeps_every_score(
   after.innings(number)?.score_after(bowled) == before.innings(number)?.score_after(bowled)
 }
 
-// The rest of rule 11, apart from maidens. Anyone else has the same lines at every ball.
+// The rest of rule 10, apart from maidens. Anyone else has the same lines at every ball.
 pub fn keeps_other_lines(
   edit book: Scorebook,
   wrong: Player,

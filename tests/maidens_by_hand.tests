@@ -103,7 +103,7 @@ fn any_spells(edit rng: Rng) -> List<Delivery> {
   deliveries
 }
 
-// Rule 11. Joining two bowlers joins their overs, which mustn't move where a third bowler's end.
+// Rule 10. Joining two bowlers joins their overs, which mustn't move where a third bowler's end.
 test "whoever bowls when, a change of number moves nobody else's maidens" (seed: u32) {
   var rng = random.new(seed), book = Scorebook.new()
   _ = book.add_innings(any_spells(edit rng))

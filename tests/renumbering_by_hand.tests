@@ -78,7 +78,7 @@ test "a book that's added to, changed and reopened is the one that's kept by han
   }
 }
 
-// Rule 11, maidens included. This compares two archives, and doesn't depend on the replay.
+// Rule 10, maidens included. This compares two archives, and doesn't depend on the replay.
 test "a change moves no score, and no figures but those of the two numbers" (seed: u32) {
   var rng = random.new(seed), book = Scorebook.new()
   for _ in 0..4 { _ = book.add_innings(club_innings(edit rng)) }

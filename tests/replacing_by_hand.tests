@@ -6,7 +6,7 @@ import ./renumbering_by_hand { club_innings, expect_holds }
 import ./replay
 import ./saving { archive_of }
 
-// Rule 13.
+// Rule 6.
 test "a book whose innings are replaced is as if it had been recorded that way" (seed: u32) {
   var rng = random.new(seed), book = Scorebook.new(), recorded = List<List<Delivery>>()
   for _ in 0..5 {

@@ -122,7 +122,7 @@ pub fn maidens(bowler: Player, deliveries: [Delivery]) -> Int {
   count
 }
 
-// For a bowler's maidens, everyone else counts as one bowler (rule 11).
+// For a bowler's maidens, everyone else counts as one bowler (rule 10).
 fn with_one_other(bowler: Player, deliveries: [Delivery]) -> List<Delivery> {
   deliveries.map(each => if each.bowler == bowler {
     each

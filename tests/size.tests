@@ -75,7 +75,7 @@ test "twenty ordinary innings of 20 overs, with six-digit numbers, save in under
 }
 
 // Of the first 100,000 seeds, only these reach 9. They lose six wickets an innings, where four is
-// usual, and each wicket names two batters afresh. NOTES.md asks whether that's ordinary.
+// usual, and each wicket names two batters afresh. The promise doesn't cover them.
 test "a season at that limit with far more wickets than usual takes a little over 9 bits" {
   expect [24_340, 44_355].map(seed => bits_at_the_limit(seed).to_fixed(1)) == ["9.1", "9.2"]
 }
