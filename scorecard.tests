@@ -1,31 +1,15 @@
+import ./tests/helpers { archive_of, ball }
+
+// Unless a delivery says otherwise, Kit bowls to Ann, and Bo is at the other end.
 const ann: Player = 1
 const bo: Player = 2
 const cy: Player = 3
-const kit: Player = 21
-const lee: Player = 22
-
-fn ball(
-  striker: Player,
-  non_striker: Player,
-  bowler: Player,
-  play: Play = :fair(:off_bat(0)),
-  wicket: Wicket? = none,
-) -> Delivery {
-  Delivery { striker, non_striker, bowler, outcome: Outcome { play, wicket } }
-}
-
-fn archive_of(deliveries: [Delivery]) -> Archive {
-  var book = Scorebook.new()
-  _ = book.add_innings(deliveries)
-  book.archive()
-}
+const kit: Player = 11
+const lee: Player = 12
 
 test "wides and no-balls add their runs without advancing the over" {
   stored = archive_of([
-    ball(ann, bo, kit, :wide(0)),
-    ball(ann, bo, kit, :fair(:four)),
-    ball(ann, bo, kit, :no_ball(:off_bat(2))),
-    ball(ann, bo, kit, wicket: :bowled),
+    [ball(:wide(0)), ball(:fair(:four)), ball(:no_ball(:off_bat(2))), ball(wicket: :bowled)],
   ])
 
   played = try stored.innings(0)
@@ -39,7 +23,7 @@ test "wides and no-balls add their runs without advancing the over" {
 }
 
 test "an innings or a moment that isn't there has no answer" {
-  stored = archive_of([ball(ann, bo, kit)])
+  stored = archive_of([[ball()]])
   expect stored.innings(each(-1, 1, Int.max_value())) is none
   expect Scorebook.new().archive().innings(0) is none
 
@@ -56,26 +40,27 @@ test "an innings or a moment that isn't there has no answer" {
 
 test "a refused innings leaves nothing behind, and the book goes on" {
   var book = Scorebook.new()
-  expect book.add_innings([
-    ball(ann, bo, kit),
-    ball(ann, bo, kit, :wide(0), :bowled),
-  ]) fails Refused { delivery: 2, fault: :impossible_wicket }
+  expect book.add_innings([ball(), ball(:wide(0), :bowled)]) fails Refused {
+    delivery: 2,
+    fault: :impossible_wicket,
+  }
+
   expect book.archive().delivery_count() == 0
-  expect book.add_innings([ball(ann, bo, kit)]) == 0
+  expect book.add_innings([ball()]) == 0
   expect book.archive().delivery_count() == 1
 }
 
 test "a batter can't be at both ends, or go on once they're out" {
   var book = Scorebook.new()
-  expect book.add_innings([ball(ann, ann, kit)]) fails Refused {
+  expect book.add_innings([ball(non_striker: ann)]) fails Refused {
     delivery: 1,
     fault: :batting_at_both_ends,
   }
 
-  run_out = ball(ann, bo, kit, wicket: :run_out(:non_striker))
-  again = each(ball(ann, bo, kit), ball(bo, cy, kit))
+  run_out = ball(wicket: :run_out(:non_striker))
+  again = each(ball(), ball(striker: bo, non_striker: cy))
   expect book.add_innings([run_out, again]) fails Refused { delivery: 2, fault: :already_out(bo) }
-  expect book.add_innings([run_out, ball(ann, cy, kit), again]) fails Refused {
+  expect book.add_innings([run_out, ball(non_striker: cy), again]) fails Refused {
     delivery: 3,
     fault: :already_out(bo),
   }
@@ -86,9 +71,11 @@ test "a batter can't be at both ends, or go on once they're out" {
 
 test "a batter who retires hurt comes back to their own score" {
   stored = archive_of([
-    ball(ann, bo, kit, :fair(:six)),
-    ball(cy, bo, kit, :fair(:off_bat(1)), :run_out(:non_striker)),
-    ball(ann, cy, kit, :fair(:four)),
+    [
+      ball(:fair(:six)),
+      ball(:fair(:off_bat(1)), :run_out(:non_striker), striker: cy),
+      ball(:fair(:four), non_striker: cy),
+    ],
   ])
 
   played = try stored.innings(0)
@@ -104,28 +91,30 @@ test "a batter who retires hurt comes back to their own score" {
 
 // Kit's maidens, after an over that starts with this delivery and goes on with their dot balls.
 fn maidens_after(first: Delivery) -> Int? {
-  dots = List.filled(if first.outcome.is_legal() { 5 } else { 6 }, ball(ann, bo, kit))
+  dots = List.filled(if first.outcome.is_legal() { 5 } else { 6 }, ball())
   deliveries: List<Delivery> = [first] + dots
-  stored = archive_of(deliveries)
+  stored = archive_of([deliveries])
   (try stored.innings(0)).bowler_after(kit, deliveries.size)?.maidens
 }
 
 test maidens_after {
-  ball(ann, bo, kit)                                         => 1
-  ball(ann, bo, kit, :fair(:leg_byes(4)))                    => 1
-  ball(ann, bo, kit, :fair(:off_bat(2)))                     => 0
-  ball(ann, bo, kit, :wide(0))                               => 0
-  ball(ann, bo, kit, :no_ball(:off_bat(0)))                  => 0
-  ball(ann, bo, lee)                                         => 0
-  ball(ann, cy, lee, :dead_ball, :retired_out(:non_striker)) => 1
+  ball()                      => 1
+  ball(:fair(:leg_byes(4)))   => 1
+  ball(:fair(:off_bat(2)))    => 0
+  ball(:wide(0))              => 0
+  ball(:no_ball(:off_bat(0))) => 0
+  ball(bowler: lee)           => 0
+  ball(:dead_ball, :retired_out(:non_striker), non_striker: cy, bowler: lee) => 1
 }
 
 test "a partnership outlasts a retirement, and keeps the runs from the ball that ends it" {
   stored = archive_of([
-    ball(ann, bo, kit, :fair(:six)),
-    ball(cy, bo, kit, :wide(0)),
-    ball(cy, bo, kit, :fair(:off_bat(1)), :run_out(:non_striker)),
-    ball(ann, cy, kit, :fair(:four)),
+    [
+      ball(:fair(:six)),
+      ball(:wide(0), striker: cy),
+      ball(:fair(:off_bat(1)), :run_out(:non_striker), striker: cy),
+      ball(:fair(:four), non_striker: cy),
+    ],
   ])
 
   played = try stored.innings(0)
@@ -139,14 +128,16 @@ test "a partnership outlasts a retirement, and keeps the runs from the ball that
 
 test "a milestone goes to the delivery that reaches or passes it, and not to the dots after" {
   stored = archive_of([
-    ball(ann, bo, kit),
-    ball(ann, bo, kit, :fair(:six)),
-    ball(ann, bo, kit),
-    ball(ann, bo, kit, :wide(0)),
-    ball(ann, bo, kit, :no_ball(:off_bat(1))),
-    ball(bo, ann, kit, :fair(:off_bat(1)), :run_out(:striker)),
-    ball(ann, cy, kit, :fair(:four)),
-    ball(ann, cy, kit, wicket: :caught),
+    [
+      ball(),
+      ball(:fair(:six)),
+      ball(),
+      ball(:wide(0)),
+      ball(:no_ball(:off_bat(1))),
+      ball(:fair(:off_bat(1)), :run_out(:striker), striker: bo, non_striker: ann),
+      ball(:fair(:four), non_striker: cy),
+      ball(wicket: :caught, non_striker: cy),
+    ],
   ])
 
   played = try stored.innings(0)
@@ -177,9 +168,9 @@ test "a refusal says which delivery, and why" {
 
 test "an archive stays as it was when the book takes another innings" {
   var book = Scorebook.new()
-  _ = book.add_innings([ball(ann, bo, kit, :fair(:four))])
+  _ = book.add_innings([ball(:fair(:four))])
   earlier = book.archive()
-  _ = book.add_innings(List.filled(3, ball(cy, bo, lee, :wide(0))))
+  _ = book.add_innings(List.filled(3, ball(:wide(0), striker: cy, bowler: lee)))
   later = book.archive()
   expect earlier.innings_count() == 1 and later.innings_count() == 2
   expect earlier.delivery_count() == 1 and later.delivery_count() == 4
@@ -188,14 +179,14 @@ test "an archive stays as it was when the book takes another innings" {
 }
 
 test "player 0 can't be at both ends of the first ball either" {
-  expect Scorebook.new().add_innings([ball(0, 0, 0)]) fails Refused {
+  expect Scorebook.new().add_innings([ball(striker: 0, non_striker: 0, bowler: 0)]) fails Refused {
     delivery: 1,
     fault: :batting_at_both_ends,
   }
 }
 
 test "a bowler who bowls from both ends has one line" {
-  stored = archive_of(List.filled(20, ball(ann, bo, kit)))
+  stored = archive_of([List.filled(20, ball())])
   expect (try stored.innings(0)).card_after(15)?.bowlers
     == [BowlerLine { player: kit, figures: Bowling { legal_balls: 15 }, maidens: 2 }]
 }
@@ -204,22 +195,22 @@ test "a bowler who bowls from both ends has one line" {
 // lots.
 test "one run or one ball by another bowler spoils a maiden, wherever the over falls" {
   (before, between) = (each(0, 26, 27, 28, 29, 30, 31, 32), each(0, 40))
-  dead = ball(ann, bo, kit, :dead_ball)
-  for spoiler in [ball(ann, bo, kit), ball(ann, bo, kit, :fair(:off_bat(1))), ball(ann, bo, lee)] {
+  dead = ball(:dead_ball)
+  for spoiler in [ball(), ball(:fair(:off_bat(1))), ball(bowler: lee)] {
     for at in 0..6 {
-      var over = List.filled(6, ball(ann, bo, kit))
+      var over = List.filled(6, ball())
       over[at] = spoiler
       deliveries = List.filled(before, dead) + over[..3] + List.filled(between, dead) + over[3..]
-      stored = archive_of(deliveries)
+      stored = archive_of([deliveries])
       card = try (try stored.innings(0)).card_after(deliveries.size)
-      expect card.bowlers.sum(line => line.maidens) == Int(spoiler == ball(ann, bo, kit))
+      expect card.bowlers.sum(line => line.maidens) == Int(spoiler == ball())
     }
   }
 }
 
 test "a dead ball doesn't make a bowler of the player that it names" {
-  penalty = Delivery { ..ball(ann, bo, lee), outcome: Outcome { play: :dead_ball, penalty: 5 } }
-  stored = archive_of([penalty, ball(ann, bo, kit), ball(ann, bo, lee, :wide(0))])
+  penalty = Delivery { ..ball(bowler: lee), outcome: Outcome { play: :dead_ball, penalty: 5 } }
+  stored = archive_of([[penalty, ball(), ball(:wide(0), bowler: lee)]])
   played = try stored.innings(0)
   expect played.card_after(1)?.bowlers.size == 0
   expect (try played.card_after(2)).bowlers.map(line => line.player) == [kit]
@@ -229,8 +220,8 @@ test "a dead ball doesn't make a bowler of the player that it names" {
 }
 
 test "an over's last ball can be asked for as 0.6, which is the same moment as 1.0" {
-  (dot, wide) = (ball(ann, bo, kit), ball(ann, bo, kit, :wide(0)))
-  stored = archive_of([dot, wide, dot, dot, dot, dot, dot, wide, dot])
+  (dot, wide) = (ball(), ball(:wide(0)))
+  stored = archive_of([[dot, wide, dot, dot, dot, dot, dot, wide, dot]])
   played = try stored.innings(0)
   for (completed, balls, number) in [(0, 6, some(7)), (1, 0, 7), (1, 1, 9), (1, 6, none)] {
     expect played.delivery_at(Overs { completed, balls }) == number
@@ -240,9 +231,9 @@ test "an over's last ball can be asked for as 0.6, which is the same moment as 1
 }
 
 test "a dead ball before play doesn't make the player that it names the opening bowler" {
-  penalty = Delivery { ..ball(ann, bo, 13), outcome: Outcome { play: :dead_ball, penalty: 5 } }
-  overs = List.filled(6, ball(ann, bo, 11)) + List.filled(6, ball(ann, bo, 12))
-  stored = archive_of([penalty] + overs + [ball(ann, bo, 13, :wide(0))])
+  penalty = Delivery { ..ball(bowler: 13), outcome: Outcome { play: :dead_ball, penalty: 5 } }
+  overs = List.filled(6, ball(bowler: 11)) + List.filled(6, ball(bowler: 12))
+  stored = archive_of([[penalty] + overs + [ball(:wide(0), bowler: 13)]])
   played = try stored.innings(0)
   card = try played.card_after(played.deliveries)
   expect "{card.score}" == "6/0 (2.0)"
@@ -256,7 +247,7 @@ test "a dead ball before play doesn't make the player that it names the opening 
 
 // How an innings of one delivery ends.
 fn score_off(play: Play, wicket: Wicket) -> Text {
-  stored = archive_of([ball(ann, bo, kit, play, wicket)])
+  stored = archive_of([[ball(play, wicket)]])
   score = stored.innings(0)?.score_after(1) else panic("it has one delivery")
   "{score}"
 }
@@ -270,19 +261,16 @@ test score_off {
 
 test "nobody is run out or obstructs off a boundary, or is timed out off a ball" {
   slip = each(
-    ball(ann, bo, kit, :fair(:four), :run_out(:non_striker)),
-    ball(ann, bo, kit, :no_ball(:six), :obstructing(:striker)),
-    ball(ann, bo, kit, wicket: :timed_out(:striker)),
-    ball(ann, bo, kit, :wide(0), :timed_out(:non_striker)),
-    ball(ann, bo, kit, :fair(:six), :timed_out(:striker)),
+    ball(:fair(:four), :run_out(:non_striker)),
+    ball(:no_ball(:six), :obstructing(:striker)),
+    ball(wicket: :timed_out(:striker)),
+    ball(:wide(0), :timed_out(:non_striker)),
+    ball(:fair(:six), :timed_out(:striker)),
   )
 
   var book = Scorebook.new()
-  expect book.add_innings([ball(ann, bo, kit), slip]) fails Refused {
-    delivery: 2,
-    fault: :impossible_wicket,
-  }
+  expect book.add_innings([ball(), slip]) fails Refused { delivery: 2, fault: :impossible_wicket }
 
   expect book.archive().innings_count() == 0 and book.archive().delivery_count() == 0
-  expect book.add_innings([ball(ann, bo, kit)]) == 0
+  expect book.add_innings([ball()]) == 0
 }

@@ -1,24 +1,10 @@
 // The owner's cases for careers.
 import scorecard {
-  Archive, Average, BatterFigures, BestBowling, BowlerFigures, Delivery, HighestScore, Outcome,
-  Play, Player, Reached, Scorebook, Wicket,
+  Archive, Average, BatterFigures, BestBowling, BowlerFigures, Delivery, HighestScore, Player,
+  Reached, Scorebook,
 }
 
-fn ball(
-  play: Play = :fair(:off_bat(0)),
-  wicket: Wicket? = none,
-  striker: Player = 1,
-  non_striker: Player = 2,
-  bowler: Player = 11,
-) -> Delivery {
-  Delivery { striker, non_striker, bowler, outcome: Outcome { play, wicket } }
-}
-
-fn archive_of(recorded: [List<Delivery>]) -> Archive {
-  var book = Scorebook.new()
-  for deliveries in recorded { _ = book.add_innings(deliveries) }
-  book.archive()
-}
+import ./helpers { archive_of, ball }
 
 fn four_innings() -> Archive {
   archive_of([

@@ -1,11 +1,11 @@
 // The owner's cases for maidens, in innings where the umpire miscounts or a bowler takes over.
 import codec
-import scorecard { Archive, Delivery, Outcome, Play, Player, Scorebook }
+import scorecard { Archive, Delivery, Play, Player, Scorebook }
 
-import ./saving { archive_of }
+import ./helpers { archive_of, ball }
 
 fn balls(bowler: Player, count: Size, play: Play = :fair(:off_bat(0))) -> List<Delivery> {
-  List.filled(count, Delivery { striker: 1, non_striker: 2, bowler, outcome: Outcome { play } })
+  List.filled(count, ball(play, bowler: bowler))
 }
 
 // The score, and then each bowler's overs, maidens, runs and wickets.

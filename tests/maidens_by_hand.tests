@@ -1,28 +1,24 @@
 // Makes up innings over by over, so it knows where the umpire called each one, and checks their
 // maidens.
 import random { Rng }
-import scorecard { Delivery, Outcome, Play, Player, Scorebook }
+import scorecard { Delivery, Player, Scorebook }
 
+import ./helpers { archive_of, ball }
 import ./replay
-import ./saving { archive_of }
 
 const bowlers: List<Player> = [0, 11, 12, 13, 14]
-
-fn ball(bowler: Player, play: Play) -> Delivery {
-  Delivery { striker: 1, non_striker: 2, bowler, outcome: Outcome { play } }
-}
 
 fn one_of(edit rng: Rng, players: [Player]) -> Player { players[rng.below(players.size)] }
 
 // Mostly dots, so that maidens are common. A dead ball may name anyone.
 fn any_ball(edit rng: Rng, bowler: Player) -> Delivery {
   match rng.below(30) {
-    0 => ball(bowler, :wide(0))
-    1 => ball(bowler, :no_ball(:byes(1)))
-    2 => ball(bowler, :fair(:four))
-    3 => ball(bowler, :fair(:leg_byes(2)))
-    4..=7 => ball(one_of(edit rng, bowlers), :dead_ball)
-    else => ball(bowler, :fair(:off_bat(0)))
+    0 => ball(:wide(0), bowler: bowler)
+    1 => ball(:no_ball(:byes(1)), bowler: bowler)
+    2 => ball(:fair(:four), bowler: bowler)
+    3 => ball(:fair(:leg_byes(2)), bowler: bowler)
+    4..=7 => ball(:dead_ball, bowler: one_of(edit rng, bowlers))
+    else => ball(bowler: bowler)
   }
 }
 
@@ -97,7 +93,7 @@ fn any_spells(edit rng: Rng) -> List<Delivery> {
   for _ in 0..rng.below(16) {
     bowler = one_of(edit rng, bowlers)
     for _ in 0..rng.below(20) { deliveries.push(any_ball(edit rng, bowler)) }
-    if rng.chance(0.4) { deliveries.push(ball(bowler, :wide(0))) }
+    if rng.chance(0.4) { deliveries.push(ball(:wide(0), bowler: bowler)) }
   }
 
   deliveries

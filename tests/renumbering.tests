@@ -1,30 +1,16 @@
 // The owner's cases for changing a player's number, and the changes that have to be refused.
 import scorecard {
   Archive, BatterLine, Batting, BowlerLine, Bowling, Card, Delivery, Dismissal, HighestScore,
-  Outcome, Play, Player, Reached, Refused, RefusedChange, Scorebook, Wicket,
+  Outcome, Player, Reached, Refused, RefusedChange, Scorebook,
 }
 
-fn ball(
-  striker: Player,
-  play: Play = :fair(:off_bat(0)),
-  wicket: Wicket? = none,
-  non_striker: Player = 2,
-  bowler: Player = 11,
-) -> Delivery {
-  Delivery { striker, non_striker, bowler, outcome: Outcome { play, wicket } }
-}
-
-fn book_of(recorded: [List<Delivery>]) -> Scorebook {
-  var book = Scorebook.new()
-  for deliveries in recorded { _ = book.add_innings(deliveries) }
-  book
-}
+import ./helpers { ball, book_of }
 
 fn three_innings() -> Scorebook {
   book_of([
-    [ball(1, :fair(:four)), ball(1, :fair(:six)), ball(1, wicket: :bowled)],
-    [ball(7, :fair(:six)), ball(7, :wide(0)), ball(7, :fair(:four))],
-    [ball(3, non_striker: 7)],
+    [ball(:fair(:four)), ball(:fair(:six)), ball(wicket: :bowled)],
+    [ball(:fair(:six), striker: 7), ball(:wide(0), striker: 7), ball(:fair(:four), striker: 7)],
+    [ball(striker: 3, non_striker: 7)],
   ])
 }
 
@@ -52,7 +38,7 @@ test "a career that was split in two becomes one" {
   expect "{try one.average()}" == "20.00"
   expect all.batter(7) is none and all.bowler(7) is none
   expect all.batting_table(0).map(row => row.player) == [1, 2, 3]
-  expect (try archive.innings(1)).delivery(2) == ball(1, :wide(0))
+  expect (try archive.innings(1)).delivery(2) == ball(:wide(0))
   expect "{last_card(archive, 1).score}" == "11/0 (0.2)"
 }
 
@@ -94,7 +80,7 @@ test "the right number needn't be in the book yet" {
 }
 
 test "an over that the two numbers shared becomes a maiden" {
-  var book = book_of([List.filled(3, ball(1)) + List.filled(3, ball(1, bowler: 12))])
+  var book = book_of([List.filled(3, ball()) + List.filled(3, ball(bowler: 12))])
   expect last_card(book.archive(), 0).bowlers.map(line => line.maidens) == [0, 0]
   expect book.change_number(12, 11) == 3
 
@@ -104,28 +90,34 @@ test "an over that the two numbers shared becomes a maiden" {
 }
 
 test "a dead ball is changed too, and a delivery that has the number twice counts once" {
-  penalty = Delivery { ..ball(1, bowler: 5), outcome: Outcome { play: :dead_ball, penalty: 5 } }
-  var book = book_of([[penalty, ball(5, :fair(:off_bat(1)), bowler: 5)]])
+  penalty = Delivery { ..ball(bowler: 5), outcome: Outcome { play: :dead_ball, penalty: 5 } }
+  var book = book_of([[penalty, ball(:fair(:off_bat(1)), striker: 5, bowler: 5)]])
   expect book.change_number(5, 6) == 2
 
   archive = book.archive()
   innings = try archive.innings(0)
   expect innings.delivery(1) == Delivery { ..penalty, bowler: 6 }
-  expect innings.delivery(2) == ball(6, :fair(:off_bat(1)), bowler: 6)
+  expect innings.delivery(2) == ball(:fair(:off_bat(1)), striker: 6, bowler: 6)
   expect "{try innings.score_after(2)}" == "6/0 (0.1)"
 }
 
 test "an opened book can be changed, and the old number given to someone else" {
   var book = Scorebook.open(three_innings().archive().save())
   expect book.change_number(7, 1) == 4
-  expect book.add_innings([ball(7, :fair(:six))]) == 3
+  expect book.add_innings([ball(:fair(:six), striker: 7)]) == 3
   expect innings_and_runs(book.archive(), 1) == (3, 20)
   expect innings_and_runs(book.archive(), 7) == (1, 6)
 }
 
 test "a batter who retired under one number and came back under the other has one line" {
-  var book =
-    book_of([[ball(1, :fair(:four)), ball(3), ball(7, :fair(:six)), ball(7, wicket: :lbw)]])
+  var book = book_of([
+    [
+      ball(:fair(:four)),
+      ball(striker: 3),
+      ball(:fair(:six), striker: 7),
+      ball(wicket: :lbw, striker: 7),
+    ],
+  ])
   expect book.change_number(7, 1) == 2
 
   batters = last_card(book.archive(), 0).batters
@@ -139,20 +131,23 @@ test "a batter who retired under one number and came back under the other has on
 
 test "a change that would leave an innings that can't be opened is refused, and changes nothing" {
   (spoiled, refused) = each(
-    ([ball(3), ball(7, non_striker: 1)], Refused { delivery: 2, fault: :batting_at_both_ends }),
-    ([ball(1, wicket: :bowled), ball(7)], Refused { delivery: 2, fault: :already_out(1) }),
     (
-      [ball(7, wicket: :bowled), ball(3, :dead_ball, non_striker: 1)],
+      [ball(striker: 3), ball(striker: 7, non_striker: 1)],
+      Refused { delivery: 2, fault: :batting_at_both_ends },
+    ),
+    ([ball(wicket: :bowled), ball(striker: 7)], Refused { delivery: 2, fault: :already_out(1) }),
+    (
+      [ball(wicket: :bowled, striker: 7), ball(:dead_ball, striker: 3, non_striker: 1)],
       Refused { delivery: 2, fault: :already_out(1) },
     ),
   )
 
   // The first innings could have been changed, and the last would be refused too.
-  var book = book_of([[ball(7, :fair(:six))], spoiled, [ball(1, non_striker: 7)]])
+  var book = book_of([[ball(:fair(:six), striker: 7)], spoiled, [ball(non_striker: 7)]])
   saved = book.archive().save()
   expect book.change_number(7, 1) fails RefusedChange { innings: 1, refused }
   expect book.archive().save() == saved
-  expect book.add_innings([ball(7)]) == 3
+  expect book.add_innings([ball(striker: 7)]) == 3
 }
 
 test "a refused change says which innings, which delivery, and why" {

@@ -1,21 +1,15 @@
 // The owner's cases for replacing an innings.
 import scorecard {
-  Delivery, HighestScore, Outcome, Reached, Refused, RefusedChange, RefusedReplacement, Scorebook,
+  Delivery, HighestScore, Reached, Refused, RefusedChange, RefusedReplacement, Scorebook,
 }
 
-import ./saving { archive_of }
+import ./helpers { archive_of, ball, book_of }
 
-const dot = Delivery { striker: 1, non_striker: 2, bowler: 11 }
-const six = Delivery { ..dot, outcome: Outcome { play: :fair(:six) } }
-const bowled = Delivery { ..dot, outcome: Outcome { wicket: :bowled } }
+const dot = ball()
+const six = ball(:fair(:six))
+const bowled = ball(wicket: :bowled)
 
 fn sixes(count: Size) -> List<Delivery> { List.filled(count, six) }
-
-fn book_of(recorded: [List<Delivery>]) -> Scorebook {
-  var book = Scorebook.new()
-  for deliveries in recorded { _ = book.add_innings(deliveries) }
-  book
-}
 
 test "an innings that's finished later counts once, in the archives that are made after it" {
   var book = book_of([sixes(9), sixes(8)])
@@ -75,13 +69,13 @@ test "a refused replacement says why" {
 }
 
 test "a change of number goes through once the slip that blocked it has been replaced" {
-  var book = book_of([[bowled, Delivery { ..dot, striker: 7 }], [Delivery { ..six, striker: 7 }]])
+  var book = book_of([[bowled, ball(striker: 7)], [ball(:fair(:six), striker: 7)]])
   expect book.change_number(7, 1) fails RefusedChange {
     innings: 0,
     refused: Refused { delivery: 2, fault: :already_out(1) },
   }
 
-  book.replace_innings(0, [bowled, Delivery { ..dot, striker: 8 }])
+  book.replace_innings(0, [bowled, ball(striker: 8)])
   expect book.change_number(7, 1) == 1
 
   archive = book.archive()

@@ -2,9 +2,9 @@
 import random
 import scorecard { Delivery, Scorebook }
 
+import ./helpers { archive_of }
 import ./renumbering_by_hand { club_innings, expect_holds }
 import ./replay
-import ./saving { archive_of }
 
 // Rule 6.
 test "a book whose innings are replaced is as if it had been recorded that way" (seed: u32) {

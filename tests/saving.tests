@@ -1,28 +1,13 @@
 // Saves archives and opens them again.
 import codec
 import random
-import scorecard { Archive, Batter, Delivery, Outcome, Runs, Scorebook, Wicket }
+import scorecard { Batter, Delivery, Outcome, Runs, Scorebook, Wicket }
 
+import ./helpers { archive_of, read_back }
 import /sample/seasons { Style }
 
-pub fn archive_of(recorded: [List<Delivery>]) -> Archive {
-  var book = Scorebook.new()
-  for deliveries in recorded { _ = book.add_innings(deliveries) }
-  book.archive()
-}
-
-pub fn read_back(archive: Archive) -> List<List<Delivery>> {
-  List.filled_by(archive.innings_count(), number => {
-    innings = archive.innings(number) else panic("innings {number} is missing")
-    List.filled_by(
-      innings.deliveries,
-      offset => innings.delivery(offset + 1) else panic("it has that many"),
-    )
-  })
-}
-
 // A short innings, an empty one, and one with the largest numbers.
-pub fn three_innings() -> List<List<Delivery>> {
+fn three_innings() -> List<List<Delivery>> {
   dot = Delivery { striker: 1, non_striker: 2, bowler: 11 }
   outcomes = [
     Outcome {},

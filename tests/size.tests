@@ -1,22 +1,23 @@
 import random
-import scorecard { Delivery, Outcome, Runs, Scorebook }
+import scorecard { Delivery, Outcome, Runs }
 
-import ./saving { archive_of }
+import ./helpers { archive_of }
 import /sample/seasons
 
+fn ordinary_season() -> List<List<Delivery>> {
+  var rng = random.new(3)
+  List.filled_by(400, _ => seasons.innings(edit rng))
+}
+
 test "an ordinary season takes under four bytes of memory for each delivery, with its players" {
-  var rng = random.new(3), book = Scorebook.new()
-  for _ in 0..400 { _ = book.add_innings(seasons.innings(edit rng)) }
-  archive = book.archive()
+  archive = archive_of(ordinary_season())
   bits = F64(8 * archive.byte_size()) / F64(archive.delivery_count())
   expect 30.0 < bits < 32.0
 }
 
 // To the nearest byte.
 fn bytes_per_delivery(recorded: [List<Delivery>]) -> Int {
-  var book = Scorebook.new()
-  for deliveries in recorded { _ = book.add_innings(deliveries) }
-  archive = book.archive()
+  archive = archive_of(recorded)
   (archive.byte_size() + archive.delivery_count() / 2) / archive.delivery_count()
 }
 
@@ -39,11 +40,6 @@ test "a new batter for every ball takes about 190 bytes for each" {
   deliveries =
     List.filled_by(20_000, n => Delivery { striker: u32(n + 1), non_striker: 0, bowler: 0 })
   expect 185 <= bytes_per_delivery([deliveries]) <= 190
-}
-
-fn ordinary_season() -> List<List<Delivery>> {
-  var rng = random.new(3)
-  List.filled_by(400, _ => seasons.innings(edit rng))
 }
 
 test "an ordinary season saves in under 9 bits for each delivery, with everything counted" {

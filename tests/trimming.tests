@@ -1,21 +1,13 @@
 // What README.md says about trimming one's own copy of a card.
-import scorecard { Card, Delivery, Outcome }
+import scorecard { Card }
 import sim
 import tasks
 
-import ./saving { archive_of }
+import ./helpers { archive_of, ball }
 
 // Player 1 is out for 4, and 2 and 3 are in.
 fn card_after_a_wicket() -> Card {
-  dot = Delivery { striker: 1, non_striker: 2, bowler: 11 }
-  archive = archive_of([
-    [
-      Delivery { ..dot, outcome: Outcome { play: :fair(:four) } },
-      Delivery { ..dot, outcome: Outcome { wicket: :bowled } },
-      Delivery { ..dot, striker: 3 },
-    ],
-  ])
-
+  archive = archive_of([[ball(:fair(:four)), ball(wicket: :bowled), ball(striker: 3)]])
   archive.innings(0)?.card_after(3) else panic("it has three deliveries")
 }
 
