@@ -35,7 +35,7 @@ fn check_archive(title: Str, recorded: [List<Delivery>]) {
   check_saved(archive, recorded)
 }
 
-// The owner asked for a second or two. This allows for a slow machine that's doing other things.
+// NOTES.md promises a second or two. This allows for a slow machine that's doing other things.
 const time_limit = 10s
 
 fn check_saved(archive: Archive, recorded: [List<Delivery>]) {

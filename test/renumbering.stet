@@ -3,12 +3,13 @@
 import random
 import scorecard { Delivery, Player, Scorebook }
 
+import ./books { check_same }
 import /sample/seasons { Style }
 
 const first_number: Player = 1
 const second_number: Player = 4_000_000_000
 
-// The owner asked for a second or two. This allows for a slow machine that's doing other things.
+// NOTES.md promises a second or two. This allows for a slow machine that's doing other things.
 const time_limit = 10s
 
 fn main() {
@@ -41,14 +42,7 @@ fn check_change(title: Str, recorded: [List<Delivery>]) {
   Console.print("{title}: {changed} deliveries changed in {taken}")
   if taken > time_limit { panic("that took too long") }
   if slips == 0 or changed != slips { panic("the count is wrong") }
-
-  (archive, wanted) = (book.archive(), proper.archive())
-  if archive.save() != wanted.save() { panic("the deliveries are wrong") }
-  if archive.byte_size() != wanted.byte_size() { panic("the archive's size is wrong") }
-  (careers, wanted_careers) = (archive.careers(), wanted.careers())
-  (all, wanted_all) = (careers.whole_archive(), wanted_careers.whole_archive())
-  if all.batting_table(0) != wanted_all.batting_table(0) { panic("the batting table is wrong") }
-  if all.bowling_table(0) != wanted_all.bowling_table(0) { panic("the bowling table is wrong") }
+  check_same(book, proper)
 }
 
 fn on_return(delivery: Delivery) -> Delivery {

@@ -3,9 +3,10 @@
 import random
 import scorecard { Delivery, Scorebook }
 
+import ./books { check_same }
 import /sample/seasons { Style }
 
-// The owner asked for a second or two. This allows for a slow machine that's doing other things.
+// NOTES.md promises a second or two. This allows for a slow machine that's doing other things.
 const time_limit = 10s
 
 fn main() {
@@ -30,12 +31,5 @@ fn check_replacement(title: Str, recorded: [List<Delivery>]) {
   taken = Clock.monotonic() - started
   Console.print("{title}: replaced in {taken}")
   if taken > time_limit { panic("that took too long") }
-
-  (archive, wanted) = (book.archive(), proper.archive())
-  if archive.save() != wanted.save() { panic("the deliveries are wrong") }
-  if archive.byte_size() != wanted.byte_size() { panic("the archive's size is wrong") }
-  (careers, wanted_careers) = (archive.careers(), wanted.careers())
-  (all, wanted_all) = (careers.whole_archive(), wanted_careers.whole_archive())
-  if all.batting_table(0) != wanted_all.batting_table(0) { panic("the batting table is wrong") }
-  if all.bowling_table(0) != wanted_all.bowling_table(0) { panic("the bowling table is wrong") }
+  check_same(book, proper)
 }

@@ -1,4 +1,4 @@
-// The owner's cases for careers.
+// Worked examples of spans, tables and career milestones.
 import scorecard {
   Archive, Average, BatterFigures, BestBowling, BowlerFigures, Delivery, HighestScore, Player,
   Reached, Scorebook,

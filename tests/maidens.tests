@@ -1,4 +1,4 @@
-// The owner's cases for maidens, in innings where the umpire miscounts or a bowler takes over.
+// Worked examples of maidens, in innings where the umpire miscounts or a bowler takes over.
 import codec
 import scorecard { Archive, Delivery, Play, Player, Scorebook }
 

@@ -1,4 +1,4 @@
-// The owner's cases for changing a player's number, and the changes that have to be refused.
+// Worked examples of changing a player's number, and of the changes that have to be refused.
 import scorecard {
   Archive, BatterLine, Batting, BowlerLine, Bowling, Card, Delivery, Dismissal, HighestScore,
   Outcome, Player, Reached, Refused, RefusedChange, Scorebook,

@@ -1,4 +1,4 @@
-// The owner's cases for replacing an innings.
+// Worked examples of replacing an innings.
 import scorecard {
   Delivery, HighestScore, Reached, Refused, RefusedChange, RefusedReplacement, Scorebook,
 }

@@ -1,8 +1,10 @@
-// Asks made-up clubs about their careers, and compares the answers with those worked out by hand.
+// Asks made-up clubs about their careers, and compares the answers with those of
+// plain_careers.tests.
 import random { Rng }
-import scorecard { CareerMilestone, Careers, Delivery, Player, Reached, Scorebook, Span, Target }
+import scorecard { CareerMilestone, Careers, Delivery, Player, Reached, Span, Target }
 
-import ./by_hand { Page }
+import ./helpers { archive_of }
+import ./plain_careers { CardLines }
 import ./replay
 import /sample/seasons { Style }
 
@@ -29,50 +31,46 @@ fn club_innings(edit rng: Rng) -> List<Delivery> {
 }
 
 fn with_club(edit rng: Rng, check: fn(edit Rng, Careers, [List<Delivery>])) {
-  var book = Scorebook.new()
   recorded = List.filled_by([1, 5, 20, 70][rng.below(4)], _ => club_innings(edit rng))
-  for deliveries in recorded {
-    _ = book.add_innings(deliveries) catch e { panic("refused: {e}") }
-  }
-
-  archive = book.archive()
+  archive = archive_of(recorded)
   check(edit rng, archive.careers(), recorded)
 }
 
 // Checks the whole archive, some whole innings, and every moment of one innings.
-fn for_each_span(seed: u32, check: fn(Span, [Page])) {
+fn for_each_span(seed: u32, check: fn(Span, [CardLines])) {
   var rng = random.new(seed)
   with_club(edit rng, (draws, careers, recorded) => {
-    pages = List.filled_by(recorded.size, number => by_hand.page(number, recorded[number]))
-    check(careers.whole_archive(), pages)
+    cards =
+      List.filled_by(recorded.size, number => plain_careers.lines_of(number, recorded[number]))
+    check(careers.whole_archive(), cards)
     for last in 0..recorded.size {
       first = draws.below(last + 1)
-      check(careers.whole_innings(first, last) else panic("no span"), pages[first..last + 1])
+      check(careers.whole_innings(first, last) else panic("no span"), cards[first..last + 1])
     }
 
     last = draws.below(recorded.size)
     for bowled in 0..=recorded[last].size {
       first = draws.below(last + 1)
       span = careers.span(first, last, bowled) else panic("no span")
-      check(span, pages[first..last] + [by_hand.page(last, recorded[last][..bowled])])
+      check(span, cards[first..last] + [plain_careers.lines_of(last, recorded[last][..bowled])])
     }
   })
 }
 
 test "every player's figures for a span are what their lines add up to" (seed: u32) {
-  for_each_span(seed, (span, pages) => {
+  for_each_span(seed, (span, cards) => {
     for player in 0..Player(players) {
-      expect span.batter(player) == by_hand.batter(pages, player)
-      expect span.bowler(player) == by_hand.bowler(pages, player)
+      expect span.batter(player) == plain_careers.batter(cards, player)
+      expect span.bowler(player) == plain_careers.bowler(cards, player)
     }
   })
 }
 
 test "a span's tables are those that are sorted by hand" (seed: u32) {
-  for_each_span(seed, (span, pages) => {
+  for_each_span(seed, (span, cards) => {
     for fewest in [0, 1, 3] {
-      expect span.batting_table(fewest) == by_hand.batting_table(pages, fewest)
-      expect span.bowling_table(fewest) == by_hand.bowling_table(pages, fewest)
+      expect span.batting_table(fewest) == plain_careers.batting_table(cards, fewest)
+      expect span.bowling_table(fewest) == plain_careers.bowling_table(cards, fewest)
     }
   })
 }

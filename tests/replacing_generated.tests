@@ -2,15 +2,14 @@
 import random
 import scorecard { Delivery, Scorebook }
 
-import ./helpers { archive_of }
-import ./renumbering_by_hand { club_innings, expect_holds }
+import ./helpers { archive_of, crowded_innings, expect_holds }
 import ./replay
 
 // Rule 6.
 test "a book whose innings are replaced is as if it had been recorded that way" (seed: u32) {
   var rng = random.new(seed), book = Scorebook.new(), recorded = List<List<Delivery>>()
   for _ in 0..5 {
-    added = club_innings(edit rng)
+    added = crowded_innings(edit rng)
     expect book.add_innings(added) == recorded.size
     recorded.push(added)
     (earlier, was) = (book.archive(), copy recorded)
@@ -19,8 +18,8 @@ test "a book whose innings are replaced is as if it had been recorded that way" 
       number = rng.below(recorded.size + 2) - 1
 
       // Two innings run together often have a batter who's already out.
-      var deliveries = club_innings(edit rng)
-      if rng.chance(0.3) { deliveries.extend(club_innings(edit rng)) }
+      var deliveries = crowded_innings(edit rng)
+      if rng.chance(0.3) { deliveries.extend(crowded_innings(edit rng)) }
       if recorded.get(number) is none {
         expect book.replace_innings(number, deliveries) fails :no_such_innings(number)
       } else if replay.refusal(deliveries) is some(refused) {

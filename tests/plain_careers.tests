@@ -7,19 +7,19 @@ import scorecard {
 import ./replay
 
 // The lines on one innings' card.
-pub data Page { number: Int, batters: List<BatterLine>, bowlers: List<BowlerLine> }
+pub data CardLines { number: Int, batters: List<BatterLine>, bowlers: List<BowlerLine> }
 
-pub fn page(number: Int, deliveries: [Delivery]) -> Page {
-  Page { number, batters: replay.batters(deliveries), bowlers: replay.bowlers(deliveries) }
+pub fn lines_of(number: Int, deliveries: [Delivery]) -> CardLines {
+  CardLines { number, batters: replay.batters(deliveries), bowlers: replay.bowlers(deliveries) }
 }
 
-pub fn batter(pages: [Page], player: Player) -> BatterFigures? {
+pub fn batter(cards: [CardLines], player: Player) -> BatterFigures? {
   var lines = List<BatterLine>(), scores = List<HighestScore>()
-  for on in pages {
-    line = on.batters.first_where(each => each.player == player) else continue
+  for card in cards {
+    line = card.batters.first_where(each => each.player == player) else continue
     lines.push(line)
     is_not_out = line.standing is :not_out | :retired
-    scores.push(HighestScore { runs: line.figures.runs, is_not_out, innings: on.number })
+    scores.push(HighestScore { runs: line.figures.runs, is_not_out, innings: card.number })
   }
 
   highest = try scores.min_by(score => (-score.runs, not score.is_not_out, score.innings))
@@ -38,13 +38,13 @@ pub fn batter(pages: [Page], player: Player) -> BatterFigures? {
   }
 }
 
-pub fn bowler(pages: [Page], player: Player) -> BowlerFigures? {
+pub fn bowler(cards: [CardLines], player: Player) -> BowlerFigures? {
   var lines = List<BowlerLine>(), hauls = List<BestBowling>()
-  for on in pages {
-    line = on.bowlers.first_where(each => each.player == player) else continue
+  for card in cards {
+    line = card.bowlers.first_where(each => each.player == player) else continue
     lines.push(line)
     figures = line.figures
-    hauls.push(BestBowling { wickets: figures.wickets, runs: figures.runs, innings: on.number })
+    hauls.push(BestBowling { wickets: figures.wickets, runs: figures.runs, innings: card.number })
   }
 
   best = try hauls.min_by(haul => (-haul.wickets, haul.runs, haul.innings))
@@ -67,18 +67,18 @@ fn average(runs: Int, divisor: Int) -> F64 {
   if divisor == 0 { 0.0 } else { F64(runs) / F64(divisor) }
 }
 
-pub fn batting_table(pages: [Page], fewest_innings: Int) -> List<BatterFigures> {
-  everyone = Set.of(pages.flat_map(on => on.batters.map(line => line.player))).keys()
-  rows = everyone.filter_map(player => batter(pages, player))
+pub fn batting_table(cards: [CardLines], fewest_innings: Int) -> List<BatterFigures> {
+  everyone = Set.of(cards.flat_map(card => card.batters.map(line => line.player))).keys()
+  rows = everyone.filter_map(player => batter(cards, player))
   rows.filter(row => row.innings >= fewest_innings).sorted_by(row => {
     outs = row.innings - row.not_outs
     (outs == 0, -average(row.runs, outs), -row.runs, row.player)
   })
 }
 
-pub fn bowling_table(pages: [Page], fewest_wickets: Int) -> List<BowlerFigures> {
-  everyone = Set.of(pages.flat_map(on => on.bowlers.map(line => line.player))).keys()
-  rows = everyone.filter_map(player => bowler(pages, player))
+pub fn bowling_table(cards: [CardLines], fewest_wickets: Int) -> List<BowlerFigures> {
+  everyone = Set.of(cards.flat_map(card => card.bowlers.map(line => line.player))).keys()
+  rows = everyone.filter_map(player => bowler(cards, player))
   rows.filter(row => row.wickets >= fewest_wickets).sorted_by(row => {
     (row.wickets == 0, average(row.runs, row.wickets), -row.wickets, row.player)
   })

@@ -1,22 +1,9 @@
 // Changes numbers in made-up books, and compares them with deliveries that were corrected by hand.
-import random { Rng }
+import random
 import scorecard { Archive, Delivery, Player, RefusedChange, Scorebook }
 
+import ./helpers { crowded_innings, crowded_numbers, expect_holds }
 import ./replay
-import /sample/seasons { Style }
-
-// Few enough that two numbers often meet in an innings. The last never plays.
-const players = 16
-
-pub fn club_innings(edit rng: Rng) -> List<Delivery> {
-  style = Style {
-    overs: [0, 1, 4, 12][rng.below(4)],
-    wickets: 1 + rng.below(4),
-    oddity: [0.0, 0.05, 1.0][rng.below(3)],
-  }
-
-  seasons.at_one_club(seasons.innings(edit rng, style), players - 1, rng.below(players))
-}
 
 fn corrected(deliveries: [Delivery], wrong: Player, right: Player) -> List<Delivery> {
   deliveries.map(each => {
@@ -34,28 +21,15 @@ fn first_refusal(recorded: [List<Delivery>]) -> RefusedChange? {
   none
 }
 
-pub fn expect_holds(archive: Archive, recorded: [List<Delivery>]) {
-  expect archive.innings_count() == recorded.size
-  for number, deliveries in recorded {
-    innings = archive.innings(number) else panic("innings {number} is missing")
-    expect innings.deliveries == deliveries.size
-    for offset, delivery in deliveries { expect innings.delivery(offset + 1) == delivery }
-
-    card = innings.card_after(deliveries.size) else panic("the card is missing")
-    expect card.batters == replay.batters(deliveries) and card.bowlers == replay.bowlers(deliveries)
-    expect innings.partnerships_after(deliveries.size) == replay.partnerships(deliveries)
-  }
-}
-
 test "a book that's added to, changed and reopened is the one that's kept by hand" (seed: u32) {
   var rng = random.new(seed), book = Scorebook.new(), recorded = List<List<Delivery>>()
   for _ in 0..5 {
-    deliveries = club_innings(edit rng)
+    deliveries = crowded_innings(edit rng)
     expect book.add_innings(deliveries) == recorded.size
     recorded.push(deliveries)
 
     for _ in 0..3 {
-      (wrong, right) = (Player(rng.below(players)), Player(rng.below(players)))
+      (wrong, right) = (Player(rng.below(crowded_numbers)), Player(rng.below(crowded_numbers)))
       wanted = recorded.map(each => corrected(each, wrong, right))
       if first_refusal(wanted) is some(refusal) {
         expect book.change_number(wrong, right) fails RefusedChange {
@@ -81,10 +55,10 @@ test "a book that's added to, changed and reopened is the one that's kept by han
 // Rule 10, maidens included. This compares two archives, and doesn't depend on the replay.
 test "a change moves no score, and no figures but those of the two numbers" (seed: u32) {
   var rng = random.new(seed), book = Scorebook.new()
-  for _ in 0..4 { _ = book.add_innings(club_innings(edit rng)) }
+  for _ in 0..4 { _ = book.add_innings(crowded_innings(edit rng)) }
   before = book.archive()
   for _ in 0..6 {
-    (wrong, right) = (Player(rng.below(players)), Player(rng.below(players)))
+    (wrong, right) = (Player(rng.below(crowded_numbers)), Player(rng.below(crowded_numbers)))
     var changed = Scorebook.open(before.save())
     _ = changed.change_number(wrong, right) catch _ { continue }
     expect_same_apart_from([wrong, right], before, changed.archive())
@@ -100,7 +74,7 @@ fn expect_same_apart_from(two: [Player], before: Archive, after: Archive) {
       expect now.score_after(bowled) == was.score_after(bowled)
       old_span = old_careers.span(0, number, bowled) else panic("no span")
       new_span = new_careers.span(0, number, bowled) else panic("a span was lost")
-      for other in 0..Player(players) {
+      for other in 0..Player(crowded_numbers) {
         if two.has(other) { continue }
         expect now.batter_after(other, bowled) == was.batter_after(other, bowled)
         expect now.bowler_after(other, bowled) == was.bowler_after(other, bowled)
