@@ -35,6 +35,13 @@ pub fn read_back(archive: Archive) -> List<List<Delivery>> {
   })
 }
 
+// A batter's career, or none if they never batted.
+pub fn innings_and_runs(archive: Archive, player: Player) -> (Int, Int)? {
+  careers = archive.careers()
+  own = try careers.whole_archive().batter(player)
+  (own.innings, own.runs)
+}
+
 // Checks every delivery, and how every innings ends.
 pub fn expect_holds(archive: Archive, recorded: [List<Delivery>]) {
   expect archive.innings_count() == recorded.size

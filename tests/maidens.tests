@@ -2,7 +2,7 @@
 import codec
 import scorecard { Archive, Delivery, Play, Player, Scorebook }
 
-import ./helpers { archive_of, ball }
+import ./helpers { archive_of, ball, book_of }
 
 fn balls(bowler: Player, count: Size, play: Play = :fair(:off_bat(0))) -> List<Delivery> {
   List.filled(count, ball(play, bowler: bowler))
@@ -66,6 +66,14 @@ test "an over that two bowlers share is a maiden for neither, but a dead ball sh
     == "1/0 (2.0), 11: 0.0-0-1-0, 13: 1.0-0-0-0, 12: 1.0-1-0-0"
   expect ending(balls(11, 3) + balls(13, 1, :dead_ball) + balls(11, 3))
     == "0/0 (1.0), 11: 1.0-1-0-0"
+}
+
+test "once two bowlers are one, their overs run on, and the maiden ends at the sixth ball" {
+  var book = book_of([balls(11, 5) + balls(12, 6)])
+  expect printed(book.archive(), 0, 11) == "0/0 (1.5), 11: 0.5-0-0-0, 12: 1.0-1-0-0"
+  expect book.change_number(12, 11) == 6
+  expect printed(book.archive(), 0, 11) == "0/0 (1.5), 11: 1.5-1-0-0"
+  expect printed(book.archive(), 0, 6) == "0/0 (1.0), 11: 1.0-1-0-0"
 }
 
 // If 11 and 13 were told apart, 12 would have a maiden only until they turned out to be one person.

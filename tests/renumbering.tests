@@ -4,7 +4,7 @@ import scorecard {
   Outcome, Player, Reached, Refused, RefusedChange, Scorebook,
 }
 
-import ./helpers { ball, book_of }
+import ./helpers { ball, book_of, innings_and_runs, read_back }
 
 fn three_innings() -> Scorebook {
   book_of([
@@ -17,12 +17,6 @@ fn three_innings() -> Scorebook {
 fn last_card(archive: Archive, number: Int) -> Card {
   innings = archive.innings(number) else panic("innings {number} is missing")
   innings.card_after(innings.deliveries) else panic("the card is missing")
-}
-
-fn innings_and_runs(archive: Archive, player: Player) -> (Int, Int)? {
-  careers = archive.careers()
-  own = try careers.whole_archive().batter(player)
-  (own.innings, own.runs)
 }
 
 test "a career that was split in two becomes one" {
@@ -127,6 +121,20 @@ test "a batter who retired under one number and came back under the other has on
     figures: Batting { runs: 10, balls: 3, fours: 1, sixes: 1 },
     standing: :out(Dismissal { wicket: :lbw, delivery: 4 }),
   }
+}
+
+test "changing a number back doesn't undo the change, since it takes both players' deliveries" {
+  var book = book_of([[ball(wicket: :bowled, bowler: 7)]])
+  expect book.change_number(7, 1) == 1
+
+  joined = book.archive()
+  careers = joined.careers()
+  expect careers.whole_archive().batter(1)?.ducks == 1
+  expect careers.whole_archive().bowler(1)?.wickets == 1
+
+  expect book.change_number(1, 7) == 1
+  expect read_back(book.archive()) == [[ball(wicket: :bowled, striker: 7, bowler: 7)]]
+  expect innings_and_runs(book.archive(), 1) is none
 }
 
 test "a change that would leave an innings that can't be opened is refused, and changes nothing" {

@@ -3,7 +3,7 @@ import scorecard {
   Delivery, HighestScore, Reached, Refused, RefusedChange, RefusedReplacement, Scorebook,
 }
 
-import ./helpers { archive_of, ball, book_of }
+import ./helpers { archive_of, ball, book_of, innings_and_runs }
 
 const dot = ball()
 const six = ball(:fair(:six))
@@ -39,6 +39,45 @@ test "an empty innings strikes out a duplicate, in a book that was opened" {
   expect (one.innings, one.runs) == (1, 60)
   expect one.highest == HighestScore { runs: 60, is_not_out: true, innings: 1 }
   expect careers.delivery_reaching(:batter_runs(1, 100), 0) is none
+}
+
+test "an innings that was struck out can be put back" {
+  var book = book_of([sixes(10), sixes(8)])
+  saved = book.archive().save()
+  book.replace_innings(0, [])
+  expect innings_and_runs(book.archive(), 1) == (1, 48)
+  expect book.archive().careers().delivery_reaching(:batter_runs(1, 100), 0) is none
+
+  book.replace_innings(0, sixes(10))
+  expect innings_and_runs(book.archive(), 1) == (2, 108)
+  expect book.archive().save() == saved
+}
+
+test "swapping two innings moves a career milestone and the highest score, but loses no runs" {
+  var book = book_of([sixes(8), sixes(10)])
+  earlier = book.archive()
+  book.replace_innings(0, sixes(10))
+  book.replace_innings(1, sixes(8))
+  later = book.archive()
+
+  (old_careers, careers) = (earlier.careers(), later.careers())
+  expect old_careers.delivery_reaching(:batter_runs(1, 100), 0)
+    == Reached { innings: 1, delivery: 9 }
+  expect old_careers.whole_archive().batter(1)?.highest
+    == HighestScore { runs: 60, is_not_out: true, innings: 1 }
+
+  expect careers.delivery_reaching(:batter_runs(1, 100), 0) == Reached { innings: 1, delivery: 7 }
+  expect careers.whole_archive().batter(1)?.highest
+    == HighestScore { runs: 60, is_not_out: true, innings: 0 }
+  expect innings_and_runs(later, 1) == (2, 108)
+}
+
+test "an earlier change of number doesn't reach a replacement" {
+  var book = book_of([[ball(:fair(:six), striker: 7)], [six]])
+  expect book.change_number(7, 1) == 1
+  book.replace_innings(1, [ball(:fair(:four), striker: 7)])
+  expect innings_and_runs(book.archive(), 1) == (1, 6)
+  expect innings_and_runs(book.archive(), 7) == (1, 4)
 }
 
 test "an innings that isn't there can't be replaced, whatever the deliveries are" {
