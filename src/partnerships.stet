@@ -226,7 +226,7 @@ fn Partnership.go_on(edit self, to: Size, score: Score, shares: [Share; 2]) {
   claim is_sum(@score, old @score, score) and @shares == old @shares + shares
 
   @last_delivery = to
-  @score.add(score, 1)
+  @score.add(score)
   @shares.extend(shares)
 }
 
@@ -260,7 +260,7 @@ fn merged(shares: [Share]) -> List<Share> {
 
     spec earlier = sums
     at = roster.add(share.player)
-    if at < sums.size { sums[at].figures.add(share.figures, 1) } else { sums.push(share) }
+    if at < sums.size { sums[at].figures.add(share.figures) } else { sums.push(share) }
     proof merges_one(earlier, sums, shares[..done], share, at)
   }
 

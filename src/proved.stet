@@ -1,14 +1,11 @@
-// Laws about saving, changing a number, plain sums and a plain search. This file is only here for
-// its proofs, and users can't import it. The claims about the archive itself are on the methods of
-// Innings.
+// Laws about saving and about changing a number, which each take several calls to state. This file
+// is only here for its proofs, and users can't import it. A claim about one call is on its method.
 import ./archive { Archive }
 import ./batter_figures
 import ./bowler_figures { BowlerFigures }
 import ./envelope
-import ./outcome { Outcome, Player }
+import ./outcome { Player }
 import ./scorebook { Scorebook }
-import ./search
-import ./tally { Batting, Score, Worth }
 
 // Rule 8. What's saved is never refused, and opens with the same deliveries in the same innings.
 pub fn save_and_open(stored: Archive) -> Archive {
@@ -105,32 +102,4 @@ pub fn keeps_other_careers(
     (none, none) => true
     else => false
   }
-}
-
-// However many times each outcome happened, the runs credited to batters and the extras make up the
-// total, and only the fair balls count toward the overs.
-pub fn add_up(counts: [(Outcome, u32)]) -> (Score, Batting) {
-  claim result.1.runs + result.0.extras.total() == result.0.runs()
-  claim result.0.legal_balls
-    == counts.sum(((outcome, times)) => if outcome.play is :fair(_) { Int(times) } else { 0 })
-
-  var score = Score {}, batting = Batting {}
-  for (outcome, times) in counts {
-    worth = Worth.of(outcome)
-    score.add(worth.score, times)
-    batting.add(worth.batting, times)
-  }
-
-  (score, batting)
-}
-
-// `totals` has a total before the first delivery and after each one, and never falls. The delivery
-// that's found reaches or passes the target, and no earlier one does.
-pub fn find_milestone(totals: [u32], from: Size, to: Size, target: Int) -> Size {
-  require from < to < totals.size, totals.is_sorted()
-  require 1 <= target <= Int(totals[to]) - Int(totals[from])
-  claim from < result <= to and totals[result] - totals[from] >= target
-  claim every earlier in from..result { totals[earlier] - totals[from] < target }
-
-  search.first_reaching(from, to, totals[from] + target, moment => totals[moment])
 }

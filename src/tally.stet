@@ -1,5 +1,5 @@
 // The rules of scoring: what one outcome adds to the team's score, the striker's figures and the
-// bowler's. A tally of many deliveries is each outcome's worth, times how often it happened.
+// bowler's. A tally of many deliveries is the sum of their outcomes' worths.
 import ./outcome { Outcome, Runs }
 
 pub const balls_per_over = 6
@@ -135,23 +135,23 @@ spec fn scored(runs: Runs) -> Int {
   }
 }
 
-internal inline fn Score.add(edit self, each: Score, times: Int) {
-  claim @runs() == (old self).runs() + each.runs() * times
-  claim @legal_balls == old @legal_balls + each.legal_balls * times
+internal inline fn Score.add(edit self, other: Score) {
+  claim @runs() == (old self).runs() + other.runs()
+  claim @legal_balls == old @legal_balls + other.legal_balls
 
-  @off_bat += each.off_bat * times
-  @extras.wides += each.extras.wides * times
-  @extras.no_balls += each.extras.no_balls * times
-  @extras.byes += each.extras.byes * times
-  @extras.leg_byes += each.extras.leg_byes * times
-  @extras.penalties += each.extras.penalties * times
-  @wickets += each.wickets * times
-  @legal_balls += each.legal_balls * times
+  @off_bat += other.off_bat
+  @extras.wides += other.extras.wides
+  @extras.no_balls += other.extras.no_balls
+  @extras.byes += other.extras.byes
+  @extras.leg_byes += other.extras.leg_byes
+  @extras.penalties += other.extras.penalties
+  @wickets += other.wickets
+  @legal_balls += other.legal_balls
 }
 
-internal inline fn Batting.add(edit self, each: Batting, times: Int) {
-  @runs += each.runs * times
-  @balls += each.balls * times
-  @fours += each.fours * times
-  @sixes += each.sixes * times
+internal inline fn Batting.add(edit self, other: Batting) {
+  @runs += other.runs
+  @balls += other.balls
+  @fours += other.fours
+  @sixes += other.sixes
 }

@@ -26,7 +26,10 @@ test "a run out is the team's wicket and not the bowler's" {
 
 test "a score is shown as runs, wickets and overs" {
   var score = Score {}
-  score.add(Worth.of(Outcome { play: :fair(:four) }).score, 13)
-  score.add(Worth.of(Outcome { play: :wide(0), wicket: :stumped }).score, 2)
+  for _ in 0..13 { score.add(Worth.of(Outcome { play: :fair(:four) }).score) }
+  for _ in 0..2 {
+    score.add(Worth.of(Outcome { play: :wide(0), wicket: :stumped }).score)
+  }
+
   expect "{score}" == "54/2 (2.1)"
 }

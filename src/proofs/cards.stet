@@ -154,7 +154,7 @@ proof fn every_run_is_credited(lines: [BatterLine], deliveries: [Delivery], bowl
   decreases bowled
   claim credited(lines, lines.size, deliveries[..bowled]) == team_figure(deliveries[..bowled], 0)
 
-  if bowled == 0 {} else {
+  if bowled > 0 {
     last = deliveries[bowled - 1]
     every_run_is_credited(lines, deliveries, bowled - 1)
     credits_the_striker(lines, lines.size, deliveries[..bowled - 1], last)

@@ -141,7 +141,7 @@ pub proof fn lanes_make_the_sum(layout: Layout, weights: [Int], flags: u16, posi
   claim layout.lanes_sum(layout.sources.size + 1, weights, flags, position)
     == layout.sum(weights, flags, position)
 
-  if position == 0 {} else {
+  if position > 0 {
     lanes_make_the_sum(layout, weights, flags, position - 1)
     item_adds_to_its_lane(layout, layout.sources.size + 1, weights, flags, position - 1)
   }

@@ -281,7 +281,5 @@ proof fn marks_give_the_fall(innings: Innings, nth: Target, found: Size?) {
   claim crosses(found, :team_wickets(nth), innings.recorded())
 
   marks_count_wickets(innings, innings.deliveries)
-  if found is some(moment) {
-    if moment > innings.deliveries { all_have_fallen(innings, end, moment) } else if moment > 0 {}
-  }
+  if found is some(moment) and moment > innings.deliveries { all_have_fallen(innings, end, moment) }
 }

@@ -96,7 +96,7 @@ proof fn opens_with_two(innings: Innings, bowled: Size, end: Int) {
     arrivals = batters.seated[innings.number]
     has_place_at_crease(innings, 0, 0)
     prove max(rota.latest(arrivals, 0, 0), rota.latest(arrivals, 1, 0)) >= 1
-  } else if first < end {}
+  }
 }
 
 // Between one arrival and the next, a wicket can only fall on the last delivery.
