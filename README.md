@@ -225,8 +225,8 @@ proportion to the bytes. The checksum shows accidents, and isn't a defense again
 - **Players** come in pairs: two batters, and two bowlers. A mark records each change, and one bit
   per delivery says which of the pair it was. The mark also has the figures that the player left
   with, so only those who are playing have to be counted (src/rota.stet).
-- **Illegal deliveries** have marks of their own, which turn overs into deliveries and back. So do
-  maidens.
+- **Illegal deliveries** each have a bit of their own, which turns overs into deliveries and back.
+  So does the last ball of each maiden.
 - **A milestone** is found by halving, first among the totals and then by counting in the tree.
 - **A career** is a player's lines, copied from each innings' last card, with a Fenwick tree of
   their figures over every eight (src/career.stet). A span adds up a few of those, and the line as

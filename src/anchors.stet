@@ -50,24 +50,24 @@ type Anchor {
 }
 
 // A bit for each of 64 blocks: whether it has an anchor, and whether it's that anchor's first.
-type AnchorMarks { anchored: u64, first: u64, anchors_before: Size }
+type AnchorBits { anchored: u64, first: u64, anchors_before: Size }
 
 type Anchors {
-  marks: List<AnchorMarks> = [],
+  bits: List<AnchorBits> = [],
   anchors: List<Anchor> = [],
   // How many blocks have been noted.
   noted: ProofOnly<Size> = proof_only(0),
 }
-  claim @marks.size == (@noted + 63) / 64
-  claim if @marks.last() is some(last) { last.ends_with((@noted - 1) % 64, @anchors.size) }
-  claim every index in 0..@noted { @marks[index / 64].position(index % 64) < @anchors.size }
+  claim @bits.size == (@noted + 63) / 64
+  claim if @bits.last() is some(last) { last.ends_with((@noted - 1) % 64, @anchors.size) }
+  claim every index in 0..@noted { @bits[index / 64].position(index % 64) < @anchors.size }
 
-inline fn AnchorMarks.has(self, bit: Bit) -> Bool { ((@anchored >> bit) & 1) == 1 }
+inline fn AnchorBits.has(self, bit: Bit) -> Bool { ((@anchored >> bit) & 1) == 1 }
 
 type Bit = Int where 0 <= it < 64
 
 // The position of the last anchor to start at this block or an earlier one.
-inline fn AnchorMarks.latest(self, bit: Bit) -> Int {
+inline fn AnchorBits.latest(self, bit: Bit) -> Int {
   claim result == @position(bit)
 
   @anchors_before + (@first <<% (63 - bit)).count_ones() - 1
@@ -75,12 +75,12 @@ inline fn AnchorMarks.latest(self, bit: Bit) -> Int {
 
 // A block's anchor, if it has one.
 spec fn Anchors.anchor(self, index: Int) -> Anchor? {
-  if not 0 <= index < @noted or not @marks[index / 64].has(index % 64) { return none }
-  @anchors.get(@marks[index / 64].position(index % 64))
+  if not 0 <= index < @noted or not @bits[index / 64].has(index % 64) { return none }
+  @anchors.get(@bits[index / 64].position(index % 64))
 }
 
 spec fn Anchors.is_anchored(self, index: Int) -> Bool {
-  0 <= index < @noted and @marks[index / 64].has(index % 64)
+  0 <= index < @noted and @bits[index / 64].has(index % 64)
 }
 
 spec fn Anchors.agrees_before(self, index: Int, earlier: Anchors) -> Bool {
@@ -96,28 +96,28 @@ inline fn Anchors.note(edit self, index: Size, is_anchored: Bool) {
   claim @noted == index + 1 and @anchors == old @anchors and @agrees_before(index, old self)
   claim @is_anchored(index) == is_anchored
     and @anchor(index) == if is_anchored { @anchors.last() } else { none }
-  claim not has_bit(@marks[index / 64].first, index % 64)
+  claim not has_bit(@bits[index / 64].first, index % 64)
 
   if index % 64 == 0 {
-    @marks.push(AnchorMarks { anchored: 0, first: 0, anchors_before: @anchors.size })
+    @bits.push(AnchorBits { anchored: 0, first: 0, anchors_before: @anchors.size })
   }
 
-  spec before = @marks[index / 64]
-  @marks[index / 64].anchored |= u64(is_anchored) << (index % 64)
+  spec before = @bits[index / 64]
+  @bits[index / 64].anchored |= u64(is_anchored) << (index % 64)
   @noted = proof_only(index + 1)
-  proof notes_block(before, @marks[index / 64], index % 64, @anchors.size, is_anchored)
+  proof notes_block(before, @bits[index / 64], index % 64, @anchors.size, is_anchored)
 }
 
 // Gives the block that was noted last a new anchor.
 fn Anchors.start(edit self, index: Size, anchor: Anchor) {
   proved require index == @noted - 1 and @is_anchored(index)
-  proved require not has_bit(@marks[index / 64].first, index % 64)
+  proved require not has_bit(@bits[index / 64].first, index % 64)
   claim @noted == old @noted and @agrees_before(index, old self)
   claim @is_anchored(index) and @anchor(index) == anchor and @anchors.last() == anchor
 
-  spec before = @marks[index / 64]
-  @marks[index / 64].first |= u64(1) << (index % 64)
-  proof starts_anchor(before, @marks[index / 64], index % 64, @anchors.size)
+  spec before = @bits[index / 64]
+  @bits[index / 64].first |= u64(1) << (index % 64)
+  proof starts_anchor(before, @bits[index / 64], index % 64, @anchors.size)
   @anchors.push(anchor)
 }
 
@@ -126,7 +126,7 @@ inline fn Anchors.has(self, index: Size) -> Bool {
   claim never panics
   claim if index < @noted { result == @is_anchored(index) }
 
-  @marks[index / 64].has(index % 64)
+  @bits[index / 64].has(index % 64)
 }
 
 // The position of an anchored block's anchor.
@@ -135,7 +135,7 @@ fn Anchors.find(self, index: Size) -> Size {
   claim never panics
   claim if @is_anchored(index) { @anchor(index) == @anchors.get(result) }
 
-  @marks[index / 64].latest(index % 64)
+  @bits[index / 64].latest(index % 64)
 }
 
 fn Anchors.of(self, index: Size) -> read Anchor {
@@ -145,7 +145,7 @@ fn Anchors.of(self, index: Size) -> read Anchor {
   @anchors[@find(index)]
 }
 
-fn Anchors.byte_size(self) -> Int { @marks.size * 24 + @anchors.size * 280 }
+fn Anchors.byte_size(self) -> Int { @bits.size * 24 + @anchors.size * 280 }
 
 // Whether it's certain that no figure gains more than 255 between two moments of an innings.
 internal inline fn Blocks.gains_fit(self, from: Size, to: Size) -> Bool {

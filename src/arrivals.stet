@@ -28,7 +28,7 @@ pub fn Arrival.dismiss(edit self, wicket: Wicket) {
   @ending = u8(endings.find_where(ending => ending == wicket) else panic("every wicket is listed"))
 }
 
-pub type Draft {
+pub type RotaDraft {
   firsts: List<Size> = [0],
   arrivals: List<Arrival> = [],
   // The same arrivals, with a list for each innings that has ended.
@@ -42,34 +42,34 @@ pub type Draft {
   }
 
 // The arrivals of the innings that's being added.
-pub spec fn Draft.pending(self) -> [Arrival] { @arrivals[@firsts[@ended.size]..] }
+pub spec fn RotaDraft.pending(self) -> [Arrival] { @arrivals[@firsts[@ended.size]..] }
 
-pub fn Draft.new() -> Draft {
+pub fn RotaDraft.new() -> RotaDraft {
   claim result.ended == [] and result.pending() == []
 
-  Draft {}
+  RotaDraft {}
 }
 
 // An innings' arrivals have to be added in order.
-pub fn Draft.add(edit self, arrival: Arrival) {
+pub fn RotaDraft.add(edit self, arrival: Arrival) {
   claim @pending() == (old self).pending() + [arrival] and @ended == old @ended
 
   @arrivals.push(arrival)
 }
 
-pub fn Draft.add_all(edit self, arrivals: [Arrival]) {
+pub fn RotaDraft.add_all(edit self, arrivals: [Arrival]) {
   claim @pending() == (old self).pending() + arrivals and @ended == old @ended
 
   @arrivals.extend(arrivals)
 }
 
 // Whether anyone in the innings that's being added arrived on a dead ball.
-pub fn Draft.has_early_arrival(self, deliveries: [Delivery]) -> Bool {
+pub fn RotaDraft.has_early_arrival(self, deliveries: [Delivery]) -> Bool {
   own = @arrivals[@firsts[@firsts.size - 1]..]
   own.any(arrival => deliveries[arrival.from].outcome.play is :dead_ball)
 }
 
-pub fn Draft.end_innings(edit self) {
+pub fn RotaDraft.end_innings(edit self) {
   claim @ended == old @ended + [(old self).pending()] and @pending() == []
 
   @ended = proof_only(@ended + [@pending()])
@@ -79,7 +79,7 @@ pub fn Draft.end_innings(edit self) {
 // For some innings, the players who come first on the card. Any others follow as they arrive.
 pub type Lineups = Map<Size, Roster>
 
-internal simd fn Rota.of(draft: Draft, blocks: Blocks, lineups: Lineups) -> Rota<width> {
+internal simd fn Rota.of(draft: RotaDraft, blocks: Blocks, lineups: Lineups) -> Rota<width> {
   proved require draft.seats(role_of(width), blocks.balls, blocks.limits)
   proved require blocks.has_totals(draft.ended.size) and width == role_of(width).width
   proved require role_of(width) is not :batting or lineups.is_empty()

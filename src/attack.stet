@@ -122,7 +122,7 @@ inline fn Attack.follow(
   edit self,
   deliveries: [Delivery],
   start: Size,
-  edit arrivals: rota.Draft,
+  edit arrivals: rota.RotaDraft,
 ) -> u32 {
   require deliveries.size <= block_size
   proved require @is_after(arrivals.pending(), start)

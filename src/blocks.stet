@@ -2,12 +2,13 @@
 // with blanks.
 //
 // A block has all that's needed to give the figures at any of its moments: two segments of the
-// tree, the marks, and the running totals at its middle. Counting goes outward from there, so the
-// first segment is stored backward, and what's counted in it is subtracted.
+// tree, the bits for its illegal deliveries and its maidens, and the running totals at its middle.
+// Counting goes outward from there, so the first segment is stored backward, and what's counted in
+// it is subtracted.
 part anchors
 part filling
 part legal_balls
-part proofs/anchor_marks
+part proofs/anchor_bits
 part proofs/gains
 part proofs/pages
 part proofs/storing
@@ -40,9 +41,9 @@ type Details {
   // Which place's turn each delivery of a half was, in leaf order. The low 16 bits are for the
   // batters, and the high 16 for the bowlers.
   turns: [u32; 2],
-  // Two bits for each delivery. `maidens` marks the last ball of a maiden over, and there `marks`
-  // has its bowler's place. Anywhere else, `marks` says that it was illegal.
-  marks: u32,
+  // Two bits for each delivery. `maidens` is set for the last ball of a maiden over, and there the
+  // other bit is its bowler's place. Anywhere else, the other bit is set for an illegal delivery.
+  illegal_or_place: u32,
   maidens: u32,
   // The counters of the players' four ledgers, each at its column.
   totals: [u8; 20],
@@ -238,7 +239,9 @@ inline fn Details.maidens_in(self, covered: u32, ledger: Ledger) -> Int {
   (covered & @maidens_of(ledger.place)).count_ones()
 }
 
-inline fn Details.maidens_of(self, place: Place) -> u32 { @maidens & (@marks ^ flip_for(place)) }
+inline fn Details.maidens_of(self, place: Place) -> u32 {
+  @maidens & (@illegal_or_place ^ flip_for(place))
+}
 
 // Turns bits that name a place into bits that are set for this one.
 inline fn flip_for(place: Place) -> u32 { u32.wrap(place - 1) }

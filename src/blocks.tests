@@ -5,7 +5,7 @@ import ./scorebook { Scorebook }
 import /sample/seasons
 
 test "every ledger at every moment is a plain running sum" (seed: u32, drawn: List<Outcome>) {
-  var rng = random.new(seed), draft = Draft.new(), symbols = List<Symbol>()
+  var rng = random.new(seed), draft = BlocksDraft.new(), symbols = List<Symbol>()
   for runs in 0..7 {
     _ = draft.new_symbol(Outcome { play: :fair(:off_bat(u8(runs))) })
   }
@@ -96,7 +96,7 @@ test "in an ordinary season, a dot ball takes at most one bit, and few segments 
 }
 
 test "the shape is chosen from every symbol's true count, even past the first 255" (seed: u32) {
-  var rng = random.new(seed), draft = Draft.new(), counts = List.filled(300, Size(0))
+  var rng = random.new(seed), draft = BlocksDraft.new(), counts = List.filled(300, Size(0))
   for _ in 1..counts.size { _ = draft.new_symbol(Outcome {}) }
   for _ in 0..30 {
     var page = Page {}

@@ -2,7 +2,7 @@
 // without reading them all.
 part proofs/career
 
-import ./figures { Figures, are_figures, covers, gained, is_line_of, misses }
+import ./figures { Figures, are_figures, covers, progress_between, is_line_of, misses }
 import ./innings { Target }
 import ./outcome { Delivery, Player }
 import ./scorebook { are_faultless }
@@ -108,30 +108,31 @@ internal fn Career.innings_reaching(self, first: Size, target: Target) -> (Size,
   proved require first <= @cards.size and @is_up_to(@cards.size) and are_faultless(@cards)
   claim if result is some((number, left)) {
     first <= number < @cards.size
-      and gained<F>(@player, @cards, first, number) + left == target
+      and progress_between<F>(@player, @cards, first, number) + left == target
       and left <= F.progress_on(@cards[number], @player)
   } else {
-    gained<F>(@player, @cards, first, @cards.size) < target
+    progress_between<F>(@player, @cards, first, @cards.size) < target
   }
 
   from = @lines_before(first)
   before = @progress(from)
-  proof gains_between_lines(self, first, from, @cards.size, @lines.size)
+  proof progress_follows_lines(self, first, from, @cards.size, @lines.size)
   if @progress(@lines.size) - before < target { return none }
   to = search.first_reaching(from, @lines.size, before + target, count => @progress(count))
   number = @numbers[to - 1]
-  proof gains_between_lines(self, first, from, number, to - 1)
-  proof gains_between_lines(self, number, to - 1, number + 1, to)
+  proof progress_follows_lines(self, first, from, number, to - 1)
+  proof progress_follows_lines(self, number, to - 1, number + 1, to)
   prove @cards[number..number + 1] == [@cards[number]]
-  prove gained<F>(@player, @cards, number, number + 1) == F.progress_on(@cards[number], @player)
-  prove gained<F>(@player, @cards, 0, @after(to)) >= before + target
+  prove progress_between<F>(@player, @cards, number, number + 1)
+    == F.progress_on(@cards[number], @player)
+  prove progress_between<F>(@player, @cards, 0, @after(to)) >= before + target
   (number, before + target - @progress(to - 1))
 }
 
 // The runs or wickets in the first few lines. Every stretch fits in those, so they're quick to add.
 fn Career.progress(self, count: Size) -> Int {
   proved require count <= @lines.size and are_faultless(@cards)
-  claim result == gained<F>(@player, @cards, 0, @after(count))
+  claim result == progress_between<F>(@player, @cards, 0, @after(count))
 
   if count == 0 { return 0 }
   total = @add_up(0, count)

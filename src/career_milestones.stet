@@ -92,7 +92,7 @@ fn Careers.reaching<F: Figures>(
   proved require has_career(careers, player, cards, cards.size) and first < cards.size
   claim crosses<F>(result, player, target, cards, first)
 
-  proof figures.gains_between<F>(player, cards, first, cards.size)
+  proof figures.progress_adds_up<F>(player, cards, first, cards.size)
   (number, left) = try (try careers.get(player)).innings_reaching(first, target)
   found = Innings.of(@archive, number).delivery_reaching(F.milestone(player, left))
   prove cards[number][..cards[number].size] == cards[number]

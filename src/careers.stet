@@ -9,7 +9,7 @@ import ./archive { Archive }
 import ./batter_figures { BatterFigures }
 import ./bowler_figures { BowlerFigures }
 import ./career { Career }
-import ./figures { Figures, are_figures, are_lines_of, gained, is_line_of, misses }
+import ./figures { Figures, are_figures, are_lines_of, progress_between, is_line_of, misses }
 import ./innings { Innings, Target }
 import ./outcome { Delivery, Player }
 import ./replay { player_figure }

@@ -70,7 +70,7 @@ internal spec fn are_lines_of<F: Figures>(lines: [F.Line], card: [Delivery]) -> 
 }
 
 // A player's runs or wickets on the cards from..to.
-internal spec fn gained<F: Figures>(
+internal spec fn progress_between<F: Figures>(
   player: Player,
   cards: [List<Delivery>],
   from: Int,

@@ -4,7 +4,7 @@ part of blocks
 // The symbol that fills out an innings' last block. It's worth nothing.
 const blank: Symbol = 0
 
-// In a page, this stands for the next of `Draft.large_symbols`.
+// In a page, this stands for the next of `BlocksDraft.large_symbols`.
 const escape = 255
 
 // A block as it's recorded. Each mask has a bit for each delivery, in the order they were bowled.
@@ -16,7 +16,7 @@ pub data Page {
   maidens: u32 = 0,
 }
 
-pub type Draft {
+pub type BlocksDraft {
   pub readonly outcomes: List<Outcome> = [Outcome { play: :dead_ball }],
   pages: List<Page> = [],
   large_symbols: List<Symbol> = [],
@@ -35,13 +35,13 @@ pub type Draft {
   }
   claim are_limits(@limits, @balls.size)
 
-pub fn Draft.new() -> Draft {
+pub fn BlocksDraft.new() -> BlocksDraft {
   claim result.is_between_innings() and result.limits == [0]
 
-  Draft {}
+  BlocksDraft {}
 }
 
-pub fn Draft.new_symbol(edit self, outcome: Outcome) -> Symbol {
+pub fn BlocksDraft.new_symbol(edit self, outcome: Outcome) -> Symbol {
   claim @only_adds_outcomes_to(old self) and @outcomes.get(result) == outcome
 
   @outcomes.push(outcome)
@@ -49,7 +49,7 @@ pub fn Draft.new_symbol(edit self, outcome: Outcome) -> Symbol {
 }
 
 // Returns what a page holds for the next delivery's symbol.
-internal inline fn Draft.byte_for(edit self, symbol: Symbol) -> u8 {
+internal inline fn BlocksDraft.byte_for(edit self, symbol: Symbol) -> u8 {
   proved require symbol < @outcomes.size
   claim result == min(symbol, escape) and @pending() == (old self).pending() + [symbol]
   claim @outcomes == old @outcomes and @balls == old @balls and @limits == old @limits
@@ -60,7 +60,7 @@ internal inline fn Draft.byte_for(edit self, symbol: Symbol) -> u8 {
   escape
 }
 
-internal fn Draft.add(edit self, page: Page, deliveries: ProofOnly<List<Delivery>>) {
+internal fn BlocksDraft.add(edit self, page: Page, deliveries: ProofOnly<List<Delivery>>) {
   proved require @awaits(page.symbols, deliveries) and has_legal(page.legal, deliveries)
   proved require (page.maidens & ~page.legal) == 0
   claim @balls == old @balls + page.balls(deliveries)
@@ -74,7 +74,7 @@ internal fn Draft.add(edit self, page: Page, deliveries: ProofOnly<List<Delivery
 }
 
 // An innings has to end with at least one blank, so that its last moment is in a block.
-internal fn Draft.end_innings(edit self, deliveries: Size) {
+internal fn BlocksDraft.end_innings(edit self, deliveries: Size) {
   spec start = start_after(old @limits[old @limits.size - 1])
   proved require @pending() == []
     and @balls.size == start + block_size * (deliveries / block_size + 1)
@@ -84,24 +84,25 @@ internal fn Draft.end_innings(edit self, deliveries: Size) {
   @limits.push((@pages.size - 1) * block_size + deliveries % block_size + 1)
 }
 
-pub simd fn Draft.finish(self) -> Blocks {
+pub simd fn BlocksDraft.finish(self) -> Blocks {
   claim result.balls == @balls and result.limits == @limits and result.has_totals(@limits.size - 1)
 
-  // The tree wants the commonest symbols numbered first.
+  // The tree wants the commonest symbols numbered first, so each of the draft's symbols has another
+  // number there, which `tree_symbols` gives.
   counts = @symbol_counts()
   order = counts.sorted_indexes((a, b) => a > b)
-  renumbered = inverse_of(order)
+  tree_symbols = inverse_of(order)
   outcomes = order.map(symbol => @outcomes[symbol])
-  prove every symbol, outcome in @outcomes { outcomes.get(renumbered[symbol]) == outcome }
+  prove every symbol, outcome in @outcomes { outcomes.get(tree_symbols[symbol]) == outcome }
 
-  var tree = segments.Draft.new(order.map(symbol => counts[symbol]))
+  var tree = segments.TreeDraft.new(order.map(symbol => counts[symbol]))
   var blocks = List<Block>(), details = List<Details>(), escapes = 0
   blocks.reserve_exact(@pages.size)
   details.reserve_exact(@pages.size)
   for index, page in @pages {
     invariant blocks.size == index and details.size == index and tree.tree.alphabet == outcomes.size
 
-    halves = @halves_of(index, renumbered, edit escapes)
+    halves = @halves_of(index, tree_symbols, edit escapes)
     spec earlier = tree.tree
     (block, detail) = plant(edit tree, page, halves)
     prove every done, kept in blocks {
@@ -110,7 +111,7 @@ pub simd fn Draft.finish(self) -> Blocks {
       stays_stored(kept, details[done], done, earlier, tree.tree, outcomes, @balls)
     }
 
-    proof is_planted(self, index, renumbered, outcomes, halves, block, detail, tree.tree)
+    proof is_planted(self, index, tree_symbols, outcomes, halves, block, detail, tree.tree)
     blocks.push(block)
     details.push(detail)
   }
@@ -146,17 +147,17 @@ fn inverse_of(order: [Int]) -> List<Symbol> {
   ranks
 }
 
-// A page's symbols, with their new numbers, going outward from its middle.
-inline fn Draft.halves_of(
+// A page's symbols, as the tree numbers them, going outward from its middle.
+inline fn BlocksDraft.halves_of(
   self,
   index: Size,
-  renumbered: [Symbol],
+  tree_symbols: [Symbol],
   edit escapes: Int,
 ) -> [[Symbol; segment_size]; 2] {
   require index < @pages.size
   proved require escapes == escapes_before(@symbols, block_size * index)
   claim escapes == escapes_before(@symbols, block_size * (index + 1))
-  claim @has_halves(index, renumbered, result)
+  claim @has_halves(index, tree_symbols, result)
 
   page = @pages[index]
   spec start = block_size * index
@@ -164,34 +165,34 @@ inline fn Draft.halves_of(
   for k in 0..segment_size {
     invariant escapes == escapes_before(@symbols, start + k)
     invariant every at in segment_size - k..segment_size {
-      renumbered.get(@symbols[moment_of(index, 0, at)]) == halves[0][at]
+      tree_symbols.get(@symbols[moment_of(index, 0, at)]) == halves[0][at]
     }
 
     proof finds_symbol(self, index, k)
-    halves[0][segment_size - 1 - k] = renumbered[@symbol_for(page.symbols[k], edit escapes)]
+    halves[0][segment_size - 1 - k] = tree_symbols[@symbol_for(page.symbols[k], edit escapes)]
   }
 
   spec first = halves[0]
   for k in 0..segment_size {
     invariant escapes == escapes_before(@symbols, start + segment_size + k) and halves[0] == first
     invariant every at in 0..k {
-      renumbered.get(@symbols[moment_of(index, 1, at)]) == halves[1][at]
+      tree_symbols.get(@symbols[moment_of(index, 1, at)]) == halves[1][at]
     }
 
     proof finds_symbol(self, index, segment_size + k)
-    halves[1][k] = renumbered[@symbol_for(page.symbols[segment_size + k], edit escapes)]
+    halves[1][k] = tree_symbols[@symbol_for(page.symbols[segment_size + k], edit escapes)]
   }
 
   halves
 }
 
-inline fn Draft.symbol_for(self, byte: u8, edit escapes: Int) -> Symbol {
+inline fn BlocksDraft.symbol_for(self, byte: u8, edit escapes: Int) -> Symbol {
   if byte != escape { return byte }
   escapes += 1
   @large_symbols[escapes - 1]
 }
 
-fn Draft.symbol_counts(self) -> List<Size> {
+fn BlocksDraft.symbol_counts(self) -> List<Size> {
   claim result.size == @outcomes.size
 
   // With one table, each dot ball would wait for the last one to be counted.
@@ -223,7 +224,7 @@ inline fn Page.turns(self, half: Half) -> u32 {
 
 // Makes a block, all but its totals.
 inline fn plant(
-  edit tree: segments.Draft,
+  edit tree: segments.TreeDraft,
   page: Page,
   halves: [[Symbol; segment_size]; 2],
 ) -> (Block, Details) {
@@ -236,7 +237,7 @@ inline fn plant(
   proof segments.layout_is_kept(earlier, tree.tree, first)
   details = Details {
     turns: [first_turns, second_turns],
-    marks: ~page.legal | (page.maidens & page.bowler_places),
+    illegal_or_place: ~page.legal | (page.maidens & page.bowler_places),
     maidens: page.maidens,
     totals: [0; 20],
   }

@@ -40,7 +40,7 @@ pub fn Kinds.new() -> Kinds {
   Kinds {}
 }
 
-internal inline fn Kinds.find(edit self, outcome: Outcome, edit draft: blocks.Draft) -> Kind {
+internal inline fn Kinds.find(edit self, outcome: Outcome, edit draft: blocks.BlocksDraft) -> Kind {
   proved require @are_for(draft.outcomes)
   claim @are_for(draft.outcomes) and result.stands_for(outcome, draft.outcomes)
   claim draft.only_adds_outcomes_to(old draft)
@@ -51,7 +51,7 @@ internal inline fn Kinds.find(edit self, outcome: Outcome, edit draft: blocks.Dr
   @look_up(outcome, edit draft)
 }
 
-fn Kinds.look_up(edit self, outcome: Outcome, edit draft: blocks.Draft) -> Kind {
+fn Kinds.look_up(edit self, outcome: Outcome, edit draft: blocks.BlocksDraft) -> Kind {
   proved require @are_for(draft.outcomes)
   claim @are_for(draft.outcomes) and result.stands_for(outcome, draft.outcomes)
   claim draft.only_adds_outcomes_to(old draft)

@@ -1,7 +1,7 @@
-// Turns deliveries into legal balls and back, by the marks on the illegal ones.
+// Turns deliveries into legal balls and back, by the bit that each illegal one has.
 part of blocks
 
-inline fn Details.legal(self) -> u32 { ~@marks | @maidens }
+inline fn Details.legal(self) -> u32 { ~@illegal_or_place | @maidens }
 
 // How many legal balls came between two moments.
 pub spec fn Blocks.legal_between(self, from: Int, to: Int) -> Int {
@@ -17,7 +17,7 @@ inline fn Blocks.legal_before(self, index: Size) -> Int {
   }
 
   row = @row_from(index, segment_size, team, @at_middle(index, team))
-  proof marks_count_legal(self, index, segment_size)
+  proof bits_count_legal(self, index, segment_size)
   counters.score_of(row).legal_balls - ones_before(@details[index].legal(), segment_size)
 }
 
@@ -28,7 +28,7 @@ internal fn Blocks.legal_balls_at(self, moment: Size) -> Int {
 
   (index, within) = (moment / block_size, moment % block_size)
   before = @legal_before(index)
-  proof marks_count_legal(self, index, within)
+  proof bits_count_legal(self, index, within)
   before + ones_before(@details[index].legal(), within)
 }
 
@@ -52,10 +52,10 @@ internal inline fn Blocks.moment_of_ball(self, start: Size, end: Size, ball: Int
   }
 
   index = try @block_of_ball(start / block_size, last, ball)
-  proof marks_count_legal(self, index, block_size)
+  proof bits_count_legal(self, index, block_size)
   within = find_one(@details[index].legal(), ball - @legal_before(index))
-  proof marks_count_legal(self, index, within + 1)
-  proof is_marked_legal(self, index, within)
+  proof bits_count_legal(self, index, within + 1)
+  proof bit_shows_legal(self, index, within)
   prove block_size * index + within < end
   index * block_size + within + 1
 }
@@ -95,7 +95,7 @@ inline fn Blocks.legal_through(self, index: Size) -> Int {
   }
 
   before = @legal_before(index)
-  proof marks_count_legal(self, index, block_size)
+  proof bits_count_legal(self, index, block_size)
   before + ones_before(@details[index].legal(), block_size)
 }
 
@@ -125,7 +125,7 @@ inline fn find_one(mask: u32, nth: Int) -> Int {
   at
 }
 
-proof fn is_marked_legal(blocks: Blocks, index: Size, within: Size) {
+proof fn bit_shows_legal(blocks: Blocks, index: Size, within: Size) {
   require index < blocks.blocks.size, within < block_size
 
   (details, ball) = (blocks.details[index], blocks.balls[block_size * index + within])
@@ -133,7 +133,7 @@ proof fn is_marked_legal(blocks: Blocks, index: Size, within: Size) {
   claim ball.adds(:team, 7) == Int(ball.delivery.outcome.play is :fair(_))
 }
 
-proof fn marks_count_legal(blocks: Blocks, index: Size, within: Size) {
+proof fn bits_count_legal(blocks: Blocks, index: Size, within: Size) {
   require within <= block_size
   decreases within
   claim if index < blocks.blocks.size {
@@ -141,7 +141,7 @@ proof fn marks_count_legal(blocks: Blocks, index: Size, within: Size) {
       == blocks.legal_between(block_size * index, block_size * index + within)
   }
 
-  if within > 0 and index < blocks.blocks.size { marks_count_legal(blocks, index, within - 1) }
+  if within > 0 and index < blocks.blocks.size { bits_count_legal(blocks, index, within - 1) }
 }
 
 // A delivery is at most one legal ball, and a blank is none.

@@ -14,7 +14,7 @@ type Recipe {
 
 type LeafCount = Int where 1 <= it <= segment_size
 
-pub type Draft {
+pub type TreeDraft {
   shape: Shape,
   // Reading the leaves from side 0 to side 1, where each symbol's is and each fork's side 1 starts.
   leaf_places: List<Size>,
@@ -32,7 +32,7 @@ pub type Draft {
   }
 
 // `counts` says how often each symbol will occur.
-internal fn Draft.new(counts: [Size]) -> Draft {
+internal fn TreeDraft.new(counts: [Size]) -> TreeDraft {
   proved require counts.size > 0
   claim result.tree.alphabet == counts.size
 
@@ -54,12 +54,16 @@ internal fn Draft.new(counts: [Size]) -> Draft {
   fork_splits =
     List.filled_by(shape.forks.size, fork => Size(fork_starts[fork] + shape.forks[fork][0].leaves))
   tree = Tree { plans: [Recipe {}.plan()], spills: [], alphabet: proof_only(counts.size) }
-  Draft { shape, leaf_places, fork_splits, tree }
+  TreeDraft { shape, leaf_places, fork_splits, tree }
 }
 
 // Returns the segment for these symbols, and their flags in leaf order. `flags` holds two rows of
 // them, in its low and its high 16 bits.
-pub simd fn Draft.add(edit self, symbols: [Symbol; segment_size], flags: u32) -> (Segment, u32) {
+pub simd fn TreeDraft.add(
+  edit self,
+  symbols: [Symbol; segment_size],
+  flags: u32,
+) -> (Segment, u32) {
   claim @tree.extends(old @tree) and @tree.has(result.0)
   claim @tree.layout(result.0).holds(symbols, flags, result.1)
 
@@ -77,7 +81,7 @@ pub simd fn Draft.add(edit self, symbols: [Symbol; segment_size], flags: u32) ->
   @spill(symbols, flags)
 }
 
-simd fn Draft.spill(edit self, symbols: [Symbol; segment_size], flags: u32) -> (Segment, u32) {
+simd fn TreeDraft.spill(edit self, symbols: [Symbol; segment_size], flags: u32) -> (Segment, u32) {
   claim @tree.extends(old @tree) and @tree.has(result.0)
   claim @tree.layout(result.0).holds(symbols, flags, result.1)
 
@@ -101,7 +105,7 @@ simd fn Draft.spill(edit self, symbols: [Symbol; segment_size], flags: u32) -> (
 }
 
 // The number of the plan for these symbols, or 0 if they can't have one.
-inline fn Draft.plan_for(edit self, symbols: [Symbol; segment_size]) -> u16 {
+inline fn TreeDraft.plan_for(edit self, symbols: [Symbol; segment_size]) -> u16 {
   claim if result != 0 { result < @recipes.size and @recipes[result].has_all(symbols) }
   claim @tree.extends(old @tree)
 
@@ -117,7 +121,7 @@ inline fn Draft.plan_for(edit self, symbols: [Symbol; segment_size]) -> u16 {
   @plan_numbers.get(present) else @add_plan(symbols, present)
 }
 
-fn Draft.add_plan(edit self, symbols: [Symbol; segment_size], present: u64) -> u16 {
+fn TreeDraft.add_plan(edit self, symbols: [Symbol; segment_size], present: u64) -> u16 {
   proved require is_set_of(present, symbols, segment_size)
   proved require every symbol in symbols { symbol < common_symbols }
   claim if result != 0 { result < @recipes.size and @recipes[result].has_all(symbols) }
@@ -144,29 +148,29 @@ fn Recipe.plan(self) -> Plan {
 }
 
 // A branch of the whole tree, and the range of a segment's sorted symbols that's below it.
-type Reached { link: Link, from: Position, to: Position } where from < to
+type Subtree { link: Link, from: Position, to: Position } where from < to
 
 // Takes the symbols down the tree together, and keeps the forks at which they part.
-fn Draft.recipe_for(self, symbols: [Symbol; segment_size]) -> Recipe {
+fn TreeDraft.recipe_for(self, symbols: [Symbol; segment_size]) -> Recipe {
   claim result.has_members() and result.has_all(symbols)
   claim every symbol in result.symbols { symbol < @tree.alphabet }
 
   sorted = in_leaf_order(symbols, @leaf_places)
   var recipe = Recipe {}, lane = 0
-  var reached = [Reached { link: @shape.root, from: 0, to: segment_size }; segment_size]
+  var subtrees = [Subtree { link: @shape.root, from: 0, to: segment_size }; segment_size]
   while lane < recipe.leaves {
     invariant 0 <= lane <= recipe.leaves and recipe.is_tree() and recipe.has_no_members()
     invariant every at in 0..segment_size {
-      recipe.has_before(lane, sorted[at]) or is_reached(reached, lane, recipe.leaves, at)
+      recipe.has_before(lane, sorted[at]) or is_in_subtree(subtrees, lane, recipe.leaves, at)
     }
 
     // Each fork comes after the forks below it, so there are fewer to look among at each step.
-    var branch = copy reached[lane], below = @shape.forks[..]
+    var branch = copy subtrees[lane], below = @shape.forks[..]
     while sorted[branch.from] != sorted[branch.to - 1] {
       invariant every at in 0..segment_size {
         recipe.has_before(lane, sorted[at])
           or branch.from <= at < branch.to
-          or is_reached(reached, lane + 1, recipe.leaves, at)
+          or is_in_subtree(subtrees, lane + 1, recipe.leaves, at)
       }
 
       decreases below.size
@@ -177,7 +181,7 @@ fn Draft.recipe_for(self, symbols: [Symbol; segment_size]) -> Recipe {
       var middle = branch.from
       while middle < branch.to and @leaf_places[sorted[middle]] < @fork_splits[fork] { middle += 1 }
       if branch.from < middle < branch.to {
-        reached[recipe.leaves] = Reached { link: one.link, from: middle, to: branch.to }
+        subtrees[recipe.leaves] = Subtree { link: one.link, from: middle, to: branch.to }
         recipe.sources[recipe.leaves - 1] = u8(lane)
         recipe.leaves += 1
         branch.to = middle

@@ -24,11 +24,11 @@ import ./totals { Ball, are_blanks, has_deliveries }
 
 pub type Scorebook {
   kinds: Kinds = Kinds(),
-  internal readonly blocks: blocks.Draft = blocks.Draft(),
+  internal readonly blocks: blocks.BlocksDraft = blocks.BlocksDraft(),
   innings: Size = 0,
   internal readonly deliveries: Size = 0,
-  internal readonly batters: rota.Draft = rota.Draft(),
-  internal readonly bowlers: rota.Draft = rota.Draft(),
+  internal readonly batters: rota.RotaDraft = rota.RotaDraft(),
+  internal readonly bowlers: rota.RotaDraft = rota.RotaDraft(),
   // The bowlers by their first balls, for each innings in which a dead ball brought one on.
   internal readonly bowling_orders: Lineups = Map(),
   // Every innings that has been added, for claims to compare answers with.
@@ -165,8 +165,8 @@ simd fn add_pages(
   deliveries: [Delivery],
   striker_places: [u32],
   edit known: Kinds,
-  edit draft: blocks.Draft,
-  edit bowlers: rota.Draft,
+  edit draft: blocks.BlocksDraft,
+  edit bowlers: rota.RotaDraft,
 ) {
   spec origin = old draft.balls.size
   proved require known.are_for(draft.outcomes) and draft.pending() == []
@@ -211,7 +211,7 @@ inline fn write_outcomes(
   deliveries: [Delivery],
   edit page: Page,
   edit known: Kinds,
-  edit draft: blocks.Draft,
+  edit draft: blocks.BlocksDraft,
 ) -> u32 {
   require deliveries.size <= block_size
   proved require known.are_for(draft.outcomes) and draft.pending() == []

@@ -74,7 +74,7 @@ pub spec fn are_seated(arrivals: [Arrival], role: Role, balls: [Ball]) -> Bool {
 }
 
 // Whether each innings' arrivals are right for its balls.
-pub spec fn Draft.seats(self, role: Role, balls: [Ball], limits: [Size]) -> Bool {
+pub spec fn RotaDraft.seats(self, role: Role, balls: [Ball], limits: [Size]) -> Bool {
   @ended.size == limits.size - 1 and every innings, arrivals in @ended {
     are_seated(arrivals, role, balls_of(balls, limits, innings))
   }

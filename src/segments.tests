@@ -6,10 +6,10 @@ fn row_of(symbols: [Symbol]) -> [Symbol; segment_size] {
   row
 }
 
-fn draft_for(symbols: [Symbol], alphabet_size: Size) -> Draft {
+fn draft_for(symbols: [Symbol], alphabet_size: Size) -> TreeDraft {
   var counts = List.filled(alphabet_size, Size(0))
   for symbol in symbols { counts[symbol] += 1 }
-  Draft.new(counts)
+  TreeDraft.new(counts)
 }
 
 fn is_set(flags: u32, at: Int) -> Bool { ((flags >> at) & 1) == 1 }
@@ -22,7 +22,7 @@ fn expect_plain_answers(symbols: [Symbol], alphabet_size: Size, edit rng: Rng) {
   }
 }
 
-fn expect_segment(edit draft: Draft, items: [Symbol], flags: u32, weights: Weights) {
+fn expect_segment(edit draft: TreeDraft, items: [Symbol], flags: u32, weights: Weights) {
   (segment, sorted_flags) = draft.add(row_of(items), flags)
   tree = draft.tree
   var sum = u64(0), flagged_sum = u64(0), places = Set<Int>()
@@ -60,7 +60,7 @@ test "any prefix is counted as a plain loop counts it" (seed: u32) {
 }
 
 test "a segment of a single symbol takes no bits" {
-  var rng = random.new(1), draft = Draft.new([each(0, 90), 0, 16])
+  var rng = random.new(1), draft = TreeDraft.new([each(0, 90), 0, 16])
   expect_plain_answers(List.filled(32, u32(2)), 3, edit rng)
   expect (draft.add([2; 16], 0).0 >> 16) == 0
 }
@@ -87,7 +87,7 @@ test "a segment with every symbol has as many bits as the Huffman code" {
 }
 
 test "segments are spilled once the plans' numbers have run out" {
-  var draft = Draft.new([9, 5, 2])
+  var draft = TreeDraft.new([9, 5, 2])
   draft.recipes.grow_to(65_535, Recipe {})
   draft.tree.plans.grow_to(65_535, Recipe {}.plan())
   weights: Weights = List.filled_by(common_symbols, symbol => u64(1) << (symbol % 8 * 6))

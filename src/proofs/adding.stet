@@ -76,7 +76,7 @@ internal proof fn gains_on_own_cards<F: Figures>(player: Player, card: [Delivery
   claim F.is_on(card, player) or F.progress_on(card, player) == 0
 }
 
-internal proof fn gains_between<F: Figures>(
+internal proof fn progress_adds_up<F: Figures>(
   player: Player,
   cards: [List<Delivery>],
   from: Int,
@@ -84,12 +84,12 @@ internal proof fn gains_between<F: Figures>(
 ) {
   require are_faultless(cards), 0 <= from <= to <= cards.size
   decreases to - from
-  claim gained<F>(player, cards, from, to) >= 0
-  claim gained<F>(player, cards, 0, to)
-    == gained<F>(player, cards, 0, from) + gained<F>(player, cards, from, to)
-  claim if misses<F>(player, cards, from, to) { gained<F>(player, cards, from, to) == 0 }
+  claim progress_between<F>(player, cards, from, to) >= 0
+  claim progress_between<F>(player, cards, 0, to)
+    == progress_between<F>(player, cards, 0, from) + progress_between<F>(player, cards, from, to)
+  claim if misses<F>(player, cards, from, to) { progress_between<F>(player, cards, from, to) == 0 }
 
-  if from < to { gains_between<F>(player, cards, from, to - 1) }
+  if from < to { progress_adds_up<F>(player, cards, from, to - 1) }
 }
 
 proof fn gains_only_when_on<F: Figures>(player: Player, cards: [List<Delivery>]) {
@@ -112,7 +112,7 @@ internal proof fn shows_progress<F: Figures>(
   to: Int,
 ) {
   require are_faultless(cards), covers(figures, player, cards, from, to)
-  claim figures.progress() == gained<F>(player, cards, from, to)
+  claim figures.progress() == progress_between<F>(player, cards, from, to)
 
   gains_only_when_on<F>(player, cards[from..to])
 }

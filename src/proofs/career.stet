@@ -56,8 +56,8 @@ spec fn Career.follows(self, innings: Int, count: Int) -> Bool {
   0 <= count <= @numbers.size and @after(count) <= innings <= (@numbers.get(count) else @cards.size)
 }
 
-// What's gained between two innings is the difference between the lines that come before each.
-proof fn gains_between_lines<F: Figures>(
+// The progress between two innings is the difference between the lines that come before each.
+proof fn progress_follows_lines<F: Figures>(
   career: Career<F>,
   first: Int,
   from: Int,
@@ -69,10 +69,10 @@ proof fn gains_between_lines<F: Figures>(
   require career.is_up_to(cards.size), are_faultless(cards), first <= end
   require career.follows(first, from), career.follows(end, to)
 
-  claim gained<F>(player, cards, first, end)
-    == gained<F>(player, cards, 0, career.after(to))
-      - gained<F>(player, cards, 0, career.after(from))
+  claim progress_between<F>(player, cards, first, end)
+    == progress_between<F>(player, cards, 0, career.after(to))
+      - progress_between<F>(player, cards, 0, career.after(from))
 
-  figures.gains_between<F>(player, cards, career.after(from), first)
-  figures.gains_between<F>(player, cards, career.after(to), end)
+  figures.progress_adds_up<F>(player, cards, career.after(from), first)
+  figures.progress_adds_up<F>(player, cards, career.after(to), end)
 }

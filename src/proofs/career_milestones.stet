@@ -11,12 +11,12 @@ spec fn crosses<F: Figures>(
 ) -> Bool {
   require 0 <= first <= cards.size
 
-  at = found else return gained<F>(player, cards, first, cards.size) < target
+  at = found else return progress_between<F>(player, cards, first, cards.size) < target
   if not (first <= at.innings < cards.size and 1 <= at.delivery <= cards[at.innings].size) {
     return false
   }
 
-  left = target - gained<F>(player, cards, first, at.innings)
+  left = target - progress_between<F>(player, cards, first, at.innings)
   left >= 1
     and F.progress_on(cards[at.innings][..at.delivery], player) >= left
     and every bowled in 0..at.delivery { F.progress_on(cards[at.innings][..bowled], player) < left }
@@ -33,8 +33,9 @@ proof fn is_no_more_later<F: Figures>(
 ) {
   require are_faultless(cards), 0 <= first <= last < later <= cards.size
   require 0 <= bowled <= cards[last].size
-  claim gained<F>(player, cards, first, last) + F.progress_on(cards[last][..bowled], player)
-    <= gained<F>(player, cards, first, later)
+  claim progress_between<F>(player, cards, first, last)
+      + F.progress_on(cards[last][..bowled], player)
+    <= progress_between<F>(player, cards, first, later)
 
   replay.figures_only_grow(cards[last], :batting, player, 0)
 }

@@ -94,7 +94,8 @@ proof fn takes_in_ball(blocks: Blocks, index: Size, half: Half, within: Size, le
   covers_one_more(own, within)
   prove every bit in 0..block_size {
     has_bit32(own, bit)
-      == (has_bit32(details.maidens, bit) and has_bit32(details.marks, bit) == (ledger.place == 1))
+      == (has_bit32(details.maidens, bit)
+        and has_bit32(details.illegal_or_place, bit) == (ledger.place == 1))
   }
 }
 

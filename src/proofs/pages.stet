@@ -31,13 +31,13 @@ pub spec fn balls_of(balls: [Ball], limits: [Size], innings: Int) -> [Ball] {
 }
 
 // The symbols of the page that's being written.
-pub spec fn Draft.pending(self) -> [Symbol] { @symbols[@balls.size..] }
+pub spec fn BlocksDraft.pending(self) -> [Symbol] { @symbols[@balls.size..] }
 
-pub spec fn Draft.is_between_innings(self) -> Bool {
+pub spec fn BlocksDraft.is_between_innings(self) -> Bool {
   @pending() == [] and @balls.size == start_after(@limits[@limits.size - 1])
 }
 
-pub spec fn Draft.only_adds_outcomes_to(self, earlier: Draft) -> Bool {
+pub spec fn BlocksDraft.only_adds_outcomes_to(self, earlier: BlocksDraft) -> Bool {
   earlier.outcomes.is_prefix_of(@outcomes)
     and @pending() == earlier.pending()
     and @balls == earlier.balls
@@ -45,7 +45,7 @@ pub spec fn Draft.only_adds_outcomes_to(self, earlier: Draft) -> Bool {
 }
 
 // Whether the pending symbols are those of these deliveries, and these are a page's bytes for them.
-pub spec fn Draft.awaits(self, bytes: [u8; block_size], deliveries: [Delivery]) -> Bool {
+pub spec fn BlocksDraft.awaits(self, bytes: [u8; block_size], deliveries: [Delivery]) -> Bool {
   pending = @pending()
   pending.size == deliveries.size <= block_size
     and (every within, symbol in pending {

@@ -49,8 +49,8 @@ spec fn is_grouped(symbols: [Symbol; segment_size]) -> Bool {
   }
 }
 
-spec fn is_reached(reached: [Reached; segment_size], from: Int, to: Int, at: Int) -> Bool {
-  any lane in max(from, 0)..min(to, segment_size) { reached[lane].from <= at < reached[lane].to }
+spec fn is_in_subtree(subtrees: [Subtree; segment_size], from: Int, to: Int, at: Int) -> Bool {
+  any lane in max(from, 0)..min(to, segment_size) { subtrees[lane].from <= at < subtrees[lane].to }
 }
 
 // The lane that a leaf's items are in, once they've been through some forks.

@@ -29,21 +29,21 @@ spec fn has_half(
   }
 }
 
-spec fn has_mark(marks: u32, maidens: u32, within: Int, ball: Ball) -> Bool {
+spec fn has_ball_bits(illegal_or_place: u32, maidens: u32, within: Int, ball: Ball) -> Bool {
   is_legal = ball.delivery.outcome.play is :fair(_)
   has_bit32(maidens, within) == ball.ends_maiden
     and if ball.ends_maiden {
-      is_legal and has_bit32(marks, within) == (ball.bowler == 1)
+      is_legal and has_bit32(illegal_or_place, within) == (ball.bowler == 1)
     } else {
-      has_bit32(marks, within) != is_legal
+      has_bit32(illegal_or_place, within) != is_legal
     }
 }
 
-spec fn has_marks(marks: u32, maidens: u32, index: Int, balls: [Ball]) -> Bool {
+spec fn has_block_bits(illegal_or_place: u32, maidens: u32, index: Int, balls: [Ball]) -> Bool {
   opaque
 
   0 <= index < balls.size / block_size and every within in 0..block_size {
-    has_mark(marks, maidens, within, balls[block_size * index + within])
+    has_ball_bits(illegal_or_place, maidens, within, balls[block_size * index + within])
   }
 }
 
@@ -60,7 +60,7 @@ spec fn is_stored(
     and tree.has(block.halves[1])
     and has_half(tree.layout(block.halves[0]), details.turns[0], index, 0, outcomes, balls)
     and has_half(tree.layout(block.halves[1]), details.turns[1], index, 1, outcomes, balls)
-    and has_marks(details.marks, details.maidens, index, balls)
+    and has_block_bits(details.illegal_or_place, details.maidens, index, balls)
 }
 
 proof fn stays_stored(
@@ -83,7 +83,7 @@ proof fn reads_item(blocks: Blocks, index: Int, half: Half, at: Int) {
   details = blocks.details[index]
   ball = blocks.balls[moment_of(index, half, at)]
   claim has_ball(layout, details.turns[half], at, blocks.outcomes, ball)
-  claim has_mark(details.marks, details.maidens, moment_of(0, half, at), ball)
+  claim has_ball_bits(details.illegal_or_place, details.maidens, moment_of(0, half, at), ball)
   claim 0 <= layout.place(at) < segment_size
 
   segments.place_fits(layout, at)
@@ -101,7 +101,7 @@ proof fn finds_large(symbols: [Symbol], moment: Int) {
     == symbols[moment]
 }
 
-proof fn finds_symbol(draft: Draft, index: Int, within: Int) {
+proof fn finds_symbol(draft: BlocksDraft, index: Int, within: Int) {
   require 0 <= index < draft.pages.size, 0 <= within < block_size
 
   moment = block_size * index + within
@@ -114,15 +114,15 @@ proof fn finds_symbol(draft: Draft, index: Int, within: Int) {
   if symbol >= escape { finds_large(draft.symbols, moment) }
 }
 
-spec fn Draft.has_halves(
+spec fn BlocksDraft.has_halves(
   self,
   index: Int,
-  renumbered: [Symbol],
+  tree_symbols: [Symbol],
   halves: [[Symbol; segment_size]; 2],
 ) -> Bool {
   0 <= index < @pages.size and every half in 0..2 {
     every at in 0..segment_size {
-      renumbered.get(@symbols[moment_of(index, half, at)]) == halves[half][at]
+      tree_symbols.get(@symbols[moment_of(index, half, at)]) == halves[half][at]
     }
   }
 }
@@ -134,7 +134,7 @@ spec fn is_made_from(
   page: Page,
   halves: [[Symbol; segment_size]; 2],
 ) -> Bool {
-  details.marks == (~page.legal | (page.maidens & page.bowler_places))
+  details.illegal_or_place == (~page.legal | (page.maidens & page.bowler_places))
     and details.maidens == page.maidens
     and every half in 0..2 {
       tree.has(block.halves[half])
@@ -144,17 +144,17 @@ spec fn is_made_from(
 }
 
 proof fn is_planted(
-  draft: Draft,
+  draft: BlocksDraft,
   index: Int,
-  renumbered: [Symbol],
+  tree_symbols: [Symbol],
   outcomes: [Outcome],
   halves: [[Symbol; segment_size]; 2],
   block: Block,
   details: Details,
   tree: Tree,
 ) {
-  require draft.has_halves(index, renumbered, halves), renumbered.size == draft.outcomes.size
-  require every symbol, outcome in draft.outcomes { outcomes.get(renumbered[symbol]) == outcome }
+  require draft.has_halves(index, tree_symbols, halves), tree_symbols.size == draft.outcomes.size
+  require every symbol, outcome in draft.outcomes { outcomes.get(tree_symbols[symbol]) == outcome }
   require is_made_from(block, details, tree, draft.pages[index], halves)
   claim is_stored(block, details, index, tree, outcomes, draft.balls)
 

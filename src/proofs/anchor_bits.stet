@@ -1,12 +1,12 @@
-// Why marking one block leaves the anchors of the earlier ones alone.
+// Why setting one block's bits leaves the anchors of the earlier ones alone.
 part of blocks
 
-spec fn AnchorMarks.position(self, bit: Bit) -> Int {
+spec fn AnchorBits.position(self, bit: Bit) -> Int {
   @anchors_before + (@first <<% (63 - bit)).count_ones() - 1
 }
 
-// Whether no block after this one is marked, and the marks account for this many anchors.
-spec fn AnchorMarks.ends_with(self, bit: Int, anchors: Int) -> Bool {
+// Whether no block after this one has a bit set, and the bits account for this many anchors.
+spec fn AnchorBits.ends_with(self, bit: Int, anchors: Int) -> Bool {
   -1 <= bit < 64
     and @anchored < 1 << (bit + 1)
     and @first < 1 << (bit + 1)
@@ -14,14 +14,14 @@ spec fn AnchorMarks.ends_with(self, bit: Int, anchors: Int) -> Bool {
 }
 
 proof fn notes_block(
-  before: AnchorMarks,
-  after: AnchorMarks,
+  before: AnchorBits,
+  after: AnchorBits,
   bit: Bit,
   anchors: Int,
   is_anchored: Bool,
 ) {
   require before.ends_with(bit - 1, anchors)
-  require after == AnchorMarks { ..before, anchored: before.anchored | (u64(is_anchored) <<% bit) }
+  require after == AnchorBits { ..before, anchored: before.anchored | (u64(is_anchored) <<% bit) }
   claim after.ends_with(bit, anchors) and after.position(bit) == anchors - 1
   claim after.has(bit) == is_anchored and not has_bit(after.first, bit)
   claim every earlier in 0..bit { after.has(earlier) == before.has(earlier) }
@@ -29,9 +29,9 @@ proof fn notes_block(
   keeps_its_ones(before.first, bit)
 }
 
-proof fn starts_anchor(before: AnchorMarks, after: AnchorMarks, bit: Bit, anchors: Int) {
+proof fn starts_anchor(before: AnchorBits, after: AnchorBits, bit: Bit, anchors: Int) {
   require before.ends_with(bit, anchors), not has_bit(before.first, bit)
-  require after == AnchorMarks { ..before, first: before.first | (u64(1) <<% bit) }
+  require after == AnchorBits { ..before, first: before.first | (u64(1) <<% bit) }
   claim after.ends_with(bit, anchors + 1) and after.position(bit) == anchors
   claim every earlier in 0..bit { after.position(earlier) == before.position(earlier) } by {
     prove after.first <<% (63 - earlier) == before.first <<% (63 - earlier) by bits
