@@ -20,14 +20,13 @@ import ./counters {
 }
 import ./huffman { Symbol }
 import ./outcome { Delivery, Outcome }
+import ./replay { runs_in, worth }
 import ./search
 import ./segments {
   Layout, Position, Prefix, Segment, Tree, Weights, common_symbols, rank, segment_size, wraps_to,
 }
 import ./tally { Worth }
-import ./totals {
-  Ball, are_blanks, gained, has_deliveries, packed_total, runs_in, stands_for, total, worth,
-}
+import ./totals { Ball, are_blanks, gained, has_deliveries, packed_total, stands_for, total }
 
 pub const block_size = 2 * segment_size
 

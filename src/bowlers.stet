@@ -17,7 +17,7 @@ pub simd fn Innings.bowler_after(self, player: Player, bowled: Int) -> BowlerLin
   @archive.blocks.prefetch(@start + bowled)
   @archive.bowlers.prefetch(@number)
 
-  proof replay.replays_player(@balls(), @recorded(), :bowling, player, bowled)
+  proof totals.replays_player(@balls(), @recorded(), :bowling, player, bowled)
   proof replay.figures_show_who_bowled(@recorded()[..bowled], player)
   mark = try @archive.bowlers.latest(@number, player, bowled)
   line = bowler_line(player, @figures_after(@archive.bowlers, mark, bowled))

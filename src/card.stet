@@ -43,7 +43,7 @@ pub simd fn Innings.card_after(self, bowled: Int) -> Card? {
   spot = @spot(bowled)
   batters = @batter_lines(bowled, spot)
   bowlers = @bowler_lines(bowled, spot)
-  proof replay.replays_team(@archive.blocks.balls, @start, @recorded(), bowled)
+  proof totals.replays_team(@archive.blocks.balls, @start, @recorded(), bowled)
   proof blocks.row_is_bounded(@archive.blocks, team, @start + bowled)
   score = score_of(@archive.blocks.row_at(spot, team))
 
@@ -126,7 +126,7 @@ inline fn Innings.bowler_lines(self, bowled: Size, spot: Spot) -> List<BowlerLin
         and is_bowling_of(lines[spell.line].figures, @recorded()[..bowled], player)
     }
   } by {
-    replay.replays_player(@balls(), @recorded(), :bowling, bowlers.players[mark], bowled)
+    totals.replays_player(@balls(), @recorded(), :bowling, bowlers.players[mark], bowled)
   }
 
   proof lists_every_bowler(self, bowled, lines)

@@ -21,12 +21,12 @@ import ./counters {
 import ./outcome { Delivery, Player, Wicket }
 import ./replay {
   has_bowled, is_at_crease, is_batting_of, is_bowling_of, is_score_of, legal_balls, player_figure,
-  team_figure, wicket_of,
+  team_figure, wicket_of, worth,
 }
 import ./roster { Roster }
 import ./rota { Rota, Stint, has_a_place, has_pair, is_turn, role_of, stays_away }
 import ./tally { Batting, Bowling, Overs, Score, balls_per_over }
-import ./totals { Ball, gained, has_deliveries, off_bat, played, worth }
+import ./totals { Ball, gained, has_deliveries, played }
 
 // A view of one innings, which borrows its archive.
 pub type Innings { archive: read Archive, number: Size, start: Size, pub readonly deliveries: Size }
@@ -107,7 +107,7 @@ pub simd fn Innings.score_after(self, bowled: Int) -> Score? {
   claim if result is some(score) { is_score_of(score, @recorded()[..bowled]) }
 
   if not 0 <= bowled <= @deliveries { return none }
-  proof replay.replays_team(@archive.blocks.balls, @start, @recorded(), bowled)
+  proof totals.replays_team(@archive.blocks.balls, @start, @recorded(), bowled)
   score_of(@row_after(team, bowled))
 }
 
@@ -201,7 +201,7 @@ pub fn Innings.overs_after(self, bowled: Int) -> Overs? {
   }
 
   if not 0 <= bowled <= @deliveries { return none }
-  proof replay.replays_team(@archive.blocks.balls, @start, @recorded(), bowled)
+  proof totals.replays_team(@archive.blocks.balls, @start, @recorded(), bowled)
   Overs.of(@archive.blocks.legal_balls_at(@start + bowled))
 }
 
@@ -220,8 +220,8 @@ pub simd fn Innings.delivery_at(self, overs: Overs) -> Int? {
 
   ball = overs.completed * balls_per_over + overs.balls
   if ball == 0 { return 0 }
-  proof replay.replays_team(@archive.blocks.balls, @start, @recorded(), @deliveries)
+  proof totals.replays_team(@archive.blocks.balls, @start, @recorded(), @deliveries)
   bowled = (try @archive.blocks.moment_of_ball(@start, @start + @deliveries, ball)) - @start
-  proof replay.replays_team(@archive.blocks.balls, @start, @recorded(), bowled)
+  proof totals.replays_team(@archive.blocks.balls, @start, @recorded(), bowled)
   bowled
 }

@@ -1,9 +1,69 @@
-// What replaying an innings gives, in terms of its deliveries alone. The claims on an Innings
-// compare its answers with these, and none of it is ever run.
-import ./counters { Figure, Role, maidens_index, team }
-import ./outcome { Delivery, Player, Wicket }
+// What replaying an innings gives, in terms of its deliveries alone. The claims that a user relies
+// on compare the package's answers with these, and none of it is ever run.
+//
+// It knows nothing of how an archive is stored. totals.stet describes that, for the proofs' sake.
+import ./counters { Figure, Role }
+import ./outcome { Delivery, Outcome, Player, Wicket }
 import ./tally { Batting, Bowling, Score }
-import ./totals { Ball, has_deliveries, played, runs_in, total, worth }
+
+pub spec fn off_bat(outcome: outcome.Outcome) -> Int {
+  match outcome.play {
+    :fair(:off_bat(runs)) | :no_ball(:off_bat(runs)) => runs
+    :fair(:four) | :no_ball(:four) => 4
+    :fair(:six) | :no_ball(:six) => 6
+    else => 0
+  }
+}
+
+// What an outcome adds to each of a role's figures, apart from maidens.
+pub spec fn worth(outcome: outcome.Outcome, role: Role) -> [Int] {
+  opaque
+
+  claim result.size == 8
+  claim every k in 0..8 { 0 <= result[k] <= 256 and (k < role.width or result[k] == 0) }
+
+  play = outcome.play
+  (legal, no_balls) = (Int(play is :fair(_)), Int(play is :no_ball(_)))
+  wides = if play is :wide(runs) { 1 + Int(runs) } else { 0 }
+  match role {
+    :team => {
+      byes = if play is :fair(:byes(runs)) | :no_ball(:byes(runs)) { Int(runs) } else { 0 }
+      leg_byes = if play is :fair(:leg_byes(runs)) | :no_ball(:leg_byes(runs)) {
+        Int(runs)
+      } else {
+        0
+      }
+
+      wickets = Int(outcome.wicket is not none)
+      [off_bat(outcome), wides, no_balls, byes, leg_byes, Int(outcome.penalty), wickets, legal]
+    }
+    :batting => {
+      fours = Int(play is :fair(:four) | :no_ball(:four))
+      sixes = Int(play is :fair(:six) | :no_ball(:six))
+      [off_bat(outcome), legal + no_balls, fours, sixes, 0, 0, 0, 0]
+    }
+    :bowling => {
+      wickets = Int(outcome.wicket is some(:bowled | :caught | :lbw | :stumped | :hit_wicket))
+      [
+        legal,
+        off_bat(outcome) + wides + no_balls,
+        wickets,
+        Int(play is :wide(_)),
+        no_balls,
+        0,
+        0,
+        0,
+      ]
+    }
+  }
+}
+
+// The runs in one of the team's rows.
+pub spec fn runs_in(row: [Int]) -> Int {
+  require row.size == 8
+
+  row[0] + row[1] + row[2] + row[3] + row[4] + row[5]
+}
 
 pub spec fn team_figure(deliveries: [Delivery], k: Figure) -> Int {
   deliveries.sum(delivery => worth(delivery.outcome, :team)[k])
@@ -96,36 +156,6 @@ pub spec fn dismisses(delivery: Delivery, player: Player) -> Bool {
 // The wicket that a player lost off a delivery, if they lost theirs.
 pub spec fn wicket_of(delivery: Delivery, player: Player) -> Wicket? {
   if dismisses(delivery, player) { delivery.outcome.wicket } else { none }
-}
-
-pub proof fn replays_team(balls: [Ball], start: Int, deliveries: [Delivery], bowled: Int) {
-  require has_deliveries(balls, start, deliveries), 0 <= bowled <= deliveries.size
-  decreases bowled
-  claim every k in 0..8 {
-    total(balls, team, k, start + bowled) - total(balls, team, k, start)
-      == team_figure(deliveries[..bowled], k)
-  }
-
-  claim team_figure(deliveries[..bowled], 7) == legal_balls(deliveries[..bowled])
-  claim team_figure(deliveries[..bowled], 6) == wickets(deliveries[..bowled])
-
-  if bowled > 0 { replays_team(balls, start, deliveries, bowled - 1) }
-}
-
-pub proof fn replays_player(
-  balls: [Ball],
-  deliveries: [Delivery],
-  role: Role,
-  player: Player,
-  bowled: Int,
-) {
-  require has_deliveries(balls, 0, deliveries), 0 <= bowled <= deliveries.size
-  decreases bowled
-  claim every k in 0..maidens_index {
-    played(balls, role, player, k, bowled) == player_figure(deliveries[..bowled], role, player, k)
-  }
-
-  if bowled > 0 { replays_player(balls, deliveries, role, player, bowled - 1) }
 }
 
 pub proof fn figures_show_who_bowled(deliveries: [Delivery], player: Player) {

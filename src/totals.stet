@@ -1,9 +1,14 @@
-// The plain replay that claims compare the archive with. None of it is ever run.
+// What an archive's running totals stand for. This is only a step in the proofs, and is never run.
+//
+// Where replay.stet has one innings' deliveries, this has the balls as they're stored: every
+// innings end to end, with blanks between them, and with their players' places. The blocks are
+// proved to give these totals, and the last two lemmas here show that they're the replay's figures.
 import ./counters {
   Figure, Ledger, Place, Role, agrees, is_small, unpack, unpacks_exactly, Counters, maidens_index,
-  number_of, row_of,
+  number_of, row_of, team,
 }
 import ./outcome { Delivery, Outcome, Player }
+import ./replay { legal_balls, player_figure, runs_in, team_figure, wickets, worth }
 import ./tally { Worth }
 
 // A delivery or a blank, with its players' places.
@@ -18,65 +23,6 @@ pub spec fn are_blanks(balls: [Ball], from: Int, to: Int) -> Bool {
   every moment in from..to {
     balls.get(moment) is some(ball) and ball.delivery.outcome.play is :dead_ball
   }
-}
-
-pub spec fn off_bat(outcome: Outcome) -> Int {
-  match outcome.play {
-    :fair(:off_bat(runs)) | :no_ball(:off_bat(runs)) => runs
-    :fair(:four) | :no_ball(:four) => 4
-    :fair(:six) | :no_ball(:six) => 6
-    else => 0
-  }
-}
-
-// What an outcome adds to each of a role's figures, apart from maidens.
-pub spec fn worth(outcome: Outcome, role: Role) -> [Int] {
-  opaque
-
-  claim result.size == 8
-  claim every k in 0..8 { 0 <= result[k] <= 256 and (k < role.width or result[k] == 0) }
-
-  play = outcome.play
-  (legal, no_balls) = (Int(play is :fair(_)), Int(play is :no_ball(_)))
-  wides = if play is :wide(runs) { 1 + Int(runs) } else { 0 }
-  match role {
-    :team => {
-      byes = if play is :fair(:byes(runs)) | :no_ball(:byes(runs)) { Int(runs) } else { 0 }
-      leg_byes = if play is :fair(:leg_byes(runs)) | :no_ball(:leg_byes(runs)) {
-        Int(runs)
-      } else {
-        0
-      }
-
-      wickets = Int(outcome.wicket is not none)
-      [off_bat(outcome), wides, no_balls, byes, leg_byes, Int(outcome.penalty), wickets, legal]
-    }
-    :batting => {
-      fours = Int(play is :fair(:four) | :no_ball(:four))
-      sixes = Int(play is :fair(:six) | :no_ball(:six))
-      [off_bat(outcome), legal + no_balls, fours, sixes, 0, 0, 0, 0]
-    }
-    :bowling => {
-      wickets = Int(outcome.wicket is some(:bowled | :caught | :lbw | :stumped | :hit_wicket))
-      [
-        legal,
-        off_bat(outcome) + wides + no_balls,
-        wickets,
-        Int(play is :wide(_)),
-        no_balls,
-        0,
-        0,
-        0,
-      ]
-    }
-  }
-}
-
-// The runs in one of the team's rows.
-pub spec fn runs_in(row: [Int]) -> Int {
-  require row.size == 8
-
-  row[0] + row[1] + row[2] + row[3] + row[4] + row[5]
 }
 
 pub proof fn worth_is_right(outcome: Outcome, role: Role) {
@@ -252,4 +198,34 @@ pub proof fn gain_is_bounded(balls: [Ball], ledger: Ledger, from: Int, to: Int) 
       prove runs_in(worth(ball.delivery.outcome, ledger.role)) + Int(ledger.role is :bowling) <= 511
     }
   }
+}
+
+pub proof fn replays_team(balls: [Ball], start: Int, deliveries: [Delivery], bowled: Int) {
+  require has_deliveries(balls, start, deliveries), 0 <= bowled <= deliveries.size
+  decreases bowled
+  claim every k in 0..8 {
+    total(balls, team, k, start + bowled) - total(balls, team, k, start)
+      == team_figure(deliveries[..bowled], k)
+  }
+
+  claim team_figure(deliveries[..bowled], 7) == legal_balls(deliveries[..bowled])
+  claim team_figure(deliveries[..bowled], 6) == wickets(deliveries[..bowled])
+
+  if bowled > 0 { replays_team(balls, start, deliveries, bowled - 1) }
+}
+
+pub proof fn replays_player(
+  balls: [Ball],
+  deliveries: [Delivery],
+  role: Role,
+  player: Player,
+  bowled: Int,
+) {
+  require has_deliveries(balls, 0, deliveries), 0 <= bowled <= deliveries.size
+  decreases bowled
+  claim every k in 0..maidens_index {
+    played(balls, role, player, k, bowled) == player_figure(deliveries[..bowled], role, player, k)
+  }
+
+  if bowled > 0 { replays_player(balls, deliveries, role, player, bowled - 1) }
 }

@@ -59,7 +59,7 @@ proof fn team_is_measured(innings: Innings, measure: Measure) {
     stored.measured(team, measure, innings.start + bowled)
       == team_amount(innings.recorded()[..bowled], measure)
   } by {
-    replay.replays_team(stored.balls, innings.start, innings.recorded(), bowled)
+    totals.replays_team(stored.balls, innings.start, innings.recorded(), bowled)
     replay.runs_add_up(innings.recorded()[..bowled])
   }
 }
@@ -137,7 +137,7 @@ proof fn is_short_before<width>(
   claim player_figure(innings.recorded()[..bowled], role_of(width), player, k) < target
 
   arrivals = players.seated[innings.number]
-  replay.replays_player(innings.balls(), innings.recorded(), role_of(width), player, bowled)
+  totals.replays_player(innings.balls(), innings.recorded(), role_of(width), player, bowled)
   if stays_away(arrivals, 0, player, bowled) {
     rota.before_arriving(arrivals, role_of(width), innings.balls(), player, bowled)
   } else {
@@ -168,11 +168,11 @@ proof fn stint_is_measured<width>(innings: Innings, players: Rota<width>, index:
       ledger,
       bowled,
     )
-    replay.replays_player(innings.balls(), innings.recorded(), role_of(width), player, bowled)
+    totals.replays_player(innings.balls(), innings.recorded(), role_of(width), player, bowled)
   }
 
   rota.gives_figures(players, innings.number, innings.balls(), index, innings.deliveries)
-  replay.replays_player(innings.balls(), innings.recorded(), role_of(width), player, mark.stint.to)
+  totals.replays_player(innings.balls(), innings.recorded(), role_of(width), player, mark.stint.to)
 }
 
 // What's known of each of the batters' stays.

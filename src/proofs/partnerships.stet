@@ -50,7 +50,7 @@ proof fn gain_is_score(innings: Innings, from: Size, to: Size) {
   claim every k in 0..8 { row[k] == team_figure(deliveries, k) }
   claim row[6] == replay.wickets(deliveries) and row[7] == legal_balls(deliveries)
 
-  replay.replays_team(balls, innings.start + from, deliveries, to - from)
+  totals.replays_team(balls, innings.start + from, deliveries, to - from)
 }
 
 proof fn counters_give_score(

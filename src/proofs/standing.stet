@@ -47,7 +47,7 @@ proof fn gives_batter_line(innings: Innings, mark: Int, player: Player, row: Row
 
   arrivals = batters.seated[innings.number]
   last = min(stay.to, bowled) - 1
-  replay.replays_player(innings.balls(), innings.recorded(), :batting, player, bowled)
+  totals.replays_player(innings.balls(), innings.recorded(), :batting, player, bowled)
   during_stay(innings, mark, last)
   prove every offset in last + 1..bowled {
     not is_at_crease(innings.recorded()[offset], player)
