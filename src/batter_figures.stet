@@ -3,7 +3,7 @@ import ./average { Average, is_ratio }
 import ./figures { Figures, are_figures }
 import ./innings { BatterLine, Card, Innings, Milestone, Target }
 import ./outcome { Delivery, Player }
-import ./replay { has_batted, player_figure, was_dismissed }
+import ./replay { batting_figure, has_batted, was_dismissed }
 import ./scorebook { are_alike }
 
 pub data BatterFigures {
@@ -131,9 +131,7 @@ pub BatterFigures is Figures {
   }
 }
 
-spec fn runs_on(card: [Delivery], player: Player) -> Int {
-  player_figure(card, :batting, player, 0)
-}
+spec fn runs_on(card: [Delivery], player: Player) -> Int { batting_figure(card, player, :runs) }
 
 // Whether a player belongs in the batting table for these cards.
 pub spec fn qualifies(player: Player, cards: [List<Delivery>], fewest_innings: Int) -> Bool {
@@ -145,9 +143,9 @@ spec fn BatterFigures.are_totals_of(self, own: [List<Delivery>]) -> Bool {
   @innings == own.size
     and @not_outs == own.count(card => not was_dismissed(card, @player))
     and @runs == own.sum(card => runs_on(card, @player))
-    and @balls == own.sum(card => player_figure(card, :batting, @player, 1))
-    and @fours == own.sum(card => player_figure(card, :batting, @player, 2))
-    and @sixes == own.sum(card => player_figure(card, :batting, @player, 3))
+    and @balls == own.sum(card => batting_figure(card, @player, :balls))
+    and @fours == own.sum(card => batting_figure(card, @player, :fours))
+    and @sixes == own.sum(card => batting_figure(card, @player, :sixes))
     and @fifties == own.count(card => 50 <= runs_on(card, @player) <= 99)
     and @hundreds == own.count(card => runs_on(card, @player) >= 100)
     and @ducks == own.count(card => was_dismissed(card, @player) and runs_on(card, @player) == 0)
@@ -197,12 +195,12 @@ proof fn have_same_totals(was: [List<Delivery>], now: [List<Delivery>], player: 
   b = now.filter(card => has_batted(card, player))
   claim a.size == b.size
   claim a.sum(card => runs_on(card, player)) == b.sum(card => runs_on(card, player))
-  claim a.sum(card => player_figure(card, :batting, player, 1))
-    == b.sum(card => player_figure(card, :batting, player, 1))
-  claim a.sum(card => player_figure(card, :batting, player, 2))
-    == b.sum(card => player_figure(card, :batting, player, 2))
-  claim a.sum(card => player_figure(card, :batting, player, 3))
-    == b.sum(card => player_figure(card, :batting, player, 3))
+  claim a.sum(card => batting_figure(card, player, :balls))
+    == b.sum(card => batting_figure(card, player, :balls))
+  claim a.sum(card => batting_figure(card, player, :fours))
+    == b.sum(card => batting_figure(card, player, :fours))
+  claim a.sum(card => batting_figure(card, player, :sixes))
+    == b.sum(card => batting_figure(card, player, :sixes))
   claim a.count(card => not was_dismissed(card, player))
     == b.count(card => not was_dismissed(card, player))
   claim a.count(card => 50 <= runs_on(card, player) <= 99)

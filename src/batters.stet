@@ -25,8 +25,7 @@ pub spec fn BatterLine.is_after(self, deliveries: [Delivery]) -> Bool {
 pub simd fn Innings.batter_after(self, player: Player, bowled: Int) -> BatterLine? {
   claim never panics
   claim (result is not none)
-    == (0 <= bowled <= @deliveries
-      and any delivery in @recorded()[..bowled] { is_at_crease(delivery, player) })
+    == (0 <= bowled <= @deliveries and has_batted(@recorded()[..bowled], player))
   claim if result is some(line) {
     line.player == player and line.is_after(@recorded()[..bowled])
   }

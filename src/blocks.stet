@@ -20,7 +20,7 @@ import ./counters {
 }
 import ./huffman { Symbol }
 import ./outcome { Delivery, Outcome }
-import ./replay { runs_in, worth }
+import ./replay { TeamFigure, runs_in, worth }
 import ./search
 import ./segments {
   Layout, Position, Prefix, Segment, Tree, Weights, common_symbols, rank, segment_size, wraps_to,

@@ -3,7 +3,7 @@ import ./average { Average, is_ratio }
 import ./figures { Figures, are_figures }
 import ./innings { BowlerLine, Card, Innings, Milestone, Target }
 import ./outcome { Delivery, Player }
-import ./replay { has_bowled, is_bowling_of, player_figure }
+import ./replay { bowling_figure, has_bowled, is_bowling_of }
 import ./scorebook { are_alike }
 import ./tally { Overs, balls_per_over }
 
@@ -141,12 +141,10 @@ pub BowlerFigures is Figures {
   }
 }
 
-spec fn runs_on(card: [Delivery], player: Player) -> Int {
-  player_figure(card, :bowling, player, 1)
-}
+spec fn runs_on(card: [Delivery], player: Player) -> Int { bowling_figure(card, player, :runs) }
 
 spec fn wickets_on(card: [Delivery], player: Player) -> Int {
-  player_figure(card, :bowling, player, 2)
+  bowling_figure(card, player, :wickets)
 }
 
 // Whether a player belongs in the bowling table for these cards.
@@ -158,11 +156,11 @@ pub spec fn qualifies(player: Player, cards: [List<Delivery>], fewest_wickets: I
 // This leaves out the maidens, as the claims on a card do.
 spec fn BowlerFigures.are_totals_of(self, own: [List<Delivery>]) -> Bool {
   @innings == own.size
-    and @legal_balls == own.sum(card => player_figure(card, :bowling, @player, 0))
+    and @legal_balls == own.sum(card => bowling_figure(card, @player, :legal_balls))
     and @runs == own.sum(card => runs_on(card, @player))
     and @wickets == own.sum(card => wickets_on(card, @player))
-    and @wides == own.sum(card => player_figure(card, :bowling, @player, 3))
-    and @no_balls == own.sum(card => player_figure(card, :bowling, @player, 4))
+    and @wides == own.sum(card => bowling_figure(card, @player, :wides))
+    and @no_balls == own.sum(card => bowling_figure(card, @player, :no_balls))
     and @five_fors == own.count(card => wickets_on(card, @player) >= 5)
 }
 
@@ -211,12 +209,12 @@ proof fn have_same_totals(was: [List<Delivery>], now: [List<Delivery>], player: 
   claim a.size == b.size
   claim a.sum(card => runs_on(card, player)) == b.sum(card => runs_on(card, player))
   claim a.sum(card => wickets_on(card, player)) == b.sum(card => wickets_on(card, player))
-  claim a.sum(card => player_figure(card, :bowling, player, 0))
-    == b.sum(card => player_figure(card, :bowling, player, 0))
-  claim a.sum(card => player_figure(card, :bowling, player, 3))
-    == b.sum(card => player_figure(card, :bowling, player, 3))
-  claim a.sum(card => player_figure(card, :bowling, player, 4))
-    == b.sum(card => player_figure(card, :bowling, player, 4))
+  claim a.sum(card => bowling_figure(card, player, :legal_balls))
+    == b.sum(card => bowling_figure(card, player, :legal_balls))
+  claim a.sum(card => bowling_figure(card, player, :wides))
+    == b.sum(card => bowling_figure(card, player, :wides))
+  claim a.sum(card => bowling_figure(card, player, :no_balls))
+    == b.sum(card => bowling_figure(card, player, :no_balls))
   claim a.count(card => wickets_on(card, player) >= 5)
     == b.count(card => wickets_on(card, player) >= 5)
 

@@ -19,10 +19,9 @@ pub spec fn CareerMilestone.is_reached(
 
   cards = recorded[first..last] + [recorded[last][..bowled]]
   match self {
-    :batter_runs(player, runs) =>
-      cards.sum(card => player_figure(card, :batting, player, 0)) >= runs
+    :batter_runs(player, runs) => cards.sum(card => batting_figure(card, player, :runs)) >= runs
     :bowler_wickets(player, wickets) =>
-      cards.sum(card => player_figure(card, :bowling, player, 2)) >= wickets
+      cards.sum(card => bowling_figure(card, player, :wickets)) >= wickets
   }
 }
 

@@ -12,7 +12,7 @@ import ./career { Career }
 import ./figures { Figures, are_figures, are_lines_of, progress_between, is_line_of, misses }
 import ./innings { Innings, Target }
 import ./outcome { Delivery, Player }
-import ./replay { player_figure }
+import ./replay { batting_figure, bowling_figure }
 import ./scorebook { are_faultless }
 
 // It borrows its archive.

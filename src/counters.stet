@@ -1,4 +1,5 @@
 // Figures as rows of numbers, and rows packed into one word, so that one addition adds them all.
+import ./replay { runs_in }
 import ./tally { Batting, Bowling, Extras, Score, Worth }
 
 // Two batters are in at a time, and two bowlers are on, and each of them has a place.
@@ -59,7 +60,7 @@ pub inline fn Measure.of(self, row: Row) -> Int {
 pub spec fn Measure.amount(self, row: [Int]) -> Int {
   require row.size == 8
 
-  if self is :figure(k) { row[k] } else { row[0] + row[1] + row[2] + row[3] + row[4] + row[5] }
+  if self is :figure(k) { row[k] } else { runs_in(row) }
 }
 
 pub fn row_of(worth: Worth, role: Role) -> Row {

@@ -15,13 +15,14 @@ part proofs/partnerships, proofs/shares, proofs/standing
 import ./archive { Archive }
 import ./blocks { Spot, balls_of, start_after }
 import ./counters {
-  Counters, Figure, Ledger, Measure, Place, Role, Row, batting_of, bowling_of, minus, plus,
-  score_of, team, unpack, zeros,
+  Counters, Figure, Ledger, Measure, Place, Role, Row, batting_of, bowling_of, minus, score_of,
+  team, unpack,
 }
 import ./outcome { Delivery, Player, Wicket }
 import ./replay {
-  has_bowled, is_at_crease, is_batting_of, is_bowling_of, is_score_of, legal_balls, player_figure,
-  team_figure, wicket_of, worth,
+  BattingFigure, TeamFigure, batting_figure, bowling_figure, has_batted, has_bowled, is_at_crease,
+  is_batting_of, is_bowling_of, is_score_of, legal_balls, player_figure_at, team_figure,
+  team_figure_at, wicket_of, worth,
 }
 import ./roster { Roster }
 import ./rota { Rota, Stint, has_a_place, has_pair, is_turn, role_of, stays_away }

@@ -5,7 +5,8 @@ inline fn Details.legal(self) -> u32 { ~@illegal_or_place | @maidens }
 
 // How many legal balls came between two moments.
 pub spec fn Blocks.legal_between(self, from: Int, to: Int) -> Int {
-  total(@balls, team, 7, to) - total(@balls, team, 7, from)
+  k = Int(TeamFigure.legal_balls)
+  total(@balls, team, k, to) - total(@balls, team, k, from)
 }
 
 // How many legal balls an innings had when a block started.
@@ -130,7 +131,7 @@ proof fn bit_shows_legal(blocks: Blocks, index: Size, within: Size) {
 
   (details, ball) = (blocks.details[index], blocks.balls[block_size * index + within])
   claim has_bit(details.legal(), within) == (ball.delivery.outcome.play is :fair(_))
-  claim ball.adds(:team, 7) == Int(ball.delivery.outcome.play is :fair(_))
+  claim ball.adds(:team, Int(TeamFigure.legal_balls)) == Int(ball.delivery.outcome.play is :fair(_))
 }
 
 proof fn bits_count_legal(blocks: Blocks, index: Size, within: Size) {

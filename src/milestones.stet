@@ -16,8 +16,8 @@ pub spec fn Milestone.surplus(self, deliveries: [Delivery]) -> Int {
   match self {
     :team_runs(target) => replay.runs(deliveries) - target
     :team_wickets(target) => replay.wickets(deliveries) - target
-    :batter_runs(player, target) => player_figure(deliveries, :batting, player, 0) - target
-    :bowler_wickets(player, target) => player_figure(deliveries, :bowling, player, 2) - target
+    :batter_runs(player, target) => batting_figure(deliveries, player, :runs) - target
+    :bowler_wickets(player, target) => bowling_figure(deliveries, player, :wickets) - target
     :partnership_runs(for_wicket, target) => replay.stand_runs(deliveries, for_wicket) - target
   }
 }
@@ -130,15 +130,15 @@ inline fn Innings.player_reaching<width>(
   k: Figure,
 ) -> Size? {
   spec role = role_of(width)
-  proved require players.has_marks(@number, @balls()) and k < 4
+  proved require players.has_marks(@number, @balls()) and k < min(width, counters.maidens_index)
   claim never panics
   claim if result is some(number) {
     1 <= number <= @deliveries
-      and player_figure(@recorded()[..number - 1], role, player, k)
+      and player_figure_at(@recorded()[..number - 1], role, player, k)
         < target
-        <= player_figure(@recorded()[..number], role, player, k)
+        <= player_figure_at(@recorded()[..number], role, player, k)
   } else {
-    player_figure(@recorded(), role, player, k) < target
+    player_figure_at(@recorded(), role, player, k) < target
   }
 
   players.prefetch(@number)

@@ -38,7 +38,7 @@ pub spec fn Partnership.is_shared_out(self, deliveries: [Delivery]) -> Bool {
   own = @part_of(deliveries)
   @shares.all_distinct(share => share.player)
     and (every share in @shares { is_batting_of(share.figures, own, share.player) })
-    and (every player: Player { has_share(@shares, player) == was_in(own, player) })
+    and (every player: Player { has_share(@shares, player) == has_batted(own, player) })
     and @shares.sum(share => share.figures.runs) == @score.off_bat
 }
 
@@ -52,10 +52,6 @@ pub spec fn Partnership.part_of(self, deliveries: [Delivery]) -> [Delivery] {
 
 pub spec fn has_share(shares: [Share], player: Player) -> Bool {
   any share in shares { share.player == player }
-}
-
-pub spec fn was_in(deliveries: [Delivery], player: Player) -> Bool {
-  any delivery in deliveries { is_at_crease(delivery, player) }
 }
 
 // How many deliveries the first few partnerships cover.

@@ -6,55 +6,78 @@ import ./counters { Figure, Role }
 import ./outcome { Delivery, Outcome, Player, Wicket }
 import ./tally { Batting, Bowling, Score }
 
-pub spec fn off_bat(outcome: outcome.Outcome) -> Int {
-  match outcome.play {
-    :fair(:off_bat(runs)) | :no_ball(:off_bat(runs)) => runs
-    :fair(:four) | :no_ball(:four) => 4
-    :fair(:six) | :no_ball(:six) => 6
-    else => 0
+// The team's first six figures count runs, and a bowler's `wides` and `no_balls` count deliveries.
+pub type TeamFigure =
+  | off_bat
+  | wides
+  | no_balls
+  | byes
+  | leg_byes
+  | penalties
+  | wickets
+  | legal_balls
+
+pub type BattingFigure = runs | balls | fours | sixes
+pub type BowlingFigure = legal_balls | runs | wickets | wides | no_balls
+
+// What an outcome adds to one of the team's figures.
+spec fn TeamFigure.worth(self, outcome: Outcome) -> Int {
+  play = outcome.play
+  match self {
+    :off_bat => match play {
+      :fair(:off_bat(runs)) | :no_ball(:off_bat(runs)) => runs
+      :fair(:four) | :no_ball(:four) => 4
+      :fair(:six) | :no_ball(:six) => 6
+      else => 0
+    }
+    :wides => if play is :wide(runs) { 1 + Int(runs) } else { 0 }
+    :no_balls => Int(play is :no_ball(_))
+    :byes => if play is :fair(:byes(runs)) | :no_ball(:byes(runs)) { Int(runs) } else { 0 }
+    :leg_byes => if play is :fair(:leg_byes(runs)) | :no_ball(:leg_byes(runs)) {
+      Int(runs)
+    } else {
+      0
+    }
+    :penalties => outcome.penalty
+    :wickets => Int(outcome.wicket is not none)
+    :legal_balls => Int(play is :fair(_))
   }
 }
 
-// What an outcome adds to each of a role's figures, apart from maidens.
-pub spec fn worth(outcome: outcome.Outcome, role: Role) -> [Int] {
+// What it adds to one of the striker's.
+spec fn BattingFigure.worth(self, outcome: Outcome) -> Int {
+  match self {
+    :runs => TeamFigure.off_bat.worth(outcome)
+    :balls => Int(outcome.play is :fair(_) | :no_ball(_))
+    :fours => Int(outcome.play is :fair(:four) | :no_ball(:four))
+    :sixes => Int(outcome.play is :fair(:six) | :no_ball(:six))
+  }
+}
+
+// What it adds to one of the bowler's. Maidens don't come from any one outcome.
+spec fn BowlingFigure.worth(self, outcome: Outcome) -> Int {
+  match self {
+    :legal_balls => Int(outcome.play is :fair(_))
+    :runs => TeamFigure.off_bat.worth(outcome)
+      + TeamFigure.wides.worth(outcome)
+      + TeamFigure.no_balls.worth(outcome)
+    :wickets => Int(outcome.wicket is some(:bowled | :caught | :lbw | :stumped | :hit_wicket))
+    :wides => Int(outcome.play is :wide(_))
+    :no_balls => Int(outcome.play is :no_ball(_))
+  }
+}
+
+// The same as a row, with a role's figures in the order of their type, and then zeros.
+pub spec fn worth(outcome: Outcome, role: Role) -> [Int] {
   opaque
 
   claim result.size == 8
   claim every k in 0..8 { 0 <= result[k] <= 256 and (k < role.width or result[k] == 0) }
 
-  play = outcome.play
-  (legal, no_balls) = (Int(play is :fair(_)), Int(play is :no_ball(_)))
-  wides = if play is :wide(runs) { 1 + Int(runs) } else { 0 }
   match role {
-    :team => {
-      byes = if play is :fair(:byes(runs)) | :no_ball(:byes(runs)) { Int(runs) } else { 0 }
-      leg_byes = if play is :fair(:leg_byes(runs)) | :no_ball(:leg_byes(runs)) {
-        Int(runs)
-      } else {
-        0
-      }
-
-      wickets = Int(outcome.wicket is not none)
-      [off_bat(outcome), wides, no_balls, byes, leg_byes, Int(outcome.penalty), wickets, legal]
-    }
-    :batting => {
-      fours = Int(play is :fair(:four) | :no_ball(:four))
-      sixes = Int(play is :fair(:six) | :no_ball(:six))
-      [off_bat(outcome), legal + no_balls, fours, sixes, 0, 0, 0, 0]
-    }
-    :bowling => {
-      wickets = Int(outcome.wicket is some(:bowled | :caught | :lbw | :stumped | :hit_wicket))
-      [
-        legal,
-        off_bat(outcome) + wides + no_balls,
-        wickets,
-        Int(play is :wide(_)),
-        no_balls,
-        0,
-        0,
-        0,
-      ]
-    }
+    :team => TeamFigure.all.map(figure => figure.worth(outcome))
+    :batting => BattingFigure.all.map(figure => figure.worth(outcome)) + [0, 0, 0, 0]
+    :bowling => BowlingFigure.all.map(figure => figure.worth(outcome)) + [0, 0, 0]
   }
 }
 
@@ -62,20 +85,45 @@ pub spec fn worth(outcome: outcome.Outcome, role: Role) -> [Int] {
 pub spec fn runs_in(row: [Int]) -> Int {
   require row.size == 8
 
-  row[0] + row[1] + row[2] + row[3] + row[4] + row[5]
+  row[Int(TeamFigure.off_bat)]
+    + row[Int(TeamFigure.wides)]
+    + row[Int(TeamFigure.no_balls)]
+    + row[Int(TeamFigure.byes)]
+    + row[Int(TeamFigure.leg_byes)]
+    + row[Int(TeamFigure.penalties)]
 }
 
-pub spec fn team_figure(deliveries: [Delivery], k: Figure) -> Int {
+pub spec fn team_figure(deliveries: [Delivery], figure: TeamFigure) -> Int {
+  team_figure_at(deliveries, Int(figure))
+}
+
+pub spec fn batting_figure(deliveries: [Delivery], player: Player, figure: BattingFigure) -> Int {
+  player_figure_at(deliveries, :batting, player, Int(figure))
+}
+
+pub spec fn bowling_figure(deliveries: [Delivery], player: Player, figure: BowlingFigure) -> Int {
+  player_figure_at(deliveries, :bowling, player, Int(figure))
+}
+
+// These two go by a position in a row, so that one lemma can cover every figure.
+pub spec fn team_figure_at(deliveries: [Delivery], k: Figure) -> Int {
   deliveries.sum(delivery => worth(delivery.outcome, :team)[k])
 }
 
+pub spec fn player_figure_at(deliveries: [Delivery], role: Role, player: Player, k: Figure) -> Int {
+  deliveries.sum(delivery => {
+    is_own = player == if role is :batting { delivery.striker } else { delivery.bowler }
+    if is_own { worth(delivery.outcome, role)[k] } else { 0 }
+  })
+}
+
 pub spec fn is_score_of(score: Score, deliveries: [Delivery]) -> Bool {
-  score.off_bat == team_figure(deliveries, 0)
-    and score.extras.wides == team_figure(deliveries, 1)
-    and score.extras.no_balls == team_figure(deliveries, 2)
-    and score.extras.byes == team_figure(deliveries, 3)
-    and score.extras.leg_byes == team_figure(deliveries, 4)
-    and score.extras.penalties == team_figure(deliveries, 5)
+  score.off_bat == team_figure(deliveries, :off_bat)
+    and score.extras.wides == team_figure(deliveries, :wides)
+    and score.extras.no_balls == team_figure(deliveries, :no_balls)
+    and score.extras.byes == team_figure(deliveries, :byes)
+    and score.extras.leg_byes == team_figure(deliveries, :leg_byes)
+    and score.extras.penalties == team_figure(deliveries, :penalties)
     and score.wickets == wickets(deliveries)
     and score.legal_balls == legal_balls(deliveries)
 }
@@ -100,26 +148,19 @@ pub spec fn legal_balls(deliveries: [Delivery]) -> Int {
   deliveries.count(delivery => delivery.outcome.play is :fair(_))
 }
 
-pub spec fn player_figure(deliveries: [Delivery], role: Role, player: Player, k: Figure) -> Int {
-  deliveries.sum(delivery => {
-    is_own = player == if role is :batting { delivery.striker } else { delivery.bowler }
-    if is_own { worth(delivery.outcome, role)[k] } else { 0 }
-  })
-}
-
 pub spec fn is_batting_of(batting: Batting, deliveries: [Delivery], player: Player) -> Bool {
-  batting.runs == player_figure(deliveries, :batting, player, 0)
-    and batting.balls == player_figure(deliveries, :batting, player, 1)
-    and batting.fours == player_figure(deliveries, :batting, player, 2)
-    and batting.sixes == player_figure(deliveries, :batting, player, 3)
+  batting.runs == batting_figure(deliveries, player, :runs)
+    and batting.balls == batting_figure(deliveries, player, :balls)
+    and batting.fours == batting_figure(deliveries, player, :fours)
+    and batting.sixes == batting_figure(deliveries, player, :sixes)
 }
 
 pub spec fn is_bowling_of(bowling: Bowling, deliveries: [Delivery], player: Player) -> Bool {
-  bowling.legal_balls == player_figure(deliveries, :bowling, player, 0)
-    and bowling.runs == player_figure(deliveries, :bowling, player, 1)
-    and bowling.wickets == player_figure(deliveries, :bowling, player, 2)
-    and bowling.wides == player_figure(deliveries, :bowling, player, 3)
-    and bowling.no_balls == player_figure(deliveries, :bowling, player, 4)
+  bowling.legal_balls == bowling_figure(deliveries, player, :legal_balls)
+    and bowling.runs == bowling_figure(deliveries, player, :runs)
+    and bowling.wickets == bowling_figure(deliveries, player, :wickets)
+    and bowling.wides == bowling_figure(deliveries, player, :wides)
+    and bowling.no_balls == bowling_figure(deliveries, player, :no_balls)
 }
 
 pub spec fn is_at_crease(delivery: Delivery, player: Player) -> Bool {
@@ -160,11 +201,11 @@ pub spec fn wicket_of(delivery: Delivery, player: Player) -> Wicket? {
 
 pub proof fn figures_show_who_bowled(deliveries: [Delivery], player: Player) {
   decreases deliveries.size
-  claim every k in 0..8 { player_figure(deliveries, :bowling, player, k) >= 0 }
+  claim every k in 0..8 { player_figure_at(deliveries, :bowling, player, k) >= 0 }
   claim has_bowled(deliveries, player)
-    == (player_figure(deliveries, :bowling, player, 0) > 0
-      or player_figure(deliveries, :bowling, player, 3) > 0
-      or player_figure(deliveries, :bowling, player, 4) > 0)
+    == (bowling_figure(deliveries, player, :legal_balls) > 0
+      or bowling_figure(deliveries, player, :wides) > 0
+      or bowling_figure(deliveries, player, :no_balls) > 0)
 
   if deliveries.size > 0 {
     figures_show_who_bowled(deliveries[..deliveries.size - 1], player)
@@ -174,17 +215,17 @@ pub proof fn figures_show_who_bowled(deliveries: [Delivery], player: Player) {
 pub proof fn figures_only_grow(deliveries: [Delivery], role: Role, player: Player, k: Figure) {
   claim every bowled in 0..=deliveries.size {
     0
-      <= player_figure(deliveries[..bowled], role, player, k)
-      <= player_figure(deliveries, role, player, k)
+      <= player_figure_at(deliveries[..bowled], role, player, k)
+      <= player_figure_at(deliveries, role, player, k)
   }
 }
 
 pub proof fn runs_add_up(deliveries: [Delivery]) {
   claim runs(deliveries)
-    == team_figure(deliveries, 0)
-      + team_figure(deliveries, 1)
-      + team_figure(deliveries, 2)
-      + team_figure(deliveries, 3)
-      + team_figure(deliveries, 4)
-      + team_figure(deliveries, 5)
+    == team_figure(deliveries, :off_bat)
+      + team_figure(deliveries, :wides)
+      + team_figure(deliveries, :no_balls)
+      + team_figure(deliveries, :byes)
+      + team_figure(deliveries, :leg_byes)
+      + team_figure(deliveries, :penalties)
 }

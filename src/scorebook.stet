@@ -12,7 +12,7 @@ import ./innings { Innings }
 import ./kinds { Kinds, costly_flag, legal_flag }
 import ./outcome { Delivery, Player }
 import ./replay {
-  dismisses, has_batted, has_bowled, is_at_crease, player_figure, team_figure, wicket_of,
+  dismisses, has_batted, has_bowled, is_at_crease, player_figure_at, team_figure_at, wicket_of,
 }
 import ./roster { Roster }
 import ./rota {

@@ -8,7 +8,9 @@ import ./counters {
   number_of, row_of, team,
 }
 import ./outcome { Delivery, Outcome, Player }
-import ./replay { legal_balls, player_figure, runs_in, team_figure, wickets, worth }
+import ./replay {
+  legal_balls, player_figure_at, runs_in, team_figure, team_figure_at, wickets, worth,
+}
 import ./tally { Worth }
 
 // A delivery or a blank, with its players' places.
@@ -205,11 +207,11 @@ pub proof fn replays_team(balls: [Ball], start: Int, deliveries: [Delivery], bow
   decreases bowled
   claim every k in 0..8 {
     total(balls, team, k, start + bowled) - total(balls, team, k, start)
-      == team_figure(deliveries[..bowled], k)
+      == team_figure_at(deliveries[..bowled], k)
   }
 
-  claim team_figure(deliveries[..bowled], 7) == legal_balls(deliveries[..bowled])
-  claim team_figure(deliveries[..bowled], 6) == wickets(deliveries[..bowled])
+  claim team_figure(deliveries[..bowled], :legal_balls) == legal_balls(deliveries[..bowled])
+  claim team_figure(deliveries[..bowled], :wickets) == wickets(deliveries[..bowled])
 
   if bowled > 0 { replays_team(balls, start, deliveries, bowled - 1) }
 }
@@ -224,7 +226,8 @@ pub proof fn replays_player(
   require has_deliveries(balls, 0, deliveries), 0 <= bowled <= deliveries.size
   decreases bowled
   claim every k in 0..maidens_index {
-    played(balls, role, player, k, bowled) == player_figure(deliveries[..bowled], role, player, k)
+    played(balls, role, player, k, bowled)
+      == player_figure_at(deliveries[..bowled], role, player, k)
   }
 
   if bowled > 0 { replays_player(balls, deliveries, role, player, bowled - 1) }

@@ -125,7 +125,7 @@ spec fn credited(lines: [BatterLine], count: Int, deliveries: [Delivery]) -> Int
 
   if count == 0 { return 0 }
   credited(lines, count - 1, deliveries)
-    + player_figure(deliveries, :batting, lines[count - 1].player, 0)
+    + batting_figure(deliveries, lines[count - 1].player, :runs)
 }
 
 proof fn credits_the_striker(
@@ -140,7 +140,7 @@ proof fn credits_the_striker(
   is_listed = any at in 0..count { lines[at].player == next.striker }
   claim credited(lines, count, deliveries + [next])
     == credited(lines, count, deliveries)
-      + if is_listed { worth(next.outcome, :batting)[0] } else { 0 }
+      + if is_listed { worth(next.outcome, :batting)[Int(BattingFigure.runs)] } else { 0 }
 
   if count > 0 { credits_the_striker(lines, count - 1, deliveries, next) }
 }
@@ -152,7 +152,8 @@ proof fn every_run_is_credited(lines: [BatterLine], deliveries: [Delivery], bowl
   }
 
   decreases bowled
-  claim credited(lines, lines.size, deliveries[..bowled]) == team_figure(deliveries[..bowled], 0)
+  claim credited(lines, lines.size, deliveries[..bowled])
+    == team_figure(deliveries[..bowled], :off_bat)
 
   if bowled > 0 {
     last = deliveries[bowled - 1]

@@ -37,7 +37,7 @@ proof fn is_no_more_later<F: Figures>(
       + F.progress_on(cards[last][..bowled], player)
     <= progress_between<F>(player, cards, first, later)
 
-  replay.figures_only_grow(cards[last], :batting, player, 0)
+  replay.figures_only_grow(cards[last], :batting, player, Int(replay.BattingFigure.runs))
 }
 
 proof fn crosses_first(
@@ -74,11 +74,11 @@ proof fn gains_off_own_ball(card: [Delivery], number: Int) {
   (before, after, delivery) = (card[..number - 1], card[..number], card[number - 1])
   claim every player: Player {
     player == delivery.striker
-      or player_figure(after, :batting, player, 0) == player_figure(before, :batting, player, 0)
+      or batting_figure(after, player, :runs) == batting_figure(before, player, :runs)
   }
 
   claim every player: Player {
     player == delivery.bowler
-      or player_figure(after, :bowling, player, 2) == player_figure(before, :bowling, player, 2)
+      or bowling_figure(after, player, :wickets) == bowling_figure(before, player, :wickets)
   }
 }

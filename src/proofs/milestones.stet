@@ -30,7 +30,7 @@ spec fn team_amount(deliveries: [Delivery], measure: Measure) -> Int {
   match measure {
     :team_runs => replay.runs(deliveries)
     :figure(counters.team_wickets_index) => replay.wickets(deliveries)
-    :figure(k) => team_figure(deliveries, k)
+    :figure(k) => team_figure_at(deliveries, k)
   }
 }
 
@@ -126,7 +126,7 @@ proof fn is_short_before<width>(
   k: Figure,
   target: Target,
 ) {
-  require players.has_marks(innings.number, innings.balls()), k < 4
+  require players.has_marks(innings.number, innings.balls()), k < min(width, counters.maidens_index)
 
   (first, end) = (players.firsts[innings.number], players.firsts[innings.number + 1])
 
@@ -134,7 +134,7 @@ proof fn is_short_before<width>(
 
   bowled = if next < end { players.full[next].from } else { innings.deliveries }
   claim bowled <= innings.deliveries
-  claim player_figure(innings.recorded()[..bowled], role_of(width), player, k) < target
+  claim player_figure_at(innings.recorded()[..bowled], role_of(width), player, k) < target
 
   arrivals = players.seated[innings.number]
   totals.replays_player(innings.balls(), innings.recorded(), role_of(width), player, bowled)
@@ -148,17 +148,17 @@ proof fn is_short_before<width>(
 
 // Throughout a stint, its player's figure is their ledger's plus the mark's lead.
 proof fn stint_is_measured<width>(innings: Innings, players: Rota<width>, index: Int, k: Figure) {
-  require players.has_marks(innings.number, innings.balls()), k < 4
+  require players.has_marks(innings.number, innings.balls()), k < min(width, counters.maidens_index)
   require players.firsts[innings.number] <= index < players.firsts[innings.number + 1]
 
   (mark, player, stored) = (players.full[index], players.players[index], innings.archive.blocks)
   ledger = players.ledger(mark.stint.place)
   claim mark.stint.to <= innings.deliveries
   claim mark.closing[k]
-    == player_figure(innings.recorded()[..mark.stint.to], role_of(width), player, k)
+    == player_figure_at(innings.recorded()[..mark.stint.to], role_of(width), player, k)
   claim every bowled in mark.from..=mark.stint.to {
     stored.measured(ledger, :figure(k), innings.start + bowled) + mark.lead[k]
-      == player_figure(innings.recorded()[..bowled], role_of(width), player, k)
+      == player_figure_at(innings.recorded()[..bowled], role_of(width), player, k)
   } by {
     rota.gives_figures(players, innings.number, innings.balls(), index, bowled)
     totals.total_in_part(

@@ -25,7 +25,7 @@ proof fn scores_join(deliveries: [Delivery], from: Int, between: Int, to: Int) {
 
   (first, second, both) = (deliveries[from..between], deliveries[between..to], deliveries[from..to])
   claim every k in 0..8 {
-    team_figure(both, k) == team_figure(first, k) + team_figure(second, k)
+    team_figure_at(both, k) == team_figure_at(first, k) + team_figure_at(second, k)
   }
 
   claim legal_balls(both) == legal_balls(first) + legal_balls(second)
@@ -47,8 +47,9 @@ proof fn gain_is_score(innings: Innings, from: Size, to: Size) {
 
   (balls, deliveries) = (innings.archive.blocks.balls, innings.recorded()[from..to])
   row = gained(balls, team, innings.start + from, innings.start + to)
-  claim every k in 0..8 { row[k] == team_figure(deliveries, k) }
-  claim row[6] == replay.wickets(deliveries) and row[7] == legal_balls(deliveries)
+  claim every k in 0..8 { row[k] == team_figure_at(deliveries, k) }
+  claim row[Int(TeamFigure.wickets)] == replay.wickets(deliveries)
+  claim row[Int(TeamFigure.legal_balls)] == legal_balls(deliveries)
 
   totals.replays_team(balls, innings.start + from, deliveries, to - from)
 }

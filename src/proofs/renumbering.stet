@@ -6,7 +6,7 @@ internal proof fn keeps_score(deliveries: [Delivery], wrong: Player, right: Play
   decreases bowled
 
   (was, now) = (deliveries[..bowled], renumbered(deliveries, wrong, right)[..bowled])
-  claim every k in 0..8 { team_figure(now, k) == team_figure(was, k) }
+  claim every k in 0..8 { team_figure_at(now, k) == team_figure_at(was, k) }
   claim replay.wickets(now) == replay.wickets(was)
   claim replay.legal_balls(now) == replay.legal_balls(was)
 
@@ -25,8 +25,8 @@ internal proof fn keeps_figures(
 
   (was, now) = (deliveries[..bowled], renumbered(deliveries, wrong, right)[..bowled])
   claim every k in 0..8 {
-    player_figure(now, :batting, other, k) == player_figure(was, :batting, other, k)
-      and player_figure(now, :bowling, other, k) == player_figure(was, :bowling, other, k)
+    player_figure_at(now, :batting, other, k) == player_figure_at(was, :batting, other, k)
+      and player_figure_at(now, :bowling, other, k) == player_figure_at(was, :bowling, other, k)
   }
 
   claim has_batted(now, other) == has_batted(was, other)
@@ -46,8 +46,8 @@ internal spec fn are_alike(was: [Delivery], now: [Delivery], player: Player) -> 
     and has_bowled(now, player) == has_bowled(was, player)
     and replay.was_dismissed(now, player) == replay.was_dismissed(was, player)
     and every k in 0..8 {
-      player_figure(now, :batting, player, k) == player_figure(was, :batting, player, k)
-        and player_figure(now, :bowling, player, k) == player_figure(was, :bowling, player, k)
+      player_figure_at(now, :batting, player, k) == player_figure_at(was, :batting, player, k)
+        and player_figure_at(now, :bowling, player, k) == player_figure_at(was, :bowling, player, k)
     }
 }
 

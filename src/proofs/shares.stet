@@ -1,18 +1,18 @@
 // Why the pairs' figures make up each batter's share of a partnership.
 part of innings
 
-spec fn figure_of(figures: Batting, k: Int) -> Int {
-  match k {
-    0 => figures.runs
-    1 => figures.balls
-    2 => figures.fours
-    else => figures.sixes
+spec fn figure_of(figures: Batting, figure: BattingFigure) -> Int {
+  match figure {
+    :runs => figures.runs
+    :balls => figures.balls
+    :fours => figures.fours
+    :sixes => figures.sixes
   }
 }
 
 // One of a player's figures, over all of their shares.
-spec fn share_figure(shares: [Share], player: Player, k: Int) -> Int {
-  shares.sum(share => if share.player == player { figure_of(share.figures, k) } else { 0 })
+spec fn share_figure(shares: [Share], player: Player, figure: BattingFigure) -> Int {
+  shares.sum(share => if share.player == player { figure_of(share.figures, figure) } else { 0 })
 }
 
 // Whether shares are right for these deliveries, though a batter may have several.
@@ -21,18 +21,18 @@ spec fn add_up_to(shares: [Share], deliveries: [Delivery]) -> Bool {
 
   shares.size >= 2
     and shares[0].player != shares[1].player
-    and shares.sum(share => share.figures.runs) == team_figure(deliveries, 0)
-    and (every player: Player { has_share(shares, player) == was_in(deliveries, player) })
+    and shares.sum(share => share.figures.runs) == team_figure(deliveries, :off_bat)
+    and (every player: Player { has_share(shares, player) == has_batted(deliveries, player) })
     and every player: Player {
-      every k in 0..4 {
-        share_figure(shares, player, k) == player_figure(deliveries, :batting, player, k)
+      every figure: BattingFigure {
+        share_figure(shares, player, figure) == batting_figure(deliveries, player, figure)
       }
     }
 }
 
 spec fn Partnership.is_gathered(self, deliveries: [Delivery]) -> Bool {
   add_up_to(@shares, @part_of(deliveries))
-    and @score.off_bat == team_figure(@part_of(deliveries), 0)
+    and @score.off_bat == team_figure(@part_of(deliveries), :off_bat)
 }
 
 spec fn are_gathered(partnerships: [Partnership], deliveries: [Delivery]) -> Bool {
@@ -96,13 +96,15 @@ proof fn pair_has_the_places(innings: Innings, older: Int, newer: Int, from: Siz
 }
 
 // What a place's ledger gained between two moments.
-spec fn Innings.place_gain(self, place: Place, k: Figure, from: Int, to: Int) -> Int {
-  (balls, ledger) = (@archive.blocks.balls, Ledger { role: :batting, place })
+spec fn Innings.place_gain(self, place: Place, figure: BattingFigure, from: Int, to: Int) -> Int {
+  (balls, ledger, k) = (@archive.blocks.balls, Ledger { role: :batting, place }, Int(figure))
   totals.total(balls, ledger, k, @start + to) - totals.total(balls, ledger, k, @start + from)
 }
 
 spec fn Innings.is_gain_of(self, figures: Batting, place: Place, from: Int, to: Int) -> Bool {
-  every k in 0..4 { figure_of(figures, k) == @place_gain(place, k, from, to) }
+  every figure: BattingFigure {
+    figure_of(figures, figure) == @place_gain(place, figure, from, to)
+  }
 }
 
 proof fn counters_give_batting(
@@ -154,14 +156,14 @@ proof fn pair_gains(
   decreases to
 
   own = innings.recorded()[from..to]
-  claim every k in 0..4 {
-    player_figure(own, :batting, player, k)
-      == (if player == earlier { innings.place_gain(1 - place, k, from, to) } else { 0 })
-        + if player == later { innings.place_gain(place, k, from, to) } else { 0 }
+  claim every figure: BattingFigure {
+    batting_figure(own, player, figure)
+      == (if player == earlier { innings.place_gain(1 - place, figure, from, to) } else { 0 })
+        + if player == later { innings.place_gain(place, figure, from, to) } else { 0 }
   }
 
-  claim team_figure(own, 0)
-    == innings.place_gain(0, 0, from, to) + innings.place_gain(1, 0, from, to)
+  claim team_figure(own, :off_bat)
+    == innings.place_gain(0, :runs, from, to) + innings.place_gain(1, :runs, from, to)
 
   if from < to {
     pair_gains(innings, place, earlier, later, from, to - 1, player)
@@ -184,8 +186,8 @@ proof fn places_give_shares(
 
   pair_gains(innings, place, shares[0].player, shares[1].player, from, to, 0)
   prove every player: Player {
-    every k in 0..4 {
-      share_figure(shares, player, k) == player_figure(own, :batting, player, k)
+    every figure: BattingFigure {
+      share_figure(shares, player, figure) == batting_figure(own, player, figure)
     }
   } by {
     pair_gains(innings, place, shares[0].player, shares[1].player, from, to, player)
@@ -213,8 +215,8 @@ spec fn is_merged(sums: [Share], shares: [Share]) -> Bool {
     and sums.sum(sum => sum.figures.runs) == shares.sum(share => share.figures.runs)
     and (every player: Player { has_share(sums, player) == has_share(shares, player) })
     and every sum in sums {
-      every k in 0..4 {
-        figure_of(sum.figures, k) == share_figure(shares, sum.player, k)
+      every figure: BattingFigure {
+        figure_of(sum.figures, figure) == share_figure(shares, sum.player, figure)
       }
     }
 }
@@ -231,10 +233,10 @@ proof fn merges_one(earlier: [Share], sums: [Share], shares: [Share], share: Sha
 
   require sums[at].player == share.player
   require every other in 0..earlier.size { other == at or sums[other] == earlier[other] }
-  require every k in 0..4 {
-    figure_of(sums[at].figures, k)
-      == figure_of(share.figures, k)
-        + if at < earlier.size { figure_of(earlier[at].figures, k) } else { 0 }
+  require every figure: BattingFigure {
+    figure_of(sums[at].figures, figure)
+      == figure_of(share.figures, figure)
+        + if at < earlier.size { figure_of(earlier[at].figures, figure) } else { 0 }
   }
 
   require sums.sum(sum => sum.figures.runs)
