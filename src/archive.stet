@@ -60,6 +60,15 @@ pub fn Archive.innings(self, number: Int) -> Innings? {
   if 0 <= number < @innings_count() { Innings.of(self, number) } else { none }
 }
 
+// An innings' deliveries, as they were recorded. Callers read one innings at a time, since all of
+// them would take five times the archive's memory.
+internal fn Archive.read_back(self, number: Size) -> List<Delivery> {
+  proved require number < @recorded.size
+  claim result == @recorded[number]
+
+  Innings.of(self, number).read_back()
+}
+
 // Prepares every player's career. That reads each innings' last card, so keep what it returns.
 pub fn Archive.careers(self) -> Careers {
   claim terminates

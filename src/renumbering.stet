@@ -1,8 +1,4 @@
 // Corrects a player's number throughout a scorebook.
-//
-// The marks, the maidens and the order of the bowlers all depend on who is who. So the corrected
-// deliveries are added to a new book, which works those out afresh, and checks them like any
-// others.
 part of scorebook
 
 // The first innings that a change would spoil, and why adding would refuse it once it was changed.
@@ -60,26 +56,16 @@ pub fn Scorebook.change_number(edit self, wrong: Player, right: Player) -> Int f
       and has_batted(was[refusal.innings], right)
   }
 
-  before = @archive()
-  var corrected = Scorebook.new(), changed = 0
-  for number in 0..before.innings_count() {
-    // The new book has the earlier innings, as they should be.
-    invariant corrected.recorded.size == number
-    invariant every done in 0..number {
-      corrected.recorded[done] == renumbered(was[done], wrong, right)
-    }
-
+  var changed = 0
+  @rebuild((before, number) => {
     invariant changed == was[..number].sum(deliveries => changes(deliveries, wrong, right))
 
     proof clashes_only_if_both_batted(was[number], wrong, right)
-    var deliveries = Innings.of(before, number).read_back()
+    var deliveries = before.read_back(number)
     changed += renumber(edit deliveries, wrong, right)
-    _ = corrected.add_innings(deliveries) catch refused {
-      fail RefusedChange { innings: number, refused }
-    }
-  }
+    deliveries
+  })
 
-  self = corrected
   changed
 }
 

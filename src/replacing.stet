@@ -1,7 +1,4 @@
 // Replaces one of a scorebook's innings.
-//
-// The innings are stored end to end, and share their outcomes' symbols. So they're all added to a
-// new book, which is then just what recording them that way from the start would have made.
 part of scorebook
 
 // Either the book has no innings with that number, or adding would refuse the deliveries.
@@ -33,14 +30,15 @@ pub fn Scorebook.replace_innings(edit self, number: Int, deliveries: [Delivery])
 
   if not 0 <= number < @innings { fail :no_such_innings(number) }
 
-  before = @archive()
-  var corrected = Scorebook.new()
-  for at in 0..before.innings_count() {
-    invariant corrected.recorded == was.with_item_at(number, deliveries)[..at]
-
-    recorded = if at == number { copy deliveries } else { Innings.of(before, at).read_back() }
-    _ = corrected.add_innings(recorded) catch refused { fail :refused(refused) }
+  @rebuild((before, at) => {
+    if at == number { copy deliveries } else { before.read_back(at) }
+  }) catch refusal {
+    fail :refused(refusal.refused)
   }
 
-  self = corrected
+  prove @recorded.size == was.size and every at, own in was {
+    @recorded[at] == if at == number { deliveries } else { own }
+  }
+
+  prove is_accepted(@recorded[number])
 }

@@ -70,7 +70,7 @@ pub fn save(stored: Archive) -> List<u8> {
     }
 
     writer.put(true)
-    write_innings(edit writer, paths, deliveries_of(stored, number))
+    write_innings(edit writer, paths, stored.read_back(number))
   }
 
   writer.put(false)
@@ -78,20 +78,12 @@ pub fn save(stored: Archive) -> List<u8> {
   envelope.seal(contents)
 }
 
-// An innings is read back whenever it's needed, since all of them would take five times the
-// archive's memory.
-fn deliveries_of(stored: Archive, number: Size) -> List<Delivery> {
-  claim stored.recorded.get(number) == result
-
-  (stored.innings(number) else panic("the archive has that many")).read_back()
-}
-
 // How often each outcome happened, and how many innings ended.
 fn leaf_counts(stored: Archive) -> Map<Outcome?, Size> {
   var counts = Map<Outcome?, Size>()
   counts[none] = stored.innings_count()
   for number in 0..stored.innings_count() {
-    for delivery in deliveries_of(stored, number) { counts.get_or_insert(delivery.outcome, 0) += 1 }
+    for delivery in stored.read_back(number) { counts.get_or_insert(delivery.outcome, 0) += 1 }
   }
 
   counts

@@ -85,7 +85,7 @@ fn expect_harmless(contents: [u8]) {
   stored = book.archive()
   expect stored.innings_count() + stored.delivery_count() <= 8 * contents.size
   for number in 0..stored.innings_count() {
-    expect Scorebook.new().add_innings(deliveries_of(stored, number)) == 0
+    expect Scorebook.new().add_innings(stored.read_back(number)) == 0
   }
 }
 

@@ -1,5 +1,6 @@
 // Takes in innings one at a time, checks them, and builds an archive of them.
-part attack, crease, renumbering, replacing, proofs/attack, proofs/crease, proofs/renumbering
+part attack, crease, rebuilding, renumbering, replacing
+part proofs/attack, proofs/crease, proofs/renumbering
 
 import masks
 
@@ -8,7 +9,6 @@ import ./bits
 import ./blocks { Page, balls_of, block_size, has_innings, has_legal }
 import ./counters { Place }
 import ./envelope { Unreadable }
-import ./innings { Innings }
 import ./kinds { Kinds, costly_flag, legal_flag }
 import ./outcome { Delivery, Player }
 import ./replay {
