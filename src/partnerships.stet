@@ -72,6 +72,15 @@ pub simd fn Innings.partnerships_after(self, bowled: Int) -> List<Partnership>? 
   }
 
   if not 0 <= bowled <= @deliveries { return none }
+  var partnerships = @gather_pairs(bowled)
+  merge_shares(edit partnerships, proof_only(@recorded()))
+  partnerships
+}
+
+// The partnerships, with two shares for each pair that was in. A batter may have several so far.
+inline fn Innings.gather_pairs(self, bowled: Size) -> List<Partnership> {
+  proved require bowled <= @deliveries
+  claim are_partnerships_of(result, @recorded(), bowled) and are_gathered(result, @recorded())
 
   batters = @archive.batters
   batters.prefetch(@number)
@@ -88,8 +97,6 @@ pub simd fn Innings.partnerships_after(self, bowled: Int) -> List<Partnership>? 
   for newer in first + 1..end {
     invariant from == if newer < end { batters.full[newer].from } else { bowled }
     invariant are_partnerships_of(partnerships, @recorded(), from) and @has_counters(before, from)
-
-    // The shares add up, though a batter may have several until they're merged.
     invariant are_gathered(partnerships, @recorded())
     invariant if newer == first + 1 { older == first } else { @is_partner(older, newer - 1) }
 
@@ -101,39 +108,18 @@ pub simd fn Innings.partnerships_after(self, bowled: Int) -> List<Partnership>? 
     proof pair_stays_in(self, newer, from, to)
     if to == from { continue }
 
-    spot = @spot(to)
-    after = @pair_counters(spot)
-    (earlier, later) = (batters.player(older), batters.player(newer))
+    after = @pair_counters(@spot(to))
+    (score, own, partners) = @pair_gain(place, from, to, before, after)
+    shares = [
+      Share { player: batters.player(older), figures: partners },
+      Share { player: batters.player(newer), figures: own },
+    ]
     proof pair_has_the_places(self, older, newer, from, to)
-    if @archive.blocks.gains_fit(@start + from, @start + to) {
-      proof counters_give_score(self, before, after, from, to)
-      proof counters_give_batting(self, before, after, from, to)
-      shares = [
-        Share { player: earlier, figures: after.batting_since(before, 1 - place) },
-        Share { player: later, figures: after.batting_since(before, place) },
-      ]
-      proof places_give_shares(self, place, shares, from, to)
-      @add_pair(
-        edit partnerships,
-        from,
-        to,
-        score_of(unpack(after.team -% before.team, :team)),
-        shares,
-      )
-    } else {
-      (score, figures) = @exact_pair(from, to)
-      shares = [
-        Share { player: earlier, figures: figures[1 - place] },
-        Share { player: later, figures: figures[place] },
-      ]
-      proof places_give_shares(self, place, shares, from, to)
-      @add_pair(edit partnerships, from, to, score, shares)
-    }
-
+    proof places_give_shares(self, place, shares, from, to)
+    @add_pair(edit partnerships, from, to, score, shares)
     (from, before) = (to, after)
   }
 
-  merge_shares(edit partnerships, proof_only(@recorded()))
   partnerships
 }
 
@@ -150,12 +136,41 @@ inline fn Innings.pair_counters(self, spot: Spot) -> PairCounters {
 }
 
 inline fn PairCounters.batting_since(self, before: PairCounters, place: Place) -> Batting {
-  batting_of(unpack(@places[place] -% before.places[place], :batting))
+  // Indexing by `place` would keep the counters in memory, which is slower.
+  gain = if place == 0 { @places[0] -% before.places[0] } else { @places[1] -% before.places[1] }
+  batting_of(unpack(gain, :batting))
 }
 
 inline fn batting_at(place: Place) -> Ledger { Ledger { role: :batting, place } }
 
-// What a pair added between two moments, for totals that are too large for counters.
+// What a pair added between two moments, given the counters at each. That's their score, the
+// figures of the batter in this place, and those of the other.
+inline fn Innings.pair_gain(
+  self,
+  place: Place,
+  from: Size,
+  to: Size,
+  before: PairCounters,
+  after: PairCounters,
+) -> (Score, Batting, Batting) {
+  proved require from <= to <= @deliveries
+    and @has_counters(before, from)
+    and @has_counters(after, to)
+  claim is_score_of(result.0, @recorded()[from..to])
+  claim @is_gain_of(result.1, place, from, to) and @is_gain_of(result.2, 1 - place, from, to)
+
+  if not @archive.blocks.gains_fit(@start + from, @start + to) {
+    (score, figures) = @exact_pair(from, to)
+    return (score, figures[place], figures[1 - place])
+  }
+
+  proof counters_give_score(self, before, after, from, to)
+  proof counters_give_batting(self, before, after, from, to)
+  score = score_of(unpack(after.team -% before.team, :team))
+  (score, after.batting_since(before, place), after.batting_since(before, 1 - place))
+}
+
+// The same, with the figures for each place, for totals that are too large for counters.
 simd fn Innings.exact_pair(self, from: Size, to: Size) -> (Score, [Batting; 2]) {
   proved require from <= to <= @deliveries
   claim is_score_of(result.0, @recorded()[from..to])
