@@ -32,7 +32,7 @@ internal fn Archive.of(book: Scorebook) -> Archive {
   built = book.blocks.finish()
   Archive {
     deliveries: book.deliveries,
-    batters: Rota.of(book.batters, built, Map()),
+    batters: Rota.of(book.batters, built),
     bowlers: Rota.of(book.bowlers, built, book.bowling_orders),
     blocks: built,
     recorded: book.recorded,

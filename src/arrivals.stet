@@ -44,6 +44,9 @@ pub type RotaDraft {
 // The arrivals of the innings that's being added.
 pub spec fn RotaDraft.pending(self) -> [Arrival] { @arrivals[@firsts[@ended.size]..] }
 
+// The same, for code that runs.
+pub fn RotaDraft.newest(self) -> [Arrival] { @arrivals[@firsts[@firsts.size - 1]..] }
+
 pub fn RotaDraft.new() -> RotaDraft {
   claim result.ended == [] and result.pending() == []
 
@@ -63,12 +66,6 @@ pub fn RotaDraft.add_all(edit self, arrivals: [Arrival]) {
   @arrivals.extend(arrivals)
 }
 
-// Whether anyone in the innings that's being added arrived on a dead ball.
-pub fn RotaDraft.has_early_arrival(self, deliveries: [Delivery]) -> Bool {
-  own = @arrivals[@firsts[@firsts.size - 1]..]
-  own.any(arrival => deliveries[arrival.from].outcome.play is :dead_ball)
-}
-
 pub fn RotaDraft.end_innings(edit self) {
   claim @ended == old @ended + [(old self).pending()] and @pending() == []
 
@@ -76,13 +73,15 @@ pub fn RotaDraft.end_innings(edit self) {
   @firsts.push(@arrivals.size)
 }
 
-// For some innings, the players who come first on the card. Any others follow as they arrive.
-pub type Lineups = Map<Size, Roster>
-
-internal simd fn Rota.of(draft: RotaDraft, blocks: Blocks, lineups: Lineups) -> Rota<width> {
+// Players get their lines on a card as they arrive, unless `orders` puts some first.
+internal simd fn Rota.of(
+  draft: RotaDraft,
+  blocks: Blocks,
+  orders: BowlingOrders = BowlingOrders(),
+) -> Rota<width> {
   proved require draft.seats(role_of(width), blocks.balls, blocks.limits)
   proved require blocks.has_totals(draft.ended.size) and width == role_of(width).width
-  proved require role_of(width) is not :batting or lineups.is_empty()
+  proved require role_of(width) is not :batting or orders.is_empty()
   claim result.seated == draft.ended and every innings in 0..draft.ended.size {
     result.has_marks(innings, balls_of(blocks.balls, blocks.limits, innings))
   }
@@ -109,7 +108,7 @@ internal simd fn Rota.of(draft: RotaDraft, blocks: Blocks, lineups: Lineups) -> 
       rota.has_marks(done, balls_of(blocks.balls, blocks.limits, done))
     }
 
-    var roster = lineups.get(innings) else Roster.new()
+    var roster = orders.first_lines(innings)
     figures.clear()
     figures.grow_to(roster.size, zeros)
     rota.mark_innings(innings, draft.arrivals, blocks, edit roster, edit figures)

@@ -185,15 +185,3 @@ inline fn changes_in(deliveries: [Delivery], first: Int) -> u32 {
 
   changes
 }
-
-// The bowlers, in the order of their first balls. Wides and no-balls count, and dead balls don't.
-fn bowling_order(deliveries: [Delivery]) -> Roster {
-  var order = Roster.new(), bowler = nobody
-  for delivery in deliveries {
-    if delivery.bowler == bowler or delivery.outcome.play is :dead_ball { continue }
-    bowler = delivery.bowler
-    _ = order.add(delivery.bowler)
-  }
-
-  order
-}

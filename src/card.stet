@@ -135,8 +135,8 @@ inline fn Innings.bowler_lines(self, bowled: Size, spot: Spot) -> List<BowlerLin
 }
 
 // A line for each player so far. A stint's figures include the player's earlier ones, so its line
-// replaces theirs. A dead ball can bring a bowler on ahead of those above them on the card, whose
-// lines are then `vacant` until they come.
+// replaces theirs. A bowler's line is `vacant` until they come, if one below it has been taken
+// first. bowling_order.stet explains how that happens.
 inline fn Innings.lines_after<width, Line: Plain>(
   self,
   players: Rota<width>,

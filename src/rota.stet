@@ -12,6 +12,7 @@ part arrivals, proofs/figures, proofs/marks, seating
 
 import ./bits
 import ./blocks { Blocks, Spot, balls_of }
+import ./bowling_order { BowlingOrders }
 import ./counters {
   Counters, Figure, Ledger, Place, Role, Row, agrees, is_small, minus, number_of, pack, plus,
   row_by, unpack, zeros,

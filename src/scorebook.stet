@@ -7,6 +7,7 @@ import masks
 import ./archive { Archive }
 import ./bits
 import ./blocks { Page, balls_of, block_size, has_innings, has_legal }
+import ./bowling_order { BowlingOrders }
 import ./counters { Place }
 import ./envelope { Unreadable }
 import ./kinds { Kinds, costly_flag, legal_flag }
@@ -15,9 +16,7 @@ import ./replay {
   dismisses, has_batted, has_bowled, is_at_crease, player_figure_at, team_figure_at, wicket_of,
 }
 import ./roster { Roster }
-import ./rota {
-  Arrival, Lineups, are_in_order, are_seated, goes_on, has_pair, holder, is_turn, latest,
-}
+import ./rota { Arrival, are_in_order, are_seated, goes_on, has_pair, holder, is_turn, latest }
 import ./saving
 import ./tally { balls_per_over }
 import ./totals { Ball, are_blanks, has_deliveries }
@@ -29,8 +28,7 @@ pub type Scorebook {
   internal readonly deliveries: Size = 0,
   internal readonly batters: rota.RotaDraft = rota.RotaDraft(),
   internal readonly bowlers: rota.RotaDraft = rota.RotaDraft(),
-  // The bowlers by their first balls, for each innings in which a dead ball brought one on.
-  internal readonly bowling_orders: Lineups = Map(),
+  internal readonly bowling_orders: BowlingOrders = BowlingOrders(),
   // Every innings that has been added, for claims to compare answers with.
   pub readonly recorded: ProofOnly<List<List<Delivery>>> = proof_only([]),
 }
@@ -147,11 +145,7 @@ pub fn Scorebook.add_innings(edit self, deliveries: [Delivery]) -> Int fails Ref
       == balls_of(old @blocks.balls, old @blocks.limits, number)
   }
 
-  // A dead ball brings on the player that it names, who may not bowl until later.
-  if @bowlers.has_early_arrival(deliveries) {
-    @bowling_orders[@innings] = bowling_order(deliveries)
-  }
-
+  @bowling_orders.note(@innings, deliveries, @bowlers.newest())
   @batters.end_innings()
   @bowlers.end_innings()
   @deliveries += deliveries.size
