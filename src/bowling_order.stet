@@ -10,7 +10,7 @@
 // 3. A card made early in the innings may then have a line for a bowler who has only been named,
 //    and gaps above it for those who bowl before they do. `lines_after`, in card.stet, fills the
 //    gaps with `vacant` lines, and `bowler_lines` drops every line that has no ball.
-import ./outcome { Delivery, Player }
+import ./outcome { Delivery, nobody }
 import ./roster { Roster }
 import ./rota { Arrival }
 
@@ -34,7 +34,7 @@ pub inline fn BowlingOrders.first_lines(self, innings: Size) -> Roster {
 
 // Wides and no-balls count, and dead balls don't.
 fn by_first_balls(deliveries: [Delivery]) -> Roster {
-  var order = Roster.new(), bowler: Player? = none
+  var order = Roster.new(), bowler = nobody
   for delivery in deliveries {
     if delivery.bowler == bowler or delivery.outcome.play is :dead_ball { continue }
     bowler = delivery.bowler

@@ -4,6 +4,10 @@
 // The caller's own number for a player, such as a position in a list of names.
 pub type Player = u32
 
+// One more than any player's number. A loop over deliveries is quicker with it than with a
+// `Player?`.
+internal const nobody = 1 << 32
+
 pub data Delivery {
   striker: Player,
   non_striker: Player,

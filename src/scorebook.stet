@@ -11,14 +11,14 @@ import ./bowling_order { BowlingOrders }
 import ./counters { Place }
 import ./envelope { Unreadable }
 import ./kinds { Kinds, costly_flag, legal_flag }
-import ./outcome { Delivery, Player }
+import ./maidens { Maidens }
+import ./outcome { Delivery, Player, nobody }
 import ./replay {
   dismisses, has_batted, has_bowled, is_at_crease, player_figure_at, team_figure_at, wicket_of,
 }
 import ./roster { Roster }
 import ./rota { Arrival, are_in_order, are_seated, goes_on, has_pair, holder, is_turn, latest }
 import ./saving
-import ./tally { balls_per_over }
 import ./totals { Ball, are_blanks, has_deliveries }
 
 pub type Scorebook {
@@ -173,7 +173,7 @@ simd fn add_pages(
   claim has_turns(draft.balls, origin, deliveries.size, striker_places, bowlers.pending())
   claim are_in_order(bowlers.pending(), deliveries.size) and bowlers.ended == old bowlers.ended
 
-  var attack = Attack {}, maidens = Maidens {}
+  var attack = Attack {}, maidens = Maidens.new()
   for number, strikers in striker_places {
     invariant known.are_for(draft.outcomes)
       and draft.pending() == []
@@ -184,8 +184,9 @@ simd fn add_pages(
     on_page = deliveries[start..].first_items(block_size)
     var page = Page { striker_places: strikers }
     costly = write_outcomes(on_page, edit page, edit known, edit draft)
-    page.bowler_places = attack.follow(on_page, start, edit bowlers)
-    page.maidens = maidens.follow(on_page, page, costly)
+    changes = changes_in(on_page, attack.bowler)
+    page.bowler_places = attack.follow(on_page, changes, start, edit bowlers)
+    page.maidens = maidens.follow(on_page, page.legal, costly, changes)
     proof turns_page(
       draft.balls,
       origin,

@@ -1,0 +1,134 @@
+// Finds an innings' maidens, a page at a time.
+//
+// The deliveries don't say where the umpire called over. So here an over ends after its sixth legal
+// ball, and also where a legal ball is followed by another bowler's. Dead balls are left aside,
+// whoever they name. `Over` has the first half of that rule, and `change_bowler` has the second.
+//
+// Going a ball at a time would slow adding down, so this takes a whole spell at once. Each mask has
+// a bit for each of the page's deliveries, with the first one lowest.
+import ./outcome { Delivery, Player, nobody }
+import ./tally { balls_per_over }
+
+pub type Maidens {
+  over: Over = Over {},
+  // Who bowled the last ball, and whether it was legal.
+  bowler: Int = nobody,
+  was_legal: Bool = true,
+  // How many legal balls the innings has had.
+  legal_balls: Int = 0,
+  // For one bowler's maidens, all the others count as one (rule 10), so while that bowler is off,
+  // the overs simply come every six legal balls. For each who has come off, this has how many the
+  // innings had when the first of those overs began. Only the remainder by six matters, so it stays
+  // empty while the overs are the scoreboard's.
+  starts: Map<Int, Int> = Map(),
+}
+
+pub fn Maidens.new() -> Maidens { Maidens {} }
+
+// Takes a page's deliveries, with masks of the legal ones, those that cost the bowler runs, and
+// those that name another bowler than the one before. Returns each maiden's sixth ball.
+pub inline fn Maidens.follow(
+  edit self,
+  deliveries: [Delivery],
+  legal: u32,
+  costly: u32,
+  changes: u32,
+) -> u32 {
+  claim (result & ~legal) == 0
+
+  // A wide or a no-ball always costs a run, so this leaves out just the dead balls.
+  var balls = legal | costly, ends = u32(0)
+  while balls != 0 {
+    decreases balls
+
+    bowler = deliveries[balls.trailing_zeros()].bowler
+    if bowler != @bowler { @change_bowler(bowler) }
+
+    // Their spell runs from this ball up to the next change.
+    spell = balls & before_first(changes & ~through_first(balls))
+    ends |= @follow_spell(spell, spell & legal, spell & costly)
+    balls &= ~spell
+  }
+
+  ends
+}
+
+// After a legal ball the next bowler starts a new over. After a wide or a no-ball they finish the
+// spoiled one, as it stands when it's counted for them.
+inline fn Maidens.change_bowler(edit self, next: Player) {
+  if @was_legal { @over = Over {} }
+  start = @legal_balls - @over.legal_balls
+  if start % balls_per_over != 0 or @starts.size > 0 { @starts[@bowler] = start }
+  @bowler = next
+  if not @was_legal { @over.legal_balls = @balls_in_over_for(next) }
+}
+
+// How many legal balls the over has had, as it's counted for a bowler who isn't on.
+inline fn Maidens.balls_in_over_for(self, bowler: Player) -> Int {
+  (@legal_balls - (@starts.get(bowler) else 0)) % balls_per_over
+}
+
+// Takes some balls by the bowler who's on, with those of them that are legal and those that cost
+// runs. Returns each maiden's sixth ball.
+inline fn Maidens.follow_spell(edit self, spell: u32, legal: u32, costly: u32) -> u32 {
+  claim (result & ~legal) == 0
+
+  ends = @over.follow(legal, costly)
+  @legal_balls += legal.count_ones()
+  @was_legal = legal > (spell & ~legal)  // Of two masks that share no bit, the greater ends later.
+  ends
+}
+
+// The over that's being bowled.
+type Over { legal_balls: BallCount = 0, has_cost: Bool = false }
+
+type BallCount = Int where 0 <= it < balls_per_over
+
+// Takes one bowler's legal deliveries, and those that cost them runs. Returns the sixth ball of
+// each over that cost nothing.
+inline fn Over.follow(edit self, legal: u32, costly: u32) -> u32 {
+  claim (result & ~legal) == 0
+
+  // Each pass finishes one over, and takes its deliveries out of `balls` and `costs`.
+  var balls = legal, costs = costly, ends = u32(0)
+  total = @legal_balls + legal.count_ones()
+  for _ in 0..total / balls_per_over {
+    invariant (balls & ~legal) == 0 and (ends & ~legal) == 0
+
+    later = from_sixth(balls, @legal_balls)
+    in_over = through_first(later)
+    if not @has_cost and (costs & in_over) == 0 { ends |= later & in_over }
+    balls = later & ~in_over
+    costs &= ~in_over
+    self = Over {}
+  }
+
+  @legal_balls = total % balls_per_over
+  @has_cost |= costs != 0
+  ends
+}
+
+// Leaves out the balls that come before the over's sixth, given how many it has had already.
+inline fn from_sixth(balls: u32, bowled: BallCount) -> u32 {
+  require bowled + balls.count_ones() >= balls_per_over
+  claim result != 0 and result <= balls and (result & ~balls) == 0
+  claim bowled + balls.count_ones() - result.count_ones() == 5
+
+  var later = balls
+  for ball in 1..balls_per_over { later &= later -% u32(ball > bowled) }
+  later
+}
+
+// The deliveries that come before a mask's first, or all of them if it's empty.
+inline fn before_first(mask: u32) -> u32 {
+  claim every k in 0..32 { has_bit32(result, k) == (k < mask.trailing_zeros()) }
+
+  ~mask & (mask -% 1)
+}
+
+// The same, with that first one too.
+inline fn through_first(mask: u32) -> u32 {
+  claim every k in 0..32 { has_bit32(result, k) == (k <= mask.trailing_zeros()) }
+
+  mask ^ (mask -% 1)
+}
