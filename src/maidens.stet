@@ -6,7 +6,11 @@
 //
 // Going a ball at a time would slow adding down, so this takes a whole spell at once. Each mask has
 // a bit for each of the page's deliveries, with the first one lowest.
+part proofs/maidens
+
+import ./bits
 import ./outcome { Delivery, Player, nobody }
+import ./segments { rank }
 import ./tally { balls_per_over }
 
 pub type Maidens {
@@ -87,22 +91,35 @@ type BallCount = Int where 0 <= it < balls_per_over
 // Takes one bowler's legal deliveries, and those that cost them runs. Returns the sixth ball of
 // each over that cost nothing.
 inline fn Over.follow(edit self, legal: u32, costly: u32) -> u32 {
+  spec first = old self
   claim (result & ~legal) == 0
+  claim self == first.after(legal, costly, 32)
+  claim every k in 0..32 { has_bit32(result, k) == first.is_maiden_at(legal, costly, k) }
 
   // Each pass finishes one over, and takes its deliveries out of `balls` and `costs`.
   var balls = legal, costs = costly, ends = u32(0)
   total = @legal_balls + legal.count_ones()
-  for _ in 0..total / balls_per_over {
-    invariant (balls & ~legal) == 0 and (ends & ~legal) == 0
+  spec var done = 0
+  for finished in 0..total / balls_per_over {
+    invariant 0 <= done <= 32 and is_rest(balls, legal, done) and is_rest(costs, costly, done)
+    invariant self == first.after(legal, costly, done)
+    invariant @legal_balls + balls.count_ones() == total - balls_per_over * finished
+    invariant every k in 0..32 {
+      has_bit32(ends, k) == (k < done and first.is_maiden_at(legal, costly, k))
+    }
 
     later = from_sixth(balls, @legal_balls)
+    proof finishes_over(first, legal, costly, balls, costs, done, later)
     in_over = through_first(later)
     if not @has_cost and (costs & in_over) == 0 { ends |= later & in_over }
     balls = later & ~in_over
     costs &= ~in_over
     self = Over {}
+    spec done = later.trailing_zeros() + 1
   }
 
+  proof counts_all(balls)
+  proof stays_in_over(first, legal, costly, balls, costs, done, 32)
   @legal_balls = total % balls_per_over
   @has_cost |= costs != 0
   ends
@@ -111,7 +128,7 @@ inline fn Over.follow(edit self, legal: u32, costly: u32) -> u32 {
 // Leaves out the balls that come before the over's sixth, given how many it has had already.
 inline fn from_sixth(balls: u32, bowled: BallCount) -> u32 {
   require bowled + balls.count_ones() >= balls_per_over
-  claim result != 0 and result <= balls and (result & ~balls) == 0
+  claim result != 0 and is_rest(result, balls, result.trailing_zeros())
   claim bowled + balls.count_ones() - result.count_ones() == 5
 
   var later = balls
