@@ -243,8 +243,8 @@ The proofs are about the real code, for any archive and any ball. They compare e
 plain replay of the deliveries that were added (src/replay.stet and src/totals.stet). The numbers in
 brackets are those of the rules in NOTES.md.
 
-Two gaps run through them all. **Nothing is proved about maidens,** so "figures" below leaves them
-out. And a proof is about a call that returns: see "Panics" for the calls that might not.
+Two gaps run through them all. Adding an innings is proved to find just its maidens, but **the
+maidens on a card are only tested,** so "figures" below leaves them out. And a proof is about a call that returns: see "Panics" for the calls that might not.
 
 **Proved:**
 - **The score and the overs** are the replay's (4). A wide or a no-ball adds one run and whatever

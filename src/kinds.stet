@@ -2,6 +2,7 @@
 import ./blocks
 import ./huffman { Symbol }
 import ./outcome { Outcome, Runs }
+import ./replay { costs_runs }
 import ./tally { Worth }
 
 pub type Kinds {
@@ -17,7 +18,9 @@ pub const legal_flag = 1
 pub const costly_flag = 2
 
 pub spec fn Kind.stands_for(self, outcome: Outcome, outcomes: [Outcome]) -> Bool {
-  outcomes.get(@symbol) == outcome and ((@flags & legal_flag) != 0) == (outcome.play is :fair(_))
+  outcomes.get(@symbol) == outcome
+    and ((@flags & legal_flag) != 0) == (outcome.play is :fair(_))
+    and ((@flags & costly_flag) != 0) == costs_runs(outcome)
 }
 
 // Whether each kind's symbol is its outcome's position in this list.

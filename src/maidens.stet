@@ -5,11 +5,13 @@
 // whoever they name. `Over` has the first half of that rule, and `change_bowler` has the second.
 //
 // Going a ball at a time would slow adding down, so this takes a whole spell at once. Each mask has
-// a bit for each of the page's deliveries, with the first one lowest.
+// a bit for each of the page's deliveries, with the first one lowest. It's proved to find
+// just the maidens that `ends_maiden` does, in replay.stet, which has the rule a ball at a time.
 part proofs/maidens
 
 import ./bits
 import ./outcome { Delivery, Player, nobody }
+import ./replay { OverSoFar, costs_runs, ends_maiden, over_before }
 import ./segments { rank }
 import ./tally { balls_per_over }
 
@@ -27,39 +29,69 @@ pub type Maidens {
   starts: Map<Int, Int> = Map(),
 }
 
-pub fn Maidens.new() -> Maidens { Maidens {} }
+pub fn Maidens.new() -> Maidens {
+  claim every innings: List<Delivery> { result.is_after(innings, 0) }
 
-// Takes a page's deliveries, with masks of the legal ones, those that cost the bowler runs, and
-// those that name another bowler than the one before. Returns each maiden's sixth ball.
-pub inline fn Maidens.follow(
+  Maidens {}
+}
+
+// Takes the page that starts at this offset in an innings, as masks of its legal deliveries, those
+// that cost the bowler runs, and those that name another bowler than the one before. Returns each
+// maiden's sixth ball.
+internal inline fn Maidens.follow(
   edit self,
-  deliveries: [Delivery],
+  innings: [Delivery],
+  start: Size,
   legal: u32,
   costly: u32,
   changes: u32,
 ) -> u32 {
-  claim (result & ~legal) == 0
+  spec end = min(start + 32, innings.size)
+  proved require @is_after(innings, start)
+  proved require are_masks(legal, costly, innings, start) and has_changes(changes, innings, start)
+  claim (result & ~legal) == 0 and @is_after(innings, end)
+  claim every k in 0..end - start { has_bit32(result, k) == ends_maiden(innings, start + k) }
 
   // A wide or a no-ball always costs a run, so this leaves out just the dead balls.
   var balls = legal | costly, ends = u32(0)
+  spec var done = 0
   while balls != 0 {
     decreases balls
+    invariant 0 <= done <= end - start
+      and is_rest(balls, legal | costly, done)
+      and @is_after(innings, start + done)
+    invariant (ends & ~legal) == 0
+    invariant every k in 0..32 {
+      has_bit32(ends, k) == (k < done and ends_maiden(innings, start + k))
+    }
 
-    bowler = deliveries[balls.trailing_zeros()].bowler
+    // A spell runs from the next ball up to the change after it.
+    spell = balls & before_first(changes & ~through_first(balls))
+    proof finds_spell(spell, balls, legal, costly, changes, innings, start, done)
+    bowler = innings[start + balls.trailing_zeros()].bowler
     if bowler != @bowler { @change_bowler(bowler) }
 
-    // Their spell runs from this ball up to the next change.
-    spell = balls & before_first(changes & ~through_first(balls))
+    spec before = self
     ends |= @follow_spell(spell, spell & legal, spell & costly)
+    proof ends_spell(before, self, spell, legal, costly, innings, start, done, spell.bit_width())
     balls &= ~spell
+    spec done = spell.bit_width()
   }
 
+  proof skips_dead_balls(innings, start + done, end)
   ends
 }
 
 // After a legal ball the next bowler starts a new over. After a wide or a no-ball they finish the
 // spoiled one, as it stands when it's counted for them.
 inline fn Maidens.change_bowler(edit self, next: Player) {
+  claim @bowler == next
+  claim every innings: List<Delivery> {
+    every bowled: Int {
+      if (old self).is_after(innings, bowled) and next != old @bowler { @is_ready(innings, bowled) }
+    }
+  }
+
   if @was_legal { @over = Over {} }
   start = @legal_balls - @over.legal_balls
   if start % balls_per_over != 0 or @starts.size > 0 { @starts[@bowler] = start }
@@ -76,6 +108,9 @@ inline fn Maidens.balls_in_over_for(self, bowler: Player) -> Int {
 // runs. Returns each maiden's sixth ball.
 inline fn Maidens.follow_spell(edit self, spell: u32, legal: u32, costly: u32) -> u32 {
   claim (result & ~legal) == 0
+  claim if spell != 0 and (legal & ~spell) == 0 {
+    @was_legal == has_bit32(legal, spell.bit_width() - 1)
+  }
 
   ends = @over.follow(legal, costly)
   @legal_balls += legal.count_ones()

@@ -184,6 +184,48 @@ pub spec fn has_bowled(deliveries: [Delivery], player: Player) -> Bool {
   }
 }
 
+pub spec fn costs_runs(outcome: Outcome) -> Bool { BowlingFigure.runs.worth(outcome) > 0 }
+
+// Whether a delivery is the sixth legal ball of a maiden.
+pub spec fn ends_maiden(deliveries: [Delivery], offset: Int) -> Bool {
+  require 0 <= offset < deliveries.size
+
+  Delivery { bowler, outcome, .. } = deliveries[offset]
+  over = over_before(deliveries, offset, bowler, true)
+  outcome.play is :fair(_)
+    and not costs_runs(outcome)
+    and over.legal_balls == 5
+    and not over.is_spoiled
+}
+
+// An over is spoiled for a bowler once it has cost a run, or anyone else has bowled in it.
+pub spec data OverSoFar { legal_balls: Int = 0, is_spoiled: Bool = false }
+
+// The over that a ball at this offset would belong to, as it's counted for one bowler's maidens.
+// All the other bowlers count as one, so it only matters whether the ball is theirs.
+pub spec fn over_before(
+  deliveries: [Delivery],
+  offset: Int,
+  bowler: Player,
+  is_theirs: Bool,
+) -> OverSoFar {
+  claim 0 <= result.legal_balls <= 5
+
+  last = deliveries.get(offset - 1) else return OverSoFar {}
+  if last.outcome.play is :dead_ball {
+    return over_before(deliveries, offset - 1, bowler, is_theirs)
+  }
+
+  // An over ends after its sixth legal ball, and when a legal ball is followed by another bowler's.
+  (is_legal, was_theirs) = (last.outcome.play is :fair(_), last.bowler == bowler)
+  over = over_before(deliveries, offset - 1, bowler, was_theirs)
+  if is_legal and (over.legal_balls == 5 or is_theirs != was_theirs) { return OverSoFar {} }
+  OverSoFar {
+    legal_balls: over.legal_balls + Int(is_legal),
+    is_spoiled: over.is_spoiled or costs_runs(last.outcome) or not was_theirs,
+  }
+}
+
 // Whether this delivery dismisses this player.
 pub spec fn dismisses(delivery: Delivery, player: Player) -> Bool {
   match delivery.outcome.wicket {

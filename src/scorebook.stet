@@ -11,10 +11,11 @@ import ./bowling_order { BowlingOrders }
 import ./counters { Place }
 import ./envelope { Unreadable }
 import ./kinds { Kinds, costly_flag, legal_flag }
-import ./maidens { Maidens }
+import ./maidens { Maidens, are_masks, has_changes }
 import ./outcome { Delivery, Player, nobody }
 import ./replay {
-  dismisses, has_batted, has_bowled, is_at_crease, player_figure_at, team_figure_at, wicket_of,
+  costs_runs, dismisses, ends_maiden, has_batted, has_bowled, is_at_crease, player_figure_at,
+  team_figure_at, wicket_of,
 }
 import ./roster { Roster }
 import ./rota { Arrival, are_in_order, are_seated, goes_on, has_pair, holder, is_turn, latest }
@@ -154,6 +155,13 @@ pub fn Scorebook.add_innings(edit self, deliveries: [Delivery]) -> Int fails Ref
   @innings - 1
 }
 
+// Whether the first few of an innings' balls show where its maidens end.
+spec fn has_maidens(balls: [Ball], origin: Int, deliveries: [Delivery], bowled: Int) -> Bool {
+  bowled <= deliveries.size and every offset in 0..bowled {
+    balls.get(origin + offset)?.ends_maiden == ends_maiden(deliveries, offset)
+  }
+}
+
 // Records the outcomes, the bowlers and the maidens.
 simd fn add_pages(
   deliveries: [Delivery],
@@ -171,6 +179,7 @@ simd fn add_pages(
   claim has_deliveries(draft.balls, origin, deliveries)
   claim are_blanks(draft.balls, origin + deliveries.size, draft.balls.size)
   claim has_turns(draft.balls, origin, deliveries.size, striker_places, bowlers.pending())
+  claim has_maidens(draft.balls, origin, deliveries, deliveries.size)
   claim are_in_order(bowlers.pending(), deliveries.size) and bowlers.ended == old bowlers.ended
 
   var attack = Attack {}, maidens = Maidens.new()
@@ -178,6 +187,13 @@ simd fn add_pages(
     invariant known.are_for(draft.outcomes)
       and draft.pending() == []
       and draft.limits == old draft.limits
+    invariant maidens.is_after(deliveries, min(number * block_size, deliveries.size))
+    invariant has_maidens(
+      draft.balls,
+      origin,
+      deliveries,
+      min(number * block_size, deliveries.size),
+    )
 
     start = number * block_size
     spec earlier = bowlers.pending()
@@ -186,7 +202,9 @@ simd fn add_pages(
     costly = write_outcomes(on_page, edit page, edit known, edit draft)
     changes = changes_in(on_page, attack.bowler)
     page.bowler_places = attack.follow(on_page, changes, start, edit bowlers)
-    page.maidens = maidens.follow(on_page, page.legal, costly, changes)
+    prove are_masks(page.legal, costly, deliveries, start)
+      and has_changes(changes, deliveries, start)
+    page.maidens = maidens.follow(deliveries, start, page.legal, costly, changes)
     proof turns_page(
       draft.balls,
       origin,
@@ -216,11 +234,15 @@ inline fn write_outcomes(
     and draft.limits == old draft.limits
   claim draft.awaits(page.symbols, deliveries) and has_legal(page.legal, deliveries)
   claim page.striker_places == old page.striker_places
+  claim every k in 0..block_size {
+    has_bit32(result, k) == (k < deliveries.size and costs_runs(deliveries[k].outcome))
+  }
 
   var flags = [u8(0); block_size]
   for within, delivery in deliveries {
     invariant every k in 0..block_size {
       ((flags[k] & legal_flag) != 0) == (k < within and deliveries[k].outcome.play is :fair(_))
+        and ((flags[k] & costly_flag) != 0) == (k < within and costs_runs(deliveries[k].outcome))
     }
 
     kind = known.find(delivery.outcome, edit draft)
