@@ -5,8 +5,8 @@
 // whoever they name. `Over` has the first half of that rule, and `change_bowler` has the second.
 //
 // Going a ball at a time would slow adding down, so this takes a whole spell at once. Each mask has
-// a bit for each of the page's deliveries, with the first one lowest. It's proved to find
-// just the maidens that `ends_maiden` does, in replay.stet, which has the rule a ball at a time.
+// a bit for each of the page's deliveries, with the first one lowest. It's proved to find just the
+// maidens that `ends_maiden` does, in replay.stet, which has the rule a ball at a time.
 part proofs/maidens
 
 import ./bits
@@ -94,7 +94,7 @@ inline fn Maidens.change_bowler(edit self, next: Player) {
 
   if @was_legal { @over = Over {} }
   start = @legal_balls - @over.legal_balls
-  if start % balls_per_over != 0 or @starts.size > 0 { @starts[@bowler] = start }
+  if @starts.size > 0 or start % balls_per_over != 0 { @starts[@bowler] = start }
   @bowler = next
   if not @was_legal { @over.legal_balls = @balls_in_over_for(next) }
 }
