@@ -282,8 +282,6 @@ simd fn Blocks.add_totals(edit self) {
 
   ceilings = ceilings_for(@outcomes)
   for innings in 0..@innings_count() {
-    invariant @origins.size == @anchors.noted == start_after(@limits[innings]) / block_size
-
     (start, deliveries) = @span(innings)
     @add_innings_totals(start / block_size, (start + deliveries) / block_size + 1, ceilings)
   }

@@ -60,7 +60,6 @@ internal inline fn Maidens.follow(
     invariant 0 <= done <= end - start
       and is_rest(balls, legal | costly, done)
       and @is_after(innings, start + done)
-    invariant (ends & ~legal) == 0
     invariant every k in 0..32 {
       has_bit32(ends, k) == (k < done and ends_maiden(innings, start + k))
     }

@@ -96,9 +96,12 @@ inline fn Innings.gather_pairs(self, bowled: Size) -> List<Partnership> {
   var older = first, from: Size = 0, before = PairCounters {}
   for newer in first + 1..end {
     invariant from == if newer < end { batters.full[newer].from } else { bowled }
-    invariant are_partnerships_of(partnerships, @recorded(), from) and @has_counters(before, from)
-    invariant are_gathered(partnerships, @recorded())
     invariant if newer == first + 1 { older == first } else { @is_partner(older, newer - 1) }
+
+    // The partnerships and the counters are right as far as `from`.
+    invariant are_partnerships_of(partnerships, @recorded(), from)
+      and are_gathered(partnerships, @recorded())
+      and @has_counters(before, from)
 
     place = batters.stint(newer).place
     older += (newer - 1 - older) * (place ^ batters.stint(newer - 1).place)

@@ -58,6 +58,7 @@ pub fn Scorebook.change_number(edit self, wrong: Player, right: Player) -> Int f
 
   var changed = 0
   @rebuild((before, number) => {
+    // The count is that of the earlier innings.
     invariant changed == was[..number].sum(deliveries => changes(deliveries, wrong, right))
 
     proof clashes_only_if_both_batted(was[number], wrong, right)

@@ -184,9 +184,6 @@ simd fn add_pages(
 
   var attack = Attack {}, maidens = Maidens.new()
   for number, strikers in striker_places {
-    invariant known.are_for(draft.outcomes)
-      and draft.pending() == []
-      and draft.limits == old draft.limits
     invariant maidens.is_after(deliveries, min(number * block_size, deliveries.size))
     invariant has_maidens(
       draft.balls,

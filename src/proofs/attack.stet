@@ -81,10 +81,6 @@ proof fn changes_bowler(
   claim has_bowlers(arrivals, start, deliveries[..within + 1], flipped)
   claim every later in within..block_size { has_bit32(flipped, later) == (after.place == 1) }
 
-  prove every place in 0..2 {
-    latest(arrivals, place, start + within + 1) == latest(arrivals, place, start + within)
-  }
-
   prove every done in 0..within {
     is_turn(arrivals, start + done, Int(has_bit32(places, done)), deliveries[done].bowler)
   }
@@ -131,7 +127,6 @@ proof fn turns_page(
   after = balls + page.balls(deliveries)
   claim has_turns(after, origin, start + deliveries.size, striker_places, bowlers)
 
-  unfold has_turns(balls, origin, start, striker_places, earlier)
   prove every offset in 0..start {
     is_turn(bowlers, offset, after[origin + offset].bowler, after[origin + offset].delivery.bowler)
   }

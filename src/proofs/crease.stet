@@ -62,8 +62,6 @@ proof fn keeps_pair(
     rota.keeps_holder(earlier, arrivals, bowled, 0, offset + 1)
     rota.keeps_holder(earlier, arrivals, bowled, 1, offset + 1)
   }
-
-  unfold has_pair(arrivals, offset, striker, deliveries[offset], bowled + 1)
 }
 
 proof fn takes_delivery(
@@ -107,6 +105,4 @@ proof fn needs_no_arrival(crease: Crease, offset: Int, striker: Place, delivery:
     crease.holders[1 - striker] == delivery.non_striker
   require may_bat(pair_of(delivery), crease.dismissed)
   claim is_admitted(crease.arrivals, crease.arrivals, offset, striker, delivery)
-
-  holders_are_latest(crease, offset)
 }

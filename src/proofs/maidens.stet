@@ -25,11 +25,7 @@ spec fn is_rest(rest: u32, mask: u32, done: Int) -> Bool {
   every k in 0..32 { has_bit32(rest, k) == (k >= done and has_bit32(mask, k)) }
 }
 
-proof fn counts_all(mask: u32) {
-  claim rank(mask, 32) == mask.count_ones()
-
-  segments.ones_below_is_rank(mask, 32)
-}
+proof fn counts_all(mask: u32) { claim rank(mask, 32) == mask.count_ones() }
 
 proof fn splits_count(rest: u32, mask: u32, done: Int, count: Int) {
   require is_rest(rest, mask, done), 0 <= done <= 32, 0 <= count <= 32
@@ -60,7 +56,6 @@ proof fn stays_in_over(
   claim later.has_cost == (over.has_cost or costs.trailing_zeros() < count)
   claim every k in done..count { not first.is_maiden_at(legal, costly, k) }
 
-  if costs != 0 { bits.clears_lowest(costs) }
   if count > done {
     stays_in_over(first, legal, costly, balls, costs, done, count - 1)
   } else {
@@ -314,10 +309,6 @@ proof fn finds_spell(
     and is_spell(spell, legal | costly, innings[start + first].bowler, innings, start, done, to)
   claim is_rest(balls & ~spell, legal | costly, to)
 
-  later = changes & ~through_first(balls)
-  bits.clears_lowest(balls)
-  if later != 0 { bits.clears_lowest(later) }
-  prove has_bit32(spell, first)
   bits.finds_highest(spell)
   stays_on(changes, innings, start, first, to)
 }

@@ -205,8 +205,6 @@ proof fn shares_join(
   require 0 <= from <= between <= to <= deliveries.size
   require add_up_to(shares, deliveries[from..between]), add_up_to(more, deliveries[between..to])
   claim add_up_to(shares + more, deliveries[from..to])
-
-  prove deliveries[from..to] == deliveries[from..between] + deliveries[between..to]
 }
 
 // Whether each batter who has any of these shares has one sum of them.
@@ -250,6 +248,4 @@ proof fn shares_out(gathered: Partnership, stand: Partnership, deliveries: [Deli
   require is_merged(stand.shares, gathered.shares)
     or stand.shares == gathered.shares and stand.shares.size <= 2
   claim stand.is_shared_out(deliveries)
-
-  unfold add_up_to(gathered.shares, gathered.part_of(deliveries))
 }

@@ -159,11 +159,6 @@ proof fn is_planted(
   claim is_stored(block, details, index, tree, outcomes, draft.balls)
 
   page = draft.pages[index]
-  start = block_size * index
-  prove every within in 0..block_size {
-    page.has(within, draft.symbols[start + within], draft.balls[start + within])
-  }
-
   prove every half in 0..2 {
     every at in 0..segment_size {
       has_ball(

@@ -90,26 +90,12 @@ proof fn sets_one_place(sorted: u32, flags: u32, index: Int, place: Int) {
   claim every other in 0..segment_size { other == place or has_flags(after, other, sorted, other) }
 }
 
-proof fn larger_key(leaves: Leaves, index: Int, key: Int) {
-  require 0 <= index < segment_size, key_of(leaves, index) < key
-  decreases key
-  claim smaller(leaves, key_of(leaves, index), 0) < smaller(leaves, key, 0)
-
-  if key_of(leaves, index) < key - 1 { larger_key(leaves, index, key - 1) }
-}
-
 proof fn places_differ(leaves: Leaves) {
   claim every k in 0..segment_size { smaller(leaves, key_of(leaves, k), 0) < segment_size }
 
   claim every k in 0..segment_size {
     every j in 0..k {
       smaller(leaves, key_of(leaves, j), 0) != smaller(leaves, key_of(leaves, k), 0)
-    }
-  } by {
-    if leaves[j] <= leaves[k] {
-      larger_key(leaves, j, key_of(leaves, k))
-    } else {
-      larger_key(leaves, k, key_of(leaves, j))
     }
   }
 }
