@@ -241,6 +241,8 @@ fn Blocks.exact_count(self, index: Size, half: Half, within: Size, ledger: Ledge
       sum[k] == layout.lanes_sum(lane, column_of(@outcomes, ledger.role, k), turns, position)
     }
 
+    // Without this step, the proof needs a long search.
+    prove every k in 0..8 { 0 <= sum[k] <= 1 << 20 }
     sum = plus_times(sum, row_of(@outcomes[symbol], ledger.role), count)
   })
 
