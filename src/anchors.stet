@@ -241,8 +241,6 @@ fn Blocks.exact_count(self, index: Size, half: Half, within: Size, ledger: Ledge
       sum[k] == layout.lanes_sum(lane, column_of(@outcomes, ledger.role, k), turns, position)
     }
 
-    // Without this step, the proof needs a long search.
-    prove every k in 0..8 { 0 <= sum[k] <= 1 << 20 }
     sum = plus_times(sum, row_of(@outcomes[symbol], ledger.role), count)
   })
 
@@ -259,7 +257,8 @@ fn Blocks.exact_count(self, index: Size, half: Half, within: Size, ledger: Ledge
 
 inline fn plus_times(sum: Row, each: Row, count: Size) -> Row {
   proved require count <= segment_size
-    and every k in 0..8 { 0 <= sum[k] <= 1 << 20 and 0 <= each[k] <= 256 }
+  proved require every k in 0..8 { 0 <= sum[k] <= 1 << 20 }
+  proved require every k in 0..8 { 0 <= each[k] <= 256 }
   claim never panics
   claim every k in 0..8 { 0 <= result[k] - sum[k] <= 256 * segment_size }
   claim every k in 0..8 { result[k] == sum[k] + each[k] * count }
