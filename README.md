@@ -315,8 +315,8 @@ Each kind of question is asked in a batch. Random ones mostly wait for memory, s
 twice as long if the kinds are mixed, or if other programs are using the cache.
 
 Questions about players slow down if an innings has thousands of changes of batter or bowler. If one
-batter outlasts 100,000 others, `delivery` takes tens of microseconds, `batter_after` takes a few,
-and the last card takes about a millisecond.
+batter outlasts 100,000 others, `delivery` averages 60 µs, `batter_after` averages 4 µs, and the
+last card takes half a millisecond.
 
 | A question about careers | With 3,000 players | With the same eleven |
 |-|-:|-:|
